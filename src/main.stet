@@ -1,0 +1,42 @@
+// Collects invoice numbering events from registers, and accounts for every number in every series.
+// README.md describes the protocol.
+import cli
+import net
+import system
+import tasks
+import server/listener
+import server/saved_state
+import server/saved_state_disk
+import ./access { Access }
+import ./state { database }
+import ./talk
+
+// Audits invoice numbering for gaps and conflicts.
+data Options is cli.Cli {
+  listen: net.Address,  // where clients connect
+  tokens: cli.File,     // who may sign in
+  data: cli.File,       // the folder that holds the saved events
+}
+
+fn listen(address: net.Address, clients: Access) {
+  has_listened = listener.serve(
+    address.host,
+    address.port,
+    talk.options,
+    port => Console.line("listening on {address.line_with_port(port)}"),
+    connection => talk.handle_connection(edit connection, clients),
+    talk.send_goodbye,
+  )
+  if not has_listened { tasks.quit(1) }
+}
+
+// The exit code is 2 for a bad option, 3 if the data is in use, 4 if it's damaged, and 1 for any
+// other failure.
+fn main() {
+  system.private_file_modes()  // so that this machine's other users can't read what it saves
+  options = cli.read<Options>("gap-audit")
+  clients = access.load(options.tokens.path())
+  with saved_state.Store = saved_state_disk.open_in(database, options.data.path()) {
+    database.upkeep().run(() => listen(options.listen, clients))
+  }
+}

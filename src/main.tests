@@ -1,0 +1,108 @@
+// These tests run the real main on a simulated network, disk and clock.
+import server/scenarios { power_loss, set_disk_fault, start, write_bytes }
+
+with scenarios
+
+const bakery = "11222333000181"
+const pharmacy = "12ABC34501DE35"
+const noon = "2027-01-07T12:00:00.000Z"
+
+const tokens = """
+  {bakery} 1 the-bakery-secret-token
+  {pharmacy} 1 the-pharmacy-secret-token
+  """
+
+const arguments: List<Text> = ["--listen", "127.0.0.1:8090", "--tokens", "tokens", "--data", "data"]
+
+fn with_server(scenario: fn()) {
+  scenarios.run(main, settings: arguments, files: [("tokens", tokens.bytes)], scenario)
+}
+
+// Sends lines on the named connection, which stays open. Returns the reply, which is empty if there
+// wasn't one.
+fn send(connection: Str, lines: Str) -> Text {
+  write_bytes(connection, "{lines}\n", 10s).bytes().utf8_lossy().trim_end()
+}
+
+// Expects the server to answer these lines with `reply`, and then to close the connection.
+fn expect_last_reply(connection: Str, lines: Str, reply: Str) {
+  received = write_bytes(connection, "{lines}\n", 10s)
+  expect received.bytes().utf8_lossy() == "{reply}\n" and received.is_closed()
+  scenarios.close(connection)
+}
+
+// Signs in one of the bakery's registers, on a connection with the same name.
+fn connect(register: Str) {
+  expect send(register, "REGISTER the-bakery-secret-token {register}") == "OK"
+}
+
+// Turns "ISSUE 1 a" into a whole event, which is at noon in series 65-001.
+fn event(short: Str) -> Text {
+  (command, rest) = short.cut(' ')
+  "{command} {noon} 65-1 {rest else ""}"
+}
+
+// Sends events that are written as for `event`, all at once.
+fn report(register: Str, events: [Str]) -> Text {
+  send(register, events.map(short => event(short)).join("\n"))
+}
+
+// ## Signing in
+
+test "nothing is recorded until a register has signed in" {
+  with_server(() => {
+    first = each(event("ISSUE 1 a"), "REGISTER a-wrong-secret-token till", "HELLO")
+    expect_last_reply("stranger", "{first}\n{event("ISSUE 1 a")}", "ERR denied")
+
+    connect("till")
+    expect report("till", ["ISSUE 1 a"]) == "OK"
+  })
+}
+
+test "each company has its own series, even if its registers have the same names" {
+  with_server(() => {
+    connect("till")
+    expect report("till", ["ISSUE 1 a"]) == "OK"
+    expect send("other", "REGISTER the-pharmacy-secret-token till") == "OK"
+    expect report("other", ["ISSUE 1 a", "ISSUE 1 a"]) == "OK\nOK repeat"
+  })
+}
+
+// ## Events
+
+test "a bad event closes the connection, and only the events before it are recorded" {
+  with_server(() => {
+    connect("till")
+    bad = event(each("ISSUE 0 b", "ISSUE 1000000000 b", "ISSUE 2", "ISSUE 2 b,c"))
+    lines = [event("ISSUE 1 a"), bad, event("ISSUE 3 c")]
+    expect_last_reply("till", lines.join("\n"), "OK\nERR bad")
+
+    connect("till")
+    expect report("till", ["ISSUE 1 a", "ISSUE 3 c"]) == "OK repeat\nOK"
+  })
+}
+
+test "an acknowledged event survives a power failure" {
+  with_server(() => {
+    connect("till")
+    expect report("till", ["ISSUE 1 a"]) == "OK"
+
+    power_loss()
+    scenarios.close("till")
+    start(arguments)
+    connect("till")
+    expect report("till", ["ISSUE 1 a"]) == "OK repeat"
+  })
+}
+
+test "an event that can't be saved isn't acknowledged" {
+  with_server(() => {
+    connect("till")
+    set_disk_fault(:full)
+    expect_last_reply("till", event("ISSUE 1 a"), "ERR down")
+
+    set_disk_fault(:ok)
+    connect("till")
+    expect report("till", ["ISSUE 1 a"]) == "OK"
+  })
+}

@@ -1,0 +1,43 @@
+// Parses a line into a request. README.md describes the protocol.
+import time
+import ./events { Event }
+import ./ids { InvoiceId, Number, RegisterName, Series }
+import ./invoices { Action }
+import ./rejection { Rejection }
+
+pub type SignIn = register(token: Text, name: RegisterName)
+
+pub fn parse_sign_in(line: [u8]) -> SignIn {
+  match words(line) {
+    ["REGISTER", token, name] => :register(token, parse_register(name))
+    ["REGISTER", ..] => fail Rejection.bad
+    else => fail Rejection.denied
+  }
+}
+
+pub fn parse_event(line: [u8]) -> Event {
+  all = words(line)
+  match all {
+    ["ISSUE", ..] => parse_invoice_event(:issue, all[1..])
+    else => fail Rejection.unknown
+  }
+}
+
+fn parse_invoice_event(action: Action, arguments: [Str]) -> Event {
+  [at, series, number, id] = arguments else fail Rejection.bad
+  Event {
+    at: parse_time(at),
+    series: parse_series(series),
+    subject: :invoice(action, parse_number(number), InvoiceId.of(id) else fail Rejection.bad),
+  }
+}
+
+fn words(line: [u8]) -> List<Str> { (line.utf8() else fail Rejection.unknown).words().list() }
+
+fn parse_time(word: Str) -> Moment { time.parse(word) else fail Rejection.bad }
+fn parse_series(word: Str) -> Series { ids.parse_series(word) else fail Rejection.bad }
+fn parse_register(word: Str) -> RegisterName { RegisterName.of(word) else fail Rejection.bad }
+
+fn parse_number(word: Str) -> Number {
+  Number.of(word.parse_digits(10) else fail Rejection.bad) else fail Rejection.bad
+}

@@ -1,0 +1,6 @@
+// Why a request was rejected. The client gets "ERR" and the case's name.
+pub type Rejection =
+  | unknown  // There's no such command for this kind of client.
+  | bad      // An argument is missing, extra, malformed or out of range.
+  | denied   // The client hasn't signed in, or its token is wrong.
+  | later    // The client's address has tried too many wrong tokens.

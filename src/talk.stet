@@ -1,0 +1,69 @@
+// Handles one connection. An event is acknowledged only once it's safely on disk.
+import error
+import net
+import server/listener
+import server/rules
+import ./access { Access }
+import ./events { Register, Remark }
+import ./protocol
+import ./rejection { Rejection }
+import ./state { database }
+
+const max_line_size = 1_024
+
+pub const options: listener.Options = listener.Options {
+  idle_timeout: 5m,
+  request_read_timeout: 30s,
+  shutdown_timeout: 4s,
+}
+
+// A failure closes the connection, so none of a register's later events can overtake the one that
+// failed.
+pub fn handle_connection(edit connection: listener.Connection, access: Access) {
+  serve(edit connection, access) catch e {
+    match e {
+      Rejection(reason) => connection.send("ERR {reason.name}\n")
+      error.Error(failure) => {
+        Log.line("the store failed: {failure}")
+        connection.send("ERR down\n")
+      }
+      listener.EndReason(reason) => fail reason
+    }
+  }
+}
+
+pub fn send_goodbye(socket: net.Conn, reason: listener.EndReason) {
+  match reason {
+    :full => _ = Net.write(socket, "ERR later\n")
+    :too_long => _ = Net.write(socket, "ERR bad\n")
+    :draining | :idle | :stopped(_) | :closed | :aborted => {}
+  }
+}
+
+fn serve(edit connection: listener.Connection, access: Access) {
+  match protocol.parse_sign_in(next_line(edit connection)) {
+    :register(token, name) => {
+      register = Register { company: access.company(connection.socket, token), name }
+      serve_register(edit connection, register)
+    }
+  }
+}
+
+fn serve_register(edit connection: listener.Connection, register: Register) {
+  connection.send("OK\n")
+  loop {
+    event = protocol.parse_event(next_line(edit connection))
+    remarks =
+      database.change(rules.no_caller(), (state, _) => events.record(edit state, register, event))
+    connection.send(acknowledgment(remarks))
+  }
+}
+
+fn acknowledgment(remarks: [Remark]) -> Text {
+  "OK{remarks.map(remark => " {remark.name}").join("")}\n"
+}
+
+fn next_line(edit connection: listener.Connection) -> List<u8> {
+  connection.mark_idle()  // A shutdown doesn't wait for a connection that is between requests.
+  connection.read_line(max_line_size)
+}
