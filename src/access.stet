@@ -6,19 +6,25 @@ import ./ids { Company }
 import ./rejection { Rejection }
 
 const company_role = 1  // The name is a company, and all of its registers use the token.
+const support_role = 2  // The name is a member of the support staff.
 
-pub type Access { tokens: config.Tokens, companies: Set<Text> }
+pub type Access { tokens: config.Tokens, companies: Set<Text>, staff: Set<Text> }
 
 pub fn load(file: Path) -> Access {
   tokens = config.tokens_from_file(file)
   companies = Set.of(tokens.names_with(company_role))
+  staff = Set.of(tokens.names_with(support_role))
   for name in tokens.names() {
-    if not companies.has(name) or Company.of(name) is none {
-      fail config.invalid("--tokens", "{name} must be a CNPJ or CPF with role 1")
+    if companies.has(name) == staff.has(name) {
+      fail config.invalid("--tokens", "{name} must have either role 1 or role 2")
+    }
+
+    if companies.has(name) and Company.of(name) is none {
+      fail config.invalid("--tokens", "{name} has role 1, but isn't a CNPJ or a CPF")
     }
   }
 
-  Access { tokens, companies }
+  Access { tokens, companies, staff }
 }
 
 // Returns the company that a register's token belongs to.
@@ -26,6 +32,13 @@ pub fn Access.company(self, socket: net.Conn, token: Str) -> Company {
   name = @owner(socket, token)
   if not @companies.has(name) { fail Rejection.denied }
   Company.of(name) else panic("`load` checked each company's name")
+}
+
+// Returns the name of the staff member that a token belongs to.
+pub fn Access.staff_member(self, socket: net.Conn, token: Str) -> Text {
+  name = @owner(socket, token)
+  if not @staff.has(name) { fail Rejection.denied }
+  name
 }
 
 fn Access.owner(self, socket: net.Conn, token: Str) -> Text {

@@ -1,7 +1,7 @@
 // What registers have said about one invoice.
 import ./ids { RegisterName }
 
-pub type Action = issue
+pub type Action = issue | cancel
 
 // `at` is by the register's clock. It's evidence for support staff, and decides nothing.
 pub data Mention { action: Action, register: RegisterName, at: Moment }
@@ -17,3 +17,6 @@ pub fn Invoice.add(edit self, mention: Mention) -> Bool {
   @mentions.push(mention)
   true
 }
+
+// A cancellation is final, even if it arrives before the invoice does.
+pub fn Invoice.is_canceled(self) -> Bool { @mentions.any(mention => mention.action is :cancel) }

@@ -10,6 +10,7 @@ const noon = "2027-01-07T12:00:00.000Z"
 const tokens = """
   {bakery} 1 the-bakery-secret-token
   {pharmacy} 1 the-pharmacy-secret-token
+  ana 2 the-support-secret-token
   """
 
 const arguments: List<Text> = ["--listen", "127.0.0.1:8090", "--tokens", "tokens", "--data", "data"]
@@ -47,6 +48,22 @@ fn report(register: Str, events: [Str]) -> Text {
   send(register, events.map(short => event(short)).join("\n"))
 }
 
+// Sends a request on a support connection of its own.
+fn ask(request: Str) -> Text {
+  expect send("support", "SUPPORT the-support-secret-token") == "OK"
+  reply = send("support", request)
+  scenarios.close("support")
+  reply
+}
+
+// Returns the lines of a listing about the bakery's series 65-001, without that part of each line.
+fn list(command: Str, rest: Str = "") -> List<Text> {
+  reply = ask("{command} {bakery} 65-1 {rest}")
+  lines = reply.lines()
+  expect lines[0] == "OK {lines.size - 1}"
+  lines[1..].map(line => "{line.trim_prefix("{bakery} 65-001 ")}")
+}
+
 // ## Signing in
 
 test "nothing is recorded until a register has signed in" {
@@ -68,7 +85,37 @@ test "each company has its own series, even if its registers have the same names
   })
 }
 
+test "a register can't read reports, and support staff can't send events" {
+  with_server(() => {
+    expect_last_reply("a", "SUPPORT the-bakery-secret-token", "ERR denied")
+    expect_last_reply("b", "REGISTER the-support-secret-token till", "ERR denied")
+    expect ask(event("ISSUE 1 a")) == "ERR unknown"
+
+    connect("till")
+    expect_last_reply("till", "INVOICES {bakery} 65-1 1", "ERR unknown")
+  })
+}
+
 // ## Events
+
+test "different invoices for one number are both kept" {
+  with_server(() => {
+    for register in ["till", "kiosk"] { connect(register) }
+    _ = report("till", ["ISSUE 7 a"])
+    _ = report("kiosk", ["ISSUE 7 b", "CANCEL 7 b"])
+    expect list("INVOICES", "7")
+      == ["a issued issue=till@{noon}", "b canceled issue=kiosk@{noon} cancel=kiosk@{noon}"]
+  })
+}
+
+test "an invoice stays canceled if its cancellation arrives first" {
+  with_server(() => {
+    for register in ["till", "office"] { connect(register) }
+    expect report("office", ["CANCEL 7 a"]) == "OK"
+    expect report("till", ["ISSUE 7 a"]) == "OK"
+    expect list("INVOICES", "7") == ["a canceled cancel=office@{noon} issue=till@{noon}"]
+  })
+}
 
 test "a bad event closes the connection, and only the events before it are recorded" {
   with_server(() => {
@@ -104,5 +151,13 @@ test "an event that can't be saved isn't acknowledged" {
     set_disk_fault(:ok)
     connect("till")
     expect report("till", ["ISSUE 1 a"]) == "OK"
+  })
+}
+
+// ## Reports
+
+test "a mistyped query leaves the connection open" {
+  with_server(() => {
+    expect ask("HELP\nINVOICES {bakery}\nINVOICES bakery 65-1 1") == "ERR unknown\nERR bad\nERR bad"
   })
 }

@@ -1,16 +1,18 @@
 // Parses a line into a request. README.md describes the protocol.
 import time
 import ./events { Event }
-import ./ids { InvoiceId, Number, RegisterName, Series }
+import ./ids { Company, InvoiceId, Number, RegisterName, Series }
 import ./invoices { Action }
 import ./rejection { Rejection }
+import ./reports { Query, Topic }
 
-pub type SignIn = register(token: Text, name: RegisterName)
+pub type SignIn = register(token: Text, name: RegisterName) | support(token: Text)
 
 pub fn parse_sign_in(line: [u8]) -> SignIn {
   match words(line) {
     ["REGISTER", token, name] => :register(token, parse_register(name))
-    ["REGISTER", ..] => fail Rejection.bad
+    ["SUPPORT", token] => :support(token)
+    ["REGISTER" | "SUPPORT", ..] => fail Rejection.bad
     else => fail Rejection.denied
   }
 }
@@ -19,6 +21,7 @@ pub fn parse_event(line: [u8]) -> Event {
   all = words(line)
   match all {
     ["ISSUE", ..] => parse_invoice_event(:issue, all[1..])
+    ["CANCEL", ..] => parse_invoice_event(:cancel, all[1..])
     else => fail Rejection.unknown
   }
 }
@@ -32,9 +35,28 @@ fn parse_invoice_event(action: Action, arguments: [Str]) -> Event {
   }
 }
 
+pub fn parse_query(line: [u8]) -> Query {
+  all = words(line)
+  if all.last_items(2) is ["FROM", cursor] {
+    return Query { topic: parse_topic(all[..all.size - 2]), cursor }
+  }
+
+  Query { topic: parse_topic(all) }
+}
+
+fn parse_topic(all: [Str]) -> Topic {
+  match all {
+    ["INVOICES", company, series, number] =>
+      :invoices(parse_company(company), parse_series(series), parse_number(number))
+    ["INVOICES", ..] => fail Rejection.bad
+    else => fail Rejection.unknown
+  }
+}
+
 fn words(line: [u8]) -> List<Str> { (line.utf8() else fail Rejection.unknown).words().list() }
 
 fn parse_time(word: Str) -> Moment { time.parse(word) else fail Rejection.bad }
+fn parse_company(word: Str) -> Company { Company.of(word) else fail Rejection.bad }
 fn parse_series(word: Str) -> Series { ids.parse_series(word) else fail Rejection.bad }
 fn parse_register(word: Str) -> RegisterName { RegisterName.of(word) else fail Rejection.bad }
 

@@ -3,10 +3,12 @@ import error
 import net
 import server/listener
 import server/rules
+import server/store { Page }
 import ./access { Access }
 import ./events { Register, Remark }
 import ./protocol
 import ./rejection { Rejection }
+import ./reports
 import ./state { database }
 
 const max_line_size = 1_024
@@ -46,8 +48,19 @@ fn serve(edit connection: listener.Connection, access: Access) {
       register = Register { company: access.company(connection.socket, token), name }
       serve_register(edit connection, register)
     }
+    :support(token) => {
+      _ = access.staff_member(connection.socket, token)
+      serve_support(edit connection)
+    }
   }
 }
+
+fn next_line(edit connection: listener.Connection) -> List<u8> {
+  connection.mark_idle()  // A shutdown doesn't wait for a connection that is between requests.
+  connection.read_line(max_line_size)
+}
+
+// ## Registers
 
 fn serve_register(edit connection: listener.Connection, register: Register) {
   connection.send("OK\n")
@@ -63,7 +76,27 @@ fn acknowledgment(remarks: [Remark]) -> Text {
   "OK{remarks.map(remark => " {remark.name}").join("")}\n"
 }
 
-fn next_line(edit connection: listener.Connection) -> List<u8> {
-  connection.mark_idle()  // A shutdown doesn't wait for a connection that is between requests.
-  connection.read_line(max_line_size)
+// ## Support staff
+
+// A person may be typing, so a rejected request leaves the connection open.
+fn serve_support(edit connection: listener.Connection) {
+  connection.send("OK\n")
+  loop {
+    line = next_line(edit connection)
+    reply = respond_to_support(line) catch Rejection(reason) { "ERR {reason.name}\n" }
+    connection.send(reply)
+  }
+}
+
+fn respond_to_support(line: [u8]) -> Text {
+  query = protocol.parse_query(line)
+  listing(store.read_state(database.state(), state => reports.answer(state, query)))
+}
+
+fn listing(page: Page<Text>) -> Text {
+  count = page.items.size
+  var text = if page.next is some(cursor) { "MORE {count} {cursor}\n" } else { "OK {count}\n" }
+  for line in page.items { text.add("{line}\n") }
+
+  text
 }
