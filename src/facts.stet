@@ -1,0 +1,72 @@
+// What's known about one number, and how an event changes that. The number's status follows from
+// its facts, so the order in which different registers' events arrive doesn't affect it.
+import ./ids { RegisterName }
+
+pub type Status = issued | canceled | voided | pending | unexplained
+
+// The invoices that claim a number, taken together.
+pub data Claims {
+  is_live: Bool,     // At least one of them hasn't been canceled.
+  has_rivals: Bool,  // There's more than one.
+}
+
+// A number that's `open` is a gap. `since` is when it was last reserved, or else when the server
+// first missed it.
+pub type Outcome = open(since: Moment) | voided | invoiced(claims: Claims, is_also_voided: Bool)
+
+// `holders` are the registers that have reserved the number, and haven't yet said what they did with
+// it. They're sorted, so that neighbors with the same holders are equal and can share a range.
+pub data Facts { outcome: Outcome, holders: List<RegisterName> = [] }
+
+// For an invoice, `claims` covers all of the number's invoices, including this one.
+pub type Effect = reserve | void | invoice(claims: Claims)
+
+// `received` is by the server's clock.
+pub data Change { effect: Effect, register: RegisterName, received: Moment }
+
+pub fn unexplained(since: Moment) -> Facts { Facts { outcome: :open(since) } }
+
+pub fn Facts.status(self) -> Status {
+  claim (result is :issued | :canceled) == (@outcome is :invoiced(_, _))
+  claim (result is :pending | :unexplained) == (@outcome is :open(_))
+
+  match @outcome {
+    :invoiced(claims, _) => if claims.is_live { :issued } else { :canceled }
+    :voided => :voided
+    :open(_) => if @holders.is_empty() { :unexplained } else { :pending }
+  }
+}
+
+pub fn Facts.has_invoice(self) -> Bool { @outcome is :invoiced(_, _) }
+
+pub fn Facts.was_voided(self) -> Bool { @outcome is :voided | :invoiced(_, true) }
+
+pub fn Facts.after(self, change: Change) -> Facts {
+  // No event makes the server forget that a number has an invoice, or that it was voided.
+  claim result.has_invoice() == (@has_invoice() or change.effect is :invoice(_))
+  claim result.was_voided() == (@was_voided() or change.effect is :void)
+
+  // Only the register that reserved a number can end its reservation.
+  claim every name in @holders { name == change.register or result.holders.has(name) }
+  claim result.holders.has(change.register) == (change.effect is :reserve)
+
+  claim result.status() is not :unexplained
+
+  var holders = @holders.filter(name => name != change.register)
+  if change.effect is :reserve {
+    holders.push(change.register)
+    holders.sort()
+  }
+
+  Facts { outcome: @outcome_after(change), holders }
+}
+
+fn Facts.outcome_after(self, change: Change) -> Outcome {
+  match (change.effect, @outcome) {
+    (:reserve, :open(_)) => :open(change.received)
+    (:reserve, _) => @outcome
+    (:void, :invoiced(claims, _)) => :invoiced(claims, true)
+    (:void, _) => :voided
+    (:invoice(claims), _) => :invoiced(claims, @was_voided())
+  }
+}
