@@ -14,8 +14,8 @@ pub data Claims {
 // first missed it.
 pub type Outcome = open(since: Moment) | voided | invoiced(claims: Claims, is_also_voided: Bool)
 
-// `holders` are the registers that have reserved the number, and haven't yet said what they did with
-// it. They're sorted, so that neighbors with the same holders are equal and can share a range.
+// `holders` are the registers that have reserved the number, and haven't yet said what they did
+// with it. They're sorted, so that neighbors with the same holders are equal and can share a range.
 pub data Facts { outcome: Outcome, holders: List<RegisterName> = [] }
 
 // For an invoice, `claims` covers all of the number's invoices, including this one.

@@ -16,6 +16,20 @@ pub type InvoiceId = Text where it.size <= 64 and is_word(it)  // This is usuall
 
 pub type SeriesKey = (Company, Series)
 
+// All of the series from one key to another, including both.
+pub data Scope { first: SeriesKey, last: SeriesKey }
+
+pub const everything = Scope {
+  first: ("00000000000", "00-000"),
+  last: ("ZZZZZZZZZZZZZZ", "99-999"),
+}
+
+pub fn company_scope(company: Company) -> Scope {
+  Scope { first: (company, everything.first.1), last: (company, everything.last.1) }
+}
+
+pub fn series_scope(series: SeriesKey) -> Scope { Scope { first: series, last: series } }
+
 // Accepts a series number with or without its leading zeros, so that "65-1" is "65-001".
 pub fn parse_series(word: Str) -> Series? {
   (model, digits) = word.cut('-')

@@ -120,7 +120,7 @@ test "an invoice stays canceled if its cancellation arrives first" {
 test "a bad event closes the connection, and only the events before it are recorded" {
   with_server(() => {
     connect("till")
-    bad = event(each("ISSUE 0 b", "ISSUE 1000000000 b", "ISSUE 2", "ISSUE 2 b,c"))
+    bad = event(each("ISSUE 0 b", "ISSUE 1000000000 b", "ISSUE 2", "ISSUE 2 b,c", "VOID 3 2"))
     lines = [event("ISSUE 1 a"), bad, event("ISSUE 3 c")]
     expect_last_reply("till", lines.join("\n"), "OK\nERR bad")
 
@@ -155,6 +155,38 @@ test "an event that can't be saved isn't acknowledged" {
 }
 
 // ## Reports
+
+test "every number between the lowest and the highest is accounted for" {
+  with_server(() => {
+    connect("till")
+    _ = report("till", ["RESERVE 11 20", "ISSUE 11 a", "ISSUE 12 b", "ISSUE 13 c", "CANCEL 13 c"])
+    _ = report("till", ["VOID 14 15", "ISSUE 25 d"])
+    expect list("RANGES") == [
+      "11 12 issued",
+      "13 13 canceled",
+      "14 15 voided",
+      "16 20 pending reserved=till",
+      "21 24 unexplained",
+      "25 25 issued",
+    ]
+    expect list("SERIES") == ["11 25 issued=3 canceled=1 voided=2 pending=5 unexplained=4"]
+  })
+}
+
+test "a report covers one series, one company or everything" {
+  with_server(() => {
+    connect("till")
+    _ = send("till", "ISSUE {noon} 65-1 1 a\nISSUE {noon} 55-1 9 b")
+    _ = send("other", "REGISTER the-pharmacy-secret-token till\nISSUE {noon} 65-1 5 c")
+
+    invoices = "{bakery} 55-001 9 9 issued"
+    receipts = "{bakery} 65-001 1 1 issued"
+    expect ask("RANGES {bakery} 65-001") == "OK 1\n{receipts}"
+    expect ask("RANGES {bakery}") == "OK 2\n{invoices}\n{receipts}"
+    expect ask("RANGES") == "OK 3\n{invoices}\n{receipts}\n{pharmacy} 65-001 5 5 issued"
+    expect ask("RANGES {bakery} 65-2\nSERIES 99888777000166") == "ERR missing\nERR missing"
+  })
+}
 
 test "a mistyped query leaves the connection open" {
   with_server(() => {

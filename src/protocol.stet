@@ -1,10 +1,11 @@
 // Parses a line into a request. README.md describes the protocol.
 import time
-import ./events { Event }
-import ./ids { Company, InvoiceId, Number, RegisterName, Series }
+import ./events { Declaration, Event }
+import ./ids { Company, InvoiceId, Number, RegisterName, Scope, Series }
 import ./invoices { Action }
 import ./rejection { Rejection }
 import ./reports { Query, Topic }
+import ./spans { Range }
 
 pub type SignIn = register(token: Text, name: RegisterName) | support(token: Text)
 
@@ -22,6 +23,8 @@ pub fn parse_event(line: [u8]) -> Event {
   match all {
     ["ISSUE", ..] => parse_invoice_event(:issue, all[1..])
     ["CANCEL", ..] => parse_invoice_event(:cancel, all[1..])
+    ["RESERVE", ..] => parse_range_event(:reserve, all[1..])
+    ["VOID", ..] => parse_range_event(:void, all[1..])
     else => fail Rejection.unknown
   }
 }
@@ -32,6 +35,15 @@ fn parse_invoice_event(action: Action, arguments: [Str]) -> Event {
     at: parse_time(at),
     series: parse_series(series),
     subject: :invoice(action, parse_number(number), InvoiceId.of(id) else fail Rejection.bad),
+  }
+}
+
+fn parse_range_event(declaration: Declaration, arguments: [Str]) -> Event {
+  [at, series, first, last] = arguments else fail Rejection.bad
+  Event {
+    at: parse_time(at),
+    series: parse_series(series),
+    subject: :range(declaration, parse_range(first, last)),
   }
 }
 
@@ -46,10 +58,21 @@ pub fn parse_query(line: [u8]) -> Query {
 
 fn parse_topic(all: [Str]) -> Topic {
   match all {
+    ["SERIES", ..] => :series(parse_scope(all[1..]))
+    ["RANGES", ..] => :ranges(parse_scope(all[1..]))
     ["INVOICES", company, series, number] =>
       :invoices(parse_company(company), parse_series(series), parse_number(number))
     ["INVOICES", ..] => fail Rejection.bad
     else => fail Rejection.unknown
+  }
+}
+
+fn parse_scope(arguments: [Str]) -> Scope {
+  match arguments {
+    [] => ids.everything
+    [company] => ids.company_scope(parse_company(company))
+    [company, series] => ids.series_scope((parse_company(company), parse_series(series)))
+    else => fail Rejection.bad
   }
 }
 
@@ -62,4 +85,11 @@ fn parse_register(word: Str) -> RegisterName { RegisterName.of(word) else fail R
 
 fn parse_number(word: Str) -> Number {
   Number.of(word.parse_digits(10) else fail Rejection.bad) else fail Rejection.bad
+}
+
+fn parse_range(first_word: Str, last_word: Str) -> Range {
+  first = parse_number(first_word)
+  last = parse_number(last_word)
+  if first > last { fail Rejection.bad }
+  Range { first, last }
 }

@@ -1,23 +1,65 @@
 // Answers the queries of support staff. Nothing here waits or reads a clock.
 import server/store { Page }
-import ./ids { Company, InvoiceId, Number, Series }
+import ./ids { Company, InvoiceId, Number, Scope, Series, SeriesKey }
 import ./invoices { Invoice }
+import ./rejection { Rejection }
+import ./spans { Span }
 import ./state { State }
+import ./tracker { SpanKey, Summary }
 
 const page_size = 1_000
 
 // `cursor` says where the listing goes on, and is empty for its first page.
 pub data Query { topic: Topic, cursor: Text = "" }
 
-pub type Topic = invoices(company: Company, series: Series, number: Number)
+pub type Topic =
+  | series(Scope)
+  | ranges(Scope)
+  | invoices(company: Company, series: Series, number: Number)
 
 pub fn answer(state: State, query: Query) -> Page<Text> {
-  match query.topic {
+  Query { topic, cursor } = query
+  Scope { first, last } = topic.scope()
+  summaries = state.tracker.summaries.all().from(first).through(last)
+
+  // Without this, a mistyped company would seem to have nothing wrong with it.
+  if topic.scope() != ids.everything and summaries.count() == 0 { fail Rejection.missing }
+
+  match topic {
+    :series(_) => state.tracker.summaries.all()
+      .from(first)
+      .through(last)
+      .page(cursor, page_size, (series, summary) => series_line(series, summary))
+    :ranges(_) => state.tracker.spans.all()
+      .from(first)
+      .through(last)
+      .page(cursor, page_size, (key, span) => range_line(key, span))
     :invoices(company, series, number) => {
       claims = state.invoices.all().under((company, series, number))
-      claims.page(query.cursor, page_size, (key, invoice) => invoice_line(key.3, invoice))
+      claims.page(cursor, page_size, (key, invoice) => invoice_line(key.3, invoice))
     }
   }
+}
+
+fn Topic.scope(self) -> Scope {
+  match self {
+    :series(scope) | :ranges(scope) => scope
+    :invoices(company, series, _) => ids.series_scope((company, series))
+  }
+}
+
+// ## Lines
+
+fn series_line(series: SeriesKey, summary: Summary) -> Text {
+  Summary { seen, totals } = summary
+  "{series.0} {series.1} {seen.first} {seen.last} issued={totals.issued} canceled={totals.canceled}"
+    + " voided={totals.voided} pending={totals.pending} unexplained={totals.unexplained}"
+}
+
+fn range_line(key: SpanKey, span: Span) -> Text {
+  holders = span.facts.holders
+  reserved = if holders.is_empty() { "" } else { " reserved={holders.join(",")}" }
+  "{key.0} {key.1} {span.range.first} {span.range.last} {span.facts.status().name}{reserved}"
 }
 
 fn invoice_line(id: InvoiceId, invoice: Invoice) -> Text {

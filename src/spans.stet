@@ -7,6 +7,12 @@ pub data Range { first: Number, last: Number } where first <= last
 
 pub fn Range.size(self) -> Int { @last - @first + 1 }
 pub fn Range.has(self, number: Int) -> Bool { @first <= number <= @last }
+pub fn Range.overlaps(self, other: Range) -> Bool { @first <= other.last and other.first <= @last }
+
+// Returns the smallest range that covers both.
+pub fn Range.spanning(self, other: Range) -> Range {
+  Range { first: min(@first, other.first), last: max(@last, other.last) }
+}
 
 pub data Span { range: Range, facts: Facts }
 

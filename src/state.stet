@@ -1,14 +1,27 @@
 // The stored data, and the rules that every change to it has to follow.
 import server/saved_state
 import server/store
-import ./ids { Company, InvoiceId, Number, Series }
+import ./ids { Company, InvoiceId, Number, RegisterName, Series }
 import ./invoices { Invoice }
+import ./tracker { Tracker }
 
 // The invoice's own id is part of the key, so a second invoice for a number can't replace the
 // first.
 pub type InvoiceKey = (Company, Series, Number, InvoiceId)
 
-pub type State { pub invoices: store.Table<InvoiceKey, Invoice, store.OnDisk> = store.Table() }
+// The whole of a RESERVE or a VOID: its first and last numbers, which of the two it is, its
+// register and its time. The time tells an event that's sent again from a register that has started
+// over.
+pub type DeclarationKey = (Company, Series, Number, Number, Text, RegisterName, Moment)
+
+// The tables that grow with every event are on disk.
+pub type State {
+  pub tracker: Tracker = Tracker(),
+  pub invoices: store.Table<InvoiceKey, Invoice, store.OnDisk> = store.Table(),
+
+  // Each row says when the server received the event.
+  pub declarations: store.Table<DeclarationKey, Moment, store.OnDisk> = store.Table(),
+}
 
 pub State is store.Tables
 
@@ -19,6 +32,12 @@ pub State is saved_state.Stored {
   fn rules(before: State, after: State, edit tx: saved_state.Tx) {
     keeps_invoices = after.invoices.all_changes(before.invoices, (_, was, now) => is_kept(was, now))
     tx.guard_rule("nothing that's known of an invoice is changed or removed", keeps_invoices)
+
+    is_unbroken = after.tracker.is_still_unbroken(before.tracker)
+    tx.guard_rule("every number from the lowest to the highest is in one span", is_unbroken)
+
+    stay_invoiced = after.tracker.keeps_invoiced_numbers(before.tracker)
+    tx.guard_rule("a number that has an invoice never becomes a gap or voided", stay_invoiced)
   }
 }
 

@@ -66,8 +66,10 @@ fn serve_register(edit connection: listener.Connection, register: Register) {
   connection.send("OK\n")
   loop {
     event = protocol.parse_event(next_line(edit connection))
-    remarks =
-      database.change(rules.no_caller(), (state, _) => events.record(edit state, register, event))
+    remarks = database.change(
+      rules.no_caller(),
+      (state, tx) => events.record(edit state, register, event, tx.now),
+    )
     connection.send(acknowledgment(remarks))
   }
 }
