@@ -16,7 +16,9 @@ pub type Subject =
 pub type Declaration = reserve | void
 
 // What the register is told about an event, besides that it's saved.
-pub type Remark = repeat
+pub type Remark =
+  | repeat    // It had been received before, so nothing changed.
+  | conflict  // One of its numbers has a conflict.
 
 pub fn Event.range(self) -> Range {
   match @subject {
@@ -29,8 +31,7 @@ pub fn record(edit state: State, register: Register, event: Event, now: Moment) 
   effect = remember(edit state, register, event, now) else return [:repeat]
   series = (register.company, event.series)
   change = Change { effect, register: register.name, received: now }
-  state.tracker.apply(series, event.range(), change)
-  []
+  if state.tracker.apply(series, event.range(), change) { [:conflict] } else { [] }
 }
 
 // Saves the event itself, and returns its effect on its numbers, or none if it was already saved.

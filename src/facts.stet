@@ -4,6 +4,11 @@ import ./ids { RegisterName }
 
 pub type Status = issued | canceled | voided | pending | unexplained
 
+pub type Conflict =
+  | duplicate    // Different invoices claim the number.
+  | void         // It has an invoice, and was also declared unused.
+  | reservation  // One register holds it, though it's also reserved by another, used or voided.
+
 // The invoices that claim a number, taken together.
 pub data Claims {
   is_live: Bool,     // At least one of them hasn't been canceled.
@@ -41,6 +46,22 @@ pub fn Facts.has_invoice(self) -> Bool { @outcome is :invoiced(_, _) }
 
 pub fn Facts.was_voided(self) -> Bool { @outcome is :voided | :invoiced(_, true) }
 
+pub fn Facts.conflicts(self) -> List<Conflict> {
+  claim result.has(:duplicate) == (@outcome is :invoiced(claims, _) and claims.has_rivals)
+
+  var found = List<Conflict>()
+  if @outcome is :invoiced(claims, is_also_voided) {
+    if claims.has_rivals { found.push(:duplicate) }
+    if is_also_voided { found.push(:void) }
+  }
+
+  allowed_holders = if @outcome is :open(_) { 1 } else { 0 }
+  if @holders.size > allowed_holders { found.push(:reservation) }
+  found
+}
+
+pub fn Facts.has_conflict(self) -> Bool { not @conflicts().is_empty() }
+
 pub fn Facts.after(self, change: Change) -> Facts {
   // No event makes the server forget that a number has an invoice, or that it was voided.
   claim result.has_invoice() == (@has_invoice() or change.effect is :invoice(_))
@@ -51,6 +72,10 @@ pub fn Facts.after(self, change: Change) -> Facts {
   claim result.holders.has(change.register) == (change.effect is :reserve)
 
   claim result.status() is not :unexplained
+  claim if change.effect is :invoice(claims) {
+    result.status() == if claims.is_live { Status.issued } else { Status.canceled }
+      and result.conflicts().has(:duplicate) == claims.has_rivals
+  }
 
   var holders = @holders.filter(name => name != change.register)
   if change.effect is :reserve {

@@ -1,4 +1,5 @@
 // These tests run the real main on a simulated network, disk and clock.
+import tasks
 import server/scenarios { power_loss, set_disk_fault, start, write_bytes }
 
 with scenarios
@@ -98,13 +99,39 @@ test "a register can't read reports, and support staff can't send events" {
 
 // ## Events
 
-test "different invoices for one number are both kept" {
+test "different invoices for one number are both kept and flagged" {
   with_server(() => {
     for register in ["till", "kiosk"] { connect(register) }
-    _ = report("till", ["ISSUE 7 a"])
-    _ = report("kiosk", ["ISSUE 7 b", "CANCEL 7 b"])
+    expect report("till", ["ISSUE 7 a"]) == "OK"
+    expect report("kiosk", ["ISSUE 7 b", "CANCEL 7 b"]) == "OK conflict\nOK conflict"
+    expect list("CONFLICTS") == ["7 7 issued conflict=duplicate"]
     expect list("INVOICES", "7")
       == ["a issued issue=till@{noon}", "b canceled issue=kiosk@{noon} cancel=kiosk@{noon}"]
+  })
+}
+
+test "when registers claim one number at once, every invoice is kept and only the first is clean" {
+  with_server(() => {
+    registers: List<Text> = ["a", "b", "c"]
+    for register in registers { connect(register) }
+    replies = simulate(only: [], () => tasks.map(registers, it => report(it, ["ISSUE 7 {it}"])))
+    expect replies.sorted() == ["OK", "OK conflict", "OK conflict"]
+    expect list("INVOICES", "7") == registers.map(it => "{it} issued issue={it}@{noon}")
+    expect list("CONFLICTS") == ["7 7 issued conflict=duplicate"]
+  })
+}
+
+test "reservations and voids that collide with other claims are flagged" {
+  with_server(() => {
+    for register in ["till", "kiosk"] { connect(register) }
+    expect report("till", ["RESERVE 1 10", "ISSUE 1 a"]) == "OK\nOK"
+    expect report("kiosk", ["VOID 1 1", "ISSUE 3 b", "RESERVE 9 12"])
+      == "OK conflict\nOK conflict\nOK conflict"
+    expect list("CONFLICTS") == [
+      "1 1 issued conflict=void",
+      "3 3 issued reserved=till conflict=reservation",
+      "9 10 pending reserved=kiosk,till conflict=reservation",
+    ]
   })
 }
 
@@ -169,7 +196,8 @@ test "every number between the lowest and the highest is accounted for" {
       "21 24 unexplained",
       "25 25 issued",
     ]
-    expect list("SERIES") == ["11 25 issued=3 canceled=1 voided=2 pending=5 unexplained=4"]
+    expect list("SERIES")
+      == ["11 25 issued=3 canceled=1 voided=2 pending=5 unexplained=4 conflicts=0"]
   })
 }
 

@@ -15,6 +15,7 @@ pub data Query { topic: Topic, cursor: Text = "" }
 pub type Topic =
   | series(Scope)
   | ranges(Scope)
+  | conflicts(Scope)
   | invoices(company: Company, series: Series, number: Number)
 
 pub fn answer(state: State, query: Query) -> Page<Text> {
@@ -34,6 +35,11 @@ pub fn answer(state: State, query: Query) -> Page<Text> {
       .from(first)
       .through(last)
       .page(cursor, page_size, (key, span) => range_line(key, span))
+    :conflicts(_) => state.tracker.spans
+      .all_by(it => it.conflicts)
+      .from(first)
+      .through(last)
+      .page(cursor, page_size, (key, span) => range_line(key, span))
     :invoices(company, series, number) => {
       claims = state.invoices.all().under((company, series, number))
       claims.page(cursor, page_size, (key, invoice) => invoice_line(key.3, invoice))
@@ -43,7 +49,7 @@ pub fn answer(state: State, query: Query) -> Page<Text> {
 
 fn Topic.scope(self) -> Scope {
   match self {
-    :series(scope) | :ranges(scope) => scope
+    :series(scope) | :ranges(scope) | :conflicts(scope) => scope
     :invoices(company, series, _) => ids.series_scope((company, series))
   }
 }
@@ -54,12 +60,19 @@ fn series_line(series: SeriesKey, summary: Summary) -> Text {
   Summary { seen, totals } = summary
   "{series.0} {series.1} {seen.first} {seen.last} issued={totals.issued} canceled={totals.canceled}"
     + " voided={totals.voided} pending={totals.pending} unexplained={totals.unexplained}"
+    + " conflicts={totals.conflicts}"
 }
 
 fn range_line(key: SpanKey, span: Span) -> Text {
-  holders = span.facts.holders
-  reserved = if holders.is_empty() { "" } else { " reserved={holders.join(",")}" }
-  "{key.0} {key.1} {span.range.first} {span.range.last} {span.facts.status().name}{reserved}"
+  Span { range, facts } = span
+  "{key.0} {key.1} {range.first} {range.last} {facts.status().name}"
+    + field("reserved", facts.holders)
+    + field("conflict", facts.conflicts().map(conflict => "{conflict.name}"))
+}
+
+// A field with no values is left out of its line.
+fn field(name: Str, values: [Text]) -> Text {
+  if values.is_empty() { "" } else { " {name}={values.join(",")}" }
 }
 
 fn invoice_line(id: InvoiceId, invoice: Invoice) -> Text {

@@ -38,6 +38,9 @@ pub State is saved_state.Stored {
 
     stay_invoiced = after.tracker.keeps_invoiced_numbers(before.tracker)
     tx.guard_rule("a number that has an invoice never becomes a gap or voided", stay_invoiced)
+
+    all_shown = after.invoices.all_changes(before.invoices, (key, _, _) => after.shows_invoice(key))
+    tx.guard_rule("an invoice's number is used, and is flagged if it has another", all_shown)
   }
 }
 
@@ -45,4 +48,11 @@ fn is_kept(was: Invoice?, now: Invoice?) -> Bool {
   earlier = was else return true
   later = now else return false
   later.mentions.first_items(earlier.mentions.size) == earlier.mentions
+}
+
+fn State.shows_invoice(self, key: InvoiceKey) -> Bool {
+  (company, series, number, _) = key
+  known = @tracker.span_at((company, series), number)?.facts else return false
+  has_rival = @invoices.all().under((company, series, number)).limit(2).keys().size > 1
+  known.has_invoice() and known.conflicts().has(:duplicate) == has_rival
 }

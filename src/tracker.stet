@@ -6,20 +6,29 @@ import ./spans { Range, Span }
 
 pub type SpanKey = (Company, Series, Number)  // The number is the span's first.
 
-// How many numbers have each status.
+pub data SpanIndexes { conflicts: store.Index<SpanKey> }
+
+pub SpanIndexes is store.Indexes<SpanKey, Span> {
+  fn add_keys(edit self, key: SpanKey, span: Span) {
+    if span.facts.has_conflict() { @conflicts.add(key) }
+  }
+}
+
+// How many numbers have each status, and how many of them all have a conflict.
 pub data Totals {
   issued: Int = 0,
   canceled: Int = 0,
   voided: Int = 0,
   pending: Int = 0,
   unexplained: Int = 0,
+  conflicts: Int = 0,
 }
 
 // `seen` runs from the lowest number that an event has named to the highest.
 pub data Summary { seen: Range, totals: Totals }
 
 pub type Tracker {
-  pub readonly spans: store.Table<SpanKey, Span> = store.Table(),
+  pub readonly spans: store.Table<SpanKey, Span, store.InMemory, SpanIndexes> = store.Table(),
   pub readonly summaries: store.Table<SeriesKey, Summary> = store.Table(),
 }
 
@@ -58,8 +67,8 @@ fn key_of(series: SeriesKey, first: Number) -> SpanKey { (series.0, series.1, fi
 
 // ## Writing
 
-// Makes a change to every number in `range`.
-pub fn Tracker.apply(edit self, series: SeriesKey, range: Range, change: Change) {
+// Makes a change to every number in `range`, and returns whether any of them then has a conflict.
+pub fn Tracker.apply(edit self, series: SeriesKey, range: Range, change: Change) -> Bool {
   before = @spans_around(series, range)
   after = spans.apply(before, range, change)
 
@@ -79,9 +88,11 @@ pub fn Tracker.apply(edit self, series: SeriesKey, range: Range, change: Change)
   for span in after { summary.totals.add(span.facts, span.range.size()) }
 
   @summaries.put(series, summary)
+  after.any(span => span.range.overlaps(range) and span.facts.has_conflict())
 }
 
 fn Totals.add(edit self, known: facts.Facts, count: Int) {
+  if known.has_conflict() { @conflicts += count }
   match known.status() {
     :issued => @issued += count
     :canceled => @canceled += count

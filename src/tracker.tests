@@ -6,7 +6,7 @@ const series: SeriesKey = ("11222333000181", "65-001")
 fn issue(edit tracker: Tracker, number: Number) {
   effect: facts.Effect = :invoice(Claims { is_live: true, has_rivals: false })
   change = Change { effect, register: "till", received: Moment.epoch() }
-  tracker.apply(series, Range { first: number, last: number }, change)
+  _ = tracker.apply(series, Range { first: number, last: number }, change)
 }
 
 fn put_gap(edit tracker: Tracker, first: Number, last: Number) {
