@@ -2,8 +2,10 @@
 import ./facts { Change, Claims, Effect }
 import ./ids { Company, InvoiceId, Number, RegisterName, Series, SeriesKey }
 import ./invoices { Action, Invoice, Mention }
+import ./numbering { Move, SlipKind }
+import ./policy { Policy }
 import ./spans { Range }
-import ./state { State }
+import ./state { Alert, State }
 
 pub data Register { company: Company, name: RegisterName }
 
@@ -19,6 +21,8 @@ pub type Declaration = reserve | void
 pub type Remark =
   | repeat    // It had been received before, so nothing changed.
   | conflict  // One of its numbers has a conflict.
+  | jump      // The register has skipped ahead.
+  | restart   // The register has started over.
 
 pub fn Event.range(self) -> Range {
   match @subject {
@@ -27,11 +31,32 @@ pub fn Event.range(self) -> Range {
   }
 }
 
-pub fn record(edit state: State, register: Register, event: Event, now: Moment) -> List<Remark> {
+pub fn record(
+  edit state: State,
+  register: Register,
+  event: Event,
+  now: Moment,
+  policy: Policy,
+) -> List<Remark> {
   effect = remember(edit state, register, event, now) else return [:repeat]
   series = (register.company, event.series)
+  slip = if move_for(state, register, event, effect) is some(move) {
+    follow(edit state, series, move, event.at, policy)
+  } else {
+    none
+  }
+
+  var remarks = List<Remark>()
   change = Change { effect, register: register.name, received: now }
-  if state.tracker.apply(series, event.range(), change) { [:conflict] } else { [] }
+  if state.tracker.apply(series, event.range(), change) { remarks.push(:conflict) }
+  if slip is some(kind) {
+    remarks.push(match kind {
+      :jump => :jump
+      :restart => :restart
+    })
+  }
+
+  remarks
 }
 
 // Saves the event itself, and returns its effect on its numbers, or none if it was already saved.
@@ -66,4 +91,44 @@ fn claims_on(state: State, series: SeriesKey, number: Number) -> Claims {
   }
 
   Claims { is_live, has_rivals: count > 1 }
+}
+
+// Returns none for a cancellation or a void. They're about old numbers, so they don't show where
+// the register has got to.
+fn move_for(state: State, register: Register, event: Event, effect: Effect) -> Move? {
+  range = event.range()
+  match (event.subject, effect) {
+    (:invoice(:issue, _, _), :invoice(claims)) => Move {
+      register: register.name,
+      range,
+      is_issue: true,
+      is_taken: claims.has_rivals,
+    }
+    (_, :reserve) => {
+      start = state.tracker.span_at((register.company, event.series), range.first)
+      is_taken = start is some(span) and span.facts.has_invoice()
+      Move { register: register.name, range, is_issue: false, is_taken }
+    }
+    else => none
+  }
+}
+
+// Saves the register's new position, and an alert if it slipped.
+fn follow(
+  edit state: State,
+  series: SeriesKey,
+  move: Move,
+  at: Moment,
+  policy: Policy,
+) -> SlipKind? {
+  key = (series.0, series.1, move.register)
+  (position, found) =
+    numbering.follow(state.tracker, series, state.positions.get(key), move, policy.min_jump)
+  state.positions.put(key, position)
+
+  slip = try found
+  latest = state.alerts.all().under(series).reversed().limit(1).keys().first()
+  number = if latest is some((_, _, previous)) { previous + 1 } else { 1 }
+  state.alerts.insert((series.0, series.1, number), Alert { register: move.register, slip, at })
+  slip.kind
 }

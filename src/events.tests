@@ -28,7 +28,9 @@ fn run(edit state: State, step: Step) -> List<Remark> {
   }
 
   event = Event { at: Moment.epoch(), series, subject }
-  record(edit state, Register { company, name: step.who.name }, event, Moment.epoch())
+  record(edit state, Register { company, name: step.who.name }, event, Moment.epoch(), Policy {
+    min_jump: 3,
+  })
 }
 
 fn state_after(steps: [Step]) -> State {

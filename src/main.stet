@@ -8,23 +8,25 @@ import server/listener
 import server/saved_state
 import server/saved_state_disk
 import ./access { Access }
+import ./policy { JumpSize, Policy }
 import ./state { database }
 import ./talk
 
 // Audits invoice numbering for gaps and conflicts.
 data Options is cli.Cli {
-  listen: net.Address,  // where clients connect
-  tokens: cli.File,     // who may sign in
-  data: cli.File,       // the folder that holds the saved events
+  listen: net.Address,                            // where clients connect
+  tokens: cli.File,                               // who may sign in
+  data: cli.File,                                 // the folder that holds the saved events
+  min_jump: JumpSize = policy.defaults.min_jump,  // how many skipped numbers make a jump
 }
 
-fn listen(address: net.Address, clients: Access) {
+fn listen(address: net.Address, clients: Access, rules: Policy) {
   has_listened = listener.serve(
     address.host,
     address.port,
     talk.options,
     port => Console.line("listening on {address.line_with_port(port)}"),
-    connection => talk.handle_connection(edit connection, clients),
+    connection => talk.handle_connection(edit connection, clients, rules),
     talk.send_goodbye,
   )
   if not has_listened { tasks.quit(1) }
@@ -36,7 +38,8 @@ fn main() {
   system.private_file_modes()  // so that this machine's other users can't read what it saves
   options = cli.read<Options>("gap-audit")
   clients = access.load(options.tokens.path())
+  rules = Policy { min_jump: options.min_jump }
   with saved_state.Store = saved_state_disk.open_in(database, options.data.path()) {
-    database.upkeep().run(() => listen(options.listen, clients))
+    database.upkeep().run(() => listen(options.listen, clients, rules))
   }
 }

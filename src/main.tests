@@ -181,6 +181,34 @@ test "an event that can't be saved isn't acknowledged" {
   })
 }
 
+// ## Jumps and restarts
+
+test "a jump is reported, and is explained if an offline register had the numbers in between" {
+  with_server(() => {
+    connect("till")
+    expect report("till", ["ISSUE 1 a", "ISSUE 500 b"]) == "OK\nOK jump"
+    expect list("ALERTS") == ["jump till 1 500 {noon}"]
+
+    connect("kiosk")
+    expect report("kiosk", ["RESERVE 2 499"]) == "OK"
+    expect list("ALERTS") == ["jump till 1 500 {noon} explained"]
+  })
+}
+
+test "a register that starts over is told from one that sends its events again" {
+  with_server(() => {
+    connect("till")
+    backlog = ["RESERVE 1 5", "ISSUE 1 a", "ISSUE 2 b"]
+    expect report("till", backlog) == "OK\nOK\nOK"
+    expect report("till", backlog) == "OK repeat\nOK repeat\nOK repeat"
+    expect list("ALERTS") == [] and list("CONFLICTS") == []
+
+    later = "2027-01-08T09:00:00.000Z"
+    expect send("till", "RESERVE {later} 65-1 1 5") == "OK conflict restart"
+    expect list("ALERTS") == ["restart till 5 1 {later}"]
+  })
+}
+
 // ## Reports
 
 test "every number between the lowest and the highest is accounted for" {

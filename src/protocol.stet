@@ -61,6 +61,7 @@ fn parse_topic(all: [Str]) -> Topic {
     ["SERIES", ..] => :series(parse_scope(all[1..]))
     ["RANGES", ..] => :ranges(parse_scope(all[1..]))
     ["CONFLICTS", ..] => :conflicts(parse_scope(all[1..]))
+    ["ALERTS", ..] => :alerts(parse_scope(all[1..]))
     ["INVOICES", company, series, number] =>
       :invoices(parse_company(company), parse_series(series), parse_number(number))
     ["INVOICES", ..] => fail Rejection.bad

@@ -2,9 +2,10 @@
 import server/store { Page }
 import ./ids { Company, InvoiceId, Number, Scope, Series, SeriesKey }
 import ./invoices { Invoice }
+import ./numbering
 import ./rejection { Rejection }
 import ./spans { Span }
-import ./state { State }
+import ./state { Alert, State }
 import ./tracker { SpanKey, Summary }
 
 const page_size = 1_000
@@ -16,6 +17,7 @@ pub type Topic =
   | series(Scope)
   | ranges(Scope)
   | conflicts(Scope)
+  | alerts(Scope)
   | invoices(company: Company, series: Series, number: Number)
 
 pub fn answer(state: State, query: Query) -> Page<Text> {
@@ -40,6 +42,10 @@ pub fn answer(state: State, query: Query) -> Page<Text> {
       .from(first)
       .through(last)
       .page(cursor, page_size, (key, span) => range_line(key, span))
+    :alerts(_) => state.alerts.all()
+      .from(first)
+      .through(last)
+      .page(cursor, page_size, (key, alert) => alert_line(state, (key.0, key.1), alert))
     :invoices(company, series, number) => {
       claims = state.invoices.all().under((company, series, number))
       claims.page(cursor, page_size, (key, invoice) => invoice_line(key.3, invoice))
@@ -49,7 +55,7 @@ pub fn answer(state: State, query: Query) -> Page<Text> {
 
 fn Topic.scope(self) -> Scope {
   match self {
-    :series(scope) | :ranges(scope) | :conflicts(scope) => scope
+    :series(scope) | :ranges(scope) | :conflicts(scope) | :alerts(scope) => scope
     :invoices(company, series, _) => ids.series_scope((company, series))
   }
 }
@@ -73,6 +79,13 @@ fn range_line(key: SpanKey, span: Span) -> Text {
 // A field with no values is left out of its line.
 fn field(name: Str, values: [Text]) -> Text {
   if values.is_empty() { "" } else { " {name}={values.join(",")}" }
+}
+
+fn alert_line(state: State, series: SeriesKey, alert: Alert) -> Text {
+  Alert { register, slip, at } = alert
+  is_explained = numbering.is_explained(state.tracker, series, register, slip)
+  "{series.0} {series.1} {slip.kind.name} {register} {slip.from} {slip.to} {at}"
+    + if is_explained { " explained" } else { "" }
 }
 
 fn invoice_line(id: InvoiceId, invoice: Invoice) -> Text {

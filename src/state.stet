@@ -3,6 +3,7 @@ import server/saved_state
 import server/store
 import ./ids { Company, InvoiceId, Number, RegisterName, Series }
 import ./invoices { Invoice }
+import ./numbering { Position, Slip }
 import ./tracker { Tracker }
 
 // The invoice's own id is part of the key, so a second invoice for a number can't replace the
@@ -14,9 +15,16 @@ pub type InvoiceKey = (Company, Series, Number, InvoiceId)
 // over.
 pub type DeclarationKey = (Company, Series, Number, Number, Text, RegisterName, Moment)
 
+pub type PositionKey = (Company, Series, RegisterName)
+
+pub type AlertKey = (Company, Series, Int)  // A series' alerts are numbered from 1.
+pub data Alert { register: RegisterName, slip: Slip, at: Moment }
+
 // The tables that grow with every event are on disk.
 pub type State {
   pub tracker: Tracker = Tracker(),
+  pub positions: store.Table<PositionKey, Position> = store.Table(),
+  pub alerts: store.Table<AlertKey, Alert, store.OnDisk> = store.Table(),
   pub invoices: store.Table<InvoiceKey, Invoice, store.OnDisk> = store.Table(),
 
   // Each row says when the server received the event.

@@ -6,6 +6,7 @@ import server/rules
 import server/store { Page }
 import ./access { Access }
 import ./events { Register, Remark }
+import ./policy { Policy }
 import ./protocol
 import ./rejection { Rejection }
 import ./reports
@@ -21,8 +22,8 @@ pub const options: listener.Options = listener.Options {
 
 // A failure closes the connection, so none of a register's later events can overtake the one that
 // failed.
-pub fn handle_connection(edit connection: listener.Connection, access: Access) {
-  serve(edit connection, access) catch e {
+pub fn handle_connection(edit connection: listener.Connection, access: Access, policy: Policy) {
+  serve(edit connection, access, policy) catch e {
     match e {
       Rejection(reason) => connection.send("ERR {reason.name}\n")
       error.Error(failure) => {
@@ -42,11 +43,11 @@ pub fn send_goodbye(socket: net.Conn, reason: listener.EndReason) {
   }
 }
 
-fn serve(edit connection: listener.Connection, access: Access) {
+fn serve(edit connection: listener.Connection, access: Access, policy: Policy) {
   match protocol.parse_sign_in(next_line(edit connection)) {
     :register(token, name) => {
       register = Register { company: access.company(connection.socket, token), name }
-      serve_register(edit connection, register)
+      serve_register(edit connection, register, policy)
     }
     :support(token) => {
       _ = access.staff_member(connection.socket, token)
@@ -62,13 +63,13 @@ fn next_line(edit connection: listener.Connection) -> List<u8> {
 
 // ## Registers
 
-fn serve_register(edit connection: listener.Connection, register: Register) {
+fn serve_register(edit connection: listener.Connection, register: Register, policy: Policy) {
   connection.send("OK\n")
   loop {
     event = protocol.parse_event(next_line(edit connection))
     remarks = database.change(
       rules.no_caller(),
-      (state, tx) => events.record(edit state, register, event, tx.now),
+      (state, tx) => events.record(edit state, register, event, tx.now, policy),
     )
     connection.send(acknowledgment(remarks))
   }
