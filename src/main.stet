@@ -9,6 +9,7 @@ import server/saved_state
 import server/saved_state_disk
 import ./access { Access }
 import ./policy { JumpSize, Policy }
+import ./presence { Connections, Presence }
 import ./state { database }
 import ./talk
 
@@ -39,7 +40,8 @@ fn main() {
   options = cli.read<Options>("gap-audit")
   clients = access.load(options.tokens.path())
   rules = Policy { min_jump: options.min_jump }
-  with saved_state.Store = saved_state_disk.open_in(database, options.data.path()) {
+  with saved_state.Store = saved_state_disk.open_in(database, options.data.path()),
+      Presence = Connections() {
     database.upkeep().run(() => listen(options.listen, clients, rules))
   }
 }

@@ -1,6 +1,6 @@
 // These tests run the real main on a simulated network, disk and clock.
 import tasks
-import server/scenarios { power_loss, set_disk_fault, start, write_bytes }
+import server/scenarios { power_loss, set_disk_fault, start, wait, write_bytes }
 
 with scenarios
 
@@ -206,6 +206,55 @@ test "a register that starts over is told from one that sends its events again" 
     later = "2027-01-08T09:00:00.000Z"
     expect send("till", "RESERVE {later} 65-1 1 5") == "OK conflict restart"
     expect list("ALERTS") == ["restart till 5 1 {later}"]
+  })
+}
+
+// ## Online and offline
+
+test "a register is online from a SYNC until its next event" {
+  with_server(() => {
+    connect("till")
+    _ = report("till", ["RESERVE 1 5"])
+    expect list("REGISTERS") == ["till offline claimed=5"]
+    expect send("till", "SYNC") == "OK"
+    expect list("REGISTERS") == ["till online claimed=5"]
+    _ = report("till", ["ISSUE 1 a"])
+    expect list("REGISTERS") == ["till offline claimed=5 issued=1"]
+  })
+}
+
+type Outage = hangs_up | goes_silent | sends_nonsense | connects_again | server_restarts
+
+fn go_offline(register: Str, how: Outage) {
+  match how {
+    :hangs_up => scenarios.close(register)
+    :goes_silent => wait(1m)
+    :sends_nonsense => _ = send(register, "ISSUE")
+    :connects_again => _ = send("twin", "REGISTER the-bakery-secret-token {register}")
+    :server_restarts => {
+      power_loss()
+      start(arguments)
+    }
+  }
+}
+
+test "a register is offline as soon as it may have something that the server hasn't heard" {
+  with_server(() => {
+    connect("till")
+    expect send("till", "{event("RESERVE 1 5")}\nSYNC") == "OK\nOK"
+    go_offline("till", each(Outage.all))
+    expect list("REGISTERS") == ["till offline claimed=5"]
+  })
+}
+
+test "a retired register is back in use once it takes another number" {
+  with_server(() => {
+    connect("till")
+    _ = report("till", ["RESERVE 1 5"])
+    expect ask("RETIRE {bakery} 65-1 kiosk\nRETIRE {bakery} 65-1 till") == "ERR missing\nOK"
+    expect list("REGISTERS") == ["till offline claimed=5 retired"]
+    _ = report("till", ["ISSUE 1 a"])
+    expect list("REGISTERS") == ["till offline claimed=5 issued=1"]
   })
 }
 

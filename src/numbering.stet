@@ -8,6 +8,7 @@ import ./tracker { Tracker }
 pub data Position {
   claimed: Number,  // The last that it reserved, or issued without a reservation.
   issued: Number?,
+  is_retired: Bool = false,  // Support staff have said that it no longer uses the series.
 }
 
 // A register reserves some numbers, or issues one.
@@ -37,7 +38,7 @@ pub fn follow(
   issued = if move.is_issue { some(to) } else { position?.issued }
   if position is some(was) and move.is_issue and holds(ranges, series, move.register, to) {
     run_start = start_of_held_run(ranges, series, move.register, to)
-    return (Position { ..was, issued }, jump(run_start, was.issued, to, min_jump))
+    return (Position { claimed: was.claimed, issued }, jump(run_start, was.issued, to, min_jump))
   }
 
   moved = Position { claimed: move.range.last, issued }

@@ -6,8 +6,11 @@ import ./invoices { Action }
 import ./rejection { Rejection }
 import ./reports { Query, Topic }
 import ./spans { Range }
+import ./state { PositionKey }
 
 pub type SignIn = register(token: Text, name: RegisterName) | support(token: Text)
+pub type RegisterRequest = event(Event) | sync
+pub type SupportRequest = query(Query) | retire(PositionKey)
 
 pub fn parse_sign_in(line: [u8]) -> SignIn {
   match words(line) {
@@ -18,13 +21,15 @@ pub fn parse_sign_in(line: [u8]) -> SignIn {
   }
 }
 
-pub fn parse_event(line: [u8]) -> Event {
+pub fn parse_register_request(line: [u8]) -> RegisterRequest {
   all = words(line)
   match all {
-    ["ISSUE", ..] => parse_invoice_event(:issue, all[1..])
-    ["CANCEL", ..] => parse_invoice_event(:cancel, all[1..])
-    ["RESERVE", ..] => parse_range_event(:reserve, all[1..])
-    ["VOID", ..] => parse_range_event(:void, all[1..])
+    ["ISSUE", ..] => :event(parse_invoice_event(:issue, all[1..]))
+    ["CANCEL", ..] => :event(parse_invoice_event(:cancel, all[1..]))
+    ["RESERVE", ..] => :event(parse_range_event(:reserve, all[1..]))
+    ["VOID", ..] => :event(parse_range_event(:void, all[1..]))
+    ["SYNC"] => :sync
+    ["SYNC", ..] => fail Rejection.bad
     else => fail Rejection.unknown
   }
 }
@@ -47,8 +52,17 @@ fn parse_range_event(declaration: Declaration, arguments: [Str]) -> Event {
   }
 }
 
-pub fn parse_query(line: [u8]) -> Query {
+pub fn parse_support_request(line: [u8]) -> SupportRequest {
   all = words(line)
+  match all {
+    ["RETIRE", company, series, name] =>
+      :retire((parse_company(company), parse_series(series), parse_register(name)))
+    ["RETIRE", ..] => fail Rejection.bad
+    else => :query(parse_query(all))
+  }
+}
+
+fn parse_query(all: [Str]) -> Query {
   if all.last_items(2) is ["FROM", cursor] {
     return Query { topic: parse_topic(all[..all.size - 2]), cursor }
   }
@@ -62,6 +76,7 @@ fn parse_topic(all: [Str]) -> Topic {
     ["RANGES", ..] => :ranges(parse_scope(all[1..]))
     ["CONFLICTS", ..] => :conflicts(parse_scope(all[1..]))
     ["ALERTS", ..] => :alerts(parse_scope(all[1..]))
+    ["REGISTERS", ..] => :registers(parse_scope(all[1..]))
     ["INVOICES", company, series, number] =>
       :invoices(parse_company(company), parse_series(series), parse_number(number))
     ["INVOICES", ..] => fail Rejection.bad

@@ -4,4 +4,4 @@ pub type Rejection =
   | bad      // An argument is missing, extra, malformed or out of range.
   | denied   // The client hasn't signed in, or its token is wrong.
   | later    // The client's address has tried too many wrong tokens.
-  | missing  // No event has been received for that company or series.
+  | missing  // No event has been received for that company, series or register.

@@ -1,11 +1,12 @@
 // Answers the queries of support staff. Nothing here waits or reads a clock.
 import server/store { Page }
+import ./events { Register }
 import ./ids { Company, InvoiceId, Number, Scope, Series, SeriesKey }
 import ./invoices { Invoice }
-import ./numbering
+import ./numbering { Position }
 import ./rejection { Rejection }
 import ./spans { Span }
-import ./state { Alert, State }
+import ./state { Alert, PositionKey, State }
 import ./tracker { SpanKey, Summary }
 
 const page_size = 1_000
@@ -18,9 +19,10 @@ pub type Topic =
   | ranges(Scope)
   | conflicts(Scope)
   | alerts(Scope)
+  | registers(Scope)
   | invoices(company: Company, series: Series, number: Number)
 
-pub fn answer(state: State, query: Query) -> Page<Text> {
+pub fn answer(state: State, query: Query, online: Set<Register>) -> Page<Text> {
   Query { topic, cursor } = query
   Scope { first, last } = topic.scope()
   summaries = state.tracker.summaries.all().from(first).through(last)
@@ -46,6 +48,10 @@ pub fn answer(state: State, query: Query) -> Page<Text> {
       .from(first)
       .through(last)
       .page(cursor, page_size, (key, alert) => alert_line(state, (key.0, key.1), alert))
+    :registers(_) => state.positions.all()
+      .from(first)
+      .through(last)
+      .page(cursor, page_size, (key, position) => register_line(key, position, online))
     :invoices(company, series, number) => {
       claims = state.invoices.all().under((company, series, number))
       claims.page(cursor, page_size, (key, invoice) => invoice_line(key.3, invoice))
@@ -55,7 +61,8 @@ pub fn answer(state: State, query: Query) -> Page<Text> {
 
 fn Topic.scope(self) -> Scope {
   match self {
-    :series(scope) | :ranges(scope) | :conflicts(scope) | :alerts(scope) => scope
+    :series(scope) | :ranges(scope) | :conflicts(scope) | :alerts(scope) | :registers(scope) =>
+      scope
     :invoices(company, series, _) => ids.series_scope((company, series))
   }
 }
@@ -86,6 +93,14 @@ fn alert_line(state: State, series: SeriesKey, alert: Alert) -> Text {
   is_explained = numbering.is_explained(state.tracker, series, register, slip)
   "{series.0} {series.1} {slip.kind.name} {register} {slip.from} {slip.to} {at}"
     + if is_explained { " explained" } else { "" }
+}
+
+fn register_line(key: PositionKey, position: Position, online: Set<Register>) -> Text {
+  (company, series, name) = key
+  presence = if online.has(Register { company, name }) { "online" } else { "offline" }
+  "{company} {series} {name} {presence} claimed={position.claimed}"
+    + (if position.issued is some(number) { " issued={number}" } else { "" })
+    + (if position.is_retired { " retired" } else { "" })
 }
 
 fn invoice_line(id: InvoiceId, invoice: Invoice) -> Text {

@@ -4,6 +4,7 @@ import server/store
 import ./ids { Company, InvoiceId, Number, RegisterName, Series }
 import ./invoices { Invoice }
 import ./numbering { Position, Slip }
+import ./rejection { Rejection }
 import ./tracker { Tracker }
 
 // The invoice's own id is part of the key, so a second invoice for a number can't replace the
@@ -49,6 +50,13 @@ pub State is saved_state.Stored {
 
     all_shown = after.invoices.all_changes(before.invoices, (key, _, _) => after.shows_invoice(key))
     tx.guard_rule("an invoice's number is used, and is flagged if it has another", all_shown)
+  }
+}
+
+// The register is back in use as soon as it reserves or issues another number.
+pub fn State.retire(edit self, key: PositionKey) {
+  if not @positions.update(key, position => { position.is_retired = true }) {
+    fail Rejection.missing
   }
 }
 

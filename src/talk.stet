@@ -7,6 +7,7 @@ import server/store { Page }
 import ./access { Access }
 import ./events { Register, Remark }
 import ./policy { Policy }
+import ./presence { Presence }
 import ./protocol
 import ./rejection { Rejection }
 import ./reports
@@ -49,10 +50,7 @@ fn serve(edit connection: listener.Connection, access: Access, policy: Policy) {
       register = Register { company: access.company(connection.socket, token), name }
       serve_register(edit connection, register, policy)
     }
-    :support(token) => {
-      _ = access.staff_member(connection.socket, token)
-      serve_support(edit connection)
-    }
+    :support(token) => serve_support(edit connection, access.staff_member(connection.socket, token))
   }
 }
 
@@ -64,14 +62,23 @@ fn next_line(edit connection: listener.Connection) -> List<u8> {
 // ## Registers
 
 fn serve_register(edit connection: listener.Connection, register: Register, policy: Policy) {
+  session = Presence.open(register)
   connection.send("OK\n")
   loop {
-    event = protocol.parse_event(next_line(edit connection))
-    remarks = database.change(
-      rules.no_caller(),
-      (state, tx) => events.record(edit state, register, event, tx.now, policy),
-    )
-    connection.send(acknowledgment(remarks))
+    match protocol.parse_register_request(next_line(edit connection)) {
+      :sync => {
+        session.mark_synced()
+        connection.send("OK\n")
+      }
+      :event(event) => {
+        session.mark_busy()
+        remarks = database.change(rules.no_caller(), (state, tx) => {
+          events.record(edit state, register, event, tx.now, policy)
+        })
+
+        connection.send(acknowledgment(remarks))
+      }
+    }
   }
 }
 
@@ -82,18 +89,30 @@ fn acknowledgment(remarks: [Remark]) -> Text {
 // ## Support staff
 
 // A person may be typing, so a rejected request leaves the connection open.
-fn serve_support(edit connection: listener.Connection) {
+fn serve_support(edit connection: listener.Connection, staff_member: Str) {
   connection.send("OK\n")
   loop {
     line = next_line(edit connection)
-    reply = respond_to_support(line) catch Rejection(reason) { "ERR {reason.name}\n" }
+    reply = respond_to_support(line, staff_member) catch Rejection(reason) { "ERR {reason.name}\n" }
     connection.send(reply)
   }
 }
 
-fn respond_to_support(line: [u8]) -> Text {
-  query = protocol.parse_query(line)
-  listing(store.read_state(database.state(), state => reports.answer(state, query)))
+fn respond_to_support(line: [u8], staff_member: Str) -> Text {
+  match protocol.parse_support_request(line) {
+    :query(query) => {
+      // Nothing waits between these two reads, so the state has every event of each online
+      // register.
+      online = Presence.online(Clock.monotonic())
+      saved = database.state()
+      listing(store.read_state(saved, state => reports.answer(state, query, online)))
+    }
+    :retire(key) => {
+      database.change(rules.no_caller(), (state, _) => state.retire(key))
+      Log.line("{staff_member} retired {key.2} from series {key.1} of {key.0}")
+      "OK\n"
+    }
+  }
 }
 
 fn listing(page: Page<Text>) -> Text {
