@@ -8,17 +8,18 @@ import server/listener
 import server/saved_state
 import server/saved_state_disk
 import ./access { Access }
-import ./policy { JumpSize, Policy }
+import ./policy { Grace, JumpSize, Policy }
 import ./presence { Connections, Presence }
 import ./state { database }
 import ./talk
 
 // Audits invoice numbering for gaps and conflicts.
 data Options is cli.Cli {
-  listen: net.Address,                            // where clients connect
-  tokens: cli.File,                               // who may sign in
-  data: cli.File,                                 // the folder that holds the saved events
-  min_jump: JumpSize = policy.defaults.min_jump,  // how many skipped numbers make a jump
+  listen: net.Address,                                   // where clients connect
+  tokens: cli.File,                                      // who may sign in
+  data: cli.File,                                        // the folder that holds the saved events
+  min_jump: JumpSize = policy.defaults.min_jump,         // how many skipped numbers make a jump
+  overdue_after: Grace = policy.defaults.overdue_after,  // how long until a gap is overdue
 }
 
 fn listen(address: net.Address, clients: Access, rules: Policy) {
@@ -39,7 +40,7 @@ fn main() {
   system.private_file_modes()  // so that this machine's other users can't read what it saves
   options = cli.read<Options>("gap-audit")
   clients = access.load(options.tokens.path())
-  rules = Policy { min_jump: options.min_jump }
+  rules = Policy { min_jump: options.min_jump, overdue_after: options.overdue_after }
   with saved_state.Store = saved_state_disk.open_in(database, options.data.path()),
       Presence = Connections() {
     database.upkeep().run(() => listen(options.listen, clients, rules))

@@ -1,6 +1,6 @@
 // These tests run the real main on a simulated network, disk and clock.
 import tasks
-import server/scenarios { power_loss, set_disk_fault, start, wait, write_bytes }
+import server/scenarios { move_clock, power_loss, set_disk_fault, start, wait, write_bytes }
 
 with scenarios
 
@@ -255,6 +255,121 @@ test "a retired register is back in use once it takes another number" {
     expect list("REGISTERS") == ["till offline claimed=5 retired"]
     _ = report("till", ["ISSUE 1 a"])
     expect list("REGISTERS") == ["till offline claimed=5 issued=1"]
+  })
+}
+
+// ## Gaps and voiding
+
+// Lists the overdue gaps, without the time that each dates from.
+fn gaps() -> List<Text> {
+  list("GAPS").map(line => line.words().filter(word => not word.starts_with("since=")).join(" "))
+}
+
+fn sync(register: Str) { expect send(register, "SYNC") == "OK" }
+
+test "a gap is overdue after a day, and neighboring gaps are proposed as one range" {
+  with_server(() => {
+    connect("till")
+    _ = report("till", ["ISSUE 1 a", "RESERVE 4 6", "ISSUE 6 b", "CANCEL 6 b", "ISSUE 8 c"])
+    move_clock(24h - 1m)
+    sync("till")
+    expect gaps() == [] and list("CANDIDATES") == []
+
+    move_clock(1m)
+    expect gaps() == [
+      "2 3 unexplained voidable",
+      "4 5 pending reserved=till voidable",
+      "7 7 unexplained voidable",
+    ]
+    expect list("CANDIDATES") == ["2 5", "7 7"]
+
+    expect report("till", ["VOID 2 5"]) == "OK"
+    sync("till")
+    expect list("CANDIDATES") == ["7 7"]
+  })
+}
+
+test "a register's own clock doesn't make a gap overdue, or keep it from being so" {
+  with_server(() => {
+    connect("till")
+    at = each("1970-01-01T00:00:00Z", "9999-12-31T23:59:59Z")
+    expect send("till", "ISSUE {at} 65-1 1 a\nISSUE {at} 65-1 3 b\nSYNC") == "OK\nOK\nOK"
+    expect list("CANDIDATES") == []
+    move_clock(24h)
+    expect list("CANDIDATES") == ["2 2"]
+  })
+}
+
+test "an offline register's reservation is never proposed, even if the register is retired" {
+  with_server(() => {
+    connect("till")
+    _ = report("till", ["RESERVE 1 3", "ISSUE 3 a"])
+    sync("till")
+    move_clock(24h)
+    expect list("CANDIDATES") == ["1 2"]
+
+    go_offline("till", each(Outage.all))
+    expect list("CANDIDATES") == []
+    expect ask("RETIRE {bakery} 65-1 till") == "OK"
+    expect list("CANDIDATES") == []
+    expect gaps() == ["1 2 pending reserved=till offline=till"]
+  })
+}
+
+test "numbers that a register issued while it was offline aren't proposed before it reports them" {
+  with_server(() => {
+    for register in ["till", "kiosk"] { connect(register) }
+    _ = report("kiosk", ["ISSUE 1 a"])
+    scenarios.close("kiosk")
+    _ = report("till", ["ISSUE 2 b", "ISSUE 7 e"])
+    move_clock(72h)
+    sync("till")
+    expect gaps() == ["3 6 unexplained offline=kiosk"] and list("CANDIDATES") == []
+
+    connect("kiosk")
+    _ = report("kiosk", ["ISSUE 3 c"])
+    expect list("CANDIDATES") == []
+    _ = report("kiosk", ["ISSUE 6 d"])
+    sync("kiosk")
+    expect list("CANDIDATES") == ["4 5"]
+  })
+}
+
+test "a retired register doesn't hold back other gaps" {
+  with_server(() => {
+    for register in ["till", "kiosk"] { connect(register) }
+    _ = report("kiosk", ["ISSUE 1 a"])
+    _ = report("till", ["ISSUE 4 b"])
+    move_clock(24h)
+    sync("till")
+    expect list("CANDIDATES") == []
+    expect ask("RETIRE {bakery} 65-1 kiosk") == "OK"
+    expect list("CANDIDATES") == ["2 3"]
+  })
+}
+
+test "numbers that an online register is about to use aren't proposed" {
+  with_server(() => {
+    for register in ["till", "kiosk"] { connect(register) }
+    _ = report("till", ["ISSUE 1 a"])
+    _ = report("kiosk", ["RESERVE 10 19", "ISSUE 10 b"])
+    move_clock(24h)
+    for register in ["till", "kiosk"] { sync(register) }
+    expect gaps()
+      == ["2 9 unexplained upcoming=till", "11 19 pending reserved=kiosk upcoming=kiosk"]
+    expect list("CANDIDATES") == []
+  })
+}
+
+test "a register only holds back its own company's series, and only answers for its own name" {
+  with_server(() => {
+    connect("till")
+    _ = report("till", ["ISSUE 1 a", "ISSUE 3 b"])
+    _ = send("other", "REGISTER the-pharmacy-secret-token till")
+    _ = report("other", ["ISSUE 4 c", "ISSUE 6 d"])
+    move_clock(24h)
+    sync("other")
+    expect ask("CANDIDATES") == "OK 1\n{pharmacy} 65-001 5 5"
   })
 }
 

@@ -74,6 +74,8 @@ fn parse_topic(all: [Str]) -> Topic {
   match all {
     ["SERIES", ..] => :series(parse_scope(all[1..]))
     ["RANGES", ..] => :ranges(parse_scope(all[1..]))
+    ["GAPS", ..] => :gaps(parse_scope(all[1..]))
+    ["CANDIDATES", ..] => :candidates(parse_scope(all[1..]))
     ["CONFLICTS", ..] => :conflicts(parse_scope(all[1..]))
     ["ALERTS", ..] => :alerts(parse_scope(all[1..]))
     ["REGISTERS", ..] => :registers(parse_scope(all[1..]))

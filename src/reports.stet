@@ -8,6 +8,7 @@ import ./rejection { Rejection }
 import ./spans { Span }
 import ./state { Alert, PositionKey, State }
 import ./tracker { SpanKey, Summary }
+import ./voiding { Member }
 
 const page_size = 1_000
 
@@ -17,12 +18,17 @@ pub data Query { topic: Topic, cursor: Text = "" }
 pub type Topic =
   | series(Scope)
   | ranges(Scope)
+  | gaps(Scope)
+  | candidates(Scope)
   | conflicts(Scope)
   | alerts(Scope)
   | registers(Scope)
   | invoices(company: Company, series: Series, number: Number)
 
-pub fn answer(state: State, query: Query, online: Set<Register>) -> Page<Text> {
+// What a report needs to know about the present. A gap that dates from `cutoff` is just overdue.
+pub data Present { online: Set<Register>, cutoff: Moment }
+
+pub fn answer(state: State, query: Query, present: Present) -> Page<Text> {
   Query { topic, cursor } = query
   Scope { first, last } = topic.scope()
   summaries = state.tracker.summaries.all().from(first).through(last)
@@ -39,6 +45,10 @@ pub fn answer(state: State, query: Query, online: Set<Register>) -> Page<Text> {
       .from(first)
       .through(last)
       .page(cursor, page_size, (key, span) => range_line(key, span))
+    :gaps(scope) => list_gaps(state, scope, cursor, present, gap_lines)
+    :candidates(scope) => list_gaps(state, scope, cursor, present, (gaps, members) => {
+      voiding.candidates(gaps, members, present.cutoff).map(range => "{range.first} {range.last}")
+    })
     :conflicts(_) => state.tracker.spans
       .all_by(it => it.conflicts)
       .from(first)
@@ -51,7 +61,7 @@ pub fn answer(state: State, query: Query, online: Set<Register>) -> Page<Text> {
     :registers(_) => state.positions.all()
       .from(first)
       .through(last)
-      .page(cursor, page_size, (key, position) => register_line(key, position, online))
+      .page(cursor, page_size, (key, position) => register_line(key, position, present.online))
     :invoices(company, series, number) => {
       claims = state.invoices.all().under((company, series, number))
       claims.page(cursor, page_size, (key, invoice) => invoice_line(key.3, invoice))
@@ -61,10 +71,45 @@ pub fn answer(state: State, query: Query, online: Set<Register>) -> Page<Text> {
 
 fn Topic.scope(self) -> Scope {
   match self {
-    :series(scope) | :ranges(scope) | :conflicts(scope) | :alerts(scope) | :registers(scope) =>
-      scope
+    :series(scope)
+      | :ranges(scope)
+      | :gaps(scope)
+      | :candidates(scope)
+      | :conflicts(scope)
+      | :alerts(scope)
+      | :registers(scope) => scope
     :invoices(company, series, _) => ids.series_scope((company, series))
   }
+}
+
+// Reads a page of overdue gaps, and has `describe` write the lines for each series on it.
+fn list_gaps(
+  state: State,
+  scope: Scope,
+  cursor: Str,
+  present: Present,
+  describe: fn([Span], [Member]) -> List<Text>,
+) -> Page<Text> {
+  gaps = state.tracker.spans.all_by(it => it.gaps).from(scope.first).through(scope.last)
+  page = gaps.page<(SeriesKey, Span)>(cursor, page_size, (key, span) => {
+    if voiding.is_overdue(span, present.cutoff) { ((key.0, key.1), span) } else { none }
+  })
+
+  var lines = List<Text>()
+  for group in page.items.chunks_by(item => item.0) {
+    series = group[0].0
+    for line in describe(group.map(item => item.1), members_of(state, series, present.online)) {
+      lines.push("{series.0} {series.1} {line}")
+    }
+  }
+
+  Page { items: lines, next: page.next }
+}
+
+fn members_of(state: State, series: SeriesKey, online: Set<Register>) -> List<Member> {
+  state.positions.all().under(series).to_list().map((((company, _, name), position)) => {
+    Member { name, position, is_online: online.has(Register { company, name }) }
+  })
 }
 
 // ## Lines
@@ -76,9 +121,24 @@ fn series_line(series: SeriesKey, summary: Summary) -> Text {
     + " conflicts={totals.conflicts}"
 }
 
-fn range_line(key: SpanKey, span: Span) -> Text {
+fn range_line(key: SpanKey, span: Span) -> Text { "{key.0} {key.1} {span_text(span)}" }
+
+fn gap_lines(gaps: [Span], members: [Member]) -> List<Text> {
+  gaps.map(gap => {
+    :open(since) = gap.facts.outcome else panic("an overdue span is a gap")
+    verdict = match voiding.obstacle(gap, members) {
+      none => "voidable"
+      some(:offline(name)) => "offline={name}"
+      some(:upcoming(name)) => "upcoming={name}"
+    }
+
+    "{span_text(gap)} since={since} {verdict}"
+  })
+}
+
+fn span_text(span: Span) -> Text {
   Span { range, facts } = span
-  "{key.0} {key.1} {range.first} {range.last} {facts.status().name}"
+  "{range.first} {range.last} {facts.status().name}"
     + field("reserved", facts.holders)
     + field("conflict", facts.conflicts().map(conflict => "{conflict.name}"))
 }

@@ -10,7 +10,7 @@ import ./policy { Policy }
 import ./presence { Presence }
 import ./protocol
 import ./rejection { Rejection }
-import ./reports
+import ./reports { Present }
 import ./state { database }
 
 const max_line_size = 1_024
@@ -50,7 +50,8 @@ fn serve(edit connection: listener.Connection, access: Access, policy: Policy) {
       register = Register { company: access.company(connection.socket, token), name }
       serve_register(edit connection, register, policy)
     }
-    :support(token) => serve_support(edit connection, access.staff_member(connection.socket, token))
+    :support(token) =>
+      serve_support(edit connection, access.staff_member(connection.socket, token), policy)
   }
 }
 
@@ -89,23 +90,27 @@ fn acknowledgment(remarks: [Remark]) -> Text {
 // ## Support staff
 
 // A person may be typing, so a rejected request leaves the connection open.
-fn serve_support(edit connection: listener.Connection, staff_member: Str) {
+fn serve_support(edit connection: listener.Connection, staff_member: Str, policy: Policy) {
   connection.send("OK\n")
   loop {
     line = next_line(edit connection)
-    reply = respond_to_support(line, staff_member) catch Rejection(reason) { "ERR {reason.name}\n" }
+    reply = respond_to_support(line, staff_member, policy) catch Rejection(reason) {
+      "ERR {reason.name}\n"
+    }
+
     connection.send(reply)
   }
 }
 
-fn respond_to_support(line: [u8], staff_member: Str) -> Text {
+fn respond_to_support(line: [u8], staff_member: Str, policy: Policy) -> Text {
   match protocol.parse_support_request(line) {
     :query(query) => {
       // Nothing waits between these two reads, so the state has every event of each online
       // register.
       online = Presence.online(Clock.monotonic())
       saved = database.state()
-      listing(store.read_state(saved, state => reports.answer(state, query, online)))
+      present = Present { online, cutoff: Clock.now() - policy.overdue_after }
+      listing(store.read_state(saved, state => reports.answer(state, query, present)))
     }
     :retire(key) => {
       database.change(rules.no_caller(), (state, _) => state.retire(key))

@@ -6,10 +6,11 @@ import ./spans { Range, Span }
 
 pub type SpanKey = (Company, Series, Number)  // The number is the span's first.
 
-pub data SpanIndexes { conflicts: store.Index<SpanKey> }
+pub data SpanIndexes { gaps: store.Index<SpanKey>, conflicts: store.Index<SpanKey> }
 
 pub SpanIndexes is store.Indexes<SpanKey, Span> {
   fn add_keys(edit self, key: SpanKey, span: Span) {
+    if span.facts.outcome is :open(_) { @gaps.add(key) }
     if span.facts.has_conflict() { @conflicts.add(key) }
   }
 }
