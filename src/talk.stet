@@ -5,7 +5,7 @@ import server/listener
 import server/rules
 import server/store { Page }
 import ./access { Access }
-import ./events { Register, Remark }
+import ./events { Event, Register, Remark }
 import ./policy { Policy }
 import ./presence { Presence }
 import ./protocol
@@ -14,6 +14,10 @@ import ./reports { Present }
 import ./state { database }
 
 const max_line_size = 1_024
+
+// Other registers wait while a batch is recorded. Its work depends on how many numbers it names, so
+// a wide range is recorded by itself.
+const max_batch_numbers = 256
 
 pub const options: listener.Options = listener.Options {
   idle_timeout: 5m,
@@ -73,14 +77,44 @@ fn serve_register(edit connection: listener.Connection, register: Register, poli
       }
       :event(event) => {
         session.mark_busy()
-        remarks = database.change(rules.no_caller(), (state, tx) => {
-          events.record(edit state, register, event, tx.now, policy)
-        })
-
-        connection.send(acknowledgment(remarks))
+        save_and_acknowledge(edit connection, register, batch_from(edit connection, event), policy)
       }
     }
   }
+}
+
+// Adds the events that have already arrived behind the first, so that a backlog doesn't wait for
+// the disk once for each. Any other line is left to be read in its turn.
+fn batch_from(edit connection: listener.Connection, take first: Event) -> List<Event> {
+  var numbers = first.range().size(), batch: List<Event> = [first]
+  while connection.buffered().find('\n') is some(size) and size <= max_line_size {
+    request = protocol.parse_register_request(connection.buffered()[..size]) catch _ { break }
+    :event(event) = request else break
+    numbers += event.range().size()
+    if numbers > max_batch_numbers { break }
+    batch.push(event)
+    connection.skip(size + 1)
+  }
+
+  batch
+}
+
+fn save_and_acknowledge(
+  edit connection: listener.Connection,
+  register: Register,
+  batch: [Event],
+  policy: Policy,
+) {
+  replies = database.change(rules.no_caller(), (state, tx) => {
+    var text = ""
+    for event in batch {
+      text.add(acknowledgment(events.record(edit state, register, event, tx.now, policy)))
+    }
+
+    text
+  })
+
+  connection.send(replies)
 }
 
 fn acknowledgment(remarks: [Remark]) -> Text {

@@ -1,0 +1,135 @@
+#!/usr/bin/env python3
+"""Tries the built server for what a simulation can't show: real sockets, a real kill, and speed.
+
+The test runner starts this in an empty folder, and sets PROGRAM and PORT. Set SCALE to multiply the
+size of the backlogs.
+"""
+import os
+import socket
+import subprocess
+import threading
+import time
+from concurrent.futures import ThreadPoolExecutor
+
+PORT = int(os.environ["PORT"])
+SCALE = int(os.environ.get("SCALE", "1"))
+COMPANY = "11222333000181"
+AT = "2027-01-07T12:00:00Z"
+
+
+class Client:
+    def __init__(self, sign_in):
+        self.socket = socket.create_connection(("127.0.0.1", PORT), timeout=120)
+        self.replies = self.socket.makefile("r")
+        assert self.send([sign_in]) == ["OK"]
+
+    def send(self, lines):
+        """Sends the lines without waiting for replies, and returns a line of reply for each."""
+        data = "".join(line + "\n" for line in lines).encode()
+        writer = threading.Thread(target=self.socket.sendall, args=(data,))
+        writer.start()
+        replies = [self.read() for _ in lines]
+        writer.join()
+        return replies
+
+    def read(self):
+        return self.replies.readline().rstrip("\n")
+
+    def list(self, command, rest):
+        """Returns the lines of every page, without their company and series."""
+        lines, resume = [], ""
+        while True:
+            status, count, *cursor = self.send([f"{command} {COMPANY} {rest}{resume}"])[0].split()
+            assert status in ("OK", "MORE"), (status, count)
+            lines += [self.read().removeprefix(f"{COMPANY} {rest} ") for _ in range(int(count))]
+            if status == "OK":
+                return lines
+            resume = f" FROM {cursor[0]}"
+
+
+def register(name):
+    return Client(f"REGISTER the-company-secret-token {name}")
+
+
+def support():
+    return Client("SUPPORT the-support-secret-token")
+
+
+def start():
+    flags = ["--listen", f"127.0.0.1:{PORT}", "--tokens", "tokens", "--data", "data"]
+    command = [os.environ["PROGRAM"], *flags, "--overdue-after", "0s"]
+    server = subprocess.Popen(command, stdout=subprocess.PIPE)
+    assert server.stdout.readline().startswith(b"listening")
+    return server
+
+
+def issue(series, number, prefix=35):
+    return f"ISSUE {AT} {series} {number} {prefix}{number:042}"
+
+
+def long_backlog():
+    """A register reserves and issues one number at a time, and loses every tenth invoice."""
+    count = 25_000 * SCALE
+    lines = []
+    for number in range(1, count + 2):
+        lines.append(f"RESERVE {AT} 65-001 {number} {number}")
+        if number % 10 != 0:
+            lines.append(issue("65-001", number))
+
+    till = register("till")
+    assert set(till.send(lines + ["SYNC"])) == {"OK"}
+    assert support().list("CANDIDATES", "65-001") == [f"{n} {n}" for n in range(10, count + 1, 10)]
+    assert set(till.send(lines)) == {"OK repeat"}
+
+
+def many_registers():
+    """Two hundred registers share a series, and all send their backlogs at once."""
+    count = 20_000 * SCALE
+
+    def catch_up(i):
+        lines = [issue("65-002", number) for number in range(i + 1, count + 1, 200)]
+        return set(register(f"till-{i}").send(lines))
+
+    with ThreadPoolExecutor(200) as pool:
+        assert set.union(*pool.map(catch_up, range(200))) <= {"OK", "OK jump"}
+    assert support().list("RANGES", "65-002") == [f"1 {count} issued"]
+
+
+def stuck_register():
+    """A register gives every invoice the same number."""
+    count = 2_500
+    replies = register("stuck").send([issue("65-003", 7, prefix) for prefix in range(count)])
+    assert replies == ["OK"] + ["OK conflict"] * (count - 1)
+    assert len(set(support().list("INVOICES", "65-003 7"))) == count
+
+
+def widest_series():
+    lines = [issue("65-004", 1), issue("65-004", 999_999_999), f"VOID {AT} 65-004 2 999999998"]
+    assert register("wide").send(lines) == ["OK", "OK jump", "OK"]
+    assert support().list("RANGES", "65-004")[1] == "2 999999998 voided"
+
+
+def main():
+    with open("tokens", "w") as tokens:
+        tokens.write(f"{COMPANY} 1 the-company-secret-token\nana 2 the-support-secret-token\n")
+
+    server = start()
+    try:
+        for check in [long_backlog, many_registers, stuck_register, widest_series]:
+            began = time.monotonic()
+            check()
+            print(f"{check.__name__}: {time.monotonic() - began:.1f} s")
+
+        ranges = support().list("RANGES", "")
+        server.kill()
+        server.wait()
+        server = start()
+        assert support().list("RANGES", "") == ranges
+
+        server.terminate()
+        assert server.wait(timeout=20) == 0
+    finally:
+        server.kill()
+
+
+main()
