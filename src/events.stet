@@ -4,6 +4,7 @@ import ./ids { Company, InvoiceId, Number, RegisterName, Series, SeriesKey }
 import ./invoices { Action, Invoice, Mention }
 import ./numbering { Move, SlipKind }
 import ./policy { Policy }
+import ./rejection { Rejection }
 import ./spans { Range }
 import ./state { Alert, State }
 
@@ -31,6 +32,7 @@ pub fn Event.range(self) -> Range {
   }
 }
 
+// If this fails, discard the state, since some of it may have been changed.
 pub fn record(
   edit state: State,
   register: Register,
@@ -40,6 +42,10 @@ pub fn record(
 ) -> List<Remark> {
   effect = remember(edit state, register, event, now) else return [:repeat]
   series = (register.company, event.series)
+  if state.tracker.has_more_spans(series, event.range(), policy.max_ranges_per_event) {
+    fail Rejection.wide
+  }
+
   slip = if move_for(state, register, event, effect) is some(move) {
     follow(edit state, series, move, event.at, policy)
   } else {
@@ -56,7 +62,13 @@ pub fn record(
     })
   }
 
+  if is_over_quota(state, register.company, policy) { fail Rejection.quota }
   remarks
+}
+
+fn is_over_quota(state: State, company: Company, policy: Policy) -> Bool {
+  state.tracker.spans.count_under(company) > policy.max_ranges_per_company
+    or state.positions.count_under(company) > policy.max_registers_per_company
 }
 
 // Saves the event itself, and returns its effect on its numbers, or none if it was already saved.

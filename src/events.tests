@@ -19,7 +19,7 @@ fn Step.range(self) -> Range {
   }
 }
 
-fn run(edit state: State, step: Step) -> List<Remark> {
+fn run(edit state: State, step: Step, policy: Policy = Policy { min_jump: 3 }) -> List<Remark> {
   subject: Subject = match step.deed {
     :reserve(_, _) => :range(:reserve, step.range())
     :void(_, _) => :range(:void, step.range())
@@ -28,9 +28,7 @@ fn run(edit state: State, step: Step) -> List<Remark> {
   }
 
   event = Event { at: Moment.epoch(), series, subject }
-  record(edit state, Register { company, name: step.who.name }, event, Moment.epoch(), Policy {
-    min_jump: 3,
-  })
+  record(edit state, Register { company, name: step.who.name }, event, Moment.epoch(), policy)
 }
 
 fn state_after(steps: [Step]) -> State {
@@ -137,4 +135,19 @@ test "it doesn't matter which register's events arrive first" (steps: List<Step>
   one_register_at_a_time = steps.sorted_by(step => Int(step.who))
   expect state_after(steps).tracker.spans.all().to_list()
     == state_after(one_register_at_a_time).tracker.spans.all().to_list()
+}
+
+test "a company at its quota of ranges can still fill its gaps" {
+  policy = Policy { max_ranges_per_company: 3 }
+  var state =
+    state_after([Step { who: :ann, deed: :issue(1, :x) }, Step { who: :ann, deed: :issue(9, :x) }])
+  expect run(edit state, Step { who: :ann, deed: :issue(2, :x) }, policy) == []
+  expect run(edit state, Step { who: :ann, deed: :issue(5, :x) }, policy) fails Rejection.quota
+}
+
+test "a company at its quota of registers can still use those that it has" {
+  policy = Policy { max_registers_per_company: 1 }
+  var state = state_after([Step { who: :ann, deed: :issue(1, :x) }])
+  expect run(edit state, Step { who: :ann, deed: :issue(2, :x) }, policy) == []
+  expect run(edit state, Step { who: :bob, deed: :issue(3, :x) }, policy) fails Rejection.quota
 }

@@ -5,3 +5,5 @@ pub type Rejection =
   | denied   // The client hasn't signed in, or its token is wrong.
   | later    // The client's address has tried too many wrong tokens.
   | missing  // No event has been received for that company, series or register.
+  | quota    // The company has too many ranges or registers.
+  | wide     // The event covers too many stored ranges, and has to be sent in parts.

@@ -105,16 +105,26 @@ fn save_and_acknowledge(
   batch: [Event],
   policy: Policy,
 ) {
-  replies = database.change(rules.no_caller(), (state, tx) => {
-    var text = ""
-    for event in batch {
-      text.add(acknowledgment(events.record(edit state, register, event, tx.now, policy)))
-    }
+  replies = save(register, batch, policy) catch Rejection(_) {
+    // Nothing was saved. Going one at a time keeps the events before the one that's rejected.
+    for event in batch { connection.send(save(register, [event], policy)) }
 
-    text
-  })
+    return
+  }
 
   connection.send(replies)
+}
+
+// Records the events in one change, and returns their acknowledgments once it's on disk.
+fn save(register: Register, batch: [Event], policy: Policy) -> Text {
+  database.change(rules.no_caller(), (state, tx) => {
+    var replies = ""
+    for event in batch {
+      replies.add(acknowledgment(events.record(edit state, register, event, tx.now, policy)))
+    }
+
+    replies
+  })
 }
 
 fn acknowledgment(remarks: [Remark]) -> Text {

@@ -64,6 +64,18 @@ pub fn Tracker.spans_around(self, series: SeriesKey, range: Range) -> List<Span>
   found
 }
 
+// Whether more than `limit` spans start inside `range`. A span that several registers hold is
+// larger, so it counts once for each.
+pub fn Tracker.has_more_spans(self, series: SeriesKey, range: Range, limit: Size) -> Bool {
+  var count = 0
+  for row in @spans.all().after(key_of(series, range.first)).through(key_of(series, range.last)) {
+    count += max(1, row.value().facts.holders.size)
+    if count > limit { return true }
+  }
+
+  false
+}
+
 fn key_of(series: SeriesKey, first: Number) -> SpanKey { (series.0, series.1, first) }
 
 // ## Writing

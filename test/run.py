@@ -109,13 +109,45 @@ def widest_series():
     assert support().list("RANGES", "65-004")[1] == "2 999999998 voided"
 
 
+def widest_event():
+    """An event may rewrite 10,000 ranges, and no more."""
+    till = register("sparse")
+    assert set(till.send([issue("65-005", number) for number in range(1, 10_004, 2)])) == {"OK"}
+    assert till.send([f"RESERVE {AT} 65-005 1 10001"]) == ["OK conflict restart"]
+    assert len(support().list("CONFLICTS", "65-005")) == 5_001
+
+    lines = [issue("65-005", 10_004), f"VOID {AT} 65-005 1 10002", issue("65-005", 10_005)]
+    assert till.send(lines) == ["OK", "ERR wide", ""]
+    assert support().list("RANGES", "65-005")[-1] == "10003 10004 issued"
+
+
+def too_many_registers():
+    """A company may have 2,000 registers. A batch that adds another is saved up to that event."""
+    for i in range(2_000 - len(support().list("REGISTERS", ""))):
+        assert register(f"extra-{i}").send([f"RESERVE {AT} 65-006 1 9"])[0].startswith("OK")
+
+    lines = [f"VOID {AT} 65-007 1 1", issue("65-007", 2), f"VOID {AT} 65-007 3 3"]
+    assert register("one-more").send(lines) == ["OK", "ERR quota", ""]
+    assert support().list("RANGES", "65-007") == ["1 1 voided"]
+
+
+CHECKS = [
+    long_backlog,
+    many_registers,
+    stuck_register,
+    widest_series,
+    widest_event,
+    too_many_registers,
+]
+
+
 def main():
     with open("tokens", "w") as tokens:
         tokens.write(f"{COMPANY} 1 the-company-secret-token\nana 2 the-support-secret-token\n")
 
     server = start()
     try:
-        for check in [long_backlog, many_registers, stuck_register, widest_series]:
+        for check in CHECKS:
             began = time.monotonic()
             check()
             print(f"{check.__name__}: {time.monotonic() - began:.1f} s")
