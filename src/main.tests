@@ -86,6 +86,17 @@ test "each company has its own series, even if its registers have the same names
   })
 }
 
+test "the server doesn't start if a name in its tokens has no clear role" {
+  lines = each(
+    "bakery 1 the-bakery-secret-token",
+    "ana 3 the-support-secret-token",
+    "{bakery} 1 the-bakery-secret-token\n{bakery} 2 the-support-secret-token",
+  )
+  scenarios.run(main, autostart: false, files: [("tokens", lines.bytes)], () => {
+    expect scenarios.run_command(arguments.join(" ")).exit_code == 2
+  })
+}
+
 test "a register can't read reports, and support staff can't send events" {
   with_server(() => {
     expect_last_reply("a", "SUPPORT the-bakery-secret-token", "ERR denied")
@@ -178,6 +189,27 @@ test "an event that can't be saved isn't acknowledged" {
     set_disk_fault(:ok)
     connect("till")
     expect report("till", ["ISSUE 1 a"]) == "OK"
+  })
+}
+
+// This runs many times, each with a different fault inside `simulate`: a crash, a power loss, a
+// full disk or a failed sync, at each write and sync in turn.
+test "whatever fails, acknowledged events are kept, and sending the backlog again completes it" {
+  with_server(() => {
+    backlog = ["RESERVE 1 300", "ISSUE 1 a", "ISSUE 1 b", "ISSUE 3 c", "CANCEL 3 c"]
+    connect("till")
+    replies = simulate(() => report("till", backlog))
+    acknowledged = replies.lines().count(reply => reply.starts_with("OK"))
+
+    expect send("again", "REGISTER the-bakery-secret-token till") == "OK"
+    repeats = report("again", backlog).lines().map(reply => reply == "OK repeat")
+    expect repeats.size == backlog.size and repeats[..acknowledged].all(is_repeat => is_repeat)
+    expect list("RANGES") == [
+      "1 1 issued conflict=duplicate",
+      "2 2 pending reserved=till",
+      "3 3 canceled",
+      "4 300 pending reserved=till",
+    ]
   })
 }
 
@@ -332,6 +364,23 @@ test "numbers that a register issued while it was offline aren't proposed before
     _ = report("kiosk", ["ISSUE 6 d"])
     sync("kiosk")
     expect list("CANDIDATES") == ["4 5"]
+  })
+}
+
+test "a report that races with a backlog proposes nothing that's in the backlog" {
+  with_server(() => {
+    connect("till")
+    _ = report("till", ["ISSUE 1 a", "ISSUE 5 b"])
+    move_clock(24h)
+    (_, proposed) = simulate(
+      only: [],
+      () => tasks.all(
+        () => send("till", "{event("ISSUE 2 c")}\n{event("ISSUE 4 d")}\nSYNC"),
+        () => list("CANDIDATES"),
+      ),
+    )
+    expect proposed == [] or proposed == ["3 3"]
+    expect list("CANDIDATES") == ["3 3"]
   })
 }
 
