@@ -44,9 +44,39 @@ fn Member.is_heading_for(self, gap: Span) -> Bool {
   gap.facts.holders.has(@name) and not has_passed
 }
 
+spec fn is_harmless(span: Span, members: [Member], cutoff: Moment) -> Bool {
+  span.facts.outcome is :open(since)
+    and since <= cutoff
+    and (every holder in span.facts.holders {
+      any member in members { member.name == holder and member.is_online }
+    })
+    and (every member in members { member.is_online or member.position.is_retired })
+}
+
 // Returns the ranges to propose, with neighbors joined. `spans` are from one series, in order, and
 // needn't be all of its spans.
 pub fn candidates(spans: [Span], members: [Member], cutoff: Moment) -> List<Range> {
+  // Each proposed number is an overdue gap, so it has no invoice and hasn't been voided. Nobody who
+  // has reserved it is offline, and nor is any other register that's in use.
+  claim every range in result {
+    every number in range.first..=range.last {
+      any span in spans {
+        span.range.has(number) and is_harmless(span, members, cutoff)
+      }
+    }
+  }
+
+  // No overdue gap is left out unless there's an obstacle.
+  claim every span in spans {
+    if is_overdue(span, cutoff) and obstacle(span, members) is none {
+      any range in result {
+        range.first <= span.range.first and span.range.last <= range.last
+      }
+    }
+  }
+
+  claim every i in 1..result.size { result[i - 1].last + 1 != result[i].first }
+
   var found = List<Range>()
   for span in spans {
     if not is_overdue(span, cutoff) or obstacle(span, members) is not none { continue }
