@@ -103,8 +103,6 @@ fn widened(spans: [Span], range: Range, now: Moment) -> List<Span> {
   wider.extend(spans)
   prove every number: Int {
     facts_at(wider, number) == (facts_at(spans, number) else facts_at(below, number))
-  } by {
-    joined(below, spans, number)
   }
 
   prove every number: Int {
@@ -174,10 +172,4 @@ proof fn counted_once(spans: [Span], first: Int, last: Int, number: Int) {
   if spans.last() is some(span) {
     counted_once(spans[..spans.size - 1], first, span.range.first - 1, number)
   }
-}
-
-proof fn joined(below: [Span], above: [Span], number: Int) {
-  claim facts_at(below + above, number) == (facts_at(above, number) else facts_at(below, number))
-
-  if not above.is_empty() { joined(below, above[..above.size - 1], number) }
 }
