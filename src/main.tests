@@ -255,7 +255,13 @@ test "a register is online from a SYNC until its next event" {
   })
 }
 
-type Outage = hangs_up | goes_silent | sends_nonsense | connects_again | server_restarts
+type Outage =
+  | hangs_up
+  | goes_silent
+  | sends_nonsense
+  | connects_again
+  | drops_a_second_connection
+  | server_restarts
 
 fn go_offline(register: Str, how: Outage) {
   match how {
@@ -263,6 +269,10 @@ fn go_offline(register: Str, how: Outage) {
     :goes_silent => wait(1m)
     :sends_nonsense => _ = send(register, "ISSUE")
     :connects_again => _ = send("twin", "REGISTER the-bakery-secret-token {register}")
+    :drops_a_second_connection => {
+      _ = send("twin", "REGISTER the-bakery-secret-token {register}")
+      scenarios.close("twin")
+    }
     :server_restarts => {
       power_loss()
       start(arguments)
@@ -407,6 +417,17 @@ test "numbers that an online register is about to use aren't proposed" {
     expect gaps()
       == ["2 9 unexplained upcoming=till", "11 19 pending reserved=kiosk upcoming=kiosk"]
     expect list("CANDIDATES") == []
+  })
+}
+
+test "a block that a register reserves on coming back from a jump isn't proposed" {
+  with_server(() => {
+    connect("till")
+    _ = report("till", ["ISSUE 1 a", "ISSUE 900 b", "RESERVE 2 50"])
+    move_clock(24h)
+    sync("till")
+    expect gaps()
+      == ["2 50 pending reserved=till upcoming=till", "51 899 unexplained upcoming=till"]
   })
 }
 

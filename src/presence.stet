@@ -8,41 +8,49 @@ const sync_lifetime = 1m
 
 pub shared port Presence = Connections { open, set_synced_at, close, online }
 
-pub type Connections { by_id: Map<Int, Entry> = Map(), last_id: Int = 0 }
+// A register has several connections if it came back before its old one timed out, or if its name
+// is used twice. Each has the time of its SYNC, if that's the last thing that it sent.
+pub type Connections {
+  by_register: Map<Register, Map<Int, MonotonicTime?>> = Map(),
+  last_id: Int = 0,
+}
 
-data Entry { register: Register, synced_at: MonotonicTime? = none }
-
-// A register's connection. However its task ends, the server stops counting it.
-pub unique type Session { id: Int } cleanup Presence.close(id)
+// One connection. However its task ends, the server stops counting it.
+pub unique type Session { register: Register, id: Int } cleanup Presence.close(register, id)
 
 pub fn Connections.new() -> Connections { Connections {} }
 
-pub fn Session.mark_synced(self) { Presence.set_synced_at(@id, Clock.monotonic()) }
-pub fn Session.mark_busy(self) { Presence.set_synced_at(@id, none) }
+pub fn Session.mark_synced(self) { Presence.set_synced_at(@register, @id, Clock.monotonic()) }
+pub fn Session.mark_busy(self) { Presence.set_synced_at(@register, @id, none) }
 
 fn Connections.open(edit self, register: Register) -> Session {
   @last_id += 1
-  @by_id[@last_id] = Entry { register }
-  Session { id: @last_id }
+  @set_synced_at(register, @last_id, none)
+  Session { register, id: @last_id }
 }
 
-fn Connections.set_synced_at(edit self, id: Int, time: MonotonicTime?) {
-  if edit @by_id.get(id) is some(entry) { entry.synced_at = time }
+fn Connections.set_synced_at(edit self, register: Register, id: Int, time: MonotonicTime?) {
+  @by_register.get_or_insert(register, Map()).put(id, time)
 }
 
-fn Connections.close(edit self, id: Int) { @by_id.swap_remove(id) }
+fn Connections.close(edit self, register: Register, id: Int) {
+  edit others = @by_register.get(register) else return
+  others.swap_remove(id)
 
-// If several connections use one name, any of them may have events to send, so all have to be
-// synced.
+  // This one may have had more to send, so an earlier SYNC on another no longer counts.
+  for other in others.keys() { others.put(other, none) }
+
+  if others.is_empty() { @by_register.swap_remove(register) }
+}
+
+// Any of a register's connections may have events to send, so all of them have to be synced.
 fn Connections.online(self, now: MonotonicTime) -> Set<Register> {
-  var synced = Set<Register>(), unsynced = Set<Register>()
-  for _, entry in @by_id {
-    if entry.synced_at is some(time) and now - time < sync_lifetime {
-      synced.add(entry.register)
-    } else {
-      unsynced.add(entry.register)
+  var found = Set<Register>()
+  for register, syncs in @by_register {
+    if syncs.all((_, sync) => sync is some(time) and now - time < sync_lifetime) {
+      found.add(register)
     }
   }
 
-  synced.difference(unsynced)
+  found
 }

@@ -40,7 +40,8 @@ fn Member.is_heading_for(self, gap: Span) -> Bool {
     return not @position.is_retired and gap.range.has(@position.claimed + 1)
   }
 
-  has_passed = @position.issued is some(number) and number > gap.range.last
+  // A high invoice alone isn't enough, since the register may have come back from a jump.
+  has_passed = @position.issued is some(number) and min(number, @position.claimed) > gap.range.last
   gap.facts.holders.has(@name) and not has_passed
 }
 
