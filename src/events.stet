@@ -77,10 +77,12 @@ fn remember(edit state: State, register: Register, event: Event, now: Moment) ->
   match event.subject {
     :invoice(action, number, id) => {
       key = (company, event.series, number, id)
-      var invoice = state.invoices.get(key) else Invoice {}
+      was = state.invoices.get(key)
+      var invoice = was else Invoice {}
       if not invoice.add(Mention { action, register: name, at: event.at }) { return none }
       state.invoices.put(key, invoice)
-      :invoice(claims_on(state, (company, event.series), number))
+      span = state.tracker.span_at((company, event.series), number)
+      :invoice(recounted(span?.facts.claims() else Claims {}, was, invoice))
     }
     :range(declaration, Range { first, last }) => {
       key = (company, event.series, first, last, declaration.name, name, event.at)
@@ -94,15 +96,13 @@ fn remember(edit state: State, register: Register, event: Event, now: Moment) ->
   }
 }
 
-fn claims_on(state: State, series: SeriesKey, number: Number) -> Claims {
-  var count = 0, is_live = false
-  for row in state.invoices.all().under((series.0, series.1, number)) {
-    count += 1
-    is_live = is_live or not row.value().is_canceled()
-    if is_live and count > 1 { break }
-  }
-
-  Claims { is_live, has_rivals: count > 1 }
+// Counts a changed invoice without reading the number's others, of which a register that's stuck on
+// one number may have made thousands.
+fn recounted(take claims: Claims, was: Invoice?, now: Invoice) -> Claims {
+  if was is none { claims.total += 1 }
+  if was is some(earlier) and not earlier.is_canceled() { claims.live -= 1 }
+  if not now.is_canceled() { claims.live += 1 }
+  claims
 }
 
 // Returns none for a cancellation or a void. They're about old numbers, so they don't show where
@@ -114,7 +114,7 @@ fn move_for(state: State, register: Register, event: Event, effect: Effect) -> M
       register: register.name,
       range,
       is_issue: true,
-      is_taken: claims.has_rivals,
+      is_taken: claims.total > 1,
     }
     (_, :reserve) => {
       start = state.tracker.span_at((register.company, event.series), range.first)

@@ -9,11 +9,8 @@ pub type Conflict =
   | void         // It has an invoice, and was also declared unused.
   | reservation  // One register holds it, though it's also reserved by another, used or voided.
 
-// The invoices that claim a number, taken together.
-pub data Claims {
-  is_live: Bool,     // At least one of them hasn't been canceled.
-  has_rivals: Bool,  // There's more than one.
-}
+// How many different invoices claim a number, and how many of those haven't been canceled.
+pub data Claims { total: Int = 0, live: Int = 0 }
 
 // A number that's `open` is a gap. `since` is when it was last reserved, or else when the server
 // first missed it.
@@ -36,7 +33,7 @@ pub fn Facts.status(self) -> Status {
   claim (result is :pending | :unexplained) == (@outcome is :open(_))
 
   match @outcome {
-    :invoiced(claims, _) => if claims.is_live { :issued } else { :canceled }
+    :invoiced(claims, _) => if claims.live > 0 { :issued } else { :canceled }
     :voided => :voided
     :open(_) => if @holders.is_empty() { :unexplained } else { :pending }
   }
@@ -44,14 +41,18 @@ pub fn Facts.status(self) -> Status {
 
 pub fn Facts.has_invoice(self) -> Bool { @outcome is :invoiced(_, _) }
 
+pub fn Facts.claims(self) -> Claims {
+  if @outcome is :invoiced(claims, _) { claims } else { Claims {} }
+}
+
 pub fn Facts.was_voided(self) -> Bool { @outcome is :voided | :invoiced(_, true) }
 
 pub fn Facts.conflicts(self) -> List<Conflict> {
-  claim result.has(:duplicate) == (@outcome is :invoiced(claims, _) and claims.has_rivals)
+  claim result.has(:duplicate) == (@outcome is :invoiced(claims, _) and claims.total > 1)
 
   var found = List<Conflict>()
   if @outcome is :invoiced(claims, is_also_voided) {
-    if claims.has_rivals { found.push(:duplicate) }
+    if claims.total > 1 { found.push(:duplicate) }
     if is_also_voided { found.push(:void) }
   }
 
@@ -73,8 +74,8 @@ pub fn Facts.after(self, change: Change) -> Facts {
 
   claim result.status() is not :unexplained
   claim if change.effect is :invoice(claims) {
-    result.status() == if claims.is_live { Status.issued } else { Status.canceled }
-      and result.conflicts().has(:duplicate) == claims.has_rivals
+    result.status() == if claims.live > 0 { Status.issued } else { Status.canceled }
+      and result.conflicts().has(:duplicate) == (claims.total > 1)
   }
 
   var holders = @holders.filter(name => name != change.register)

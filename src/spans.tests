@@ -1,6 +1,6 @@
 import ./facts { Claims, Effect }
 
-const issue: Effect = :invoice(Claims { is_live: true, has_rivals: false })
+const issue: Effect = :invoice(Claims { total: 1, live: 1 })
 
 // Applies each change in turn, and describes the spans that result.
 fn described(changes: [(Effect, Number, Number)]) -> Text {

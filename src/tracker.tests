@@ -4,7 +4,7 @@ import ./facts { Claims }
 const series: SeriesKey = ("11222333000181", "65-001")
 
 fn issue(edit tracker: Tracker, number: Number) {
-  effect: facts.Effect = :invoice(Claims { is_live: true, has_rivals: false })
+  effect: facts.Effect = :invoice(Claims { total: 1, live: 1 })
   change = Change { effect, register: "till", received: Moment.epoch() }
   _ = tracker.apply(series, Range { first: number, last: number }, change)
 }
