@@ -8,18 +8,29 @@ import server/listener
 import server/saved_state
 import server/saved_state_disk
 import ./access { Access }
-import ./policy { Grace, JumpSize, Policy }
+import ./policy { defaults, Grace, JumpSize, Policy }
 import ./presence { Connections, Presence }
 import ./state { database }
 import ./talk
 
 // Audits invoice numbering for gaps and conflicts.
 data Options is cli.Cli {
-  listen: net.Address,                                   // where clients connect
-  tokens: cli.File,                                      // who may sign in
-  data: cli.File,                                        // the folder that holds the saved events
-  min_jump: JumpSize = policy.defaults.min_jump,         // how many skipped numbers make a jump
-  overdue_after: Grace = policy.defaults.overdue_after,  // how long until a gap is overdue
+  listen: net.Address,  // where clients connect
+  tokens: cli.File,  // who may sign in
+  data: cli.File,  // the folder that holds the saved events
+  min_jump: JumpSize = defaults.min_jump,  // how many skipped numbers make a jump
+  overdue_after: Grace = defaults.overdue_after,  // how long until a gap is overdue
+  max_ranges: Size = defaults.max_ranges_per_company,  // for each company
+  max_registers: Size = defaults.max_registers_per_company,  // for each company
+}
+
+fn Options.policy(self) -> Policy {
+  Policy {
+    min_jump: @min_jump,
+    overdue_after: @overdue_after,
+    max_ranges_per_company: @max_ranges,
+    max_registers_per_company: @max_registers,
+  }
 }
 
 fn listen(address: net.Address, clients: Access, rules: Policy) {
@@ -40,9 +51,8 @@ fn main() {
   system.private_file_modes()  // so that this machine's other users can't read what it saves
   options = cli.read<Options>("gap-audit")
   clients = access.load(options.tokens.path())
-  rules = Policy { min_jump: options.min_jump, overdue_after: options.overdue_after }
   with saved_state.Store = saved_state_disk.open_in(database, options.data.path()),
       Presence = Connections() {
-    database.upkeep().run(() => listen(options.listen, clients, rules))
+    database.upkeep().run(() => listen(options.listen, clients, options.policy()))
   }
 }

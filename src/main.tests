@@ -167,6 +167,20 @@ test "a bad event closes the connection, and only the events before it are recor
   })
 }
 
+test "an event over the quota is refused, and is accepted once the operator raises it" {
+  with_server(() => {
+    start(arguments + ["--max-ranges", "2"])
+    connect("till")
+    lines = [event("ISSUE 1 a"), event("ISSUE 3 b"), event("ISSUE 2 c")]
+    expect_last_reply("till", lines.join("\n"), "OK\nERR quota")
+    expect list("RANGES") == ["1 1 issued"] and list("INVOICES", "3") == []
+
+    start(arguments + ["--max-ranges", "3"])
+    connect("till")
+    expect send("till", lines.join("\n")) == "OK repeat\nOK\nOK"
+  })
+}
+
 test "an acknowledged event survives a power failure" {
   with_server(() => {
     connect("till")
