@@ -13,3 +13,19 @@
 4. Different invoices that claim one number are both kept, and the number is flagged.
 5. An event that was acknowledged is never lost, and sending it again changes nothing.
 6. A register writes only to its own company's series, and only support staff read reports.
+
+## Other rules
+- A number is issued if any of its invoices isn't canceled. Otherwise it's canceled if it has an invoice, then voided if it was declared unused, then pending if it's reserved, and otherwise unexplained.
+- A cancellation is final, and counts even if its invoice arrives later or never.
+- A reservation of a number ends only when the same register issues, cancels or voids that number. To release a dead register's numbers, sign in under its name and void them.
+- A `duplicate` or `void` conflict is never cleared. A `reservation` conflict ends when the reservation does.
+- An ISSUE or a CANCEL is a repeat if that register has sent it for that invoice and number before, whatever its time. A RESERVE or a VOID is a repeat only if its time is the same too. The same invoice from two registers isn't a conflict.
+- A register's clock decides nothing else. A gap's age runs from when the server first missed it, or last heard that it was reserved.
+- A jump is a reservation or an invoice that skips enough unexplained numbers, or enough of the register's own reserved ones. It's shown as explained once the last number that it skipped is accounted for.
+- A restart is a register going back to a number that has another invoice, or to below the lowest seen with a hole in between. A new register that begins at 1 is judged as if it came from the highest number. Going back to fill a gap isn't a restart.
+- A gap is upcoming if it's unexplained and directly follows an unretired register's last claimed number, or if it's reserved and its holder hasn't gone past it.
+- A register with several connections is online only if all of them have synced, and it has to sync again after one closes. Every register is offline after the server restarts.
+- A retired register is back in use once it reserves or issues another number in that series.
+- Neighboring lines of `RANGES`, `GAPS` or `CONFLICTS` may have the same status, if they differ in age or in how many invoices they have.
+- Toward the 10,000 ranges that one event may cover, a range counts once for each register that holds it.
+- A company's CNPJ or CPF is checked for its form, but not its check digits. An invoice's id isn't compared with its number.
