@@ -99,11 +99,11 @@ def stuck_register():
     """A register gives every invoice the same number, and then cancels them all."""
     count = 10_000 * SCALE
     till = register("stuck")
-    replies = till.send([issue("65-003", 7, prefix) for prefix in range(count)])
-    assert replies == ["OK"] + ["OK conflict"] * (count - 1)
+    invoices = [issue("65-003", 7, prefix) for prefix in range(count)]
+    assert till.send(invoices) == ["OK"] + ["OK conflict"] * (count - 1)
     assert len(set(support().list("INVOICES", "65-003 7"))) == count
 
-    cancellations = [issue("65-003", 7, prefix).replace("ISSUE", "CANCEL") for prefix in range(count)]
+    cancellations = [line.replace("ISSUE", "CANCEL") for line in invoices]
     assert set(till.send(cancellations)) == {"OK conflict"}
     assert support().list("RANGES", "65-003") == ["7 7 canceled conflict=duplicate"]
 
