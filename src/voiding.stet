@@ -18,6 +18,18 @@ pub fn is_overdue(span: Span, cutoff: Moment) -> Bool {
 
 // Says why a gap mustn't be voided, or returns none if it may be.
 pub fn obstacle(gap: Span, members: [Member]) -> Obstacle? {
+  claim (result is none) == is_free(gap, members)
+
+  // The register that's named is one that really holds the gap back, and for that reason.
+  claim if result is some(:offline(name)) {
+    (gap.facts.holders.has(name) and not is_online(name, members))
+      or members.any(it => it.name == name and not it.is_online and not it.position.is_retired)
+  }
+
+  claim if result is some(:upcoming(name)) {
+    members.any(member => member.name == name and is_upcoming(gap, member))
+  }
+
   // Retiring a register doesn't release its reservations.
   for holder in gap.facts.holders {
     if not members.any(member => member.name == holder and member.is_online) {
@@ -45,31 +57,22 @@ fn Member.is_heading_for(self, gap: Span) -> Bool {
   gap.facts.holders.has(@name) and not has_passed
 }
 
-spec fn is_harmless(span: Span, members: [Member], cutoff: Moment) -> Bool {
-  span.facts.outcome is :open(since)
-    and since <= cutoff
-    and (every holder in span.facts.holders {
-      any member in members { member.name == holder and member.is_online }
-    })
-    and (every member in members { member.is_online or member.position.is_retired })
-}
-
 // Returns the ranges to propose, with neighbors joined. `spans` are from one series, in order, and
 // needn't be all of its spans.
 pub fn candidates(spans: [Span], members: [Member], cutoff: Moment) -> List<Range> {
   // Each proposed number is an overdue gap, so it has no invoice and hasn't been voided. Nobody who
-  // has reserved it is offline, and nor is any other register that's in use.
+  // has reserved it is offline, nor is any other register that's in use, and it isn't upcoming.
   claim every range in result {
     every number in range.first..=range.last {
       any span in spans {
-        span.range.has(number) and is_harmless(span, members, cutoff)
+        span.range.has(number) and is_voidable(span, members, cutoff)
       }
     }
   }
 
-  // No overdue gap is left out unless there's an obstacle.
+  // No such gap is left out.
   claim every span in spans {
-    if is_overdue(span, cutoff) and obstacle(span, members) is none {
+    if is_voidable(span, members, cutoff) {
       any range in result {
         range.first <= span.range.first and span.range.last <= range.last
       }
@@ -89,4 +92,31 @@ pub fn candidates(spans: [Span], members: [Member], cutoff: Moment) -> List<Rang
   }
 
   found
+}
+
+// ## The rules, as NOTES.md gives them
+// These share nothing with the code above, so that one slip can't change both.
+
+pub spec fn is_voidable(span: Span, members: [Member], cutoff: Moment) -> Bool {
+  span.facts.outcome is :open(since) and since <= cutoff and is_free(span, members)
+}
+
+spec fn is_free(gap: Span, members: [Member]) -> Bool {
+  (every holder in gap.facts.holders { is_online(holder, members) })
+    and (every member in members { member.is_online or member.position.is_retired })
+    and (every member in members { not is_upcoming(gap, member) })
+}
+
+spec fn is_online(name: RegisterName, members: [Member]) -> Bool {
+  any member in members { member.name == name and member.is_online }
+}
+
+spec fn is_upcoming(gap: Span, member: Member) -> Bool {
+  Position { claimed, issued, is_retired } = member.position
+  Range { first, last } = gap.range
+  if gap.facts.holders.size == 0 {
+    not is_retired and first - 1 <= claimed < last
+  } else {
+    gap.facts.holders.has(member.name) and (claimed <= last or (issued else 0) <= last)
+  }
 }
