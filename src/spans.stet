@@ -22,14 +22,21 @@ fn is_unbroken(spans: [Span]) -> Bool {
 }
 
 // The spans run from `first` to `last`, with no hole and no overlap.
-spec fn covers(spans: [Span], first: Int, last: Int) -> Bool {
+pub spec fn covers(spans: [Span], first: Int, last: Int) -> Bool {
   if spans.is_empty() { return last == first - 1 }
   spans[0].range.first == first
     and spans[spans.size - 1].range.last == last
     and (every i in 1..spans.size { spans[i].range.first == spans[i - 1].range.last + 1 })
 }
 
-spec fn facts_at(spans: [Span], number: Int) -> Facts? {
+// Each span ends before any later one starts.
+pub spec fn is_ascending(spans: [Span]) -> Bool {
+  every j in 0..spans.size {
+    every i in 0..j { spans[i].range.last < spans[j].range.first }
+  }
+}
+
+pub spec fn facts_at(spans: [Span], number: Int) -> Facts? {
   span = spans.last() else return none
   if span.range.has(number) { span.facts } else { facts_at(spans[..spans.size - 1], number) }
 }
@@ -46,6 +53,8 @@ pub fn apply(spans: [Span], range: Range, change: Change) -> List<Span> {
   claim every number: Int {
     result.count(span => span.range.has(number)) == if lowest <= number <= highest { 1 } else { 0 }
   }
+
+  claim covers(result, lowest, highest) and is_ascending(result)
 
   // The change is made to the numbers in `range`, and the others are left as they were.
   claim every number in lowest..=highest {
@@ -70,6 +79,7 @@ pub fn apply(spans: [Span], range: Range, change: Change) -> List<Span> {
     counted_once(changed, lowest, highest, number)
   }
 
+  proof in_order(changed, lowest, highest)
   changed
 }
 
@@ -171,5 +181,39 @@ proof fn counted_once(spans: [Span], first: Int, last: Int, number: Int) {
 
   if spans.last() is some(span) {
     counted_once(spans[..spans.size - 1], first, span.range.first - 1, number)
+  }
+}
+
+pub proof fn in_order(spans: [Span], first: Int, last: Int) {
+  require covers(spans, first, last)
+  claim is_ascending(spans)
+  claim every span in spans { first <= span.range.first and span.range.last <= last }
+
+  if spans.last() is some(span) {
+    in_order(spans[..spans.size - 1], first, span.range.first - 1)
+  }
+}
+
+// The position of the span that has the number.
+pub spec fn position_of(spans: [Span], number: Int) -> Int {
+  span = spans.last() else return -1
+  if span.range.has(number) { spans.size - 1 } else { position_of(spans[..spans.size - 1], number) }
+}
+
+pub proof fn is_found(spans: [Span], first: Int, last: Int, number: Int) {
+  require covers(spans, first, last)
+
+  spec at = position_of(spans, number)
+  claim if first <= number <= last {
+    0 <= at < spans.size
+      and spans[at].range.first <= number <= spans[at].range.last
+      and facts_at(spans, number) == spans[at].facts
+  } else {
+    facts_at(spans, number) is none
+  }
+
+  counted_once(spans, first, last, number)
+  if spans.last() is some(span) {
+    is_found(spans[..spans.size - 1], first, span.range.first - 1, number)
   }
 }

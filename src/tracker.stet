@@ -1,6 +1,8 @@
 // The stored spans of every series, and each series' totals. Other modules can't write them.
+part proofs/tracker
+
 import server/store
-import ./facts { Change }
+import ./facts { Change, Facts }
 import ./ids { Company, Number, Series, SeriesKey }
 import ./spans { Range, Span }
 
@@ -37,26 +39,115 @@ pub Tracker is store.Tables
 
 pub fn Tracker.new() -> Tracker { Tracker {} }
 
+// ## What claims say of the stored spans
+
+// The span that's stored under this first number.
+pub spec fn Tracker.span_from(self, series: SeriesKey, first: Int) -> Span? {
+  if 1 <= first <= ids.max_number { @spans.row((series.0, series.1, first)) } else { none }
+}
+
+// Where the last span that starts at or below `number` is stored. It's below 1 if there's none.
+pub spec fn Tracker.start_of(self, series: SeriesKey, number: Int) -> Int {
+  claim result <= number
+  claim result <= 0 or @span_from(series, result) is not none
+  claim every first in result + 1..=number { @span_from(series, first) is none }
+  decreases number
+
+  if number <= 0 or @span_from(series, number) is not none { return number }
+  @start_of(series, number - 1)
+}
+
+// What's stored about a number, or none if it's in no span.
+pub spec fn Tracker.facts_of(self, series: SeriesKey, number: Int) -> Facts? {
+  span = @span_from(series, @start_of(series, number)) else return none
+  if span.range.first <= number <= span.range.last { span.facts } else { none }
+}
+
+pub spec fn Tracker.has_seen(self, series: SeriesKey, number: Int) -> Bool {
+  @summaries.row(series) is some(summary) and summary.seen.first <= number <= summary.seen.last
+}
+
+// Each span is stored under its first number, and ends before the next one starts.
+pub spec fn Tracker.has_no_overlap(self, series: SeriesKey) -> Bool {
+  every first: Number {
+    if @span_from(series, first) is some(span) {
+      span.range.first == first
+        and every other in first + 1..=span.range.last { @span_from(series, other) is none }
+    }
+  }
+}
+
+// Every number from the lowest seen to the highest is in exactly one span, and no other is in any.
+pub spec fn Tracker.is_tiled(self, series: SeriesKey) -> Bool {
+  @has_no_overlap(series) and every number: Number {
+    (@facts_of(series, number) is not none) == @has_seen(series, number)
+  }
+}
+
+// Everything that's stored about the series is as it is in `other`.
+pub spec fn Tracker.is_same_in(self, other: Tracker, series: SeriesKey) -> Bool {
+  @summaries.row(series) == other.summaries.row(series)
+    and every first: Number { @span_from(series, first) == other.span_from(series, first) }
+}
+
 // ## Reading
 
 // Returns none if the number is outside those that have been seen.
 pub fn Tracker.span_at(self, series: SeriesKey, number: Int) -> Span? {
+  claim result?.facts == @facts_of(series, number)
+  claim if result is some(span) { @span_from(series, @start_of(series, number)) == span }
+
   span = try @last_span_through(series, try Number.of(number))
   if span.range.has(number) { span } else { none }
 }
 
 fn Tracker.last_span_through(self, series: SeriesKey, number: Number) -> Span? {
+  claim result == @span_from(series, @start_of(series, number))
+
+  proof bounds_by_number(key_of(series, number))
   var earlier = @spans.all().under(series).through(key_of(series, number)).reversed()
-  (try earlier.next()).value()
+  row = try earlier.next()
+  spec first = row.key().2
+  prove first <= number and @span_from(series, first) == some(row.value())
+  prove every other: Number {
+    other <= first or other > number or @spans.row((series.0, series.1, other)) is none
+  }
+
+  prove @start_of(series, number) == first
+  row.value()
 }
 
 // Returns the spans that overlap `range`, and the nearest one on each side, which a change may have
 // to join or to reach.
 pub fn Tracker.spans_around(self, series: SeriesKey, range: Range) -> List<Span> {
+  claim if @is_tiled(series) { @is_run_around(series, range, result) }
+
   below = if range.first > 1 { @last_span_through(series, range.first - 1) } else { none }
+  start = key_of(series, below?.range.first else 1)
+  proof bounds_by_number(start)
+  proof @follow_each_other(series)
+  spec is_tiled = @is_tiled(series)
+  spec lowest = below?.range.first else (@summaries.row(series)?.seen.first else 1)
   var found = List<Span>()
-  for row in @spans.all().under(series).from(key_of(series, below?.range.first else 1)) {
+  for row in @spans.all().under(series).from(start) {
+    spec next = if found.last() is some(last) { last.range.last + 1 } else { lowest }
+
+    invariant if is_tiled { spans.covers(found, lowest, next - 1) and lowest <= next }
+    invariant if is_tiled {
+      every span in found { @span_from(series, span.range.first) == span }
+    }
+
+    invariant if is_tiled and @has_seen(series, next) { @span_from(series, next) is not none }
+    invariant if is_tiled { next == lowest or @has_seen(series, next - 1) }
+    invariant if is_tiled {
+      every first: Number {
+        _rest.rows_left().has((series.0, series.1, first))
+          == (first >= next and @span_from(series, first) is not none)
+      }
+    }
+
     span = row.value()
+    prove if is_tiled { row.key().2 == next and @span_from(series, next) == span }
     found.push(span)
     if span.range.last > range.last { break }
   }
@@ -82,18 +173,32 @@ fn key_of(series: SeriesKey, first: Number) -> SpanKey { (series.0, series.1, fi
 
 // Makes a change to every number in `range`, and returns whether any of them then has a conflict.
 pub fn Tracker.apply(edit self, series: SeriesKey, range: Range, change: Change) -> Bool {
+  spec was = old self
+  claim every other: SeriesKey { other == series or @is_same_in(was, other) }
+  claim if was.is_tiled(series) { @is_tiled(series) }
+
+  // What's been seen grows just enough to cover `range`.
+  claim every number: Number {
+    @has_seen(series, number)
+      == (if was.summaries.row(series) is some(summary) {
+        min(summary.seen.first, range.first) <= number <= max(summary.seen.last, range.last)
+      } else {
+        range.first <= number <= range.last
+      })
+  }
+
+  // The change is made to the numbers in `range`. Any other that's new is unexplained, and the rest
+  // stay as they were.
+  claim every number: Number {
+    if was.is_tiled(series) and @has_seen(series, number) {
+      known = was.facts_of(series, number) else facts.unexplained(change.received)
+      @facts_of(series, number) == some(if range.has(number) { known.after(change) } else { known })
+    }
+  }
+
   before = @spans_around(series, range)
   after = spans.apply(before, range, change)
-
-  starts = Set.of(after.map(span => span.range.first))
-  for span in before {
-    if not starts.has(span.range.first) { @spans.remove(key_of(series, span.range.first)) }
-  }
-
-  for span in after {
-    key = key_of(series, span.range.first)
-    if @spans.get(key) != some(span) { @spans.put(key, span) }
-  }
+  @replace_run(series, before, after)
 
   var summary = @summaries.get(series) else Summary { seen: range, totals: Totals {} }
   summary.seen = summary.seen.spanning(range)
@@ -101,7 +206,45 @@ pub fn Tracker.apply(edit self, series: SeriesKey, range: Range, change: Change)
   for span in after { summary.totals.add(span.facts, span.range.size()) }
 
   @summaries.put(series, summary)
+  proof same_rows_elsewhere(was, self, series)
+  proof {
+    if was.is_tiled(series) { applied(was, self, series, range, before, after) }
+  }
+
   after.any(span => span.range.overlaps(range) and span.facts.has_conflict())
+}
+
+// Stores `after` in place of `before`, and writes only the spans that differ.
+fn Tracker.replace_run(edit self, series: SeriesKey, before: [Span], after: [Span]) {
+  proved require spans.is_ascending(after)
+  spec was = old self
+  claim identical(@summaries, was.summaries)
+  claim has_same_spans_elsewhere(was, self, series)
+  claim has_replaced(was, self, series, before, after)
+
+  starts = Set.of(after.map(span => span.range.first))
+  for at, span in before {
+    invariant has_same_spans_elsewhere(was, self, series)
+    invariant every first: Number {
+      is_removed = before[..at].any(it => it.range.first == first) and not starts.has(first)
+      @span_from(series, first) == if is_removed { none } else { was.span_from(series, first) }
+    }
+
+    if not starts.has(span.range.first) { @spans.remove(key_of(series, span.range.first)) }
+  }
+
+  spec thinned = self
+  for at, span in after {
+    invariant has_same_spans_elsewhere(was, self, series)
+    invariant every i in 0..at { @span_from(series, after[i].range.first) == after[i] }
+    invariant every first: Number {
+      after[..at].any(it => it.range.first == first)
+        or @span_from(series, first) == thinned.span_from(series, first)
+    }
+
+    key = key_of(series, span.range.first)
+    if @spans.get(key) != some(span) { @spans.put(key, span) }
+  }
 }
 
 fn Totals.add(edit self, known: facts.Facts, count: Int) {
