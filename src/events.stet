@@ -1,4 +1,6 @@
 // Records the events that registers send. Nothing here waits or reads a clock.
+part proofs/events
+
 import ./facts { Change, Claims, Effect }
 import ./ids { Company, InvoiceId, Number, RegisterName, Series, SeriesKey }
 import ./invoices { Action, Invoice, Mention }
@@ -6,7 +8,7 @@ import ./numbering { Move, SlipKind }
 import ./policy { Policy }
 import ./rejection { Rejection }
 import ./spans { Range }
-import ./state { Alert, State }
+import ./state { Alert, State, counts_find_invoices, is_live, recount }
 
 pub data Register { company: Company, name: RegisterName }
 
@@ -40,6 +42,8 @@ pub fn record(
   now: Moment,
   policy: Policy,
 ) -> List<Remark> {
+  claim if succeeds and (old state).is_valid() { state.is_valid() }
+
   effect = remember(edit state, register, event, now) else return [:repeat]
   series = (register.company, event.series)
   if state.tracker.has_more_spans(series, event.range(), policy.max_ranges_per_event) {
@@ -62,6 +66,10 @@ pub fn record(
     })
   }
 
+  proof {
+    if (old state).is_valid() { stays_valid(old state, state, register, event, change) }
+  }
+
   if is_over_quota(state, register.company, policy) { fail Rejection.quota }
   remarks
 }
@@ -73,6 +81,18 @@ fn is_over_quota(state: State, company: Company, policy: Policy) -> Bool {
 
 // Saves the event itself, and returns its effect on its numbers, or none if it was already saved.
 fn remember(edit state: State, register: Register, event: Event, now: Moment) -> Effect? {
+  claim identical(state, State {
+    ..old state,
+    invoices: state.invoices,
+    declarations: state.declarations,
+  })
+
+  claim if result is some(effect) {
+    is_counted(old state, state, register, event, effect)
+  } else {
+    identical(state, old state)
+  }
+
   Register { company, name } = register
   match event.subject {
     :invoice(action, number, id) => {
@@ -133,6 +153,8 @@ fn follow(
   at: Moment,
   policy: Policy,
 ) -> SlipKind? {
+  claim identical(state, State { ..old state, positions: state.positions, alerts: state.alerts })
+
   key = (series.0, series.1, move.register)
   (position, found) =
     numbering.follow(state.tracker, series, state.positions.get(key), move, policy.min_jump)

@@ -64,6 +64,8 @@ pub fn Facts.conflicts(self) -> List<Conflict> {
 pub fn Facts.has_conflict(self) -> Bool { not @conflicts().is_empty() }
 
 pub fn Facts.after(self, change: Change) -> Facts {
+  claim result.follows(self, change)
+
   // No event makes the server forget that a number has an invoice, or that it was voided.
   claim result.has_invoice() == (@has_invoice() or change.effect is :invoice(_))
   claim result.was_voided() == (@was_voided() or change.effect is :void)
@@ -95,4 +97,22 @@ fn Facts.outcome_after(self, change: Change) -> Outcome {
     (:void, _) => :voided
     (:invoice(claims), _) => :invoiced(claims, @was_voided())
   }
+}
+
+// Whether these are the facts that `was` should have after the change.
+pub spec fn Facts.follows(self, was: Facts, change: Change) -> Bool {
+  has_right_outcome = match change.effect {
+    :invoice(claims) => @outcome == :invoiced(claims, was.outcome is :voided | :invoiced(_, true))
+    :void => @outcome
+      == if was.outcome is :invoiced(claims, _) { :invoiced(claims, true) } else { Outcome.voided }
+    :reserve => @outcome
+      == if was.outcome is :open(_) { :open(change.received) } else { was.outcome }
+  }
+
+  has_right_outcome
+    and (@holders.is_sorted() or not was.holders.is_sorted())
+    and every name: RegisterName {
+      @holders.has(name)
+        == if name == change.register { change.effect is :reserve } else { was.holders.has(name) }
+    }
 }

@@ -59,7 +59,7 @@ pub fn apply(spans: [Span], range: Range, change: Change) -> List<Span> {
   // The change is made to the numbers in `range`, and the others are left as they were.
   claim every number in lowest..=highest {
     was = facts_at(spans, number) else facts.unexplained(change.received)
-    facts_at(result, number) == some(if range.has(number) { was.after(change) } else { was })
+    is_after(facts_at(result, number), was, number, range, change)
   }
 
   wider = widened(spans, range, change.received)
@@ -67,7 +67,7 @@ pub fn apply(spans: [Span], range: Range, change: Change) -> List<Span> {
   for at, span in wider {
     invariant covers(changed, lowest, if at == 0 { lowest - 1 } else { wider[at - 1].range.last })
     invariant every number: Int {
-      facts_at(changed, number) == facts_after(facts_at(wider[..at], number), number, range, change)
+      is_after(facts_at(changed, number), facts_at(wider[..at], number), number, range, change)
     }
 
     append_changed(edit changed, span, range, change)
@@ -83,9 +83,12 @@ pub fn apply(spans: [Span], range: Range, change: Change) -> List<Span> {
   changed
 }
 
-spec fn facts_after(known: Facts?, number: Int, range: Range, change: Change) -> Facts? {
-  was = known else return none
-  if range.has(number) { was.after(change) } else { was }
+pub spec fn is_after(now: Facts?, was: Facts?, number: Int, range: Range, change: Change) -> Bool {
+  if was is some(known) and range.first <= number <= range.last {
+    now is some(changed) and changed.follows(known, change)
+  } else {
+    now == was
+  }
 }
 
 // Adds unexplained numbers at either end, as far as it takes to cover `range`.
@@ -138,12 +141,11 @@ fn append_changed(edit spans: List<Span>, span: Span, range: Range, change: Chan
   )
   claim covers(spans, start, span.range.last)
   claim every number: Int {
-    facts_at(spans, number)
-      == if span.range.has(number) {
-        facts_after(span.facts, number, range, change)
-      } else {
-        facts_at(old spans, number)
-      }
+    if span.range.has(number) {
+      is_after(facts_at(spans, number), span.facts, number, range, change)
+    } else {
+      facts_at(spans, number) == facts_at(old spans, number)
+    }
   }
 
   Range { first, last } = span.range

@@ -1,7 +1,9 @@
 // The stored data, and the rules that every change to it has to follow.
+part proofs/state
+
 import server/saved_state
 import server/store
-import ./ids { Company, InvoiceId, Number, RegisterName, Series }
+import ./ids { Company, InvoiceId, Number, RegisterName, Series, SeriesKey }
 import ./invoices { Invoice }
 import ./numbering { Position, Slip }
 import ./rejection { Rejection }
@@ -50,11 +52,18 @@ pub State is saved_state.Stored {
 
     all_shown = after.invoices.all_changes(before.invoices, (key, _, _) => after.shows_invoice(key))
     tx.guard_rule("an invoice's number is used, and is flagged if it has another", all_shown)
+
+    // This one is proved of every change, and never runs.
+    if not tx.skips_proof {
+      proved require if before.is_valid() { after.is_valid() }
+    }
   }
 }
 
 // The register is back in use as soon as it reserves or issues another number.
 pub fn State.retire(edit self, key: PositionKey) {
+  claim identical(self, State { ..old self, positions: @positions })
+
   if not @positions.update(key, position => { position.is_retired = true }) {
     fail Rejection.missing
   }
@@ -71,4 +80,75 @@ fn State.shows_invoice(self, key: InvoiceKey) -> Bool {
   known = @tracker.span_at((company, series), number)?.facts else return false
   has_rival = @invoices.all().under((company, series, number)).limit(2).keys().size > 1
   known.has_invoice() and known.conflicts().has(:duplicate) == has_rival
+}
+
+// ## What's true of every saved state
+
+type Invoices = store.Table<InvoiceKey, Invoice, store.OnDisk>
+
+pub spec fn State.is_valid(self) -> Bool {
+  every series: SeriesKey {
+    @tracker.is_tiled(series) and every number: Number { @counts_invoices(series, number) }
+  }
+}
+
+// A number is shown as used exactly if an invoice is saved for it, and its counts are right.
+pub spec fn State.counts_invoices(self, series: SeriesKey, number: Int) -> Bool {
+  total = total_of(@invoices, series, number)
+  live = live_of(@invoices, series, number)
+  if @tracker.facts_of(series, number)?.outcome is some(:invoiced(claims, _)) {
+    total > 0 and claims.total == total and claims.live == live
+  } else {
+    total == 0 and live == 0
+  }
+}
+
+pub spec fn total_of(saved: Invoices, series: SeriesKey, number: Int) -> Int {
+  saved.entries().count(row => is_for(row.0, series, number))
+}
+
+pub spec fn live_of(saved: Invoices, series: SeriesKey, number: Int) -> Int {
+  saved.entries().count(row => is_for(row.0, series, number) and is_live(row.1))
+}
+
+pub spec fn is_for(key: InvoiceKey, series: SeriesKey, number: Int) -> Bool {
+  key.0 == series.0 and key.1 == series.1 and key.2 == number
+}
+
+pub spec fn is_live(invoice: Invoice?) -> Bool {
+  invoice is some(it) and every mention in it.mentions { mention.action is :issue }
+}
+
+pub proof fn new_state_is_valid() { claim State {}.is_valid() }
+
+// What that means for an accountant.
+pub proof fn invoices_are_shown(state: State, series: SeriesKey, number: Number) {
+  require state.is_valid()
+
+  spec known = state.tracker.facts_of(series, number)
+
+  // A number is flagged as a duplicate exactly if different invoices claim it.
+  claim (known is some(it) and it.conflicts().has(:duplicate))
+    == has_rivals(state.invoices, series, number)
+
+  // It's issued or canceled exactly if it has an invoice, and issued if one isn't canceled.
+  claim (known?.status() is some(:issued | :canceled)) == any key: InvoiceKey {
+    is_for(key, series, number) and state.invoices.row(key) is not none
+  }
+
+  claim (known?.status() is some(:issued)) == any key: InvoiceKey {
+    is_for(key, series, number) and is_live(state.invoices.row(key))
+  }
+
+  prove state.counts_invoices(series, number)
+  counts_find_invoices(state.invoices, series, number)
+  two_are_rivals(state.invoices, series, number)
+}
+
+spec fn has_rivals(saved: Invoices, series: SeriesKey, number: Int) -> Bool {
+  any a: InvoiceKey {
+    is_for(a, series, number) and saved.row(a) is not none and any b: InvoiceKey {
+      is_for(b, series, number) and saved.row(b) is not none and a != b
+    }
+  }
 }

@@ -84,6 +84,28 @@ pub spec fn Tracker.is_tiled(self, series: SeriesKey) -> Bool {
   }
 }
 
+// What's been seen has grown just enough to cover `range`, and the change is made to the numbers in
+// it. Any other number that's new is unexplained, and the rest are as they were.
+pub spec fn Tracker.has_applied(
+  self,
+  was: Tracker,
+  series: SeriesKey,
+  range: Range,
+  change: Change,
+) -> Bool {
+  seen = was.summaries.row(series)?.seen else range
+  every number: Number {
+    known = was.facts_of(series, number) else facts.unexplained(change.received)
+    if range.first <= number <= range.last {
+      @facts_of(series, number) is some(now) and now.follows(known, change)
+    } else if min(seen.first, range.first) <= number <= max(seen.last, range.last) {
+      @facts_of(series, number) == known
+    } else {
+      @facts_of(series, number) is none
+    }
+  }
+}
+
 // Everything that's stored about the series is as it is in `other`.
 pub spec fn Tracker.is_same_in(self, other: Tracker, series: SeriesKey) -> Bool {
   @summaries.row(series) == other.summaries.row(series)
@@ -175,25 +197,8 @@ fn key_of(series: SeriesKey, first: Number) -> SpanKey { (series.0, series.1, fi
 pub fn Tracker.apply(edit self, series: SeriesKey, range: Range, change: Change) -> Bool {
   spec was = old self
   claim every other: SeriesKey { other == series or @is_same_in(was, other) }
-  claim if was.is_tiled(series) { @is_tiled(series) }
-
-  // What's been seen grows just enough to cover `range`.
-  claim every number: Number {
-    @has_seen(series, number)
-      == (if was.summaries.row(series) is some(summary) {
-        min(summary.seen.first, range.first) <= number <= max(summary.seen.last, range.last)
-      } else {
-        range.first <= number <= range.last
-      })
-  }
-
-  // The change is made to the numbers in `range`. Any other that's new is unexplained, and the rest
-  // stay as they were.
-  claim every number: Number {
-    if was.is_tiled(series) and @has_seen(series, number) {
-      known = was.facts_of(series, number) else facts.unexplained(change.received)
-      @facts_of(series, number) == some(if range.has(number) { known.after(change) } else { known })
-    }
+  claim if was.is_tiled(series) {
+    @is_tiled(series) and @has_applied(was, series, range, change)
   }
 
   before = @spans_around(series, range)

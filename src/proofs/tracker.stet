@@ -74,6 +74,15 @@ proof fn Tracker.one_is_followed(self, series: SeriesKey, first: Int) {
   }
 }
 
+pub proof fn Tracker.same_rows_give_same_facts(self, was: Tracker, series: SeriesKey) {
+  require @is_same_in(was, series)
+  claim every number: Number { @facts_of(series, number) == was.facts_of(series, number) } by {
+    prove @start_of(series, number) == was.start_of(series, number)
+  }
+
+  claim @is_tiled(series) == was.is_tiled(series)
+}
+
 // ## Replacing a run
 
 spec fn has_same_spans_elsewhere(was: Tracker, now: Tracker, series: SeriesKey) -> Bool {
