@@ -34,6 +34,35 @@ pub fn Event.range(self) -> Range {
   }
 }
 
+// Records the events in order, and returns the remarks on each. If this fails, discard the state.
+pub fn record_all(
+  edit state: State,
+  register: Register,
+  batch: [Event],
+  now: Moment,
+  policy: Policy,
+) -> List<List<Remark>> {
+  spec was = old state
+  claim if succeeds and was.is_valid() { state.is_valid() }
+  claim if succeeds { result.size == batch.size and state.keeps_events(was) }
+  claim if succeeds {
+    every event in batch { is_saved(state, register, event) }
+  }
+
+  var remarks = List<List<Remark>>()
+  for at, event in batch {
+    invariant every i in 0..at { is_saved(state, register, batch[i]) }
+
+    spec before = state
+    remarks.push(record(edit state, register, event, now, policy))
+    prove every i in 0..at { is_saved(state, register, batch[i]) } by {
+      stays_saved(before, state, register, batch[i])
+    }
+  }
+
+  remarks
+}
+
 // If this fails, discard the state, since some of it may have been changed.
 pub fn record(
   edit state: State,
@@ -42,7 +71,22 @@ pub fn record(
   now: Moment,
   policy: Policy,
 ) -> List<Remark> {
-  claim if succeeds and (old state).is_valid() { state.is_valid() }
+  spec was = old state
+  claim if succeeds and was.is_valid() { state.is_valid() }
+
+  // The event is saved, and no earlier one is lost. Sending it again changes nothing.
+  claim if succeeds { is_saved(state, register, event) and state.keeps_events(was) }
+  claim if is_saved(was, register, event) {
+    succeeds and result == [:repeat] and identical(state, was)
+  }
+
+  // Any other event isn't called a repeat, and shows on each of its numbers.
+  claim if succeeds and not is_saved(was, register, event) {
+    not result.has(:repeat) and (not was.is_valid() or is_shown(state, register, event))
+  }
+
+  // It ends no reservation but the register's own, of the numbers that it names.
+  claim if succeeds and was.is_valid() { keeps_other_reservations(was, state, register, event) }
 
   effect = remember(edit state, register, event, now) else return [:repeat]
   series = (register.company, event.series)
@@ -87,6 +131,8 @@ fn remember(edit state: State, register: Register, event: Event, now: Moment) ->
     declarations: state.declarations,
   })
 
+  claim is_saved(state, register, event) and state.keeps_events(old state)
+  claim (result is none) == is_saved(old state, register, event)
   claim if result is some(effect) {
     is_counted(old state, state, register, event, effect)
   } else {
@@ -165,4 +211,49 @@ fn follow(
   number = if latest is some((_, _, previous)) { previous + 1 } else { 1 }
   state.alerts.insert((series.0, series.1, number), Alert { register: move.register, slip, at })
   slip.kind
+}
+
+// ## What claims say of an event
+
+pub spec fn is_saved(state: State, register: Register, event: Event) -> Bool {
+  Register { company, name } = register
+  match event.subject {
+    :invoice(action, number, id) => state.invoices.row((company, event.series, number, id))
+        is some(invoice)
+      and any mention in invoice.mentions { mention.action == action and mention.register == name }
+    :range(declaration, Range { first, last }) => state.declarations.row(
+      (company, event.series, first, last, declaration.name, name, event.at)
+    ) is not none
+  }
+}
+
+// Every change keeps the earlier events, so one that's saved is a repeat from then on.
+pub proof fn stays_saved(before: State, after: State, register: Register, event: Event) {
+  require after.keeps_events(before), is_saved(before, register, event)
+  claim is_saved(after, register, event)
+}
+
+spec fn is_shown(state: State, register: Register, event: Event) -> Bool {
+  every number: Number {
+    if event.range().first <= number <= event.range().last {
+      state.tracker.facts_of((register.company, event.series), number) is some(known)
+        and match event.subject {
+          :invoice(_, _, _) => known.outcome is :invoiced(_, _)
+          :range(:void, _) => known.outcome is :voided | :invoiced(_, true)
+          :range(:reserve, _) => known.holders.has(register.name)
+        }
+    }
+  }
+}
+
+spec fn keeps_other_reservations(was: State, now: State, register: Register, event: Event) -> Bool {
+  every number: Number {
+    if was.tracker.facts_of((register.company, event.series), number) is some(known) {
+      now.tracker.facts_of((register.company, event.series), number) is some(later)
+        and every name in known.holders {
+          later.holders.has(name)
+            or (name == register.name and event.range().first <= number <= event.range().last)
+        }
+    }
+  }
 }

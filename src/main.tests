@@ -194,6 +194,22 @@ test "an acknowledged event survives a power failure" {
   })
 }
 
+test "every kind of event is still a repeat after a restart, whatever its time" {
+  with_server(() => {
+    at = each("2027-01-07T09:00:00.123456789-03:00", "0001-01-01T00:00:00Z", "9999-12-31T23:59:59Z")
+    lines = "RESERVE {at} 65-1 1 5\nISSUE {at} 65-1 1 a\nCANCEL {at} 65-1 1 a\nVOID {at} 65-1 2 3"
+    connect("till")
+    expect send("till", lines) == "OK\nOK\nOK\nOK"
+
+    power_loss()
+    scenarios.close("till")
+    start(arguments)
+    connect("till")
+    expect send("till", lines) == "OK repeat\nOK repeat\nOK repeat\nOK repeat"
+    expect list("RANGES") == ["1 1 canceled", "2 3 voided", "4 5 pending reserved=till"]
+  })
+}
+
 test "an event that can't be saved isn't acknowledged" {
   with_server(() => {
     connect("till")

@@ -92,6 +92,18 @@ pub spec fn State.is_valid(self) -> Bool {
   }
 }
 
+// Every event that was saved still is, just as it was.
+pub spec fn State.keeps_events(self, before: State) -> Bool {
+  (every key: InvoiceKey {
+    if before.invoices.row(key) is some(was) {
+      @invoices.row(key) is some(now) and was.mentions.is_prefix_of(now.mentions)
+    }
+  })
+    and (every key: DeclarationKey {
+      before.declarations.row(key) is none or @declarations.row(key) == before.declarations.row(key)
+    })
+}
+
 // A number is shown as used exactly if an invoice is saved for it, and its counts are right.
 pub spec fn State.counts_invoices(self, series: SeriesKey, number: Int) -> Bool {
   total = total_of(@invoices, series, number)

@@ -3,6 +3,7 @@ import error
 import net
 import server/listener
 import server/rules
+import server/saved_state
 import server/store { Page }
 import ./access { Access }
 import ./events { Event, Register, Remark }
@@ -11,7 +12,7 @@ import ./presence { Presence }
 import ./protocol
 import ./rejection { Rejection }
 import ./reports { Present }
-import ./state { database }
+import ./state { State, database }
 
 const max_line_size = 1_024
 
@@ -105,6 +106,11 @@ fn save_and_acknowledge(
   batch: [Event],
   policy: Policy,
 ) {
+  // Nothing is sent but the acknowledgments of what has just been saved.
+  claim before listener.Connection.send(_, sent) {
+    last save returned reply and sent == reply.bytes
+  }
+
   replies = save(register, batch, policy) catch Rejection(_) {
     // Nothing was saved. Going one at a time keeps the events before the one that's rejected.
     for event in batch { connection.send(save(register, [event], policy)) }
@@ -117,14 +123,23 @@ fn save_and_acknowledge(
 
 // Records the events in one change, and returns their acknowledgments once it's on disk.
 fn save(register: Register, batch: [Event], policy: Policy) -> Text {
-  database.change(rules.no_caller(), (state, tx) => {
-    var replies = ""
-    for event in batch {
-      replies.add(acknowledgment(events.record(edit state, register, event, tx.now, policy)))
+  // The reply comes from a change that recorded this whole batch, and that the store has synced.
+  claim if succeeds {
+    any saved_state.Database<State>.change<List<List<Remark>>>(_, _) returned remarks {
+      result == acknowledgments(remarks)
+        and any events.record_all(_, who, recorded, _, _) returned made {
+          who == register and recorded == batch and made == remarks
+        }
     }
+  }
 
-    replies
-  })
+  acknowledgments(database.change(rules.no_caller(), (state, tx) => {
+    events.record_all(edit state, register, batch, tx.now, policy)
+  }))
+}
+
+fn acknowledgments(batch: [List<Remark>]) -> Text {
+  batch.map(remarks => acknowledgment(remarks)).join("")
 }
 
 fn acknowledgment(remarks: [Remark]) -> Text {
