@@ -29,6 +29,12 @@ pub fn load(file: Path) -> Access {
 
 // Returns the company that a register's token belongs to.
 pub fn Access.company(self, socket: net.Conn, token: Str) -> Company {
+  // A company's token is accepted, and no other is.
+  claim if succeeds { is_owner(token, result) and @companies.has(result) }
+  claim if fails {
+    every name in @companies { not is_owner(token, name) }
+  }
+
   name = @owner(socket, token)
   if not @companies.has(name) { fail Rejection.denied }
   Company.of(name) else panic("`load` checked each company's name")
@@ -36,6 +42,12 @@ pub fn Access.company(self, socket: net.Conn, token: Str) -> Company {
 
 // Returns the name of the staff member that a token belongs to.
 pub fn Access.staff_member(self, socket: net.Conn, token: Str) -> Text {
+  // A staff member's token is accepted, and no other is.
+  claim if succeeds { is_owner(token, result) and @staff.has(result) }
+  claim if fails {
+    every name in @staff { not is_owner(token, name) }
+  }
+
   name = @owner(socket, token)
   if not @staff.has(name) { fail Rejection.denied }
   name
@@ -46,5 +58,12 @@ fn Access.owner(self, socket: net.Conn, token: Str) -> Text {
     :valid(name) => name
     :invalid => fail Rejection.denied
     :try_later => fail Rejection.later
+  }
+}
+
+// The token has been checked, and is this name's.
+spec fn is_owner(token: Str, name: Str) -> Bool {
+  any auth_throttle.verify_token_text(_, checked, _) returned outcome {
+    checked == token and outcome is :valid(owner) and owner == name
   }
 }

@@ -45,6 +45,10 @@ pub fn record_all(
   spec was = old state
   claim if succeeds and was.is_valid() { state.is_valid() }
   claim if succeeds { result.size == batch.size and state.keeps_events(was) }
+  claim every series: SeriesKey {
+    series.0 == register.company or state.is_same_in(was, series)
+  }
+
   claim if succeeds {
     every event in batch { is_saved(state, register, event) }
   }
@@ -73,6 +77,11 @@ pub fn record(
 ) -> List<Remark> {
   spec was = old state
   claim if succeeds and was.is_valid() { state.is_valid() }
+
+  // It writes only to the event's series, of the register's own company.
+  claim every series: SeriesKey {
+    series == (register.company, event.series) or state.is_same_in(was, series)
+  }
 
   // The event is saved, and no earlier one is lost. Sending it again changes nothing.
   claim if succeeds { is_saved(state, register, event) and state.keeps_events(was) }

@@ -19,16 +19,20 @@ fn Step.range(self) -> Range {
   }
 }
 
-fn run(edit state: State, step: Step, policy: Policy = Policy { min_jump: 3 }) -> List<Remark> {
-  subject: Subject = match step.deed {
-    :reserve(_, _) => :range(:reserve, step.range())
-    :void(_, _) => :range(:void, step.range())
+fn Step.event(self) -> Event {
+  subject: Subject = match @deed {
+    :reserve(_, _) => :range(:reserve, @range())
+    :void(_, _) => :range(:void, @range())
     :issue(number, paper) => :invoice(:issue, number, paper.name)
     :cancel(number, paper) => :invoice(:cancel, number, paper.name)
   }
 
-  event = Event { at: Moment.epoch(), series, subject }
-  record(edit state, Register { company, name: step.who.name }, event, Moment.epoch(), policy)
+  Event { at: Moment.epoch(), series, subject }
+}
+
+fn run(edit state: State, step: Step, policy: Policy = Policy { min_jump: 3 }) -> List<Remark> {
+  register = Register { company, name: step.who.name }
+  record(edit state, register, step.event(), Moment.epoch(), policy)
 }
 
 fn state_after(steps: [Step]) -> State {
@@ -150,4 +154,60 @@ test "a company at its quota of registers can still use those that it has" {
   var state = state_after([Step { who: :ann, deed: :issue(1, :x) }])
   expect run(edit state, Step { who: :ann, deed: :issue(2, :x) }, policy) == []
   expect run(edit state, Step { who: :bob, deed: :issue(3, :x) }, policy) fails Rejection.quota
+}
+
+test "an event may cover only so many ranges, and one that's shared counts for each holder" {
+  policy = Policy { max_ranges_per_event: 2 }
+  var state =
+    state_after([Step { who: :ann, deed: :issue(1, :x) }, Step { who: :ann, deed: :reserve(3, 4) }])
+  void = Step { who: :cyd, deed: :void(1, 4) }
+  var unshared = copy state
+  expect run(edit unshared, void, policy) succeeds
+
+  _ = run(edit state, Step { who: :bob, deed: :reserve(3, 4) })
+  expect run(edit state, void, policy) fails Rejection.wide
+}
+
+// ## Keeping companies apart
+
+// The first one's CPF is how our company's CNPJ begins, and the second sorts just after it.
+const neighbors: List<Company> = ["11222333000", "11222333000182"]
+
+type Turn = ours(Step) | theirs(is_below: Bool, step: Step)
+
+// Returns all that our company's registers are told. A leak through a limit only shows near it, so
+// these limits are tiny.
+fn our_replies(turns: [Turn]) -> List<Text> {
+  policy = Policy {
+    min_jump: 3,
+    max_ranges_per_company: 6,
+    max_registers_per_company: 2,
+    max_ranges_per_event: 3,
+  }
+
+  var state = State {}, replies = List<Text>()
+  for turn in turns {
+    (owner, step) = match turn {
+      :ours(step) => (company, step)
+      :theirs(is_below, step) => (neighbors[if is_below { 0 } else { 1 }], step)
+    }
+
+    var draft = copy state
+    register = Register { company: owner, name: step.who.name }
+    reply = {
+      remarks = record(edit draft, register, step.event(), Moment.epoch(), policy)
+      state = draft
+      "OK {remarks}"
+    } catch reason {
+      "ERR {reason}"
+    }
+
+    if turn is :ours(_) { replies.push(reply) }
+  }
+
+  replies
+}
+
+test "no reply or refusal depends on what another company has sent" (turns: List<Turn>) {
+  expect our_replies(turns) == our_replies(turns.filter(turn => turn is :ours(_)))
 }

@@ -13,6 +13,16 @@ import ./presence { Connections, Presence }
 import ./state { database }
 import ./talk
 
+// A connection's events are recorded only for the company whose token it gave.
+claim before talk.save(register, _, _) inside talk.handle_connection {
+  any Access.company returned company { register.company == company }
+}
+
+// Reports are read, and registers retired, only on a connection that gave a support token.
+claim before talk.respond_to_support inside talk.handle_connection {
+  Access.staff_member returned _
+}
+
 // Audits invoice numbering for gaps and conflicts.
 data Options is cli.Cli {
   listen: net.Address,  // where clients connect

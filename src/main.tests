@@ -104,7 +104,13 @@ test "a register can't read reports, and support staff can't send events" {
     expect ask(event("ISSUE 1 a")) == "ERR unknown"
 
     connect("till")
-    expect_last_reply("till", "INVOICES {bakery} 65-1 1", "ERR unknown")
+    request = each(
+      "INVOICES {bakery} 65-1 1",
+      "RANGES",
+      "RETIRE {bakery} 65-1 till",
+      "SUPPORT the-bakery-secret-token",
+    )
+    expect_last_reply("till", request, "ERR unknown")
   })
 }
 

@@ -63,6 +63,15 @@ pub State is saved_state.Stored {
 // The register is back in use as soon as it reserves or issues another number.
 pub fn State.retire(edit self, key: PositionKey) {
   claim identical(self, State { ..old self, positions: @positions })
+  claim every other: PositionKey {
+    other == key or @positions.row(other) == (old self).positions.row(other)
+  }
+
+  claim if (old self).positions.row(key) is some(was) {
+    succeeds and @positions.row(key) == Position { ..was, is_retired: true }
+  } else {
+    fails
+  }
 
   if not @positions.update(key, position => { position.is_retired = true }) {
     fail Rejection.missing
@@ -101,6 +110,23 @@ pub spec fn State.keeps_events(self, before: State) -> Bool {
   })
     and (every key: DeclarationKey {
       before.declarations.row(key) is none or @declarations.row(key) == before.declarations.row(key)
+    })
+}
+
+// Every table has the same rows for the series as it does in `other`.
+pub spec fn State.is_same_in(self, other: State, series: SeriesKey) -> Bool {
+  @tracker.is_same_in(other.tracker, series)
+    and (every key: PositionKey {
+      (key.0, key.1) != series or @positions.row(key) == other.positions.row(key)
+    })
+    and (every key: AlertKey {
+      (key.0, key.1) != series or @alerts.row(key) == other.alerts.row(key)
+    })
+    and (every key: InvoiceKey {
+      (key.0, key.1) != series or @invoices.row(key) == other.invoices.row(key)
+    })
+    and (every key: DeclarationKey {
+      (key.0, key.1) != series or @declarations.row(key) == other.declarations.row(key)
     })
 }
 

@@ -7,6 +7,7 @@ import server/saved_state
 import server/store { Page }
 import ./access { Access }
 import ./events { Event, Register, Remark }
+import ./ids { SeriesKey }
 import ./policy { Policy }
 import ./presence { Presence }
 import ./protocol
@@ -29,6 +30,9 @@ pub const options: listener.Options = listener.Options {
 // A failure closes the connection, so none of a register's later events can overtake the one that
 // failed.
 pub fn handle_connection(edit connection: listener.Connection, access: Access, policy: Policy) {
+  // There's no other way to the data. The claims in main.stet say who may reach these two.
+  claim never uses saved_state.Store except [save, respond_to_support]
+
   serve(edit connection, access, policy) catch e {
     match e {
       Rejection(reason) => connection.send("ERR {reason.name}\n")
@@ -134,6 +138,10 @@ fn save(register: Register, batch: [Event], policy: Policy) -> Text {
   }
 
   acknowledgments(database.change(rules.no_caller(), (state, tx) => {
+    claim every series: SeriesKey {
+      series.0 == register.company or state.is_same_in(old state, series)
+    }
+
     events.record_all(edit state, register, batch, tx.now, policy)
   }))
 }
