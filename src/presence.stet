@@ -14,6 +14,8 @@ pub type Connections {
   by_register: Map<Register, Map<Int, MonotonicTime?>> = Map(),
   last_id: Int = 0,
 }
+  // A register with no connection isn't listed, where it would seem to have synced on all of them.
+  claim every _, syncs in @by_register { syncs.size > 0 }
 
 // One connection. However its task ends, the server stops counting it.
 pub unique type Session { register: Register, id: Int } cleanup Presence.close(register, id)
@@ -24,16 +26,31 @@ pub fn Session.mark_synced(self) { Presence.set_synced_at(@register, @id, Clock.
 pub fn Session.mark_busy(self) { Presence.set_synced_at(@register, @id, none) }
 
 fn Connections.open(edit self, register: Register) -> Session {
+  claim result.register == register and @syncs_on(register, result.id) == some(none)
+  claim @has_same_others(old self, register)
+
   @last_id += 1
-  @set_synced_at(register, @last_id, none)
+  @by_register.get_or_insert(register, Map()).put(@last_id, none)
   Session { register, id: @last_id }
 }
 
 fn Connections.set_synced_at(edit self, register: Register, id: Int, time: MonotonicTime?) {
+  claim every other: Int {
+    @syncs_on(register, other)
+      == if other == id { some(time) } else { (old self).syncs_on(register, other) }
+  }
+
+  claim @has_same_others(old self, register)
+
   @by_register.get_or_insert(register, Map()).put(id, time)
 }
 
 fn Connections.close(edit self, register: Register, id: Int) {
+  // The connection is gone, and the register is offline until it syncs again.
+  claim @syncs_on(register, id) is none
+  claim every now: MonotonicTime { not @is_online(register, now) }
+  claim @has_same_others(old self, register)
+
   edit others = @by_register.get(register) else return
   others.swap_remove(id)
 
@@ -45,6 +62,8 @@ fn Connections.close(edit self, register: Register, id: Int) {
 
 // Any of a register's connections may have events to send, so all of them have to be synced.
 fn Connections.online(self, now: MonotonicTime) -> Set<Register> {
+  claim every register: Register { result.has(register) == @is_online(register, now) }
+
   var found = Set<Register>()
   for register, syncs in @by_register {
     if syncs.all((_, sync) => sync is some(time) and now - time < sync_lifetime) {
@@ -53,4 +72,23 @@ fn Connections.online(self, now: MonotonicTime) -> Set<Register> {
   }
 
   found
+}
+
+// ## What claims say
+
+// It's connected, and on each connection the last thing it sent was a SYNC, under a minute ago.
+spec fn Connections.is_online(self, register: Register, now: MonotonicTime) -> Bool {
+  syncs = @by_register.get(register) else return false
+  syncs.size > 0 and every _, sync in syncs { sync is some(time) and now - time < 1m }
+}
+
+// This is none if there's no such connection.
+spec fn Connections.syncs_on(self, register: Register, id: Int) -> (MonotonicTime?)? {
+  (try @by_register.get(register)).get(id)
+}
+
+spec fn Connections.has_same_others(self, was: Connections, register: Register) -> Bool {
+  every other: Register {
+    other == register or identical(@by_register.get(other), was.by_register.get(other))
+  }
 }

@@ -72,6 +72,18 @@ fn next_line(edit connection: listener.Connection) -> List<u8> {
 // ## Registers
 
 fn serve_register(edit connection: listener.Connection, register: Register, policy: Policy) {
+  claim before Presence.open(who) { who == register }
+  claim before save(who, _, _) { who == register }
+
+  // Only a SYNC puts the register online, and it's offline before any later event is recorded.
+  claim before Presence.set_synced_at(_, _, time) {
+    time is none or last protocol.parse_register_request returned :sync
+  }
+
+  claim before save {
+    last Presence.set_synced_at(_, _, time) returned _ and time is none
+  }
+
   session = Presence.open(register)
   connection.send("OK\n")
   loop {
@@ -170,6 +182,15 @@ fn serve_support(edit connection: listener.Connection, staff_member: Str, policy
 }
 
 fn respond_to_support(line: [u8], staff_member: Str, policy: Policy) -> Text {
+  // A report is told who is really online, and from when a gap is overdue by the server's clock.
+  claim before reports.answer(_, _, present) {
+    (any Presence.online returned online { identical(present.online, online) })
+      and any Clock.now returned now { present.cutoff == now - policy.overdue_after }
+  }
+
+  // The data is no older than the list of who is online.
+  claim before saved_state.Database.state { Presence.online returned _ }
+
   match protocol.parse_support_request(line) {
     :query(query) => {
       // Nothing waits between these two reads, so the state has every event of each online
