@@ -1,6 +1,7 @@
 // Answers the queries of support staff. Nothing here waits or reads a clock.
 import server/store { Page }
 import ./events { Register }
+import ./gaps { Gap, Present, Proposal, Window }
 import ./ids { Company, InvoiceId, Number, Scope, Series, SeriesKey }
 import ./invoices { Invoice }
 import ./numbering { Position }
@@ -8,7 +9,6 @@ import ./rejection { Rejection }
 import ./spans { Span }
 import ./state { Alert, PositionKey, State }
 import ./tracker { SpanKey, Summary }
-import ./voiding { Member }
 
 const page_size = 1_000
 
@@ -25,10 +25,16 @@ pub type Topic =
   | registers(Scope)
   | invoices(company: Company, series: Series, number: Number)
 
-// What a report needs to know about the present. A gap that dates from `cutoff` is just overdue.
-pub data Present { online: Set<Register>, cutoff: Moment }
-
 pub fn answer(state: State, query: Query, present: Present) -> Page<Text> {
+  // Each line of CANDIDATES is a range that it's harmless to void.
+  claim if succeeds and query.topic is :candidates(_) and state.is_valid() {
+    every line in result.items {
+      any proposal: Proposal {
+        line == proposal_line(proposal) and gaps.is_harmless(state, proposal, present)
+      }
+    }
+  }
+
   Query { topic, cursor } = query
   Scope { first, last } = topic.scope()
   summaries = state.tracker.summaries.all().from(first).through(last)
@@ -45,10 +51,14 @@ pub fn answer(state: State, query: Query, present: Present) -> Page<Text> {
       .from(first)
       .through(last)
       .page(cursor, page_size, (key, span) => range_line(key, span))
-    :gaps(scope) => list_gaps(state, scope, cursor, present, gap_lines)
-    :candidates(scope) => list_gaps(state, scope, cursor, present, (gaps, members) => {
-      voiding.candidates(gaps, members, present.cutoff).map(range => "{range.first} {range.last}")
-    })
+    :gaps(scope) => {
+      page = gaps.list(state, Window { scope, cursor, size: page_size }, present)
+      Page { items: page.items.map(gap => gap_line(gap)), next: page.next }
+    }
+    :candidates(scope) => {
+      page = gaps.propose(state, Window { scope, cursor, size: page_size }, present)
+      Page { items: page.items.map(proposal => proposal_line(proposal)), next: page.next }
+    }
     :conflicts(_) => state.tracker.spans
       .all_by(it => it.conflicts)
       .from(first)
@@ -82,36 +92,6 @@ fn Topic.scope(self) -> Scope {
   }
 }
 
-// Reads a page of overdue gaps, and has `describe` write the lines for each series on it.
-fn list_gaps(
-  state: State,
-  scope: Scope,
-  cursor: Str,
-  present: Present,
-  describe: fn([Span], [Member]) -> List<Text>,
-) -> Page<Text> {
-  gaps = state.tracker.spans.all_by(it => it.gaps).from(scope.first).through(scope.last)
-  page = gaps.page<(SeriesKey, Span)>(cursor, page_size, (key, span) => {
-    if voiding.is_overdue(span, present.cutoff) { ((key.0, key.1), span) } else { none }
-  })
-
-  var lines = List<Text>()
-  for group in page.items.chunks_by(item => item.0) {
-    series = group[0].0
-    for line in describe(group.map(item => item.1), members_of(state, series, present.online)) {
-      lines.push("{series.0} {series.1} {line}")
-    }
-  }
-
-  Page { items: lines, next: page.next }
-}
-
-fn members_of(state: State, series: SeriesKey, online: Set<Register>) -> List<Member> {
-  state.positions.all().under(series).to_list().map((((company, _, name), position)) => {
-    Member { name, position, is_online: online.has(Register { company, name }) }
-  })
-}
-
 // ## Lines
 
 fn series_line(series: SeriesKey, summary: Summary) -> Text {
@@ -123,17 +103,21 @@ fn series_line(series: SeriesKey, summary: Summary) -> Text {
 
 fn range_line(key: SpanKey, span: Span) -> Text { "{key.0} {key.1} {span_text(span)}" }
 
-fn gap_lines(gaps: [Span], members: [Member]) -> List<Text> {
-  gaps.map(gap => {
-    :open(since) = gap.facts.outcome else panic("an overdue span is a gap")
-    verdict = match voiding.obstacle(gap, members) {
-      none => "voidable"
-      some(:offline(name)) => "offline={name}"
-      some(:upcoming(name)) => "upcoming={name}"
-    }
+fn gap_line(gap: Gap) -> Text {
+  Gap { series, span, obstacle } = gap
+  :open(since) = span.facts.outcome else panic("an overdue span is a gap")
+  verdict = match obstacle {
+    none => "voidable"
+    some(:offline(name)) => "offline={name}"
+    some(:upcoming(name)) => "upcoming={name}"
+  }
 
-    "{span_text(gap)} since={since} {verdict}"
-  })
+  "{series.0} {series.1} {span_text(span)} since={since} {verdict}"
+}
+
+fn proposal_line(proposal: Proposal) -> Text {
+  Proposal { series, range } = proposal
+  "{series.0} {series.1} {range.first} {range.last}"
 }
 
 fn span_text(span: Span) -> Text {

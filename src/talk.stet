@@ -7,12 +7,13 @@ import server/saved_state
 import server/store { Page }
 import ./access { Access }
 import ./events { Event, Register, Remark }
+import ./gaps { Present }
 import ./ids { SeriesKey }
 import ./policy { Policy }
 import ./presence { Presence }
 import ./protocol
 import ./rejection { Rejection }
-import ./reports { Present }
+import ./reports
 import ./state { State, database }
 
 const max_line_size = 1_024

@@ -101,7 +101,7 @@ pub spec fn is_voidable(span: Span, members: [Member], cutoff: Moment) -> Bool {
   span.facts.outcome is :open(since) and since <= cutoff and is_free(span, members)
 }
 
-spec fn is_free(gap: Span, members: [Member]) -> Bool {
+pub spec fn is_free(gap: Span, members: [Member]) -> Bool {
   (every holder in gap.facts.holders { is_online(holder, members) })
     and (every member in members { member.is_online or member.position.is_retired })
     and (every member in members { not is_upcoming(gap, member) })
@@ -111,7 +111,7 @@ spec fn is_online(name: RegisterName, members: [Member]) -> Bool {
   any member in members { member.name == name and member.is_online }
 }
 
-spec fn is_upcoming(gap: Span, member: Member) -> Bool {
+pub spec fn is_upcoming(gap: Span, member: Member) -> Bool {
   Position { claimed, issued, is_retired } = member.position
   Range { first, last } = gap.range
   if gap.facts.holders.size == 0 {

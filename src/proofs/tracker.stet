@@ -29,7 +29,7 @@ spec fn Tracker.is_run_around(self, series: SeriesKey, range: Range, run: [Span]
 }
 
 // A stored span has the facts of each of its numbers.
-proof fn Tracker.span_gives_facts(self, series: SeriesKey, first: Int, number: Int) {
+pub proof fn Tracker.span_gives_facts(self, series: SeriesKey, first: Int, number: Int) {
   require @has_no_overlap(series)
   claim if @span_from(series, first) is some(span) and first <= number <= span.range.last {
     @start_of(series, number) == first and @facts_of(series, number) == span.facts
