@@ -519,3 +519,15 @@ test "a mistyped query leaves the connection open" {
     expect ask("HELP\nINVOICES {bakery}\nINVOICES bakery 65-1 1") == "ERR unknown\nERR bad\nERR bad"
   })
 }
+
+test "a long listing is sent in pages" {
+  with_server(() => {
+    connect("till")
+    odd_numbers = List.filled_by(501, i => "ISSUE {2 * i + 1} a")
+    _ = report("till", odd_numbers)
+    first = ask("RANGES {bakery}").lines().map(line => "{line}")
+    ["MORE", "1000", cursor] = first[0].words().list() else panic("no cursor in {first[0]}")
+    expect first.size == 1_001 and first[1_000] == "{bakery} 65-001 1000 1000 unexplained"
+    expect ask("RANGES {bakery} FROM {cursor}") == "OK 1\n{bakery} 65-001 1001 1001 issued"
+  })
+}

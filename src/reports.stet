@@ -10,10 +10,8 @@ import ./spans { Span }
 import ./state { Alert, PositionKey, State }
 import ./tracker { SpanKey, Summary }
 
-const page_size = 1_000
-
 // `cursor` says where the listing goes on, and is empty for its first page.
-pub data Query { topic: Topic, cursor: Text = "" }
+pub data Query { topic: Topic, cursor: Text = "", page_size: Int = 1_000 }
 
 pub type Topic =
   | series(Scope)
@@ -35,7 +33,7 @@ pub fn answer(state: State, query: Query, present: Present) -> Page<Text> {
     }
   }
 
-  Query { topic, cursor } = query
+  Query { topic, cursor, page_size } = query
   Scope { first, last } = topic.scope()
   summaries = state.tracker.summaries.all().from(first).through(last)
 

@@ -1,81 +1,236 @@
-// Plays a shop whose registers go on working while they're offline, and compares what's proposed
-// for voiding with what they have really done, including what the server hasn't heard yet.
+// Plays shops whose registers go on working while they're offline, and compares what's proposed for
+// voiding with what they have really done, including what the server hasn't heard yet.
 import ./events { Event, Subject }
 import ./policy { Policy }
 import ./spans { Range }
 
-const company: Company = "11222333000181"
+// A company has two series, and another, whose CPF is how the first one's CNPJ begins, has one.
+type Site = receipts | invoices | next_door
+
+table series_of(site: Site) -> SeriesKey {
+  :receipts  => ("11222333000181", "65-001")
+  :invoices  => ("11222333000181", "55-001")
+  :next_door => ("11222333000", "65-001")
+}
 
 type Who = ann | bob
 type Small = Int where 1 <= it <= 16
-type Deed = reserve(Small, Small) | issue(Small) | disconnect | send_one | catch_up
-data Step { who: Who, deed: Deed }
 
-type Till { outbox: Deque<Event> = Deque(), reserved: Set<Int> = Set(), is_online: Bool = false }
+type Deed =
+  | reserve(Small, Small)
+  | issue(Small)
+  | void(Small)
+  | disconnect
+  | send_one
+  | catch_up
+  | retire
 
-type Shop {
-  saved: State = State {},
-  tills: List<Till> = [Till {}, Till {}],
-  issued: Set<Int> = Set(),
+data Step { site: Site, who: Who, deed: Deed }
+
+type Till {
+  outbox: Deque<Event> = Deque(),
+  reserved: Set<(Series, Int)> = Set(),
+  retired_from: Set<Series> = Set(),
+  is_online: Bool = false,
 }
 
-fn Who.register(self) -> Register { Register { company, name: @name } }
+type Shops {
+  saved: State = State {},
+  tills: Map<Register, Till> = Map(),
+  issued: Set<(SeriesKey, Int)> = Set(),
+  seconds: Int = 0,
+}
 
-fn Shop.play(edit self, step: Step, time: Moment) {
-  edit till = @tills[Int(step.who)]
+fn Shops.play(edit self, step: Step) {
+  @seconds += 1
+  time = Moment.from_seconds(@seconds)
+  (company, series) = series_of(step.site)
+  register = Register { company, name: step.who.name }
+  edit till = @tills.get_or_insert(register, Till {})
   till.is_online = step.deed is :catch_up
+  var sends = if step.deed is :catch_up { till.outbox.size } else { 0 }
   match step.deed {
     :reserve(a, b) => {
       range = Range { first: min(a, b), last: max(a, b) }
-      for number in range.first..=range.last { till.reserved.add(number) }
-      till.outbox.push_back(Event { at: time, series: "65-001", subject: :range(:reserve, range) })
+      for number in range.first..=range.last { till.reserved.add((series, number)) }
+      till.outbox.push_back(Event { at: time, series, subject: :range(:reserve, range) })
     }
     :issue(number) => {
-      @issued.add(number)
+      @issued.add(((company, series), number))
       subject: Subject = :invoice(:issue, number, "{time.seconds()}")
-      till.outbox.push_back(Event { at: time, series: "65-001", subject })
+      till.outbox.push_back(Event { at: time, series, subject })
     }
-    :disconnect => {}
-    :send_one | :catch_up => while till.outbox.pop_front() is some(event) {
-      _ = events.record(edit @saved, step.who.register(), event, time, Policy {})
-      if step.deed is :send_one { break }
+    :void(number) => {
+      subject: Subject = :range(:void, Range { first: number, last: number })
+      till.outbox.push_back(Event { at: time, series, subject })
     }
+    // Staff only retire a register that has nothing left to send.
+    :retire => if till.outbox.is_empty() {
+      @saved.retire((company, series, register.name))
+      till.retired_from.add(series)
+    }
+    :send_one => sends = 1
+    :disconnect | :catch_up => {}
+  }
+
+  // A retired register says at once that it's back in use. NOTES.md says what happens otherwise.
+  if step.deed is :reserve(_, _) | :issue(_) and till.retired_from.has(series) {
+    till.retired_from.swap_remove(series)
+    sends = till.outbox.size
+  }
+
+  for _ in 0..sends {
+    event = till.outbox.pop_front() else break
+    _ = events.record(edit @saved, register, event, time, Policy { min_jump: 3 })
   }
 }
 
-// Every gap counts as overdue.
-fn Shop.proposed(self) -> List<Int> {
-  online = Set.of(Who.all.filter(who => @tills[Int(who)].is_online).map(who => who.register()))
-  present = Present { online, cutoff: Moment.from_seconds(1_000_000) }
-  var numbers = List<Int>()
-  for line in answer(@saved, Query { topic: :candidates(ids.everything) }, present).items {
-    [first, last] = line.words().filter_map(word => word.to_int())[1..] else panic("not a range")
-    for number in first..=last { numbers.push(number) }
+// In every series, the server has heard from both registers, and 2 to 14 are waiting to be voided.
+fn open_shops() -> Shops {
+  var shops = Shops {}
+  for site in Site.all {
+    for (who, number) in [(Who.ann, 1), (Who.ann, 15), (Who.bob, 16)] {
+      shops.play(Step { site, who, deed: :issue(number) })
+      shops.play(Step { site, who, deed: :catch_up })
+    }
+  }
+
+  shops
+}
+
+fn shops_after(steps: [Step]) -> Shops {
+  var shops = open_shops()
+  for step in steps { shops.play(step) }
+
+  shops
+}
+
+// Returns the lines of every page. A gap is overdue after `grace` steps.
+fn Shops.list(self, topic: Topic, page_size: Int = 1_000, grace: Int = 0) -> List<Text> {
+  online =
+    Set.of(@tills.filter_map((register, till) => if till.is_online { register } else { none }))
+  present = Present { online, cutoff: Moment.from_seconds(@seconds - grace) }
+  var lines = List<Text>(), cursor = ""
+  loop {
+    page = answer(@saved, Query { topic, cursor, page_size }, present)
+    expect page.items.size <= page_size
+    lines.append(page.items)
+    cursor = page.next else return lines
+  }
+}
+
+// Returns each number of the ranges that these lines begin with.
+fn numbers_in(lines: [Text]) -> List<(SeriesKey, Int)> {
+  var numbers = List<(SeriesKey, Int)>()
+  for line in lines {
+    words = line.words().list()
+    [first, last] = words[2..4].filter_map(word => word.to_int()) else panic("not a range")
+    for number in first..=last {
+      numbers.push(((Company(words[0]), Series(words[1])), number))
+    }
   }
 
   numbers
 }
 
-// The server has heard from both registers, and 2 to 14 are waiting to be voided.
-fn open_shop() -> Shop {
-  var shop = Shop {}
-  for i, (who, number) in [(Who.ann, 1), (Who.ann, 15), (Who.bob, 16)] {
-    shop.play(Step { who, deed: :issue(number) }, Moment.from_seconds(i))
-    shop.play(Step { who, deed: :catch_up }, Moment.from_seconds(i))
-  }
+// ## Proposals
 
-  shop
-}
+expect open_shops().list(:candidates(ids.everything))
+  == ["11222333000 65-001 2 14", "11222333000181 55-001 2 14", "11222333000181 65-001 2 14"]
 
-expect open_shop().proposed() == List.filled_by(13, i => i + 2)
-
-test "no proposed number has been issued, or reserved by an offline register" (steps: List<Step>) {
-  var shop = open_shop()
-  for i, step in steps {
-    shop.play(step, Moment.from_seconds(10 + i))
-    for number in shop.proposed() {
-      expect not shop.issued.has(number)
-      expect shop.tills.all(till => till.is_online or not till.reserved.has(number))
+fn expect_harmless_proposals(steps: [Step]) {
+  var shops = open_shops()
+  for step in steps {
+    shops.play(step)
+    for (series, number) in numbers_in(shops.list(:candidates(ids.everything))) {
+      expect not shops.issued.has((series, number))
+      for register, till in shops.tills {
+        has_reserved = register.company == series.0 and till.reserved.has((series.1, number))
+        expect till.is_online or not has_reserved
+      }
     }
   }
+}
+
+test "no proposed number has been issued, or reserved by an offline register" (steps: List<Step>) {
+  expect_harmless_proposals(steps)
+
+  // Steps collide more often if they're all in one series.
+  expect_harmless_proposals(steps.map(step => Step { ..step, site: :receipts }))
+}
+
+type Grace = Int where 0 <= it <= 20
+
+test "every overdue gap is listed, and the voidable ones are proposed" (
+  steps: List<Step>,
+  grace: Grace,
+) {
+  shops = shops_after(steps)
+  var overdue = List<(SeriesKey, Int)>()
+  for (key, span) in shops.saved.tracker.spans.all().to_list() {
+    if span.facts.outcome is :open(since) and since.seconds() + grace <= shops.seconds {
+      for number in span.range.first..=span.range.last { overdue.push(((key.0, key.1), number)) }
+    }
+  }
+
+  listed = shops.list(:gaps(ids.everything), grace: grace)
+  expect numbers_in(listed) == overdue
+  expect numbers_in(shops.list(:candidates(ids.everything), grace: grace))
+    == numbers_in(listed.filter(line => line.ends_with(" voidable")))
+}
+
+// ## Pages and scopes
+
+fn topics(scope: Scope) -> List<Topic> {
+  [
+    :series(scope),
+    :ranges(scope),
+    :gaps(scope),
+    :conflicts(scope),
+    :alerts(scope),
+    :registers(scope),
+  ]
+}
+
+type PageSize = Int where 1 <= it <= 3
+
+test "the pages of a listing add up to all of it" (
+  steps: List<Step>,
+  size: PageSize,
+  grace: Grace,
+) {
+  shops = shops_after(steps)
+  (company, series) = series_of(:receipts)
+  for topic in topics(ids.everything) + [Topic.invoices(company, series, 1)] {
+    expect shops.list(topic, size, grace) == shops.list(topic, grace: grace)
+  }
+
+  // A candidate may be cut in two where a page ends.
+  candidates: Topic = :candidates(ids.everything)
+  expect numbers_in(shops.list(candidates, size, grace))
+    == numbers_in(shops.list(candidates, grace: grace))
+}
+
+test "a company's or a series' listing is its part of the whole" (steps: List<Step>, site: Site) {
+  shops = shops_after(steps)
+  (company, series) = series_of(site)
+  wholes = topics(ids.everything) + [Topic.candidates(ids.everything)]
+  for (scope, start) in [
+    (ids.company_scope(company), "{company} "),
+    (ids.series_scope((company, series)), "{company} {series} "),
+  ] {
+    for i, topic in topics(scope) + [Topic.candidates(scope)] {
+      expect shops.list(topic) == shops.list(wholes[i]).filter(line => line.starts_with(start))
+    }
+  }
+}
+
+test "a later page doesn't propose what has been issued since the first" {
+  var shops = open_shops()
+  present = Present { online: Set.of(shops.tills.keys()), cutoff: Moment.from_seconds(1_000) }
+  first = answer(shops.saved, Query { topic: :candidates(ids.everything), page_size: 2 }, present)
+  for deed in [Deed.issue(14), :catch_up] { shops.play(Step { site: :receipts, who: :ann, deed }) }
+
+  query = Query { topic: :candidates(ids.everything), cursor: first.next else "" }
+  expect answer(shops.saved, query, present).items == ["11222333000181 65-001 2 13"]
 }
