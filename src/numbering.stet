@@ -4,6 +4,9 @@ import ./ids { Number, RegisterName, SeriesKey }
 import ./spans { Range }
 import ./tracker { Tracker }
 
+// How far back a register's first invoice is traced through its reservations, in numbers.
+const max_first_lookback = 10_000
+
 // Where a register has got to. These are its latest numbers, which needn't be its highest.
 pub data Position {
   claimed: Number,  // The last that it reserved, or issued without a reservation.
@@ -37,15 +40,23 @@ pub fn follow(
   to = move.range.first
   issued = if move.is_issue { some(to) } else { position?.issued }
   if position is some(was) and move.is_issue and holds(ranges, series, move.register, to) {
-    run_start = start_of_held_run(ranges, series, move.register, to)
-    return (Position { claimed: was.claimed, issued }, jump(run_start, was.issued, to, min_jump))
+    slip = jump_over_held(ranges, series, was, move, to, min_jump)
+    return (Position { claimed: was.claimed, issued }, slip)
   }
 
   moved = Position { claimed: move.range.last, issued }
   seen = ranges.summaries.get(series)?.seen else return (moved, none)
-  slip = restart(seen, position, move)
-    else jump(start_of_unexplained_run(ranges, series, seen, to), position?.claimed, to, min_jump)
-  (moved, slip)
+  if restart(seen, position, move) is some(slip) { return (moved, slip) }
+
+  gap_start = start_of_unexplained_run(ranges, series, seen, to)
+  if jump(gap_start, to, position?.claimed, to, min_jump) is some(slip) { return (moved, slip) }
+
+  // An invoice that's beyond the register's reservation may have skipped the rest of that.
+  if position is some(was) and move.is_issue {
+    return (moved, jump_over_held(ranges, series, was, move, gap_start, min_jump))
+  }
+
+  (moved, none)
 }
 
 // Going back to fill in a gap is only a late invoice. It's a restart if the register goes back to a
@@ -63,31 +74,60 @@ fn restart(seen: Range, position: Position?, move: Move) -> Slip? {
   }
 }
 
-// The numbers from `run_start` up to `to` are unused. The register has skipped those of them that
-// come after its `previous` one, or all of them if this is its first.
-fn jump(run_start: Number, previous: Number?, to: Number, min_jump: Int) -> Slip? {
-  from = previous else (run_start - 1)
-  skipped = to - max(run_start, from + 1)
+// The numbers from `start` up to `end` are unused. The register has skipped those of them that come
+// after its `previous` one, or all of them if this is its first.
+fn jump(start: Number, end: Number, previous: Number?, to: Number, min_jump: Int) -> Slip? {
+  from = previous else (start - 1)
+  skipped = end - max(start, from + 1)
   if skipped >= min_jump { Slip { kind: :jump, from, to } } else { none }
+}
+
+// Looks for a jump over the register's own pending numbers just below `end`.
+fn jump_over_held(
+  ranges: Tracker,
+  series: SeriesKey,
+  was: Position,
+  move: Move,
+  end: Number,
+  min_jump: Int,
+) -> Slip? {
+  // Other registers wait, so this goes back no further than it takes to decide, or for a first
+  // invoice, to say where the jump began.
+  floor = match was.issued {
+    some(previous) => max(previous + 1, end - min_jump)
+    none => end - max(min_jump, max_first_lookback)
+  }
+
+  start = start_of_held_run(ranges, series, move.register, end, floor)
+  jump(start, end, was.issued, move.range.first, min_jump)
 }
 
 fn holds(ranges: Tracker, series: SeriesKey, register: RegisterName, number: Number) -> Bool {
   ranges.span_at(series, number) is some(span) and span.facts.holders.has(register)
 }
 
-// Returns where the register's own pending numbers just below `to` begin, or `to` if there are
-// none.
+// Returns where the register's own pending numbers just below `end` begin, or `end` if there are
+// none. Those that it reserved at different times are in different spans. It stops at the first
+// span that reaches `floor`.
 fn start_of_held_run(
   ranges: Tracker,
   series: SeriesKey,
   register: RegisterName,
-  to: Number,
+  end: Number,
+  floor: Int,
 ) -> Number {
-  below = ranges.span_at(series, to - 1) else return to
-  if is_pending_for(below.facts, register) { below.range.first } else { to }
+  var start = end
+  while start > floor {
+    below = ranges.span_at(series, start - 1) else break
+    if not is_pending_for(below.facts, register) { break }
+    start = below.range.first
+  }
+
+  start
 }
 
-// The same, for the numbers that nobody has accounted for.
+// Returns where the numbers just below `to` that nobody has accounted for begin, or `to` if there
+// are none. They're always in one span.
 fn start_of_unexplained_run(ranges: Tracker, series: SeriesKey, seen: Range, to: Number) -> Number {
   if to > seen.last { return seen.last + 1 }
   below = ranges.span_at(series, to - 1) else return to

@@ -18,7 +18,7 @@ fn slips(script: [Str]) -> Text {
 
     event = Event { at: Moment.from_seconds(i), series: "65-001", subject }
     register = Register { company: "11222333000181", name: words[0] }
-    _ = events.record(edit stored, register, event, Moment.epoch(), Policy {})
+    _ = events.record(edit stored, register, event, event.at, Policy {})
   }
 
   found = stored.alerts.all().values()
@@ -38,6 +38,12 @@ expect slips(["a reserve 1 1", "a issue 1", "a reserve 900 900", "a issue 900"])
 // A register can also jump within its own reservation.
 expect slips(["a reserve 1 999", "a issue 1", "a issue 2", "a issue 700"]) == "a jump 2 700"
 expect slips(["a reserve 1 999", "a issue 700"]) == "a jump 0 700"
+
+// It doesn't matter if the reservation was made in parts, or if the jump ends just outside it.
+expect slips(["a reserve 1 60", "a reserve 61 120", "a issue 1", "a issue 120"]) == "a jump 1 120"
+expect slips(["a reserve 1 60", "a reserve 61 120", "a issue 120"]) == "a jump 0 120"
+expect slips(["a reserve 1 500", "a issue 1", "a issue 501"]) == "a jump 1 501"
+expect slips(["a reserve 1 500", "a issue 1", "a issue 550"]) == "a jump 1 550"
 
 // Passing numbers that are accounted for isn't a jump.
 expect slips(["a issue 1", "b reserve 2 999", "a issue 1000"]) == ""
