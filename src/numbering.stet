@@ -37,6 +37,50 @@ pub fn follow(
   move: Move,
   min_jump: Int,
 ) -> (Position, Slip?) {
+  proved require min_jump >= 1
+  spec target = move.range.first
+  spec is_held = position is not none
+    and move.is_issue
+    and ranges.facts_of(series, target) is some(known)
+    and known.holders.has(move.register)
+
+  // The register is in use, and its position is its latest numbers.
+  claim not result.0.is_retired
+  claim result.0.issued == if move.is_issue { some(target) } else { position?.issued }
+  claim some(result.0.claimed) == if is_held { position?.claimed } else { some(move.range.last) }
+
+  claim (result.1?.kind == :restart)
+    == (not is_held and starts_over(ranges, series, position, move))
+
+  // A jump is never a false alarm. It has just passed enough numbers that nobody has used, or
+  // reserved for another register alone.
+  claim if ranges.is_tiled(series) and result.1 is some(slip) and slip.kind is :jump {
+    slip.to == target
+      and slip.from < target - min_jump
+      and every number in target - min_jump..target {
+        is_skipped(ranges, series, move.register, number)
+      }
+  }
+
+  // Nor is one missed that goes far beyond all that's been seen, or through its own reservations.
+  claim if ranges.is_tiled(series) and ranges.summaries.row(series) is some(summary) {
+    if target - min_jump > max(summary.seen.last, position?.claimed else 0) {
+      result.1?.kind == :jump
+    }
+  }
+
+  claim if ranges.is_tiled(series) and position is some(was) and move.is_issue {
+    if target - min_jump > (was.issued else 0)
+        and is_held_run(ranges, series, move.register, target - min_jump, target) {
+      result.1 is not none
+    }
+  }
+
+  // A register that just goes on to its next number is never accused of anything.
+  claim if position is some(was) and was.issued == was.claimed and target == was.claimed + 1 {
+    result.1 is none
+  }
+
   to = move.range.first
   issued = if move.is_issue { some(to) } else { position?.issued }
   if position is some(was) and move.is_issue and holds(ranges, series, move.register, to) {
@@ -116,8 +160,15 @@ fn start_of_held_run(
   end: Number,
   floor: Int,
 ) -> Number {
+  claim result <= end
+  claim if ranges.is_tiled(series) { is_held_run(ranges, series, register, result, end) }
+  claim result <= floor or not is_held_run(ranges, series, register, result - 1, result)
+
   var start = end
   while start > floor {
+    invariant start <= end
+    invariant if ranges.is_tiled(series) { is_held_run(ranges, series, register, start, end) }
+
     below = ranges.span_at(series, start - 1) else break
     if not is_pending_for(below.facts, register) { break }
     start = below.range.first
@@ -129,6 +180,12 @@ fn start_of_held_run(
 // Returns where the numbers just below `to` that nobody has accounted for begin, or `to` if there
 // are none. They're always in one span.
 fn start_of_unexplained_run(ranges: Tracker, series: SeriesKey, seen: Range, to: Number) -> Number {
+  proved require ranges.summaries.row(series)?.seen == seen
+  claim result <= to and (to <= seen.last or result == seen.last + 1)
+  claim if ranges.is_tiled(series) {
+    every number in result..to { is_missing(ranges, series, number) }
+  }
+
   if to > seen.last { return seen.last + 1 }
   below = ranges.span_at(series, to - 1) else return to
   if below.facts.status() is :unexplained { below.range.first } else { to }
@@ -146,7 +203,53 @@ pub fn is_explained(
   register: RegisterName,
   slip: Slip,
 ) -> Bool {
+  claim result == (slip.kind is :jump and not is_skipped(ranges, series, register, slip.to - 1))
+
   if slip.kind is :restart { return false }
   skipped = ranges.span_at(series, slip.to - 1)?.facts else panic("a jump skips a number")
   skipped.status() is not :unexplained and not is_pending_for(skipped, register)
+}
+
+// ## The rules, as NOTES.md gives them
+
+spec fn starts_over(ranges: Tracker, series: SeriesKey, position: Position?, move: Move) -> Bool {
+  seen = ranges.summaries.row(series)?.seen else return false
+  goes_back = match position {
+    some(was) => move.range.first < was.claimed
+    none => move.range.first == 1 and seen.last > 1
+  }
+
+  goes_back and (move.is_taken or move.range.last + 1 < seen.first)
+}
+
+// The number is unexplained, or above all that have been seen.
+spec fn is_missing(ranges: Tracker, series: SeriesKey, number: Int) -> Bool {
+  known = ranges.facts_of(series, number)
+    else return ranges.summaries.row(series) is some(summary) and number > summary.seen.last
+  known.outcome is :open(_) and known.holders.size == 0
+}
+
+spec fn is_own(ranges: Tracker, series: SeriesKey, register: RegisterName, number: Int) -> Bool {
+  ranges.facts_of(series, number) is some(known)
+    and known.outcome is :open(_)
+    and known.holders.has(register)
+}
+
+spec fn is_held_run(
+  ranges: Tracker,
+  series: SeriesKey,
+  register: RegisterName,
+  start: Int,
+  end: Int,
+) -> Bool {
+  every number in start..end { is_own(ranges, series, register, number) }
+}
+
+spec fn is_skipped(
+  ranges: Tracker,
+  series: SeriesKey,
+  register: RegisterName,
+  number: Int,
+) -> Bool {
+  is_missing(ranges, series, number) or is_own(ranges, series, register, number)
 }

@@ -117,9 +117,18 @@ pub spec fn Tracker.is_same_in(self, other: Tracker, series: SeriesKey) -> Bool 
 // Returns none if the number is outside those that have been seen.
 pub fn Tracker.span_at(self, series: SeriesKey, number: Int) -> Span? {
   claim result?.facts == @facts_of(series, number)
-  claim if result is some(span) { @span_from(series, @start_of(series, number)) == span }
+  claim if result is some(span) { span.range.first <= number <= span.range.last }
+  claim if result is some(span) and @has_no_overlap(series) {
+    every other in span.range.first..=span.range.last { @facts_of(series, other) == span.facts }
+  }
 
   span = try @last_span_through(series, try Number.of(number))
+  prove every other in span.range.first..=span.range.last {
+    not @has_no_overlap(series) or @facts_of(series, other) == span.facts
+  } by {
+    if @has_no_overlap(series) { @span_gives_facts(series, @start_of(series, number), other) }
+  }
+
   if span.range.has(number) { span } else { none }
 }
 
