@@ -1,6 +1,7 @@
 // Compares the stored ranges with a slow model, which works out each number from the whole history.
 import server/saved_state
 import ./facts { Conflict, Status }
+import ./numbering { Position, Slip }
 
 const company: Company = "11222333000181"
 const series: Series = "65-001"
@@ -166,6 +167,162 @@ test "an event may cover only so many ranges, and one that's shared counts for e
 
   _ = run(edit state, Step { who: :bob, deed: :reserve(3, 4) })
   expect run(edit state, void, policy) fails Rejection.wide
+}
+
+// ## Jumps, restarts and the age of gaps
+
+// Follows the registers a number at a time, by the rules in NOTES.md.
+type Follower {
+  history: List<Step> = [],
+  positions: Map<Who, Position> = Map(),
+  slips: List<(Who, Slip)> = [],
+  since: Map<Int, Moment> = Map(),
+}
+
+fn Follower.seen(self) -> Range? {
+  first = try @history.map(step => step.range().first).min()
+  Range { first, last: try @history.map(step => step.range().last).max() }
+}
+
+fn Follower.is_missing(self, number: Int) -> Bool {
+  @seen() is some(seen)
+    and number >= seen.first
+    and expected(@history, number).status is :unexplained
+}
+
+fn Follower.is_own(self, who: Who, number: Int) -> Bool {
+  number >= 1
+    and expected(@history, number) is Expected { status: :pending, holders, .. }
+    and holders.has(who.name)
+}
+
+fn Follower.holds(self, step: Step) -> Bool {
+  step.deed is :issue(number, _) and expected(@history, number).holders.has(step.who.name)
+}
+
+fn Follower.restart(self, step: Step) -> Slip? {
+  seen = try @seen()
+  Range { first: to, last } = step.range()
+  from = @positions.get(step.who)?.claimed else (if to == 1 { seen.last } else { 0 })
+  is_taken = @history.any(earlier => match earlier.deed {
+    :issue(number, paper) | :cancel(number, paper) =>
+      number == to and step.deed != :issue(to, paper)
+    else => false
+  })
+
+  if to < from and (is_taken or last + 1 < seen.first) {
+    Slip { kind: :restart, from, to }
+  } else {
+    none
+  }
+}
+
+fn Follower.slip(self, step: Step, min_jump: Int) -> Slip? {
+  to = step.range().first
+  was = @positions.get(step.who)
+  var end: Int = to
+  if not @holds(step) {
+    if @restart(step) is some(slip) { return slip }
+    while @is_missing(end - 1) { end -= 1 }
+
+    from = was?.claimed else (end - 1)
+    if to - max(end, from + 1) >= min_jump { return Slip { kind: :jump, from, to } }
+  }
+
+  if step.deed is not :issue(_, _) { return none }
+  var start = end
+  while @is_own(step.who, start - 1) { start -= 1 }
+
+  from = was?.issued else (start - 1)
+  if end - max(start, from + 1) >= min_jump { Slip { kind: :jump, from, to } } else { none }
+}
+
+// Returns the step's slip, if it's one.
+fn Follower.follow(edit self, step: Step, now: Moment, min_jump: Int) -> Slip? {
+  if @history.any(earlier => earlier.is_same_as(step)) { return none }
+  Range { first, last } = step.range()
+  var found: Slip? = none
+  if step.deed is :issue(_, _) | :reserve(_, _) {
+    found = @slip(step, min_jump)
+    if found is some(slip) { @slips.push((step.who, slip)) }
+    was = @positions.get(step.who)
+    claimed = if @holds(step) and was is some(position) { position.claimed } else { last }
+    issued = if step.deed is :issue(_, _) { some(first) } else { was?.issued }
+    @positions.put(step.who, Position { claimed, issued })
+  }
+
+  @history.push(step)
+  seen = @seen() else panic("there's a step")
+  for number in seen.first..=seen.last {
+    is_reserved = step.deed is :reserve(_, _) and first <= number <= last
+    if is_reserved or not @since.has(number) { @since.put(number, now) }
+  }
+
+  found
+}
+
+type SmallJump = Int where 1 <= it <= 4
+
+fn expect_as_followed(steps: [Step], min_jump: SmallJump) {
+  var state = State {}, model = Follower {}
+  for i, step in steps {
+    now = Moment.from_seconds(i)
+    register = Register { company, name: step.who.name }
+    remarks = record(edit state, register, step.event(), now, Policy { min_jump })
+    kind = model.follow(step, now, min_jump)?.kind
+    expect remarks.has(:jump) == (kind == :jump) and remarks.has(:restart) == (kind == :restart)
+
+    for who in Who.all {
+      expect state.positions.get((company, series, who.name)) == model.positions.get(who)
+    }
+
+    alerts = state.alerts.all().values()
+    expect alerts.map(it => ("{it.register}", it.slip))
+      == model.slips.map(it => ("{it.0.name}", it.1))
+    for (who, slip) in model.slips {
+      is_unused = model.is_missing(slip.to - 1) or model.is_own(who, slip.to - 1)
+      expect numbering.is_explained(state.tracker, (company, series), who.name, slip)
+        == (slip.kind is :jump and not is_unused)
+    }
+
+    for number, missed in model.since {
+      outcome = state.tracker.span_at((company, series), number)?.facts.outcome
+      if outcome is some(:open(since)) { expect since == missed }
+    }
+  }
+}
+
+test "alerts, positions and ages are as the model says" (steps: List<Step>, min_jump: SmallJump) {
+  expect_as_followed(steps, min_jump)
+
+  // One register that only reserves and issues has longer runs of its own to jump over.
+  moves = steps.filter(step => step.deed is :issue(_, _) | :reserve(_, _))
+  expect_as_followed(moves.map(step => Step { ..step, who: :ann }), min_jump)
+}
+
+type Block = Int where 0 <= it <= 5
+
+// In each turn a register issues the next number that it holds. If it has none, it first reserves a
+// block of the shop's next numbers, or if the block is empty, takes one without reserving it.
+test "registers that share out the numbers properly raise no alert" (turns: List<(Who, Block)>) {
+  var state = State {}, held = Map<Who, Deque<Number>>(), next = 1
+  for i, (who, block) in turns {
+    edit own = held.get_or_insert(who, Deque())
+    var subjects = List<Subject>()
+    if own.is_empty() {
+      last = next + max(block, 1) - 1
+      if block > 0 { subjects.push(:range(:reserve, Range { first: next, last })) }
+      for number in next..=last { own.push_back(number) }
+      next = last + 1
+    }
+
+    subjects.push(:invoice(:issue, own.pop_front() else panic("it has a number"), "{i}"))
+    for subject in subjects {
+      event = Event { at: Moment.from_seconds(i), series, subject }
+      register = Register { company, name: who.name }
+      expect record(edit state, register, event, event.at, Policy { min_jump: 1 }) == []
+    }
+  }
 }
 
 // ## Keeping companies apart
