@@ -173,6 +173,15 @@ test "a bad event closes the connection, and only the events before it are recor
   })
 }
 
+test "a line that's too long closes the connection, even behind an event that's recorded" {
+  with_server(() => {
+    connect("till")
+    padded = event("ISSUE 2 b").pad_end(1_025)
+    expect_last_reply("till", "{event("ISSUE 1 a")}\n{padded}", "OK\nERR bad")
+    expect list("RANGES") == ["1 1 issued"]
+  })
+}
+
 test "an event over the quota is refused, and is accepted once the operator raises it" {
   with_server(() => {
     start(arguments + ["--max-ranges", "2"])
@@ -322,6 +331,19 @@ test "a register is offline as soon as it may have something that the server has
     expect send("till", "{event("RESERVE 1 5")}\nSYNC") == "OK\nOK"
     go_offline("till", each(Outage.all))
     expect list("REGISTERS") == ["till offline claimed=5"]
+  })
+}
+
+test "a register with two connections is online only while both have synced" {
+  with_server(() => {
+    connect("till")
+    expect send("twin", "REGISTER the-bakery-secret-token till") == "OK"
+    expect send("till", "{event("RESERVE 1 5")}\nSYNC") == "OK\nOK"
+    sync("twin")
+    expect list("REGISTERS") == ["till online claimed=5"]
+    expect report("twin", ["ISSUE 1 a"]) == "OK"
+    sync("till")
+    expect list("REGISTERS") == ["till offline claimed=5 issued=1"]
   })
 }
 
@@ -511,6 +533,13 @@ test "a report covers one series, one company or everything" {
     expect ask("RANGES {bakery}") == "OK 2\n{invoices}\n{receipts}"
     expect ask("RANGES") == "OK 3\n{invoices}\n{receipts}\n{pharmacy} 65-001 5 5 issued"
     expect ask("RANGES {bakery} 65-2\nSERIES 99888777000166") == "ERR missing\nERR missing"
+  })
+}
+
+test "every listing is empty on a new server" {
+  with_server(() => {
+    command = each("SERIES", "RANGES", "GAPS", "CANDIDATES", "CONFLICTS", "ALERTS", "REGISTERS")
+    expect ask(command) == "OK 0" and ask("{command} FROM nonsense") == "OK 0"
   })
 }
 

@@ -1,0 +1,41 @@
+const at = "2027-01-07T12:00:00Z"
+const company: Company = "11222333000181"
+
+test "a malformed sign-in is refused" {
+  line = each("REGISTER token", "REGISTER token a,b", "REGISTER token {"n".repeat(33)}", "SUPPORT")
+  expect parse_sign_in(line) fails Rejection.bad
+}
+
+test "an event with any part wrong is refused" {
+  line = each(
+    "ISSUE noon 65-1 1 a",
+    "ISSUE {at} 65 1 a",
+    "ISSUE {at} 65-1 -1 a",
+    "ISSUE {at} 65-1 99999999999999999999999 a",
+    "ISSUE {at} 65-1 1 {"a".repeat(65)}",
+    "CANCEL {at} 65-1 1 a b",
+    "RESERVE {at} 65-1 1",
+    "SYNC now",
+  )
+  expect parse_register_request(line) fails Rejection.bad
+}
+
+expect parse_register_request([0xff]) fails Rejection.unknown
+
+test "a support request with any part wrong is refused" {
+  line =
+    each("RETIRE {company} 65-1", "RANGES {company} 65-1 7", "GAPS {company} FROM", "SERIES 123")
+  expect parse_support_request(line) fails Rejection.bad
+}
+
+test "an event is read as it was written" (series: Series, range: Range, action: Action) {
+  time = Moment.from_seconds(1_799_323_200)
+  subject: events.Subject = :invoice(action, range.first, "a")
+  expect parse_register_request("{action.name.upper_ascii()} {at} {series} {range.first} a")
+    == :event(Event { at: time, series, subject })
+
+  declaration = each(Declaration.all)
+  line = "{declaration.name.upper_ascii()} {at} {series} {range.first} {range.last}"
+  expect parse_register_request(line)
+    == :event(Event { at: time, series, subject: :range(declaration, range) })
+}
