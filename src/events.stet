@@ -8,7 +8,7 @@ import ./numbering { Move, SlipKind }
 import ./policy { Policy }
 import ./rejection { Rejection }
 import ./spans { Range }
-import ./state { Alert, State, counts_find_invoices, is_live, recount }
+import ./state { Alert, State, is_live, recount }
 
 pub data Register { company: Company, name: RegisterName }
 

@@ -5,7 +5,7 @@ import server/store { Page }
 import ./events { Register }
 import ./ids { Number, RegisterName, Scope, SeriesKey }
 import ./spans { Range, Span }
-import ./state { InvoiceKey, State, invoices_are_shown, is_for }
+import ./state { InvoiceKey, State, is_for }
 import ./voiding { Member, Obstacle }
 
 // What a report needs to know about the present. A gap that dates from `cutoff` is just overdue.

@@ -166,9 +166,6 @@ fn start_of_held_run(
 
   var start = end
   while start > floor {
-    invariant start <= end
-    invariant if ranges.is_tiled(series) { is_held_run(ranges, series, register, start, end) }
-
     below = ranges.span_at(series, start - 1) else break
     if not is_pending_for(below.facts, register) { break }
     start = below.range.first

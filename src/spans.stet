@@ -79,7 +79,6 @@ pub fn apply(spans: [Span], range: Range, change: Change) -> List<Span> {
     counted_once(changed, lowest, highest, number)
   }
 
-  proof in_order(changed, lowest, highest)
   changed
 }
 
@@ -214,7 +213,6 @@ pub proof fn is_found(spans: [Span], first: Int, last: Int, number: Int) {
     facts_at(spans, number) is none
   }
 
-  counted_once(spans, first, last, number)
   if spans.last() is some(span) {
     is_found(spans[..spans.size - 1], first, span.range.first - 1, number)
   }

@@ -178,7 +178,6 @@ pub proof fn invoices_are_shown(state: State, series: SeriesKey, number: Number)
     is_for(key, series, number) and is_live(state.invoices.row(key))
   }
 
-  prove state.counts_invoices(series, number)
   counts_find_invoices(state.invoices, series, number)
   two_are_rivals(state.invoices, series, number)
 }

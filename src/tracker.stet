@@ -123,11 +123,6 @@ pub fn Tracker.span_at(self, series: SeriesKey, number: Int) -> Span? {
   }
 
   span = try @last_span_through(series, try Number.of(number))
-  prove every other in span.range.first..=span.range.last {
-    not @has_no_overlap(series) or @facts_of(series, other) == span.facts
-  } by {
-    if @has_no_overlap(series) { @span_gives_facts(series, @start_of(series, number), other) }
-  }
 
   if span.range.has(number) { span } else { none }
 }
@@ -164,9 +159,6 @@ pub fn Tracker.spans_around(self, series: SeriesKey, range: Range) -> List<Span>
     spec next = if found.last() is some(last) { last.range.last + 1 } else { lowest }
 
     invariant if is_tiled { spans.covers(found, lowest, next - 1) and lowest <= next }
-    invariant if is_tiled {
-      every span in found { @span_from(series, span.range.first) == span }
-    }
 
     invariant if is_tiled and @has_seen(series, next) { @span_from(series, next) is not none }
     invariant if is_tiled { next == lowest or @has_seen(series, next - 1) }
@@ -238,7 +230,6 @@ fn Tracker.replace_run(edit self, series: SeriesKey, before: [Span], after: [Spa
 
   starts = Set.of(after.map(span => span.range.first))
   for at, span in before {
-    invariant has_same_spans_elsewhere(was, self, series)
     invariant every first: Number {
       is_removed = before[..at].any(it => it.range.first == first) and not starts.has(first)
       @span_from(series, first) == if is_removed { none } else { was.span_from(series, first) }
@@ -247,14 +238,8 @@ fn Tracker.replace_run(edit self, series: SeriesKey, before: [Span], after: [Spa
     if not starts.has(span.range.first) { @spans.remove(key_of(series, span.range.first)) }
   }
 
-  spec thinned = self
   for at, span in after {
-    invariant has_same_spans_elsewhere(was, self, series)
     invariant every i in 0..at { @span_from(series, after[i].range.first) == after[i] }
-    invariant every first: Number {
-      after[..at].any(it => it.range.first == first)
-        or @span_from(series, first) == thinned.span_from(series, first)
-    }
 
     key = key_of(series, span.range.first)
     if @spans.get(key) != some(span) { @spans.put(key, span) }

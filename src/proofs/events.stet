@@ -46,11 +46,7 @@ proof fn stays_valid(was: State, now: State, register: Register, event: Event, c
   require was.is_valid(), is_recorded(was, now, register, event, change)
   claim now.is_valid()
 
-  prove every series: SeriesKey { now.tracker.is_tiled(series) } by {
-    if series != (register.company, event.series) {
-      now.tracker.same_rows_give_same_facts(was.tracker, series)
-    }
-  }
+  prove every series: SeriesKey { now.tracker.is_tiled(series) }
 
   prove every series: SeriesKey {
     every number: Number { now.counts_invoices(series, number) }
@@ -80,10 +76,5 @@ proof fn stays_counted(
       series,
       number,
     )
-    counts_find_invoices(now.invoices, series, number)
-  }
-
-  if series != (register.company, event.series) {
-    now.tracker.same_rows_give_same_facts(was.tracker, series)
   }
 }

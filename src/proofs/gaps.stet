@@ -57,20 +57,5 @@ proof fn all_harmless(state: State, found: [Group], proposals: [Proposal], prese
         }
       }
     }
-  } by {
-    one_harmless(state, group, span, number, present)
   }
-}
-
-proof fn one_harmless(state: State, group: Group, span: Span, number: Number, present: Present) {
-  require state.is_valid(), are_members(state, group.series, present.online, group.members)
-  require is_overdue_gap(state, group.series, span, present), span.range.has(number)
-  require voiding.is_voidable(span, group.members, present.cutoff)
-  claim may_void(state, group.series, number, present)
-
-  prove state.tracker.is_tiled(group.series)
-  prove state.tracker.span_from(group.series, span.range.first) == span
-
-  state.tracker.span_gives_facts(group.series, span.range.first, number)
-  invoices_are_shown(state, group.series, number)
 }

@@ -20,7 +20,7 @@ pub proof fn recount(
       - (if is_here and is_live(was.row(key)) { 1 } else { 0 })
 }
 
-pub proof fn counts_find_invoices(saved: Invoices, series: SeriesKey, number: Int) {
+proof fn counts_find_invoices(saved: Invoices, series: SeriesKey, number: Int) {
   claim (total_of(saved, series, number) > 0)
     == any key: InvoiceKey { is_for(key, series, number) and saved.row(key) is not none }
   claim (live_of(saved, series, number) > 0)
@@ -31,21 +31,12 @@ proof fn two_are_rivals(saved: Invoices, series: SeriesKey, number: Int) {
   claim (total_of(saved, series, number) > 1) == has_rivals(saved, series, number)
 
   rows = saved.entries()
-  counts_find_invoices(saved, series, number)
   if rows.find_where(row => is_for(row.0, series, number)) is some(at) {
     first = rows[at].0
     prove every i, row in rows { i == at or row.0 != first }
-    count_differs_at(
-      rows,
-      at,
-      row => is_for(row.0, series, number),
-      row => is_for(row.0, series, number) and row.0 != first,
-    )
     prove (rows.count(row => is_for(row.0, series, number) and row.0 != first) > 0)
       == any key: InvoiceKey {
         is_for(key, series, number) and key != first and saved.row(key) is not none
       }
-
-    prove is_for(first, series, number) and saved.row(first) is not none
   }
 }

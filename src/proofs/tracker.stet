@@ -28,28 +28,13 @@ spec fn Tracker.is_run_around(self, series: SeriesKey, range: Range, run: [Span]
     and min(range.last, seen.last) <= last <= seen.last
 }
 
-// A stored span has the facts of each of its numbers.
-pub proof fn Tracker.span_gives_facts(self, series: SeriesKey, first: Int, number: Int) {
-  require @has_no_overlap(series)
-  claim if @span_from(series, first) is some(span) and first <= number <= span.range.last {
-    @start_of(series, number) == first and @facts_of(series, number) == span.facts
-  }
-}
-
 // A span starts at the lowest number, and another right after each that isn't the last.
 proof fn Tracker.follow_each_other(self, series: SeriesKey) {
   claim if @is_tiled(series) and @summaries.row(series) is some(summary) {
     @span_from(series, summary.seen.first) is not none
   }
 
-  claim every first: Number { not @is_tiled(series) or @is_followed(series, first) } by {
-    if @is_tiled(series) { @one_is_followed(series, first) }
-  }
-
-  if @is_tiled(series) and @summaries.row(series) is some(summary) {
-    prove @facts_of(series, summary.seen.first) is not none
-    @one_is_followed(series, @start_of(series, summary.seen.first))
-  }
+  claim every first: Number { not @is_tiled(series) or @is_followed(series, first) }
 }
 
 spec fn Tracker.is_followed(self, series: SeriesKey, first: Int) -> Bool {
@@ -59,28 +44,6 @@ spec fn Tracker.is_followed(self, series: SeriesKey, first: Int) -> Bool {
     and @has_seen(series, first)
     and @has_seen(series, span.range.last)
     and (not @has_seen(series, next) or @span_from(series, next) is not none)
-}
-
-proof fn Tracker.one_is_followed(self, series: SeriesKey, first: Int) {
-  require @is_tiled(series)
-  claim @is_followed(series, first)
-
-  if @span_from(series, first) is some(span) {
-    @span_gives_facts(series, first, first)
-    @span_gives_facts(series, first, span.range.last)
-    if @has_seen(series, span.range.last + 1) {
-      prove @facts_of(series, span.range.last + 1) is not none
-    }
-  }
-}
-
-pub proof fn Tracker.same_rows_give_same_facts(self, was: Tracker, series: SeriesKey) {
-  require @is_same_in(was, series)
-  claim every number: Number { @facts_of(series, number) == was.facts_of(series, number) } by {
-    prove @start_of(series, number) == was.start_of(series, number)
-  }
-
-  claim @is_tiled(series) == was.is_tiled(series)
 }
 
 // ## Replacing a run
@@ -93,6 +56,7 @@ spec fn has_same_spans_elsewhere(was: Tracker, now: Tracker, series: SeriesKey) 
 
 spec fn starts_at(run: [Span], first: Int) -> Bool { run.any(span => span.range.first == first) }
 
+// The spans of `after` are stored, those of `before` that it lacks are gone, and the rest are kept.
 spec fn has_replaced(
   was: Tracker,
   now: Tracker,
@@ -138,16 +102,8 @@ proof fn Tracker.run_is_apart(self, series: SeriesKey, range: Range, run: [Span]
   claim @is_apart(series, run, lowest(run, range), highest(run, range), first)
 
   if @span_from(series, first) is some(span) {
-    @one_is_followed(series, first)
     (low, high) = (run[0].range.first, run[run.size - 1].range.last)
-    if low <= first <= high {
-      spans.is_found(run, low, high, first)
-      @span_gives_facts(series, run[spans.position_of(run, first)].range.first, first)
-      @span_gives_facts(series, first, first)
-    } else if first < low {
-      prove @span_from(series, low) is not none
-      prove span.range.last < low
-    }
+    if low <= first <= high { spans.is_found(run, low, high, first) }
   }
 }
 
@@ -193,52 +149,6 @@ proof fn splice_has_no_overlap(
   claim now.has_no_overlap(series)
 
   spans.in_order(after, low, high)
-  prove every first: Number {
-    if now.span_from(series, first) is some(span) {
-      span.range.first == first
-        and every other in first + 1..=span.range.last { now.span_from(series, other) is none }
-    }
-  } by {
-    cases low <= first <= high
-  }
-}
-
-proof fn splice_gives_facts(
-  was: Tracker,
-  now: Tracker,
-  series: SeriesKey,
-  after: [Span],
-  low: Int,
-  high: Int,
-  number: Number,
-) {
-  require was.has_no_overlap(series), now.has_no_overlap(series)
-  require is_spliced(was, now, series, after, low, high)
-  require every first in low..=high { (was.span_from(series, first)?.range.last else high) <= high }
-  claim now.facts_of(series, number)
-    == if low <= number <= high {
-      spans.facts_at(after, number)
-    } else {
-      was.facts_of(series, number)
-    }
-
-  if low <= number <= high {
-    spans.is_found(after, low, high, number)
-    now.span_gives_facts(series, after[spans.position_of(after, number)].range.first, number)
-  } else {
-    spans.in_order(after, low, high)
-    if was.facts_of(series, number) is not none {
-      first = was.start_of(series, number)
-      prove first < low or first > high
-      prove now.span_from(series, first) == was.span_from(series, first)
-      now.span_gives_facts(series, first, number)
-    } else if now.facts_of(series, number) is not none {
-      first = now.start_of(series, number)
-      prove first < low or first > high
-      prove now.span_from(series, first) == was.span_from(series, first)
-      was.span_gives_facts(series, first, number)
-    }
-  }
 }
 
 // The stored run has the same facts as the list does.
@@ -256,9 +166,6 @@ proof fn Tracker.run_gives_facts(
   if run.size > 0 {
     (low, high) = (run[0].range.first, run[run.size - 1].range.last)
     spans.is_found(run, low, high, number)
-    if low <= number <= high {
-      @span_gives_facts(series, run[spans.position_of(run, number)].range.first, number)
-    }
   }
 }
 
@@ -284,16 +191,12 @@ proof fn replacing_is_splicing(
     spans.in_order(before, before[0].range.first, before[before.size - 1].range.last)
   }
 
-  prove every span in before { low <= span.range.first and span.range.last <= high }
   prove every first: Number { was.is_apart(series, before, low, high, first) } by {
     was.run_is_apart(series, range, before, first)
   }
-
-  prove every first: Number {
-    low <= first <= high or not (starts_at(before, first) or starts_at(after, first))
-  }
 }
 
+// Replacing the run changes the numbers from `low` to `high` as the lists say, and no others.
 proof fn applied(
   was: Tracker,
   now: Tracker,
@@ -317,9 +220,6 @@ proof fn applied(
       now.facts_of(series, number) == was.facts_of(series, number)
     }
   } by {
-    replacing_is_splicing(was, now, series, range, before, after)
-    splice_has_no_overlap(was, now, series, after, low, high)
-    splice_gives_facts(was, now, series, after, low, high, number)
     if low <= number <= high { was.run_gives_facts(series, range, before, number) }
   }
 
