@@ -8,7 +8,7 @@ import ./numbering { Move, SlipKind }
 import ./policy { Policy }
 import ./rejection { Rejection }
 import ./spans { Range }
-import ./state { Alert, State, is_live, recount }
+import ./state { Alert, PositionKey, State, is_live, recount }
 
 pub data Register { company: Company, name: RegisterName }
 
@@ -96,6 +96,18 @@ pub fn record(
 
   // It ends no reservation but the register's own, of the numbers that it names.
   claim if succeeds and was.is_valid() { keeps_other_reservations(was, state, register, event) }
+
+  // Reserving or issuing makes the register one that's in use in the series. No other is changed.
+  claim if succeeds and not is_saved(was, register, event) {
+    if event.subject is :invoice(:issue, _, _) | :range(:reserve, _) {
+      state.positions.row((register.company, event.series, register.name))?.is_retired == false
+    }
+  }
+
+  claim every key: PositionKey {
+    key == (register.company, event.series, register.name)
+      or state.positions.row(key) == was.positions.row(key)
+  }
 
   effect = remember(edit state, register, event, now) else return [:repeat]
   series = (register.company, event.series)
