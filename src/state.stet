@@ -53,9 +53,10 @@ pub State is saved_state.Stored {
     all_shown = after.invoices.all_changes(before.invoices, (key, _, _) => after.shows_invoice(key))
     tx.guard_rule("an invoice's number is used, and is flagged if it has another", all_shown)
 
-    // This one is proved of every change, and never runs.
+    // These are proved of every change, and never run.
     if not tx.skips_proof {
       proved require if before.is_valid() { after.is_valid() }
+      proved require after.keeps_events(before)
     }
   }
 }
