@@ -22,11 +22,13 @@
 - An ISSUE or a CANCEL is a repeat if that register has sent it for that invoice and number before, whatever its time. A RESERVE or a VOID is a repeat only if its time is the same too. The same invoice from two registers isn't a conflict.
 - A register's clock decides nothing else. A gap's age runs from when the server first missed it, or last heard that it was reserved.
 - A jump is a reservation or an invoice that skips enough unexplained numbers, directly below it and above the register's last claimed number. An invoice is also a jump if it skips enough of the register's own pending numbers since its last invoice, however many reservations they came from. Those have to be directly below it, or for an invoice that wasn't reserved, below the unexplained ones. The two kinds aren't added together.
+- If a register's first invoice jumps over its own reservations, the alert goes from where those begin. They're traced back about 10,000 numbers at most.
 - A jump is shown as explained once the last number that it skipped is neither unexplained nor pending for that register. A restart never is.
 - A restart is a register going back to a number that has another invoice, or to below the lowest seen with a hole in between. A new register that begins at 1 is judged as if it came from the highest number. Going back to fill a gap isn't a restart, and nor is issuing a number that the register holds.
 - A gap is upcoming if it's unexplained and directly follows an unretired register's last claimed number, or if it's reserved and its holder hasn't gone past it.
 - A register with several connections is online only if all of them have synced, and it has to sync again after one closes. Every register is offline after the server restarts.
 - A retired register is back in use once it reserves or issues another number in that series.
 - Neighboring lines of `RANGES`, `GAPS` or `CONFLICTS` may have the same status, if they differ in age or in how many invoices they have.
-- Toward the 10,000 ranges that one event may cover, a range counts once for each register that holds it.
+- Each page of a listing is read when it's asked for. If ranges are joined or split between two pages, some numbers may be listed twice or not at all.
+- Toward the 10,000 ranges that one event may cover, a range counts once for each register that holds it. The range that the event starts in isn't counted.
 - A company's CNPJ or CPF is checked for its form, but not its check digits. An invoice's id isn't compared with its number.

@@ -45,6 +45,9 @@ expect slips(["a reserve 1 60", "a reserve 61 120", "a issue 120"]) == "a jump 0
 expect slips(["a reserve 1 500", "a issue 1", "a issue 501"]) == "a jump 1 501"
 expect slips(["a reserve 1 500", "a issue 1", "a issue 550"]) == "a jump 1 550"
 
+// A first invoice is traced back only so far, which changes just where the jump is said to begin.
+expect slips(["a reserve 1 5", "a reserve 6 20000", "a issue 20000"]) == "a jump 5 20000"
+
 // Passing numbers that are accounted for isn't a jump.
 expect slips(["a issue 1", "b reserve 2 999", "a issue 1000"]) == ""
 expect slips(["a issue 1", "a void 2 999", "a issue 1000"]) == ""
