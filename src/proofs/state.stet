@@ -34,9 +34,5 @@ proof fn two_are_rivals(saved: Invoices, series: SeriesKey, number: Int) {
   if rows.find_where(row => is_for(row.0, series, number)) is some(at) {
     first = rows[at].0
     prove every i, row in rows { i == at or row.0 != first }
-    prove (rows.count(row => is_for(row.0, series, number) and row.0 != first) > 0)
-      == any key: InvoiceKey {
-        is_for(key, series, number) and key != first and saved.row(key) is not none
-      }
   }
 }

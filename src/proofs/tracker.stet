@@ -100,11 +100,6 @@ spec fn Tracker.is_apart(
 proof fn Tracker.run_is_apart(self, series: SeriesKey, range: Range, run: [Span], first: Int) {
   require @is_tiled(series), @is_run_around(series, range, run)
   claim @is_apart(series, run, lowest(run, range), highest(run, range), first)
-
-  if @span_from(series, first) is some(span) {
-    (low, high) = (run[0].range.first, run[run.size - 1].range.last)
-    if low <= first <= high { spans.is_found(run, low, high, first) }
-  }
 }
 
 spec fn lowest(run: [Span], range: Range) -> Int {
