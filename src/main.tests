@@ -435,6 +435,19 @@ test "numbers that a register issued while it was offline aren't proposed before
   })
 }
 
+test "a number isn't proposed if a new register's invoice for it was refused" {
+  with_server(() => {
+    (flag, limit) = each(("--max-registers", "1"), ("--max-ranges", "3"))
+    start(arguments + [flag, limit])
+    for register in ["till", "kiosk"] { connect(register) }
+    _ = report("till", ["ISSUE 1 a", "ISSUE 5 b"])
+    expect_last_reply("kiosk", event("ISSUE 3 c"), "ERR quota")
+    move_clock(24h)
+    sync("till")
+    expect list("CANDIDATES") == []
+  })
+}
+
 test "a report that races with a backlog proposes nothing that's in the backlog" {
   with_server(() => {
     connect("till")
