@@ -448,6 +448,58 @@ test "a number isn't proposed if a new register's invoice for it was refused" {
   })
 }
 
+type Till = ann | bob | cyd
+type Small = Int where 1 <= it <= 9
+type RegisterQuota = Int where 1 <= it <= 3
+type RangeQuota = Int where 3 <= it <= 8
+type Deed = issue | cancel | reserve | void
+type Turns = List<(Till, Deed, Small)> where it.size <= 10
+
+fn is_proposed(number: Int) -> Bool {
+  list("CANDIDATES").any(line => {
+    [first, last] = line.words().filter_map(word => word.to_int()) else panic("not a range")
+    first <= number <= last
+  })
+}
+
+// A register whose event is refused stays offline, and the others sync after each of theirs.
+test "nothing that the server was told is in use is proposed, whatever it answered" (
+  turns: Turns,
+  registers: RegisterQuota,
+  ranges: RangeQuota,
+) {
+  with_server(() => {
+    eager = arguments + ["--overdue-after", "0s"]
+    start(eager + ["--max-registers", "{registers}", "--max-ranges", "{ranges}"])
+    connect("till")
+    expect report("till", ["ISSUE 1 a", "ISSUE 10 b"]) == "OK\nOK"
+    sync("till")
+
+    for who in Till.all { connect(who.name) }
+    var unsent = Map<Till, Text>(), in_use = List<Int>()
+    for (who, deed, number) in turns {
+      if unsent.has(who) { continue }
+      short = "{deed.name.upper_ascii()} {number} {number}"
+      is_saved = report(who.name, [short]).starts_with("OK")
+      if is_saved { sync(who.name) } else { unsent.put(who, short) }
+      if deed is not :reserve or not is_saved { in_use.push(number) }
+      for used in in_use { expect not is_proposed(used) }
+    }
+
+    // Once there's room, and every register has caught up, only the usual rules hold a gap back.
+    start(eager)
+    for name in Till.all.map(who => "{who.name}") + ["till"] {
+      scenarios.close(name)
+      connect(name)
+    }
+
+    for who, short in unsent { expect report(who.name, [short]).starts_with("OK") }
+    for who in Till.all { sync(who.name) }
+    sync("till")
+    expect gaps().all(line => line.ends_with(" voidable") or line.contains(" upcoming="))
+  })
+}
+
 test "a report that races with a backlog proposes nothing that's in the backlog" {
   with_server(() => {
     connect("till")
