@@ -2,7 +2,7 @@
 
 ## Open questions
 - **How much should an offline register hold back?** The spec only protects the numbers that it reserved. But the server can't know what it has reserved or issued since it went offline, so nothing in its series is proposed for voiding until it's back, or support staff retire it.
-- **Which registers belong to a series?** Those that have reserved or issued a number in it. A register that first uses a series while it's offline can't be known about. Only the time that a gap takes to become overdue protects its numbers.
+- **Which registers belong to a series?** Those that have reserved or issued a number in it. So does one whose event in it was refused with `ERR quota` or `ERR wide`, until its next is saved. A register that first uses a series while it's offline, or that only gets `ERR bad` or `ERR down` there, isn't known about. Only the time that a gap takes to become overdue protects its numbers.
 - **When is a gap overdue?** The spec gives no deadline. It's a day after the server learned of the gap, unless the operator sets another time.
 - **How far is a jump?** The spec gives no distance. It's 100 skipped numbers, unless the operator sets another count.
 
@@ -27,6 +27,7 @@
 - A restart is a register going back to a number that has another invoice, or to below the lowest seen with a hole in between. A new register that begins at 1 is judged as if it came from the highest number. Going back to fill a gap isn't a restart, and nor is issuing a number that the register holds.
 - A gap is upcoming if it's unexplained and directly follows an unretired register's last claimed number, or if it's reserved and its holder hasn't gone past it.
 - A register with several connections is online only if all of them have synced, and it has to sync again after one closes. Every register is offline after the server restarts.
+- `REGISTERS` doesn't list a register whose only events in a series were refused. `GAPS` names one refused register at a time.
 - A retired register is back in use once it reserves or issues another number in that series.
 - Neighboring lines of `RANGES`, `GAPS` or `CONFLICTS` may have the same status, if they differ in age or in how many invoices they have.
 - Each page of a listing is read when it's asked for. If ranges are joined or split between two pages, some numbers may be listed twice or not at all.

@@ -106,7 +106,8 @@ pub fn record(
 
   claim every key: PositionKey {
     key == (register.company, event.series, register.name)
-      or state.positions.row(key) == was.positions.row(key)
+      or (state.positions.row(key) == was.positions.row(key)
+        and state.refusals.row(key) == was.refusals.row(key))
   }
 
   effect = remember(edit state, register, event, now) else return [:repeat]
@@ -114,6 +115,10 @@ pub fn record(
   if state.tracker.has_more_spans(series, event.range(), policy.max_ranges_per_event) {
     fail Rejection.wide
   }
+
+  // A register sends its events in order, so this is the one that was refused, if any was.
+  key = (register.company, event.series, register.name)
+  if state.refusals.has(key) { state.refusals.remove(key) }
 
   slip = if move_for(state, register, event, effect) is some(move) {
     follow(edit state, series, move, event.at, policy)
@@ -137,6 +142,12 @@ pub fn record(
 
   if is_over_quota(state, register.company, policy) { fail Rejection.quota }
   remarks
+}
+
+// Notes that the register has an event that couldn't be recorded. It may have no position in the
+// series, and then nothing else would keep the numbers that it has used from being proposed.
+pub fn record_refusal(edit state: State, register: Register, event: Event, now: Moment) {
+  state.refusals.put((register.company, event.series, register.name), now)
 }
 
 fn is_over_quota(state: State, company: Company, policy: Policy) -> Bool {

@@ -17,14 +17,20 @@ pub data Window { scope: Scope, cursor: Text, size: Int }
 pub data Gap { series: SeriesKey, span: Span, obstacle: Obstacle? }
 pub data Proposal { series: SeriesKey, range: Range }
 
-// Some of a series' overdue gaps, and all of its registers.
-data Group { series: SeriesKey, spans: List<Span>, members: List<Member> }
+// Some of a series' overdue gaps, all of its registers, and one that has been refused, if any has.
+data Group { series: SeriesKey, spans: List<Span>, members: List<Member>, refused: RegisterName? }
 
 // Lists overdue gaps, each with what holds it back.
 pub fn list(state: State, window: Window, present: Present) -> Page<Gap> {
   claim every gap in result.items {
     is_overdue_gap(state, gap.series, gap.span, present)
       and (gap.obstacle is none) == is_free(state, gap.series, gap.span, present)
+  }
+
+  claim any groups(searched, asked, at) returned found {
+    identical((searched, asked, at), (state, window, present))
+      and found.next == result.next
+      and judged(found.items) == result.items
   }
 
   page = groups(state, window, present)
@@ -38,8 +44,10 @@ pub fn propose(state: State, window: Window, present: Present) -> Page<Proposal>
   }
 
   // These are just the numbers that `list` shows as voidable, on the same page.
-  claim if list(state, window, present) returns listed {
-    listed.next == result.next and agree(listed.items, result.items)
+  claim any groups(searched, asked, at) returned found {
+    identical((searched, asked, at), (state, window, present))
+      and found.next == result.next
+      and if judged(found.items) returns listed { agree(listed, result.items) }
   }
 
   page = groups(state, window, present)
@@ -56,7 +64,7 @@ fn judged(found: [Group]) -> List<Gap> {
     any group in found {
       gap.series == group.series
         and group.spans.has(gap.span)
-        and (gap.obstacle is none) == voiding.is_free(gap.span, group.members)
+        and (gap.obstacle is none) == group.is_free(gap.span)
     }
   }
 
@@ -65,14 +73,18 @@ fn judged(found: [Group]) -> List<Gap> {
       any gap in result {
         gap.series == group.series
           and gap.span == span
-          and (gap.obstacle is none) == voiding.is_free(span, group.members)
+          and (gap.obstacle is none) == group.is_free(span)
       }
     }
   }
 
   found.flat_map(group => group.spans.map(span => {
-    Gap { series: group.series, span, obstacle: voiding.obstacle(span, group.members) }
+    Gap { series: group.series, span, obstacle: group.obstacle(span) }
   }))
+}
+
+fn Group.obstacle(self, span: Span) -> Obstacle? {
+  if @refused is some(name) { :refused(name) } else { voiding.obstacle(span, @members) }
 }
 
 fn proposed(found: [Group], cutoff: Moment) -> List<Proposal> {
@@ -80,6 +92,7 @@ fn proposed(found: [Group], cutoff: Moment) -> List<Proposal> {
   claim has_all(result, found, cutoff)
 
   found.flat_map(group => {
+    if group.refused is not none { return [] }
     voiding.candidates(group.spans, group.members, cutoff)
       .map(range => Proposal { series: group.series, range })
   })
@@ -101,6 +114,7 @@ fn groups(state: State, window: Window, present: Present) -> Page<Group> {
       series,
       spans: run.map(item => item.1),
       members: members_of(state, series, present.online),
+      refused: first_refused(state, series),
     }
   })
 
@@ -115,10 +129,17 @@ fn members_of(state: State, series: SeriesKey, online: Set<Register>) -> List<Me
   })
 }
 
+fn first_refused(state: State, series: SeriesKey) -> RegisterName? {
+  claim (result is none) == has_no_refusal(state, series)
+
+  state.refusals.all().under(series).limit(1).keys().first()?.2
+}
+
 // ## What claims say
 
 // What voiding must never do. None of the numbers has an invoice, is already voided or is too
 // recent. Everyone who has reserved one is online, and so is every register that's still in use.
+// No register has a refused event still to send.
 pub spec fn is_harmless(state: State, proposal: Proposal, present: Present) -> Bool {
   every number: Number {
     if proposal.range.first <= number <= proposal.range.last {
@@ -134,12 +155,17 @@ spec fn may_void(state: State, series: SeriesKey, number: Number, present: Prese
     and state.tracker.facts_of(series, number) is some(known)
     and known.outcome is :open(since)
     and since <= present.cutoff
+    and has_no_refusal(state, series)
     and (every name in known.holders { present.online.has(Register { company: series.0, name }) })
     and (every name: RegisterName {
       if state.positions.row((series.0, series.1, name)) is some(position) {
         position.is_retired or present.online.has(Register { company: series.0, name })
       }
     })
+}
+
+spec fn has_no_refusal(state: State, series: SeriesKey) -> Bool {
+  every name: RegisterName { state.refusals.row((series.0, series.1, name)) is none }
 }
 
 spec fn is_overdue_gap(state: State, series: SeriesKey, span: Span, present: Present) -> Bool {
@@ -161,9 +187,10 @@ spec fn member_named(
 
 // No stored register holds the gap back.
 spec fn is_free(state: State, series: SeriesKey, gap: Span, present: Present) -> Bool {
-  (every name in gap.facts.holders {
-    member_named(state, series, present.online, name)?.is_online == true
-  })
+  has_no_refusal(state, series)
+    and (every name in gap.facts.holders {
+      member_named(state, series, present.online, name)?.is_online == true
+    })
     and every name: RegisterName {
       if member_named(state, series, present.online, name) is some(member) {
         (member.is_online or member.position.is_retired) and not voiding.is_upcoming(gap, member)

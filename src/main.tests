@@ -448,6 +448,26 @@ test "a number isn't proposed if a new register's invoice for it was refused" {
   })
 }
 
+test "a refusal is kept through a power failure, until support staff retire the register" {
+  with_server(() => {
+    one_register = arguments + ["--max-registers", "1"]
+    start(one_register)
+    for register in ["till", "kiosk"] { connect(register) }
+    _ = report("till", ["ISSUE 1 a", "ISSUE 5 b"])
+    expect_last_reply("kiosk", event("ISSUE 3 c"), "ERR quota")
+
+    power_loss()
+    scenarios.close("till")
+    start(one_register)
+    move_clock(24h)
+    connect("till")
+    sync("till")
+    expect gaps() == ["2 4 unexplained refused=kiosk"]
+    expect ask("RETIRE {bakery} 65-1 kiosk") == "OK"
+    expect list("CANDIDATES") == ["2 4"]
+  })
+}
+
 type Till = ann | bob | cyd
 type Small = Int where 1 <= it <= 9
 type RegisterQuota = Int where 1 <= it <= 3

@@ -108,6 +108,7 @@ fn gap_line(gap: Gap) -> Text {
     none => "voidable"
     some(:offline(name)) => "offline={name}"
     some(:upcoming(name)) => "upcoming={name}"
+    some(:refused(name)) => "refused={name}"
   }
 
   "{series.0} {series.1} {span_text(span)} since={since} {verdict}"

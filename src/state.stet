@@ -32,6 +32,10 @@ pub type State {
 
   // Each row says when the server received the event.
   pub declarations: store.Table<DeclarationKey, Moment, store.OnDisk> = store.Table(),
+
+  // The registers that still have a refused event to send, and when each was last refused. No quota
+  // limits these, so they're on disk too.
+  pub refusals: store.Table<PositionKey, Moment, store.OnDisk> = store.Table(),
 }
 
 pub State is store.Tables
@@ -63,20 +67,22 @@ pub State is saved_state.Stored {
 
 // The register is back in use as soon as it reserves or issues another number.
 pub fn State.retire(edit self, key: PositionKey) {
-  claim identical(self, State { ..old self, positions: @positions })
+  claim identical(self, State { ..old self, positions: @positions, refusals: @refusals })
   claim every other: PositionKey {
     other == key or @positions.row(other) == (old self).positions.row(other)
   }
 
+  claim @refusals.row(key) is none and @refusals.differs_only_at((old self).refusals, key)
+
   claim if (old self).positions.row(key) is some(was) {
     succeeds and @positions.row(key) == Position { ..was, is_retired: true }
   } else {
-    fails
+    fails == ((old self).refusals.row(key) is none)
   }
 
-  if not @positions.update(key, position => { position.is_retired = true }) {
-    fail Rejection.missing
-  }
+  if not @positions.has(key) and not @refusals.has(key) { fail Rejection.missing }
+  @refusals.remove(key)
+  _ = @positions.update(key, position => { position.is_retired = true })
 }
 
 fn is_kept(was: Invoice?, now: Invoice?) -> Bool {
@@ -119,6 +125,9 @@ pub spec fn State.is_same_in(self, other: State, series: SeriesKey) -> Bool {
   @tracker.is_same_in(other.tracker, series)
     and (every key: PositionKey {
       (key.0, key.1) != series or @positions.row(key) == other.positions.row(key)
+    })
+    and (every key: PositionKey {
+      (key.0, key.1) != series or @refusals.row(key) == other.refusals.row(key)
     })
     and (every key: AlertKey {
       (key.0, key.1) != series or @alerts.row(key) == other.alerts.row(key)

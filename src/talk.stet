@@ -31,8 +31,8 @@ pub const options: listener.Options = listener.Options {
 // A failure closes the connection, so none of a register's later events can overtake the one that
 // failed.
 pub fn handle_connection(edit connection: listener.Connection, access: Access, policy: Policy) {
-  // There's no other way to the data. The claims in main.stet say who may reach these two.
-  claim never uses saved_state.Store except [save, respond_to_support]
+  // There's no other way to the data. The claims in main.stet say who may reach these.
+  claim never uses saved_state.Store except [save, save_refusal, respond_to_support]
 
   serve(edit connection, access, policy) catch e {
     match e {
@@ -75,6 +75,7 @@ fn next_line(edit connection: listener.Connection) -> List<u8> {
 fn serve_register(edit connection: listener.Connection, register: Register, policy: Policy) {
   claim before Presence.open(who) { who == register }
   claim before save(who, _, _) { who == register }
+  claim before save_refusal(who, _) { who == register }
 
   // Only a SYNC puts the register online, and it's offline before any later event is recorded.
   claim before Presence.set_synced_at(_, _, time) {
@@ -130,12 +131,33 @@ fn save_and_acknowledge(
 
   replies = save(register, batch, policy) catch Rejection(_) {
     // Nothing was saved. Going one at a time keeps the events before the one that's rejected.
-    for event in batch { connection.send(save(register, [event], policy)) }
+    for event in batch { connection.send(save_alone(register, event, policy)) }
 
     return
   }
 
   connection.send(replies)
+}
+
+fn save_alone(register: Register, event: Event, policy: Policy) -> Text {
+  // A register is only told of a refusal that's on disk.
+  claim if fails Rejection(_) { save_refusal(register: register, event: event) returned _ }
+
+  save(register, [event], policy) catch Rejection(reason) {
+    save_refusal(register, event)
+    fail reason
+  }
+}
+
+fn save_refusal(register: Register, event: Event) {
+  database.change(rules.no_caller(), (state, tx) => {
+    claim state.refusals.row((register.company, event.series, register.name)) is not none
+    claim every series: SeriesKey {
+      series.0 == register.company or state.is_same_in(old state, series)
+    }
+
+    events.record_refusal(edit state, register, event, tx.now)
+  })
 }
 
 // Records the events in one change, and returns their acknowledgments once it's on disk.

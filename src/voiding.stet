@@ -10,6 +10,7 @@ pub data Member { name: RegisterName, position: Position, is_online: Bool }
 pub type Obstacle =
   | offline(RegisterName)   // It may have used these numbers without saying so yet.
   | upcoming(RegisterName)  // It's likely to use them next.
+  | refused(RegisterName)   // It may have used them in an event that the server turned away.
 
 // A gap is overdue if it dates from `cutoff` or earlier.
 pub fn is_overdue(span: Span, cutoff: Moment) -> Bool {

@@ -125,6 +125,13 @@ def widest_event():
     assert till.send(lines) == ["OK", "ERR wide", ""]
     assert support().list("RANGES", "65-005")[-1] == "10003 10004 issued"
 
+    # A register that's new to the series holds back its gaps until it has sent the event in parts.
+    assert register("office").send([f"VOID {AT} 65-005 1 10002"]) == ["ERR wide"]
+    assert support().list("GAPS", "65-005")[-1].endswith(" refused=office")
+    parts = [f"VOID {AT} 65-005 1 5000", f"VOID {AT} 65-005 5001 10000"]
+    assert register("office").send(parts) == ["OK conflict"] * 2
+    assert support().list("GAPS", "65-005")[-1].endswith(" refused=sparse")
+
 
 def too_many_registers():
     """A company may have 2,000 registers. A batch that adds another is saved up to that event."""

@@ -13,16 +13,24 @@ spec fn are_members(
     }
 }
 
+spec fn Group.is_free(self, span: Span) -> Bool {
+  @refused is none and voiding.is_free(span, @members)
+}
+
+spec fn Group.is_voidable(self, span: Span, cutoff: Moment) -> Bool {
+  @refused is none and voiding.is_voidable(span, @members, cutoff)
+}
+
 spec fn is_stored(state: State, group: Group, present: Present) -> Bool {
   are_members(state, group.series, present.online, group.members)
+    and (group.refused is none) == has_no_refusal(state, group.series)
     and every span in group.spans { is_overdue_gap(state, group.series, span, present) }
 }
 
 spec fn is_voidable_in(found: [Group], series: SeriesKey, number: Int, cutoff: Moment) -> Bool {
   any group in found {
-    group.series == series and any span in group.spans {
-      span.range.has(number) and voiding.is_voidable(span, group.members, cutoff)
-    }
+    group.series == series
+      and any span in group.spans { span.range.has(number) and group.is_voidable(span, cutoff) }
   }
 }
 
@@ -37,7 +45,7 @@ spec fn is_from(proposals: [Proposal], found: [Group], cutoff: Moment) -> Bool {
 spec fn has_all(proposals: [Proposal], found: [Group], cutoff: Moment) -> Bool {
   every group in found {
     every span in group.spans {
-      if voiding.is_voidable(span, group.members, cutoff) {
+      if group.is_voidable(span, cutoff) {
         any proposal in proposals { includes(proposal, group.series, span) }
       }
     }
@@ -52,7 +60,7 @@ proof fn all_harmless(state: State, found: [Group], proposals: [Proposal], prese
   prove every group in found {
     every span in group.spans {
       every number: Number {
-        if span.range.has(number) and voiding.is_voidable(span, group.members, present.cutoff) {
+        if span.range.has(number) and group.is_voidable(span, present.cutoff) {
           may_void(state, group.series, number, present)
         }
       }
