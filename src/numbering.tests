@@ -64,7 +64,13 @@ expect slips(["a reserve 1 9", "a issue 1", "a reserve 1 9", "a issue 1"]) == "a
 expect slips(["a reserve 1 9", "a issue 1", "a issue 2", "a issue 1"]) == "a restart 9 1"
 expect slips(["a issue 1", "a issue 2", "b issue 1"]) == "b restart 2 1"
 
+// The number that it goes back to may have no invoice. It's recognized at the first that has.
+expect slips(["a void 1 1", "a issue 2", "a issue 3", "a issue 1", "a issue 2"]) == "a restart 3 2"
+expect slips(["a issue 2", "a issue 3", "a issue 1", "a issue 2", "a issue 3"]) == "a restart 3 2"
+expect slips(["a issue 5", "a issue 6", "a reserve 1 9", "a issue 5"]) == "a restart 6 5"
+
 // Late invoices, cancellations of old ones and two registers that collide aren't restarts.
 expect slips(["a issue 2", "a issue 1", "a issue 5", "a issue 3"]) == ""
 expect slips(["a issue 50", "a issue 51", "a cancel 7"]) == ""
 expect slips(["a issue 5", "a issue 6", "b issue 5", "b issue 6"]) == ""
+expect slips(["a issue 1", "a issue 900", "a issue 2", "b issue 3", "a issue 3"]) == "a jump 1 900"
