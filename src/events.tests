@@ -325,6 +325,49 @@ test "registers that share out the numbers properly raise no alert" (turns: List
   }
 }
 
+type Fate = issued | canceled | voided | lost
+
+// A register counts up from `start`, with a number for each fate. Unless `block` is 0, it reserves
+// that many at a time.
+data Life { start: Small, block: Block, fates: List<Fate> }
+
+fn Life.subjects(self, id: InvoiceId) -> List<Subject> {
+  var subjects = List<Subject>()
+  for i, fate in @fates {
+    number: Number = @start + i
+    if @block > 0 and i % @block == 0 {
+      subjects.push(:range(:reserve, Range { first: number, last: number + @block - 1 }))
+    }
+
+    if fate is :issued | :canceled { subjects.push(:invoice(:issue, number, id)) }
+    if fate is :canceled { subjects.push(:invoice(:cancel, number, id)) }
+    if fate is :voided {
+      subjects.push(:range(:void, Range { first: number, last: number }))
+    }
+  }
+
+  subjects
+}
+
+fn Life.issued(self) -> List<Int> {
+  @subjects("a")
+    .filter_map(it => if it is :invoice(:issue, number, _) { Int(number) } else { none })
+}
+
+test "a register that starts over and reuses its numbers gets one alert" (was: Life, now: Life) {
+  var state = State {}, restarts = 0
+  for i, subject in was.subjects("old") + now.subjects("new") {
+    event = Event { at: Moment.from_seconds(i), series, subject }
+    remarks = record(edit state, Register { company, name: "till" }, event, event.at, Policy {})
+    if remarks.has(:restart) { restarts += 1 }
+  }
+
+  // Repeating just its last number is only a duplicate.
+  highest = was.issued().max() else 0
+  has_reused = now.issued().any(number => number < highest and was.issued().has(number))
+  expect restarts <= 1 and (restarts == 1 or not has_reused)
+}
+
 // ## Keeping companies apart
 
 // The first one's CPF is how our company's CNPJ begins, and the second sorts just after it.
