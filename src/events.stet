@@ -8,7 +8,11 @@ import ./numbering { Move, SlipKind }
 import ./policy { Policy }
 import ./rejection { Rejection }
 import ./spans { Range }
-import ./state { Alert, PositionKey, State, is_live, recount }
+import ./state { Alert, InvoiceKey, PositionKey, State, is_live, recount }
+
+// A register that's stuck on one number may give it thousands of invoices, and other registers wait
+// while they're read.
+const max_rivals_read = 100
 
 pub data Register { company: Company, name: RegisterName }
 
@@ -208,11 +212,13 @@ fn recounted(take claims: Claims, was: Invoice?, now: Invoice) -> Claims {
 fn move_for(state: State, register: Register, event: Event, effect: Effect) -> Move? {
   range = event.range()
   match (event.subject, effect) {
-    (:invoice(:issue, _, _), :invoice(claims)) => Move {
+    (:invoice(:issue, number, id), :invoice(claims)) => Move {
       register: register.name,
       range,
       is_issue: true,
       is_taken: claims.total > 1,
+      is_reissue: claims.total > 1
+        and has_issued_rival(state, (register.company, event.series, number, id), register.name),
     }
     (_, :reserve) => {
       start = state.tracker.span_at((register.company, event.series), range.first)
@@ -221,6 +227,16 @@ fn move_for(state: State, register: Register, event: Event, effect: Effect) -> M
     }
     else => none
   }
+}
+
+// Whether the register has issued a different invoice for this one's number.
+fn has_issued_rival(state: State, key: InvoiceKey, register: RegisterName) -> Bool {
+  (company, series, number, _) = key
+  for row in state.invoices.all().under((company, series, number)).limit(max_rivals_read) {
+    if row.key() != key and row.value().has(:issue, register) { return true }
+  }
+
+  false
 }
 
 // Saves the register's new position, and an alert if it slipped.

@@ -176,6 +176,7 @@ type Follower {
   history: List<Step> = [],
   positions: Map<Who, Position> = Map(),
   slips: List<(Who, Slip)> = [],
+  issued_since_restart: Map<Who, List<Int>> = Map(),
   since: Map<Int, Moment> = Map(),
 }
 
@@ -217,12 +218,30 @@ fn Follower.restart(self, step: Step) -> Slip? {
   }
 }
 
+// The highest number that the register has issued since its last restart, or 0.
+fn Follower.highest(self, who: Who) -> Int { @issued_since_restart.get(who)?.max() else 0 }
+
+fn Follower.reuse(self, step: Step) -> Slip? {
+  :issue(to, paper) = step.deed else return none
+  is_own = @history.any(earlier => {
+    earlier.who == step.who
+      and earlier.deed is :issue(number, other)
+      and number == to
+      and other != paper
+  })
+
+  from = @highest(step.who)
+  is_stuck = @positions.get(step.who)?.issued == to
+  if is_own and to < from and not is_stuck { Slip { kind: :restart, from, to } } else { none }
+}
+
 fn Follower.slip(self, step: Step, min_jump: Int) -> Slip? {
   to = step.range().first
   was = @positions.get(step.who)
   var end: Int = to
+  if not @holds(step) and @restart(step) is some(slip) { return slip }
+  if @reuse(step) is some(slip) { return slip }
   if not @holds(step) {
-    if @restart(step) is some(slip) { return slip }
     while @is_missing(end - 1) { end -= 1 }
 
     from = was?.claimed else (end - 1)
@@ -245,10 +264,15 @@ fn Follower.follow(edit self, step: Step, now: Moment, min_jump: Int) -> Slip? {
   if step.deed is :issue(_, _) | :reserve(_, _) {
     found = @slip(step, min_jump)
     if found is some(slip) { @slips.push((step.who, slip)) }
+    if found?.kind == :restart { @issued_since_restart.put(step.who, []) }
+    if step.deed is :issue(_, _) {
+      @issued_since_restart.get_or_insert(step.who, []).push(first)
+    }
+
     was = @positions.get(step.who)
     claimed = if @holds(step) and was is some(position) { position.claimed } else { last }
     issued = if step.deed is :issue(_, _) { some(first) } else { was?.issued }
-    @positions.put(step.who, Position { claimed, issued })
+    @positions.put(step.who, Position { claimed, issued, highest: @highest(step.who) })
   }
 
   @history.push(step)

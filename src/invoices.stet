@@ -8,12 +8,13 @@ pub data Mention { action: Action, register: RegisterName, at: Moment }
 
 pub data Invoice { mentions: List<Mention> = [] }
 
+pub fn Invoice.has(self, action: Action, register: RegisterName) -> Bool {
+  @mentions.any(mention => mention.action == action and mention.register == register)
+}
+
 // Returns false, and changes nothing, if the register has said this before.
 pub fn Invoice.add(edit self, mention: Mention) -> Bool {
-  if @mentions.any(known => known.action == mention.action and known.register == mention.register) {
-    return false
-  }
-
+  if @has(mention.action, mention.register) { return false }
   @mentions.push(mention)
   true
 }

@@ -7,11 +7,13 @@ import ./tracker { Tracker }
 // How far back a register's first invoice is traced through its reservations, in numbers.
 const max_first_lookback = 10_000
 
-// Where a register has got to. These are its latest numbers, which needn't be its highest.
+// Where a register has got to. `claimed` and `issued` are its latest numbers, which needn't be its
+// highest.
 pub data Position {
   claimed: Number,  // The last that it reserved, or issued without a reservation.
   issued: Number?,
   is_retired: Bool = false,  // Support staff have said that it no longer uses the series.
+  highest: Int = 0,          // The highest that it has issued since its last restart, or 0.
 }
 
 // A register reserves some numbers, or issues one.
@@ -19,7 +21,8 @@ pub data Move {
   register: RegisterName,
   range: Range,
   is_issue: Bool,
-  is_taken: Bool,  // The first number already has some other invoice.
+  is_taken: Bool,            // The first number already has some other invoice.
+  is_reissue: Bool = false,  // It's an invoice, and the register has issued another for the number.
 }
 
 pub type SlipKind = jump | restart
@@ -49,8 +52,14 @@ pub fn follow(
   claim result.0.issued == if move.is_issue { some(target) } else { position?.issued }
   claim some(result.0.claimed) == if is_held { position?.claimed } else { some(move.range.last) }
 
+  claim result.0.highest == {
+    earlier = if result.1?.kind == :restart { 0 } else { position?.highest else 0 }
+    if move.is_issue { max(earlier, target) } else { earlier }
+  }
+
   claim (result.1?.kind == :restart)
-    == (not is_held and starts_over(ranges, series, position, move))
+    == ((not is_held and starts_over(ranges, series, position, move))
+      or (move.is_reissue and target < (position?.highest else 0) and position?.issued != target))
 
   // A jump is never a false alarm. It has just passed enough numbers that nobody has used, or
   // reserved for another register alone.
@@ -64,7 +73,8 @@ pub fn follow(
 
   // Nor is one missed that goes far beyond all that's been seen, or through its own reservations.
   claim if ranges.is_tiled(series) and ranges.summaries.row(series) is some(summary) {
-    if target - min_jump > max(summary.seen.last, position?.claimed else 0) {
+    if target - min_jump > max(summary.seen.last, position?.claimed else 0)
+        and not move.is_reissue {
       result.1?.kind == :jump
     }
   }
@@ -76,31 +86,50 @@ pub fn follow(
     }
   }
 
-  // A register that just goes on to its next number is never accused of anything.
+  // A register that just goes on to its next number is never accused, unless it has used that
+  // before.
   claim if position is some(was) and was.issued == was.claimed and target == was.claimed + 1 {
-    result.1 is none
+    result.1 is none or move.is_reissue
   }
 
   to = move.range.first
-  issued = if move.is_issue { some(to) } else { position?.issued }
-  if position is some(was) and move.is_issue and holds(ranges, series, move.register, to) {
-    slip = jump_over_held(ranges, series, was, move, to, min_jump)
-    return (Position { claimed: was.claimed, issued }, slip)
+  (claimed, found) = if position is some(was)
+      and move.is_issue
+      and holds(ranges, series, move.register, to) {
+    (was.claimed, jump_over_held(ranges, series, was, move, to, min_jump))
+  } else {
+    (move.range.last, slip_to_unheld(ranges, series, position, move, min_jump))
   }
 
-  moved = Position { claimed: move.range.last, issued }
-  seen = ranges.summaries.get(series)?.seen else return (moved, none)
-  if restart(seen, position, move) is some(slip) { return (moved, slip) }
+  slip = if found?.kind == :restart { found } else { reuse(position, move) else found }
+
+  // A restart is reported once, and not for each number that the register then reuses.
+  highest = if slip?.kind == :restart { 0 } else { position?.highest else 0 }
+  if move.is_issue {
+    return (Position { claimed, issued: to, highest: max(highest, to) }, slip)
+  }
+
+  (Position { claimed, issued: position?.issued, highest }, slip)
+}
+
+// Judges a reservation, or an invoice for a number that the register doesn't hold.
+fn slip_to_unheld(
+  ranges: Tracker,
+  series: SeriesKey,
+  position: Position?,
+  move: Move,
+  min_jump: Int,
+) -> Slip? {
+  to = move.range.first
+  seen = try ranges.summaries.get(series)?.seen
+  if restart(seen, position, move) is some(slip) { return slip }
 
   gap_start = start_of_unexplained_run(ranges, series, seen, to)
-  if jump(gap_start, to, position?.claimed, to, min_jump) is some(slip) { return (moved, slip) }
+  if jump(gap_start, to, position?.claimed, to, min_jump) is some(slip) { return slip }
 
   // An invoice that's beyond the register's reservation may have skipped the rest of that.
-  if position is some(was) and move.is_issue {
-    return (moved, jump_over_held(ranges, series, was, move, gap_start, min_jump))
-  }
-
-  (moved, none)
+  if not move.is_issue { return none }
+  jump_over_held(ranges, series, try position, move, gap_start, min_jump)
 }
 
 // Going back to fill in a gap is only a late invoice. It's a restart if the register goes back to a
@@ -116,6 +145,15 @@ fn restart(seen: Range, position: Position?, move: Move) -> Slip? {
   } else {
     none
   }
+}
+
+// A register that starts over at a number with no invoice only gives itself away later, when it
+// comes to one that it has issued before. Repeating its last number is only a duplicate.
+fn reuse(position: Position?, move: Move) -> Slip? {
+  was = try position
+  to = move.range.first
+  if not move.is_reissue or to >= was.highest or was.issued == to { return none }
+  Slip { kind: :restart, from: was.highest, to }
 }
 
 // The numbers from `start` up to `end` are unused. The register has skipped those of them that come

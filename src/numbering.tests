@@ -74,3 +74,6 @@ expect slips(["a issue 2", "a issue 1", "a issue 5", "a issue 3"]) == ""
 expect slips(["a issue 50", "a issue 51", "a cancel 7"]) == ""
 expect slips(["a issue 5", "a issue 6", "b issue 5", "b issue 6"]) == ""
 expect slips(["a issue 1", "a issue 900", "a issue 2", "b issue 3", "a issue 3"]) == "a jump 1 900"
+
+// Nor is repeating its last number, even if it was once higher.
+expect slips(["a issue 1", "a issue 900", "a issue 2", "a issue 2"]) == "a jump 1 900"

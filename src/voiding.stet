@@ -113,7 +113,7 @@ spec fn is_online(name: RegisterName, members: [Member]) -> Bool {
 }
 
 pub spec fn is_upcoming(gap: Span, member: Member) -> Bool {
-  Position { claimed, issued, is_retired } = member.position
+  Position { claimed, issued, is_retired, .. } = member.position
   Range { first, last } = gap.range
   if gap.facts.holders.size == 0 {
     not is_retired and first - 1 <= claimed < last
