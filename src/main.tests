@@ -574,6 +574,18 @@ test "a block that a register reserves on coming back from a jump isn't proposed
   })
 }
 
+test "a block that a register has gone back for isn't proposed when it reserves another" {
+  with_server(() => {
+    connect("till")
+    _ = report("till", ["ISSUE 1 a", "ISSUE 900 b", "RESERVE 2 50"])
+    move_clock(1m)
+    _ = report("till", [each("RESERVE 51 100", "RESERVE 901 950")])
+    move_clock(24h)
+    sync("till")
+    expect gaps()[0] == "2 50 pending reserved=till upcoming=till"
+  })
+}
+
 test "a register only holds back its own company's series, and only answers for its own name" {
   with_server(() => {
     connect("till")

@@ -45,6 +45,10 @@ expect slips(["a reserve 1 60", "a reserve 61 120", "a issue 120"]) == "a jump 0
 expect slips(["a reserve 1 500", "a issue 1", "a issue 501"]) == "a jump 1 501"
 expect slips(["a reserve 1 500", "a issue 1", "a issue 550"]) == "a jump 1 550"
 
+// Nor does an earlier jump hide one in the block that the register came back for.
+expect slips(["a issue 1", "a issue 900", "a reserve 2 500", "a issue 400"])
+  == "a jump 1 900, a jump 1 400"
+
 // A first invoice is traced back only so far, which changes just where the jump is said to begin.
 expect slips(["a reserve 1 5", "a reserve 6 20000", "a issue 20000"]) == "a jump 5 20000"
 
