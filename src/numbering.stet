@@ -52,6 +52,9 @@ pub fn follow(
   claim result.0.issued == if move.is_issue { some(target) } else { position?.issued }
   claim some(result.0.claimed) == if is_held { position?.claimed } else { some(move.range.last) }
 
+  // No invoice from before a reservation makes it seem that the register has got past that block.
+  claim if not move.is_issue and result.0.issued is some(number) { number < target }
+
   claim result.0.highest == {
     earlier = if result.1?.kind == :restart { 0 } else { position?.highest else 0 }
     if move.is_issue { max(earlier, target) } else { earlier }

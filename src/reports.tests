@@ -30,6 +30,8 @@ data Step { site: Site, who: Who, deed: Deed }
 type Till {
   outbox: Deque<Event> = Deque(),
   reserved: Set<(Series, Int)> = Set(),
+  // It has issued nothing in the series since reserving these.
+  waiting: Set<(Series, Int)> = Set(),
   retired_from: Set<Series> = Set(),
   is_online: Bool = false,
 }
@@ -52,11 +54,16 @@ fn Shops.play(edit self, step: Step) {
   match step.deed {
     :reserve(a, b) => {
       range = Range { first: min(a, b), last: max(a, b) }
-      for number in range.first..=range.last { till.reserved.add((series, number)) }
+      for number in range.first..=range.last {
+        till.reserved.add((series, number))
+        till.waiting.add((series, number))
+      }
+
       till.outbox.push_back(Event { at: time, series, subject: :range(:reserve, range) })
     }
     :issue(number) => {
       @issued.add(((company, series), number))
+      till.waiting.retain(it => it.0 != series)
       subject: Subject = :invoice(:issue, number, "{time.seconds()}")
       till.outbox.push_back(Event { at: time, series, subject })
     }
@@ -157,6 +164,21 @@ test "no proposed number has been issued, or reserved by an offline register" (s
 
   // Steps collide more often if they're all in one series.
   expect_harmless_proposals(steps.map(step => Step { ..step, site: :receipts }))
+}
+
+test "no number is proposed if its register has issued nothing since reserving it" (
+  deeds: List<(Who, Deed)>,
+) {
+  var shops = open_shops()
+  for (who, deed) in deeds {
+    for next in [deed, :catch_up] { shops.play(Step { site: :receipts, who, deed: next }) }
+
+    for (series, number) in numbers_in(shops.list(:candidates(ids.everything))) {
+      for register, till in shops.tills {
+        expect register.company != series.0 or not till.waiting.has((series.1, number))
+      }
+    }
+  }
 }
 
 type Grace = Int where 0 <= it <= 20
