@@ -271,7 +271,15 @@ fn Follower.follow(edit self, step: Step, now: Moment, min_jump: Int) -> Slip? {
 
     was = @positions.get(step.who)
     claimed = if @holds(step) and was is some(position) { position.claimed } else { last }
-    issued = if step.deed is :issue(_, _) { some(first) } else { was?.issued }
+    has_gone_back = first <= (was?.issued else 0)
+    issued = if step.deed is :issue(_, _) {
+      some(first)
+    } else if has_gone_back {
+      none
+    } else {
+      was?.issued
+    }
+
     @positions.put(step.who, Position { claimed, issued, highest: @highest(step.who) })
   }
 

@@ -11,6 +11,7 @@ const max_first_lookback = 10_000
 // highest.
 pub data Position {
   claimed: Number,  // The last that it reserved, or issued without a reservation.
+  // Its last invoice, unless it has since gone back to reserve from there or below.
   issued: Number?,
   is_retired: Bool = false,  // Support staff have said that it no longer uses the series.
   highest: Int = 0,          // The highest that it has issued since its last restart, or 0.
@@ -49,7 +50,11 @@ pub fn follow(
 
   // The register is in use, and its position is its latest numbers.
   claim not result.0.is_retired
-  claim result.0.issued == if move.is_issue { some(target) } else { position?.issued }
+  claim if move.is_issue { result.0.issued == target }
+  claim if not move.is_issue and (position?.issued else 0) < target {
+    result.0.issued == position?.issued
+  }
+
   claim some(result.0.claimed) == if is_held { position?.claimed } else { some(move.range.last) }
 
   // No invoice from before a reservation makes it seem that the register has got past that block.
@@ -112,7 +117,8 @@ pub fn follow(
     return (Position { claimed, issued: to, highest: max(highest, to) }, slip)
   }
 
-  (Position { claimed, issued: position?.issued, highest }, slip)
+  issued = if position?.issued is some(number) and number < to { some(number) } else { none }
+  (Position { claimed, issued, highest }, slip)
 }
 
 // Judges a reservation, or an invoice for a number that the register doesn't hold.

@@ -53,7 +53,7 @@ fn Member.is_heading_for(self, gap: Span) -> Bool {
     return not @position.is_retired and gap.range.has(@position.claimed + 1)
   }
 
-  // A high invoice alone isn't enough, since the register may have come back from a jump.
+  // A high invoice alone isn't enough, since the register may have a lower block still to come.
   has_passed = @position.issued is some(number) and min(number, @position.claimed) > gap.range.last
   gap.facts.holders.has(@name) and not has_passed
 }
