@@ -55,10 +55,10 @@ def support():
     return Client("SUPPORT the-support-secret-token")
 
 
-def start():
-    flags = ["--listen", f"127.0.0.1:{PORT}", "--tokens", "tokens", "--data", "data"]
+def start(data="data", options=(), **settings):
+    flags = ["--listen", f"127.0.0.1:{PORT}", "--tokens", "tokens", "--data", data, *options]
     command = [os.environ["PROGRAM"], *flags, "--overdue-after", "0s"]
-    server = subprocess.Popen(command, stdout=subprocess.PIPE)
+    server = subprocess.Popen(command, stdout=subprocess.PIPE, env={**os.environ, **settings})
     assert server.stdout.readline().startswith(b"listening")
     return server
 
@@ -143,6 +143,23 @@ def too_many_registers():
     assert support().list("RANGES", "65-007") == ["1 1 voided"]
 
 
+def crowded_ranges():
+    """One company can't fill the memory by splitting a range that many of its registers hold."""
+    server = start("crowded", ["--max-ranges", "50000"], STET_MEMORY="256M")
+    try:
+        for i in range(1_000):
+            assert register(f"{i:032}").send([f"RESERVE {AT} 65-001 1 99999"])[0].startswith("OK")
+
+        till = register("till")
+        replies = (till.send([issue("65-001", number)])[0] for number in range(1, 99_999, 2))
+        refusal = next(reply for reply in replies if not reply.startswith("OK"))
+        neighbor = Client("REGISTER the-neighbor-secret-token till")
+        assert (refusal, neighbor.send([issue("65-001", 1)])) == ("ERR quota", ["OK"]), refusal
+    finally:
+        server.kill()
+        server.wait()
+
+
 CHECKS = [
     long_backlog,
     many_registers,
@@ -156,6 +173,9 @@ CHECKS = [
 def main():
     with open("tokens", "w") as tokens:
         tokens.write(f"{COMPANY} 1 the-company-secret-token\nana 2 the-support-secret-token\n")
+        tokens.write("12ABC34501DE35 1 the-neighbor-secret-token\n")
+
+    crowded_ranges()
 
     server = start()
     try:
