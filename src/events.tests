@@ -150,6 +150,28 @@ test "a company at its quota of ranges can still fill its gaps" {
   expect run(edit state, Step { who: :ann, deed: :issue(5, :x) }, policy) fails Rejection.quota
 }
 
+type SmallQuota = Int where 1 <= it <= 12
+
+// What a company keeps in memory is a row for each range, and a name for each of its holders.
+test "an event is refused exactly if its company would keep more than its quota" (
+  steps: List<Step>,
+  quota: SmallQuota,
+) {
+  var state = State {}
+  for step in steps {
+    var unlimited = copy state, limited = copy state
+    _ = run(edit unlimited, step)
+    kept = unlimited.tracker.spans.all().values().sum(span => max(1, span.facts.holders.size))
+    policy = Policy { max_ranges_per_company: quota }
+    if kept > quota {
+      expect run(edit limited, step, policy) fails Rejection.quota
+    } else {
+      expect run(edit limited, step, policy) succeeds
+      state = unlimited
+    }
+  }
+}
+
 test "a company at its quota of registers can still use those that it has" {
   policy = Policy { max_registers_per_company: 1 }
   var state = state_after([Step { who: :ann, deed: :issue(1, :x) }])
