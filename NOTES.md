@@ -33,5 +33,5 @@
 - A retired register is back in use once it reserves or issues another number in that series.
 - Neighboring lines of `RANGES`, `GAPS` or `CONFLICTS` may have the same status, if they differ in age or in how many invoices they have.
 - Each page of a listing is read when it's asked for. If ranges are joined or split between two pages, some numbers may be listed twice or not at all.
-- Toward the 10,000 ranges that one event may cover, a range counts once for each register that holds it. The range that the event starts in isn't counted.
+- Toward the 10,000 ranges that one event may cover, a range counts once for each register that holds it, as it does toward the quota. The range that the event starts in isn't counted.
 - A company's CNPJ or CPF is checked for its form, but not its check digits. An invoice's id isn't compared with its number.

@@ -155,7 +155,7 @@ pub fn record_refusal(edit state: State, register: Register, event: Event, now: 
 }
 
 fn is_over_quota(state: State, company: Company, policy: Policy) -> Bool {
-  state.tracker.spans.count_under(company) > policy.max_ranges_per_company
+  state.tracker.weight_of(company) > policy.max_ranges_per_company
     or state.positions.count_under(company) > policy.max_registers_per_company
 }
 

@@ -8,7 +8,8 @@ pub data Policy {
   overdue_after: Grace = 24h,  // How long a gap may last before it's overdue.
 
   // Ranges and registers are kept in memory, so these stop one company from taking it all. A
-  // register counts once for each series that it uses.
+  // register counts once for each series that it uses, and a range once for each register holding
+  // it.
   max_ranges_per_company: Size = 1_000_000,
   max_registers_per_company: Size = 2_000,
 

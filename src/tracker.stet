@@ -8,14 +8,22 @@ import ./spans { Range, Span }
 
 pub type SpanKey = (Company, Series, Number)  // The number is the span's first.
 
-pub data SpanIndexes { gaps: store.Index<SpanKey>, conflicts: store.Index<SpanKey> }
+pub data SpanIndexes {
+  gaps: store.Index<SpanKey>,
+  conflicts: store.Index<SpanKey>,
+  extra_weight: store.Index<Company>,  // Few spans weigh more than 1, so only those are in it.
+}
 
 pub SpanIndexes is store.Indexes<SpanKey, Span> {
   fn add_keys(edit self, key: SpanKey, span: Span) {
     if span.facts.outcome is :open(_) { @gaps.add(key) }
     if span.facts.has_conflict() { @conflicts.add(key) }
+    if weight(span) > 1 { @extra_weight.add_amount(key.0, weight(span) - 1) }
   }
 }
+
+// What a span counts for toward a limit. It has its own copy of each holder's name.
+fn weight(span: Span) -> Size { max(1, span.facts.holders.size) }
 
 // How many numbers have each status, and how many of them all have a conflict.
 pub data Totals {
@@ -178,12 +186,16 @@ pub fn Tracker.spans_around(self, series: SeriesKey, range: Range) -> List<Span>
   found
 }
 
-// Whether more than `limit` spans start inside `range`. A span that several registers hold is
-// larger, so it counts once for each.
+// The total weight of a company's spans.
+pub fn Tracker.weight_of(self, company: Company) -> Int {
+  @spans.count_under(company) + @spans.sum_by(it => it.extra_weight, company)
+}
+
+// Whether the spans that start inside `range` weigh more than `limit`.
 pub fn Tracker.has_more_spans(self, series: SeriesKey, range: Range, limit: Size) -> Bool {
   var count = 0
   for row in @spans.all().after(key_of(series, range.first)).through(key_of(series, range.last)) {
-    count += max(1, row.value().facts.holders.size)
+    count += weight(row.value())
     if count > limit { return true }
   }
 
