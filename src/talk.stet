@@ -129,6 +129,11 @@ fn save_and_acknowledge(
     last save returned reply and sent == reply.bytes
   }
 
+  // A register is only told of a refusal once that's on disk.
+  claim if fails Rejection(_) {
+    any save_refusal(who, refused) returned _ { who == register and batch.has(refused) }
+  }
+
   replies = save(register, batch, policy) catch Rejection(_) {
     // Nothing was saved. Going one at a time keeps the events before the one that's rejected.
     for event in batch { connection.send(save_alone(register, event, policy)) }
@@ -140,7 +145,6 @@ fn save_and_acknowledge(
 }
 
 fn save_alone(register: Register, event: Event, policy: Policy) -> Text {
-  // A register is only told of a refusal that's on disk.
   claim if fails Rejection(_) { save_refusal(register: register, event: event) returned _ }
 
   save(register, [event], policy) catch Rejection(reason) {
