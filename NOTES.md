@@ -2,9 +2,15 @@
 
 ## Open questions
 - **How much should an offline register hold back?** The spec only protects the numbers that it reserved. But the server can't know what it has reserved or issued since it went offline, so nothing in its series is proposed for voiding until it's back, or support staff retire it.
-- **Which registers belong to a series?** Those that have reserved or issued a number in it. So does one whose event in it was refused with `ERR quota` or `ERR wide`, until its next is saved. A register that first uses a series while it's offline, or that only gets `ERR bad` or `ERR down` there, isn't known about. Only the time that a gap takes to become overdue protects its numbers.
+- **Which registers belong to a series?** Those that have reserved or issued a number in it. So does one whose event in it was refused with `ERR quota` or `ERR wide`, until its next is saved. A register that first uses a series while it's offline, or that only gets `ERR bad` or `ERR down` there, isn't known about. Only the time that a gap takes to become overdue protects its numbers, so after that an invoice that it issued can be proposed for voiding. The same goes for a retired register that's used again offline. It would be safer if any offline register held back all of its company's series, or if staff listed each series' registers in advance.
+- **Which numbers is a register about to use?** Only a gap that directly follows its last claimed number, or its own block that it hasn't gone past. So the rest of its way is proposed if it voids its next number or sends a late invoice, and so is a low block while it works through a higher one that it reserved earlier. The alternative is never to propose numbers that an unretired register holds or could count up to.
+- **Should a skipped reservation get a day's grace?** Its age runs from when it was reserved. So if a register jumps from 1 to 700 in an old block, 2 to 699 are proposed at its next `SYNC`, though it may come back. Their age could run from the jump instead.
 - **When is a gap overdue?** The spec gives no deadline. It's a day after the server learned of the gap, unless the operator sets another time.
-- **How far is a jump?** The spec gives no distance. It's 100 skipped numbers, unless the operator sets another count.
+- **How far is a jump?** The spec gives no distance. It's 100 skipped numbers, unless the operator sets another count. Reserved and unexplained ones aren't added together, so skipping 89 of each raises no alert.
+- **When is a jump explained?** Once its last skipped number is. Voiding 4999 alone explains a jump from 1 to 5000, though `GAPS` still shows the rest. It could need all of them.
+- **Is a new register that begins at 1 a restart?** It is if the lowest number seen is further up, since it may have been reinstalled. So a shop's first register gets a lasting alert if it was offline when a second reported 1001. The alternative is to wait for a duplicate.
+- **Should one invoice under two numbers be flagged?** It isn't, and both numbers show as issued.
+- **What else should be limited for each company?** Only memory is. One company can take every connection, so that others and support staff get `ERR later`. It can fill the disk, or slow the others with wide events or by canceling one invoice under thousands of register names. Retired registers count toward `--max-registers` for good.
 
 ## Rules that must always hold
 1. Every number between the lowest and the highest seen in a series has exactly one status.
