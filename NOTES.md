@@ -1,16 +1,10 @@
 # Notes
 
 ## Open questions
-- **How much should an offline register hold back?** The spec only protects the numbers that it reserved. But the server can't know what it has reserved or issued since it went offline, so nothing in its series is proposed for voiding until it's back, or support staff retire it.
-- **Which registers belong to a series?** Those that have reserved or issued a number in it. So does one whose event in it was refused with `ERR quota` or `ERR wide`, until its next is saved. A register that first uses a series while it's offline, or that only gets `ERR bad` or `ERR down` there, isn't known about. Only the time that a gap takes to become overdue protects its numbers, so after that an invoice that it issued can be proposed for voiding. The same goes for a retired register that's used again offline. It would be safer if any offline register held back all of its company's series, or if staff listed each series' registers in advance.
 - **Which numbers is a register about to use?** Only a gap that directly follows its last claimed number, or its own block that it hasn't gone past. So the rest of its way is proposed if it voids its next number or sends a late invoice, and so is a low block while it works through a higher one that it reserved earlier. The alternative is never to propose numbers that an unretired register holds or could count up to.
-- **Should a skipped reservation get a day's grace?** Its age runs from when it was reserved. So if a register jumps from 1 to 700 in an old block, 2 to 699 are proposed at its next `SYNC`, though it may come back. Their age could run from the jump instead.
-- **When is a gap overdue?** The spec gives no deadline. It's a day after the server learned of the gap, unless the operator sets another time.
-- **How far is a jump?** The spec gives no distance. It's 100 skipped numbers, unless the operator sets another count. Reserved and unexplained ones aren't added together, so skipping 89 of each raises no alert.
+- **Should reserved and unexplained numbers add up to a jump?** They don't, so skipping 89 of each raises no alert.
 - **When is a jump explained?** Once its last skipped number is. Voiding 4999 alone explains a jump from 1 to 5000, though `GAPS` still shows the rest. It could need all of them.
-- **Is a new register that begins at 1 a restart?** It is if the lowest number seen is further up, since it may have been reinstalled. So a shop's first register gets a lasting alert if it was offline when a second reported 1001. The alternative is to wait for a duplicate.
-- **Should one invoice under two numbers be flagged?** It isn't, and both numbers show as issued.
-- **What else should be limited for each company?** Only memory is. One company can take every connection, so that others and support staff get `ERR later`. It can fill the disk, or slow the others with wide events or by canceling one invoice under thousands of register names. Retired registers count toward `--max-registers` for good.
+- **Should a company's connections be limited?** One company can take every connection, so that others and support staff get `ERR later`.
 
 ## Rules that must always hold
 1. Every number between the lowest and the highest seen in a series has exactly one status.
@@ -26,7 +20,10 @@
 - A reservation of a number ends only when the same register issues, cancels or voids that number. To release a dead register's numbers, sign in under its name and void them.
 - A `duplicate` or `void` conflict is never cleared. A `reservation` conflict ends when the reservation does.
 - An ISSUE or a CANCEL is a repeat if that register has sent it for that invoice and number before, whatever its time. A RESERVE or a VOID is a repeat only if its time is the same too. The same invoice from two registers isn't a conflict.
-- A register's clock decides nothing else. A gap's age runs from when the server first missed it, or last heard that it was reserved.
+- A register's clock decides nothing else. A gap's age runs from when the server first missed it, or last heard that it was reserved. A reservation that its register skips gets no fresh grace.
+- By default, a gap is overdue after 24 hours, and a jump is 100 skipped numbers.
+- An offline register holds back the whole of each series that it's known in, and no other. It's known in a series once it has reserved or issued a number there. One that's unknown there, or retired, is protected only by the overdue time and its saved reservations.
+- One invoice under two numbers isn't flagged, and both numbers show as issued.
 - A jump is a reservation or an invoice that skips enough unexplained numbers, directly below it and above the register's last claimed number. An invoice is also a jump if it skips enough of the register's own pending numbers since its last invoice, however many reservations they came from. Those have to be directly below it, or for an invoice that wasn't reserved, below the unexplained ones. The two kinds aren't added together.
 - If a register's first invoice jumps over its own reservations, the alert goes from where those begin. They're traced back about 10,000 numbers at most.
 - A jump is shown as explained once the last number that it skipped is neither unexplained nor pending for that register. A restart never is.
@@ -40,4 +37,5 @@
 - Neighboring lines of `RANGES`, `GAPS` or `CONFLICTS` may have the same status, if they differ in age or in how many invoices they have.
 - Each page of a listing is read when it's asked for. If ranges are joined or split between two pages, some numbers may be listed twice or not at all.
 - Toward the 10,000 ranges that one event may cover, a range counts once for each register that holds it, as it does toward the quota. The range that the event starts in isn't counted.
+- Disk, time and connections that haven't signed in have no limit for each company. Retired registers still count toward `--max-registers`.
 - A company's CNPJ or CPF is checked for its form, but not its check digits. An invoice's id isn't compared with its number.
