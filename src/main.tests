@@ -15,6 +15,7 @@ const tokens = """
   """
 
 const arguments: List<Text> = ["--listen", "127.0.0.1:8090", "--tokens", "tokens", "--data", "data"]
+const eager: List<Text> = arguments + ["--overdue-after", "0s"]
 
 fn with_server(scenario: fn()) {
   scenarios.run(main, settings: arguments, files: [("tokens", tokens.bytes)], scenario)
@@ -47,6 +48,12 @@ fn event(short: Str) -> Text {
 // Sends events that are written as for `event`, all at once.
 fn report(register: Str, events: [Str]) -> Text {
   send(register, events.map(short => event(short)).join("\n"))
+}
+
+// Sends an invoice for each number, all at once.
+fn issue(register: Str, numbers: [Int]) -> Text {
+  events = numbers.map(number => "ISSUE {number} k{number}")
+  report(register, events)
 }
 
 // Sends a request on a support connection of its own.
@@ -468,6 +475,30 @@ test "a refusal is kept through a power failure, until support staff retire the 
   })
 }
 
+test "an invoice with a malformed time holds back its series until it's sent properly" {
+  with_server(() => {
+    start(eager)
+    for register in ["t1", "t2"] { connect(register) }
+    _ = issue("t1", [1, 5])
+    expect_last_reply("t2", "ISSUE 2027-01-07T09:00:00 65-1 3 k3", "ERR bad")
+    sync("t1")
+    expect gaps() == ["2 4 unexplained refused=t2"] and list("CANDIDATES") == []
+
+    power_loss()
+    scenarios.close("t1")
+    start(eager)
+    connect("t1")
+    sync("t1")
+    expect gaps() == ["2 4 unexplained refused=t2"] and list("CANDIDATES") == []
+
+    connect("t2")
+    expect issue("t2", [3]) == "OK"
+    sync("t2")
+    expect gaps() == ["2 2 unexplained voidable", "4 4 unexplained upcoming=t2"]
+    expect list("CANDIDATES") == ["2 2"]
+  })
+}
+
 type Till = ann | bob | cyd
 type Small = Int where 1 <= it <= 9
 type RegisterQuota = Int where 1 <= it <= 3
@@ -489,7 +520,6 @@ test "nothing that the server was told is in use is proposed, whatever it answer
   ranges: RangeQuota,
 ) {
   with_server(() => {
-    eager = arguments + ["--overdue-after", "0s"]
     start(eager + ["--max-registers", "{registers}", "--max-ranges", "{ranges}"])
     connect("till")
     expect report("till", ["ISSUE 1 a", "ISSUE 10 b"]) == "OK\nOK"
