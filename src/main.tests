@@ -550,6 +550,52 @@ test "nothing that the server was told is in use is proposed, whatever it answer
   })
 }
 
+// What may be wrong with a line that still begins with a command, some time and a series.
+type Flaw = time | number | last_word | extra_word | one_word_short | two_words_short
+
+fn flawed_event(deed: Deed, number: Int, flaw: Flaw) -> Text {
+  command = deed.name.upper_ascii()
+  match flaw {
+    :time => "{command} noon 65-1 {number} {number}"
+    :number => event("{command} #{number} {number}")
+    :last_word => event("{command} {number} {number}!")
+    :extra_word => event("{command} {number} {number} x")
+    :one_word_short => event("{command} {number}")
+    :two_words_short => event(command)
+  }
+}
+
+type Attempts = List<(Till, Deed, Flaw?)> where it.size <= 8
+
+// Each register comes back and syncs even after an error, so being offline protects nothing.
+test "a gap is proposed exactly when no register has a malformed event outstanding" (
+  attempts: Attempts,
+) {
+  with_server(() => {
+    start(eager)
+    connect("till")
+    _ = issue("till", [1, 3])
+    sync("till")
+
+    for who in Till.all { connect(who.name) }
+    var outstanding = Set<Till>()
+    for i, (who, deed, flaw) in attempts {
+      number = 10 + i
+      if flaw is some(kind) {
+        expect_last_reply(who.name, flawed_event(deed, number, kind), "ERR bad")
+        outstanding.add(who)
+        connect(who.name)
+      } else {
+        expect report(who.name, ["{deed.name.upper_ascii()} {number} {number}"]) == "OK"
+        outstanding.swap_remove(who)
+      }
+
+      sync(who.name)
+      expect if outstanding.is_empty() { is_proposed(2) } else { list("CANDIDATES") == [] }
+    }
+  })
+}
+
 test "a report that races with a backlog proposes nothing that's in the backlog" {
   with_server(() => {
     connect("till")
