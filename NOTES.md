@@ -13,6 +13,7 @@
 4. Different invoices that claim one number are both kept, and the number is flagged.
 5. An event that was acknowledged is never lost, and sending it again changes nothing.
 6. A register writes only to its own company's series, and only support staff read reports.
+7. Nothing is proposed in a series while a register's rejected event there is outstanding.
 
 ## Other rules
 - A number is issued if any of its invoices isn't canceled. Otherwise it's canceled if it has an invoice, then voided if it was declared unused, then pending if it's reserved, and otherwise unexplained.

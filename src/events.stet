@@ -150,8 +150,8 @@ pub fn record(
 
 // Notes that the register has an event that couldn't be recorded. It may have no position in the
 // series, and then nothing else would keep the numbers that it has used from being proposed.
-pub fn record_refusal(edit state: State, register: Register, event: Event, now: Moment) {
-  state.refusals.put((register.company, event.series, register.name), now)
+pub fn record_refusal(edit state: State, register: Register, series: Series, now: Moment) {
+  state.refusals.put((register.company, series, register.name), now)
 }
 
 fn is_over_quota(state: State, company: Company, policy: Policy) -> Bool {

@@ -499,6 +499,36 @@ test "an invoice with a malformed time holds back its series until it's sent pro
   })
 }
 
+test "a rejected line holds nothing back unless it's an event in that series" {
+  with_server(() => {
+    start(eager)
+    for register in ["t1", "t2"] { connect(register) }
+    _ = issue("t1", [1, 5])
+    (line, reply) = each(
+      (concat(["ISSUE noon 65-2 3 k3"]), "ERR bad"),
+      (concat(["ISSUE {noon} 65 3 k3"]), "ERR bad"),
+      (concat(["ISSUE 65-1 3 k3"]), "ERR bad"),
+      (concat(["SYNC {noon} 65-1"]), "ERR bad"),
+      (concat([event("ISSUE 3 k3").pad_end(1_025)]), "ERR bad"),
+      (concat([event("ISSUE 3 k"), [0xff]]), "ERR unknown"),
+      (concat([event("SELL 3 k3")]), "ERR unknown"),
+    )
+    expect write_bytes("t2", concat([line, "\n"]), 10s).bytes().utf8_lossy() == "{reply}\n"
+    sync("t1")
+    expect list("CANDIDATES") == ["2 4"]
+  })
+}
+
+test "whatever fails, a register that was told ERR bad has its refusal on record" {
+  with_server(() => {
+    for register in ["t1", "t2"] { connect(register) }
+    _ = issue("t1", [1, 5])
+    reply = simulate(() => send("t2", "ISSUE noon 65-1 3 k3"))
+    move_clock(24h)
+    expect reply != "ERR bad" or gaps() == ["2 4 unexplained refused=t2"]
+  })
+}
+
 type Till = ann | bob | cyd
 type Small = Int where 1 <= it <= 9
 type RegisterQuota = Int where 1 <= it <= 3

@@ -34,6 +34,14 @@ pub fn parse_register_request(line: [u8]) -> RegisterRequest {
   }
 }
 
+// Returns the series that an event's line names, whatever is wrong with its other arguments.
+pub fn series_of_event(line: [u8]) -> Series? {
+  match words(line) {
+    ["ISSUE" | "CANCEL" | "RESERVE" | "VOID", _, series, ..] => ids.parse_series(series)
+    else => none
+  }
+}
+
 fn parse_invoice_event(action: Action, arguments: [Str]) -> Event {
   [at, series, number, id] = arguments else fail Rejection.bad
   Event {

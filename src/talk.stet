@@ -8,10 +8,10 @@ import server/store { Page }
 import ./access { Access }
 import ./events { Event, Register, Remark }
 import ./gaps { Present }
-import ./ids { SeriesKey }
+import ./ids { Series, SeriesKey }
 import ./policy { Policy }
-import ./presence { Presence }
-import ./protocol
+import ./presence { Presence, Session }
+import ./protocol { RegisterRequest }
 import ./rejection { Rejection }
 import ./reports
 import ./state { State, database }
@@ -82,14 +82,16 @@ fn serve_register(edit connection: listener.Connection, register: Register, poli
     time is none or last protocol.parse_register_request returned :sync
   }
 
-  claim before save {
-    last Presence.set_synced_at(_, _, time) returned _ and time is none
-  }
+  claim before save { is_busy() }
+  claim before save_refusal { is_busy() }
+
+  // No line is rejected some other way. `batch_from` only looks ahead.
+  claim never uses protocol.parse_register_request except [parse_or_refuse, batch_from]
 
   session = Presence.open(register)
   connection.send("OK\n")
   loop {
-    match protocol.parse_register_request(next_line(edit connection)) {
+    match parse_or_refuse(next_line(edit connection), register, session) {
       :sync => {
         session.mark_synced()
         connection.send("OK\n")
@@ -99,6 +101,23 @@ fn serve_register(edit connection: listener.Connection, register: Register, poli
         save_and_acknowledge(edit connection, register, batch_from(edit connection, event), policy)
       }
     }
+  }
+}
+
+spec fn is_busy() -> Bool {
+  last Presence.set_synced_at(_, _, time) returned _ and time is none
+}
+
+fn parse_or_refuse(line: [u8], register: Register, session: Session) -> RegisterRequest {
+  // A malformed event that names a series is only rejected once its refusal is on disk.
+  claim if fails Rejection(:bad) and protocol.series_of_event(line) returns some(series) {
+    save_refusal(register, series) returned _
+  }
+
+  protocol.parse_register_request(line) catch :bad {
+    session.mark_busy()
+    if protocol.series_of_event(line) is some(series) { save_refusal(register, series) }
+    fail Rejection.bad
   }
 }
 
@@ -131,7 +150,9 @@ fn save_and_acknowledge(
 
   // A register is only told of a refusal once that's on disk.
   claim if fails Rejection(_) {
-    any save_refusal(who, refused) returned _ { who == register and batch.has(refused) }
+    any save_refusal(who, refused) returned _ {
+      who == register and batch.any(event => event.series == refused)
+    }
   }
 
   replies = save(register, batch, policy) catch Rejection(_) {
@@ -145,22 +166,22 @@ fn save_and_acknowledge(
 }
 
 fn save_alone(register: Register, event: Event, policy: Policy) -> Text {
-  claim if fails Rejection(_) { save_refusal(register: register, event: event) returned _ }
+  claim if fails Rejection(_) { save_refusal(register, event.series) returned _ }
 
   save(register, [event], policy) catch Rejection(reason) {
-    save_refusal(register, event)
+    save_refusal(register, event.series)
     fail reason
   }
 }
 
-fn save_refusal(register: Register, event: Event) {
+fn save_refusal(register: Register, series: Series) {
   database.change(rules.no_caller(), (state, tx) => {
-    claim state.refusals.row((register.company, event.series, register.name)) is not none
-    claim every series: SeriesKey {
-      series.0 == register.company or state.is_same_in(old state, series)
+    claim state.refusals.row((register.company, series, register.name)) is not none
+    claim every other: SeriesKey {
+      other.0 == register.company or state.is_same_in(old state, other)
     }
 
-    events.record_refusal(edit state, register, event, tx.now)
+    events.record_refusal(edit state, register, series, tx.now)
   })
 }
 
