@@ -669,6 +669,33 @@ test "numbers that an online register is about to use aren't proposed" {
   })
 }
 
+test "a register's next numbers aren't proposed after it voids or cancels the first of them" {
+  with_server(() => {
+    start(eager)
+    for register in ["t1", "t2"] { connect(register) }
+    _ = issue("t1", [1, 2])
+    _ = issue("t2", [1001])
+    _ = report("t1", ["VOID 3 3", "CANCEL 4 k4"])
+    for register in ["t1", "t2"] { sync(register) }
+    expect gaps() == ["5 1000 unexplained upcoming=t1"] and list("CANDIDATES") == []
+    expect ask("RETIRE {bakery} 65-1 t1") == "OK"
+    expect list("CANDIDATES") == ["5 1000"]
+  })
+}
+
+test "a register's next numbers aren't proposed after it sends a late invoice" {
+  with_server(() => {
+    start(eager)
+    for register in ["t1", "t2"] { connect(register) }
+    _ = issue("t1", [1, 2, 4, 5, 7])
+    _ = issue("t2", [1001])
+    _ = issue("t1", [3])
+    for register in ["t1", "t2"] { sync(register) }
+    expect gaps() == ["6 6 unexplained voidable", "8 1000 unexplained upcoming=t1"]
+    expect list("CANDIDATES") == ["6 6"]
+  })
+}
+
 test "a block that a register reserves on coming back from a jump isn't proposed" {
   with_server(() => {
     connect("till")
