@@ -1,7 +1,9 @@
 // Compares the stored ranges with a slow model, which works out each number from the whole history.
 import server/saved_state
 import ./facts { Conflict, Status }
+import ./gaps { Present }
 import ./numbering { Position, Slip }
+import ./reports { Query }
 
 const company: Company = "11222333000181"
 const series: Series = "65-001"
@@ -352,6 +354,42 @@ test "alerts, positions and ages are as the model says" (steps: List<Step>, min_
   // One register that only reserves and issues has longer runs of its own to jump over.
   moves = steps.filter(step => step.deed is :issue(_, _) | :reserve(_, _))
   expect_as_followed(moves.map(step => Step { ..step, who: :ann }), min_jump)
+}
+
+// The numbers that a register comes to if it counts on, past any that are voided or canceled.
+fn Follower.next_numbers(self, who: Who) -> List<Int> {
+  position = @positions.get(who) else return []
+  [Int(position.claimed), @highest(who)].filter(number => number > 0).map(number => {
+    var next = number + 1
+    while next <= 12 and expected(@history, next).status is :voided | :canceled { next += 1 }
+
+    next
+  })
+}
+
+test "an unexplained gap is upcoming exactly if a register in use would count on into it" (
+  steps: List<Step>,
+  retired: Who?,
+) {
+  online = Set.of(Who.all.map(who => Register { company, name: who.name }))
+  var state = State {}, model = Follower {}
+  for step in steps {
+    _ = run(edit state, step)
+    _ = model.follow(step, Moment.epoch(), 3)
+    if retired is some(who) and model.positions.has(who) {
+      state.retire((company, series, who.name))
+    }
+
+    query = Query { topic: :gaps(ids.everything) }
+    for line in reports.answer(state, query, Present { online, cutoff: Moment.epoch() }).items {
+      [_, _, first, _, "unexplained", _, verdict] = line.words().list() else continue
+      nearest = Who.all.first_where(who => {
+        retired != who and model.next_numbers(who).any(next => first.to_int() == next)
+      })
+
+      expect verdict == if nearest is some(who) { "upcoming={who.name}" } else { "voidable" }
+    }
+  }
 }
 
 type Block = Int where 0 <= it <= 5

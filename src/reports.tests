@@ -19,6 +19,7 @@ type Small = Int where 1 <= it <= 16
 type Deed =
   | reserve(Small, Small)
   | issue(Small)
+  | cancel(Small)
   | void(Small)
   | disconnect
   | send_one
@@ -65,6 +66,10 @@ fn Shops.play(edit self, step: Step) {
       @issued.add(((company, series), number))
       till.waiting.retain(it => it.0 != series)
       subject: Subject = :invoice(:issue, number, "{time.seconds()}")
+      till.outbox.push_back(Event { at: time, series, subject })
+    }
+    :cancel(number) => {
+      subject: Subject = :invoice(:cancel, number, "{time.seconds()}")
       till.outbox.push_back(Event { at: time, series, subject })
     }
     :void(number) => {
@@ -178,6 +183,34 @@ test "no number is proposed if its register has issued nothing since reserving i
         expect register.company != series.0 or not till.waiting.has((series.1, number))
       }
     }
+  }
+}
+
+// What a register does with its next number, or else it sends an invoice that it had kept back.
+type Turn = issues | cancels | voids | keeps_back | sends_late
+
+test "the number that a register will use next is never proposed" (turns: List<Turn>) {
+  var shops = Shops {}, next = 2, kept = List<Small>()
+  for (who, deed) in [(Who.ann, Deed.issue(1)), (:bob, :issue(16)), (:bob, :catch_up)] {
+    shops.play(Step { site: :receipts, who, deed })
+  }
+
+  for turn in turns {
+    deed: Deed = match turn {
+      :issues => :issue(next)
+      :cancels => :cancel(next)
+      :voids => :void(next)
+      :keeps_back => {
+        kept.push(next)
+        :catch_up
+      }
+      :sends_late => :issue(kept.pop() else continue)
+    }
+
+    for step in [deed, :catch_up] { shops.play(Step { site: :receipts, who: :ann, deed: step }) }
+    if turn is not :sends_late { next += 1 }
+    if next == 16 { break }
+    expect not numbers_in(shops.list(:candidates(ids.everything))).has((series_of(:receipts), next))
   }
 }
 
