@@ -1,7 +1,6 @@
 # Notes
 
 ## Open questions
-- **Which numbers is a register about to use?** Only a gap that directly follows its last claimed number, or its own block that it hasn't gone past. So the rest of its way is proposed if it voids its next number or sends a late invoice, and so is a low block while it works through a higher one that it reserved earlier. The alternative is never to propose numbers that an unretired register holds or could count up to.
 - **Should reserved and unexplained numbers add up to a jump?** They don't, so skipping 89 of each raises no alert.
 - **When is a jump explained?** Once its last skipped number is. Voiding 4999 alone explains a jump from 1 to 5000, though `GAPS` still shows the rest. It could need all of them.
 - **Should a company's connections be limited?** One company can take every connection, so that others and support staff get `ERR later`.
@@ -30,7 +29,8 @@
 - A jump is shown as explained once the last number that it skipped is neither unexplained nor pending for that register. A restart never is.
 - A restart is a register going back to a number that has another invoice, or to below the lowest seen with a hole in between. A new register that begins at 1 is judged as if it came from the highest number. Going back to fill a gap isn't a restart, and nor is issuing a number that the register holds.
 - It's a restart all the same if a register issues a second invoice for one of its own numbers, other than its last, below the highest that it has issued since its last restart. The alert goes from that highest number. Only 100 of a number's invoices are looked at for this.
-- A gap is upcoming if it's unexplained and directly follows an unretired register's last claimed number, or if it's reserved and its holder hasn't gone past it. It has gone past once its last invoice and its last claimed number are both higher.
+- An unexplained gap is upcoming if it follows an unretired register's last claimed number, or the highest that it has issued since its last restart, either directly or with only voided or canceled numbers between.
+- A reserved gap is upcoming if its holder hasn't gone past it. It has gone past once its last invoice and its last claimed number are both higher.
 - When a register reserves from its last invoice's number or below, that invoice no longer says where it is. `REGISTERS` shows no `issued=` until its next, which is judged as a first invoice.
 - A register with several connections is online only if all of them have synced, and it has to sync again after one closes. Every register is offline after the server restarts.
 - `REGISTERS` doesn't list a register whose only events in a series were refused. `GAPS` names one refused register at a time.

@@ -6,7 +6,7 @@ import ./events { Register }
 import ./ids { Number, RegisterName, Scope, SeriesKey }
 import ./spans { Range, Span }
 import ./state { InvoiceKey, State, is_for }
-import ./voiding { Member, Obstacle }
+import ./voiding { Member, Obstacle, Prospect }
 
 // What a report needs to know about the present. A gap that dates from `cutoff` is just overdue.
 pub data Present { online: Set<Register>, cutoff: Moment }
@@ -18,13 +18,20 @@ pub data Gap { series: SeriesKey, span: Span, obstacle: Obstacle? }
 pub data Proposal { series: SeriesKey, range: Range }
 
 // Some of a series' overdue gaps, all of its registers, and one that has been refused, if any has.
-data Group { series: SeriesKey, spans: List<Span>, members: List<Member>, refused: RegisterName? }
+data Group {
+  series: SeriesKey,
+  gaps: List<Prospect>,
+  members: List<Member>,
+  refused: RegisterName?,
+}
 
 // Lists overdue gaps, each with what holds it back.
 pub fn list(state: State, window: Window, present: Present) -> Page<Gap> {
   claim every gap in result.items {
     is_overdue_gap(state, gap.series, gap.span, present)
-      and (gap.obstacle is none) == is_free(state, gap.series, gap.span, present)
+      and if state.is_valid() {
+        (gap.obstacle is none) == is_free(state, gap.series, gap.span, present)
+      }
   }
 
   claim any groups(searched, asked, at) returned found {
@@ -62,29 +69,23 @@ pub fn propose(state: State, window: Window, present: Present) -> Page<Proposal>
 fn judged(found: [Group]) -> List<Gap> {
   claim every gap in result {
     any group in found {
-      gap.series == group.series
-        and group.spans.has(gap.span)
-        and (gap.obstacle is none) == group.is_free(gap.span)
+      any prospect in group.gaps { group.is_judged_as(prospect, gap) }
     }
   }
 
   claim every group in found {
-    every span in group.spans {
-      any gap in result {
-        gap.series == group.series
-          and gap.span == span
-          and (gap.obstacle is none) == group.is_free(span)
-      }
+    every prospect in group.gaps {
+      any gap in result { group.is_judged_as(prospect, gap) }
     }
   }
 
-  found.flat_map(group => group.spans.map(span => {
-    Gap { series: group.series, span, obstacle: group.obstacle(span) }
+  found.flat_map(group => group.gaps.map(gap => {
+    Gap { series: group.series, span: gap.span, obstacle: group.obstacle(gap) }
   }))
 }
 
-fn Group.obstacle(self, span: Span) -> Obstacle? {
-  if @refused is some(name) { :refused(name) } else { voiding.obstacle(span, @members) }
+fn Group.obstacle(self, gap: Prospect) -> Obstacle? {
+  if @refused is some(name) { :refused(name) } else { voiding.obstacle(gap, @members) }
 }
 
 fn proposed(found: [Group], cutoff: Moment) -> List<Proposal> {
@@ -93,7 +94,7 @@ fn proposed(found: [Group], cutoff: Moment) -> List<Proposal> {
 
   found.flat_map(group => {
     if group.refused is not none { return [] }
-    voiding.candidates(group.spans, group.members, cutoff)
+    voiding.candidates(group.gaps, group.members, cutoff)
       .map(range => Proposal { series: group.series, range })
   })
 }
@@ -112,13 +113,34 @@ fn groups(state: State, window: Window, present: Present) -> Page<Group> {
     series = run[0].0
     Group {
       series,
-      spans: run.map(item => item.1),
+      gaps: run.map(((_, span)) => {
+        Prospect { span, spent_from: start_of_spent_run(state, series, span.range.first) }
+      }),
       members: members_of(state, series, present.online),
       refused: first_refused(state, series),
     }
   })
 
   Page { items, next: page.next }
+}
+
+// Returns where the voided and canceled numbers just below `end` begin, or `end` if there are none.
+// Going down from each gap reads a span once, where going up from each register might not.
+fn start_of_spent_run(state: State, series: SeriesKey, end: Number) -> Number {
+  claim if state.is_valid() { result == spent_from(state, series, end) }
+
+  var start = end
+  while state.tracker.span_at(series, start - 1) is some(below)
+      and below.facts.status() is :voided | :canceled {
+    invariant start <= end
+    invariant if state.is_valid() {
+      every number in start..end { is_spent(state, series, number) }
+    }
+
+    start = below.range.first
+  }
+
+  start
 }
 
 fn members_of(state: State, series: SeriesKey, online: Set<Register>) -> List<Member> {
@@ -174,6 +196,19 @@ spec fn is_overdue_gap(state: State, series: SeriesKey, span: Span, present: Pre
     and since <= present.cutoff
 }
 
+spec fn is_spent(state: State, series: SeriesKey, number: Int) -> Bool {
+  outcome = state.tracker.facts_of(series, number)?.outcome else return false
+  outcome is :voided or (outcome is :invoiced(claims, _) and claims.live <= 0)
+}
+
+spec fn spent_from(state: State, series: SeriesKey, end: Number) -> Number {
+  claim result <= end and not is_spent(state, series, result - 1)
+  claim every number in result..end { is_spent(state, series, number) }
+  decreases end
+
+  if is_spent(state, series, end - 1) { spent_from(state, series, end - 1) } else { end }
+}
+
 // The register as it's stored, or none if it hasn't used the series.
 spec fn member_named(
   state: State,
@@ -187,13 +222,15 @@ spec fn member_named(
 
 // No stored register holds the gap back.
 spec fn is_free(state: State, series: SeriesKey, gap: Span, present: Present) -> Bool {
+  prospect = Prospect { span: gap, spent_from: spent_from(state, series, gap.range.first) }
   has_no_refusal(state, series)
     and (every name in gap.facts.holders {
       member_named(state, series, present.online, name)?.is_online == true
     })
     and every name: RegisterName {
       if member_named(state, series, present.online, name) is some(member) {
-        (member.is_online or member.position.is_retired) and not voiding.is_upcoming(gap, member)
+        (member.is_online or member.position.is_retired)
+          and not voiding.is_upcoming(prospect, member)
       }
     }
 }

@@ -190,7 +190,7 @@ test "no number is proposed if its register has issued nothing since reserving i
 type Turn = issues | cancels | voids | keeps_back | sends_late
 
 test "the number that a register will use next is never proposed" (turns: List<Turn>) {
-  var shops = Shops {}, next = 2, kept = List<Small>()
+  var shops = Shops {}, next = 2, highest = 1, kept = List<Small>()
   for (who, deed) in [(Who.ann, Deed.issue(1)), (:bob, :issue(16)), (:bob, :catch_up)] {
     shops.play(Step { site: :receipts, who, deed })
   }
@@ -210,6 +210,10 @@ test "the number that a register will use next is never proposed" (turns: List<T
     for step in [deed, :catch_up] { shops.play(Step { site: :receipts, who: :ann, deed: step }) }
     if turn is not :sends_late { next += 1 }
     if next == 16 { break }
+    if deed is :issue(number) { highest = max(highest, number) }
+
+    // Only an invoice shows that it has passed a number without reporting it (README.md, Limits).
+    if kept.any(number => number > highest) { continue }
     expect not numbers_in(shops.list(:candidates(ids.everything))).has((series_of(:receipts), next))
   }
 }

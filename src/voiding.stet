@@ -1,11 +1,15 @@
 // Decides which gaps are overdue, and which of those are safe to propose for voiding. Voiding can't
 // be undone, so a gap is held back whenever a register might have used it, or might be about to.
-import ./ids { RegisterName }
+import ./ids { Number, RegisterName }
 import ./numbering { Position }
 import ./spans { Range, Span }
 
 // A register that has reserved or issued a number in the series.
 pub data Member { name: RegisterName, position: Position, is_online: Bool }
+
+// A gap to decide about. A number is spent if it's voided or canceled, and `spent_from` is where
+// those directly below the gap begin, or where the gap does if there are none.
+pub data Prospect { span: Span, spent_from: Number }
 
 pub type Obstacle =
   | offline(RegisterName)   // It may have used these numbers without saying so yet.
@@ -18,12 +22,12 @@ pub fn is_overdue(span: Span, cutoff: Moment) -> Bool {
 }
 
 // Says why a gap mustn't be voided, or returns none if it may be.
-pub fn obstacle(gap: Span, members: [Member]) -> Obstacle? {
+pub fn obstacle(gap: Prospect, members: [Member]) -> Obstacle? {
   claim (result is none) == is_free(gap, members)
 
   // The register that's named is one that really holds the gap back, and for that reason.
   claim if result is some(:offline(name)) {
-    (gap.facts.holders.has(name) and not is_online(name, members))
+    (gap.span.facts.holders.has(name) and not is_online(name, members))
       or members.any(it => it.name == name and not it.is_online and not it.position.is_retired)
   }
 
@@ -32,7 +36,7 @@ pub fn obstacle(gap: Span, members: [Member]) -> Obstacle? {
   }
 
   // Retiring a register doesn't release its reservations.
-  for holder in gap.facts.holders {
+  for holder in gap.span.facts.holders {
     if not members.any(member => member.name == holder and member.is_online) {
       return :offline(holder)
     }
@@ -47,35 +51,43 @@ pub fn obstacle(gap: Span, members: [Member]) -> Obstacle? {
 
 fn Member.may_have_unsent_events(self) -> Bool { not @is_online and not @position.is_retired }
 
-// A register works upward through what it has reserved, and then goes on from its last number.
-fn Member.is_heading_for(self, gap: Span) -> Bool {
-  if gap.facts.holders.is_empty() {
-    return not @position.is_retired and gap.range.has(@position.claimed + 1)
+// A register works upward through what it has reserved, and then goes on from its last number, or
+// from its highest if the last was a late invoice. It passes over any that are spent.
+fn Member.is_heading_for(self, gap: Prospect) -> Bool {
+  Span { range, facts } = gap.span
+  if facts.holders.is_empty() {
+    return not @position.is_retired
+      and (gap.follows(@position.claimed) or gap.follows(@position.highest))
   }
 
   // A high invoice alone isn't enough, since the register may have a lower block still to come.
-  has_passed = @position.issued is some(number) and min(number, @position.claimed) > gap.range.last
-  gap.facts.holders.has(@name) and not has_passed
+  has_passed = @position.issued is some(number) and min(number, @position.claimed) > range.last
+  facts.holders.has(@name) and not has_passed
 }
 
-// Returns the ranges to propose, with neighbors joined. `spans` are from one series, in order, and
-// needn't be all of its spans.
-pub fn candidates(spans: [Span], members: [Member], cutoff: Moment) -> List<Range> {
+// Nothing follows 0, which is the highest number of a register that has issued none.
+fn Prospect.follows(self, number: Int) -> Bool {
+  number > 0 and @spent_from - 1 <= number < @span.range.last
+}
+
+// Returns the ranges to propose, with neighbors joined. `gaps` are from one series, in order, and
+// needn't be all of its gaps.
+pub fn candidates(gaps: [Prospect], members: [Member], cutoff: Moment) -> List<Range> {
   // Each proposed number is an overdue gap, so it has no invoice and hasn't been voided. Nobody who
   // has reserved it is offline, nor is any other register that's in use, and it isn't upcoming.
   claim every range in result {
     every number in range.first..=range.last {
-      any span in spans {
-        span.range.has(number) and is_voidable(span, members, cutoff)
+      any gap in gaps {
+        gap.span.range.has(number) and is_voidable(gap, members, cutoff)
       }
     }
   }
 
   // No such gap is left out.
-  claim every span in spans {
-    if is_voidable(span, members, cutoff) {
+  claim every gap in gaps {
+    if is_voidable(gap, members, cutoff) {
       any range in result {
-        range.first <= span.range.first and span.range.last <= range.last
+        range.first <= gap.span.range.first and gap.span.range.last <= range.last
       }
     }
   }
@@ -83,12 +95,12 @@ pub fn candidates(spans: [Span], members: [Member], cutoff: Moment) -> List<Rang
   claim every i in 1..result.size { result[i - 1].last + 1 != result[i].first }
 
   var found = List<Range>()
-  for span in spans {
-    if not is_overdue(span, cutoff) or obstacle(span, members) is not none { continue }
-    if edit found.last() is some(previous) and previous.last + 1 == span.range.first {
-      previous = previous.spanning(span.range)
+  for gap in gaps {
+    if not is_overdue(gap.span, cutoff) or obstacle(gap, members) is not none { continue }
+    if edit found.last() is some(previous) and previous.last + 1 == gap.span.range.first {
+      previous = previous.spanning(gap.span.range)
     } else {
-      found.push(span.range)
+      found.push(gap.span.range)
     }
   }
 
@@ -98,12 +110,12 @@ pub fn candidates(spans: [Span], members: [Member], cutoff: Moment) -> List<Rang
 // ## The rules, as NOTES.md gives them
 // These share nothing with the code above, so that one slip can't change both.
 
-pub spec fn is_voidable(span: Span, members: [Member], cutoff: Moment) -> Bool {
-  span.facts.outcome is :open(since) and since <= cutoff and is_free(span, members)
+pub spec fn is_voidable(gap: Prospect, members: [Member], cutoff: Moment) -> Bool {
+  gap.span.facts.outcome is :open(since) and since <= cutoff and is_free(gap, members)
 }
 
-pub spec fn is_free(gap: Span, members: [Member]) -> Bool {
-  (every holder in gap.facts.holders { is_online(holder, members) })
+pub spec fn is_free(gap: Prospect, members: [Member]) -> Bool {
+  (every holder in gap.span.facts.holders { is_online(holder, members) })
     and (every member in members { member.is_online or member.position.is_retired })
     and (every member in members { not is_upcoming(gap, member) })
 }
@@ -112,12 +124,14 @@ spec fn is_online(name: RegisterName, members: [Member]) -> Bool {
   any member in members { member.name == name and member.is_online }
 }
 
-pub spec fn is_upcoming(gap: Span, member: Member) -> Bool {
-  Position { claimed, issued, is_retired, .. } = member.position
-  Range { first, last } = gap.range
-  if gap.facts.holders.size == 0 {
-    not is_retired and first - 1 <= claimed < last
+pub spec fn is_upcoming(gap: Prospect, member: Member) -> Bool {
+  Position { claimed, issued, is_retired, highest } = member.position
+  last = gap.span.range.last
+  if gap.span.facts.holders.size == 0 {
+    not is_retired
+      and (gap.spent_from <= claimed + 1 <= last
+        or (highest > 0 and gap.spent_from <= highest + 1 <= last))
   } else {
-    gap.facts.holders.has(member.name) and (claimed <= last or (issued else 0) <= last)
+    gap.span.facts.holders.has(member.name) and (claimed <= last or (issued else 0) <= last)
   }
 }

@@ -13,24 +13,36 @@ spec fn are_members(
     }
 }
 
-spec fn Group.is_free(self, span: Span) -> Bool {
-  @refused is none and voiding.is_free(span, @members)
+spec fn Group.is_free(self, gap: Prospect) -> Bool {
+  @refused is none and voiding.is_free(gap, @members)
 }
 
-spec fn Group.is_voidable(self, span: Span, cutoff: Moment) -> Bool {
-  @refused is none and voiding.is_voidable(span, @members, cutoff)
+spec fn Group.is_voidable(self, gap: Prospect, cutoff: Moment) -> Bool {
+  @refused is none and voiding.is_voidable(gap, @members, cutoff)
+}
+
+spec fn Group.is_judged_as(self, prospect: Prospect, gap: Gap) -> Bool {
+  gap.series == @series
+    and gap.span == prospect.span
+    and (gap.obstacle is none) == @is_free(prospect)
 }
 
 spec fn is_stored(state: State, group: Group, present: Present) -> Bool {
   are_members(state, group.series, present.online, group.members)
     and (group.refused is none) == has_no_refusal(state, group.series)
-    and every span in group.spans { is_overdue_gap(state, group.series, span, present) }
+    and every gap in group.gaps {
+      is_overdue_gap(state, group.series, gap.span, present)
+        and if state.is_valid() {
+          gap.spent_from == spent_from(state, group.series, gap.span.range.first)
+        }
+    }
 }
 
 spec fn is_voidable_in(found: [Group], series: SeriesKey, number: Int, cutoff: Moment) -> Bool {
   any group in found {
-    group.series == series
-      and any span in group.spans { span.range.has(number) and group.is_voidable(span, cutoff) }
+    group.series == series and any gap in group.gaps {
+      gap.span.range.has(number) and group.is_voidable(gap, cutoff)
+    }
   }
 }
 
@@ -44,9 +56,9 @@ spec fn is_from(proposals: [Proposal], found: [Group], cutoff: Moment) -> Bool {
 
 spec fn has_all(proposals: [Proposal], found: [Group], cutoff: Moment) -> Bool {
   every group in found {
-    every span in group.spans {
-      if group.is_voidable(span, cutoff) {
-        any proposal in proposals { includes(proposal, group.series, span) }
+    every gap in group.gaps {
+      if group.is_voidable(gap, cutoff) {
+        any proposal in proposals { includes(proposal, group.series, gap.span) }
       }
     }
   }
@@ -58,9 +70,9 @@ proof fn all_harmless(state: State, found: [Group], proposals: [Proposal], prese
   claim every proposal in proposals { is_harmless(state, proposal, present) }
 
   prove every group in found {
-    every span in group.spans {
+    every gap in group.gaps {
       every number: Number {
-        if span.range.has(number) and group.is_voidable(span, present.cutoff) {
+        if gap.span.range.has(number) and group.is_voidable(gap, present.cutoff) {
           may_void(state, group.series, number, present)
         }
       }
