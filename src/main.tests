@@ -790,3 +790,32 @@ test "a long listing is sent in pages" {
     expect ask("RANGES {bakery} FROM {cursor}") == "OK 1\n{bakery} 65-001 1001 1001 issued"
   })
 }
+
+// Returns the last line of the first page of RANGES, and the second page as it is after an event.
+fn ranges_around(event_between: fn()) -> (Text, List<Text>) {
+  reply = ask("RANGES {bakery} 65-1")
+  first = reply.lines()
+  ["MORE", "1000", cursor] = first[0].words().list() else panic("no cursor in {first[0]}")
+  event_between()
+  (first[1_000].trim_prefix("{bakery} 65-001 "), list("RANGES", "FROM {cursor}"))
+}
+
+test "a range that's joined to the end of one page goes on in the next" {
+  with_server(() => {
+    connect("t1")
+    _ = issue("t1", List.filled_by(500, i => 2 * i + 1) + List.filled_by(100, i => 1001 + i))
+    _ = issue("t1", [1102])
+    (last, next) = ranges_around(() => { _ = issue("t1", [1000]) })
+    expect last == "1000 1000 unexplained"
+    expect next == ["1001 1100 issued", "1101 1101 unexplained", "1102 1102 issued"]
+  })
+}
+
+test "a range that's split after one page isn't shown again in the next" {
+  with_server(() => {
+    connect("t1")
+    _ = issue("t1", List.filled_by(500, i => 2 * i + 1) + [1010])
+    (last, next) = ranges_around(() => { _ = issue("t1", [1005]) })
+    expect last == "1000 1009 unexplained" and next == ["1010 1010 issued"]
+  })
+}
