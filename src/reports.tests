@@ -117,11 +117,16 @@ fn shops_after(steps: [Step]) -> Shops {
   shops
 }
 
-// Returns the lines of every page. A gap is overdue after `grace` steps.
-fn Shops.list(self, topic: Topic, page_size: Int = 1_000, grace: Int = 0) -> List<Text> {
+// A gap is overdue after `grace` steps.
+fn Shops.present(self, grace: Int = 0) -> Present {
   online =
     Set.of(@tills.filter_map((register, till) => if till.is_online { register } else { none }))
-  present = Present { online, cutoff: Moment.from_seconds(@seconds - grace) }
+  Present { online, cutoff: Moment.from_seconds(@seconds - grace) }
+}
+
+// Returns the lines of every page.
+fn Shops.list(self, topic: Topic, page_size: Int = 1_000, grace: Int = 0) -> List<Text> {
+  present = @present(grace)
   var lines = List<Text>(), cursor = ""
   loop {
     page = answer(@saved, Query { topic, cursor, page_size }, present)
@@ -268,6 +273,60 @@ test "the pages of a listing add up to all of it" (
   candidates: Topic = :candidates(ids.everything)
   expect numbers_in(shops.list(candidates, size, grace))
     == numbers_in(shops.list(candidates, grace: grace))
+}
+
+// Leaves out the numbers up to `covered`, and changes nothing else in any line.
+fn lines_after(lines: [Text], covered: (SeriesKey, Int)?) -> List<Text> {
+  lines.filter_map(line => {
+    numbers = numbers_in([line])
+    (series, first) = try numbers.first_where(it => not (covered is some(last) and it <= last))
+    "{series.0} {series.1} {first} {line.words().list()[3..].join(" ")}"
+  })
+}
+
+// Reads a listing a page at a time, and plays one of the steps after each page.
+fn expect_pages_to_go_on(take shops: Shops, topic: Topic, size: PageSize, between: [Step]) {
+  at_first = numbers_in(shops.list(topic))
+  var shown = List<(SeriesKey, Int)>(), cursor = "", played = 0
+  loop {
+    query = Query { topic, cursor, page_size: size }
+    page = answer(shops.saved, query, shops.present())
+    rest = lines_after(shops.list(topic), shown.last())
+    expect page.items == rest.first_items(size) and (page.next is none) == (rest.size <= size)
+    if topic is :gaps(scope) {
+      proposed = answer(shops.saved, Query { ..query, topic: :candidates(scope) }, shops.present())
+      voidable = page.items.filter(line => line.ends_with(" voidable"))
+      expect numbers_in(proposed.items) == numbers_in(voidable) and proposed.next == page.next
+    }
+
+    shown.append(numbers_in(page.items))
+    cursor = page.next else break
+    step = between.get(played) else continue
+    for deed in [step.deed, :catch_up] { shops.play(Step { ..step, deed }) }
+    played += 1
+  }
+
+  expect Set.of(shown).size == shown.size
+  if topic is :ranges(_) { expect at_first.all(number => shown.has(number)) }
+}
+
+test "whatever happens between pages, each goes on from the number after the last" (
+  steps: List<Step>,
+  between: List<Step>,
+  size: PageSize,
+) {
+  scope = ids.everything
+  for topic in [Topic.ranges(scope), :gaps(scope), :conflicts(scope)] {
+    expect_pages_to_go_on(shops_after(steps), topic, size, between)
+
+    // Steps fall at a page's end more often if they're all in the series that's listed first.
+    crowded = steps.flat_map(step => {
+      [step.deed, :catch_up].map(deed => Step { site: :next_door, who: step.who, deed })
+    })
+
+    nearby = between.map(step => Step { ..step, site: :next_door })
+    expect_pages_to_go_on(shops_after(crowded), topic, size, nearby)
+  }
 }
 
 test "a company's or a series' listing is its part of the whole" (steps: List<Step>, site: Site) {
