@@ -13,6 +13,7 @@
 5. An event that was acknowledged is never lost, and sending it again changes nothing.
 6. A register writes only to its own company's series, and only support staff read reports.
 7. Nothing is proposed in a series while a register's rejected event there is outstanding.
+8. However events fall between pages, no listing shows a number twice, and `RANGES` shows every number that it would have shown when its first page was read.
 
 ## Other rules
 - A number is issued if any of its invoices isn't canceled. Otherwise it's canceled if it has an invoice, then voided if it was declared unused, then pending if it's reserved, and otherwise unexplained.
@@ -36,7 +37,8 @@
 - `REGISTERS` doesn't list a register whose only events in a series were refused. `GAPS` names one refused register at a time.
 - A retired register is back in use once it reserves or issues another number in that series.
 - Neighboring lines of `RANGES`, `GAPS` or `CONFLICTS` may have the same status, if they differ in age or in how many invoices they have.
-- Each page of a listing is read when it's asked for. If ranges are joined or split between two pages, some numbers may be listed twice or not at all.
+- Each page of a listing is read when it's asked for. In `RANGES`, `GAPS`, `CANDIDATES` and `CONFLICTS`, it goes on from the number after the last that the previous page covered. A range that now straddles that point is shown from there on, and a gap that's cut is held back as the whole of it is.
+- A cursor that's malformed, or from another listing, gets the first page. `GAPS` and `CANDIDATES` share their cursors.
 - Toward the 10,000 ranges that one event may cover, a range counts once for each register that holds it, as it does toward the quota. The range that the event starts in isn't counted.
 - Disk, time and connections that haven't signed in have no limit for each company. Retired registers still count toward `--max-registers`.
 - A company's CNPJ or CPF is checked for its form, but not its check digits. An invoice's id isn't compared with its number.

@@ -3,16 +3,14 @@ part proofs/gaps
 
 import server/store { Page }
 import ./events { Register }
-import ./ids { Number, RegisterName, Scope, SeriesKey }
+import ./ids { Number, RegisterName, SeriesKey }
+import ./paging { Piece, Window, is_end_of }
 import ./spans { Range, Span }
 import ./state { InvoiceKey, State, is_for }
 import ./voiding { Member, Obstacle, Prospect }
 
 // What a report needs to know about the present. A gap that dates from `cutoff` is just overdue.
 pub data Present { online: Set<Register>, cutoff: Moment }
-
-// Which page of a listing is wanted. `cursor` is empty for the first.
-pub data Window { scope: Scope, cursor: Text, size: Int }
 
 pub data Gap { series: SeriesKey, span: Span, obstacle: Obstacle? }
 pub data Proposal { series: SeriesKey, range: Range }
@@ -102,26 +100,28 @@ fn proposed(found: [Group], cutoff: Moment) -> List<Proposal> {
 fn groups(state: State, window: Window, present: Present) -> Page<Group> {
   claim every group in result.items { is_stored(state, group, present) }
 
-  Window { scope, cursor, size } = window
-  gaps = state.tracker.spans.all_by(it => it.gaps).from(scope.first).through(scope.last)
-  page = gaps.page<(SeriesKey, Span)>(cursor, size, (key, span) => {
-    if voiding.is_overdue(span, present.cutoff) { ((key.0, key.1), span) } else { none }
-  })
-
-  prove every (series, span) in page.items { is_overdue_gap(state, series, span, present) }
-  items = page.items.chunks_by(item => item.0).map(run => {
-    series = run[0].0
+  page = paging.page(state.tracker, :gaps(present.cutoff), window)
+  items = page.items.chunks_by(piece => piece.series).map(run => {
+    series = run[0].series
     Group {
       series,
-      gaps: run.map(((_, span)) => {
-        Prospect { span, spent_from: start_of_spent_run(state, series, span.range.first) }
-      }),
+      gaps: run.map(piece => prospect_for(state, piece)),
       members: members_of(state, series, present.online),
       refused: first_refused(state, series),
     }
   })
 
   Page { items, next: page.next }
+}
+
+fn prospect_for(state: State, piece: Piece) -> Prospect {
+  claim result.span == piece.shown
+  claim if state.is_valid() and piece.is_from(state.tracker) {
+    result == prospect_of(state, piece.series, piece.shown)
+  }
+
+  Piece { series, whole, shown } = piece
+  Prospect { span: shown, spent_from: start_of_spent_run(state, series, whole.range.first) }
 }
 
 // Returns where the voided and canceled numbers just below `end` begin, or `end` if there are none.
@@ -191,7 +191,9 @@ spec fn has_no_refusal(state: State, series: SeriesKey) -> Bool {
 }
 
 spec fn is_overdue_gap(state: State, series: SeriesKey, span: Span, present: Present) -> Bool {
-  (any first: Number { state.tracker.span_from(series, first) == span })
+  (any first: Number {
+    state.tracker.span_from(series, first) is some(whole) and is_end_of(span, whole)
+  })
     and span.facts.outcome is :open(since)
     and since <= present.cutoff
 }
@@ -209,6 +211,12 @@ spec fn spent_from(state: State, series: SeriesKey, end: Number) -> Number {
   if is_spent(state, series, end - 1) { spent_from(state, series, end - 1) } else { end }
 }
 
+// What's below a gap is found from its stored start, wherever a page has cut it.
+spec fn prospect_of(state: State, series: SeriesKey, gap: Span) -> Prospect {
+  start = max(state.tracker.start_of(series, gap.range.first), 1)
+  Prospect { span: gap, spent_from: spent_from(state, series, start) }
+}
+
 // The register as it's stored, or none if it hasn't used the series.
 spec fn member_named(
   state: State,
@@ -222,7 +230,7 @@ spec fn member_named(
 
 // No stored register holds the gap back.
 spec fn is_free(state: State, series: SeriesKey, gap: Span, present: Present) -> Bool {
-  prospect = Prospect { span: gap, spent_from: spent_from(state, series, gap.range.first) }
+  prospect = prospect_of(state, series, gap)
   has_no_refusal(state, series)
     and (every name in gap.facts.holders {
       member_named(state, series, present.online, name)?.is_online == true

@@ -1,14 +1,15 @@
 // Answers the queries of support staff. Nothing here waits or reads a clock.
 import server/store { Page }
 import ./events { Register }
-import ./gaps { Gap, Present, Proposal, Window }
+import ./gaps { Gap, Present, Proposal }
 import ./ids { Company, InvoiceId, Number, Scope, Series, SeriesKey }
 import ./invoices { Invoice }
 import ./numbering { Position }
+import ./paging { Listing, Window }
 import ./rejection { Rejection }
 import ./spans { Span }
 import ./state { Alert, PositionKey, State }
-import ./tracker { SpanKey, Summary }
+import ./tracker { Summary }
 
 // `cursor` says where the listing goes on, and is empty for its first page.
 pub data Query { topic: Topic, cursor: Text = "", page_size: Int = 1_000 }
@@ -40,28 +41,22 @@ pub fn answer(state: State, query: Query, present: Present) -> Page<Text> {
   // Without this, a mistyped company would seem to have nothing wrong with it.
   if topic.scope() != ids.everything and summaries.count() == 0 { fail Rejection.missing }
 
+  window = Window { scope: topic.scope(), cursor, size: page_size }
   match topic {
     :series(_) => state.tracker.summaries.all()
       .from(first)
       .through(last)
       .page(cursor, page_size, (series, summary) => series_line(series, summary))
-    :ranges(_) => state.tracker.spans.all()
-      .from(first)
-      .through(last)
-      .page(cursor, page_size, (key, span) => range_line(key, span))
-    :gaps(scope) => {
-      page = gaps.list(state, Window { scope, cursor, size: page_size }, present)
+    :ranges(_) => range_lines(state, :ranges, window)
+    :gaps(_) => {
+      page = gaps.list(state, window, present)
       Page { items: page.items.map(gap => gap_line(gap)), next: page.next }
     }
-    :candidates(scope) => {
-      page = gaps.propose(state, Window { scope, cursor, size: page_size }, present)
+    :candidates(_) => {
+      page = gaps.propose(state, window, present)
       Page { items: page.items.map(proposal => proposal_line(proposal)), next: page.next }
     }
-    :conflicts(_) => state.tracker.spans
-      .all_by(it => it.conflicts)
-      .from(first)
-      .through(last)
-      .page(cursor, page_size, (key, span) => range_line(key, span))
+    :conflicts(_) => range_lines(state, :conflicts, window)
     :alerts(_) => state.alerts.all()
       .from(first)
       .through(last)
@@ -99,7 +94,11 @@ fn series_line(series: SeriesKey, summary: Summary) -> Text {
     + " conflicts={totals.conflicts}"
 }
 
-fn range_line(key: SpanKey, span: Span) -> Text { "{key.0} {key.1} {span_text(span)}" }
+fn range_lines(state: State, listing: Listing, window: Window) -> Page<Text> {
+  page = paging.page(state.tracker, listing, window)
+  items = page.items.map(piece => "{piece.series.0} {piece.series.1} {span_text(piece.shown)}")
+  Page { items, next: page.next }
+}
 
 fn gap_line(gap: Gap) -> Text {
   Gap { series, span, obstacle } = gap

@@ -352,3 +352,33 @@ test "a later page doesn't propose what has been issued since the first" {
   query = Query { topic: :candidates(ids.everything), cursor: first.next else "" }
   expect answer(shops.saved, query, present).items == ["11222333000181 65-001 2 13"]
 }
+
+test "a gap that's cut is held back just as the whole of it is" {
+  var shops = open_shops()
+  (deed, verdict) = each(
+    (Deed.issue(2), " upcoming=ann"),
+    (Deed.reserve(2, 14), " upcoming=ann"),
+    (Deed.void(2), " voidable"),
+  )
+  for next in [deed, :catch_up] { shops.play(Step { site: :receipts, who: :ann, deed: next }) }
+
+  query = Query { topic: :gaps(ids.everything), cursor: "gaps_11222333000181_65-001_7" }
+  [line] = answer(shops.saved, query, shops.present()).items else panic("not one line")
+  expect line.starts_with("11222333000181 65-001 8 14 ") and line.ends_with(verdict)
+}
+
+test "a cursor that's malformed, or from another listing, gets the first page" {
+  shops = open_shops()
+  cursor = each("nonsense", "ranges_11222333000_65-001_0", "gaps_11222333000_65-001_7")
+  topic: Topic = :ranges(ids.everything)
+  expect answer(shops.saved, Query { topic, cursor }, shops.present()).items == shops.list(topic)
+}
+
+test "a cursor doesn't take a listing outside its scope" {
+  shops = open_shops()
+  topic: Topic = :ranges(ids.series_scope(series_of(:invoices)))
+  below = Query { topic, cursor: "ranges_11222333000_65-001_7" }
+  above = Query { topic, cursor: "ranges_11222333000181_65-001_7" }
+  expect answer(shops.saved, below, shops.present()).items == shops.list(topic)
+  expect answer(shops.saved, above, shops.present()).items == []
+}

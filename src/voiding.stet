@@ -8,7 +8,8 @@ import ./spans { Range, Span }
 pub data Member { name: RegisterName, position: Position, is_online: Bool }
 
 // A gap to decide about. A number is spent if it's voided or canceled, and `spent_from` is where
-// those directly below the gap begin, or where the gap does if there are none.
+// those directly below the gap begin, or where the gap does if there are none. `span` may leave out
+// the start of the gap, if an earlier page has shown that.
 pub data Prospect { span: Span, spent_from: Number }
 
 pub type Obstacle =

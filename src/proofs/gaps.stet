@@ -32,9 +32,7 @@ spec fn is_stored(state: State, group: Group, present: Present) -> Bool {
     and (group.refused is none) == has_no_refusal(state, group.series)
     and every gap in group.gaps {
       is_overdue_gap(state, group.series, gap.span, present)
-        and if state.is_valid() {
-          gap.spent_from == spent_from(state, group.series, gap.span.range.first)
-        }
+        and if state.is_valid() { gap == prospect_of(state, group.series, gap.span) }
     }
 }
 
