@@ -279,6 +279,14 @@ test "a jump is reported, and is explained if an offline register had the number
   })
 }
 
+test "voiding the last number that a jump skipped doesn't explain the rest" {
+  with_server(() => {
+    connect("till")
+    expect report("till", ["ISSUE 1 a", "ISSUE 5000 b", "VOID 4999 4999"]) == "OK\nOK jump\nOK"
+    expect list("ALERTS") == ["jump till 1 5000 {noon}"]
+  })
+}
+
 test "a register that starts over is told from one that sends its events again" {
   with_server(() => {
     connect("till")
