@@ -336,7 +336,7 @@ fn expect_as_followed(steps: [Step], min_jump: SmallJump) {
     expect alerts.map(it => ("{it.register}", it.slip))
       == model.slips.map(it => ("{it.0.name}", it.1))
     for (who, slip) in model.slips {
-      is_unused = model.is_missing(slip.to - 1) or model.is_own(who, slip.to - 1)
+      is_unused = (any n in slip.from + 1..slip.to { model.is_missing(n) or model.is_own(who, n) })
       expect numbering.is_explained(state.tracker, (company, series), who.name, slip)
         == (slip.kind is :jump and not is_unused)
     }

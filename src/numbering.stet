@@ -247,7 +247,7 @@ pub fn is_explained(
   register: RegisterName,
   slip: Slip,
 ) -> Bool {
-  claim result == (slip.kind is :jump and not is_skipped(ranges, series, register, slip.to - 1))
+  claim if ranges.is_tiled(series) { result == is_accounted_for(ranges, series, register, slip) }
 
   if slip.kind is :restart { return false }
   skipped = ranges.span_at(series, slip.to - 1)?.facts else panic("a jump skips a number")
@@ -296,4 +296,21 @@ spec fn is_skipped(
   number: Int,
 ) -> Bool {
   is_missing(ranges, series, number) or is_own(ranges, series, register, number)
+}
+
+// The number is unexplained, or pending for the register.
+spec fn is_owed(ranges: Tracker, series: SeriesKey, register: RegisterName, number: Int) -> Bool {
+  ranges.facts_of(series, number) is some(known)
+    and known.outcome is :open(_)
+    and (known.holders.size == 0 or known.holders.has(register))
+}
+
+spec fn is_accounted_for(
+  ranges: Tracker,
+  series: SeriesKey,
+  register: RegisterName,
+  slip: Slip,
+) -> Bool {
+  slip.kind is :jump
+    and every number in slip.from + 1..slip.to { not is_owed(ranges, series, register, number) }
 }
