@@ -2,7 +2,6 @@
 
 ## Open questions
 - **Should reserved and unexplained numbers add up to a jump?** They don't, so skipping 89 of each raises no alert.
-- **When is a jump explained?** Once its last skipped number is. Voiding 4999 alone explains a jump from 1 to 5000, though `GAPS` still shows the rest. It could need all of them.
 - **Should a company's connections be limited?** One company can take every connection, so that others and support staff get `ERR later`.
 
 ## Rules that must always hold
@@ -14,6 +13,7 @@
 6. A register writes only to its own company's series, and only support staff read reports.
 7. Nothing is proposed in a series while a register's rejected event there is outstanding.
 8. However events fall between pages, no listing shows a number twice, and `RANGES` shows every number that it would have shown when its first page was read.
+9. A jump is never shown as explained while a number that it skipped is unexplained.
 
 ## Other rules
 - A number is issued if any of its invoices isn't canceled. Otherwise it's canceled if it has an invoice, then voided if it was declared unused, then pending if it's reserved, and otherwise unexplained.
@@ -27,7 +27,7 @@
 - One invoice under two numbers isn't flagged, and both numbers show as issued.
 - A jump is a reservation or an invoice that skips enough unexplained numbers, directly below it and above the register's last claimed number. An invoice is also a jump if it skips enough of the register's own pending numbers since its last invoice, however many reservations they came from. Those have to be directly below it, or for an invoice that wasn't reserved, below the unexplained ones. The two kinds aren't added together.
 - If a register's first invoice jumps over its own reservations, the alert goes from where those begin. They're traced back about 10,000 numbers at most.
-- A jump is shown as explained once the last number that it skipped is neither unexplained nor pending for that register. A restart never is.
+- A jump is shown as explained exactly when no number strictly between the alert's two is unexplained, or pending for that register. A restart never is.
 - A restart is a register going back to a number that has another invoice, or to below the lowest seen with a hole in between. A new register that begins at 1 is judged as if it came from the highest number. Going back to fill a gap isn't a restart, and nor is issuing a number that the register holds.
 - It's a restart all the same if a register issues a second invoice for one of its own numbers, other than its last, below the highest that it has issued since its last restart. The alert goes from that highest number. Only 100 of a number's invoices are looked at for this.
 - An unexplained gap is upcoming if it follows an unretired register's last claimed number, or the highest that it has issued since its last restart, either directly or with only voided or canceled numbers between.

@@ -240,7 +240,7 @@ fn is_pending_for(known: Facts, register: RegisterName) -> Bool {
 }
 
 // What looked like a jump may be explained later, as when an offline register reports the numbers
-// in between. This goes by the last number that was skipped.
+// in between.
 pub fn is_explained(
   ranges: Tracker,
   series: SeriesKey,
@@ -250,8 +250,19 @@ pub fn is_explained(
   claim if ranges.is_tiled(series) { result == is_accounted_for(ranges, series, register, slip) }
 
   if slip.kind is :restart { return false }
-  skipped = ranges.span_at(series, slip.to - 1)?.facts else panic("a jump skips a number")
-  skipped.status() is not :unexplained and not is_pending_for(skipped, register)
+  var end = slip.to
+  while ranges.last_gap_below(series, end) is some(gap)
+      and min(gap.range.last, end - 1) > slip.from {
+    invariant end <= slip.to
+    invariant if ranges.is_tiled(series) {
+      every number in end..slip.to { not is_owed(ranges, series, register, number) }
+    }
+
+    if gap.facts.holders.is_empty() or gap.facts.holders.has(register) { return false }
+    end = gap.range.first
+  }
+
+  true
 }
 
 // ## The rules, as NOTES.md gives them

@@ -151,6 +151,26 @@ fn Tracker.last_span_through(self, series: SeriesKey, number: Number) -> Span? {
   row.value()
 }
 
+// Returns the last pending or unexplained span that starts below `end`.
+pub fn Tracker.last_gap_below(self, series: SeriesKey, end: Number) -> Span? {
+  claim if result is some(gap) and @has_no_overlap(series) {
+    gap.range.first < end
+      and gap.facts.outcome is :open(_)
+      and every number in gap.range.first..=gap.range.last {
+        @facts_of(series, number) == gap.facts
+      }
+  }
+
+  claim if @has_no_overlap(series) {
+    every number in (result?.range.last else 0) + 1..end {
+      @facts_of(series, number)?.outcome is not some(:open(_))
+    }
+  }
+
+  earlier = @spans.all_by(it => it.gaps).under(series).before(key_of(series, end))
+  earlier.reversed().limit(1).values().first()
+}
+
 // Returns the spans that overlap `range`, and the nearest one on each side, which a change may have
 // to join or to reach.
 pub fn Tracker.spans_around(self, series: SeriesKey, range: Range) -> List<Span> {
