@@ -335,10 +335,11 @@ fn expect_as_followed(steps: [Step], min_jump: SmallJump) {
     alerts = state.alerts.all().values()
     expect alerts.map(it => ("{it.register}", it.slip))
       == model.slips.map(it => ("{it.0.name}", it.1))
-    for (who, slip) in model.slips {
+    present = Present { online: Set(), cutoff: now }
+    lines = reports.answer(state, Query { topic: :alerts(ids.everything) }, present).items
+    for at, (who, slip) in model.slips {
       is_unused = (any n in slip.from + 1..slip.to { model.is_missing(n) or model.is_own(who, n) })
-      expect numbering.is_explained(state.tracker, (company, series), who.name, slip)
-        == (slip.kind is :jump and not is_unused)
+      expect lines[at].ends_with(" explained") == (slip.kind is :jump and not is_unused)
     }
 
     for number, missed in model.since {

@@ -239,32 +239,6 @@ fn is_pending_for(known: Facts, register: RegisterName) -> Bool {
   known.status() is :pending and known.holders.has(register)
 }
 
-// What looked like a jump may be explained later, as when an offline register reports the numbers
-// in between.
-pub fn is_explained(
-  ranges: Tracker,
-  series: SeriesKey,
-  register: RegisterName,
-  slip: Slip,
-) -> Bool {
-  claim if ranges.is_tiled(series) { result == is_accounted_for(ranges, series, register, slip) }
-
-  if slip.kind is :restart { return false }
-  var end = slip.to
-  while ranges.last_gap_below(series, end) is some(gap)
-      and min(gap.range.last, end - 1) > slip.from {
-    invariant end <= slip.to
-    invariant if ranges.is_tiled(series) {
-      every number in end..slip.to { not is_owed(ranges, series, register, number) }
-    }
-
-    if gap.facts.holders.is_empty() or gap.facts.holders.has(register) { return false }
-    end = gap.range.first
-  }
-
-  true
-}
-
 // ## The rules, as NOTES.md gives them
 
 spec fn starts_over(ranges: Tracker, series: SeriesKey, position: Position?, move: Move) -> Bool {
@@ -307,21 +281,4 @@ spec fn is_skipped(
   number: Int,
 ) -> Bool {
   is_missing(ranges, series, number) or is_own(ranges, series, register, number)
-}
-
-// The number is unexplained, or pending for the register.
-spec fn is_owed(ranges: Tracker, series: SeriesKey, register: RegisterName, number: Int) -> Bool {
-  ranges.facts_of(series, number) is some(known)
-    and known.outcome is :open(_)
-    and (known.holders.size == 0 or known.holders.has(register))
-}
-
-spec fn is_accounted_for(
-  ranges: Tracker,
-  series: SeriesKey,
-  register: RegisterName,
-  slip: Slip,
-) -> Bool {
-  slip.kind is :jump
-    and every number in slip.from + 1..slip.to { not is_owed(ranges, series, register, number) }
 }

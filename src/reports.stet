@@ -1,6 +1,7 @@
 // Answers the queries of support staff. Nothing here waits or reads a clock.
 import server/store { Page }
 import ./events { Register }
+import ./explaining
 import ./gaps { Gap, Present, Proposal }
 import ./ids { Company, InvoiceId, Number, Scope, Series, SeriesKey }
 import ./invoices { Invoice }
@@ -57,10 +58,12 @@ pub fn answer(state: State, query: Query, present: Present) -> Page<Text> {
       Page { items: page.items.map(proposal => proposal_line(proposal)), next: page.next }
     }
     :conflicts(_) => range_lines(state, :conflicts, window)
-    :alerts(_) => state.alerts.all()
-      .from(first)
-      .through(last)
-      .page(cursor, page_size, (key, alert) => alert_line(state, (key.0, key.1), alert))
+    :alerts(_) => {
+      rows = state.alerts.all().from(first).through(last)
+      page =
+        rows.page<(SeriesKey, Alert)>(cursor, page_size, (key, alert) => ((key.0, key.1), alert))
+      Page { items: alert_lines(state, page.items), next: page.next }
+    }
     :registers(_) => state.positions.all()
       .from(first)
       .through(last)
@@ -130,9 +133,16 @@ fn field(name: Str, values: [Text]) -> Text {
   if values.is_empty() { "" } else { " {name}={values.join(",")}" }
 }
 
-fn alert_line(state: State, series: SeriesKey, alert: Alert) -> Text {
+fn alert_lines(state: State, alerts: [(SeriesKey, Alert)]) -> List<Text> {
+  alerts.chunks_by(item => item.0).flat_map(run => {
+    series = run[0].0
+    explained = explaining.explained(state.tracker, series, run.map(item => item.1))
+    run.map(((_, alert)) => alert_line(series, alert, explained.has(alert)))
+  })
+}
+
+fn alert_line(series: SeriesKey, alert: Alert, is_explained: Bool) -> Text {
   Alert { register, slip, at } = alert
-  is_explained = numbering.is_explained(state.tracker, series, register, slip)
   "{series.0} {series.1} {slip.kind.name} {register} {slip.from} {slip.to} {at}"
     + if is_explained { " explained" } else { "" }
 }

@@ -167,8 +167,21 @@ pub fn Tracker.last_gap_below(self, series: SeriesKey, end: Number) -> Span? {
     }
   }
 
+  proof bounds_by_number(key_of(series, end))
   earlier = @spans.all_by(it => it.gaps).under(series).before(key_of(series, end))
-  earlier.reversed().limit(1).values().first()
+  rows = earlier.reversed().limit(1).to_list()
+  spec start = rows.first()?.0.2 else 0
+  prove if rows.first() is some((key, span)) {
+    (key.0, key.1) == series and key.2 < end and span.facts.outcome is :open(_)
+  }
+
+  prove every first: Number {
+    if start < first < end {
+      @spans.row((series.0, series.1, first))?.facts.outcome is not some(:open(_))
+    }
+  }
+
+  rows.first()?.1
 }
 
 // Returns the spans that overlap `range`, and the nearest one on each side, which a change may have

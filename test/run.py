@@ -133,6 +133,33 @@ def widest_event():
     assert support().list("GAPS", "65-005")[-1].endswith(" refused=sparse")
 
 
+def long_ways():
+    """Hundreds of registers jump over, or would count on through, the same many ranges."""
+    count = 60_000 * SCALE
+    tills = [register(f"far-{i}") for i in range(400)]
+    for till in tills:
+        assert till.send([issue("65-008", 1), issue("65-009", 1)]) == ["OK", "OK"]
+    for start in (2, 3):
+        lines = [f"RESERVE {AT} 65-008 {n} {n}" for n in range(start, count + 1, 2)]
+        assert set(register(f"holder-{start}").send(lines)) == {"OK"}
+    for i, till in enumerate(tills):
+        to = count + 200 * (i + 1)
+        lines = [issue("65-008", to), f"VOID {AT} 65-008 {to - 199} {to - 1}"]
+        assert till.send(lines) == ["OK jump", "OK"]
+
+    lines = [f"{('VOID', 'CANCEL')[n % 2]} {AT} 65-009 {n} {n}" for n in range(2, count + 2)]
+    assert set(register("office").send(lines[:-2] + lines[-1:])) == {"OK"}
+    for till in tills:
+        assert till.send(["SYNC"]) == ["OK"]
+
+    # Every register waits meanwhile, so a report mustn't read those ranges once for each.
+    began = time.monotonic()
+    [gap] = support().list("GAPS", "65-009")
+    assert gap.startswith(f"{count} {count} ") and gap.endswith(" upcoming=far-0")
+    assert [line.split()[-1] for line in support().list("ALERTS", "65-008")] == ["explained"] * 400
+    assert time.monotonic() - began < 3 * SCALE
+
+
 def too_many_registers():
     """A company may have 2,000 registers. A batch that adds another is saved up to that event."""
     for i in range(2_000 - len(support().list("REGISTERS", ""))):
@@ -166,6 +193,7 @@ CHECKS = [
     stuck_register,
     widest_series,
     widest_event,
+    long_ways,
     too_many_registers,
 ]
 
