@@ -287,6 +287,29 @@ test "voiding the last number that a jump skipped doesn't explain the rest" {
   })
 }
 
+test "a jump may be over some reserved numbers and some unexplained ones" {
+  with_server(() => {
+    connect("t1")
+    expect report("t1", ["RESERVE 1 90", "ISSUE 1 a", "ISSUE 180 b"]) == "OK\nOK\nOK jump"
+    expect list("ALERTS") == ["jump t1 1 180 {noon}"]
+    for void in ["VOID 179 179", "VOID 91 178"] {
+      expect report("t1", [void]) == "OK" and list("ALERTS") == ["jump t1 1 180 {noon}"]
+    }
+
+    expect report("t1", ["VOID 2 90"]) == "OK"
+    expect list("ALERTS") == ["jump t1 1 180 {noon} explained"]
+  })
+}
+
+test "reserved and unexplained numbers have to add up to a hundred" {
+  with_server(() => {
+    connect("t1")
+    _ = report("t1", ["RESERVE 1 90", "ISSUE 1 a"])
+    (number, reply) = each((102, "OK jump"), (101, "OK"))
+    expect issue("t1", [number]) == reply
+  })
+}
+
 test "a register that starts over is told from one that sends its events again" {
   with_server(() => {
     connect("till")
