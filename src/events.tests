@@ -418,6 +418,28 @@ test "registers that share out the numbers properly raise no alert" (turns: List
   }
 }
 
+// The register has one block from 1, and has issued the numbers up to `done`, if any.
+test "a lone register's invoice is a jump exactly if it skips enough numbers, of whatever kind" (
+  block: Small,
+  done: Block,
+  skipped: Block,
+  min_jump: SmallJump,
+) {
+  var state = state_after([Step { who: :ann, deed: :reserve(1, block) }])
+  for number in 1..=done {
+    _ = run(edit state, Step { who: :ann, deed: :issue(number, :x) })
+  }
+
+  to = done + skipped + 1
+  _ = run(edit state, Step { who: :ann, deed: :issue(to, :x) }, Policy { min_jump })
+
+  // It goes from the last claimed number if the unexplained ones are enough by themselves.
+  claimed = max(Int(block), done)
+  from = if to - claimed > min_jump { claimed } else { done }
+  expect state.alerts.all().values().map(alert => alert.slip)
+    == if skipped >= min_jump { [Slip { kind: :jump, from, to }] } else { [] }
+}
+
 type Fate = issued | canceled | voided | lost
 
 // A register counts up from `start`, with a number for each fate. Unless `block` is 0, it reserves

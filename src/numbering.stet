@@ -94,6 +94,16 @@ pub fn follow(
     }
   }
 
+  // Nor is one that goes through the last of its reservations, and on beyond all that's been seen.
+  claim if ranges.is_tiled(series) and position is some(was) and move.is_issue {
+    if ranges.summaries.row(series)?.seen is some(seen)
+        and was.claimed <= seen.last < target
+        and (was.issued else 0) < target - min_jump <= seen.last
+        and is_held_run(ranges, series, move.register, target - min_jump, seen.last + 1) {
+      result.1 is not none
+    }
+  }
+
   // A register that just goes on to its next number is never accused, unless it has used that
   // before.
   claim if position is some(was) and was.issued == was.claimed and target == was.claimed + 1 {
