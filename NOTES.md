@@ -1,7 +1,6 @@
 # Notes
 
 ## Open questions
-- **Should reserved and unexplained numbers add up to a jump?** They don't, so skipping 89 of each raises no alert.
 - **Should a company's connections be limited?** One company can take every connection, so that others and support staff get `ERR later`.
 
 ## Rules that must always hold
@@ -25,7 +24,8 @@
 - By default, a gap is overdue after 24 hours, and a jump is 100 skipped numbers.
 - An offline register holds back the whole of each series that it's known in, and no other. It's known in a series once it has reserved or issued a number there. One that's unknown there, or retired, is protected only by the overdue time and its saved reservations.
 - One invoice under two numbers isn't flagged, and both numbers show as issued.
-- A jump is a reservation or an invoice that skips enough unexplained numbers, directly below it and above the register's last claimed number. An invoice is also a jump if it skips enough of the register's own pending numbers since its last invoice, however many reservations they came from. Those have to be directly below it, or for an invoice that wasn't reserved, below the unexplained ones. The two kinds aren't added together.
+- A jump is a reservation, or an invoice that the register hadn't reserved, that skips enough unexplained numbers, directly below it and above the register's last claimed number. The alert goes from that number.
+- For any invoice, the register's own pending numbers since its last invoice are added to those, however many reservations they came from. They have to be directly below it, or for an invoice that wasn't reserved, below the unexplained ones. If the unexplained ones alone are too few, the alert goes from its last invoice.
 - If a register's first invoice jumps over its own reservations, the alert goes from where those begin. They're traced back about 10,000 numbers at most.
 - A jump is shown as explained exactly when no number strictly between the alert's two is unexplained, or pending for that register. A restart never is.
 - A restart is a register going back to a number that has another invoice, or to below the lowest seen with a hole in between. A new register that begins at 1 is judged as if it came from the highest number. Going back to fill a gap isn't a restart, and nor is issuing a number that the register holds.

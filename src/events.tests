@@ -262,14 +262,18 @@ fn Follower.reuse(self, step: Step) -> Slip? {
 fn Follower.slip(self, step: Step, min_jump: Int) -> Slip? {
   to = step.range().first
   was = @positions.get(step.who)
-  var end: Int = to
+  var end: Int = to, unexplained = 0
   if not @holds(step) and @restart(step) is some(slip) { return slip }
   if @reuse(step) is some(slip) { return slip }
   if not @holds(step) {
     while @is_missing(end - 1) { end -= 1 }
 
     from = was?.claimed else (end - 1)
-    if to - max(end, from + 1) >= min_jump { return Slip { kind: :jump, from, to } }
+    for number in end..to {
+      if number > from { unexplained += 1 }
+    }
+
+    if unexplained >= min_jump { return Slip { kind: :jump, from, to } }
   }
 
   if step.deed is not :issue(_, _) { return none }
@@ -277,7 +281,12 @@ fn Follower.slip(self, step: Step, min_jump: Int) -> Slip? {
   while @is_own(step.who, start - 1) { start -= 1 }
 
   from = was?.issued else (start - 1)
-  if end - max(start, from + 1) >= min_jump { Slip { kind: :jump, from, to } } else { none }
+  var own = 0
+  for number in start..end {
+    if number > from { own += 1 }
+  }
+
+  if own + unexplained >= min_jump { Slip { kind: :jump, from, to } } else { none }
 }
 
 // Returns the step's slip, if it's one.

@@ -114,7 +114,7 @@ pub fn follow(
   (claimed, found) = if position is some(was)
       and move.is_issue
       and holds(ranges, series, move.register, to) {
-    (was.claimed, jump_over_held(ranges, series, was, move, to, min_jump))
+    (was.claimed, jump_over_held(ranges, series, was, move, to, 0, min_jump))
   } else {
     (move.range.last, slip_to_unheld(ranges, series, position, move, min_jump))
   }
@@ -148,7 +148,8 @@ fn slip_to_unheld(
 
   // An invoice that's beyond the register's reservation may have skipped the rest of that.
   if not move.is_issue { return none }
-  jump_over_held(ranges, series, try position, move, gap_start, min_jump)
+  unexplained = count_skipped(gap_start, to, position?.claimed)
+  jump_over_held(ranges, series, try position, move, gap_start, unexplained, min_jump)
 }
 
 // Going back to fill in a gap is only a late invoice. It's a restart if the register goes back to a
@@ -177,19 +178,24 @@ fn reuse(position: Position?, move: Move) -> Slip? {
 
 // The numbers from `start` up to `end` are unused. The register has skipped those of them that come
 // after its `previous` one, or all of them if this is its first.
-fn jump(start: Number, end: Number, previous: Number?, to: Number, min_jump: Int) -> Slip? {
-  from = previous else (start - 1)
-  skipped = end - max(start, from + 1)
-  if skipped >= min_jump { Slip { kind: :jump, from, to } } else { none }
+fn count_skipped(start: Number, end: Number, previous: Number?) -> Int {
+  max(end - max(start, (previous else 0) + 1), 0)
 }
 
-// Looks for a jump over the register's own pending numbers just below `end`.
+fn jump(start: Number, end: Number, previous: Number?, to: Number, min_jump: Int) -> Slip? {
+  if count_skipped(start, end, previous) < min_jump { return none }
+  Slip { kind: :jump, from: previous else (start - 1), to }
+}
+
+// Looks for a jump over the register's own pending numbers just below `end`. Any `unexplained` ones
+// that it went on to skip count toward it.
 fn jump_over_held(
   ranges: Tracker,
   series: SeriesKey,
   was: Position,
   move: Move,
   end: Number,
+  unexplained: Int,
   min_jump: Int,
 ) -> Slip? {
   // Other registers wait, so this goes back no further than it takes to decide, or for a first
@@ -200,7 +206,7 @@ fn jump_over_held(
   }
 
   start = start_of_held_run(ranges, series, move.register, end, floor)
-  jump(start, end, was.issued, move.range.first, min_jump)
+  jump(start, end, was.issued, move.range.first, min_jump - unexplained)
 }
 
 fn holds(ranges: Tracker, series: SeriesKey, register: RegisterName, number: Number) -> Bool {

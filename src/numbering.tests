@@ -45,7 +45,19 @@ expect slips(["a reserve 1 60", "a reserve 61 120", "a issue 120"]) == "a jump 0
 expect slips(["a reserve 1 500", "a issue 1", "a issue 501"]) == "a jump 1 501"
 expect slips(["a reserve 1 500", "a issue 1", "a issue 550"]) == "a jump 1 550"
 
-// Nor does an earlier jump hide one in the block that the register came back for.
+// Its own numbers and unexplained ones add up. If the unexplained ones are enough by themselves,
+// the jump is from its last claimed number.
+expect slips(["a reserve 1 90", "a issue 180"]) == "a jump 0 180"
+expect slips(["a reserve 1 90", "a issue 1", "a issue 190"]) == "a jump 1 190"
+expect slips(["a reserve 1 90", "a issue 1", "a issue 191"]) == "a jump 90 191"
+expect slips(["a reserve 1 90", "a issue 1", "b issue 185", "a issue 180"]) == "a jump 1 180"
+
+// They don't for a reservation, and unexplained ones below its last claimed number don't count.
+expect slips(["a reserve 1 90", "a issue 1", "a reserve 180 190"]) == ""
+expect slips(["a reserve 1 90", "a reserve 181 190", "a issue 1", "a issue 180"]) == ""
+expect slips(["a reserve 1 101", "a reserve 181 190", "a issue 1", "a issue 150"]) == "a jump 1 150"
+
+// An earlier jump doesn't hide one in the block that the register came back for.
 expect slips(["a issue 1", "a issue 900", "a reserve 2 500", "a issue 400"])
   == "a jump 1 900, a jump 1 400"
 
