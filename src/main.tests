@@ -121,6 +121,27 @@ test "a register can't read reports, and support staff can't send events" {
   })
 }
 
+test "a company may have only so many connections, which locks nobody else out" {
+  with_server(() => {
+    start(arguments + ["--max-connections", "2"])
+    for (register, number) in [("t1", 1), ("t2", 2)] {
+      connect(register)
+      _ = issue(register, [number])
+      sync(register)
+    }
+
+    expect_last_reply("twin", "REGISTER the-bakery-secret-token t1", "ERR later")
+    expect list("REGISTERS") == ["t1 online claimed=1 issued=1", "t2 online claimed=2 issued=2"]
+    expect send("other", "REGISTER the-pharmacy-secret-token t1") == "OK"
+    for staff in ["a", "b", "c"] {
+      expect send(staff, "SUPPORT the-support-secret-token") == "OK"
+    }
+
+    scenarios.close("t2")
+    connect("t3")
+  })
+}
+
 // ## Events
 
 test "different invoices for one number are both kept and flagged" {

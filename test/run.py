@@ -5,6 +5,7 @@ The test runner starts this in an empty folder, and sets PROGRAM and PORT. Set S
 size of the backlogs.
 """
 import os
+import resource
 import socket
 import subprocess
 import threading
@@ -18,10 +19,11 @@ AT = "2027-01-07T12:00:00Z"
 
 
 class Client:
-    def __init__(self, sign_in):
+    def __init__(self, sign_in=None):
         self.socket = socket.create_connection(("127.0.0.1", PORT), timeout=120)
         self.replies = self.socket.makefile("r")
-        assert self.send([sign_in]) == ["OK"]
+        if sign_in:
+            assert self.send([sign_in]) == ["OK"]
 
     def send(self, lines):
         """Sends the lines without waiting for replies, and returns a line of reply for each."""
@@ -55,9 +57,11 @@ def support():
     return Client("SUPPORT the-support-secret-token")
 
 
-def start(data="data", options=(), **settings):
+def start(data="data", options=(), max_files=None, **settings):
     flags = ["--listen", f"127.0.0.1:{PORT}", "--tokens", "tokens", "--data", data, *options]
     command = [os.environ["PROGRAM"], *flags, "--overdue-after", "0s"]
+    if max_files:
+        command = ["sh", "-c", f'ulimit -n {max_files} && exec "$@"', "sh", *command]
     server = subprocess.Popen(command, stdout=subprocess.PIPE, env={**os.environ, **settings})
     assert server.stdout.readline().startswith(b"listening")
     return server
@@ -187,6 +191,23 @@ def crowded_ranges():
         server.wait()
 
 
+def greedy_company():
+    """By default a company gets 2,000 connections, of the 2,100 or so that fit here."""
+    server = start("greedy", max_files=4_400)
+    try:
+        tills, replies = [], []
+        for i in range(2_300):
+            tills.append(Client())
+            replies += tills[-1].send([f"REGISTER the-company-secret-token till-{i}"])
+
+        assert replies == ["OK"] * 2_000 + ["ERR later"] * 300, replies.count("OK")
+        assert Client("REGISTER the-neighbor-secret-token till").send(["SYNC"]) == ["OK"]
+        assert support().send(["SERIES"]) == ["OK 0"]
+    finally:
+        server.kill()
+        server.wait()
+
+
 CHECKS = [
     long_backlog,
     many_registers,
@@ -203,7 +224,10 @@ def main():
         tokens.write(f"{COMPANY} 1 the-company-secret-token\nana 2 the-support-secret-token\n")
         tokens.write("12ABC34501DE35 1 the-neighbor-secret-token\n")
 
+    _, most_files = resource.getrlimit(resource.RLIMIT_NOFILE)
+    resource.setrlimit(resource.RLIMIT_NOFILE, (4_400, most_files))
     crowded_ranges()
+    greedy_company()
 
     server = start()
     try:
