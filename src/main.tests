@@ -142,6 +142,75 @@ test "a company may have only so many connections, which locks nobody else out" 
   })
 }
 
+type Caller = bakery | pharmacy | support
+type Ending = hangs_up | sends_a_bad_event | sends_too_much
+type Visit = sign_in(Caller, Till) | end_oldest(Caller, Ending)
+type Visits = List<Visit> where it.size <= 16
+type ConnectionQuota = Int where 1 <= it <= 3
+
+test "a sign-in is turned away exactly if its company has all of its connections open" (
+  visits: Visits,
+  quota: ConnectionQuota,
+) {
+  with_server(() => {
+    start(arguments + ["--max-connections", "{quota}"])
+    var open = Map<Caller, Deque<Text>>()
+    for i, visit in visits {
+      match visit {
+        :sign_in(caller, till) => {
+          token = "the-{caller.name}-secret-token"
+          line = if caller is :support { "SUPPORT {token}" } else { "REGISTER {token} {till.name}" }
+          edit own = open.get_or_insert(caller, Deque())
+          if caller is :support or own.size < quota {
+            expect send("{i}", line) == "OK"
+            own.push_back("{i}")
+          } else {
+            expect_last_reply("{i}", line, "ERR later")
+          }
+        }
+        :end_oldest(caller, ending) => {
+          connection = open.get_or_insert(caller, Deque()).pop_front() else continue
+          match ending {
+            :hangs_up => {}
+            :sends_a_bad_event => _ = report(connection, ["ISSUE"])
+            :sends_too_much => _ = send(connection, "x".repeat(1_025))
+          }
+
+          scenarios.close(connection)
+        }
+      }
+    }
+  })
+}
+
+test "of registers that sign in at once, just as many get in as there are places" {
+  with_server(() => {
+    start(arguments + ["--max-connections", "2"])
+    registers: List<Text> = ["a", "b", "c"]
+    replies = simulate(only: [], () => {
+      tasks.map(registers, it => send(it, "REGISTER the-bakery-secret-token {it}"))
+    })
+
+    expect replies.sorted() == ["ERR later", "OK", "OK"]
+  })
+}
+
+test "a connection that goes silent frees its place when it times out" {
+  with_server(() => {
+    start(arguments + ["--max-connections", "1"])
+    connect("till")
+    expect_last_reply("kiosk", "REGISTER the-bakery-secret-token kiosk", "ERR later")
+    wait(5m + 10s)
+    connect("kiosk")
+  })
+}
+
+test "the server doesn't start if companies may have no connections" {
+  scenarios.run(main, autostart: false, files: [("tokens", tokens.bytes)], () => {
+    expect scenarios.run_command("{arguments.join(" ")} --max-connections 0").exit_code == 2
+  })
+}
+
 // ## Events
 
 test "different invoices for one number are both kept and flagged" {
