@@ -1,7 +1,6 @@
 # Notes
 
 ## Open questions
-- **Should a company's connections be limited?** One company can take every connection, so that others and support staff get `ERR later`.
 
 ## Rules that must always hold
 1. Every number between the lowest and the highest seen in a series has exactly one status.
@@ -40,5 +39,6 @@
 - Each page of a listing is read when it's asked for. In `RANGES`, `GAPS`, `CANDIDATES` and `CONFLICTS`, it goes on from the number after the last that the previous page covered. A range that now straddles that point is shown from there on, and a gap that's cut is held back as the whole of it is.
 - A cursor that's malformed, or from another listing, gets the first page. `GAPS` and `CANDIDATES` share their cursors.
 - Toward the 10,000 ranges that one event may cover, a range counts once for each register that holds it, as it does toward the quota. The range that the event starts in isn't counted.
+- A company may have `--max-connections` signed-in connections. A `REGISTER` beyond that changes nobody's online state, and a connection's end frees its place. Support connections aren't counted.
 - Disk, time and connections that haven't signed in have no limit for each company. Retired registers still count toward `--max-registers`.
 - A company's CNPJ or CPF is checked for its form, but not its check digits. An invoice's id isn't compared with its number.

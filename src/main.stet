@@ -8,7 +8,7 @@ import server/listener
 import server/saved_state
 import server/saved_state_disk
 import ./access { Access }
-import ./policy { defaults, Grace, JumpSize, Policy }
+import ./policy { defaults, ConnectionLimit, Grace, JumpSize, Policy }
 import ./presence { Connections, Presence }
 import ./state { database }
 import ./talk
@@ -36,6 +36,7 @@ data Options is cli.Cli {
   overdue_after: Grace = defaults.overdue_after,  // how long until a gap is overdue
   max_ranges: Size = defaults.max_ranges_per_company,  // for each company
   max_registers: Size = defaults.max_registers_per_company,  // for each company
+  max_connections: ConnectionLimit = defaults.max_connections_per_company,  // for each company
 }
 
 fn Options.policy(self) -> Policy {
@@ -44,6 +45,7 @@ fn Options.policy(self) -> Policy {
     overdue_after: @overdue_after,
     max_ranges_per_company: @max_ranges,
     max_registers_per_company: @max_registers,
+    max_connections_per_company: @max_connections,
   }
 }
 
@@ -65,8 +67,9 @@ fn main() {
   system.private_file_modes()  // so that this machine's other users can't read what it saves
   options = cli.read<Options>("gap-audit")
   clients = access.load(options.tokens.path())
+  rules = options.policy()
   with saved_state.Store = saved_state_disk.open_in(database, options.data.path()),
-      Presence = Connections() {
-    database.upkeep().run(() => listen(options.listen, clients, options.policy()))
+      Presence = Connections(rules.max_connections_per_company) {
+    database.upkeep().run(() => listen(options.listen, clients, rules))
   }
 }

@@ -2,6 +2,7 @@
 
 pub type JumpSize = Int where it >= 1
 pub type Grace = Duration where it >= 0s
+pub type ConnectionLimit = Int where it >= 1
 
 pub data Policy {
   min_jump: JumpSize = 100,    // How many numbers a register has to skip for that to be a jump.
@@ -12,6 +13,9 @@ pub data Policy {
   // it.
   max_ranges_per_company: Size = 1_000_000,
   max_registers_per_company: Size = 2_000,
+
+  // This stops one company from taking all of the server's connections.
+  max_connections_per_company: ConnectionLimit = 2_000,
 
   // Other registers wait while an event is recorded, so this limits the ranges that one may
   // rewrite.

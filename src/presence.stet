@@ -2,6 +2,8 @@
 // days of events: it has to have said SYNC lately, and nothing since. None of this is saved, so
 // every register is offline after a restart.
 import ./events { Register }
+import ./ids { Company }
+import ./policy { ConnectionLimit }
 
 // A connection can die silently, so a SYNC only counts for this long.
 const sync_lifetime = 1m
@@ -13,23 +15,48 @@ pub shared port Presence = Connections { open, set_synced_at, close, online }
 pub type Connections {
   by_register: Map<Register, Map<Int, MonotonicTime?>> = Map(),
   last_id: Int = 0,
+  by_company: Map<Company, Set<Int>> = Map(),  // The ids of each one's connections.
+  max_per_company: ConnectionLimit,
 }
+  claim every _, open in @by_company { open.size <= @max_per_company }
+  claim every _, open in @by_company {
+    every id in open { id <= @last_id }
+  }
+
   // A register with no connection isn't listed, where it would seem to have synced on all of them.
   claim every _, syncs in @by_register { syncs.size > 0 }
 
 // One connection. However its task ends, the server stops counting it.
 pub unique type Session { register: Register, id: Int } cleanup Presence.close(register, id)
 
-pub fn Connections.new() -> Connections { Connections {} }
+pub fn Connections.new(max_per_company: ConnectionLimit) -> Connections {
+  Connections { max_per_company }
+}
 
 pub fn Session.mark_synced(self) { Presence.set_synced_at(@register, @id, Clock.monotonic()) }
 pub fn Session.mark_busy(self) { Presence.set_synced_at(@register, @id, none) }
 
-fn Connections.open(edit self, register: Register) -> Session {
-  claim result.register == register and @syncs_on(register, result.id) == some(none)
+// Returns none if the register's company has all the connections that it may.
+fn Connections.open(edit self, register: Register) -> Session? {
+  spec count = (old self).count_of(register.company)
+  claim (result is none) == (count >= @max_per_company)
+  claim if result is some(session) {
+    session.register == register
+      and @syncs_on(register, session.id) == some(none)
+      and @is_counted(register.company, session.id)
+      and @count_of(register.company) == count + 1
+  } else {
+    identical(self, old self)
+  }
+
   claim @has_same_others(old self, register)
 
+  if @by_company.get(register.company) is some(open) and open.size >= @max_per_company {
+    return none
+  }
+
   @last_id += 1
+  @by_company.get_or_insert(register.company, Set()).add(@last_id)
   @by_register.get_or_insert(register, Map()).put(@last_id, none)
   Session { register, id: @last_id }
 }
@@ -51,6 +78,11 @@ fn Connections.close(edit self, register: Register, id: Int) {
   claim every now: MonotonicTime { not @is_online(register, now) }
   claim @has_same_others(old self, register)
 
+  // Its place is free.
+  claim @count_of(register.company)
+    == (old self).count_of(register.company) - Int((old self).is_counted(register.company, id))
+
+  if edit @by_company.get(register.company) is some(open) { open.swap_remove(id) }
   edit others = @by_register.get(register) else return
   others.swap_remove(id)
 
@@ -87,8 +119,19 @@ spec fn Connections.syncs_on(self, register: Register, id: Int) -> (MonotonicTim
   (try @by_register.get(register)).get(id)
 }
 
+spec fn Connections.count_of(self, company: Company) -> Int {
+  @by_company.get(company)?.size else 0
+}
+
+spec fn Connections.is_counted(self, company: Company, id: Int) -> Bool {
+  @by_company.get(company) is some(open) and open.has(id)
+}
+
 spec fn Connections.has_same_others(self, was: Connections, register: Register) -> Bool {
-  every other: Register {
+  (every other: Register {
     other == register or identical(@by_register.get(other), was.by_register.get(other))
-  }
+  })
+    and every other: Company {
+      other == register.company or @count_of(other) == was.count_of(other)
+    }
 }

@@ -3,7 +3,7 @@ pub type Rejection =
   | unknown  // There's no such command for this kind of client.
   | bad      // An argument is missing, extra, malformed or out of range.
   | denied   // The client hasn't signed in, or its token is wrong.
-  | later    // The client's address has tried too many wrong tokens.
+  | later    // There have been too many wrong tokens, or the company has too many connections.
   | missing  // No event has been received for that company, series or register.
   | quota    // The company has too many ranges or registers.
   | wide     // The event covers too many stored ranges, and has to be sent in parts.

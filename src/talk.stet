@@ -88,7 +88,7 @@ fn serve_register(edit connection: listener.Connection, register: Register, poli
   // No line is rejected some other way. `batch_from` only looks ahead.
   claim never uses protocol.parse_register_request except [parse_or_refuse, batch_from]
 
-  session = Presence.open(register)
+  session = Presence.open(register) else fail Rejection.later
   connection.send("OK\n")
   loop {
     match parse_or_refuse(next_line(edit connection), register, session) {
