@@ -49,11 +49,11 @@ fn Options.policy(self) -> Policy {
   }
 }
 
-fn listen(address: net.Address, clients: Access, rules: Policy) {
+fn listen(address: net.Address, settings: listener.Options, clients: Access, rules: Policy) {
   has_listened = listener.serve(
     address.host,
     address.port,
-    talk.options,
+    settings,
     port => Console.line("listening on {address.line_with_port(port)}"),
     connection => talk.handle_connection(edit connection, clients, rules),
     talk.send_goodbye,
@@ -63,13 +63,15 @@ fn listen(address: net.Address, clients: Access, rules: Policy) {
 
 // The exit code is 2 for a bad option, 3 if the data is in use, 4 if it's damaged, and 1 for any
 // other failure.
-fn main() {
+fn main() { run(talk.options) }
+
+fn run(settings: listener.Options) {
   system.private_file_modes()  // so that this machine's other users can't read what it saves
   options = cli.read<Options>("gap-audit")
   clients = access.load(options.tokens.path())
   rules = options.policy()
   with saved_state.Store = saved_state_disk.open_in(database, options.data.path()),
       Presence = Connections(rules.max_connections_per_company) {
-    database.upkeep().run(() => listen(options.listen, clients, rules))
+    database.upkeep().run(() => listen(options.listen, settings, clients, rules))
   }
 }

@@ -211,6 +211,29 @@ test "the server doesn't start if companies may have no connections" {
   })
 }
 
+// A simulated machine has room for any number of connections, so this sets a small one.
+fn main_with_eight_places() -> u8 {
+  run(listener.Options { ..talk.options, max_connections: 8 }) catch _ { return 1 }
+  0
+}
+
+test "a full server answers ERR later, until some connections have ended" {
+  scenarios.run(
+    main_with_eight_places,
+    settings: arguments,
+    files: [("tokens", tokens.bytes)],
+    () => {
+      sent = "SUPPORT the-support-secret-token\n"
+      for i in 0..8 { expect not write_bytes("{i}", sent, 10ms).is_closed() }
+      wait(each(1s, 10s))
+      expect_last_reply("one more", "SUPPORT the-support-secret-token", "ERR later")
+
+      for i in 0..2 { scenarios.close("{i}") }
+      expect ask("SERIES") == "OK 0"
+    },
+  )
+}
+
 // ## Events
 
 test "different invoices for one number are both kept and flagged" {
