@@ -223,7 +223,7 @@ test "a full server answers ERR later, until some connections have ended" {
     settings: arguments,
     files: [("tokens", tokens.bytes)],
     () => {
-      sent = "SUPPORT the-support-secret-token\n"
+      sent = each("", "SUPP", "SUPPORT the-support-secret-token\n")
       for i in 0..8 { expect not write_bytes("{i}", sent, 10ms).is_closed() }
       wait(each(1s, 10s))
       expect_last_reply("one more", "SUPPORT the-support-secret-token", "ERR later")

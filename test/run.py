@@ -208,6 +208,24 @@ def greedy_company():
         server.wait()
 
 
+def full_server():
+    """Under a hundred connections fit here, and none of them has signed in."""
+    server = start("full", max_files=256)
+    try:
+        silent = [Client() for _ in range(100)]
+        one_more = Client()
+        assert one_more.send(["SUPPORT the-support-secret-token"]) == ["ERR later"]
+        assert one_more.replies.read() == ""
+
+        for client in silent[:10]:
+            client.socket.shutdown(socket.SHUT_WR)
+            assert client.replies.read() == ""
+        support()
+    finally:
+        server.kill()
+        server.wait()
+
+
 CHECKS = [
     long_backlog,
     many_registers,
@@ -228,6 +246,7 @@ def main():
     resource.setrlimit(resource.RLIMIT_NOFILE, (4_400, most_files))
     crowded_ranges()
     greedy_company()
+    full_server()
 
     server = start()
     try:
