@@ -1,6 +1,7 @@
 # Notes
 
 ## Open questions
+- **Should a connection that hasn't signed in keep its place when the server is full?** It does, since the owner's case has the newcomer get `ERR later`. So someone with no token can fill the server with silent connections, for five minutes at a time. Without `evict_when_full: :never` in talk.stet, the newcomer would get in, and a silent one would get `ERR later` instead. That's safer if strangers can reach the port.
 
 ## Rules that must always hold
 1. Every number between the lowest and the highest seen in a series has exactly one status.

@@ -26,6 +26,7 @@ pub const options: listener.Options = listener.Options {
   idle_timeout: 5m,
   request_read_timeout: 30s,
   shutdown_timeout: 4s,
+  evict_when_full: :never,  // It's the newcomer that gets ERR later, even if others are silent.
 }
 
 // A failure closes the connection, so none of a register's later events can overtake the one that
