@@ -18,7 +18,6 @@ pub fn explained(ranges: Tracker, series: SeriesKey, alerts: [Alert]) -> List<Al
   floor = jumps.map(jump => jump.slip.from).min() else return []
   var survey = Survey { floor, last: floor, unexplained: floor }, found = List<Alert>()
   for at, jump in jumps {
-    invariant survey.floor == floor
     invariant every i in at..jumps.size { survey.last <= max(floor, jumps[i].slip.to - 1) }
     invariant if ranges.is_tiled(series) {
       survey.is_right(ranges, series)
@@ -51,7 +50,6 @@ fn Survey.extend_below(edit self, ranges: Tracker, series: SeriesKey, end: Numbe
   @last = max(done, end - 1)
   var start = end
   while ranges.last_gap_below(series, start) is some(gap) {
-    invariant @floor == old @floor and @last == max(done, end - 1)
     invariant if was_right {
       start <= end
         and @is_sound(ranges, series)
