@@ -39,6 +39,16 @@ pub fn list(state: State, window: Window, present: Present) -> Page<Gap> {
   }
 
   page = groups(state, window, present)
+  prove every group in page.items {
+    every gap in group.gaps {
+      if state.is_valid() {
+        group.is_free(gap) == is_free(state, group.series, gap.span, present)
+      }
+    }
+  } by {
+    judged_as_stored(state, group, gap, present)
+  }
+
   Page { items: judged(page.items), next: page.next }
 }
 
@@ -101,6 +111,7 @@ fn groups(state: State, window: Window, present: Present) -> Page<Group> {
   claim every group in result.items { is_stored(state, group, present) }
 
   page = paging.page(state.tracker, :gaps(present.cutoff), window)
+  prove every piece in page.items { is_overdue_gap(state, piece.series, piece.span, present) }
   items = page.items.chunks_by(piece => piece.series).map(run => {
     series = run[0].series
     Group {
@@ -115,13 +126,13 @@ fn groups(state: State, window: Window, present: Present) -> Page<Group> {
 }
 
 fn prospect_for(state: State, piece: Piece) -> Prospect {
-  claim result.span == piece.shown
+  claim result.span == piece.span
   claim if state.is_valid() and piece.is_from(state.tracker) {
-    result == prospect_of(state, piece.series, piece.shown)
+    result == prospect_of(state, piece.series, piece.span)
   }
 
-  Piece { series, whole, shown } = piece
-  Prospect { span: shown, spent_from: start_of_spent_run(state, series, whole.range.first) }
+  Piece { series, span, stored_first } = piece
+  Prospect { span, spent_from: start_of_spent_run(state, series, stored_first) }
 }
 
 // Returns where the voided and canceled numbers just below `end` begin, or `end` if there are none.

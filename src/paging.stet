@@ -12,16 +12,17 @@ pub type Listing = ranges | conflicts | gaps(cutoff: Moment)
 // Which page of a listing is wanted. `cursor` is empty for the first.
 pub data Window { scope: Scope, cursor: Text, size: Int }
 
-// A stored span, and the part of it that no earlier page has covered.
-pub data Piece { series: SeriesKey, whole: Span, shown: Span }
+// The part of a stored span that no earlier page has covered, and where the whole of it starts.
+pub data Piece { series: SeriesKey, span: Span, stored_first: Number }
 
 // Earlier pages have covered the series before this one, and this one's numbers up to `last`.
 data Covered { series: SeriesKey, last: Number }
 
+// The store ends a page early if its pieces take a lot of memory, as with many holders.
 pub fn page(tracker: Tracker, listing: Listing, window: Window) -> Page<Piece> {
   claim every piece in result.items {
     piece.is_from(tracker)
-      and if listing is :gaps(cutoff) { voiding.is_overdue(piece.whole, cutoff) }
+      and if listing is :gaps(cutoff) { voiding.is_overdue(piece.span, cutoff) }
   }
 
   Window { scope, cursor, size } = window
@@ -58,7 +59,7 @@ fn start_key(tracker: Tracker, scope: Scope, covered: Covered?) -> SpanKey {
 fn piece_of(key: SpanKey, whole: Span, covered: Covered?) -> Piece? {
   // It has just the span's numbers that come after the cursor.
   claim every number: Number {
-    (result is some(piece) and piece.shown.range.has(number))
+    (result is some(piece) and piece.span.range.has(number))
       == (whole.range.has(number)
         and not (covered is some(it) and it.series == (key.0, key.1) and number <= it.last))
   }
@@ -67,11 +68,11 @@ fn piece_of(key: SpanKey, whole: Span, covered: Covered?) -> Piece? {
   done = if covered is some(it) and it.series == series { it.last } else { 0 }
   if whole.range.last <= done { return none }
   range = Range { first: max(whole.range.first, done + 1), last: whole.range.last }
-  Piece { series, whole, shown: Span { range, facts: whole.facts } }
+  Piece { series, span: Span { range, facts: whole.facts }, stored_first: key.2 }
 }
 
 pub spec fn Piece.is_from(self, tracker: Tracker) -> Bool {
-  (any first: Number { tracker.span_from(@series, first) == @whole }) and is_end_of(@shown, @whole)
+  tracker.span_from(@series, @stored_first) is some(whole) and is_end_of(@span, whole)
 }
 
 // `shown` is all of `whole` from some number on.
@@ -90,7 +91,7 @@ table label(listing: Listing) -> Str {
 }
 
 fn cursor_after(listing: Listing, piece: Piece) -> Text {
-  "{label(listing)}_{piece.series.0}_{piece.series.1}_{piece.shown.range.last}"
+  "{label(listing)}_{piece.series.0}_{piece.series.1}_{piece.span.range.last}"
 }
 
 // Anything but one of this listing's cursors asks for the first page, as in the other listings.

@@ -99,7 +99,7 @@ fn series_line(series: SeriesKey, summary: Summary) -> Text {
 
 fn range_lines(state: State, listing: Listing, window: Window) -> Page<Text> {
   page = paging.page(state.tracker, listing, window)
-  items = page.items.map(piece => "{piece.series.0} {piece.series.1} {span_text(piece.shown)}")
+  items = page.items.map(piece => "{piece.series.0} {piece.series.1} {span_text(piece.span)}")
   Page { items, next: page.next }
 }
 

@@ -30,10 +30,19 @@ spec fn Group.is_judged_as(self, prospect: Prospect, gap: Gap) -> Bool {
 spec fn is_stored(state: State, group: Group, present: Present) -> Bool {
   are_members(state, group.series, present.online, group.members)
     and (group.refused is none) == has_no_refusal(state, group.series)
-    and every gap in group.gaps {
-      is_overdue_gap(state, group.series, gap.span, present)
-        and if state.is_valid() { gap == prospect_of(state, group.series, gap.span) }
-    }
+    and every gap in group.gaps { is_prospect(state, group.series, gap, present) }
+}
+
+spec fn is_prospect(state: State, series: SeriesKey, gap: Prospect, present: Present) -> Bool {
+  is_overdue_gap(state, series, gap.span, present)
+    and if state.is_valid() { gap == prospect_of(state, series, gap.span) }
+}
+
+proof fn judged_as_stored(state: State, group: Group, gap: Prospect, present: Present) {
+  require is_stored(state, group, present), group.gaps.has(gap)
+  claim if state.is_valid() {
+    group.is_free(gap) == is_free(state, group.series, gap.span, present)
+  }
 }
 
 spec fn is_voidable_in(found: [Group], series: SeriesKey, number: Int, cutoff: Moment) -> Bool {
