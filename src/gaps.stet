@@ -45,8 +45,6 @@ pub fn list(state: State, window: Window, present: Present) -> Page<Gap> {
         group.is_free(gap) == is_free(state, group.series, gap.span, present)
       }
     }
-  } by {
-    judged_as_stored(state, group, gap, present)
   }
 
   Page { items: judged(page.items), next: page.next }

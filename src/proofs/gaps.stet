@@ -38,13 +38,6 @@ spec fn is_prospect(state: State, series: SeriesKey, gap: Prospect, present: Pre
     and if state.is_valid() { gap == prospect_of(state, series, gap.span) }
 }
 
-proof fn judged_as_stored(state: State, group: Group, gap: Prospect, present: Present) {
-  require is_stored(state, group, present), group.gaps.has(gap)
-  claim if state.is_valid() {
-    group.is_free(gap) == is_free(state, group.series, gap.span, present)
-  }
-}
-
 spec fn is_voidable_in(found: [Group], series: SeriesKey, number: Int, cutoff: Moment) -> Bool {
   any group in found {
     group.series == series and any gap in group.gaps {
