@@ -1,7 +1,7 @@
 # Notes
 
 ## Open questions
-- **Should a connection that hasn't signed in keep its place when the server is full?** It does, since the owner's case has the newcomer get `ERR later`. So someone with no token can fill the server with silent connections, for five minutes at a time. Without `evict_when_full: :never` in talk.stet, the newcomer would get in, and a silent one would get `ERR later` instead. That's safer if strangers can reach the port.
+None.
 
 ## Rules that must always hold
 1. Every number between the lowest and the highest seen in a series has exactly one status.
@@ -9,15 +9,18 @@
 3. A range proposed for voiding never includes a number reserved by an offline register.
 4. Different invoices that claim one number are both kept, and the number is flagged.
 5. An event that was acknowledged is never lost, and sending it again changes nothing.
-6. A register writes only to its own company's series, and only support staff read reports.
+6. A register writes only to its own company's series, and only support staff read reports, or open and close filings.
 7. Nothing is proposed in a series while a register's rejected event there is outstanding.
 8. However events fall between pages, no listing shows a number twice, and `RANGES` shows every number that it would have shown when its first page was read.
 9. A jump is never shown as explained while a number that it skipped is unexplained.
+10. A filing opens only on numbers that are proposed at that moment.
+11. No number is in two open filings, or is proposed while it's in one.
+12. An acknowledged `FILE`, `CONFIRM` or `DROP` is never lost, and none removes or hides an invoice.
 
 ## Other rules
 - A number is issued if any of its invoices isn't canceled. Otherwise it's canceled if it has an invoice, then voided if it was declared unused, then pending if it's reserved, and otherwise unexplained.
 - A cancellation is final, and counts even if its invoice arrives later or never.
-- A reservation of a number ends only when the same register issues, cancels or voids that number. To release a dead register's numbers, sign in under its name and void them.
+- A reservation of a number ends only when the same register issues, cancels or voids that number, or when an uncontested filing of it is confirmed. To release a dead register's other numbers, sign in under its name and void them.
 - A `duplicate` or `void` conflict is never cleared. A `reservation` conflict ends when the reservation does.
 - An ISSUE or a CANCEL is a repeat if that register has sent it for that invoice and number before, whatever its time. A RESERVE or a VOID is a repeat only if its time is the same too. The same invoice from two registers isn't a conflict.
 - A register's clock decides nothing else. A gap's age runs from when the server first missed it, or last heard that it was reserved. A reservation that its register skips gets no fresh grace.
@@ -39,9 +42,16 @@
 - A retired register is back in use once it reserves or issues another number in that series.
 - Neighboring lines of `RANGES`, `GAPS` or `CONFLICTS` may have the same status, if they differ in age or in how many invoices they have.
 - Each page of a listing is read when it's asked for. In `RANGES`, `GAPS`, `CANDIDATES` and `CONFLICTS`, it goes on from the number after the last that the previous page covered. A range that now straddles that point is shown from there on, and a gap that's cut is held back as the whole of it is.
-- A page has up to 1,000 lines, and fewer if its ranges have many holders.
+- A page has up to 1,000 lines, and fewer if its ranges have many holders. Each line that a filing's edge adds to `GAPS` counts, and a page may end at such an edge.
 - A cursor that's malformed, or from another listing, gets the first page. `GAPS` and `CANDIDATES` share their cursors.
 - Toward the 10,000 ranges that one event may cover, a range counts once for each register that holds it, as it does toward the quota. The range that the event starts in isn't counted.
 - A company may have `--max-connections` signed-in connections. A `REGISTER` beyond that changes nobody's online state, and a connection's end frees its place. Support connections aren't counted.
+- When the server is full, a newcomer takes the place of a connection that hasn't signed in, however new that is. It's only turned away if all have signed in.
 - Disk, time and connections that haven't signed in have no limit for each company. Retired registers still count toward `--max-registers`.
 - A company's CNPJ or CPF is checked for its form, but not its check digits. An invoice's id isn't compared with its number.
+- A filing has up to 10,000 numbers, and each series numbers its filings from 1. A filing's number of 0 is malformed.
+- An open filing changes no status or age. Its overdue numbers are in `GAPS` with `filing=`, and the rest of their gap is held back as the whole of it would be.
+- A new `RESERVE`, `ISSUE` or `CANCEL` contests every open filing that it touches, for good, and the first register to do so is kept. A `VOID`, a repeat or a rejected event doesn't.
+- Confirming a filing voids all of its numbers. It ends every reservation of them, or none if the filing is contested. No contest, offline register, refusal or quota prevents it.
+- A dropped filing holds nothing back. A filing is closed once, and only the same `CONFIRM` or `DROP` is then a repeat, whoever sends it.
+- No request about a filing changes a register's position, refusal or online state.
