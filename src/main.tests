@@ -217,21 +217,49 @@ fn main_with_eight_places() -> u8 {
   0
 }
 
-test "a full server answers ERR later, until some connections have ended" {
-  scenarios.run(
-    main_with_eight_places,
-    settings: arguments,
-    files: [("tokens", tokens.bytes)],
-    () => {
-      sent = each("", "SUPP", "SUPPORT the-support-secret-token\n")
-      for i in 0..8 { expect not write_bytes("{i}", sent, 10ms).is_closed() }
-      wait(each(1s, 10s))
-      expect_last_reply("one more", "SUPPORT the-support-secret-token", "ERR later")
+fn with_eight_places(scenario: fn()) {
+  files = [("tokens", tokens.bytes)]
+  scenarios.run(main_with_eight_places, settings: arguments, files: files, scenario)
+}
 
-      for i in 0..2 { scenarios.close("{i}") }
-      expect ask("SERIES") == "OK 0"
-    },
-  )
+// Returns which of the connections from "0" to "7" the server has closed, and what it told each.
+fn turned_away() -> List<(Int, Text)> {
+  List.filled_by(8, i => i).filter_map(i => {
+    received = write_bytes("{i}", "", 10ms)
+    if received.is_closed() { (i, received.bytes().utf8_lossy()) } else { none }
+  })
+}
+
+test "on a full server, a connection that hasn't signed in gives way to a newcomer" {
+  with_eight_places(() => {
+    signed_in = each(0, 5, 7)
+    for i in 0..signed_in { connect("{i}") }
+    sent = each("", "SUPP")
+    for i in signed_in..8 { expect not write_bytes("{i}", sent, 10ms).is_closed() }
+    wait(each(0s, 1s, 10s))
+    expect send("one more", "SUPPORT the-support-secret-token") == "OK"
+
+    [(closed, goodbye)] = turned_away() else panic("not just one was closed")
+    expect closed >= signed_in and goodbye == "ERR later\n"
+  })
+}
+
+test "a server that's full of signed-in connections answers ERR later, until some have ended" {
+  with_eight_places(() => {
+    for i in 0..4 { connect("{i}") }
+    for i in 4..8 {
+      expect send("{i}", "SUPPORT the-support-secret-token") == "OK"
+    }
+
+    sent = each("", "SY")
+    for i in 0..8 { expect not write_bytes("{i}", sent, 10ms).is_closed() }
+    wait(each(0s, 1s, 10s))
+    expect_last_reply("one more", "SUPPORT the-support-secret-token", "ERR later")
+    expect turned_away() == []
+
+    for i in 0..2 { scenarios.close("{i}") }
+    expect ask("SERIES") == "OK 0"
+  })
 }
 
 // ## Events

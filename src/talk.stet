@@ -26,7 +26,10 @@ pub const options: listener.Options = listener.Options {
   idle_timeout: 5m,
   request_read_timeout: 30s,
   shutdown_timeout: 4s,
-  evict_when_full: :never,  // It's the newcomer that gets ERR later, even if others are silent.
+
+  // On a full server, even the newest connection gives way to a newcomer until it has signed in.
+  evict_when_full: :unused,
+  first_byte_timeout_when_full: 0s,
 }
 
 // A failure closes the connection, so none of a register's later events can overtake the one that
@@ -59,10 +62,14 @@ fn serve(edit connection: listener.Connection, access: Access, policy: Policy) {
   match protocol.parse_sign_in(next_line(edit connection)) {
     :register(token, name) => {
       register = Register { company: access.company(connection.socket, token), name }
+      connection.evict_when_full = :never
       serve_register(edit connection, register, policy)
     }
-    :support(token) =>
-      serve_support(edit connection, access.staff_member(connection.socket, token), policy)
+    :support(token) => {
+      staff_member = access.staff_member(connection.socket, token)
+      connection.evict_when_full = :never
+      serve_support(edit connection, staff_member, policy)
+    }
   }
 }
 

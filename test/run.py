@@ -6,6 +6,7 @@ size of the backlogs.
 """
 import os
 import resource
+import select
 import socket
 import subprocess
 import threading
@@ -16,6 +17,7 @@ PORT = int(os.environ["PORT"])
 SCALE = int(os.environ.get("SCALE", "1"))
 COMPANY = "11222333000181"
 AT = "2027-01-07T12:00:00Z"
+SUPPORT = "SUPPORT the-support-secret-token"
 
 
 class Client:
@@ -54,7 +56,7 @@ def register(name):
 
 
 def support():
-    return Client("SUPPORT the-support-secret-token")
+    return Client(SUPPORT)
 
 
 def start(data="data", options=(), max_files=None, **settings):
@@ -209,18 +211,26 @@ def greedy_company():
 
 
 def full_server():
-    """Under a hundred connections fit here, and none of them has signed in."""
+    """Under a hundred connections fit here. Those that haven't signed in give way, one at a time."""
     server = start("full", max_files=256)
     try:
-        silent = [Client() for _ in range(100)]
-        one_more = Client()
-        assert one_more.send(["SUPPORT the-support-secret-token"]) == ["ERR later"]
-        assert one_more.replies.read() == ""
-
-        for client in silent[:10]:
+        signed_in = []
+        while (reply := (client := Client()).send([SUPPORT])) == ["OK"]:
+            signed_in.append(client)
+        assert reply == ["ERR later"] and client.replies.read() == "" and len(signed_in) > 50
+        for client in signed_in:
+            assert client.send(["SERIES"]) == ["OK 0"]
             client.socket.shutdown(socket.SHUT_WR)
             assert client.replies.read() == ""
-        support()
+
+        silent = [Client().socket for _ in signed_in]
+        newcomers = []
+        while silent:
+            newcomers.append(support())
+            [closed], _, _ = select.select(silent, [], [], 20)
+            assert closed.makefile().read() == "ERR later\n"
+            silent.remove(closed)
+        assert Client().send([SUPPORT]) == ["ERR later"]
     finally:
         server.kill()
         server.wait()
