@@ -72,6 +72,24 @@ pub fn propose(state: State, window: Window, present: Present) -> Page<Proposal>
   Page { items, next: page.next }
 }
 
+// Whether every number in `range` is proposed for voiding, on one page or another.
+pub fn proposes_all(state: State, series: SeriesKey, range: Range, present: Present) -> Bool {
+  if state.filings.first_open_in(series, range) is not none { return false }
+  if first_refused(state, series) is not none { return false }
+
+  members = members_of(state, series, present.online)
+  var next: Int = range.first
+  while next <= range.last {
+    span = state.tracker.span_at(series, next) else return false
+    if not voiding.is_overdue(span, present.cutoff) { return false }
+    gap = Prospect { span, spent_from: start_of_spent_run(state, series, span.range.first) }
+    if voiding.obstacle(gap, members) is not none { return false }
+    next = span.range.last + 1
+  }
+
+  true
+}
+
 fn judged(found: [Group]) -> List<Gap> {
   claim every gap in result {
     any group in found {

@@ -12,6 +12,7 @@ const tokens = """
   {bakery} 1 the-bakery-secret-token
   {pharmacy} 1 the-pharmacy-secret-token
   ana 2 the-support-secret-token
+  bia 2 the-colleague-secret-token
   """
 
 const arguments: List<Text> = ["--listen", "127.0.0.1:8090", "--tokens", "tokens", "--data", "data"]
@@ -115,6 +116,8 @@ test "a register can't read reports, and support staff can't send events" {
       "INVOICES {bakery} 65-1 1",
       "RANGES",
       "RETIRE {bakery} 65-1 till",
+      "FILE {bakery} 65-1 2 2",
+      "FILINGS",
       "SUPPORT the-bakery-secret-token",
     )
     expect_last_reply("till", request, "ERR unknown")
@@ -903,6 +906,123 @@ test "a register only holds back its own company's series, and only answers for 
   })
 }
 
+// ## Filings
+
+table Staff | token: Str {
+  ana       | "the-support-secret-token"
+  bia       | "the-colleague-secret-token"
+}
+
+// Turns "FILE 2 4" into a whole request about the bakery's series 65-001.
+fn request(short: Str) -> Text {
+  (command, rest) = short.cut(' ')
+  "{command} {bakery} 65-1 {rest else ""}"
+}
+
+// Sends a request that's written as for `request`, on a connection of its own.
+fn submit(short: Str, staff: Staff = :ana) -> Text {
+  expect send(staff.name, "SUPPORT {staff.token}") == "OK"
+  reply = send(staff.name, request(short))
+  scenarios.close(staff.name)
+  reply
+}
+
+// Lists the filings, without their times.
+fn filings() -> List<Text> {
+  list("FILINGS").map(line => line.words().map(word => word.cut('@').0).join(" "))
+}
+
+// Starts a server where gaps are overdue at once, and has t1 issue these numbers and sync.
+fn with_issued(numbers: [Int], scenario: fn()) {
+  with_server(() => {
+    start(eager)
+    connect("t1")
+    _ = issue("t1", numbers)
+    sync("t1")
+    scenario()
+  })
+}
+
+test "a proposed range can be filed, but only once" {
+  with_issued([1, 5, 9], () => {
+    ranges = list("RANGES")
+    expect submit("FILE 2 4") == "OK filing=1"
+    for unsafe in ["FILE 4 4", "FILE 6 9", "FILE 10 10"] {
+      expect submit(unsafe, :bia) == "ERR unsafe"
+    }
+
+    expect submit("FILE 7 7", :bia) == "OK filing=2"
+    expect submit("FILE 6 8") == "ERR unsafe"
+    expect filings() == ["1 2 4 open opened=ana", "2 7 7 open opened=bia"]
+    expect list("RANGES") == ranges
+  })
+}
+
+test "each series numbers its filings from 1" {
+  with_issued([1, 5], () => {
+    _ = send("t1", "ISSUE {noon} 55-1 1 a\nISSUE {noon} 55-1 5 b\nSYNC")
+    _ = send("other", "REGISTER the-pharmacy-secret-token t1")
+    _ = issue("other", [1, 5])
+    sync("other")
+    for series in ["{bakery} 65-1", "{pharmacy} 65-1", "{bakery} 55-1"] {
+      expect ask("FILE {series} 2 3\nFILE {series} 4 4") == "OK filing=1\nOK filing=2"
+    }
+  })
+}
+
+test "a range can't be filed until it's overdue, and may then be made of several gaps" {
+  with_server(() => {
+    connect("t1")
+    _ = report("t1", ["ISSUE 1 a", "RESERVE 4 6", "ISSUE 6 b"])
+    move_clock(24h - 1m)
+    sync("t1")
+    expect submit("FILE 2 5") == "ERR unsafe"
+    move_clock(1m)
+    expect submit("FILE 2 5") == "OK filing=1"
+  })
+}
+
+test "a range can't be filed while a register holds it back" {
+  with_issued([1, 9], () => {
+    connect("t2")
+    match each(0..3) {
+      0 => go_offline("t1", each(Outage.all))
+      1 => expect_last_reply("t2", "ISSUE noon 65-1 3 k3", "ERR bad")
+      else => expect send("t2", "{event("ISSUE 2 k2")}\nSYNC") == "OK\nOK"
+    }
+
+    expect submit("FILE 5 6") == "ERR unsafe" and filings() == []
+  })
+}
+
+test "a filing may have 10,000 numbers" {
+  with_issued([1, 25_002], () => {
+    expect submit("FILE 2 10002") == "ERR wide" and submit("FILE 1 10001") == "ERR wide"
+    expect ask("FILE {bakery} 65-2 2 10002") == "ERR missing"
+    expect submit("FILE 2 10001") == "OK filing=1"
+  })
+}
+
+test "of staff who file the same number at once, only one succeeds" {
+  with_issued([1, 9], () => {
+    replies = simulate(only: [], () => {
+      tasks.all(() => submit("FILE 2 5"), () => submit("FILE 5 8", :bia))
+    })
+
+    expect [replies.0, replies.1].sorted() == ["ERR unsafe", "OK filing=1"]
+    expect filings().size == 1
+  })
+}
+
+// The range isn't a gap before the invoice, and its register is offline from then on.
+test "a filing that races with an event doesn't take its register to be online" {
+  with_issued([1, 5], () => {
+    (_, reply) =
+      simulate(only: [], () => tasks.all(() => issue("t1", [9]), () => submit("FILE 6 8")))
+    expect reply == "ERR unsafe"
+  })
+}
+
 // ## Reports
 
 test "every number between the lowest and the highest is accounted for" {
@@ -940,7 +1060,8 @@ test "a report covers one series, one company or everything" {
 
 test "every listing is empty on a new server" {
   with_server(() => {
-    command = each("SERIES", "RANGES", "GAPS", "CANDIDATES", "CONFLICTS", "ALERTS", "REGISTERS")
+    command =
+      each("SERIES", "RANGES", "GAPS", "CANDIDATES", "CONFLICTS", "ALERTS", "FILINGS", "REGISTERS")
     expect ask(command) == "OK 0" and ask("{command} FROM nonsense") == "OK 0"
   })
 }

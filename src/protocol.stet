@@ -1,7 +1,7 @@
 // Parses a line into a request. README.md describes the protocol.
 import time
 import ./events { Declaration, Event }
-import ./ids { Company, InvoiceId, Number, RegisterName, Scope, Series }
+import ./ids { Company, InvoiceId, Number, RegisterName, Scope, Series, SeriesKey }
 import ./invoices { Action }
 import ./rejection { Rejection }
 import ./reports { Query, Topic }
@@ -10,7 +10,7 @@ import ./state { PositionKey }
 
 pub type SignIn = register(token: Text, name: RegisterName) | support(token: Text)
 pub type RegisterRequest = event(Event) | sync
-pub type SupportRequest = query(Query) | retire(PositionKey)
+pub type SupportRequest = query(Query) | retire(PositionKey) | file(SeriesKey, Range)
 
 pub fn parse_sign_in(line: [u8]) -> SignIn {
   match words(line) {
@@ -65,7 +65,9 @@ pub fn parse_support_request(line: [u8]) -> SupportRequest {
   match all {
     ["RETIRE", company, series, name] =>
       :retire((parse_company(company), parse_series(series), parse_register(name)))
-    ["RETIRE", ..] => fail Rejection.bad
+    ["FILE", company, series, first, last] =>
+      :file((parse_company(company), parse_series(series)), parse_range(first, last))
+    ["RETIRE" | "FILE", ..] => fail Rejection.bad
     else => :query(parse_query(all))
   }
 }
@@ -86,6 +88,7 @@ fn parse_topic(all: [Str]) -> Topic {
     ["CANDIDATES", ..] => :candidates(parse_scope(all[1..]))
     ["CONFLICTS", ..] => :conflicts(parse_scope(all[1..]))
     ["ALERTS", ..] => :alerts(parse_scope(all[1..]))
+    ["FILINGS", ..] => :filings(parse_scope(all[1..]))
     ["REGISTERS", ..] => :registers(parse_scope(all[1..]))
     ["INVOICES", company, series, number] =>
       :invoices(parse_company(company), parse_series(series), parse_number(number))

@@ -23,8 +23,17 @@ test "an event with any part wrong is refused" {
 expect parse_register_request([0xff]) fails Rejection.unknown
 
 test "a support request with any part wrong is refused" {
-  line =
-    each("RETIRE {company} 65-1", "RANGES {company} 65-1 7", "GAPS {company} FROM", "SERIES 123")
+  line = each(
+    "RETIRE {company} 65-1",
+    "RANGES {company} 65-1 7",
+    "GAPS {company} FROM",
+    "SERIES 123",
+    "FILE {company} 65-1 2",
+    "FILE {company} 65-1 0 2",
+    "FILE {company} 65-1 2 1000000000",
+    "FILE {company} 65-1 2 4 FROM 3",
+    "FILINGS {company} 65-1 1",
+  )
   expect parse_support_request(line) fails Rejection.bad
 }
 

@@ -6,4 +6,5 @@ pub type Rejection =
   | later    // There have been too many wrong tokens, or the company has too many connections.
   | missing  // No event has been received for that company, series or register.
   | quota    // The company has too many ranges or registers.
-  | wide     // The event covers too many stored ranges, and has to be sent in parts.
+  | wide     // The event or the filing covers too much, and has to be sent in parts.
+  | unsafe   // The filing has a number that isn't proposed for voiding.

@@ -2,6 +2,7 @@
 import server/store { Page }
 import ./events { Register }
 import ./explaining
+import ./filings { Filing, FilingKey, Stamp }
 import ./gaps { Gap, Present, Proposal }
 import ./ids { Company, InvoiceId, Number, Scope, Series, SeriesKey }
 import ./invoices { Invoice }
@@ -22,6 +23,7 @@ pub type Topic =
   | candidates(Scope)
   | conflicts(Scope)
   | alerts(Scope)
+  | filings(Scope)
   | registers(Scope)
   | invoices(company: Company, series: Series, number: Number)
 
@@ -64,6 +66,10 @@ pub fn answer(state: State, query: Query, present: Present) -> Page<Text> {
         rows.page<(SeriesKey, Alert)>(cursor, page_size, (key, alert) => ((key.0, key.1), alert))
       Page { items: alert_lines(state, page.items), next: page.next }
     }
+    :filings(_) => state.filings.rows.all()
+      .from(first)
+      .through(last)
+      .page(cursor, page_size, (key, filing) => filing_line(key, filing))
     :registers(_) => state.positions.all()
       .from(first)
       .through(last)
@@ -83,6 +89,7 @@ fn Topic.scope(self) -> Scope {
       | :candidates(scope)
       | :conflicts(scope)
       | :alerts(scope)
+      | :filings(scope)
       | :registers(scope) => scope
     :invoices(company, series, _) => ids.series_scope((company, series))
   }
@@ -146,6 +153,14 @@ fn alert_line(series: SeriesKey, alert: Alert, is_explained: Bool) -> Text {
   "{series.0} {series.1} {slip.kind.name} {register} {slip.from} {slip.to} {at}"
     + if is_explained { " explained" } else { "" }
 }
+
+fn filing_line(key: FilingKey, filing: Filing) -> Text {
+  (company, series, number) = key
+  Filing { range, opened } = filing
+  "{company} {series} {number} {range.first} {range.last} open opened={stamp_text(opened)}"
+}
+
+fn stamp_text(stamp: Stamp) -> Text { "{stamp.staff}@{stamp.at}" }
 
 fn register_line(key: PositionKey, position: Position, online: Set<Register>) -> Text {
   (company, series, name) = key

@@ -3,6 +3,7 @@ part proofs/state
 
 import server/saved_state
 import server/store
+import ./filings { Filings }
 import ./ids { Company, InvoiceId, Number, RegisterName, Series, SeriesKey }
 import ./invoices { Invoice }
 import ./numbering { Position, Slip }
@@ -36,6 +37,9 @@ pub type State {
   // The registers that still have a refused event to send, and when each was last refused. No quota
   // limits these, so they're on disk too.
   pub refusals: store.Table<PositionKey, Moment, store.OnDisk> = store.Table(),
+
+  // Only support staff add these, and every event and gap is checked against them.
+  pub filings: Filings = Filings(),
 }
 
 pub State is store.Tables

@@ -7,8 +7,10 @@ import server/saved_state
 import server/store { Page }
 import ./access { Access }
 import ./events { Event, Register, Remark }
+import ./filings { Stamp }
 import ./gaps { Present }
 import ./ids { Series, SeriesKey }
+import ./paperwork
 import ./policy { Policy }
 import ./presence { Presence, Session }
 import ./protocol { RegisterRequest }
@@ -260,6 +262,23 @@ fn respond_to_support(line: [u8], staff_member: Str, policy: Policy) -> Text {
       database.change(rules.no_caller(), (state, _) => state.retire(key))
       Log.line("{staff_member} retired {key.2} from series {key.1} of {key.0}")
       "OK\n"
+    }
+    :file(series, range) => {
+      // Changes are made in the order that they're asked for, and nothing waits before this one is.
+      // So it comes before any event that an online register has sent since its SYNC.
+      online = Presence.online(Clock.monotonic())
+      present = Present { online, cutoff: Clock.now() - policy.overdue_after }
+      number = database.change(rules.no_caller(), (state, tx) => {
+        paperwork.file(
+          edit state,
+          series,
+          range,
+          Stamp { staff: staff_member, at: tx.now },
+          present,
+        )
+      })
+
+      "OK filing={number}\n"
     }
   }
 }

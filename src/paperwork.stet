@@ -1,0 +1,22 @@
+// Carries out what support staff ask about filings. Nothing here waits or reads a clock.
+import ./filings { FilingNumber, Stamp }
+import ./gaps { Present }
+import ./ids { SeriesKey }
+import ./rejection { Rejection }
+import ./spans { Range }
+import ./state { State }
+
+const max_filing_size = 10_000  // The tax authority voids no more numbers than this at once.
+
+pub fn file(
+  edit state: State,
+  series: SeriesKey,
+  range: Range,
+  opened: Stamp,
+  present: Present,
+) -> FilingNumber {
+  if not state.tracker.summaries.has(series) { fail Rejection.missing }
+  if range.size() > max_filing_size { fail Rejection.wide }
+  if not gaps.proposes_all(state, series, range, present) { fail Rejection.unsafe }
+  state.filings.open(series, range, opened)
+}
