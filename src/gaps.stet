@@ -4,7 +4,7 @@ part proofs/gaps
 import server/store { Page }
 import ./events { Register }
 import ./ids { Number, RegisterName, SeriesKey }
-import ./paging { Piece, Window, is_end_of }
+import ./paging { Part, Window, is_end_of }
 import ./spans { Range, Span }
 import ./state { InvoiceKey, State, is_for }
 import ./voiding { Member, Obstacle, Prospect }
@@ -82,7 +82,8 @@ pub fn proposes_all(state: State, series: SeriesKey, range: Range, present: Pres
   while next <= range.last {
     span = state.tracker.span_at(series, next) else return false
     if not voiding.is_overdue(span, present.cutoff) { return false }
-    gap = Prospect { span, spent_from: start_of_spent_run(state, series, span.range.first) }
+    spent_from = start_of_spent_run(state, series, span.range.first)
+    gap = Prospect { span, spent_from, last: span.range.last }
     if voiding.obstacle(gap, members) is not none { return false }
     next = span.range.last + 1
   }
@@ -109,7 +110,8 @@ fn judged(found: [Group]) -> List<Gap> {
 }
 
 fn Group.obstacle(self, gap: Prospect) -> Obstacle? {
-  if @refused is some(name) { :refused(name) } else { voiding.obstacle(gap, @members) }
+  if @refused is some(name) and gap.filing is none { return :refused(name) }
+  voiding.obstacle(gap, @members)
 }
 
 fn proposed(found: [Group], cutoff: Moment) -> List<Proposal> {
@@ -126,13 +128,12 @@ fn proposed(found: [Group], cutoff: Moment) -> List<Proposal> {
 fn groups(state: State, window: Window, present: Present) -> Page<Group> {
   claim every group in result.items { is_stored(state, group, present) }
 
-  page = paging.page(state.tracker, :gaps(present.cutoff), window)
-  prove every piece in page.items { is_overdue_gap(state, piece.series, piece.span, present) }
-  items = page.items.chunks_by(piece => piece.series).map(run => {
-    series = run[0].series
+  page = paging.gap_page(state.tracker, state.filings, present.cutoff, window)
+  items = page.items.chunks_by(part => part.piece.series).map(run => {
+    series = run[0].piece.series
     Group {
       series,
-      gaps: run.map(piece => prospect_for(state, piece)),
+      gaps: run.chunks_by(part => part.piece.stored).flat_map(parts => prospects_for(state, parts)),
       members: members_of(state, series, present.online),
       refused: first_refused(state, series),
     }
@@ -141,14 +142,13 @@ fn groups(state: State, window: Window, present: Present) -> Page<Group> {
   Page { items, next: page.next }
 }
 
-fn prospect_for(state: State, piece: Piece) -> Prospect {
-  claim result.span == piece.span
-  claim if state.is_valid() and piece.is_from(state.tracker) {
-    result == prospect_of(state, piece.series, piece.span)
-  }
-
-  Piece { series, span, stored_first } = piece
-  Prospect { span, spent_from: start_of_spent_run(state, series, stored_first) }
+// The parts are all of one stored gap, so what's below it is only read once.
+fn prospects_for(state: State, parts: [Part]) -> List<Prospect> {
+  stored = parts[0].piece.stored
+  spent_from = start_of_spent_run(state, parts[0].piece.series, stored.first)
+  parts.map(part => {
+    Prospect { span: part.piece.span, spent_from, last: stored.last, filing: part.filing }
+  })
 }
 
 // Returns where the voided and canceled numbers just below `end` begin, or `end` if there are none.
@@ -241,7 +241,7 @@ spec fn spent_from(state: State, series: SeriesKey, end: Number) -> Number {
 // What's below a gap is found from its stored start, wherever a page has cut it.
 spec fn prospect_of(state: State, series: SeriesKey, gap: Span) -> Prospect {
   start = max(state.tracker.start_of(series, gap.range.first), 1)
-  Prospect { span: gap, spent_from: spent_from(state, series, start) }
+  Prospect { span: gap, spent_from: spent_from(state, series, start), last: gap.range.last }
 }
 
 // The register as it's stored, or none if it hasn't used the series.

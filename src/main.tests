@@ -947,6 +947,8 @@ test "a proposed range can be filed, but only once" {
   with_issued([1, 5, 9], () => {
     ranges = list("RANGES")
     expect submit("FILE 2 4") == "OK filing=1"
+    expect gaps() == ["2 4 unexplained filing=1", "6 8 unexplained voidable"]
+    expect list("CANDIDATES") == ["6 8"]
     for unsafe in ["FILE 4 4", "FILE 6 9", "FILE 10 10"] {
       expect submit(unsafe, :bia) == "ERR unsafe"
     }
@@ -979,6 +981,7 @@ test "a range can't be filed until it's overdue, and may then be made of several
     expect submit("FILE 2 5") == "ERR unsafe"
     move_clock(1m)
     expect submit("FILE 2 5") == "OK filing=1"
+    expect gaps() == ["2 3 unexplained filing=1", "4 5 pending reserved=t1 filing=1"]
   })
 }
 
@@ -1000,6 +1003,36 @@ test "a filing may have 10,000 numbers" {
     expect submit("FILE 2 10002") == "ERR wide" and submit("FILE 1 10001") == "ERR wide"
     expect ask("FILE {bakery} 65-2 2 10002") == "ERR missing"
     expect submit("FILE 2 10001") == "OK filing=1"
+    expect submit("FILE 15002 25001") == "OK filing=2"
+    expect gaps() == [
+      "2 10001 unexplained filing=1",
+      "10002 15001 unexplained voidable",
+      "15002 25001 unexplained filing=2",
+    ]
+    expect list("RANGES").size == 3 and list("CANDIDATES") == ["10002 15001"]
+  })
+}
+
+test "the rest of a gap that a filing cuts is held back as the whole of it would be" {
+  with_issued([1, 50], () => {
+    expect submit("FILE 20 29") == "OK filing=1"
+    expect issue("t1", [2]) == "OK"
+    sync("t1")
+    expect gaps() == [
+      "3 19 unexplained upcoming=t1",
+      "20 29 unexplained filing=1",
+      "30 49 unexplained upcoming=t1",
+    ]
+    expect list("CANDIDATES") == [] and submit("FILE 30 49") == "ERR unsafe"
+  })
+}
+
+test "a filing takes the place of any other verdict" {
+  with_issued([1, 5], () => {
+    expect submit("FILE 2 3") == "OK filing=1"
+    connect("t2")
+    expect_last_reply("t2", "ISSUE noon 65-1 3 k3", "ERR bad")
+    expect gaps() == ["2 3 unexplained filing=1", "4 4 unexplained refused=t2"]
   })
 }
 

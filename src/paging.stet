@@ -1,10 +1,14 @@
 // Reads ranges a page at a time. Events join and split ranges between two pages, so a cursor names
 // the last number that was covered, and not a stored row.
 import server/store { Page }
+import ./filings { FilingNumber, Filings }
 import ./ids { Company, Number, Scope, Series, SeriesKey }
 import ./spans { Range, Span }
 import ./tracker { SpanKey, Tracker }
 import ./voiding
+
+// Each part of a gap repeats its holders. Cutting may add about this many names to a page.
+const max_added_names = 10_000
 
 // `gaps` has only those that are overdue.
 pub type Listing = ranges | conflicts | gaps(cutoff: Moment)
@@ -12,8 +16,11 @@ pub type Listing = ranges | conflicts | gaps(cutoff: Moment)
 // Which page of a listing is wanted. `cursor` is empty for the first.
 pub data Window { scope: Scope, cursor: Text, size: Int }
 
-// The part of a stored span that no earlier page has covered, and where the whole of it starts.
-pub data Piece { series: SeriesKey, span: Span, stored_first: Number }
+// The part of a stored span that no earlier page has covered, and the range of the whole of it.
+pub data Piece { series: SeriesKey, span: Span, stored: Range }
+
+// A piece that's all in one open filing, or has no number that's in any.
+pub data Part { piece: Piece, filing: FilingNumber? }
 
 // Earlier pages have covered the series before this one, and this one's numbers up to `last`.
 data Covered { series: SeriesKey, last: Number }
@@ -68,11 +75,11 @@ fn piece_of(key: SpanKey, whole: Span, covered: Covered?) -> Piece? {
   done = if covered is some(it) and it.series == series { it.last } else { 0 }
   if whole.range.last <= done { return none }
   range = Range { first: max(whole.range.first, done + 1), last: whole.range.last }
-  Piece { series, span: Span { range, facts: whole.facts }, stored_first: key.2 }
+  Piece { series, span: Span { range, facts: whole.facts }, stored: whole.range }
 }
 
 pub spec fn Piece.is_from(self, tracker: Tracker) -> Bool {
-  tracker.span_from(@series, @stored_first) is some(whole) and is_end_of(@span, whole)
+  tracker.span_from(@series, @stored.first) is some(whole) and is_end_of(@span, whole)
 }
 
 // `shown` is all of `whole` from some number on.
@@ -80,6 +87,46 @@ pub spec fn is_end_of(shown: Span, whole: Span) -> Bool {
   shown.facts == whole.facts
     and shown.range.first >= whole.range.first
     and shown.range.last == whole.range.last
+}
+
+// ## Filings
+
+// Returns a page of the overdue gaps, cut at the edges of the open filings.
+pub fn gap_page(tracker: Tracker, filed: Filings, cutoff: Moment, window: Window) -> Page<Part> {
+  uncut = page(tracker, :gaps(cutoff), window)
+  var items = List<Part>(), added_names = 0
+  for piece in uncut.items {
+    var first: Int = piece.span.range.first
+    while first <= piece.span.range.last {
+      is_full = items.size >= window.size or added_names > max_added_names
+      if is_full and items.last() is some(last) {
+        return Page { next: cursor_after(:gaps(cutoff), last.piece), items }
+      }
+
+      if first > piece.span.range.first { added_names += piece.span.facts.holders.size }
+      part = part_from(piece, first, filed)
+      first = part.piece.span.range.last + 1
+      items.push(part)
+    }
+  }
+
+  Page { items, next: uncut.next }
+}
+
+// Returns the piece's numbers from `first` up to the next edge of an open filing.
+fn part_from(take piece: Piece, first: Number, filed: Filings) -> Part {
+  var last = piece.span.range.last, filing: FilingNumber? = none
+  if filed.first_open_in(piece.series, Range { first, last }) is some((key, open)) {
+    if open.range.first > first {
+      last = open.range.first - 1
+    } else {
+      last = min(last, open.range.last)
+      filing = key.2
+    }
+  }
+
+  piece.span.range = Range { first, last }
+  Part { piece, filing }
 }
 
 // ## Cursors

@@ -118,6 +118,7 @@ fn gap_line(gap: Gap) -> Text {
     some(:offline(name)) => "offline={name}"
     some(:upcoming(name)) => "upcoming={name}"
     some(:refused(name)) => "refused={name}"
+    some(:filing(number)) => "filing={number}"
   }
 
   "{series.0} {series.1} {span_text(span)} since={since} {verdict}"

@@ -1,6 +1,8 @@
 // Plays shops whose registers go on working while they're offline, and compares what's proposed for
 // voiding with what they have really done, including what the server hasn't heard yet.
 import ./events { Event, Subject }
+import ./filings { Stamp }
+import ./paperwork
 import ./policy { Policy }
 import ./spans { Range }
 
@@ -15,6 +17,7 @@ table series_of(site: Site) -> SeriesKey {
 
 type Who = ann | bob
 type Small = Int where 1 <= it <= 16
+type Extra = Int where 0 <= it <= 3
 
 type Deed =
   | reserve(Small, Small)
@@ -25,6 +28,7 @@ type Deed =
   | send_one
   | catch_up
   | retire
+  | file(Small, Extra)  // This is done by support staff.
 
 data Step { site: Site, who: Who, deed: Deed }
 
@@ -48,6 +52,10 @@ fn Shops.play(edit self, step: Step) {
   @seconds += 1
   time = Moment.from_seconds(@seconds)
   (company, series) = series_of(step.site)
+  if step.deed is :file(first, extra) {
+    return @file((company, series), Range { first, last: first + extra })
+  }
+
   register = Register { company, name: step.who.name }
   edit till = @tills.get_or_insert(register, Till {})
   till.is_online = step.deed is :catch_up
@@ -82,7 +90,7 @@ fn Shops.play(edit self, step: Step) {
       till.retired_from.add(series)
     }
     :send_one => sends = 1
-    :disconnect | :catch_up => {}
+    :disconnect | :catch_up | :file(_, _) => {}
   }
 
   // A retired register says at once that it's back in use. NOTES.md says what happens otherwise.
@@ -94,6 +102,18 @@ fn Shops.play(edit self, step: Step) {
   for _ in 0..sends {
     event = till.outbox.pop_front() else break
     _ = events.record(edit @saved, register, event, time, Policy { min_jump: 3 })
+  }
+}
+
+// A filing has to open exactly if all of its numbers are proposed.
+fn Shops.file(edit self, series: SeriesKey, range: Range) {
+  proposed = numbers_in(@list(:candidates(ids.everything)))
+  present = @present()
+  stamp = Stamp { staff: "ana", at: present.cutoff }
+  if every number in range.first..=range.last { proposed.has((series, number)) } {
+    expect paperwork.file(edit @saved, series, range, stamp, present) succeeds
+  } else {
+    expect paperwork.file(edit @saved, series, range, stamp, present) fails Rejection.unsafe
   }
 }
 
@@ -243,6 +263,67 @@ test "every overdue gap is listed, and the voidable ones are proposed" (
     == numbers_in(listed.filter(line => line.ends_with(" voidable")))
 }
 
+// ## Filings
+
+// Returns each number that these lines of GAPS have, and what's said of it.
+fn verdicts(lines: [Text]) -> List<(SeriesKey, Int, Text)> {
+  lines.flat_map(line => {
+    said = line.words().list()[4..].join(" ")
+    numbers_in([line]).map(((series, number)) => (series, number, said))
+  })
+}
+
+// Every register catches up after each step, so that there's more to file.
+fn in_one_series(deeds: [(Who, Deed)]) -> List<Step> {
+  deeds.flat_map(((who, deed)) => {
+    [deed, :catch_up].map(next => Step { site: :next_door, who, deed: next })
+  })
+}
+
+test "filings change nothing in GAPS but the verdicts on the numbers of those that are open" (
+  deeds: List<(Who, Deed)>,
+  grace: Grace,
+) {
+  shops = shops_after(in_one_series(deeds))
+  var unfiled = copy shops
+  unfiled.saved.filings = filings.Filings()
+
+  rows = shops.saved.filings.rows.all().to_list()
+  expected = verdicts(unfiled.list(:gaps(ids.everything), grace: grace)).map(usual => {
+    (series, number, said) = usual
+    open = rows.filter(((key, filing)) => (key.0, key.1) == series and filing.range.has(number))
+    expect open.size <= 1
+    (key, _) = open.first() else return usual
+    (series, number, "{said.cut_last(' ').0} filing={key.2}")
+  })
+
+  expect verdicts(shops.list(:gaps(ids.everything), grace: grace)) == expected
+}
+
+test "a page that's cut by filings ends early if the gap has many holders" {
+  var shops = Shops {}
+  series = series_of(:receipts)
+  for i in 0..200 {
+    event = Event {
+      at: Moment.epoch(),
+      series: series.1,
+      subject: :range(:reserve, Range { first: 1, last: 300 }),
+    }
+
+    register = Register { company: series.0, name: "t{i}" }
+    _ = events.record(edit shops.saved, register, event, event.at, Policy {})
+  }
+
+  for number in 1..=300 {
+    range = Range { first: number, last: number }
+    _ = shops.saved.filings.open(series, range, Stamp { staff: "ana", at: Moment.epoch() })
+  }
+
+  expect answer(shops.saved, Query { topic: :gaps(ids.everything) }, shops.present()).items.size
+    < 60
+  expect numbers_in(shops.list(:gaps(ids.everything))) == List.filled_by(300, i => (series, i + 1))
+}
+
 // ## Pages and scopes
 
 fn topics(scope: Scope) -> List<Topic> {
@@ -252,6 +333,7 @@ fn topics(scope: Scope) -> List<Topic> {
     :gaps(scope),
     :conflicts(scope),
     :alerts(scope),
+    :filings(scope),
     :registers(scope),
   ]
 }

@@ -1,5 +1,6 @@
 // Decides which gaps are overdue, and which of those are safe to propose for voiding. Voiding can't
 // be undone, so a gap is held back whenever a register might have used it, or might be about to.
+import ./filings { FilingNumber }
 import ./ids { Number, RegisterName }
 import ./numbering { Position }
 import ./spans { Range, Span }
@@ -8,14 +9,20 @@ import ./spans { Range, Span }
 pub data Member { name: RegisterName, position: Position, is_online: Bool }
 
 // A gap to decide about. A number is spent if it's voided or canceled, and `spent_from` is where
-// those directly below the gap begin, or where the gap does if there are none. `span` may leave out
-// the start of the gap, if an earlier page has shown that.
-pub data Prospect { span: Span, spent_from: Number }
+// those directly below the gap begin, or where the gap does if there are none. The gap goes up to
+// `last`. `span` may be just a part of it, if a page or a filing has cut it.
+pub data Prospect {
+  span: Span,
+  spent_from: Number,
+  last: Number,
+  filing: FilingNumber? = none,  // The open filing that has these numbers.
+}
 
 pub type Obstacle =
   | offline(RegisterName)   // It may have used these numbers without saying so yet.
   | upcoming(RegisterName)  // It's likely to use them next.
   | refused(RegisterName)   // It may have used them in an event that the server turned away.
+  | filing(FilingNumber)    // The tax authority has already been asked to void them.
 
 // A gap is overdue if it dates from `cutoff` or earlier.
 pub fn is_overdue(span: Span, cutoff: Moment) -> Bool {
@@ -36,6 +43,8 @@ pub fn obstacle(gap: Prospect, members: [Member]) -> Obstacle? {
     members.any(member => member.name == name and is_upcoming(gap, member))
   }
 
+  if gap.filing is some(number) { return :filing(number) }
+
   // Retiring a register doesn't release its reservations.
   for holder in gap.span.facts.holders {
     if not members.any(member => member.name == holder and member.is_online) {
@@ -55,27 +64,26 @@ fn Member.may_have_unsent_events(self) -> Bool { not @is_online and not @positio
 // A register works upward through what it has reserved, and then goes on from its last number, or
 // from its highest if the last was a late invoice. It passes over any that are spent.
 fn Member.is_heading_for(self, gap: Prospect) -> Bool {
-  Span { range, facts } = gap.span
+  facts = gap.span.facts
   if facts.holders.is_empty() {
     return not @position.is_retired
       and (gap.follows(@position.claimed) or gap.follows(@position.highest))
   }
 
   // A high invoice alone isn't enough, since the register may have a lower block still to come.
-  has_passed = @position.issued is some(number) and min(number, @position.claimed) > range.last
+  has_passed = @position.issued is some(number) and min(number, @position.claimed) > gap.last
   facts.holders.has(@name) and not has_passed
 }
 
 // Nothing follows 0, which is the highest number of a register that has issued none.
-fn Prospect.follows(self, number: Int) -> Bool {
-  number > 0 and @spent_from - 1 <= number < @span.range.last
-}
+fn Prospect.follows(self, number: Int) -> Bool { number > 0 and @spent_from - 1 <= number < @last }
 
 // Returns the ranges to propose, with neighbors joined. `gaps` are from one series, in order, and
 // needn't be all of its gaps.
 pub fn candidates(gaps: [Prospect], members: [Member], cutoff: Moment) -> List<Range> {
   // Each proposed number is an overdue gap, so it has no invoice and hasn't been voided. Nobody who
-  // has reserved it is offline, nor is any other register that's in use, and it isn't upcoming.
+  // has reserved it is offline, nor is any other register that's in use. It's not filed or
+  // upcoming.
   claim every range in result {
     every number in range.first..=range.last {
       any gap in gaps {
@@ -116,7 +124,8 @@ pub spec fn is_voidable(gap: Prospect, members: [Member], cutoff: Moment) -> Boo
 }
 
 pub spec fn is_free(gap: Prospect, members: [Member]) -> Bool {
-  (every holder in gap.span.facts.holders { is_online(holder, members) })
+  gap.filing is none
+    and (every holder in gap.span.facts.holders { is_online(holder, members) })
     and (every member in members { member.is_online or member.position.is_retired })
     and (every member in members { not is_upcoming(gap, member) })
 }
@@ -127,7 +136,7 @@ spec fn is_online(name: RegisterName, members: [Member]) -> Bool {
 
 pub spec fn is_upcoming(gap: Prospect, member: Member) -> Bool {
   Position { claimed, issued, is_retired, highest } = member.position
-  last = gap.span.range.last
+  last = gap.last
   if gap.span.facts.holders.size == 0 {
     not is_retired
       and (gap.spent_from <= claimed + 1 <= last
