@@ -30,6 +30,7 @@ pub type Remark =
   | conflict  // One of its numbers has a conflict.
   | jump      // The register has skipped ahead.
   | restart   // The register has started over.
+  | filing    // The tax authority has been asked to void one of its numbers.
 
 pub fn Event.range(self) -> Range {
   match @subject {
@@ -138,6 +139,11 @@ pub fn record(
       :jump => :jump
       :restart => :restart
     })
+  }
+
+  // A VOID agrees with a filing, and any other event goes against it.
+  if effect is not :void and state.filings.contest(series, event.range(), register.name) {
+    remarks.push(:filing)
   }
 
   proof {

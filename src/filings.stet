@@ -1,7 +1,7 @@
 // The stored filings. Each records that staff have asked the tax authority to void a range. Other
 // modules can't write them.
 import server/store
-import ./ids { Company, Number, Series, SeriesKey }
+import ./ids { Company, Number, RegisterName, Series, SeriesKey }
 import ./spans { Range }
 
 pub type FilingNumber = Int where it >= 1  // Each series numbers its filings from 1.
@@ -10,7 +10,13 @@ pub type FilingKey = (Company, Series, FilingNumber)
 // A member of the support staff, and a time by the server's clock.
 pub data Stamp { staff: Text, at: Moment }
 
-pub data Filing { range: Range, opened: Stamp }
+pub data Filing {
+  range: Range,
+  opened: Stamp,
+
+  // The first register that reserved, issued or canceled one of its numbers while it was open.
+  contested_by: RegisterName? = none,
+}
 
 // Open filings don't overlap, so their last numbers put them in order.
 pub data FilingIndexes { open_by_last: store.Index<(Company, Series, Number)> }
@@ -41,4 +47,16 @@ pub fn Filings.open(edit self, series: SeriesKey, range: Range, opened: Stamp) -
   number = if latest is some((_, _, previous)) { previous + 1 } else { 1 }
   @rows.insert((series.0, series.1, number), Filing { range, opened })
   number
+}
+
+// Contests every open filing that has any of the numbers in `range`, and returns whether one does.
+pub fn Filings.contest(edit self, series: SeriesKey, range: Range, register: RegisterName) -> Bool {
+  var next: Int = range.first
+  while next <= range.last {
+    (key, filing) = @first_open_in(series, Range { first: next, last: range.last }) else break
+    if filing.contested_by is none { @rows.put(key, Filing { ..filing, contested_by: register }) }
+    next = filing.range.last + 1
+  }
+
+  next > range.first
 }

@@ -1036,6 +1036,59 @@ test "a filing takes the place of any other verdict" {
   })
 }
 
+test "a register is told when it uses a number that's filed, and the filing is contested" {
+  with_issued([1, 9], () => {
+    expect submit("FILE 2 8") == "OK filing=1"
+    connect("t2")
+    expect issue("t2", [5, 5]) == "OK filing\nOK repeat"
+    expect filings() == ["1 2 8 open opened=ana contested=t2"]
+    expect gaps() == ["2 4 unexplained filing=1", "6 8 unexplained filing=1"]
+
+    expect report("t1", ["CANCEL 2 k2"]) == "OK filing"
+    expect filings() == ["1 2 8 open opened=ana contested=t2"]
+  })
+}
+
+test "an event contests every open filing that it touches, and gets one remark, after any others" {
+  with_issued([1, 300], () => {
+    for range in ["200 209", "220 229", "210 210", "230 239", "190 199"] {
+      expect submit("FILE {range}").starts_with("OK")
+    }
+
+    for register in ["t2", "t3"] { connect(register) }
+    expect report("t2", ["RESERVE 209 220"]) == "OK jump filing"
+    expect report("t3", ["RESERVE 220 220"]) == "OK conflict filing"
+    expect filings().map(line => line.ends_with(" contested=t2"))
+      == [true, true, true, false, false]
+  })
+}
+
+test "a VOID, a repeat or a rejected event doesn't contest a filing" {
+  with_server(() => {
+    start(eager + ["--max-registers", "1"])
+    for register in ["t1", "t2"] { connect(register) }
+    _ = report("t1", ["RESERVE 1 9", "ISSUE 9 a"])
+    sync("t1")
+    expect submit("FILE 2 8") == "OK filing=1"
+    expect report("t1", ["VOID 3 3", "RESERVE 1 9"]) == "OK\nOK repeat"
+    expect_last_reply("t2", event("ISSUE 5 b"), "ERR quota")
+    expect filings() == ["1 2 8 open opened=ana"]
+  })
+}
+
+test "an invoice that races with a filing of its number either prevents it or contests it" {
+  with_issued([1, 9], () => {
+    connect("t2")
+    replies = simulate(only: [], () => tasks.all(() => issue("t2", [5]), () => submit("FILE 2 8")))
+    if replies == ("OK", "ERR unsafe") {
+      expect filings() == []
+    } else {
+      expect replies == ("OK filing", "OK filing=1")
+      expect filings() == ["1 2 8 open opened=ana contested=t2"]
+    }
+  })
+}
+
 test "of staff who file the same number at once, only one succeeds" {
   with_issued([1, 9], () => {
     replies = simulate(only: [], () => {

@@ -157,8 +157,9 @@ fn alert_line(series: SeriesKey, alert: Alert, is_explained: Bool) -> Text {
 
 fn filing_line(key: FilingKey, filing: Filing) -> Text {
   (company, series, number) = key
-  Filing { range, opened } = filing
+  Filing { range, opened, contested_by } = filing
   "{company} {series} {number} {range.first} {range.last} open opened={stamp_text(opened)}"
+    + (if contested_by is some(name) { " contested={name}" } else { "" })
 }
 
 fn stamp_text(stamp: Stamp) -> Text { "{stamp.staff}@{stamp.at}" }
