@@ -2,6 +2,7 @@
 // modules can't write them.
 import server/store
 import ./ids { Company, Number, RegisterName, Series, SeriesKey }
+import ./rejection { Rejection }
 import ./spans { Range }
 
 pub type FilingNumber = Int where it >= 1  // Each series numbers its filings from 1.
@@ -10,12 +11,16 @@ pub type FilingKey = (Company, Series, FilingNumber)
 // A member of the support staff, and a time by the server's clock.
 pub data Stamp { staff: Text, at: Moment }
 
+pub type Decision = dropped
+pub data Closing { decision: Decision, stamp: Stamp }
+
 pub data Filing {
   range: Range,
   opened: Stamp,
 
   // The first register that reserved, issued or canceled one of its numbers while it was open.
   contested_by: RegisterName? = none,
+  closing: Closing? = none,
 }
 
 // Open filings don't overlap, so their last numbers put them in order.
@@ -23,7 +28,7 @@ pub data FilingIndexes { open_by_last: store.Index<(Company, Series, Number)> }
 
 pub FilingIndexes is store.Indexes<FilingKey, Filing> {
   fn add_keys(edit self, key: FilingKey, filing: Filing) {
-    @open_by_last.add((key.0, key.1, filing.range.last))
+    if filing.closing is none { @open_by_last.add((key.0, key.1, filing.range.last)) }
   }
 }
 
@@ -59,4 +64,16 @@ pub fn Filings.contest(edit self, series: SeriesKey, range: Range, register: Reg
   }
 
   next > range.first
+}
+
+// Returns the filing that it has closed, or none if that was already closed in the same way.
+pub fn Filings.close(edit self, key: FilingKey, closing: Closing) -> Filing? {
+  filing = @rows.get(key) else fail Rejection.missing
+  if filing.closing is some(earlier) {
+    if earlier.decision != closing.decision { fail Rejection.closed }
+    return none
+  }
+
+  @rows.put(key, Filing { ..filing, closing })
+  filing
 }

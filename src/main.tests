@@ -117,6 +117,7 @@ test "a register can't read reports, and support staff can't send events" {
       "RANGES",
       "RETIRE {bakery} 65-1 till",
       "FILE {bakery} 65-1 2 2",
+      "DROP {bakery} 65-1 1",
       "FILINGS",
       "SUPPORT the-bakery-secret-token",
     )
@@ -1086,6 +1087,22 @@ test "an invoice that races with a filing of its number either prevents it or co
       expect replies == ("OK filing", "OK filing=1")
       expect filings() == ["1 2 8 open opened=ana contested=t2"]
     }
+  })
+}
+
+test "a dropped filing's numbers are judged as if it had never been opened" {
+  with_issued([1, 9], () => {
+    expect submit("FILE 2 8") == "OK filing=1"
+    connect("t2")
+    expect issue("t2", [5]) == "OK filing"
+    sync("t2")
+    expect submit("DROP 2") == "ERR missing"
+    expect submit("DROP 1", :bia) == "OK" and submit("DROP 1") == "OK repeat"
+    expect gaps() == ["2 4 unexplained voidable", "6 8 unexplained upcoming=t2"]
+    expect submit("FILE 2 4") == "OK filing=2"
+    expect issue("t2", [6]) == "OK"
+    expect filings()
+      == ["1 2 8 dropped opened=ana contested=t2 closed=bia", "2 2 4 open opened=ana"]
   })
 }
 

@@ -1,5 +1,5 @@
 // Carries out what support staff ask about filings. Nothing here waits or reads a clock.
-import ./filings { FilingNumber, Stamp }
+import ./filings { Closing, FilingKey, FilingNumber, Stamp }
 import ./gaps { Present }
 import ./ids { SeriesKey }
 import ./rejection { Rejection }
@@ -19,4 +19,9 @@ pub fn file(
   if range.size() > max_filing_size { fail Rejection.wide }
   if not gaps.proposes_all(state, series, range, present) { fail Rejection.unsafe }
   state.filings.open(series, range, opened)
+}
+
+// Returns false, and changes nothing, if the filing was already closed in the same way.
+pub fn close(edit state: State, key: FilingKey, closing: Closing) -> Bool {
+  state.filings.close(key, closing) is not none
 }

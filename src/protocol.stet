@@ -1,6 +1,7 @@
 // Parses a line into a request. README.md describes the protocol.
 import time
 import ./events { Declaration, Event }
+import ./filings { Decision, FilingKey, FilingNumber }
 import ./ids { Company, InvoiceId, Number, RegisterName, Scope, Series, SeriesKey }
 import ./invoices { Action }
 import ./rejection { Rejection }
@@ -10,7 +11,12 @@ import ./state { PositionKey }
 
 pub type SignIn = register(token: Text, name: RegisterName) | support(token: Text)
 pub type RegisterRequest = event(Event) | sync
-pub type SupportRequest = query(Query) | retire(PositionKey) | file(SeriesKey, Range)
+
+pub type SupportRequest =
+  | query(Query)
+  | retire(PositionKey)
+  | file(SeriesKey, Range)
+  | close(FilingKey, Decision)
 
 pub fn parse_sign_in(line: [u8]) -> SignIn {
   match words(line) {
@@ -67,9 +73,15 @@ pub fn parse_support_request(line: [u8]) -> SupportRequest {
       :retire((parse_company(company), parse_series(series), parse_register(name)))
     ["FILE", company, series, first, last] =>
       :file((parse_company(company), parse_series(series)), parse_range(first, last))
-    ["RETIRE" | "FILE", ..] => fail Rejection.bad
+    ["DROP", company, series, number] => :close(parse_filing(company, series, number), :dropped)
+    ["RETIRE" | "FILE" | "DROP", ..] => fail Rejection.bad
     else => :query(parse_query(all))
   }
+}
+
+fn parse_filing(company: Str, series: Str, digits: Str) -> FilingKey {
+  number = FilingNumber.of(digits.parse_digits(10) else fail Rejection.bad) else fail Rejection.bad
+  (parse_company(company), parse_series(series), number)
 }
 
 fn parse_query(all: [Str]) -> Query {

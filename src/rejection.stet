@@ -4,7 +4,8 @@ pub type Rejection =
   | bad      // An argument is missing, extra, malformed or out of range.
   | denied   // The client hasn't signed in, or its token is wrong.
   | later    // There have been too many wrong tokens, or the company has too many connections.
-  | missing  // No event has been received for that company, series or register.
+  | missing  // There's no such filing, or no event for that company, series or register.
   | quota    // The company has too many ranges or registers.
   | wide     // The event or the filing covers too much, and has to be sent in parts.
   | unsafe   // The filing has a number that isn't proposed for voiding.
+  | closed   // The filing has already been closed some other way.

@@ -157,9 +157,11 @@ fn alert_line(series: SeriesKey, alert: Alert, is_explained: Bool) -> Text {
 
 fn filing_line(key: FilingKey, filing: Filing) -> Text {
   (company, series, number) = key
-  Filing { range, opened, contested_by } = filing
-  "{company} {series} {number} {range.first} {range.last} open opened={stamp_text(opened)}"
+  Filing { range, opened, contested_by, closing } = filing
+  status = closing?.decision.name else "open"
+  "{company} {series} {number} {range.first} {range.last} {status} opened={stamp_text(opened)}"
     + (if contested_by is some(name) { " contested={name}" } else { "" })
+    + (if closing is some(it) { " closed={stamp_text(it.stamp)}" } else { "" })
 }
 
 fn stamp_text(stamp: Stamp) -> Text { "{stamp.staff}@{stamp.at}" }

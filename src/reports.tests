@@ -1,7 +1,7 @@
 // Plays shops whose registers go on working while they're offline, and compares what's proposed for
 // voiding with what they have really done, including what the server hasn't heard yet.
 import ./events { Event, Subject }
-import ./filings { Stamp }
+import ./filings { Closing, Decision, FilingKey, Stamp }
 import ./paperwork
 import ./policy { Policy }
 import ./spans { Range }
@@ -28,7 +28,8 @@ type Deed =
   | send_one
   | catch_up
   | retire
-  | file(Small, Extra)  // This is done by support staff.
+  | file(Small, Extra)  // Support staff do this and the next, and no register takes part.
+  | close(Extra, Decision)
 
 data Step { site: Site, who: Who, deed: Deed }
 
@@ -55,6 +56,8 @@ fn Shops.play(edit self, step: Step) {
   if step.deed is :file(first, extra) {
     return @file((company, series), Range { first, last: first + extra })
   }
+
+  if step.deed is :close(nth, decision) { return @close((company, series), nth, decision) }
 
   register = Register { company, name: step.who.name }
   edit till = @tills.get_or_insert(register, Till {})
@@ -90,7 +93,7 @@ fn Shops.play(edit self, step: Step) {
       till.retired_from.add(series)
     }
     :send_one => sends = 1
-    :disconnect | :catch_up | :file(_, _) => {}
+    :disconnect | :catch_up | :file(_, _) | :close(_, _) => {}
   }
 
   // A retired register says at once that it's back in use. NOTES.md says what happens otherwise.
@@ -115,6 +118,18 @@ fn Shops.file(edit self, series: SeriesKey, range: Range) {
   } else {
     expect paperwork.file(edit @saved, series, range, stamp, present) fails Rejection.unsafe
   }
+}
+
+// Closes one of the series' open filings, if it has any.
+fn Shops.close(edit self, series: SeriesKey, nth: Extra, decision: Decision) {
+  open = @open_filings().filter(((key, _)) => (key.0, key.1) == series)
+  if open.is_empty() { return }
+  stamp = Stamp { staff: "ana", at: Moment.from_seconds(@seconds) }
+  expect paperwork.close(edit @saved, open[nth % open.size].0, Closing { decision, stamp })
+}
+
+fn Shops.open_filings(self) -> List<(FilingKey, Filing)> {
+  @saved.filings.rows.all().to_list().filter(((_, filing)) => filing.closing is none)
 }
 
 // In every series, the server has heard from both registers, and 2 to 14 are waiting to be voided.
@@ -288,7 +303,7 @@ test "filings change nothing in GAPS but the verdicts on the numbers of those th
   var unfiled = copy shops
   unfiled.saved.filings = filings.Filings()
 
-  rows = shops.saved.filings.rows.all().to_list()
+  rows = shops.open_filings()
   expected = verdicts(unfiled.list(:gaps(ids.everything), grace: grace)).map(usual => {
     (series, number, said) = usual
     open = rows.filter(((key, filing)) => (key.0, key.1) == series and filing.range.has(number))

@@ -7,7 +7,7 @@ import server/saved_state
 import server/store { Page }
 import ./access { Access }
 import ./events { Event, Register, Remark }
-import ./filings { Stamp }
+import ./filings { Closing, Stamp }
 import ./gaps { Present }
 import ./ids { Series, SeriesKey }
 import ./paperwork
@@ -279,6 +279,14 @@ fn respond_to_support(line: [u8], staff_member: Str, policy: Policy) -> Text {
       })
 
       "OK filing={number}\n"
+    }
+    :close(key, decision) => {
+      is_new = database.change(rules.no_caller(), (state, tx) => {
+        stamp = Stamp { staff: staff_member, at: tx.now }
+        paperwork.close(edit state, key, Closing { decision, stamp })
+      })
+
+      if is_new { "OK\n" } else { "OK repeat\n" }
     }
   }
 }
