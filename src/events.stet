@@ -132,7 +132,7 @@ pub fn record(
   }
 
   var remarks = List<Remark>()
-  change = Change { effect, register: register.name, received: now }
+  change = Change { effect, source: :register(register.name), received: now }
   if state.tracker.apply(series, event.range(), change) { remarks.push(:conflict) }
   if slip is some(kind) {
     remarks.push(match kind {

@@ -23,8 +23,12 @@ pub data Facts { outcome: Outcome, holders: List<RegisterName> = [] }
 // For an invoice, `claims` covers all of the number's invoices, including this one.
 pub type Effect = reserve | void | invoice(claims: Claims)
 
+// A change comes from a register's event, or from a filing that the tax authority has accepted.
+pub type Source = register(RegisterName) | filing(is_contested: Bool)
+
 // `received` is by the server's clock.
-pub data Change { effect: Effect, register: RegisterName, received: Moment }
+pub data Change { effect: Effect, source: Source, received: Moment }
+  where source is :register(_) or effect is :void
 
 pub fn unexplained(since: Moment) -> Facts { Facts { outcome: :open(since) } }
 
@@ -70,9 +74,14 @@ pub fn Facts.after(self, change: Change) -> Facts {
   claim result.has_invoice() == (@has_invoice() or change.effect is :invoice(_))
   claim result.was_voided() == (@was_voided() or change.effect is :void)
 
-  // Only the register that reserved a number can end its reservation.
-  claim every name in @holders { name == change.register or result.holders.has(name) }
-  claim result.holders.has(change.register) == (change.effect is :reserve)
+  // Only the register that reserved a number can end its reservation, or an uncontested filing.
+  claim every name in @holders {
+    change.source == :register(name) or change.source is :filing(false) or result.holders.has(name)
+  }
+
+  claim if change.source is :register(name) {
+    result.holders.has(name) == (change.effect is :reserve)
+  }
 
   claim result.status() is not :unexplained
   claim if change.effect is :invoice(claims) {
@@ -80,13 +89,22 @@ pub fn Facts.after(self, change: Change) -> Facts {
       and result.conflicts().has(:duplicate) == (claims.total > 1)
   }
 
-  var holders = @holders.filter(name => name != change.register)
-  if change.effect is :reserve {
-    holders.push(change.register)
-    holders.sort()
-  }
+  Facts { outcome: @outcome_after(change), holders: @holders_after(change) }
+}
 
-  Facts { outcome: @outcome_after(change), holders }
+fn Facts.holders_after(self, change: Change) -> List<RegisterName> {
+  match change.source {
+    :filing(is_contested) => if is_contested { @holders } else { [] }
+    :register(register) => {
+      var holders = @holders.filter(name => name != register)
+      if change.effect is :reserve {
+        holders.push(register)
+        holders.sort()
+      }
+
+      holders
+    }
+  }
 }
 
 fn Facts.outcome_after(self, change: Change) -> Outcome {
@@ -113,6 +131,10 @@ pub spec fn Facts.follows(self, was: Facts, change: Change) -> Bool {
     and (@holders.is_sorted() or not was.holders.is_sorted())
     and every name: RegisterName {
       @holders.has(name)
-        == if name == change.register { change.effect is :reserve } else { was.holders.has(name) }
+        == if change.source == :register(name) {
+          change.effect is :reserve
+        } else {
+          was.holders.has(name) and change.source is not :filing(false)
+        }
     }
 }

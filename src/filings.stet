@@ -11,7 +11,10 @@ pub type FilingKey = (Company, Series, FilingNumber)
 // A member of the support staff, and a time by the server's clock.
 pub data Stamp { staff: Text, at: Moment }
 
-pub type Decision = dropped
+// The tax authority's receipt for a void.
+pub type Protocol = Text where it.size == 15 and it.bytes.all(c => c.is_digit())
+
+pub type Decision = confirmed(Protocol) | dropped
 pub data Closing { decision: Decision, stamp: Stamp }
 
 pub data Filing {

@@ -1,5 +1,6 @@
 // These tests run the real main on a simulated network, disk and clock.
 import tasks
+import time
 import server/scenarios { move_clock, power_loss, set_disk_fault, start, wait, write_bytes }
 
 with scenarios
@@ -7,6 +8,7 @@ with scenarios
 const bakery = "11222333000181"
 const pharmacy = "12ABC34501DE35"
 const noon = "2027-01-07T12:00:00.000Z"
+const receipt = "035270000000001"  // This is a protocol from the tax authority.
 
 const tokens = """
   {bakery} 1 the-bakery-secret-token
@@ -117,6 +119,7 @@ test "a register can't read reports, and support staff can't send events" {
       "RANGES",
       "RETIRE {bakery} 65-1 till",
       "FILE {bakery} 65-1 2 2",
+      "CONFIRM {bakery} 65-1 1 {receipt}",
       "DROP {bakery} 65-1 1",
       "FILINGS",
       "SUPPORT the-bakery-secret-token",
@@ -999,7 +1002,7 @@ test "a range can't be filed while a register holds it back" {
   })
 }
 
-test "a filing may have 10,000 numbers" {
+test "a filing may have 10,000 numbers, and a longer jump is explained once all are confirmed" {
   with_issued([1, 25_002], () => {
     expect submit("FILE 2 10002") == "ERR wide" and submit("FILE 1 10001") == "ERR wide"
     expect ask("FILE {bakery} 65-2 2 10002") == "ERR missing"
@@ -1011,6 +1014,14 @@ test "a filing may have 10,000 numbers" {
       "15002 25001 unexplained filing=2",
     ]
     expect list("RANGES").size == 3 and list("CANDIDATES") == ["10002 15001"]
+
+    expect submit("FILE 10002 15001") == "OK filing=3"
+    for number in 1..=3 {
+      expect list("ALERTS") == ["jump t1 1 25002 {noon}"]
+      expect submit("CONFIRM {number} {receipt}") == "OK"
+    }
+
+    expect list("ALERTS") == ["jump t1 1 25002 {noon} explained"]
   })
 }
 
@@ -1098,11 +1109,142 @@ test "a dropped filing's numbers are judged as if it had never been opened" {
     sync("t2")
     expect submit("DROP 2") == "ERR missing"
     expect submit("DROP 1", :bia) == "OK" and submit("DROP 1") == "OK repeat"
+    expect submit("CONFIRM 1 {receipt}") == "ERR closed"
     expect gaps() == ["2 4 unexplained voidable", "6 8 unexplained upcoming=t2"]
     expect submit("FILE 2 4") == "OK filing=2"
     expect issue("t2", [6]) == "OK"
     expect filings()
       == ["1 2 8 dropped opened=ana contested=t2 closed=bia", "2 2 4 open opened=ana"]
+  })
+}
+
+test "a confirmed filing's numbers are voided, and its protocol is kept" {
+  with_issued([1, 5, 9], () => {
+    registers = list("REGISTERS")
+    expect submit("FILE 2 4") == "OK filing=1"
+    expect submit("CONFIRM 1 {receipt}", :bia) == "OK"
+    expect list("RANGES")
+      == ["1 1 issued", "2 4 voided", "5 5 issued", "6 8 unexplained", "9 9 issued"]
+    expect list("REGISTERS") == registers
+
+    expect submit("CONFIRM 1 {receipt}") == "OK repeat"
+    expect submit("DROP 1") == "ERR closed" and submit("CONFIRM 1 035270000000002") == "ERR closed"
+    expect issue("t1", [3]) == "OK conflict"
+    expect filings() == ["1 2 4 confirmed opened=ana closed=bia protocol={receipt}"]
+  })
+}
+
+test "a filing says when it was opened and closed, by the server's clock" {
+  with_issued([1, 5], () => {
+    began = Clock.now()
+    _ = submit("FILE 2 4")
+    wait(1h)
+    _ = submit("DROP 1")
+    [opened, closed] = list("FILINGS")[0].words().filter_map(it => time.parse(try it.cut('@').1))
+      else panic("not two times")
+    expect began <= opened < began + 1m and began + 1h <= closed <= Clock.now()
+  })
+}
+
+test "a filing outlasts the server, and can be confirmed while its register stays away" {
+  with_server(() => {
+    start(eager)
+    connect("t1")
+    _ = report("t1", ["RESERVE 1 5"])
+    _ = issue("t1", [1, 5, 8])
+    sync("t1")
+    expect submit("FILE 2 4") == "OK filing=1"
+
+    power_loss()
+    start(eager)
+    expect gaps() == ["2 4 pending reserved=t1 filing=1", "6 7 unexplained offline=t1"]
+    expect submit("FILE 6 7") == "ERR unsafe" and submit("CONFIRM 1 {receipt}") == "OK"
+    expect list("RANGES").has("2 4 voided") and list("CONFLICTS") == []
+  })
+}
+
+test "an invoice for a filed number is kept when the filing is confirmed" {
+  with_issued([1, 9], () => {
+    expect submit("FILE 2 8") == "OK filing=1"
+    connect("t2")
+    expect issue("t2", [5]) == "OK filing" and submit("CONFIRM 1 {receipt}") == "OK"
+    expect list("RANGES")[1..4] == ["2 4 voided", "5 5 issued conflict=void", "6 8 voided"]
+    expect list("INVOICES", "5") == ["k5 issued issue=t2@{noon}"]
+  })
+}
+
+// t1 has reserved 1 to 9 and issued both ends, and the rest are in filing 1.
+fn with_filed_reservation(scenario: fn()) {
+  with_server(() => {
+    start(eager)
+    for register in ["t1", "t2"] { connect(register) }
+    _ = report("t1", ["RESERVE 1 9", "ISSUE 1 a", "ISSUE 9 b"])
+    sync("t1")
+    expect submit("FILE 2 8") == "OK filing=1"
+    scenario()
+  })
+}
+
+test "confirming a contested filing leaves every reservation, as a conflict" {
+  with_filed_reservation(() => {
+    expect report("t2", ["RESERVE 8 8"]) == "OK conflict filing"
+    expect submit("CONFIRM 1 {receipt}") == "OK"
+    expect list("CONFLICTS") == [
+      "2 7 voided reserved=t1 conflict=reservation",
+      "8 8 voided reserved=t1,t2 conflict=reservation",
+    ]
+  })
+}
+
+test "confirming an uncontested filing ends every reservation of its numbers" {
+  with_filed_reservation(() => {
+    expect report("t1", ["VOID 3 3"]) == "OK"
+    expect submit("CONFIRM 1 {receipt}") == "OK"
+    expect list("RANGES")[1] == "2 8 voided" and list("CONFLICTS") == []
+  })
+}
+
+test "a refusal neither prevents a confirmation nor is ended by it" {
+  with_issued([1, 5], () => {
+    expect submit("FILE 2 3") == "OK filing=1"
+    expect_last_reply("t1", "ISSUE noon 65-1 3 k3", "ERR bad")
+    expect submit("CONFIRM 1 {receipt}") == "OK" and gaps() == ["4 4 unexplained refused=t1"]
+  })
+}
+
+test "a rejected request leaves the connection open, and no quota prevents a confirmation" {
+  with_server(() => {
+    start(eager + ["--max-ranges", "3"])
+    connect("t1")
+    _ = issue("t1", [1, 5])
+    sync("t1")
+    expect send("ana", "SUPPORT the-support-secret-token") == "OK"
+    for (line, reply) in [
+      (request("FILE 4 2"), "ERR bad"),
+      ("FILE {bakery} 65-2 2 4", "ERR missing"),
+      (request("DROP 1"), "ERR missing"),
+      (request("FILE 3 3"), "OK filing=1"),
+      (request("CONFIRM 1 03527000000001"), "ERR bad"),
+      (request("CONFIRM 2 03527000000001"), "ERR bad"),
+      (request("CONFIRM 1 {receipt}"), "OK"),
+    ] {
+      expect send("ana", line) == reply
+    }
+
+    expect list("RANGES").size == 5
+    expect_last_reply("t1", request("FILE 2 2"), "ERR unknown")
+  })
+}
+
+test "of staff who confirm and drop a filing at once, only one closes it" {
+  with_issued([1, 5], () => {
+    _ = submit("FILE 2 4")
+    replies = simulate(only: [], () => {
+      tasks.all(() => submit("CONFIRM 1 {receipt}"), () => submit("DROP 1", :bia))
+    })
+
+    expect replies == ("OK", "ERR closed") or replies == ("ERR closed", "OK")
+    expect list("RANGES")[1] == if replies.0 == "OK" { "2 4 voided" } else { "2 4 unexplained" }
   })
 }
 

@@ -1,4 +1,5 @@
 // Carries out what support staff ask about filings. Nothing here waits or reads a clock.
+import ./facts { Change }
 import ./filings { Closing, FilingKey, FilingNumber, Stamp }
 import ./gaps { Present }
 import ./ids { SeriesKey }
@@ -23,5 +24,14 @@ pub fn file(
 
 // Returns false, and changes nothing, if the filing was already closed in the same way.
 pub fn close(edit state: State, key: FilingKey, closing: Closing) -> Bool {
-  state.filings.close(key, closing) is not none
+  filing = state.filings.close(key, closing) else return false
+
+  // The authority has already acted, so no limit on events applies here.
+  if closing.decision is :confirmed(_) {
+    source: facts.Source = :filing(filing.contested_by is not none)
+    change = Change { effect: :void, source, received: closing.stamp.at }
+    _ = state.tracker.apply((key.0, key.1), filing.range, change)
+  }
+
+  true
 }

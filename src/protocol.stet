@@ -1,7 +1,7 @@
 // Parses a line into a request. README.md describes the protocol.
 import time
 import ./events { Declaration, Event }
-import ./filings { Decision, FilingKey, FilingNumber }
+import ./filings { Decision, FilingKey, FilingNumber, Protocol }
 import ./ids { Company, InvoiceId, Number, RegisterName, Scope, Series, SeriesKey }
 import ./invoices { Action }
 import ./rejection { Rejection }
@@ -73,8 +73,10 @@ pub fn parse_support_request(line: [u8]) -> SupportRequest {
       :retire((parse_company(company), parse_series(series), parse_register(name)))
     ["FILE", company, series, first, last] =>
       :file((parse_company(company), parse_series(series)), parse_range(first, last))
+    ["CONFIRM", company, series, number, digits] =>
+      :close(parse_filing(company, series, number), :confirmed(parse_protocol(digits)))
     ["DROP", company, series, number] => :close(parse_filing(company, series, number), :dropped)
-    ["RETIRE" | "FILE" | "DROP", ..] => fail Rejection.bad
+    ["RETIRE" | "FILE" | "CONFIRM" | "DROP", ..] => fail Rejection.bad
     else => :query(parse_query(all))
   }
 }
@@ -123,6 +125,7 @@ fn words(line: [u8]) -> List<Str> { (line.utf8() else fail Rejection.unknown).wo
 fn parse_time(word: Str) -> Moment { time.parse(word) else fail Rejection.bad }
 fn parse_company(word: Str) -> Company { Company.of(word) else fail Rejection.bad }
 fn parse_series(word: Str) -> Series { ids.parse_series(word) else fail Rejection.bad }
+fn parse_protocol(word: Str) -> Protocol { Protocol.of(word) else fail Rejection.bad }
 fn parse_register(word: Str) -> RegisterName { RegisterName.of(word) else fail Rejection.bad }
 
 fn parse_number(word: Str) -> Number {

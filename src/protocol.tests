@@ -33,6 +33,10 @@ test "a support request with any part wrong is refused" {
     "FILE {company} 65-1 2 1000000000",
     "FILE {company} 65-1 2 4 FROM 3",
     "FILINGS {company} 65-1 1",
+    "CONFIRM {company} 65-1 1",
+    "CONFIRM {company} 65-1 1 0352700000000012",
+    "CONFIRM {company} 65-1 1 +35270000000001",
+    "CONFIRM {company} 65-1 1 03527000000000A",
     "DROP {company} 65-1",
     "DROP {company} 65-1 0",
     "DROP {company} 65-1 one",

@@ -158,10 +158,16 @@ fn alert_line(series: SeriesKey, alert: Alert, is_explained: Bool) -> Text {
 fn filing_line(key: FilingKey, filing: Filing) -> Text {
   (company, series, number) = key
   Filing { range, opened, contested_by, closing } = filing
-  status = closing?.decision.name else "open"
+  status = match closing?.decision {
+    none => "open"
+    some(:confirmed(_)) => "confirmed"
+    some(:dropped) => "dropped"
+  }
+
   "{company} {series} {number} {range.first} {range.last} {status} opened={stamp_text(opened)}"
     + (if contested_by is some(name) { " contested={name}" } else { "" })
     + (if closing is some(it) { " closed={stamp_text(it.stamp)}" } else { "" })
+    + (if closing?.decision is some(:confirmed(digits)) { " protocol={digits}" } else { "" })
 }
 
 fn stamp_text(stamp: Stamp) -> Text { "{stamp.staff}@{stamp.at}" }

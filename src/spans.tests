@@ -6,7 +6,7 @@ const issue: Effect = :invoice(Claims { total: 1, live: 1 })
 fn described(changes: [(Effect, Number, Number)]) -> Text {
   var spans = List<Span>()
   for (effect, first, last) in changes {
-    change = Change { effect, register: "till", received: Moment.epoch() }
+    change = Change { effect, source: :register("till"), received: Moment.epoch() }
     spans = apply(spans, Range { first, last }, change)
   }
 

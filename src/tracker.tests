@@ -5,7 +5,7 @@ const series: SeriesKey = ("11222333000181", "65-001")
 
 fn issue(edit tracker: Tracker, number: Number) {
   effect: facts.Effect = :invoice(Claims { total: 1, live: 1 })
-  change = Change { effect, register: "till", received: Moment.epoch() }
+  change = Change { effect, source: :register("till"), received: Moment.epoch() }
   _ = tracker.apply(series, Range { first: number, last: number }, change)
 }
 

@@ -82,8 +82,8 @@ fn Prospect.follows(self, number: Int) -> Bool { number > 0 and @spent_from - 1 
 // needn't be all of its gaps.
 pub fn candidates(gaps: [Prospect], members: [Member], cutoff: Moment) -> List<Range> {
   // Each proposed number is an overdue gap, so it has no invoice and hasn't been voided. Nobody who
-  // has reserved it is offline, nor is any other register that's in use. It's not filed or
-  // upcoming.
+  // has reserved it is offline, nor is any other register that's in use. It isn't upcoming, and
+  // isn't in an open filing.
   claim every range in result {
     every number in range.first..=range.last {
       any gap in gaps {
