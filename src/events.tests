@@ -1,8 +1,10 @@
 // Compares the stored ranges with a slow model, which works out each number from the whole history.
 import server/saved_state
 import ./facts { Conflict, Status }
+import ./filings { Closing, Decision, Stamp }
 import ./gaps { Present }
 import ./numbering { Position, Slip }
+import ./paperwork
 import ./reports { Query }
 
 const company: Company = "11222333000181"
@@ -191,6 +193,121 @@ test "an event may cover only so many ranges, and one that's shared counts for e
 
   _ = run(edit state, Step { who: :bob, deed: :reserve(3, 4) })
   expect run(edit state, void, policy) fails Rejection.wide
+}
+
+// ## Filings
+
+type Extra = Int where 0 <= it <= 3
+type Answer = accepts | accepts_under_another_protocol | refuses
+type Act = event(Step) | file(Small, Extra) | close(Extra, Answer)
+
+table decision_of(answer: Answer) -> Decision {
+  :accepts                        => :confirmed("035270000000001")
+  :accepts_under_another_protocol => :confirmed("035270000000002")
+  :refuses                        => :dropped
+}
+
+data Case { range: Range, contested_by: Who? = none, answer: Answer? = none }
+
+// Follows the filings by the ticket's rules. `history` has steps that stand for each confirmation.
+type Clerk { sent: List<Step> = [], history: List<Step> = [], cases: List<Case> = [] }
+
+// Returns whether the register is told of a filing.
+fn Clerk.hear(edit self, step: Step) -> Bool {
+  if @sent.any(earlier => earlier.is_same_as(step)) { return false }
+  @sent.push(step)
+  @history.push(step)
+
+  var is_told = false
+  for edit case in @cases {
+    is_touched = (any n in case.range.first..=case.range.last { step.range().has(n) })
+    if case.answer is none and is_touched and step.deed is not :void(_, _) {
+      case.contested_by = case.contested_by else step.who
+      is_told = true
+    }
+  }
+
+  is_told
+}
+
+// It's as if every register had voided the numbers, and then reserved its own again if contested.
+fn Clerk.confirm(edit self, case: Case) {
+  for number in case.range.first..=case.range.last {
+    holders = expected(@history, number).holders
+    for who in Who.all {
+      @history.push(Step { who, deed: :void(number, number) })
+      if case.contested_by is not none and holders.has(who.name) {
+        @history.push(Step { who, deed: :reserve(number, number) })
+      }
+    }
+  }
+}
+
+fn expect_closing(edit state: State, edit clerk: Clerk, at: Size, answer: Answer) {
+  key: filings.FilingKey = (company, series, at + 1)
+  stamp = Stamp { staff: "ana", at: Moment.epoch() }
+  closing = Closing { decision: decision_of(answer), stamp }
+  case = clerk.cases.get(at) else {
+    expect paperwork.close(edit state, key, closing) fails Rejection.missing
+    return
+  }
+
+  match case.answer {
+    none => {
+      expect paperwork.close(edit state, key, closing)
+      if answer is not :refuses { clerk.confirm(copy case) }
+      clerk.cases[at].answer = answer
+    }
+    some(earlier) if earlier == answer => expect not paperwork.close(edit state, key, closing)
+    else => expect paperwork.close(edit state, key, closing) fails Rejection.closed
+  }
+}
+
+test "with filings, every number and every filing is as the model says" (acts: List<Act>) {
+  online = Set.of(Who.all.map(who => Register { company, name: who.name }))
+  present = Present { online, cutoff: Moment.epoch() }
+  opening = [1, 12].map(number => Act.event(Step { who: :ann, deed: :issue(number, :x) }))
+  var state = State {}, clerk = Clerk {}
+  for act in opening[..] + acts {
+    before = copy state
+    match act {
+      :event(step) => expect run(edit state, step).has(:filing) == clerk.hear(step)
+      :file(first, extra) => {
+        range = Range { first, last: first + extra }
+        stamp = Stamp { staff: "ana", at: Moment.epoch() }
+        number = paperwork.file(
+          edit state,
+          (company, series),
+          range,
+          stamp,
+          present,
+        ) catch :unsafe {
+          continue
+        }
+
+        clerk.cases.push(Case { range })
+        expect number == clerk.cases.size
+      }
+      :close(at, answer) => expect_closing(edit state, edit clerk, at, answer)
+    }
+
+    var tx = saved_state.fake_tx("", Moment.epoch())
+    saved_state.run_rules(before, state, edit tx)
+    expect tx.broken_rule is none
+
+    expect_agreement(state, clerk.history)
+    stored = state.filings.rows.all().values()
+    expect stored.size == clerk.cases.size
+    for at, case in clerk.cases {
+      expect stored[at].range == case.range
+      expect (stored[at].contested_by else "") == (case.contested_by?.name else "")
+      expect stored[at].closing?.decision == case.answer.map(it => decision_of(it))
+    }
+
+    if act is not :event(_) {
+      expect state.positions.all().to_list() == before.positions.all().to_list()
+    }
+  }
 }
 
 // ## Jumps, restarts and the age of gaps

@@ -1268,6 +1268,28 @@ test "a filing that races with an event doesn't take its register to be online" 
   })
 }
 
+// This runs many times, each with a different fault inside `simulate`.
+test "whatever fails, an acknowledged FILE, CONFIRM or DROP is kept, and none is half done" {
+  with_issued([1, 9], () => {
+    expect send("ana", "SUPPORT the-support-secret-token") == "OK"
+    requests = ["FILE 2 4", "CONFIRM 1 {receipt}", "FILE 6 8", "DROP 2"]
+    replies = simulate(() => send("ana", requests.map(short => request(short)).join("\n")))
+    acknowledged = replies.lines().count(reply => reply.starts_with("OK"))
+
+    confirmed = "1 2 4 confirmed opened=ana closed=ana protocol={receipt}"
+    stages: List<List<Text>> = [
+      [],
+      ["1 2 4 open opened=ana"],
+      [confirmed],
+      [confirmed, "2 6 8 open opened=ana"],
+      [confirmed, "2 6 8 dropped opened=ana closed=ana"],
+    ]
+
+    done = stages.find(filings()) else panic("the filings are at no stage")
+    expect done >= acknowledged and list("RANGES").has("2 4 voided") == (done >= 2)
+  })
+}
+
 // ## Reports
 
 test "every number between the lowest and the highest is accounted for" {
