@@ -266,7 +266,13 @@ fn expect_closing(edit state: State, edit clerk: Clerk, at: Size, answer: Answer
 test "with filings, every number and every filing is as the model says" (acts: List<Act>) {
   online = Set.of(Who.all.map(who => Register { company, name: who.name }))
   present = Present { online, cutoff: Moment.epoch() }
-  opening = [1, 12].map(number => Act.event(Step { who: :ann, deed: :issue(number, :x) }))
+
+  // These leave 2 to 11 to be filed, of which some are reserved.
+  opening = [Deed.issue(1, :x), :reserve(2, 6), :issue(12, :x)].map(deed => Act.event(Step {
+    who: :ann,
+    deed,
+  }))
+
   var state = State {}, clerk = Clerk {}
   for act in opening[..] + acts {
     before = copy state

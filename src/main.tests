@@ -1039,6 +1039,19 @@ test "the rest of a gap that a filing cuts is held back as the whole of it would
   })
 }
 
+test "a register hasn't gone past the start of its block just because a filing cuts that off" {
+  with_issued([1, 11], () => {
+    expect submit("FILE 5 6") == "OK filing=1"
+    _ = report("t1", ["RESERVE 12 12", "RESERVE 2 10", "ISSUE 12 a"])
+    sync("t1")
+    expect gaps() == [
+      "2 4 pending reserved=t1 upcoming=t1",
+      "5 6 pending reserved=t1 filing=1",
+      "7 10 pending reserved=t1 upcoming=t1",
+    ]
+  })
+}
+
 test "a filing takes the place of any other verdict" {
   with_issued([1, 5], () => {
     expect submit("FILE 2 3") == "OK filing=1"

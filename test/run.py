@@ -166,6 +166,30 @@ def long_ways():
     assert time.monotonic() - began < 3 * SCALE
 
 
+def largest_filings():
+    """One filing covers 10,000 ranges, and thousands of others cut a single gap."""
+    count = 5_000
+    tills = [register("odd"), register("even")]
+    for i, till in enumerate(tills):
+        lines = [f"RESERVE {AT} 65-010 {n} {n}" for n in range(1 + i, 10_001, 2)]
+        assert set(till.send(lines + [issue("65-010", 10_001 + i), "SYNC"])) == {"OK"}
+    staff = support()
+    lines = [f"FILE {COMPANY} 65-010 1 10000", f"CONFIRM {COMPANY} 65-010 1 035270000000001"]
+    assert staff.send(lines) == ["OK filing=1", "OK"]
+    assert staff.list("RANGES", "65-010") == ["1 10000 voided", "10001 10002 issued"]
+
+    lines = [issue("65-011", 1), issue("65-011", 2 * count + 2), "SYNC"]
+    assert tills[0].send(lines) == ["OK", "OK jump", "OK"]
+    lines = [f"FILE {COMPANY} 65-011 {2 * n} {2 * n}" for n in range(1, count + 1)]
+    assert staff.send(lines) == [f"OK filing={n}" for n in range(1, count + 1)]
+    verdicts = [line.split()[-1] for line in staff.list("GAPS", "65-011")]
+    assert verdicts == [it for n in range(1, count + 1) for it in (f"filing={n}", "voidable")]
+
+    assert tills[1].send([f"RESERVE {AT} 65-011 2 {2 * count}"]) == ["OK filing"]
+    endings = [line.split()[-1] for line in staff.list("FILINGS", "65-011")]
+    assert endings == ["contested=even"] * count
+
+
 def too_many_registers():
     """A company may have 2,000 registers. A batch that adds another is saved up to that event."""
     for i in range(2_000 - len(support().list("REGISTERS", ""))):
@@ -243,6 +267,7 @@ CHECKS = [
     widest_series,
     widest_event,
     long_ways,
+    largest_filings,
     too_many_registers,
 ]
 
@@ -265,11 +290,11 @@ def main():
             check()
             print(f"{check.__name__}: {time.monotonic() - began:.1f} s")
 
-        ranges = support().list("RANGES", "")
+        saved = [support().list(command, "") for command in ("RANGES", "FILINGS")]
         server.kill()
         server.wait()
         server = start()
-        assert support().list("RANGES", "") == ranges
+        assert [support().list(command, "") for command in ("RANGES", "FILINGS")] == saved
 
         server.terminate()
         assert server.wait(timeout=20) == 0
