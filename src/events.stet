@@ -2,6 +2,7 @@
 part proofs/events
 
 import ./facts { Change, Claims, Effect }
+import ./filings { FilingKey }
 import ./ids { Company, InvoiceId, Number, RegisterName, Series, SeriesKey }
 import ./invoices { Action, Invoice, Mention }
 import ./numbering { Move, SlipKind }
@@ -50,6 +51,7 @@ pub fn record_all(
   spec was = old state
   claim if succeeds and was.is_valid() { state.is_valid() }
   claim if succeeds { result.size == batch.size and state.keeps_events(was) }
+  claim state.filings.keeps(was.filings)
   claim every series: SeriesKey {
     series.0 == register.company or state.is_same_in(was, series)
   }
@@ -113,6 +115,19 @@ pub fn record(
     key == (register.company, event.series, register.name)
       or (state.positions.row(key) == was.positions.row(key)
         and state.refusals.row(key) == was.refusals.row(key))
+  }
+
+  // Unless it's a repeat or a VOID, it contests every open filing that it touches, and says so.
+  claim state.filings.keeps(was.filings)
+  claim if succeeds and was.is_valid() {
+    its_series = (register.company, event.series)
+    if is_saved(was, register, event) or event.subject is :range(:void, _) {
+      identical(state.filings, was.filings) and not result.has(:filing)
+    } else {
+      state.filings.has_contested(was.filings, its_series, event.range(), register.name)
+        and result.has(:filing)
+          == any touched: FilingKey { was.filings.touches(touched, its_series, event.range()) }
+    }
   }
 
   effect = remember(edit state, register, event, now) else return [:repeat]

@@ -4,7 +4,7 @@ part proofs/gaps
 import server/store { Page }
 import ./events { Register }
 import ./ids { Number, RegisterName, SeriesKey }
-import ./paging { Part, Window, is_end_of }
+import ./paging { Part, Window, is_part_of }
 import ./spans { Range, Span }
 import ./state { InvoiceKey, State, is_for }
 import ./voiding { Member, Obstacle, Prospect }
@@ -27,9 +27,7 @@ data Group {
 pub fn list(state: State, window: Window, present: Present) -> Page<Gap> {
   claim every gap in result.items {
     is_overdue_gap(state, gap.series, gap.span, present)
-      and if state.is_valid() {
-        (gap.obstacle is none) == is_free(state, gap.series, gap.span, present)
-      }
+      and if state.is_valid() { has_right_verdict(state, gap, present) }
   }
 
   claim any groups(searched, asked, at) returned found {
@@ -39,15 +37,12 @@ pub fn list(state: State, window: Window, present: Present) -> Page<Gap> {
   }
 
   page = groups(state, window, present)
-  prove every group in page.items {
-    every gap in group.gaps {
-      if state.is_valid() {
-        group.is_free(gap) == is_free(state, group.series, gap.span, present)
-      }
-    }
+  items = judged(page.items)
+  proof {
+    if state.is_valid() { all_judged_rightly(state, page.items, items, present) }
   }
 
-  Page { items: judged(page.items), next: page.next }
+  Page { items, next: page.next }
 }
 
 // Lists the ranges that are proposed for voiding.
@@ -74,16 +69,28 @@ pub fn propose(state: State, window: Window, present: Present) -> Page<Proposal>
 
 // Whether every number in `range` is proposed for voiding, on one page or another.
 pub fn proposes_all(state: State, series: SeriesKey, range: Range, present: Present) -> Bool {
+  claim if state.is_valid() {
+    result
+      == every number in range.first..=range.last { is_proposed(state, series, number, present) }
+  }
+
   if state.filings.first_open_in(series, range) is not none { return false }
   if first_refused(state, series) is not none { return false }
 
   members = members_of(state, series, present.online)
   var next: Int = range.first
   while next <= range.last {
+    invariant next >= range.first
+    invariant if state.is_valid() {
+      every number in range.first..min(next, range.last + 1) {
+        is_proposed(state, series, number, present)
+      }
+    }
+
     span = state.tracker.span_at(series, next) else return false
     if not voiding.is_overdue(span, present.cutoff) { return false }
-    spent_from = start_of_spent_run(state, series, span.range.first)
-    gap = Prospect { span, spent_from, last: span.range.last }
+    start = start_of_spent_run(state, series, span.range.first)
+    gap = Prospect { span, spent_from: start, last: span.range.last }
     if voiding.obstacle(gap, members) is not none { return false }
     next = span.range.last + 1
   }
@@ -129,25 +136,55 @@ fn groups(state: State, window: Window, present: Present) -> Page<Group> {
   claim every group in result.items { is_stored(state, group, present) }
 
   page = paging.gap_page(state.tracker, state.filings, present.cutoff, window)
-  items = page.items.chunks_by(part => part.piece.series).map(run => {
-    series = run[0].piece.series
-    Group {
-      series,
-      gaps: run.chunks_by(part => part.piece.stored).flat_map(parts => prospects_for(state, parts)),
-      members: members_of(state, series, present.online),
-      refused: first_refused(state, series),
-    }
-  })
-
+  items = page.items.chunks_by(part => part.piece.series).map(run => group_of(state, run, present))
   Page { items, next: page.next }
+}
+
+fn group_of(state: State, run: [Part], present: Present) -> Group {
+  proved require every part in run {
+    part.piece.series == run[0].piece.series
+      and part.is_cut_from(state.tracker, state.filings, present.cutoff)
+  }
+
+  claim is_stored(state, result, present)
+
+  series = run[0].piece.series
+  found = run.chunks_by(part => part.piece.stored_first).flat_map(it => prospects_for(state, it))
+  prove every gap in found {
+    any part in run { is_made_from(state, gap, part) }
+  }
+
+  prove every gap in found {
+    every part in run {
+      if is_made_from(state, gap, part) { is_prospect(state, series, gap, present) }
+    }
+  } by {
+    if is_made_from(state, gap, part) { part_gives_prospect(state, gap, part, present) }
+  }
+
+  Group {
+    series,
+    gaps: found,
+    members: members_of(state, series, present.online),
+    refused: first_refused(state, series),
+  }
 }
 
 // The parts are all of one stored gap, so what's below it is only read once.
 fn prospects_for(state: State, parts: [Part]) -> List<Prospect> {
-  stored = parts[0].piece.stored
-  spent_from = start_of_spent_run(state, parts[0].piece.series, stored.first)
+  proved require every part in parts {
+    part.piece.series == parts[0].piece.series
+      and part.piece.stored_first == parts[0].piece.stored_first
+  }
+
+  claim every gap in result {
+    any part in parts { is_made_from(state, gap, part) }
+  }
+
+  start = start_of_spent_run(state, parts[0].piece.series, parts[0].piece.stored_first)
   parts.map(part => {
-    Prospect { span: part.piece.span, spent_from, last: stored.last, filing: part.filing }
+    Part { piece, filing } = part
+    Prospect { span: piece.span, spent_from: start, last: piece.stored_last, filing }
   })
 }
 
@@ -188,7 +225,7 @@ fn first_refused(state: State, series: SeriesKey) -> RegisterName? {
 
 // What voiding must never do. None of the numbers has an invoice, is already voided or is too
 // recent. Everyone who has reserved one is online, and so is every register that's still in use.
-// No register has a refused event still to send.
+// No register has a refused event still to send, and none of the numbers is in an open filing.
 pub spec fn is_harmless(state: State, proposal: Proposal, present: Present) -> Bool {
   every number: Number {
     if proposal.range.first <= number <= proposal.range.last {
@@ -205,6 +242,7 @@ spec fn may_void(state: State, series: SeriesKey, number: Number, present: Prese
     and known.outcome is :open(since)
     and since <= present.cutoff
     and has_no_refusal(state, series)
+    and not state.filings.is_filed(series, number)
     and (every name in known.holders { present.online.has(Register { company: series.0, name }) })
     and (every name: RegisterName {
       if state.positions.row((series.0, series.1, name)) is some(position) {
@@ -219,7 +257,7 @@ spec fn has_no_refusal(state: State, series: SeriesKey) -> Bool {
 
 spec fn is_overdue_gap(state: State, series: SeriesKey, span: Span, present: Present) -> Bool {
   (any first: Number {
-    state.tracker.span_from(series, first) is some(whole) and is_end_of(span, whole)
+    state.tracker.span_from(series, first) is some(whole) and is_part_of(span, whole)
   })
     and span.facts.outcome is :open(since)
     and since <= present.cutoff
@@ -238,10 +276,11 @@ spec fn spent_from(state: State, series: SeriesKey, end: Number) -> Number {
   if is_spent(state, series, end - 1) { spent_from(state, series, end - 1) } else { end }
 }
 
-// What's below a gap is found from its stored start, wherever a page has cut it.
-spec fn prospect_of(state: State, series: SeriesKey, gap: Span) -> Prospect {
-  start = max(state.tracker.start_of(series, gap.range.first), 1)
-  Prospect { span: gap, spent_from: spent_from(state, series, start), last: gap.range.last }
+// The whole of the stored span that has the number, wherever a page or a filing has cut it.
+spec fn whole_at(state: State, series: SeriesKey, number: Int) -> Prospect? {
+  span = state.tracker.span_from(series, state.tracker.start_of(series, number)) else return none
+  if not (span.range.first <= number <= span.range.last) { return none }
+  Prospect { span, spent_from: spent_from(state, series, span.range.first), last: span.range.last }
 }
 
 // The register as it's stored, or none if it hasn't used the series.
@@ -255,17 +294,33 @@ spec fn member_named(
   Member { name, position, is_online: online.has(Register { company: series.0, name }) }
 }
 
+// The number is in an overdue gap that no register holds back, and is in no open filing.
+pub spec fn is_proposed(state: State, series: SeriesKey, number: Int, present: Present) -> Bool {
+  whole_at(state, series, number) is some(gap)
+    and gap.span.facts.outcome is :open(since)
+    and since <= present.cutoff
+    and is_free(state, series, gap, present)
+    and not state.filings.is_filed(series, number)
+}
+
+// A line is voidable exactly if its numbers are proposed, and names a filing exactly if they're in
+// it.
+spec fn has_right_verdict(state: State, gap: Gap, present: Present) -> Bool {
+  every number in gap.span.range.first..=gap.span.range.last {
+    (gap.obstacle is none) == is_proposed(state, gap.series, number, present)
+      and state.filings.is_in(gap.series, voiding.filing_in(gap.obstacle), number)
+  }
+}
+
 // No stored register holds the gap back.
-spec fn is_free(state: State, series: SeriesKey, gap: Span, present: Present) -> Bool {
-  prospect = prospect_of(state, series, gap)
+spec fn is_free(state: State, series: SeriesKey, gap: Prospect, present: Present) -> Bool {
   has_no_refusal(state, series)
-    and (every name in gap.facts.holders {
+    and (every name in gap.span.facts.holders {
       member_named(state, series, present.online, name)?.is_online == true
     })
     and every name: RegisterName {
       if member_named(state, series, present.online, name) is some(member) {
-        (member.is_online or member.position.is_retired)
-          and not voiding.is_upcoming(prospect, member)
+        (member.is_online or member.position.is_retired) and not voiding.is_upcoming(gap, member)
       }
     }
 }

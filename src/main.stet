@@ -22,7 +22,7 @@ claim before talk.save_refusal(register, _) inside talk.handle_connection {
   any Access.company returned company { register.company == company }
 }
 
-// Reports are read, and registers retired, only on a connection that gave a support token.
+// Reports, filings and retirements are only for a connection that gave a support token.
 claim before talk.respond_to_support inside talk.handle_connection {
   Access.staff_member returned _
 }

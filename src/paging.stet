@@ -16,8 +16,8 @@ pub type Listing = ranges | conflicts | gaps(cutoff: Moment)
 // Which page of a listing is wanted. `cursor` is empty for the first.
 pub data Window { scope: Scope, cursor: Text, size: Int }
 
-// The part of a stored span that no earlier page has covered, and the range of the whole of it.
-pub data Piece { series: SeriesKey, span: Span, stored: Range }
+// The part of a stored span that no earlier page has covered, and the ends of the whole of it.
+pub data Piece { series: SeriesKey, span: Span, stored_first: Number, stored_last: Number }
 
 // A piece that's all in one open filing, or has no number that's in any.
 pub data Part { piece: Piece, filing: FilingNumber? }
@@ -29,6 +29,7 @@ data Covered { series: SeriesKey, last: Number }
 pub fn page(tracker: Tracker, listing: Listing, window: Window) -> Page<Piece> {
   claim every piece in result.items {
     piece.is_from(tracker)
+      and piece.span.range.last == piece.stored_last
       and if listing is :gaps(cutoff) { voiding.is_overdue(piece.span, cutoff) }
   }
 
@@ -75,29 +76,42 @@ fn piece_of(key: SpanKey, whole: Span, covered: Covered?) -> Piece? {
   done = if covered is some(it) and it.series == series { it.last } else { 0 }
   if whole.range.last <= done { return none }
   range = Range { first: max(whole.range.first, done + 1), last: whole.range.last }
-  Piece { series, span: Span { range, facts: whole.facts }, stored: whole.range }
+  Piece {
+    series,
+    span: Span { range, facts: whole.facts },
+    stored_first: key.2,
+    stored_last: range.last,
+  }
 }
 
 pub spec fn Piece.is_from(self, tracker: Tracker) -> Bool {
-  tracker.span_from(@series, @stored.first) is some(whole) and is_end_of(@span, whole)
+  tracker.span_from(@series, @stored_first) is some(whole)
+    and whole.range.last == @stored_last
+    and is_part_of(@span, whole)
 }
 
-// `shown` is all of `whole` from some number on.
-pub spec fn is_end_of(shown: Span, whole: Span) -> Bool {
+pub spec fn is_part_of(shown: Span, whole: Span) -> Bool {
   shown.facts == whole.facts
     and shown.range.first >= whole.range.first
-    and shown.range.last == whole.range.last
+    and shown.range.last <= whole.range.last
 }
 
 // ## Filings
 
 // Returns a page of the overdue gaps, cut at the edges of the open filings.
 pub fn gap_page(tracker: Tracker, filed: Filings, cutoff: Moment, window: Window) -> Page<Part> {
+  claim every part in result.items { part.is_cut_from(tracker, filed, cutoff) }
+
   uncut = page(tracker, :gaps(cutoff), window)
   var items = List<Part>(), added_names = 0
   for piece in uncut.items {
+    invariant every part in items { part.is_cut_from(tracker, filed, cutoff) }
+
     var first: Int = piece.span.range.first
     while first <= piece.span.range.last {
+      invariant first >= piece.span.range.first
+      invariant every part in items { part.is_cut_from(tracker, filed, cutoff) }
+
       is_full = items.size >= window.size or added_names > max_added_names
       if is_full and items.last() is some(last) {
         return Page { next: cursor_after(:gaps(cutoff), last.piece), items }
@@ -115,6 +129,12 @@ pub fn gap_page(tracker: Tracker, filed: Filings, cutoff: Moment, window: Window
 
 // Returns the piece's numbers from `first` up to the next edge of an open filing.
 fn part_from(take piece: Piece, first: Number, filed: Filings) -> Part {
+  spec was = old piece
+  proved require piece.span.range.first <= first <= piece.span.range.last
+  claim result.piece == Piece { ..was, span: result.piece.span }
+  claim is_part_of(result.piece.span, was.span) and result.piece.span.range.first == first
+  claim if filed.are_apart() { result.has_right_filing(filed) }
+
   var last = piece.span.range.last, filing: FilingNumber? = none
   if filed.first_open_in(piece.series, Range { first, last }) is some((key, open)) {
     if open.range.first > first {
@@ -127,6 +147,19 @@ fn part_from(take piece: Piece, first: Number, filed: Filings) -> Part {
 
   piece.span.range = Range { first, last }
   Part { piece, filing }
+}
+
+pub spec fn Part.is_cut_from(self, tracker: Tracker, filed: Filings, cutoff: Moment) -> Bool {
+  @piece.is_from(tracker)
+    and @piece.span.facts.outcome is :open(since)
+    and since <= cutoff
+    and if filed.are_apart() { @has_right_filing(filed) }
+}
+
+spec fn Part.has_right_filing(self, filed: Filings) -> Bool {
+  every number in @piece.span.range.first..=@piece.span.range.last {
+    filed.is_in(@piece.series, @filing, number)
+  }
 }
 
 // ## Cursors

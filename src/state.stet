@@ -3,7 +3,7 @@ part proofs/state
 
 import server/saved_state
 import server/store
-import ./filings { Filings }
+import ./filings { FilingKey, Filings }
 import ./ids { Company, InvoiceId, Number, RegisterName, Series, SeriesKey }
 import ./invoices { Invoice }
 import ./numbering { Position, Slip }
@@ -65,6 +65,7 @@ pub State is saved_state.Stored {
     if not tx.skips_proof {
       proved require if before.is_valid() { after.is_valid() }
       proved require after.keeps_events(before)
+      proved require after.filings.keeps(before.filings)
     }
   }
 }
@@ -107,7 +108,7 @@ fn State.shows_invoice(self, key: InvoiceKey) -> Bool {
 type Invoices = store.Table<InvoiceKey, Invoice, store.OnDisk>
 
 pub spec fn State.is_valid(self) -> Bool {
-  every series: SeriesKey {
+  @filings.are_apart() and every series: SeriesKey {
     @tracker.is_tiled(series) and every number: Number { @counts_invoices(series, number) }
   }
 }
@@ -141,6 +142,9 @@ pub spec fn State.is_same_in(self, other: State, series: SeriesKey) -> Bool {
     })
     and (every key: DeclarationKey {
       (key.0, key.1) != series or @declarations.row(key) == other.declarations.row(key)
+    })
+    and (every key: FilingKey {
+      (key.0, key.1) != series or @filings.rows.row(key) == other.filings.rows.row(key)
     })
 }
 

@@ -7,7 +7,7 @@ import server/saved_state
 import server/store { Page }
 import ./access { Access }
 import ./events { Event, Register, Remark }
-import ./filings { Closing, Stamp }
+import ./filings { Closing, Decision, FilingKey, FilingNumber, Filings, Stamp }
 import ./gaps { Present }
 import ./ids { Series, SeriesKey }
 import ./paperwork
@@ -16,6 +16,7 @@ import ./presence { Presence, Session }
 import ./protocol { RegisterRequest }
 import ./rejection { Rejection }
 import ./reports
+import ./spans { Range }
 import ./state { State, database }
 
 const max_line_size = 1_024
@@ -39,6 +40,9 @@ pub const options: listener.Options = listener.Options {
 pub fn handle_connection(edit connection: listener.Connection, access: Access, policy: Policy) {
   // There's no other way to the data. The claims in main.stet say who may reach these.
   claim never uses saved_state.Store except [save, save_refusal, respond_to_support]
+
+  // Nor is there any way to open a filing but the one that checks its numbers.
+  claim never uses Filings.open except [paperwork.file]
 
   serve(edit connection, access, policy) catch e {
     match e {
@@ -246,6 +250,12 @@ fn respond_to_support(line: [u8], staff_member: Str, policy: Policy) -> Text {
       and any Clock.now returned now { present.cutoff == now - policy.overdue_after }
   }
 
+  // So is a filing.
+  claim before paperwork.file(_, _, _, _, present) {
+    (any Presence.online returned online { identical(present.online, online) })
+      and any Clock.now returned now { present.cutoff == now - policy.overdue_after }
+  }
+
   // The data is no older than the list of who is online.
   claim before saved_state.Database.state { Presence.online returned _ }
 
@@ -263,32 +273,49 @@ fn respond_to_support(line: [u8], staff_member: Str, policy: Policy) -> Text {
       Log.line("{staff_member} retired {key.2} from series {key.1} of {key.0}")
       "OK\n"
     }
-    :file(series, range) => {
-      // Changes are made in the order that they're asked for, and nothing waits before this one is.
-      // So it comes before any event that an online register has sent since its SYNC.
-      online = Presence.online(Clock.monotonic())
-      present = Present { online, cutoff: Clock.now() - policy.overdue_after }
-      number = database.change(rules.no_caller(), (state, tx) => {
-        paperwork.file(
-          edit state,
-          series,
-          range,
-          Stamp { staff: staff_member, at: tx.now },
-          present,
-        )
-      })
+    :file(series, range) => open_filing(series, range, staff_member, policy)
+    :close(key, decision) => close_filing(key, decision, staff_member)
+  }
+}
 
-      "OK filing={number}\n"
-    }
-    :close(key, decision) => {
-      is_new = database.change(rules.no_caller(), (state, tx) => {
-        stamp = Stamp { staff: staff_member, at: tx.now }
-        paperwork.close(edit state, key, Closing { decision, stamp })
-      })
-
-      if is_new { "OK\n" } else { "OK repeat\n" }
+fn open_filing(series: SeriesKey, range: Range, staff: Str, policy: Policy) -> Text {
+  // The reply comes from a change that opened this filing, and that the store has synced.
+  claim if succeeds {
+    any saved_state.Database<State>.change<FilingNumber>(_, _) returned saved {
+      result == "OK filing={saved}\n"
+        and any paperwork.file(_, its_series, its_range, _, _) returned opened {
+          its_series == series and its_range == range and opened == saved
+        }
     }
   }
+
+  // Changes are made in the order that they're asked for, and nothing waits before this one is. So
+  // it comes after all that an online register sent before its SYNC, and before all that it sends
+  // next.
+  online = Presence.online(Clock.monotonic())
+  present = Present { online, cutoff: Clock.now() - policy.overdue_after }
+  number = database.change(rules.no_caller(), (state, tx) => {
+    paperwork.file(edit state, series, range, Stamp { staff, at: tx.now }, present)
+  })
+
+  "OK filing={number}\n"
+}
+
+fn close_filing(key: FilingKey, decision: Decision, staff: Str) -> Text {
+  // The reply comes from a change that closed this filing, and that the store has synced.
+  claim if succeeds {
+    any saved_state.Database<State>.change<Bool>(_, _) returned saved {
+      (result == "OK\n") == saved and any paperwork.close(_, its_key, closing) returned closed {
+        its_key == key and closing.decision == decision and closed == saved
+      }
+    }
+  }
+
+  is_new = database.change(rules.no_caller(), (state, tx) => {
+    paperwork.close(edit state, key, Closing { decision, stamp: Stamp { staff, at: tx.now } })
+  })
+
+  if is_new { "OK\n" } else { "OK repeat\n" }
 }
 
 fn listing(page: Page<Text>) -> Text {

@@ -43,6 +43,8 @@ pub fn obstacle(gap: Prospect, members: [Member]) -> Obstacle? {
     members.any(member => member.name == name and is_upcoming(gap, member))
   }
 
+  claim filing_in(result) == gap.filing
+
   if gap.filing is some(number) { return :filing(number) }
 
   // Retiring a register doesn't release its reservations.
@@ -121,6 +123,10 @@ pub fn candidates(gaps: [Prospect], members: [Member], cutoff: Moment) -> List<R
 
 pub spec fn is_voidable(gap: Prospect, members: [Member], cutoff: Moment) -> Bool {
   gap.span.facts.outcome is :open(since) and since <= cutoff and is_free(gap, members)
+}
+
+pub spec fn filing_in(verdict: Obstacle?) -> FilingNumber? {
+  if verdict is some(:filing(number)) { number } else { none }
 }
 
 pub spec fn is_free(gap: Prospect, members: [Member]) -> Bool {

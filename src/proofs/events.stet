@@ -43,7 +43,7 @@ spec fn is_recorded(
 }
 
 proof fn stays_valid(was: State, now: State, register: Register, event: Event, change: Change) {
-  require was.is_valid(), is_recorded(was, now, register, event, change)
+  require was.is_valid(), is_recorded(was, now, register, event, change), now.filings.are_apart()
   claim now.is_valid()
 
   prove every series: SeriesKey { now.tracker.is_tiled(series) }

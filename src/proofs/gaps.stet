@@ -25,6 +25,7 @@ spec fn Group.is_judged_as(self, prospect: Prospect, gap: Gap) -> Bool {
   gap.series == @series
     and gap.span == prospect.span
     and (gap.obstacle is none) == @is_free(prospect)
+    and voiding.filing_in(gap.obstacle) == prospect.filing
 }
 
 spec fn is_stored(state: State, group: Group, present: Present) -> Bool {
@@ -35,7 +36,74 @@ spec fn is_stored(state: State, group: Group, present: Present) -> Bool {
 
 spec fn is_prospect(state: State, series: SeriesKey, gap: Prospect, present: Present) -> Bool {
   is_overdue_gap(state, series, gap.span, present)
-    and if state.is_valid() { gap == prospect_of(state, series, gap.span) }
+    and if state.is_valid() {
+      every number in gap.span.range.first..=gap.span.range.last {
+        stands_for(state, series, gap, number)
+      }
+    }
+}
+
+// The prospect has all that's needed to decide about the number.
+spec fn stands_for(state: State, series: SeriesKey, gap: Prospect, number: Int) -> Bool {
+  whole_at(state, series, number) is some(whole)
+    and gap.span.facts == whole.span.facts
+    and gap.spent_from == whole.spent_from
+    and gap.last == whole.last
+    and state.filings.is_in(series, gap.filing, number)
+}
+
+spec fn is_made_from(state: State, gap: Prospect, part: Part) -> Bool {
+  gap.span == part.piece.span
+    and gap.filing == part.filing
+    and gap.last == part.piece.stored_last
+    and if state.is_valid() {
+      gap.spent_from == spent_from(state, part.piece.series, part.piece.stored_first)
+    }
+}
+
+proof fn part_gives_prospect(state: State, gap: Prospect, part: Part, present: Present) {
+  require part.is_cut_from(state.tracker, state.filings, present.cutoff)
+  require is_made_from(state, gap, part)
+  claim is_prospect(state, part.piece.series, gap, present)
+}
+
+proof fn judged_rightly(state: State, group: Group, gap: Prospect, number: Int, present: Present) {
+  require are_members(state, group.series, present.online, group.members)
+  require (group.refused is none) == has_no_refusal(state, group.series)
+  require stands_for(state, group.series, gap, number)
+  claim group.is_voidable(gap, present.cutoff) == is_proposed(state, group.series, number, present)
+}
+
+proof fn all_judged_rightly(state: State, found: [Group], gaps: [Gap], present: Present) {
+  require state.is_valid()
+  require every group in found { is_stored(state, group, present) }
+  require every gap in gaps {
+    any group in found {
+      any prospect in group.gaps { group.is_judged_as(prospect, gap) }
+    }
+  }
+
+  claim every gap in gaps { has_right_verdict(state, gap, present) }
+
+  prove every group in found {
+    every gap in group.gaps {
+      every number in gap.span.range.first..=gap.span.range.last {
+        group.is_free(gap) == is_proposed(state, group.series, number, present)
+      }
+    }
+  } by {
+    judged_rightly(state, group, gap, number, present)
+  }
+}
+
+pub proof fn proposed_is_harmless(
+  state: State,
+  series: SeriesKey,
+  number: Number,
+  present: Present,
+) {
+  require state.is_valid(), is_proposed(state, series, number, present)
+  claim may_void(state, series, number, present)
 }
 
 spec fn is_voidable_in(found: [Group], series: SeriesKey, number: Int, cutoff: Moment) -> Bool {

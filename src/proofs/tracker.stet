@@ -1,10 +1,10 @@
 // Lemmas about the stored spans.
 part of tracker
 
-spec fn as_bound(key: SpanKey) -> store.Prefix<SpanKey> { key }
+pub spec fn as_bound(key: SpanKey) -> store.Prefix<SpanKey> { key }
 
 // Within a series, a walk's bound compares spans by their first numbers.
-proof fn bounds_by_number(bound: SpanKey) {
+pub proof fn bounds_by_number(bound: SpanKey) {
   claim every key: SpanKey {
     if key.0 == bound.0 and key.1 == bound.1 { as_bound(bound).follows(key) == (key.2 < bound.2) }
   } by {
