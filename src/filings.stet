@@ -148,6 +148,7 @@ pub fn Filings.first_open_in(self, series: SeriesKey, range: Range) -> (FilingKe
       and filing.range.last >= range.first
   }
 
+  // No other open filing that reaches `range` ends before this one.
   proof tracker.bounds_by_number((series.0, series.1, rows.first()?.1.range.last else 1))
   prove every other: FilingKey {
     if (other.0, other.1) == series
@@ -202,12 +203,7 @@ pub fn Filings.contest(edit self, series: SeriesKey, range: Range, register: Reg
 
   var next: Int = range.first
   while next <= range.last {
-    invariant next >= range.first and @keeps(was)
     invariant every key: FilingKey { @open_range(key) == was.open_range(key) }
-    invariant every key: FilingKey {
-      (key.0, key.1) == series or @rows.row(key) == was.rows.row(key)
-    }
-
     invariant next == range.first or any key: FilingKey { was.touches(key, series, range) }
     invariant if was.are_apart() {
       every key: FilingKey {

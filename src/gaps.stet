@@ -154,14 +154,6 @@ fn group_of(state: State, run: [Part], present: Present) -> Group {
     any part in run { is_made_from(state, gap, part) }
   }
 
-  prove every gap in found {
-    every part in run {
-      if is_made_from(state, gap, part) { is_prospect(state, series, gap, present) }
-    }
-  } by {
-    if is_made_from(state, gap, part) { part_gives_prospect(state, gap, part, present) }
-  }
-
   Group {
     series,
     gaps: found,

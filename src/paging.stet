@@ -105,11 +105,8 @@ pub fn gap_page(tracker: Tracker, filed: Filings, cutoff: Moment, window: Window
   uncut = page(tracker, :gaps(cutoff), window)
   var items = List<Part>(), added_names = 0
   for piece in uncut.items {
-    invariant every part in items { part.is_cut_from(tracker, filed, cutoff) }
-
     var first: Int = piece.span.range.first
     while first <= piece.span.range.last {
-      invariant first >= piece.span.range.first
       invariant every part in items { part.is_cut_from(tracker, filed, cutoff) }
 
       is_full = items.size >= window.size or added_names > max_added_names

@@ -290,8 +290,7 @@ fn open_filing(series: SeriesKey, range: Range, staff: Str, policy: Policy) -> T
   }
 
   // Changes are made in the order that they're asked for, and nothing waits before this one is. So
-  // it comes after all that an online register sent before its SYNC, and before all that it sends
-  // next.
+  // it comes after an online register's last event, and before its next.
   online = Presence.online(Clock.monotonic())
   present = Present { online, cutoff: Clock.now() - policy.overdue_after }
   number = database.change(rules.no_caller(), (state, tx) => {

@@ -43,6 +43,7 @@ pub fn obstacle(gap: Prospect, members: [Member]) -> Obstacle? {
     members.any(member => member.name == name and is_upcoming(gap, member))
   }
 
+  // An open filing takes the place of any other reason.
   claim filing_in(result) == gap.filing
 
   if gap.filing is some(number) { return :filing(number) }

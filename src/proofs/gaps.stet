@@ -61,12 +61,6 @@ spec fn is_made_from(state: State, gap: Prospect, part: Part) -> Bool {
     }
 }
 
-proof fn part_gives_prospect(state: State, gap: Prospect, part: Part, present: Present) {
-  require part.is_cut_from(state.tracker, state.filings, present.cutoff)
-  require is_made_from(state, gap, part)
-  claim is_prospect(state, part.piece.series, gap, present)
-}
-
 proof fn judged_rightly(state: State, group: Group, gap: Prospect, number: Int, present: Present) {
   require are_members(state, group.series, present.online, group.members)
   require (group.refused is none) == has_no_refusal(state, group.series)
@@ -94,16 +88,6 @@ proof fn all_judged_rightly(state: State, found: [Group], gaps: [Gap], present: 
   } by {
     judged_rightly(state, group, gap, number, present)
   }
-}
-
-pub proof fn proposed_is_harmless(
-  state: State,
-  series: SeriesKey,
-  number: Number,
-  present: Present,
-) {
-  require state.is_valid(), is_proposed(state, series, number, present)
-  claim may_void(state, series, number, present)
 }
 
 spec fn is_voidable_in(found: [Group], series: SeriesKey, number: Int, cutoff: Moment) -> Bool {
