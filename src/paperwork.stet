@@ -84,9 +84,10 @@ pub fn close(edit state: State, key: FilingKey, closing: Closing) -> Bool {
   claim if was.is_valid() and closing.decision is :confirmed(_) {
     if was.filings.rows.row(key) is some(found) and found.closing is none {
       every number: Number {
-        if was.tracker.facts_of(series, number) is some(known) {
+        known = was.tracker.facts_of(series, number)
+        if known is not none or found.range.first <= number <= found.range.last {
           state.tracker.facts_of(series, number) is some(now)
-            and is_confirmed(now, known, found, number)
+            and is_confirmed(now, known else facts.unexplained(closing.stamp.at), found, number)
         }
       }
     }
