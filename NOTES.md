@@ -52,6 +52,6 @@ None.
 - A filing has up to 10,000 numbers, and each series numbers its filings from 1. A filing's number of 0 is malformed.
 - An open filing changes no status or age. Its overdue numbers are in `GAPS` with `filing=`, and the rest of their gap is held back as the whole of it would be.
 - A new `RESERVE`, `ISSUE` or `CANCEL` contests every open filing that it touches, for good, and the first register to do so is kept. A `VOID`, a repeat or a rejected event doesn't.
-- Confirming a filing voids all of its numbers. It ends every reservation of them, or none if the filing is contested. No contest, offline register, refusal or quota prevents it.
+- Confirming a filing voids all of its numbers. It ends every reservation of them, or none if the filing is contested. No contest, offline register, refusal or quota prevents it, so it may leave a company over its quota of ranges.
 - A dropped filing holds nothing back. A filing is closed once, and only the same `CONFIRM` or `DROP` is then a repeat, whoever sends it.
 - No request about a filing changes a register's position, refusal or online state.
