@@ -1104,7 +1104,11 @@ test "a VOID, a repeat or a rejected event doesn't contest a filing" {
 test "an invoice that races with a filing of its number either prevents it or contests it" {
   with_issued([1, 9], () => {
     connect("t2")
-    replies = simulate(only: [], () => tasks.all(() => issue("t2", [5]), () => submit("FILE 2 8")))
+    expect send("ana", "SUPPORT the-support-secret-token") == "OK"
+    replies = simulate(only: [], () => {
+      tasks.all(() => issue("t2", [5]), () => send("ana", request("FILE 2 8")))
+    })
+
     if replies == ("OK", "ERR unsafe") {
       expect filings() == []
     } else {
@@ -1275,8 +1279,11 @@ test "of staff who file the same number at once, only one succeeds" {
 // The range isn't a gap before the invoice, and its register is offline from then on.
 test "a filing that races with an event doesn't take its register to be online" {
   with_issued([1, 5], () => {
-    (_, reply) =
-      simulate(only: [], () => tasks.all(() => issue("t1", [9]), () => submit("FILE 6 8")))
+    expect send("ana", "SUPPORT the-support-secret-token") == "OK"
+    (_, reply) = simulate(only: [], () => {
+      tasks.all(() => issue("t1", [9]), () => send("ana", request("FILE 6 8")))
+    })
+
     expect reply == "ERR unsafe"
   })
 }
