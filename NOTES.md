@@ -1,7 +1,7 @@
 # Notes
 
 ## Open questions
-None.
+- Should a signed-off register's skipped reservations be proposed? The ticket for `BYE` has gaps judged as if it had stayed connected, which would propose them. But it also says that the register is offline, and SPEC.md never lets a number reserved by an offline register be proposed (rule 3). The rule is kept: those gaps show `offline=`, and can only be filed while the register is online.
 
 ## Rules that must always hold
 1. Every number between the lowest and the highest seen in a series has exactly one status.
@@ -16,6 +16,9 @@ None.
 10. A filing opens only on numbers that are proposed at that moment.
 11. No number is in two open filings, or is proposed while it's in one.
 12. An acknowledged `FILE`, `CONFIRM` or `DROP` is never lost, and none removes or hides an invoice.
+13. Only a register's own `BYE` signs it off, and only once every event that it sent before is saved.
+14. A register is never signed off once it has signed in again, until its next `BYE`.
+15. A `BYE` changes no number's status or age, and no position, refusal or filing.
 
 ## Other rules
 - A number is issued if any of its invoices isn't canceled. Otherwise it's canceled if it has an invoice, then voided if it was declared unused, then pending if it's reserved, and otherwise unexplained.
@@ -25,7 +28,10 @@ None.
 - An ISSUE or a CANCEL is a repeat if that register has sent it for that invoice and number before, whatever its time. A RESERVE or a VOID is a repeat only if its time is the same too. The same invoice from two registers isn't a conflict.
 - A register's clock decides nothing else. A gap's age runs from when the server first missed it, or last heard that it was reserved. A reservation that its register skips gets no fresh grace.
 - By default, a gap is overdue after 24 hours, and a jump is 100 skipped numbers.
-- An offline register holds back the whole of each series that it's known in, and no other. It's known in a series once it has reserved or issued a number there. One that's unknown there, or retired, is protected only by the overdue time and its saved reservations.
+- An offline register that hasn't signed off holds back the whole of each series that it's known in, and no other. It's known in a series once it has reserved or issued a number there. One that's unknown there, or retired, is protected only by the overdue time and its saved reservations.
+- A signed-off register's series are judged as if it were online, except that a gap which it has reserved, and which would then be voidable, is held back with `offline=`. Any other verdict on that gap stays.
+- A sign-off's 24 hours run from its latest `BYE`, and setting the server's date doesn't move them. `RETIRE` doesn't end a sign-off, and nor does a connection that breaks before the `OK` arrives.
+- An event that got an error on an earlier connection doesn't prevent a `BYE`. Any refusal stays outstanding.
 - One invoice under two numbers isn't flagged, and both numbers show as issued.
 - A jump is a reservation, or an invoice that the register hadn't reserved, that skips enough unexplained numbers, directly below it and above the register's last claimed number. The alert goes from that number.
 - For any invoice, the register's own pending numbers since its last invoice are added to those, however many reservations they came from. They have to be directly below it, or for an invoice that wasn't reserved, below the unexplained ones. If the unexplained ones alone are too few, the alert goes from its last invoice.
