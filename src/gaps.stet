@@ -10,7 +10,7 @@ import ./state { InvoiceKey, State, is_for }
 import ./voiding { Member, Obstacle, Prospect }
 
 // What a report needs to know about the present. A gap that dates from `cutoff` is just overdue.
-pub data Present { online: Set<Register>, cutoff: Moment }
+pub data Present { online: Set<Register>, signed_off: Set<Register> = Set(), cutoff: Moment }
 
 pub data Gap { series: SeriesKey, span: Span, obstacle: Obstacle? }
 pub data Proposal { series: SeriesKey, range: Range }
@@ -77,7 +77,7 @@ pub fn proposes_all(state: State, series: SeriesKey, range: Range, present: Pres
   if state.filings.first_open_in(series, range) is not none { return false }
   if first_refused(state, series) is not none { return false }
 
-  members = members_of(state, series, present.online)
+  members = members_of(state, series, present)
   var next: Int = range.first
   while next <= range.last {
     invariant next >= range.first
@@ -157,7 +157,7 @@ fn group_of(state: State, run: [Part], present: Present) -> Group {
   Group {
     series,
     gaps: found,
-    members: members_of(state, series, present.online),
+    members: members_of(state, series, present),
     refused: first_refused(state, series),
   }
 }
@@ -199,11 +199,17 @@ fn start_of_spent_run(state: State, series: SeriesKey, end: Number) -> Number {
   start
 }
 
-fn members_of(state: State, series: SeriesKey, online: Set<Register>) -> List<Member> {
-  claim are_members(state, series, online, result)
+fn members_of(state: State, series: SeriesKey, present: Present) -> List<Member> {
+  claim are_members(state, series, present, result)
 
   state.positions.all().under(series).to_list().map((((company, _, name), position)) => {
-    Member { name, position, is_online: online.has(Register { company, name }) }
+    register = Register { company, name }
+    Member {
+      name,
+      position,
+      is_online: present.online.has(register),
+      is_signed_off: present.signed_off.has(register),
+    }
   })
 }
 
@@ -216,8 +222,9 @@ fn first_refused(state: State, series: SeriesKey) -> RegisterName? {
 // ## What claims say
 
 // What voiding must never do. None of the numbers has an invoice, is already voided or is too
-// recent. Everyone who has reserved one is online, and so is every register that's still in use.
-// No register has a refused event still to send, and none of the numbers is in an open filing.
+// recent. Everyone who has reserved one is online, and every register that's still in use is online
+// or signed off. No register has a refused event still to send, and none of the numbers is in an
+// open filing.
 pub spec fn is_harmless(state: State, proposal: Proposal, present: Present) -> Bool {
   every number: Number {
     if proposal.range.first <= number <= proposal.range.last {
@@ -238,7 +245,8 @@ spec fn may_void(state: State, series: SeriesKey, number: Number, present: Prese
     and (every name in known.holders { present.online.has(Register { company: series.0, name }) })
     and (every name: RegisterName {
       if state.positions.row((series.0, series.1, name)) is some(position) {
-        position.is_retired or present.online.has(Register { company: series.0, name })
+        register = Register { company: series.0, name }
+        position.is_retired or present.online.has(register) or present.signed_off.has(register)
       }
     })
 }
@@ -279,11 +287,17 @@ spec fn whole_at(state: State, series: SeriesKey, number: Int) -> Prospect? {
 spec fn member_named(
   state: State,
   series: SeriesKey,
-  online: Set<Register>,
+  present: Present,
   name: RegisterName,
 ) -> Member? {
   position = state.positions.row((series.0, series.1, name)) else return none
-  Member { name, position, is_online: online.has(Register { company: series.0, name }) }
+  register = Register { company: series.0, name }
+  Member {
+    name,
+    position,
+    is_online: present.online.has(register),
+    is_signed_off: present.signed_off.has(register),
+  }
 }
 
 // The number is in an overdue gap that no register holds back, and is in no open filing.
@@ -308,11 +322,11 @@ spec fn has_right_verdict(state: State, gap: Gap, present: Present) -> Bool {
 spec fn is_free(state: State, series: SeriesKey, gap: Prospect, present: Present) -> Bool {
   has_no_refusal(state, series)
     and (every name in gap.span.facts.holders {
-      member_named(state, series, present.online, name)?.is_online == true
+      member_named(state, series, present, name)?.is_online == true
     })
     and every name: RegisterName {
-      if member_named(state, series, present.online, name) is some(member) {
-        (member.is_online or member.position.is_retired) and not voiding.is_upcoming(gap, member)
+      if member_named(state, series, present, name) is some(member) {
+        not voiding.is_missing(member) and not voiding.is_upcoming(gap, member)
       }
     }
 }

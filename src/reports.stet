@@ -73,7 +73,7 @@ pub fn answer(state: State, query: Query, present: Present) -> Page<Text> {
     :registers(_) => state.positions.all()
       .from(first)
       .through(last)
-      .page(cursor, page_size, (key, position) => register_line(key, position, present.online))
+      .page(cursor, page_size, (key, position) => register_line(key, position, present))
     :invoices(company, series, number) => {
       claims = state.invoices.all().under((company, series, number))
       claims.page(cursor, page_size, (key, invoice) => invoice_line(key.3, invoice))
@@ -172,12 +172,14 @@ fn filing_line(key: FilingKey, filing: Filing) -> Text {
 
 fn stamp_text(stamp: Stamp) -> Text { "{stamp.staff}@{stamp.at}" }
 
-fn register_line(key: PositionKey, position: Position, online: Set<Register>) -> Text {
+fn register_line(key: PositionKey, position: Position, present: Present) -> Text {
   (company, series, name) = key
-  presence = if online.has(Register { company, name }) { "online" } else { "offline" }
+  register = Register { company, name }
+  presence = if present.online.has(register) { "online" } else { "offline" }
   "{company} {series} {name} {presence} claimed={position.claimed}"
     + (if position.issued is some(number) { " issued={number}" } else { "" })
     + (if position.is_retired { " retired" } else { "" })
+    + (if present.signed_off.has(register) { " signed-off" } else { "" })
 }
 
 fn invoice_line(id: InvoiceId, invoice: Invoice) -> Text {

@@ -27,6 +27,7 @@ type Deed =
   | disconnect
   | send_one
   | catch_up
+  | sign_off
   | retire
   | file(Small, Extra)  // Support staff do this and the next, and no register takes part.
   | close(Extra, Decision)
@@ -40,6 +41,7 @@ type Till {
   waiting: Set<(Series, Int)> = Set(),
   retired_from: Set<Series> = Set(),
   is_online: Bool = false,
+  is_signed_off: Bool = false,
 }
 
 type Shops {
@@ -62,7 +64,8 @@ fn Shops.play(edit self, step: Step) {
   register = Register { company, name: step.who.name }
   edit till = @tills.get_or_insert(register, Till {})
   till.is_online = step.deed is :catch_up
-  var sends = if step.deed is :catch_up { till.outbox.size } else { 0 }
+  till.is_signed_off = step.deed is :sign_off
+  var sends = if step.deed is :catch_up | :sign_off { till.outbox.size } else { 0 }
   match step.deed {
     :reserve(a, b) => {
       range = Range { first: min(a, b), last: max(a, b) }
@@ -93,7 +96,7 @@ fn Shops.play(edit self, step: Step) {
       till.retired_from.add(series)
     }
     :send_one => sends = 1
-    :disconnect | :catch_up | :file(_, _) | :close(_, _) => {}
+    :disconnect | :catch_up | :sign_off | :file(_, _) | :close(_, _) => {}
   }
 
   // A retired register says at once that it's back in use. NOTES.md says what happens otherwise.
@@ -154,9 +157,15 @@ fn shops_after(steps: [Step]) -> Shops {
 
 // A gap is overdue after `grace` steps.
 fn Shops.present(self, grace: Int = 0) -> Present {
-  online =
-    Set.of(@tills.filter_map((register, till) => if till.is_online { register } else { none }))
-  Present { online, cutoff: Moment.from_seconds(@seconds - grace) }
+  Present {
+    online: @registers_where(till => till.is_online),
+    signed_off: @registers_where(till => till.is_signed_off),
+    cutoff: Moment.from_seconds(@seconds - grace),
+  }
+}
+
+fn Shops.registers_where(self, matches: fn(Till) -> Bool) -> Set<Register> {
+  Set.of(@tills.filter_map((register, till) => if matches(till) { register } else { none }))
 }
 
 // Returns the lines of every page.
@@ -337,6 +346,31 @@ test "a page that's cut by filings ends early if the gap has many holders" {
   expect answer(shops.saved, Query { topic: :gaps(ids.everything) }, shops.present()).items.size
     < 60
   expect numbers_in(shops.list(:gaps(ids.everything))) == List.filled_by(300, i => (series, i + 1))
+}
+
+// ## Signing off
+
+test "signing off changes no verdict, except that the register's reservations aren't voidable" (
+  deeds: List<(Who, Deed)>,
+) {
+  open = shops_after(in_one_series(deeds))
+  for bobs_deed in [Deed.catch_up, :sign_off, :disconnect] {
+    var closed = copy open, syncing = copy open, leavers = List<Text>()
+    for (who, deed) in [(Who.ann, Deed.sign_off), (Who.bob, bobs_deed)] {
+      step = Step { site: :next_door, who, deed }
+      closed.play(step)
+      syncing.play(if deed is :sign_off { Step { ..step, deed: :catch_up } } else { step })
+      if deed is :sign_off { leavers.push(who.name) }
+    }
+
+    expected = syncing.list(:gaps(ids.everything)).map(line => {
+      start = line.strip_suffix(" voidable") else return line
+      holder = leavers.first_where(name => start.contains(name)) else return line
+      "{start} offline={holder}"
+    })
+
+    expect closed.list(:gaps(ids.everything)) == expected
+  }
 }
 
 // ## Pages and scopes

@@ -6,7 +6,7 @@ import ./numbering { Position }
 import ./spans { Range, Span }
 
 // A register that has reserved or issued a number in the series.
-pub data Member { name: RegisterName, position: Position, is_online: Bool }
+pub data Member { name: RegisterName, position: Position, is_online: Bool, is_signed_off: Bool }
 
 // A gap to decide about. A number is spent if it's voided or canceled, and `spent_from` is where
 // those directly below the gap begin, or where the gap does if there are none. The gap goes up to
@@ -36,7 +36,7 @@ pub fn obstacle(gap: Prospect, members: [Member]) -> Obstacle? {
   // The register that's named is one that really holds the gap back, and for that reason.
   claim if result is some(:offline(name)) {
     (gap.span.facts.holders.has(name) and not is_online(name, members))
-      or members.any(it => it.name == name and not it.is_online and not it.position.is_retired)
+      or any member in members { member.name == name and is_missing(member) }
   }
 
   claim if result is some(:upcoming(name)) {
@@ -49,20 +49,32 @@ pub fn obstacle(gap: Prospect, members: [Member]) -> Obstacle? {
   if gap.filing is some(number) { return :filing(number) }
 
   // Retiring a register doesn't release its reservations.
+  var signed_off_holder: RegisterName? = none
   for holder in gap.span.facts.holders {
-    if not members.any(member => member.name == holder and member.is_online) {
+    if members.any(member => member.is_online and member.name == holder) { continue }
+    if not members.any(member => member.is_signed_off and member.name == holder) {
       return :offline(holder)
     }
+
+    if signed_off_holder is none { signed_off_holder = holder }
   }
 
   if members.first_where(member => member.may_have_unsent_events()) is some(member) {
     return :offline(member.name)
   }
 
-  :upcoming((try members.first_where(member => member.is_heading_for(gap))).name)
+  if members.first_where(member => member.is_heading_for(gap)) is some(member) {
+    return :upcoming(member.name)
+  }
+
+  // A signed-off register is still offline, so what it has reserved is never proposed. This comes
+  // last, so that every other verdict is what it would be if the register were online.
+  :offline(try signed_off_holder)
 }
 
-fn Member.may_have_unsent_events(self) -> Bool { not @is_online and not @position.is_retired }
+fn Member.may_have_unsent_events(self) -> Bool {
+  not @is_online and not @is_signed_off and not @position.is_retired
+}
 
 // A register works upward through what it has reserved, and then goes on from its last number, or
 // from its highest if the last was a late invoice. It passes over any that are spent.
@@ -85,8 +97,8 @@ fn Prospect.follows(self, number: Int) -> Bool { number > 0 and @spent_from - 1 
 // needn't be all of its gaps.
 pub fn candidates(gaps: [Prospect], members: [Member], cutoff: Moment) -> List<Range> {
   // Each proposed number is an overdue gap, so it has no invoice and hasn't been voided. Nobody who
-  // has reserved it is offline, nor is any other register that's in use. It isn't upcoming, and
-  // isn't in an open filing.
+  // has reserved it is offline, and every other register that's in use is online or signed off. It
+  // isn't upcoming, and isn't in an open filing.
   claim every range in result {
     every number in range.first..=range.last {
       any gap in gaps {
@@ -133,8 +145,12 @@ pub spec fn filing_in(verdict: Obstacle?) -> FilingNumber? {
 pub spec fn is_free(gap: Prospect, members: [Member]) -> Bool {
   gap.filing is none
     and (every holder in gap.span.facts.holders { is_online(holder, members) })
-    and (every member in members { member.is_online or member.position.is_retired })
+    and (every member in members { not is_missing(member) })
     and (every member in members { not is_upcoming(gap, member) })
+}
+
+pub spec fn is_missing(member: Member) -> Bool {
+  not (member.is_online or member.is_signed_off or member.position.is_retired)
 }
 
 spec fn is_online(name: RegisterName, members: [Member]) -> Bool {

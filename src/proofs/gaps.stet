@@ -1,15 +1,10 @@
 // Lemmas that carry what voiding.stet proves over to the stored rows.
 part of gaps
 
-spec fn are_members(
-  state: State,
-  series: SeriesKey,
-  online: Set<Register>,
-  members: [Member],
-) -> Bool {
-  (every member in members { member_named(state, series, online, member.name) == member })
+spec fn are_members(state: State, series: SeriesKey, present: Present, members: [Member]) -> Bool {
+  (every member in members { member_named(state, series, present, member.name) == member })
     and every name: RegisterName {
-      if member_named(state, series, online, name) is some(member) { members.has(member) }
+      if member_named(state, series, present, name) is some(member) { members.has(member) }
     }
 }
 
@@ -29,7 +24,7 @@ spec fn Group.is_judged_as(self, prospect: Prospect, gap: Gap) -> Bool {
 }
 
 spec fn is_stored(state: State, group: Group, present: Present) -> Bool {
-  are_members(state, group.series, present.online, group.members)
+  are_members(state, group.series, present, group.members)
     and (group.refused is none) == has_no_refusal(state, group.series)
     and every gap in group.gaps { is_prospect(state, group.series, gap, present) }
 }
@@ -62,7 +57,7 @@ spec fn is_made_from(state: State, gap: Prospect, part: Part) -> Bool {
 }
 
 proof fn judged_rightly(state: State, group: Group, gap: Prospect, number: Int, present: Present) {
-  require are_members(state, group.series, present.online, group.members)
+  require are_members(state, group.series, present, group.members)
   require (group.refused is none) == has_no_refusal(state, group.series)
   require stands_for(state, group.series, gap, number)
   claim group.is_voidable(gap, present.cutoff) == is_proposed(state, group.series, number, present)
