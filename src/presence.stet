@@ -1,6 +1,6 @@
-// Which registers are online. Being connected isn't enough, since a register may still be sending
-// days of events: it has to have said SYNC lately, and nothing since. None of this is saved, so
-// every register is offline after a restart.
+// Which registers are online, and which have signed off. Being connected isn't enough to be online,
+// since a register may still be sending days of events: it has to have said SYNC lately, and
+// nothing since. None of this is saved, so no register is online or signed off after a restart.
 import ./events { Register }
 import ./ids { Company }
 import ./policy { ConnectionLimit }
@@ -8,7 +8,10 @@ import ./policy { ConnectionLimit }
 // A connection can die silently, so a SYNC only counts for this long.
 const sync_lifetime = 1m
 
-pub shared port Presence = Connections { open, set_synced_at, close, online }
+// A till can be switched on with no network, so a BYE only counts for this long.
+const sign_off_lifetime = 24h
+
+pub shared port Presence = Connections { open, set_synced_at, sign_off, close, online, signed_off }
 
 // A register has several connections if it came back before its old one timed out, or if its name
 // is used twice. Each has the time of its SYNC, if that's the last thing that it sent.
@@ -16,6 +19,7 @@ pub type Connections {
   by_register: Map<Register, Map<Int, MonotonicTime?>> = Map(),
   last_id: Int = 0,
   by_company: Map<Company, Set<Int>> = Map(),  // The ids of each one's connections.
+  signed_off_at: Map<Register, MonotonicTime> = Map(),
   max_per_company: ConnectionLimit,
 }
   claim every _, open in @by_company { open.size <= @max_per_company }
@@ -36,6 +40,9 @@ pub fn Connections.new(max_per_company: ConnectionLimit) -> Connections {
 pub fn Session.mark_synced(self) { Presence.set_synced_at(@register, @id, Clock.monotonic()) }
 pub fn Session.mark_busy(self) { Presence.set_synced_at(@register, @id, none) }
 
+// Ends the session. Returns false, and signs nothing off, if the register has another.
+pub fn Session.sign_off(take self) -> Bool { Presence.sign_off(@register, @id, Clock.monotonic()) }
+
 // Returns none if the register's company has all the connections that it may.
 fn Connections.open(edit self, register: Register) -> Session? {
   spec count = (old self).count_of(register.company)
@@ -55,6 +62,7 @@ fn Connections.open(edit self, register: Register) -> Session? {
     return none
   }
 
+  @signed_off_at.swap_remove(register)
   @last_id += 1
   @by_company.get_or_insert(register.company, Set()).add(@last_id)
   @by_register.get_or_insert(register, Map()).put(@last_id, none)
@@ -70,6 +78,16 @@ fn Connections.set_synced_at(edit self, register: Register, id: Int, time: Monot
   claim @has_same_others(old self, register)
 
   @by_register.get_or_insert(register, Map()).put(id, time)
+}
+
+fn Connections.sign_off(edit self, register: Register, id: Int, now: MonotonicTime) -> Bool {
+  // Another connection may still have events to send.
+  if @by_register.get(register) is some(syncs) and syncs.any((other, _) => other != id) {
+    return false
+  }
+
+  @signed_off_at.put(register, now)
+  true
 }
 
 fn Connections.close(edit self, register: Register, id: Int) {
@@ -101,6 +119,15 @@ fn Connections.online(self, now: MonotonicTime) -> Set<Register> {
     if syncs.all((_, sync) => sync is some(time) and now - time < sync_lifetime) {
       found.add(register)
     }
+  }
+
+  found
+}
+
+fn Connections.signed_off(self, now: MonotonicTime) -> Set<Register> {
+  var found = Set<Register>()
+  for register, time in @signed_off_at {
+    if now - time < sign_off_lifetime { found.add(register) }
   }
 
   found

@@ -10,7 +10,7 @@ import ./spans { Range }
 import ./state { PositionKey }
 
 pub type SignIn = register(token: Text, name: RegisterName) | support(token: Text)
-pub type RegisterRequest = event(Event) | sync
+pub type RegisterRequest = event(Event) | sync | bye
 
 pub type SupportRequest =
   | query(Query)
@@ -35,7 +35,8 @@ pub fn parse_register_request(line: [u8]) -> RegisterRequest {
     ["RESERVE", ..] => :event(parse_range_event(:reserve, all[1..]))
     ["VOID", ..] => :event(parse_range_event(:void, all[1..]))
     ["SYNC"] => :sync
-    ["SYNC", ..] => fail Rejection.bad
+    ["BYE"] => :bye
+    ["SYNC" | "BYE", ..] => fail Rejection.bad
     else => fail Rejection.unknown
   }
 }

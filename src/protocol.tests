@@ -16,6 +16,7 @@ test "an event with any part wrong is refused" {
     "CANCEL {at} 65-1 1 a b",
     "RESERVE {at} 65-1 1",
     "SYNC now",
+    "BYE now",
   )
   expect parse_register_request(line) fails Rejection.bad
 }

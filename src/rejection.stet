@@ -3,7 +3,7 @@ pub type Rejection =
   | unknown  // There's no such command for this kind of client.
   | bad      // An argument is missing, extra, malformed or out of range.
   | denied   // The client hasn't signed in, or its token is wrong.
-  | later    // There have been too many wrong tokens, or the company has too many connections.
+  | later    // Too many wrong tokens were tried, or a company or register has too many connections.
   | missing  // There's no such filing, or no event for that company, series or register.
   | quota    // The company has too many ranges or registers.
   | wide     // The event or the filing covers too much, and has to be sent in parts.

@@ -114,6 +114,11 @@ fn serve_register(edit connection: listener.Connection, register: Register, poli
         session.mark_busy()
         save_and_acknowledge(edit connection, register, batch_from(edit connection, event), policy)
       }
+      :bye => {
+        // The session ends before the reply, which may wait, so it can't outlast a new sign-in.
+        if not session.sign_off() { fail Rejection.later }
+        return connection.send("OK\n")
+      }
     }
   }
 }
@@ -261,11 +266,10 @@ fn respond_to_support(line: [u8], staff_member: Str, policy: Policy) -> Text {
 
   match protocol.parse_support_request(line) {
     :query(query) => {
-      // Nothing waits between these two reads, so the state has every event of each online
-      // register.
-      online = Presence.online(Clock.monotonic())
+      // Nothing waits between these two reads, so the state has every event of each register that's
+      // online or signed off.
+      present = read_present(policy)
       saved = database.state()
-      present = Present { online, cutoff: Clock.now() - policy.overdue_after }
       listing(store.read_state(saved, state => reports.answer(state, query, present)))
     }
     :retire(key) => {
@@ -275,6 +279,15 @@ fn respond_to_support(line: [u8], staff_member: Str, policy: Policy) -> Text {
     }
     :file(series, range) => open_filing(series, range, staff_member, policy)
     :close(key, decision) => close_filing(key, decision, staff_member)
+  }
+}
+
+fn read_present(policy: Policy) -> Present {
+  now = Clock.monotonic()
+  Present {
+    online: Presence.online(now),
+    signed_off: Presence.signed_off(now),
+    cutoff: Clock.now() - policy.overdue_after,
   }
 }
 
@@ -290,9 +303,8 @@ fn open_filing(series: SeriesKey, range: Range, staff: Str, policy: Policy) -> T
   }
 
   // Changes are made in the order that they're asked for, and nothing waits before this one is. So
-  // it comes after an online register's last event, and before its next.
-  online = Presence.online(Clock.monotonic())
-  present = Present { online, cutoff: Clock.now() - policy.overdue_after }
+  // it comes after an online or signed-off register's last event, and before its next.
+  present = read_present(policy)
   number = database.change(rules.no_caller(), (state, tx) => {
     paperwork.file(edit state, series, range, Stamp { staff, at: tx.now }, present)
   })
