@@ -22,6 +22,11 @@ claim before talk.save_refusal(register, _) inside talk.handle_connection {
   any Access.company returned company { register.company == company }
 }
 
+// Nor does it look up any other company's registers.
+claim before talk.is_known(register) inside talk.handle_connection {
+  any Access.company returned company { register.company == company }
+}
+
 // Reports, filings and retirements are only for a connection that gave a support token.
 claim before talk.respond_to_support inside talk.handle_connection {
   Access.staff_member returned _

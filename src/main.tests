@@ -1433,6 +1433,15 @@ test "a register can't sign off while it has another connection" {
   })
 }
 
+test "a register that's in no series gets the same replies to BYE, and isn't listed" {
+  with_unsynced([1, 5], () => {
+    connect("new")
+    expect_last_reply("twin", "REGISTER the-bakery-secret-token new\nBYE", "OK\nERR later")
+    sign_off("new")
+    expect_plainly_offline()
+  })
+}
+
 test "a BYE doesn't end a refusal" {
   with_unsynced([1, 5], () => {
     expect_last_reply("t1", "ISSUE 2027-01-07T09:00:00 65-1 3 k3", "ERR bad")

@@ -41,7 +41,9 @@ pub fn Session.mark_synced(self) { Presence.set_synced_at(@register, @id, Clock.
 pub fn Session.mark_busy(self) { Presence.set_synced_at(@register, @id, none) }
 
 // Ends the session. Returns false, and signs nothing off, if the register has another.
-pub fn Session.sign_off(take self) -> Bool { Presence.sign_off(@register, @id, Clock.monotonic()) }
+pub fn Session.sign_off(take self, is_known: Bool) -> Bool {
+  Presence.sign_off(@register, @id, is_known, Clock.monotonic())
+}
 
 // Returns none if the register's company has all the connections that it may.
 fn Connections.open(edit self, register: Register) -> Session? {
@@ -80,13 +82,21 @@ fn Connections.set_synced_at(edit self, register: Register, id: Int, time: Monot
   @by_register.get_or_insert(register, Map()).put(id, time)
 }
 
-fn Connections.sign_off(edit self, register: Register, id: Int, now: MonotonicTime) -> Bool {
+fn Connections.sign_off(
+  edit self,
+  register: Register,
+  id: Int,
+  is_known: Bool,
+  now: MonotonicTime,
+) -> Bool {
   // Another connection may still have events to send.
   if @by_register.get(register) is some(syncs) and syncs.any((other, _) => other != id) {
     return false
   }
 
-  @signed_off_at.put(register, now)
+  // A register that's known in no series is in no report. Leaving it out keeps these within the
+  // quota of registers, where a company could otherwise fill the memory with made-up names.
+  if is_known { @signed_off_at.put(register, now) }
   true
 }
 

@@ -39,7 +39,7 @@ pub const options: listener.Options = listener.Options {
 // failed.
 pub fn handle_connection(edit connection: listener.Connection, access: Access, policy: Policy) {
   // There's no other way to the data. The claims in main.stet say who may reach these.
-  claim never uses saved_state.Store except [save, save_refusal, respond_to_support]
+  claim never uses saved_state.Store except [save, save_refusal, is_known, respond_to_support]
 
   // Nor is there any way to open a filing but the one that checks its numbers.
   claim never uses Filings.open except [paperwork.file]
@@ -90,6 +90,7 @@ fn serve_register(edit connection: listener.Connection, register: Register, poli
   claim before Presence.open(who) { who == register }
   claim before save(who, _, _) { who == register }
   claim before save_refusal(who, _) { who == register }
+  claim before is_known(who) { who == register }
 
   // Only a SYNC puts the register online, and it's offline before any later event is recorded.
   claim before Presence.set_synced_at(_, _, time) {
@@ -116,7 +117,7 @@ fn serve_register(edit connection: listener.Connection, register: Register, poli
       }
       :bye => {
         // The session ends before the reply, which may wait, so it can't outlast a new sign-in.
-        if not session.sign_off() { fail Rejection.later }
+        if not session.sign_off(is_known(register)) { fail Rejection.later }
         return connection.send("OK\n")
       }
     }
@@ -125,6 +126,13 @@ fn serve_register(edit connection: listener.Connection, register: Register, poli
 
 spec fn is_busy() -> Bool {
   last Presence.set_synced_at(_, _, time) returned _ and time is none
+}
+
+// Whether the register has reserved or issued a number in any series.
+fn is_known(register: Register) -> Bool {
+  claim never uses saved_state.Store except [saved_state.Store.state]
+
+  database.state().positions.all().under(register.company).any(row => row.key().2 == register.name)
 }
 
 fn parse_or_refuse(line: [u8], register: Register, session: Session) -> RegisterRequest {

@@ -200,6 +200,29 @@ def too_many_registers():
     assert support().list("RANGES", "65-007") == ["1 1 voided"]
 
 
+def closing_time():
+    """All 2,000 registers sign off, the last with a backlog before its BYE and another after."""
+    server = start("closing")
+    try:
+        def close_up(i):
+            return register(f"till-{i}").send([issue("65-001", i), "BYE", "SYNC"])
+
+        with ThreadPoolExecutor(50) as pool:
+            assert all(replies[1:] == ["OK", ""] for replies in pool.map(close_up, range(1, 2_000)))
+
+        last = register("last")
+        backlog = [issue("65-001", number) for number in range(2_000, 22_001, 2)]
+        gaps = range(2_001, 22_000, 2)
+        ignored = [issue("65-001", number) for number in gaps]
+        assert last.send(backlog + ["BYE"] + ignored) == ["OK"] * 10_002 + [""] * 10_000
+        staff = support()
+        assert [line.split()[-1] for line in staff.list("REGISTERS", "")] == ["signed-off"] * 2_000
+        assert staff.list("CANDIDATES", "65-001") == [f"{n} {n}" for n in gaps]
+    finally:
+        server.kill()
+        server.wait()
+
+
 def crowded_ranges():
     """One company can't fill the memory by splitting a range that many of its registers hold."""
     server = start("crowded", ["--max-ranges", "50000"], STET_MEMORY="256M")
@@ -279,6 +302,7 @@ def main():
 
     _, most_files = resource.getrlimit(resource.RLIMIT_NOFILE)
     resource.setrlimit(resource.RLIMIT_NOFILE, (4_400, most_files))
+    closing_time()
     crowded_ranges()
     greedy_company()
     full_server()
