@@ -31,7 +31,8 @@ pub type Connections {
   claim every _, syncs in @by_register { syncs.size > 0 }
 
 // One connection. However its task ends, the server stops counting it.
-pub unique type Session { register: Register, id: Int } cleanup Presence.close(register, id)
+pub unique type Session { pub readonly register: Register, id: Int }
+  cleanup Presence.close(register, id)
 
 pub fn Connections.new(max_per_company: ConnectionLimit) -> Connections {
   Connections { max_per_company }
@@ -54,6 +55,7 @@ fn Connections.open(edit self, register: Register) -> Session? {
       and @syncs_on(register, session.id) == some(none)
       and @is_counted(register.company, session.id)
       and @count_of(register.company) == count + 1
+      and not @signed_off_at.has(register)
   } else {
     identical(self, old self)
   }
@@ -78,6 +80,7 @@ fn Connections.set_synced_at(edit self, register: Register, id: Int, time: Monot
   }
 
   claim @has_same_others(old self, register)
+  claim identical(@signed_off_at, old @signed_off_at)
 
   @by_register.get_or_insert(register, Map()).put(id, time)
 }
@@ -89,6 +92,16 @@ fn Connections.sign_off(
   is_known: Bool,
   now: MonotonicTime,
 ) -> Bool {
+  claim result == every other: Int { other == id or @syncs_on(register, other) is none }
+  claim if result and is_known {
+    @signed_off_at.get(register) == now
+  } else {
+    identical(self, old self)
+  }
+
+  claim identical(self, Connections { ..old self, signed_off_at: @signed_off_at })
+  claim @has_same_others(old self, register)
+
   // Another connection may still have events to send.
   if @by_register.get(register) is some(syncs) and syncs.any((other, _) => other != id) {
     return false
@@ -105,6 +118,7 @@ fn Connections.close(edit self, register: Register, id: Int) {
   claim @syncs_on(register, id) is none
   claim every now: MonotonicTime { not @is_online(register, now) }
   claim @has_same_others(old self, register)
+  claim identical(@signed_off_at, old @signed_off_at)
 
   // Its place is free.
   claim @count_of(register.company)
@@ -135,6 +149,10 @@ fn Connections.online(self, now: MonotonicTime) -> Set<Register> {
 }
 
 fn Connections.signed_off(self, now: MonotonicTime) -> Set<Register> {
+  claim every register: Register {
+    result.has(register) == (@signed_off_at.get(register) is some(time) and now - time < 24h)
+  }
+
   var found = Set<Register>()
   for register, time in @signed_off_at {
     if now - time < sign_off_lifetime { found.add(register) }
@@ -166,7 +184,9 @@ spec fn Connections.is_counted(self, company: Company, id: Int) -> Bool {
 
 spec fn Connections.has_same_others(self, was: Connections, register: Register) -> Bool {
   (every other: Register {
-    other == register or identical(@by_register.get(other), was.by_register.get(other))
+    other == register
+      or (identical(@by_register.get(other), was.by_register.get(other))
+        and @signed_off_at.get(other) == was.signed_off_at.get(other))
   })
     and every other: Company {
       other == register.company or @count_of(other) == was.count_of(other)

@@ -44,6 +44,9 @@ pub fn handle_connection(edit connection: listener.Connection, access: Access, p
   // Nor is there any way to open a filing but the one that checks its numbers.
   claim never uses Filings.open except [paperwork.file]
 
+  // Only a register's connection can sign anything off.
+  claim never uses Presence.sign_off except [serve_register]
+
   serve(edit connection, access, policy) catch e {
     match e {
       Rejection(reason) => connection.send("ERR {reason.name}\n")
@@ -100,6 +103,20 @@ fn serve_register(edit connection: listener.Connection, register: Register, poli
   claim before save { is_busy() }
   claim before save_refusal { is_busy() }
 
+  // Only its own BYE signs it off, and only if every earlier line was accepted and its event saved.
+  claim before Presence.sign_off(who, _, _, _) {
+    any Presence.open returned some(opened) { who == opened.register }
+  }
+
+  claim before Presence.sign_off { last parse_or_refuse returned :bye }
+  claim before Presence.sign_off {
+    parse_or_refuse never failed and save_and_acknowledge never failed
+  }
+
+  // Nothing is saved for a BYE, or for any line after it.
+  claim before save { not parse_or_refuse returned :bye }
+  claim before save_refusal { not parse_or_refuse returned :bye }
+
   // No line is rejected some other way. `batch_from` only looks ahead.
   claim never uses protocol.parse_register_request except [parse_or_refuse, batch_from]
 
@@ -136,6 +153,8 @@ fn is_known(register: Register) -> Bool {
 }
 
 fn parse_or_refuse(line: [u8], register: Register, session: Session) -> RegisterRequest {
+  claim if succeeds { protocol.parse_register_request(line) returned result }
+
   // A malformed event that names a series is only rejected once its refusal is on disk.
   claim if fails Rejection(:bad) and protocol.series_of_event(line) returns some(series) {
     save_refusal(register, series) returned _
@@ -173,6 +192,13 @@ fn save_and_acknowledge(
   // Nothing is sent but the acknowledgments of what has just been saved.
   claim before listener.Connection.send(_, sent) {
     last save returned reply and sent == reply.bytes
+  }
+
+  // It only returns once all of the batch is saved.
+  claim if succeeds {
+    every event in batch {
+      any save(who, saved, _) returned _ { who == register and saved.has(event) }
+    }
   }
 
   // A register is only told of a refusal once that's on disk.
@@ -257,20 +283,16 @@ fn serve_support(edit connection: listener.Connection, staff_member: Str, policy
 }
 
 fn respond_to_support(line: [u8], staff_member: Str, policy: Policy) -> Text {
-  // A report is told who is really online, and from when a gap is overdue by the server's clock.
-  claim before reports.answer(_, _, present) {
-    (any Presence.online returned online { identical(present.online, online) })
-      and any Clock.now returned now { present.cutoff == now - policy.overdue_after }
-  }
+  // A report is told who is really online or signed off, and from when a gap is overdue by the
+  // server's clock.
+  claim before reports.answer(_, _, present) { is_real(present, policy) }
 
   // So is a filing.
-  claim before paperwork.file(_, _, _, _, present) {
-    (any Presence.online returned online { identical(present.online, online) })
-      and any Clock.now returned now { present.cutoff == now - policy.overdue_after }
-  }
+  claim before paperwork.file(_, _, _, _, present) { is_real(present, policy) }
 
-  // The data is no older than the list of who is online.
+  // The data is no older than the lists of who is online and who is signed off.
   claim before saved_state.Database.state { Presence.online returned _ }
+  claim before saved_state.Database.state { Presence.signed_off returned _ }
 
   match protocol.parse_support_request(line) {
     :query(query) => {
@@ -297,6 +319,12 @@ fn read_present(policy: Policy) -> Present {
     signed_off: Presence.signed_off(now),
     cutoff: Clock.now() - policy.overdue_after,
   }
+}
+
+spec fn is_real(present: Present, policy: Policy) -> Bool {
+  (any Presence.online returned online { identical(present.online, online) })
+    and (any Presence.signed_off returned signed_off { identical(present.signed_off, signed_off) })
+    and any Clock.now returned now { present.cutoff == now - policy.overdue_after }
 }
 
 fn open_filing(series: SeriesKey, range: Range, staff: Str, policy: Policy) -> Text {
