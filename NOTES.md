@@ -31,6 +31,7 @@
 - An offline register that hasn't signed off holds back the whole of each series that it's known in, and no other. It's known in a series once it has reserved or issued a number there. One that's unknown there, or retired, is protected only by the overdue time and its saved reservations.
 - A signed-off register's series are judged as if it were online, except that a gap which it has reserved, and which would then be voidable, is held back with `offline=`. Any other verdict on that gap stays.
 - A sign-off's 24 hours run from its latest `BYE`, and setting the server's date doesn't move them. `RETIRE` doesn't end a sign-off, and nor does a connection that breaks before the `OK` arrives.
+- A `BYE` counts from when the server reaches its line. A sign-in before then doesn't end it, and only prevents it if that connection is still open.
 - An event that got an error on an earlier connection doesn't prevent a `BYE`. Any refusal stays outstanding.
 - One invoice under two numbers isn't flagged, and both numbers show as issued.
 - A jump is a reservation, or an invoice that the register hadn't reserved, that skips enough unexplained numbers, directly below it and above the register's last claimed number. The alert goes from that number.
