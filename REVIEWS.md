@@ -1,5 +1,47 @@
 # Reviews
 
+## 2027-01-08, at 5fc6c7b
+Two more bugs, both of which let staff file numbers that a register is using. The code hasn't changed since the review below, so its two are still open.
+
+Examples were run on the built server, and are written as in that review.
+
+### Bugs
+1. **On a busy server, `FILE` opens on numbers that were never proposed, even ones that an offline register has reserved.**
+   - **Input:** twelve registers of another company keep sending backlogs, 1,000 invoices at a time, each in its own series. Every connection is from one address, as behind a proxy. t1 reserves 1 to 100, issues 1 and sends `SYNC`, and `GAPS` is `2 100 pending reserved=t1 upcoming=t1`. Staff send `FILE 2 4`. A millisecond later t1 issues 5, and sends no `SYNC`.
+   - **Right answer:** `ERR unsafe`, whichever comes first. Before the invoice the numbers are upcoming, and from then on t1 is offline. Rule 10 in NOTES.md opens a filing only on numbers that are proposed at that moment, and SPEC.md never proposes one that's reserved by an offline register.
+   - **What it did:** 28 of 100 tries, each in a new series, got `OK filing=1`. `GAPS` was then `2 4 pending reserved=t1 filing=1` and `6 100 pending reserved=t1 offline=t1`. When t1 went on to report an invoice for 3, the filing was contested.
+   - **When it happens:** also with no reservation (t1 issues 1, and t2 issues 1000 and signs off), in 26 of 100. With 100 backlogs and the invoice 20 ms later, it was 15 of 100. With an address for each connection, it was 4 of 100. It never happened on an idle server, or when the invoice was sent first or with no pause.
+2. **A late invoice makes the numbers after a register's block voidable.**
+   - **Input:** t1 issues 1 and 3, reserves 4 to 10, and issues 4. t2 issues 1000. Then t1 sends its late invoice for 2, and both send `SYNC`.
+   - **Right answer:** `GAPS` still has `11 999 unexplained upcoming=t1`, as it did before the late invoice. README.md holds back what a register is likely to use next, and the owner has already called it a fault when a late invoice ends that (the ticket in f78995b). It does stay upcoming if 2 was in the block too. The wording in NOTES.md, which is that ticket's, lets this case through.
+   - **What it did:** it was `11 999 unexplained voidable`. `FILE 11 999` and `CONFIRM` succeeded. t1 finished its block, reserved 11 to 20 and issued 11, which got a lasting `conflict=void`.
+   - **Even its very next number:** t1 issues 1 and 3, and t2 issues 4 and 1000. t1 reserves 5 to 10, voids them, and sends its invoice for 2. Then 11 to 999 is voidable, though README.md says that the number a register will use next is never proposed.
+   - **Also inside one block:** t1 reserves 1 to 100, and t2 issues 1000. t1 issues 1, reports the cancellation of 2 before its invoice, and issues 3 and 6. Then 101 to 999 is voidable, and the skipped 4 and 5 are upcoming. With the invoice before its cancellation, both verdicts are the other way around. An invoice for a number in a confirmed filing also makes the numbers after the block voidable.
+   - This isn't bug 1 of the review below, where the gap directly follows the register's last invoice.
+
+### For the owner to decide
+README.md or NOTES.md allows each of these, but each could hurt a user.
+- **A restart alert frees the numbers that a register would go on with.** t1 issues 100 and 101, t2 issues 1000, and t1 sends a late invoice for 98. That counts as a restart, so 102 to 999 can be filed until t1's next invoice. One second invoice for an old number does the same. README.md's "last or highest number" doesn't mention this.
+- **A jump is missed if its first number is voided or only canceled.** t1 issues 1, voids 5000 and issues 5001. There's no alert, and 2 to 4999 is voidable.
+- **A jump into another register's block is only a conflict.** t1 issues 1, t2 reserves 2 to 9999, and t1 issues 5000.
+- **A reinstalled register's restart is missed if 1 has no invoice.** t1 voids 1 and issues 2 to 8, and a new name issues 1 to 8. There are seven duplicates, and no alert.
+- **Releasing a dead register's block as NOTES.md says can void numbers in use.** t1 reserves 1 to 100 and dies, and t2 carries on in the block. Retiring t1 leaves its reservation. Voiding 2 to 100 under its name gives t2's invoices, past and future, a lasting `void` conflict.
+- **A register that announces its block again, with a new time, gets a restart alert,** and a `reservation` conflict on each number that it has issued. Sending those invoices again doesn't clear them.
+- **An old unexplained gap gives no fresh grace.** If t2 issued 1000 a day ago, the numbers that t1 skips on its way there are voidable at its next `SYNC`. README.md gives this limit only for reservations.
+- **One protocol can confirm two filings,** so confirming the wrong one by mistake isn't noticed.
+- **Data from the first version can have a register's next numbers proposed.** t1 issued up to 7 and t2 issued 1001. If t1's first invoice after the upgrade is a late one, 8 to 1000 is voidable.
+
+### What else was tried, and held
+- Data saved by four earlier versions, which had the same listings, repeats and count toward the quota after the upgrade.
+- A disk that refused writes, by a limit on file size, and a data folder that was moved or removed. Writes got `ERR down` and reports went on. Once there was room, writes resumed, and every acknowledged event was there after a kill.
+- 8,000 registers of 800 companies sending 2.4 million invoices at once, all saved in about a minute. A million ranges fit in 64 MB, also after a kill.
+- Filings with a million reservations in them. With 1,990 holders on each range, one `FILE` took 6 seconds, which holds up every other write.
+- The default overdue time with 200,000 recent gaps, ages across a restart, the extremes of `--min-jump`, and the years 0 and 9999.
+- A CPF that begins another company's CNPJ, series `00-0` and `99-999`, two tokens for one company, and tokens that look like HTTP.
+- A silent connection, which prevented its register's `BYE` for five minutes and no longer. Half a line is dropped after 30 seconds, and the connection closed.
+
+A sign-off's 24 hours were only run in the project's own test, on a simulated clock. Memory never ran out.
+
 ## 2027-01-07, at 93d7d63
 Two bugs, both with registers that reserve blocks. None was found in `BYE` itself.
 
