@@ -4,6 +4,7 @@
 The test runner starts this in an empty folder, and sets PROGRAM and PORT. Set SCALE to multiply the
 size of the backlogs.
 """
+import itertools
 import os
 import resource
 import select
@@ -12,6 +13,7 @@ import subprocess
 import threading
 import time
 from concurrent.futures import ThreadPoolExecutor
+from contextlib import contextmanager
 
 PORT = int(os.environ["PORT"])
 SCALE = int(os.environ.get("SCALE", "1"))
@@ -223,6 +225,81 @@ def closing_time():
         server.wait()
 
 
+@contextmanager
+def backlogs(token):
+    """Twelve registers keep sending 1,000 invoices at a time, each in its own series."""
+    done = threading.Event()
+
+    def keep_sending(i):
+        till = Client(f"REGISTER {token} busy-{i}")
+        for first in itertools.count(1, 1_000):
+            lines = [issue(f"55-{i}", number) for number in range(first, first + 1_000)]
+            assert set(till.send(lines)) == {"OK"}
+            if done.is_set():
+                return
+
+    with ThreadPoolExecutor(12) as pool:
+        senders = pool.map(keep_sending, range(12))
+        try:
+            yield
+        finally:
+            done.set()
+        list(senders)
+
+
+def race(staff, filing, rival, line):
+    """Sends a FILE, and the rival's line a millisecond later. Returns the reply to the FILE."""
+    staff.socket.sendall(f"FILE {COMPANY} {filing}\n".encode())
+    time.sleep(0.001)
+    rival.socket.sendall(f"{line}\n".encode())
+    assert rival.read().startswith("OK")
+    return staff.read()
+
+
+def reserved_and_upcoming(series, staff, t1):
+    assert t1.send([f"RESERVE {AT} {series} 1 100", issue(series, 1), "SYNC"]) == ["OK"] * 3
+    return race(staff, f"{series} 2 4", t1, issue(series, 5))
+
+
+def leave_upcoming(series, t1):
+    """Leaves 2 to 999 unexplained, and held back only because t1 would count on into them."""
+    assert t1.send([issue(series, 1), "SYNC"]) == ["OK", "OK"]
+    assert register("t2").send([issue(series, 1_000), "BYE"]) == ["OK jump", "OK"]
+
+
+def unexplained_and_upcoming(series, staff, t1):
+    leave_upcoming(series, t1)
+    return race(staff, f"{series} 2 4", t1, issue(series, 5))
+
+
+def safe_and_quiet(series, staff, t1):
+    assert t1.send([issue(series, 1), issue(series, 5), "SYNC"]) == ["OK"] * 3
+    return staff.send([f"FILE {COMPANY} {series} 2 4"])[0]
+
+
+# Each of these sends a FILE in a new series, and has to get this reply every time.
+BUSY_FILINGS = [
+    (reserved_and_upcoming, "ERR unsafe"),
+    (unexplained_and_upcoming, "ERR unsafe"),
+    (safe_and_quiet, "OK filing=1"),
+]
+
+
+def busy_filings():
+    """A busy store makes changes out of order. Work takes no time in a simulation."""
+    server = start("busy")
+    try:
+        staff, t1, wrong = support(), register("t1"), {}
+        with backlogs("the-neighbor-secret-token"):
+            for model, (attempt, reply) in enumerate(BUSY_FILINGS, 60):
+                replies = [attempt(f"{model}-{i}", staff, t1) for i in range(100)]
+                wrong[attempt.__name__] = len(replies) - replies.count(reply)
+        assert not any(wrong.values()), wrong
+    finally:
+        server.kill()
+        server.wait()
+
+
 def crowded_ranges():
     """One company can't fill the memory by splitting a range that many of its registers hold."""
     server = start("crowded", ["--max-ranges", "50000"], STET_MEMORY="256M")
@@ -303,6 +380,7 @@ def main():
     _, most_files = resource.getrlimit(resource.RLIMIT_NOFILE)
     resource.setrlimit(resource.RLIMIT_NOFILE, (4_400, most_files))
     closing_time()
+    busy_filings()
     crowded_ranges()
     greedy_company()
     full_server()
