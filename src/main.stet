@@ -8,6 +8,8 @@ import server/listener
 import server/saved_state
 import server/saved_state_disk
 import ./access { Access }
+import ./locks
+import ./paperwork
 import ./policy { defaults, ConnectionLimit, Grace, JumpSize, Policy }
 import ./presence { Connections, Presence }
 import ./state { database }
@@ -31,6 +33,15 @@ claim before talk.is_known(register) inside talk.handle_connection {
 claim before talk.respond_to_support inside talk.handle_connection {
   Access.staff_member returned _
 }
+
+// A filing is judged on the data, and on who is online or signed off, as they all stood at one
+// moment. It holds a lock alone from before it asks who they are, and no change is made without a
+// lock. The claims in talk.stet say that each lock is the right company's.
+claim before paperwork.file(_, _, _, _, present) inside locks.alone {
+  any talk.read_present returned found { identical(present, found) }
+}
+
+claim before saved_state.Database.change inside locks.alone, locks.with_others { true }
 
 // Audits invoice numbering for gaps and conflicts.
 data Options is cli.Cli {

@@ -10,6 +10,7 @@ import ./events { Event, Register, Remark }
 import ./filings { Closing, Decision, FilingKey, FilingNumber, Filings, Stamp }
 import ./gaps { Present }
 import ./ids { Series, SeriesKey }
+import ./locks
 import ./paperwork
 import ./policy { Policy }
 import ./presence { Presence, Session }
@@ -17,7 +18,7 @@ import ./protocol { RegisterRequest }
 import ./rejection { Rejection }
 import ./reports
 import ./spans { Range }
-import ./state { State, database }
+import ./state { PositionKey, State, database }
 
 const max_line_size = 1_024
 
@@ -94,6 +95,7 @@ fn serve_register(edit connection: listener.Connection, register: Register, poli
   claim before save(who, _, _) { who == register }
   claim before save_refusal(who, _) { who == register }
   claim before is_known(who) { who == register }
+  claim before locks.with_others(company, _) { company == register.company }
 
   // Only a SYNC puts the register online, and it's offline before any later event is recorded.
   claim before Presence.set_synced_at(_, _, time) {
@@ -302,11 +304,7 @@ fn respond_to_support(line: [u8], staff_member: Str, policy: Policy) -> Text {
       saved = database.state()
       listing(store.read_state(saved, state => reports.answer(state, query, present)))
     }
-    :retire(key) => {
-      database.change(rules.no_caller(), (state, _) => state.retire(key))
-      Log.line("{staff_member} retired {key.2} from series {key.1} of {key.0}")
-      "OK\n"
-    }
+    :retire(key) => retire(key, staff_member)
     :file(series, range) => open_filing(series, range, staff_member, policy)
     :close(key, decision) => close_filing(key, decision, staff_member)
   }
@@ -327,7 +325,17 @@ spec fn is_real(present: Present, policy: Policy) -> Bool {
     and any Clock.now returned now { present.cutoff == now - policy.overdue_after }
 }
 
+fn retire(key: PositionKey, staff: Str) -> Text {
+  claim before locks.with_others(company, _) { company == key.0 }
+
+  database.change(rules.no_caller(), (state, _) => state.retire(key))
+  Log.line("{staff} retired {key.2} from series {key.1} of {key.0}")
+  "OK\n"
+}
+
 fn open_filing(series: SeriesKey, range: Range, staff: Str, policy: Policy) -> Text {
+  claim before locks.alone(company, _) { company == series.0 }
+
   // The reply comes from a change that opened this filing, and that the store has synced.
   claim if succeeds {
     any saved_state.Database<State>.change<FilingNumber>(_, _) returned saved {
@@ -349,6 +357,8 @@ fn open_filing(series: SeriesKey, range: Range, staff: Str, policy: Policy) -> T
 }
 
 fn close_filing(key: FilingKey, decision: Decision, staff: Str) -> Text {
+  claim before locks.with_others(company, _) { company == key.0 }
+
   // The reply comes from a change that closed this filing, and that the store has synced.
   claim if succeeds {
     any saved_state.Database<State>.change<Bool>(_, _) returned saved {

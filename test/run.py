@@ -272,6 +272,11 @@ def unexplained_and_upcoming(series, staff, t1):
     return race(staff, f"{series} 2 4", t1, issue(series, 5))
 
 
+def split_by_a_void(series, staff, t1):
+    leave_upcoming(series, t1)
+    return race(staff, f"{series} 6 8", t1, f"VOID {AT} {series} 5 5")
+
+
 def safe_and_quiet(series, staff, t1):
     assert t1.send([issue(series, 1), issue(series, 5), "SYNC"]) == ["OK"] * 3
     return staff.send([f"FILE {COMPANY} {series} 2 4"])[0]
@@ -281,6 +286,7 @@ def safe_and_quiet(series, staff, t1):
 BUSY_FILINGS = [
     (reserved_and_upcoming, "ERR unsafe"),
     (unexplained_and_upcoming, "ERR unsafe"),
+    (split_by_a_void, "ERR unsafe"),
     (safe_and_quiet, "OK filing=1"),
 ]
 
@@ -295,6 +301,10 @@ def busy_filings():
                 replies = [attempt(f"{model}-{i}", staff, t1) for i in range(100)]
                 wrong[attempt.__name__] = len(replies) - replies.count(reply)
         assert not any(wrong.values()), wrong
+
+        # Nor do the company's own backlogs keep a FILE from its turn.
+        with backlogs("the-company-secret-token"):
+            assert {safe_and_quiet(f"70-{i}", staff, t1) for i in range(20)} == {"OK filing=1"}
     finally:
         server.kill()
         server.wait()
