@@ -13,7 +13,7 @@
 7. Nothing is proposed in a series while a register's rejected event there is outstanding.
 8. However events fall between pages, no listing shows a number twice, and `RANGES` shows every number that it would have shown when its first page was read.
 9. A jump is never shown as explained while a number that it skipped is unexplained.
-10. A filing opens only on numbers that are proposed at that moment.
+10. A filing opens only on numbers that are proposed at that moment, under any load.
 11. No number is in two open filings, or is proposed while it's in one.
 12. An acknowledged `FILE`, `CONFIRM` or `DROP` is never lost, and none removes or hides an invoice.
 13. Only a register's own `BYE` signs it off, and only once every event that it sent before is saved.
@@ -57,6 +57,7 @@
 - Disk, time and connections that haven't signed in have no limit for each company. Retired registers still count toward `--max-registers`.
 - A company's CNPJ or CPF is checked for its form, but not its check digits. An invoice's id isn't compared with its number.
 - A filing has up to 10,000 numbers, and each series numbers its filings from 1. A filing's number of 0 is malformed.
+- A `FILE` waits for its company's changes that are under way, and is then judged on the data, and on who is online or signed off, at that moment. That company's later events, refusals and staff changes wait until it's saved. A sign-in or a hang-up after that moment doesn't stop it.
 - An open filing changes no status or age. Its overdue numbers are in `GAPS` with `filing=`, and the rest of their gap is held back as the whole of it would be.
 - A new `RESERVE`, `ISSUE` or `CANCEL` contests every open filing that it touches, for good, and the first register to do so is kept. A `VOID`, a repeat or a rejected event doesn't.
 - Confirming a filing voids all of its numbers. It ends every reservation of them, or none if the filing is contested. No contest, offline register, refusal or quota prevents it, so it may leave a company over its quota of ranges.

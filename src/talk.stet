@@ -230,13 +230,15 @@ fn save_alone(register: Register, event: Event, policy: Policy) -> Text {
 }
 
 fn save_refusal(register: Register, series: Series) {
-  database.change(rules.no_caller(), (state, tx) => {
-    claim state.refusals.row((register.company, series, register.name)) is not none
-    claim every other: SeriesKey {
-      other.0 == register.company or state.is_same_in(old state, other)
-    }
+  locks.with_others(register.company, () => {
+    database.change(rules.no_caller(), (state, tx) => {
+      claim state.refusals.row((register.company, series, register.name)) is not none
+      claim every other: SeriesKey {
+        other.0 == register.company or state.is_same_in(old state, other)
+      }
 
-    events.record_refusal(edit state, register, series, tx.now)
+      events.record_refusal(edit state, register, series, tx.now)
+    })
   })
 }
 
@@ -252,12 +254,14 @@ fn save(register: Register, batch: [Event], policy: Policy) -> Text {
     }
   }
 
-  acknowledgments(database.change(rules.no_caller(), (state, tx) => {
-    claim every series: SeriesKey {
-      series.0 == register.company or state.is_same_in(old state, series)
-    }
+  acknowledgments(locks.with_others(register.company, () => {
+    database.change(rules.no_caller(), (state, tx) => {
+      claim every series: SeriesKey {
+        series.0 == register.company or state.is_same_in(old state, series)
+      }
 
-    events.record_all(edit state, register, batch, tx.now, policy)
+      events.record_all(edit state, register, batch, tx.now, policy)
+    })
   }))
 }
 
@@ -328,7 +332,10 @@ spec fn is_real(present: Present, policy: Policy) -> Bool {
 fn retire(key: PositionKey, staff: Str) -> Text {
   claim before locks.with_others(company, _) { company == key.0 }
 
-  database.change(rules.no_caller(), (state, _) => state.retire(key))
+  locks.with_others(key.0, () => {
+    database.change(rules.no_caller(), (state, _) => state.retire(key))
+  })
+
   Log.line("{staff} retired {key.2} from series {key.1} of {key.0}")
   "OK\n"
 }
@@ -346,11 +353,13 @@ fn open_filing(series: SeriesKey, range: Range, staff: Str, policy: Policy) -> T
     }
   }
 
-  // Changes are made in the order that they're asked for, and nothing waits before this one is. So
-  // it comes after an online or signed-off register's last event, and before its next.
-  present = read_present(policy)
-  number = database.change(rules.no_caller(), (state, tx) => {
-    paperwork.file(edit state, series, range, Stamp { staff, at: tx.now }, present)
+  // However long the change waits for its turn, it finds the company's data just as it was when
+  // `present` was read.
+  number = locks.alone(series.0, () => {
+    present = read_present(policy)
+    database.change(rules.no_caller(), (state, tx) => {
+      paperwork.file(edit state, series, range, Stamp { staff, at: tx.now }, present)
+    })
   })
 
   "OK filing={number}\n"
@@ -368,8 +377,10 @@ fn close_filing(key: FilingKey, decision: Decision, staff: Str) -> Text {
     }
   }
 
-  is_new = database.change(rules.no_caller(), (state, tx) => {
-    paperwork.close(edit state, key, Closing { decision, stamp: Stamp { staff, at: tx.now } })
+  is_new = locks.with_others(key.0, () => {
+    database.change(rules.no_caller(), (state, tx) => {
+      paperwork.close(edit state, key, Closing { decision, stamp: Stamp { staff, at: tx.now } })
+    })
   })
 
   if is_new { "OK\n" } else { "OK repeat\n" }
