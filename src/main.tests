@@ -875,6 +875,73 @@ test "a register's next numbers aren't proposed after it sends a late invoice" {
   })
 }
 
+// Starts a server where gaps are overdue at once, and signs in t1 and t2.
+fn with_two_tills(scenario: fn()) {
+  with_server(() => {
+    start(eager)
+    for register in ["t1", "t2"] { connect(register) }
+    scenario()
+  })
+}
+
+fn gaps_once_synced() -> List<Text> {
+  for register in ["t1", "t2"] { sync(register) }
+  gaps()
+}
+
+test "the numbers after a register's block aren't proposed after it sends a late invoice" {
+  with_two_tills(() => {
+    _ = report("t1", ["ISSUE 1 k1", "ISSUE 3 k3", "RESERVE 4 10", "ISSUE 4 k4"])
+    _ = issue("t2", [1000])
+    _ = issue("t1", [2])
+    held_back: List<Text> = [
+      "5 10 pending reserved=t1 upcoming=t1",
+      "11 999 unexplained upcoming=t1",
+    ]
+    expect gaps_once_synced() == held_back and submit("FILE 11 999") == "ERR unsafe"
+
+    start(eager)
+    for register in ["t1", "t2"] {
+      scenarios.close(register)
+      connect(register)
+    }
+
+    expect gaps_once_synced() == held_back and submit("FILE 11 999") == "ERR unsafe"
+    _ = report("t1", ["VOID 5 10"])
+    expect gaps_once_synced() == ["11 999 unexplained upcoming=t1"]
+    expect submit("RETIRE t1") == "OK" and gaps() == ["11 999 unexplained voidable"]
+  })
+}
+
+test "the numbers after a register's block aren't proposed once it's back from a jump" {
+  with_two_tills(() => {
+    _ = report("t1", ["RESERVE 1 3", "ISSUE 1 k1", "ISSUE 5000 k5000"])
+    expect gaps_once_synced() == ["2 3 pending reserved=t1 voidable", "4 4999 unexplained voidable"]
+    _ = issue("t1", [2])
+    expect gaps_once_synced()
+      == ["3 3 pending reserved=t1 upcoming=t1", "4 4999 unexplained upcoming=t1"]
+
+    _ = issue("t1", [3])
+    expect gaps_once_synced() == ["4 4999 unexplained upcoming=t1"]
+    expect submit("FILE 4 4999") == "ERR unsafe"
+    expect list("REGISTERS") == ["t1 online claimed=5000 issued=3"]
+
+    _ = issue("t1", [5001])
+    expect gaps_once_synced() == ["4 4999 unexplained voidable"]
+  })
+}
+
+test "it doesn't matter to a block's gaps if a cancellation comes before its invoice" {
+  with_two_tills(() => {
+    _ = report("t1", ["RESERVE 1 100"])
+    _ = issue("t2", [1000])
+    (first, second) = each(("ISSUE 2 k2", "CANCEL 2 k2"), ("CANCEL 2 k2", "ISSUE 2 k2"))
+    _ = report("t1", ["ISSUE 1 k1", first, second, "ISSUE 3 k3", "ISSUE 6 k6"])
+    expect gaps_once_synced()[1..]
+      == ["7 100 pending reserved=t1 upcoming=t1", "101 999 unexplained upcoming=t1"]
+  })
+}
+
 test "a block that a register reserves on coming back from a jump isn't proposed" {
   with_server(() => {
     connect("till")
