@@ -368,6 +368,10 @@ fn Follower.restart(self, step: Step) -> Slip? {
 // The highest number that the register has issued since its last restart, or 0.
 fn Follower.highest(self, who: Who) -> Int { @issued_since_restart.get(who)?.max() else 0 }
 
+fn Follower.latest_reservation(self, who: Who) -> Range? {
+  @history.last_where(step => step.who == who and step.deed is :reserve(_, _))?.range()
+}
+
 fn Follower.reuse(self, step: Step) -> Slip? {
   :issue(to, paper) = step.deed else return none
   is_own = @history.any(earlier => {
@@ -492,7 +496,12 @@ test "alerts, positions and ages are as the model says" (steps: List<Step>, min_
 // The numbers that a register comes to if it counts on, past any that are voided or canceled.
 fn Follower.next_numbers(self, who: Who) -> List<Int> {
   position = @positions.get(who) else return []
-  [Int(position.claimed), @highest(who)].filter(number => number > 0).map(number => {
+  var starts: List<Int> = [position.claimed, @highest(who)]
+  if @latest_reservation(who) is some(block) and (position.issued else 0) <= block.last {
+    starts.push(block.last)
+  }
+
+  starts.filter(number => number > 0).map(number => {
     var next = number + 1
     while next <= 12 and expected(@history, next).status is :voided | :canceled { next += 1 }
 

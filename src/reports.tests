@@ -267,6 +267,48 @@ test "the number that a register will use next is never proposed" (turns: List<T
   }
 }
 
+// What a register that works through blocks does next. Most of these put an invoice out of order.
+type Habit = issues | voids | keeps_back | sends_late | cancels_first | issues_twice | jumps
+
+// Whenever its block is used up, the register reserves its next number and the extra ones after it.
+test "the number after a register's block isn't proposed, in whatever order it reports" (
+  habits: List<(Habit, Extra)>,
+) {
+  var shops = Shops {}, next = 4, block_end = 3, kept: List<Small> = [2], is_away = false
+  for (who, number) in [(Who.ann, 1), (:ann, 3), (:bob, 16)] {
+    for deed in [Deed.issue(number), :catch_up] { shops.play(Step { site: :receipts, who, deed }) }
+  }
+
+  for (habit, extra) in habits {
+    var deeds = List<Deed>()
+    if next > block_end {
+      block_end = next + extra
+      if block_end >= 14 { break }
+      deeds.push(:reserve(next, block_end))
+    }
+
+    match habit {
+      :issues => deeds.push(:issue(next))
+      :voids => deeds.push(:void(next))
+      :keeps_back => kept.push(next)
+      :sends_late => if kept.pop() is some(number) { deeds.push(:issue(number)) }
+      :cancels_first => deeds.append([:cancel(next), :issue(next)])
+      :issues_twice => deeds.append([:issue(next), :issue(next)])
+      :jumps => deeds.push(:issue(15))
+    }
+
+    if habit is not :sends_late | :jumps { next += 1 }
+    for deed in deeds + [Deed.catch_up] {
+      shops.play(Step { site: :receipts, who: :ann, deed })
+      if deed is :issue(number) { is_away = number == 15 }
+    }
+
+    // Until it's back from a jump, it seems to have left its block for good.
+    proposed = numbers_in(shops.list(:candidates(ids.everything)))
+    expect is_away or not proposed.has((series_of(:receipts), block_end + 1))
+  }
+}
+
 type Grace = Int where 0 <= it <= 20
 
 test "every overdue gap is listed, and the voidable ones are proposed" (
