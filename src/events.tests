@@ -440,7 +440,14 @@ fn Follower.follow(edit self, step: Step, now: Moment, min_jump: Int) -> Slip? {
       was?.issued
     }
 
-    @positions.put(step.who, Position { claimed, issued, highest: @highest(step.who) })
+    block = if step.deed is :reserve(_, _) {
+      some(step.range())
+    } else {
+      @latest_reservation(step.who)
+    }
+
+    highest = @highest(step.who)
+    @positions.put(step.who, Position { claimed, issued, highest, block_end: block?.last })
   }
 
   @history.push(step)

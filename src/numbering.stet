@@ -13,8 +13,9 @@ pub data Position {
   claimed: Number,  // The last that it reserved, or issued without a reservation.
   // Its last invoice, unless it has since gone back to reserve from there or below.
   issued: Number?,
-  is_retired: Bool = false,  // Support staff have said that it no longer uses the series.
-  highest: Int = 0,          // The highest that it has issued since its last restart, or 0.
+  is_retired: Bool = false,   // Support staff have said that it no longer uses the series.
+  highest: Int = 0,           // The highest that it has issued since its last restart, or 0.
+  block_end: Number? = none,  // The end of its latest reservation, whatever it has issued since.
 }
 
 // A register reserves some numbers, or issues one.
@@ -56,6 +57,8 @@ pub fn follow(
   }
 
   claim some(result.0.claimed) == if is_held { position?.claimed } else { some(move.range.last) }
+  claim result.0.block_end
+    == if move.is_issue { position?.block_end } else { some(move.range.last) }
 
   // No invoice from before a reservation makes it seem that the register has got past that block.
   claim if not move.is_issue and result.0.issued is some(number) { number < target }
@@ -124,11 +127,12 @@ pub fn follow(
   // A restart is reported once, and not for each number that the register then reuses.
   highest = if slip?.kind == :restart { 0 } else { position?.highest else 0 }
   if move.is_issue {
-    return (Position { claimed, issued: to, highest: max(highest, to) }, slip)
+    block_end = position?.block_end
+    return (Position { claimed, issued: to, highest: max(highest, to), block_end }, slip)
   }
 
   issued = if position?.issued is some(number) and number < to { some(number) } else { none }
-  (Position { claimed, issued, highest }, slip)
+  (Position { claimed, issued, highest, block_end: move.range.last }, slip)
 }
 
 // Judges a reservation, or an invoice for a number that the register doesn't hold.

@@ -76,13 +76,16 @@ fn Member.may_have_unsent_events(self) -> Bool {
   not @is_online and not @is_signed_off and not @position.is_retired
 }
 
-// A register works upward through what it has reserved, and then goes on from its last number, or
-// from its highest if the last was a late invoice. It passes over any that are spent.
+// A register works upward through what it has reserved, and then goes on from its last number. If
+// an invoice was out of order, it may go on from its highest instead, or from the end of its latest
+// block. It passes over any that are spent.
 fn Member.is_heading_for(self, gap: Prospect) -> Bool {
   facts = gap.span.facts
   if facts.holders.is_empty() {
+    follows_block =
+      @position.block_end is some(end) and (@position.issued else 0) <= end and gap.follows(end)
     return not @position.is_retired
-      and (gap.follows(@position.claimed) or gap.follows(@position.highest))
+      and (gap.follows(@position.claimed) or gap.follows(@position.highest) or follows_block)
   }
 
   // A high invoice alone isn't enough, since the register may have a lower block still to come.
@@ -158,12 +161,15 @@ spec fn is_online(name: RegisterName, members: [Member]) -> Bool {
 }
 
 pub spec fn is_upcoming(gap: Prospect, member: Member) -> Bool {
-  Position { claimed, issued, is_retired, highest } = member.position
+  Position { claimed, issued, is_retired, highest, block_end } = member.position
   last = gap.last
   if gap.span.facts.holders.size == 0 {
     not is_retired
       and (gap.spent_from <= claimed + 1 <= last
-        or (highest > 0 and gap.spent_from <= highest + 1 <= last))
+        or (highest > 0 and gap.spent_from <= highest + 1 <= last)
+        or (block_end is some(end)
+          and gap.spent_from <= end + 1 <= last
+          and not (issued is some(number) and number > end)))
   } else {
     gap.span.facts.holders.has(member.name) and (claimed <= last or (issued else 0) <= last)
   }
