@@ -678,7 +678,30 @@ test "an invoice with a malformed time holds back its series until it's sent pro
   })
 }
 
-test "a rejected line holds nothing back unless it's an event in that series" {
+test "any rejected line that names a series holds it back, until the invoice is sent properly" {
+  with_issued([1, 5], () => {
+    (line, reply) = each(
+      (concat(["ISSUE 2027-01-07 12:00:00Z 65-1 3 k3"]), "ERR bad"),
+      (concat(["ISSUE 65-1 3 k3"]), "ERR bad"),
+      (concat(["SYNC {noon} 65-1"]), "ERR bad"),
+      (concat(["issue 2027-01-07T12:00:00Z 65-1 3 k3"]), "ERR unknown"),
+      (concat([event("ISSUE 3 k"), [0xe9]]), "ERR unknown"),
+      (concat([event("ISSUE 3 k"), [0xff]]), "ERR unknown"),
+      (concat([event("SELL 3 k3")]), "ERR unknown"),
+    )
+    expect write_bytes("t1", concat([line, "\n"]), 10s).bytes().utf8_lossy() == "{reply}\n"
+    scenarios.close("t1")
+    connect("t1")
+    sync("t1")
+    expect gaps() == ["2 4 unexplained refused=t1"] and submit("FILE 2 4") == "ERR unsafe"
+
+    expect issue("t1", [3]) == "OK"
+    sync("t1")
+    expect list("CANDIDATES") == ["2 2"]
+  })
+}
+
+test "a rejected line holds nothing back if it's too long, or is for another series or none" {
   with_server(() => {
     start(eager)
     for register in ["t1", "t2"] { connect(register) }
@@ -686,11 +709,9 @@ test "a rejected line holds nothing back unless it's an event in that series" {
     (line, reply) = each(
       (concat(["ISSUE noon 65-2 3 k3"]), "ERR bad"),
       (concat(["ISSUE {noon} 65 3 k3"]), "ERR bad"),
-      (concat(["ISSUE 65-1 3 k3"]), "ERR bad"),
-      (concat(["SYNC {noon} 65-1"]), "ERR bad"),
+      (concat(["ISSUE 65-1 65-2 3 k3"]), "ERR bad"),
       (concat([event("ISSUE 3 k3").pad_end(1_025)]), "ERR bad"),
-      (concat([event("ISSUE 3 k"), [0xff]]), "ERR unknown"),
-      (concat([event("SELL 3 k3")]), "ERR unknown"),
+      (concat(["HELLO"]), "ERR unknown"),
     )
     expect write_bytes("t2", concat([line, "\n"]), 10s).bytes().utf8_lossy() == "{reply}\n"
     sync("t1")
