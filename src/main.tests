@@ -31,8 +31,8 @@ fn send(connection: Str, lines: Str) -> Text {
 }
 
 // Expects the server to answer these lines with `reply`, and then to close the connection.
-fn expect_last_reply(connection: Str, lines: Str, reply: Str) {
-  received = write_bytes(connection, "{lines}\n", 10s)
+fn expect_last_reply(connection: Str, lines: [u8], reply: Str) {
+  received = write_bytes(connection, concat([lines, "\n"]), 10s)
   expect received.bytes().utf8_lossy() == "{reply}\n" and received.is_closed()
   scenarios.close(connection)
 }
@@ -689,8 +689,7 @@ test "any rejected line that names a series holds it back, until the invoice is 
       (concat([event("ISSUE 3 k"), [0xff]]), "ERR unknown"),
       (concat([event("SELL 3 k3")]), "ERR unknown"),
     )
-    expect write_bytes("t1", concat([line, "\n"]), 10s).bytes().utf8_lossy() == "{reply}\n"
-    scenarios.close("t1")
+    expect_last_reply("t1", line, reply)
     connect("t1")
     sync("t1")
     expect gaps() == ["2 4 unexplained refused=t1"] and submit("FILE 2 4") == "ERR unsafe"
@@ -780,19 +779,38 @@ test "nothing that the server was told is in use is proposed, whatever it answer
   })
 }
 
-// What may be wrong with a line that still begins with a command, some time and a series.
-type Flaw = time | number | last_word | extra_word | one_word_short | two_words_short
+// What may be wrong with an event whose line still names its series.
+table Flaw        | reply: Str {
+  time            | "ERR bad"
+  split_time      | "ERR bad"
+  no_time         | "ERR bad"
+  number          | "ERR bad"
+  last_word       | "ERR bad"
+  extra_word      | "ERR bad"
+  one_word_short  | "ERR bad"
+  two_words_short | "ERR bad"
+  lowercase       | "ERR unknown"
+  no_command      | "ERR unknown"
+  not_text        | "ERR unknown"
+}
 
-fn flawed_event(deed: Deed, number: Int, flaw: Flaw) -> Text {
+fn flawed_event(deed: Deed, number: Int, flaw: Flaw) -> List<u8> {
   command = deed.name.upper_ascii()
-  match flaw {
+  line = match flaw {
     :time => "{command} noon 65-1 {number} {number}"
+    :split_time => "{command} {noon.replace("T", " ")} 65-1 {number} {number}"
+    :no_time => "{command} 65-1 {number} {number}"
     :number => event("{command} #{number} {number}")
     :last_word => event("{command} {number} {number}!")
     :extra_word => event("{command} {number} {number} x")
     :one_word_short => event("{command} {number}")
     :two_words_short => event(command)
+    :lowercase => event("{deed.name} {number} {number}")
+    :no_command => "{noon} 65-1 {number} {number}"
+    :not_text => return concat([event("{command} {number} {number}"), [0xe9]])
   }
+
+  line.into_bytes()
 }
 
 type Attempts = List<(Till, Deed, Flaw?)> where it.size <= 8
@@ -812,7 +830,7 @@ test "a gap is proposed exactly when no register has a malformed event outstandi
     for i, (who, deed, flaw) in attempts {
       number = 10 + i
       if flaw is some(kind) {
-        expect_last_reply(who.name, flawed_event(deed, number, kind), "ERR bad")
+        expect_last_reply(who.name, flawed_event(deed, number, kind), kind.reply)
         outstanding.add(who)
         connect(who.name)
       } else {

@@ -43,6 +43,13 @@ pub fn parse_register_request(line: [u8]) -> RegisterRequest {
 
 // Returns the series that an event's line names, whatever is wrong with its other arguments.
 pub fn series_of_event(line: [u8]) -> Series? {
+  // No series is overlooked, wherever it stands and whatever is around it.
+  claim every word in line.words().list() {
+    if word.utf8() is some(text) and ids.parse_series(text) is not none {
+      succeeds and result is not none
+    }
+  }
+
   match words(line) {
     ["ISSUE" | "CANCEL" | "RESERVE" | "VOID", _, series, ..] => ids.parse_series(series)
     else => none

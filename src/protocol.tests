@@ -23,6 +23,24 @@ test "an event with any part wrong is refused" {
 
 expect parse_register_request([0xff]) fails Rejection.unknown
 
+type Word = series(Series) | command | junk(List<u8>)
+
+test "a line's series is its third word, or else the first that's a series" (parts: List<Word>) {
+  var line = List<u8>(), expected: Series? = none
+  for i, part in parts {
+    match part {
+      :series(series) => {
+        line.extend("{series}\t")
+        if i == 2 or expected is none { expected = series }
+      }
+      :command => line.extend("ISSUE  ")
+      :junk(bytes) => line.append(concat([bytes.filter(byte => not byte.is_space()), "? "]))
+    }
+  }
+
+  expect series_of_event(line) == expected
+}
+
 test "a support request with any part wrong is refused" {
   line = each(
     "RETIRE {company} 65-1",

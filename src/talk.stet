@@ -157,8 +157,8 @@ fn is_known(register: Register) -> Bool {
 fn parse_or_refuse(line: [u8], register: Register, session: Session) -> RegisterRequest {
   claim if succeeds { protocol.parse_register_request(line) returned result }
 
-  // A malformed event that names a series is only rejected once its refusal is on disk.
-  claim if fails Rejection(:bad) and protocol.series_of_event(line) returns some(series) {
+  // A line that names a series is only rejected, for whatever reason, once its refusal is on disk.
+  claim if fails Rejection(_) and protocol.series_of_event(line) returns some(series) {
     save_refusal(register, series) returned _
   }
 
