@@ -10,7 +10,7 @@
 4. Different invoices that claim one number are both kept, and the number is flagged.
 5. An event that was acknowledged is never lost, and sending it again changes nothing.
 6. A register writes only to its own company's series, and only support staff read reports, or open and close filings.
-7. Nothing is proposed in a series while a register's rejected event there is outstanding.
+7. Nothing is proposed in a series while a register's rejected line there is outstanding.
 8. However events fall between pages, no listing shows a number twice, and `RANGES` shows every number that it would have shown when its first page was read.
 9. A jump is never shown as explained while a number that it skipped is unexplained.
 10. A filing opens only on numbers that are proposed at that moment, under any load.
@@ -45,7 +45,8 @@
 - A reserved gap is upcoming if its holder hasn't gone past it. It has gone past once its last invoice and its last claimed number are both higher.
 - When a register reserves from its last invoice's number or below, that invoice no longer says where it is. `REGISTERS` shows no `issued=` until its next, which is judged as a first invoice.
 - A register with several connections is online only if all of them have synced, and it has to sync again after one closes. Every register is offline after the server restarts.
-- An event that got `ERR quota` or `ERR wide`, or `ERR bad` with a valid series as its third word, is outstanding until that register's next new event in the series is saved, or it's retired. A repeat or a `SYNC` doesn't end that.
+- A refusal is an event that got `ERR quota` or `ERR wide`, or any line from a signed-in register that got `ERR bad` or `ERR unknown`, isn't too long, and has a valid series as one of its words. Its series is the third word if that's valid, and otherwise the first that is.
+- A refusal is outstanding until that register's next new event in the series is saved, or it's retired. A repeat or a `SYNC` doesn't end that.
 - `REGISTERS` doesn't list a register whose only events in a series were refused. `GAPS` names one refused register at a time.
 - A retired register is back in use once it reserves or issues another number in that series.
 - Neighboring lines of `RANGES`, `GAPS` or `CONFLICTS` may have the same status, if they differ in age or in how many invoices they have.

@@ -1597,11 +1597,19 @@ test "a sign-off ends when the server restarts" {
 
 test "a BYE with arguments, or from anyone but a register, signs nothing off" {
   with_unsynced([1, 5], () => {
-    expect_last_reply("t1", each("BYE now", "BYE {noon} 65-1"), "ERR bad")
+    expect_last_reply("t1", each("BYE now", "BYE {noon} 65-2"), "ERR bad")
     expect_last_reply("stranger", "BYE", "ERR denied")
     expect send("bia", "SUPPORT the-colleague-secret-token\nBYE") == "OK\nERR unknown"
     expect send("bia", "GAPS").ends_with(" offline=t1")
     expect_plainly_offline()
+  })
+}
+
+test "a BYE that names a series signs nothing off, and is a refusal there" {
+  with_unsynced([1, 5], () => {
+    expect_last_reply("t1", "BYE {noon} 65-1", "ERR bad")
+    expect gaps() == ["2 4 unexplained refused=t1"] and submit("FILE 2 4") == "ERR unsafe"
+    expect list("REGISTERS") == ["t1 offline claimed=5 issued=5"]
   })
 }
 

@@ -41,19 +41,17 @@ pub fn parse_register_request(line: [u8]) -> RegisterRequest {
   }
 }
 
-// Returns the series that an event's line names, whatever is wrong with its other arguments.
-pub fn series_of_event(line: [u8]) -> Series? {
+// Returns the series that a line names, whatever is wrong with the rest of it. An event's series is
+// its third word, so that one is preferred.
+pub fn series_named_in(line: [u8]) -> Series? {
   // No series is overlooked, wherever it stands and whatever is around it.
   claim every word in line.words().list() {
-    if word.utf8() is some(text) and ids.parse_series(text) is not none {
-      succeeds and result is not none
-    }
+    if word.utf8() is some(text) and ids.parse_series(text) is not none { result is not none }
   }
 
-  match words(line) {
-    ["ISSUE" | "CANCEL" | "RESERVE" | "VOID", _, series, ..] => ids.parse_series(series)
-    else => none
-  }
+  named = line.words().list().map(word => ids.parse_series(try word.utf8()))
+  if named is [_, _, some(third), ..] { return third }
+  named.filter_map(series => series).first()
 }
 
 fn parse_invoice_event(action: Action, arguments: [Str]) -> Event {

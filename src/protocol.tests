@@ -38,7 +38,7 @@ test "a line's series is its third word, or else the first that's a series" (par
     }
   }
 
-  expect series_of_event(line) == expected
+  expect series_named_in(line) == expected
 }
 
 test "a support request with any part wrong is refused" {

@@ -158,14 +158,14 @@ fn parse_or_refuse(line: [u8], register: Register, session: Session) -> Register
   claim if succeeds { protocol.parse_register_request(line) returned result }
 
   // A line that names a series is only rejected, for whatever reason, once its refusal is on disk.
-  claim if fails Rejection(_) and protocol.series_of_event(line) returns some(series) {
+  claim if fails Rejection(_) and protocol.series_named_in(line) is some(series) {
     save_refusal(register, series) returned _
   }
 
-  protocol.parse_register_request(line) catch :bad {
+  protocol.parse_register_request(line) catch reason {
     session.mark_busy()
-    if protocol.series_of_event(line) is some(series) { save_refusal(register, series) }
-    fail Rejection.bad
+    if protocol.series_named_in(line) is some(series) { save_refusal(register, series) }
+    fail reason
   }
 }
 
