@@ -472,6 +472,34 @@ test "a register that starts over is told from one that sends its events again" 
   })
 }
 
+test "a duplicate inside a block isn't a restart, and what's skipped after it can be filed" {
+  with_two_tills(() => {
+    _ = report("t1", ["RESERVE 1 100", "ISSUE 1 k1", "ISSUE 2 k2"])
+    expect report("t1", ["ISSUE 2 again"]) == "OK conflict"
+    _ = issue("t1", [3, 6])
+    expect list("ALERTS") == []
+    expect gaps_once_synced()
+      == ["4 5 pending reserved=t1 voidable", "7 100 pending reserved=t1 upcoming=t1"]
+    expect submit("FILE 4 5") == "OK filing=1"
+  })
+}
+
+test "going back to the start of a block is a restart, from the block's end" {
+  with_two_tills(() => {
+    _ = report("t1", ["RESERVE 1 100", "ISSUE 1 k1", "ISSUE 2 k2", "ISSUE 3 k3"])
+    expect report("t1", ["ISSUE 1 a", "ISSUE 2 b"]) == "OK conflict restart\nOK conflict"
+    expect list("ALERTS") == ["restart t1 100 1 {noon}"]
+  })
+}
+
+test "counting on into another register's number, between two blocks, isn't a restart" {
+  with_two_tills(() => {
+    _ = report("t1", ["RESERVE 1 2", "RESERVE 5 6"])
+    _ = report("t2", ["ISSUE 3 theirs"])
+    expect issue("t1", [1, 2, 3]) == "OK\nOK\nOK conflict" and list("ALERTS") == []
+  })
+}
+
 // ## Online and offline
 
 test "a register is online from a SYNC until its next event" {
@@ -976,8 +1004,11 @@ test "it doesn't matter to a block's gaps if a cancellation comes before its inv
     _ = issue("t2", [1000])
     (first, second) = each(("ISSUE 2 k2", "CANCEL 2 k2"), ("CANCEL 2 k2", "ISSUE 2 k2"))
     _ = report("t1", ["ISSUE 1 k1", first, second, "ISSUE 3 k3", "ISSUE 6 k6"])
-    expect gaps_once_synced()[1..]
-      == ["7 100 pending reserved=t1 upcoming=t1", "101 999 unexplained upcoming=t1"]
+    expect gaps_once_synced() == [
+      "4 5 pending reserved=t1 voidable",
+      "7 100 pending reserved=t1 upcoming=t1",
+      "101 999 unexplained upcoming=t1",
+    ]
   })
 }
 
