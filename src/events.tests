@@ -588,6 +588,36 @@ test "a lone register's invoice is a jump exactly if it skips enough numbers, of
     == if skipped >= min_jump { [Slip { kind: :jump, from, to }] } else { [] }
 }
 
+// Ann works upward through her block, by strides that may be 0, while Bob may take any number.
+test "a register that never goes back gets no restart, and all that it skips is proposed" (
+  turns: List<(Extra, Bool, Small?)>,
+) {
+  var state =
+    state_after([Deed.reserve(1, 12), :issue(1, :x)].map(deed => Step { who: :ann, deed }))
+  var number = 1
+  for (stride, is_canceled_first, taken) in turns {
+    if number + stride > 12 { break }
+    number += stride
+    if taken is some(other) {
+      _ = run(edit state, Step { who: :bob, deed: :issue(other, :y) })
+    }
+
+    paper: Paper = if stride == 0 { :y } else { :x }
+    if is_canceled_first {
+      _ = run(edit state, Step { who: :ann, deed: :cancel(number, paper) })
+    }
+
+    expect not run(edit state, Step { who: :ann, deed: :issue(number, paper) }).has(:restart)
+  }
+
+  online = Set.of(Who.all.map(who => Register { company, name: who.name }))
+  present = Present { online, cutoff: Moment.epoch() }
+  for span in state.tracker.spans.all().values().filter(it => it.facts.status() is :pending) {
+    is_skipped = span.range.last < number
+    expect gaps.proposes_all(state, (company, series), span.range, present) == is_skipped
+  }
+}
+
 type Fate = issued | canceled | voided | lost
 
 // A register counts up from `start`, with a number for each fate. Unless `block` is 0, it reserves

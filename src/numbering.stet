@@ -113,6 +113,12 @@ pub fn follow(
     result.1 is none or move.is_reissue
   }
 
+  // Whatever it has reserved, an invoice that isn't below its last is never a restart, unless it
+  // has moved on to a number that it has used before.
+  claim if move.is_issue and position?.issued is some(last) and target >= last {
+    result.1?.kind != :restart or (move.is_reissue and target > last)
+  }
+
   to = move.range.first
   (claimed, found) = if position is some(was)
       and move.is_issue
