@@ -39,10 +39,11 @@
 - If a register's first invoice jumps over its own reservations, the alert goes from where those begin. They're traced back about 10,000 numbers at most.
 - A jump is shown as explained exactly when no number strictly between the alert's two is unexplained, or pending for that register. A restart never is.
 - A restart is a register going back to a number that has another invoice, or to below the lowest seen with a hole in between. A new register that begins at 1 is judged as if it came from the highest number. Going back to fill a gap isn't a restart, and nor is issuing a number that the register holds.
+- Going back is reserving or issuing below the register's last claimed number, which the alert goes from. But an invoice at or above its last invoice isn't going back. Its last invoice is the one that `REGISTERS` shows as `issued=`, if any.
 - It's a restart all the same if a register issues a second invoice for one of its own numbers, other than its last, below the highest that it has issued since its last restart. The alert goes from that highest number. Only 100 of a number's invoices are looked at for this.
 - An unexplained gap is upcoming if it follows an unretired register's last claimed number, the highest that it has issued since its last restart, or the end of its latest reservation unless its last invoice is above that end. Voided or canceled numbers may lie between.
 - A position that was saved without its highest number gets one at the register's next invoice. One that was saved without its latest reservation has none until the register's next.
-- A reserved gap is upcoming if its holder hasn't gone past it. It has gone past once its last invoice and its last claimed number are both higher.
+- A reserved gap is upcoming if its holder hasn't gone past it. It has gone past once its last invoice is higher, and so is either its last claimed number or the end of its latest reservation.
 - When a register reserves from its last invoice's number or below, that invoice no longer says where it is. `REGISTERS` shows no `issued=` until its next, which is judged as a first invoice.
 - A register with several connections is online only if all of them have synced, and it has to sync again after one closes. Every register is offline after the server restarts.
 - A refusal is an event that got `ERR quota` or `ERR wide`, or any line from a signed-in register that got `ERR bad` or `ERR unknown`, isn't too long, and has a valid series as one of its words. Its series is the third word if that's valid, and otherwise the first that is.

@@ -358,7 +358,8 @@ fn Follower.restart(self, step: Step) -> Slip? {
     else => false
   })
 
-  if to < from and (is_taken or last + 1 < seen.first) {
+  goes_on = step.deed is :issue(_, _) and @positions.get(step.who)?.issued is some(it) and it <= to
+  if to < from and not goes_on and (is_taken or last + 1 < seen.first) {
     Slip { kind: :restart, from, to }
   } else {
     none

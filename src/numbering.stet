@@ -167,6 +167,9 @@ fn slip_to_unheld(
 fn restart(seen: Range, position: Position?, move: Move) -> Slip? {
   to = move.range.first
 
+  // Its last claimed number may be the end of a block that it's still working through.
+  if move.is_issue and position?.issued is some(last) and to >= last { return none }
+
   // A register that has been reinstalled may come back under a new name.
   from = if position is none and to == 1 { seen.last } else { try position?.claimed }
   is_far_below = move.range.last < seen.first - 1
@@ -271,6 +274,7 @@ spec fn starts_over(ranges: Tracker, series: SeriesKey, position: Position?, mov
   seen = ranges.summaries.row(series)?.seen else return false
   goes_back = match position {
     some(was) => move.range.first < was.claimed
+      and if move.is_issue and was.issued is some(last) { move.range.first < last }
     none => move.range.first == 1 and seen.last > 1
   }
 

@@ -89,7 +89,8 @@ fn Member.is_heading_for(self, gap: Prospect) -> Bool {
   }
 
   // A high invoice alone isn't enough, since the register may have a lower block still to come.
-  has_passed = @position.issued is some(number) and min(number, @position.claimed) > gap.last
+  reach = max(Int(@position.claimed), @position.block_end else 0)
+  has_passed = @position.issued is some(number) and min(number, reach) > gap.last
   facts.holders.has(@name) and not has_passed
 }
 
@@ -171,6 +172,7 @@ pub spec fn is_upcoming(gap: Prospect, member: Member) -> Bool {
           and gap.spent_from <= end + 1 <= last
           and not (issued is some(number) and number > end)))
   } else {
-    gap.span.facts.holders.has(member.name) and (claimed <= last or (issued else 0) <= last)
+    gap.span.facts.holders.has(member.name)
+      and ((issued else 0) <= last or (claimed <= last and (block_end else 0) <= last))
   }
 }
