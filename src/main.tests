@@ -1390,6 +1390,18 @@ test "a rejected request leaves the connection open, and no quota prevents a con
   })
 }
 
+test "a company that a confirmation takes over its quota can still send what adds no range" {
+  with_server(() => {
+    start(eager + ["--max-ranges", "3"])
+    connect("t1")
+    _ = issue("t1", [1, 9])
+    sync("t1")
+    expect submit("FILE 4 5") == "OK filing=1" and submit("CONFIRM 1 {receipt}") == "OK"
+    expect report("t1", ["ISSUE 10 k10", "VOID 2 3", "ISSUE 20 k20"]) == "OK\nOK\nERR quota"
+    expect list("RANGES") == ["1 1 issued", "2 5 voided", "6 8 unexplained", "9 10 issued"]
+  })
+}
+
 test "of staff who confirm and drop a filing at once, only one closes it" {
   with_issued([1, 5], () => {
     _ = submit("FILE 2 4")
