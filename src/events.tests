@@ -157,23 +157,35 @@ test "a company at its quota of ranges can still fill its gaps" {
 type SmallQuota = Int where 1 <= it <= 12
 
 // What a company keeps in memory is a row for each range, and a name for each of its holders.
-test "an event is refused exactly if its company would keep more than its quota" (
-  steps: List<Step>,
-  quota: SmallQuota,
-) {
+fn kept_ranges(state: State) -> Int {
+  state.tracker.spans.all().values().sum(span => max(1, span.facts.holders.size))
+}
+
+// Each step comes with its limits on ranges and on registers.
+fn expect_quotas(steps: [(Step, SmallQuota, Extra)]) {
   var state = State {}
-  for step in steps {
+  for (step, ranges, registers) in steps {
     var unlimited = copy state, limited = copy state
     _ = run(edit unlimited, step)
-    kept = unlimited.tracker.spans.all().values().sum(span => max(1, span.facts.holders.size))
-    policy = Policy { max_ranges_per_company: quota }
-    if kept > quota {
+    policy = Policy { max_ranges_per_company: ranges, max_registers_per_company: registers }
+    if kept_ranges(unlimited) > max(kept_ranges(state), ranges)
+        or unlimited.positions.all().count() > max(state.positions.all().count(), registers) {
       expect run(edit limited, step, policy) fails Rejection.quota
     } else {
       expect run(edit limited, step, policy) succeeds
       state = unlimited
     }
   }
+}
+
+test "an event is refused exactly if it raises a count, and leaves that over its quota" (
+  steps: List<(Step, SmallQuota, Extra)>,
+  quota: SmallQuota,
+) {
+  expect_quotas(steps.map(it => (it.0, quota, Extra(3))))
+
+  // With limits that change, a company is often over one of them already.
+  expect_quotas(steps)
 }
 
 test "a company at its quota of registers can still use those that it has" {
