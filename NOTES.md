@@ -19,6 +19,7 @@
 13. Only a register's own `BYE` signs it off, and only once every event that it sent before is saved.
 14. A register is never signed off once it has signed in again, until its next `BYE`.
 15. A `BYE` changes no number's status or age, and no position, refusal or filing.
+16. An event that raises neither of a company's counts is never refused for its quota.
 
 ## Other rules
 - A number is issued if any of its invoices isn't canceled. Otherwise it's canceled if it has an invoice, then voided if it was declared unused, then pending if it's reserved, and otherwise unexplained.
@@ -54,6 +55,7 @@
 - Each page of a listing is read when it's asked for. In `RANGES`, `GAPS`, `CANDIDATES` and `CONFLICTS`, it goes on from the number after the last that the previous page covered. A range that now straddles that point is shown from there on, and a gap that's cut is held back as the whole of it is.
 - A page has up to 1,000 lines, and fewer if its ranges have many holders. Each line that a filing's edge adds to `GAPS` counts, and a page may end at such an edge.
 - A cursor that's malformed, or from another listing, gets the first page. `GAPS` and `CANDIDATES` share their cursors.
+- An event gets `ERR quota` exactly if it raises the company's count of ranges or of registers, and leaves that same count over its limit.
 - Toward the 10,000 ranges that one event may cover, a range counts once for each register that holds it, as it does toward the quota. The range that the event starts in isn't counted.
 - A company may have `--max-connections` signed-in connections. A `REGISTER` beyond that changes nobody's online state, and a connection's end frees its place. Support connections aren't counted.
 - When the server is full, a newcomer takes the place of a connection that hasn't signed in, however new that is. It's only turned away if all have signed in.

@@ -9,7 +9,7 @@ import ./numbering { Move, SlipKind }
 import ./policy { Policy }
 import ./rejection { Rejection }
 import ./spans { Range }
-import ./state { Alert, InvoiceKey, PositionKey, State, is_live, recount }
+import ./state { Alert, AlertKey, InvoiceKey, PositionKey, State, is_live, recount }
 
 // A register that's stuck on one number may give it thousands of invoices, and other registers wait
 // while they're read.
@@ -140,6 +140,7 @@ pub fn record(
   key = (register.company, event.series, register.name)
   if state.refusals.has(key) { state.refusals.remove(key) }
 
+  was_known = state.positions.has(key)
   slip = if move_for(state, register, event, effect) is some(move) {
     follow(edit state, series, move, event.at, policy)
   } else {
@@ -148,7 +149,8 @@ pub fn record(
 
   var remarks = List<Remark>()
   change = Change { effect, source: :register(register.name), received: now }
-  if state.tracker.apply(series, event.range(), change) { remarks.push(:conflict) }
+  applied = state.tracker.apply(series, event.range(), change)
+  if applied.has_conflict { remarks.push(:conflict) }
   if slip is some(kind) {
     remarks.push(match kind {
       :jump => :jump
@@ -165,7 +167,12 @@ pub fn record(
     if (old state).is_valid() { stays_valid(old state, state, register, event, change) }
   }
 
-  if is_over_quota(state, register.company, policy) { fail Rejection.quota }
+  growth = Growth {
+    ranges: applied.adds_weight,
+    registers: not was_known and state.positions.has(key),
+  }
+
+  if growth.is_over_quota(state, register.company, policy) { fail Rejection.quota }
   remarks
 }
 
@@ -175,9 +182,14 @@ pub fn record_refusal(edit state: State, register: Register, series: Series, now
   state.refusals.put((register.company, series, register.name), now)
 }
 
-fn is_over_quota(state: State, company: Company, policy: Policy) -> Bool {
-  state.tracker.weight_of(company) > policy.max_ranges_per_company
-    or state.positions.count_under(company) > policy.max_registers_per_company
+// Which of its company's counts an event has raised.
+data Growth { ranges: Bool, registers: Bool }
+
+// A company may be over a limit already, after a confirmation or if the limit was lowered. That
+// only stops the events that raise the same count.
+fn Growth.is_over_quota(self, state: State, company: Company, policy: Policy) -> Bool {
+  (@ranges and state.tracker.weight_of(company) > policy.max_ranges_per_company)
+    or (@registers and state.positions.count_under(company) > policy.max_registers_per_company)
 }
 
 // Saves the event itself, and returns its effect on its numbers, or none if it was already saved.
@@ -269,6 +281,11 @@ fn follow(
   policy: Policy,
 ) -> SlipKind? {
   claim identical(state, State { ..old state, positions: state.positions, alerts: state.alerts })
+  claim state.positions.differs_only_at((old state).positions, (series.0, series.1, move.register))
+  claim state.positions.row((series.0, series.1, move.register))?.is_retired == false
+  claim every other: AlertKey {
+    (other.0, other.1) == series or state.alerts.row(other) == (old state).alerts.row(other)
+  }
 
   key = (series.0, series.1, move.register)
   (position, found) =

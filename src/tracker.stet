@@ -239,8 +239,13 @@ fn key_of(series: SeriesKey, first: Number) -> SpanKey { (series.0, series.1, fi
 
 // ## Writing
 
-// Makes a change to every number in `range`, and returns whether any of them then has a conflict.
-pub fn Tracker.apply(edit self, series: SeriesKey, range: Range, change: Change) -> Bool {
+pub data Applied {
+  has_conflict: Bool,  // One of the changed numbers now has a conflict.
+  adds_weight: Bool,   // The spans weigh more than they did.
+}
+
+// Makes a change to every number in `range`.
+pub fn Tracker.apply(edit self, series: SeriesKey, range: Range, change: Change) -> Applied {
   spec was = old self
   claim every other: SeriesKey { other == series or @is_same_in(was, other) }
   claim if was.is_tiled(series) {
@@ -262,7 +267,10 @@ pub fn Tracker.apply(edit self, series: SeriesKey, range: Range, change: Change)
     if was.is_tiled(series) { applied(was, self, series, range, before, after) }
   }
 
-  after.any(span => span.range.overlaps(range) and span.facts.has_conflict())
+  Applied {
+    has_conflict: after.any(span => span.range.overlaps(range) and span.facts.has_conflict()),
+    adds_weight: after.sum(span => Int(weight(span))) > before.sum(span => Int(weight(span))),
+  }
 }
 
 // Stores `after` in place of `before`, and writes only the spans that differ.
