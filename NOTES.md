@@ -1,7 +1,7 @@
 # Notes
 
 ## Open questions
-- Should a signed-off register's skipped reservations be proposed? The ticket for `BYE` has gaps judged as if it had stayed connected, which would propose them. But it also says that the register is offline, and SPEC.md never lets a number reserved by an offline register be proposed (rule 3). The rule is kept: those gaps show `offline=`, and can only be filed while the register is online.
+- Which number should an alert go from, if a register reuses one of its own numbers that's above its last invoice? Say it reserves 1 to 100, issues 1, 3, 4 and 2, and then a second invoice for 3. That isn't going back, so only the rule for reuse applies, and the alert goes from its highest invoice (4), not its last claimed number (100).
 
 ## Rules that must always hold
 1. Every number between the lowest and the highest seen in a series has exactly one status.
@@ -24,7 +24,7 @@
 ## Other rules
 - A number is issued if any of its invoices isn't canceled. Otherwise it's canceled if it has an invoice, then voided if it was declared unused, then pending if it's reserved, and otherwise unexplained.
 - A cancellation is final, and counts even if its invoice arrives later or never.
-- A reservation of a number ends only when the same register issues, cancels or voids that number, or when an uncontested filing of it is confirmed. To release a dead register's other numbers, sign in under its name and void them.
+- A reservation of a number ends only when the same register issues, cancels or voids that number, or when an uncontested filing of it is confirmed. To release a dead register's other numbers, sign in under its name and void them, but only if no other register is using them.
 - A `duplicate` or `void` conflict is never cleared. A `reservation` conflict ends when the reservation does.
 - An ISSUE or a CANCEL is a repeat if that register has sent it for that invoice and number before, whatever its time. A RESERVE or a VOID is a repeat only if its time is the same too. The same invoice from two registers isn't a conflict.
 - A register's clock decides nothing else. A gap's age runs from when the server first missed it, or last heard that it was reserved. A reservation that its register skips gets no fresh grace.
@@ -54,7 +54,8 @@
 - Neighboring lines of `RANGES`, `GAPS` or `CONFLICTS` may have the same status, if they differ in age or in how many invoices they have.
 - Each page of a listing is read when it's asked for. In `RANGES`, `GAPS`, `CANDIDATES` and `CONFLICTS`, it goes on from the number after the last that the previous page covered. A range that now straddles that point is shown from there on, and a gap that's cut is held back as the whole of it is.
 - A page has up to 1,000 lines, and fewer if its ranges have many holders. Each line that a filing's edge adds to `GAPS` counts, and a page may end at such an edge.
-- A cursor that's malformed, or from another listing, gets the first page. `GAPS` and `CANDIDATES` share their cursors.
+- A cursor is only good for the company and series that it was asked with. With any other, lines may be left out.
+- A cursor that's malformed, or from another kind of listing, gets the first page. `GAPS` and `CANDIDATES` share their cursors.
 - An event gets `ERR quota` exactly if it raises the company's count of ranges or of registers, and leaves that same count over its limit.
 - Toward the 10,000 ranges that one event may cover, a range counts once for each register that holds it, as it does toward the quota. The range that the event starts in isn't counted.
 - A company may have `--max-connections` signed-in connections. A `REGISTER` beyond that changes nobody's online state, and a connection's end frees its place. Support connections aren't counted.
