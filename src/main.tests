@@ -1445,6 +1445,9 @@ test "whatever fails, an acknowledged FILE, CONFIRM or DROP is kept, and none is
     replies = simulate(() => send("ana", requests.map(short => request(short)).join("\n")))
     acknowledged = replies.lines().count(reply => reply.starts_with("OK"))
 
+    // If the connection broke, the server may still be working through these requests.
+    wait(30s)
+
     confirmed = "1 2 4 confirmed opened=ana closed=ana protocol={receipt}"
     stages: List<List<Text>> = [
       [],
