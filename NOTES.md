@@ -1,8 +1,5 @@
 # Notes
 
-## Open questions
-- Which number should an alert go from, if a register reuses one of its own numbers that's above its last invoice? Say it reserves 1 to 100, issues 1, 3, 4 and 2, and then a second invoice for 3. That isn't going back, so only the rule for reuse applies, and the alert goes from its highest invoice (4), not its last claimed number (100).
-
 ## Rules that must always hold
 1. Every number between the lowest and the highest seen in a series has exactly one status.
 2. A range proposed for voiding never includes an issued number.
@@ -41,7 +38,7 @@
 - A jump is shown as explained exactly when no number strictly between the alert's two is unexplained, or pending for that register. A restart never is.
 - A restart is a register going back to a number that has another invoice, or to below the lowest seen with a hole in between. A new register that begins at 1 is judged as if it came from the highest number. Going back to fill a gap isn't a restart, and nor is issuing a number that the register holds.
 - Going back is reserving or issuing below the register's last claimed number, which the alert goes from. But an invoice at or above its last invoice isn't going back. Its last invoice is the one that `REGISTERS` shows as `issued=`, if any.
-- It's a restart all the same if a register issues a second invoice for one of its own numbers, other than its last, below the highest that it has issued since its last restart. The alert goes from that highest number. Only 100 of a number's invoices are looked at for this.
+- It's a restart all the same if a register issues a second invoice for one of its own numbers, other than its last, below the highest that it has issued since its last restart. Unless it was going back, the alert goes from that highest number, whatever it has reserved. Only 100 of a number's invoices are looked at for this.
 - An unexplained gap is upcoming if it follows an unretired register's last claimed number, the highest that it has issued since its last restart, or the end of its latest reservation unless its last invoice is above that end. Voided or canceled numbers may lie between.
 - A position that was saved without its highest number gets one at the register's next invoice. One that was saved without its latest reservation has none until the register's next.
 - A reserved gap is upcoming if its holder hasn't gone past it. It has gone past once its last invoice is higher, and so is either its last claimed number or the end of its latest reservation.
