@@ -293,6 +293,19 @@ test "when registers claim one number at once, every invoice is kept and only th
   })
 }
 
+test "one invoice is no conflict, from two registers, with another time or under two numbers" {
+  with_two_tills(() => {
+    expect send("t1", "ISSUE 2027-01-07T09:00:00-03:00 65-1 7 a") == "OK"
+    expect send("t2", "ISSUE 2027-01-07T09:05:00-03:00 65-1 7 a") == "OK"
+    expect send("t1", "ISSUE 2027-01-08T09:00:00-03:00 65-1 7 a") == "OK repeat"
+    expect report("t1", ["ISSUE 8 a"]) == "OK"
+    expect list("RANGES") == ["7 8 issued"] and list("CONFLICTS") == []
+    expect list("INVOICES", "7")
+      == ["a issued issue=t1@2027-01-07T12:00:00.000Z issue=t2@2027-01-07T12:05:00.000Z"]
+    expect list("INVOICES", "9") == []
+  })
+}
+
 test "reservations and voids that collide with other claims are flagged" {
   with_server(() => {
     for register in ["till", "kiosk"] { connect(register) }
@@ -458,6 +471,15 @@ test "reserved and unexplained numbers have to add up to a hundred" {
   })
 }
 
+test "the operator can choose how many skipped numbers make a jump" {
+  with_server(() => {
+    start(eager + ["--min-jump", "5"])
+    connect("t1")
+    expect issue("t1", [1, 6, 12]) == "OK\nOK\nOK jump"
+    expect list("ALERTS") == ["jump t1 6 12 {noon}"]
+  })
+}
+
 test "a register that starts over is told from one that sends its events again" {
   with_server(() => {
     connect("till")
@@ -489,6 +511,17 @@ test "going back to the start of a block is a restart, from the block's end" {
     _ = report("t1", ["RESERVE 1 100", "ISSUE 1 k1", "ISSUE 2 k2", "ISSUE 3 k3"])
     expect report("t1", ["ISSUE 1 a", "ISSUE 2 b"]) == "OK conflict restart\nOK conflict"
     expect list("ALERTS") == ["restart t1 100 1 {noon}"]
+  })
+}
+
+test "reusing a number above the last invoice is a restart, from the highest invoice" {
+  with_two_tills(() => {
+    _ = report("t1", ["RESERVE 1 100"])
+    _ = issue("t1", [1, 3, 4, 2])
+    expect report("t1", ["ISSUE 3 again"]) == "OK conflict restart"
+    expect list("ALERTS") == ["restart t1 4 3 {noon}"]
+    expect gaps_once_synced() == ["5 100 pending reserved=t1 upcoming=t1"]
+    expect list("REGISTERS") == ["t1 online claimed=3 issued=3"]
   })
 }
 
@@ -600,6 +633,25 @@ test "a gap is overdue after a day, and neighboring gaps are proposed as one ran
     expect report("till", ["VOID 2 5"]) == "OK"
     sync("till")
     expect list("CANDIDATES") == ["7 7"]
+  })
+}
+
+test "the operator can choose when a gap is overdue, and a reservation starts that time again" {
+  with_server(() => {
+    start(arguments + ["--overdue-after", "30s"])
+    for register in ["t1", "t2"] { connect(register) }
+    _ = issue("t1", [1, 9])
+    wait(20s)
+    _ = report("t2", ["RESERVE 4 6", "ISSUE 6 k6"])
+    expect gaps_once_synced() == []
+
+    wait(15s)
+    expect gaps_once_synced() == ["2 3 unexplained voidable", "7 8 unexplained upcoming=t2"]
+    expect submit("FILE 2 5") == "ERR unsafe"
+
+    wait(20s)
+    for register in ["t1", "t2"] { sync(register) }
+    expect list("CANDIDATES") == ["2 5"]
   })
 }
 
@@ -743,6 +795,39 @@ test "a rejected line holds nothing back if it's too long, or is for another ser
     expect write_bytes("t2", concat([line, "\n"]), 10s).bytes().utf8_lossy() == "{reply}\n"
     sync("t1")
     expect list("CANDIDATES") == ["2 4"]
+  })
+}
+
+test "a gap names one refused register at a time, until each is retired or sends a new event" {
+  with_issued([1, 5], () => {
+    for register in ["t3", "t2"] {
+      connect(register)
+      expect_last_reply(register, "ISSUE noon 65-1 3 k", "ERR bad")
+    }
+
+    expect gaps() == ["2 4 unexplained refused=t2"]
+    expect list("REGISTERS") == ["t1 online claimed=5 issued=5"]
+    expect submit("RETIRE t2") == "OK" and submit("RETIRE t2") == "ERR missing"
+    expect gaps() == ["2 4 unexplained refused=t3"]
+
+    connect("t3")
+    expect report("t3", ["VOID 9 9"]) == "OK"
+    sync("t3")
+    expect gaps() == ["2 4 unexplained voidable", "6 8 unexplained upcoming=t1"]
+  })
+}
+
+test "a retired register counts toward the quota, and one that only voids or cancels doesn't" {
+  with_server(() => {
+    start(eager + ["--max-registers", "1"])
+    for register in ["t1", "t2"] { connect(register) }
+    _ = issue("t1", [1, 5])
+    sync("t1")
+    expect submit("RETIRE t1") == "OK"
+    expect report("t2", ["VOID 2 2", "CANCEL 1 k1"]) == "OK\nOK"
+    expect_last_reply("t2", event("ISSUE 6 k6"), "ERR quota")
+    expect gaps() == ["3 4 unexplained refused=t2"]
+    expect list("REGISTERS") == ["t1 online claimed=5 issued=5 retired"]
   })
 }
 
@@ -1238,6 +1323,19 @@ test "a VOID, a repeat or a rejected event doesn't contest a filing" {
   })
 }
 
+test "a filing stays open if a register voids its numbers, and dropping it leaves them voided" {
+  with_issued([1, 9], () => {
+    expect submit("FILE 5 6") == "OK filing=1" and report("t1", ["VOID 5 6"]) == "OK"
+    sync("t1")
+    expect filings() == ["1 5 6 open opened=ana"]
+    expect gaps() == ["2 4 unexplained voidable", "7 8 unexplained voidable"]
+
+    expect submit("DROP 1") == "OK"
+    expect list("RANGES")
+      == ["1 1 issued", "2 4 unexplained", "5 6 voided", "7 8 unexplained", "9 9 issued"]
+  })
+}
+
 test "an invoice that races with a filing of its number either prevents it or contests it" {
   with_issued([1, 9], () => {
     connect("t2")
@@ -1546,6 +1644,24 @@ test "a signed-off register is offline, so what it has reserved is never propose
       "9 12 pending reserved=t1 upcoming=t1",
     ]
     expect list("CANDIDATES") == ["6 7"] and submit("FILE 2 4") == "ERR unsafe"
+  })
+}
+
+test "a gap names a holder that has hung up before one that has signed off" {
+  with_two_tills(() => {
+    expect report("t1", ["RESERVE 1 5"]) == "OK" and report("t2", ["RESERVE 2 4"]) == "OK conflict"
+    _ = issue("t1", [1, 5])
+    _ = issue("t2", [6])
+    gap = "2 4 pending reserved=t1,t2 conflict=reservation"
+    expect gaps_once_synced() == ["{gap} voidable"]
+
+    sign_off("t1")
+    expect gaps() == ["{gap} offline=t1"]
+    scenarios.close("t2")
+    expect gaps() == ["{gap} offline=t2"]
+    connect("t2")
+    sign_off("t2")
+    expect gaps() == ["{gap} offline=t1"]
   })
 }
 
