@@ -7,21 +7,16 @@ import ./ids { Number, RegisterName, SeriesKey }
 import ./paging { Part, Window, is_part_of }
 import ./spans { Range, Span }
 import ./state { InvoiceKey, State, is_for }
-import ./voiding { Member, Obstacle, Prospect }
+import ./voiding { Member, Prospect, Roster, Verdict }
 
 // What a report needs to know about the present. A gap that dates from `cutoff` is just overdue.
 pub data Present { online: Set<Register>, signed_off: Set<Register> = Set(), cutoff: Moment }
 
-pub data Gap { series: SeriesKey, span: Span, obstacle: Obstacle? }
+pub data Gap { series: SeriesKey, span: Span, verdict: Verdict }
 pub data Proposal { series: SeriesKey, range: Range }
 
-// Some of a series' overdue gaps, all of its registers, and one that has been refused, if any has.
-data Group {
-  series: SeriesKey,
-  gaps: List<Prospect>,
-  members: List<Member>,
-  refused: RegisterName?,
-}
+// Some of a series' overdue gaps, and its registers.
+data Group { series: SeriesKey, gaps: List<Prospect>, roster: Roster }
 
 // Lists overdue gaps, each with what holds it back.
 pub fn list(state: State, window: Window, present: Present) -> Page<Gap> {
@@ -74,10 +69,8 @@ pub fn proposes_all(state: State, series: SeriesKey, range: Range, present: Pres
       == every number in range.first..=range.last { is_proposed(state, series, number, present) }
   }
 
-  if state.filings.first_open_in(series, range) is not none { return false }
-  if first_refused(state, series) is not none { return false }
-
-  members = members_of(state, series, present)
+  filing = state.filings.first_open_in(series, range)?.0.2
+  roster = roster_of(state, series, present)
   var next: Int = range.first
   while next <= range.last {
     invariant next >= range.first
@@ -90,8 +83,8 @@ pub fn proposes_all(state: State, series: SeriesKey, range: Range, present: Pres
     span = state.tracker.span_at(series, next) else return false
     if not voiding.is_overdue(span, present.cutoff) { return false }
     start = start_of_spent_run(state, series, span.range.first)
-    gap = Prospect { span, spent_from: start, last: span.range.last }
-    if voiding.obstacle(gap, members) is not none { return false }
+    gap = Prospect { span, spent_from: start, last: span.range.last, filing }
+    if voiding.judge(gap, roster) is not :voidable { return false }
     next = span.range.last + 1
   }
 
@@ -112,13 +105,8 @@ fn judged(found: [Group]) -> List<Gap> {
   }
 
   found.flat_map(group => group.gaps.map(gap => {
-    Gap { series: group.series, span: gap.span, obstacle: group.obstacle(gap) }
+    Gap { series: group.series, span: gap.span, verdict: voiding.judge(gap, group.roster) }
   }))
-}
-
-fn Group.obstacle(self, gap: Prospect) -> Obstacle? {
-  if @refused is some(name) and gap.filing is none { return :refused(name) }
-  voiding.obstacle(gap, @members)
 }
 
 fn proposed(found: [Group], cutoff: Moment) -> List<Proposal> {
@@ -126,8 +114,7 @@ fn proposed(found: [Group], cutoff: Moment) -> List<Proposal> {
   claim has_all(result, found, cutoff)
 
   found.flat_map(group => {
-    if group.refused is not none { return [] }
-    voiding.candidates(group.gaps, group.members, cutoff)
+    voiding.candidates(group.gaps, group.roster, cutoff)
       .map(range => Proposal { series: group.series, range })
   })
 }
@@ -154,12 +141,7 @@ fn group_of(state: State, run: [Part], present: Present) -> Group {
     any part in run { is_made_from(state, gap, part) }
   }
 
-  Group {
-    series,
-    gaps: found,
-    members: members_of(state, series, present),
-    refused: first_refused(state, series),
-  }
+  Group { series, gaps: found, roster: roster_of(state, series, present) }
 }
 
 // The parts are all of one stored gap, so what's below it is only read once.
@@ -199,17 +181,21 @@ fn start_of_spent_run(state: State, series: SeriesKey, end: Number) -> Number {
   start
 }
 
-fn members_of(state: State, series: SeriesKey, present: Present) -> List<Member> {
-  claim are_members(state, series, present, result)
+fn roster_of(state: State, series: SeriesKey, present: Present) -> Roster {
+  claim is_roster(state, series, present, result)
 
-  state.positions.all().under(series).to_list().map((((company, _, name), position)) => {
+  Roster { members: members_of(state, series, present), refused: first_refused(state, series) }
+}
+
+fn members_of(state: State, series: SeriesKey, present: Present) -> Map<RegisterName, Member> {
+  claim every name: RegisterName {
+    result.get(name) == member_named(state, series, present, name)
+  }
+
+  Map.of(state.positions.all().under(series).to_list(), (((company, _, name), position)) => {
     register = Register { company, name }
-    Member {
-      name,
-      position,
-      is_online: present.online.has(register),
-      is_signed_off: present.signed_off.has(register),
-    }
+    is_online = present.online.has(register)
+    (name, Member { position, is_online, is_signed_off: present.signed_off.has(register) })
   })
 }
 
@@ -293,7 +279,6 @@ spec fn member_named(
   position = state.positions.row((series.0, series.1, name)) else return none
   register = Register { company: series.0, name }
   Member {
-    name,
     position,
     is_online: present.online.has(register),
     is_signed_off: present.signed_off.has(register),
@@ -313,8 +298,8 @@ pub spec fn is_proposed(state: State, series: SeriesKey, number: Int, present: P
 // it.
 spec fn has_right_verdict(state: State, gap: Gap, present: Present) -> Bool {
   every number in gap.span.range.first..=gap.span.range.last {
-    (gap.obstacle is none) == is_proposed(state, gap.series, number, present)
-      and state.filings.is_in(gap.series, voiding.filing_in(gap.obstacle), number)
+    (gap.verdict is :voidable) == is_proposed(state, gap.series, number, present)
+      and state.filings.is_in(gap.series, voiding.filing_in(gap.verdict), number)
   }
 }
 
@@ -326,7 +311,7 @@ spec fn is_free(state: State, series: SeriesKey, gap: Prospect, present: Present
     })
     and every name: RegisterName {
       if member_named(state, series, present, name) is some(member) {
-        not voiding.is_missing(member) and not voiding.is_upcoming(gap, member)
+        not voiding.is_missing(member) and not voiding.is_upcoming(gap, name, member.position)
       }
     }
 }
@@ -335,12 +320,12 @@ spec fn agree(gaps: [Gap], proposals: [Proposal]) -> Bool {
   (every proposal in proposals {
     every number in proposal.range.first..=proposal.range.last {
       any gap in gaps {
-        gap.series == proposal.series and gap.span.range.has(number) and gap.obstacle is none
+        gap.series == proposal.series and gap.span.range.has(number) and gap.verdict is :voidable
       }
     }
   })
     and every gap in gaps {
-      gap.obstacle is not none
+      gap.verdict is not :voidable
         or any proposal in proposals { includes(proposal, gap.series, gap.span) }
     }
 }

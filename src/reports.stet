@@ -12,6 +12,7 @@ import ./rejection { Rejection }
 import ./spans { Span }
 import ./state { Alert, PositionKey, State }
 import ./tracker { Summary }
+import ./voiding { Verdict }
 
 // `cursor` says where the listing goes on, and is empty for its first page.
 pub data Query { topic: Topic, cursor: Text = "", page_size: Int = 1_000 }
@@ -111,17 +112,19 @@ fn range_lines(state: State, listing: Listing, window: Window) -> Page<Text> {
 }
 
 fn gap_line(gap: Gap) -> Text {
-  Gap { series, span, obstacle } = gap
+  Gap { series, span, verdict } = gap
   :open(since) = span.facts.outcome else panic("an overdue span is a gap")
-  verdict = match obstacle {
-    none => "voidable"
-    some(:offline(name)) => "offline={name}"
-    some(:upcoming(name)) => "upcoming={name}"
-    some(:refused(name)) => "refused={name}"
-    some(:filing(number)) => "filing={number}"
-  }
+  "{series.0} {series.1} {span_text(span)} since={since} {verdict_text(verdict)}"
+}
 
-  "{series.0} {series.1} {span_text(span)} since={since} {verdict}"
+fn verdict_text(verdict: Verdict) -> Text {
+  match verdict {
+    :filing(number) => "filing={number}"
+    :refused(name) => "refused={name}"
+    :offline(name) => "offline={name}"
+    :upcoming(name) => "upcoming={name}"
+    :voidable => "voidable"
+  }
 }
 
 fn proposal_line(proposal: Proposal) -> Text {

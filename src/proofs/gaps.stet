@@ -1,31 +1,21 @@
 // Lemmas that carry what voiding.stet proves over to the stored rows.
 part of gaps
 
-spec fn are_members(state: State, series: SeriesKey, present: Present, members: [Member]) -> Bool {
-  (every member in members { member_named(state, series, present, member.name) == member })
-    and every name: RegisterName {
-      if member_named(state, series, present, name) is some(member) { members.has(member) }
-    }
-}
-
-spec fn Group.is_free(self, gap: Prospect) -> Bool {
-  @refused is none and voiding.is_free(gap, @members)
-}
-
-spec fn Group.is_voidable(self, gap: Prospect, cutoff: Moment) -> Bool {
-  @refused is none and voiding.is_voidable(gap, @members, cutoff)
+spec fn is_roster(state: State, series: SeriesKey, present: Present, roster: Roster) -> Bool {
+  (roster.refused is none) == has_no_refusal(state, series) and every name: RegisterName {
+    roster.members.get(name) == member_named(state, series, present, name)
+  }
 }
 
 spec fn Group.is_judged_as(self, prospect: Prospect, gap: Gap) -> Bool {
   gap.series == @series
     and gap.span == prospect.span
-    and (gap.obstacle is none) == @is_free(prospect)
-    and voiding.filing_in(gap.obstacle) == prospect.filing
+    and (gap.verdict is :voidable) == voiding.is_free(prospect, @roster)
+    and voiding.filing_in(gap.verdict) == prospect.filing
 }
 
 spec fn is_stored(state: State, group: Group, present: Present) -> Bool {
-  are_members(state, group.series, present, group.members)
-    and (group.refused is none) == has_no_refusal(state, group.series)
+  is_roster(state, group.series, present, group.roster)
     and every gap in group.gaps { is_prospect(state, group.series, gap, present) }
 }
 
@@ -57,10 +47,10 @@ spec fn is_made_from(state: State, gap: Prospect, part: Part) -> Bool {
 }
 
 proof fn judged_rightly(state: State, group: Group, gap: Prospect, number: Int, present: Present) {
-  require are_members(state, group.series, present, group.members)
-  require (group.refused is none) == has_no_refusal(state, group.series)
+  require is_roster(state, group.series, present, group.roster)
   require stands_for(state, group.series, gap, number)
-  claim group.is_voidable(gap, present.cutoff) == is_proposed(state, group.series, number, present)
+  claim voiding.is_voidable(gap, group.roster, present.cutoff)
+    == is_proposed(state, group.series, number, present)
 }
 
 proof fn all_judged_rightly(state: State, found: [Group], gaps: [Gap], present: Present) {
@@ -77,7 +67,7 @@ proof fn all_judged_rightly(state: State, found: [Group], gaps: [Gap], present: 
   prove every group in found {
     every gap in group.gaps {
       every number in gap.span.range.first..=gap.span.range.last {
-        group.is_free(gap) == is_proposed(state, group.series, number, present)
+        voiding.is_free(gap, group.roster) == is_proposed(state, group.series, number, present)
       }
     }
   } by {
@@ -88,7 +78,7 @@ proof fn all_judged_rightly(state: State, found: [Group], gaps: [Gap], present: 
 spec fn is_voidable_in(found: [Group], series: SeriesKey, number: Int, cutoff: Moment) -> Bool {
   any group in found {
     group.series == series and any gap in group.gaps {
-      gap.span.range.has(number) and group.is_voidable(gap, cutoff)
+      gap.span.range.has(number) and voiding.is_voidable(gap, group.roster, cutoff)
     }
   }
 }
@@ -104,7 +94,7 @@ spec fn is_from(proposals: [Proposal], found: [Group], cutoff: Moment) -> Bool {
 spec fn has_all(proposals: [Proposal], found: [Group], cutoff: Moment) -> Bool {
   every group in found {
     every gap in group.gaps {
-      if group.is_voidable(gap, cutoff) {
+      if voiding.is_voidable(gap, group.roster, cutoff) {
         any proposal in proposals { includes(proposal, group.series, gap.span) }
       }
     }
@@ -119,7 +109,7 @@ proof fn all_harmless(state: State, found: [Group], proposals: [Proposal], prese
   prove every group in found {
     every gap in group.gaps {
       every number: Number {
-        if gap.span.range.has(number) and group.is_voidable(gap, present.cutoff) {
+        if gap.span.range.has(number) and voiding.is_voidable(gap, group.roster, present.cutoff) {
           may_void(state, group.series, number, present)
         }
       }
