@@ -162,6 +162,22 @@ pub fn Filings.first_open_in(self, series: SeriesKey, range: Range) -> (FilingKe
   if filing.range.overlaps(range) { (key, filing) } else { none }
 }
 
+// Returns the start of `range`, as far as the next edge of an open filing, and the open filing that
+// has those numbers, if any does.
+pub fn Filings.up_to_edge(self, series: SeriesKey, range: Range) -> (Range, FilingNumber?) {
+  claim result.0.first == range.first and result.0.last <= range.last
+  claim if @are_apart() {
+    every number in result.0.first..=result.0.last { @is_in(series, result.1, number) }
+  }
+
+  (key, filing) = @first_open_in(series, range) else return (range, none)
+  if filing.range.first > range.first {
+    (Range { ..range, last: filing.range.first - 1 }, none)
+  } else {
+    (Range { ..range, last: min(range.last, filing.range.last) }, key.2)
+  }
+}
+
 // ## Writing
 
 pub fn Filings.open(edit self, series: SeriesKey, range: Range, opened: Stamp) -> FilingNumber {

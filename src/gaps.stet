@@ -4,37 +4,27 @@ part proofs/gaps
 import server/store { Page }
 import ./events { Register }
 import ./ids { Number, RegisterName, SeriesKey }
-import ./paging { Part, Window, is_part_of }
+import ./paging { Piece, Window }
 import ./spans { Range, Span }
 import ./state { InvoiceKey, State, is_for }
-import ./voiding { Member, Prospect, Roster, Verdict }
+import ./voiding { Gap, Member, Proposal, Roster, Verdict }
+
+// Each part of a gap repeats its holders. Cutting may add about this many names to a page.
+const max_added_names = 10_000
 
 // What a report needs to know about the present. A gap that dates from `cutoff` is just overdue.
 pub data Present { online: Set<Register>, signed_off: Set<Register> = Set(), cutoff: Moment }
 
-pub data Gap { series: SeriesKey, span: Span, verdict: Verdict }
-pub data Proposal { series: SeriesKey, range: Range }
+// Lists overdue gaps, each with its verdict.
+pub fn list(state: State, window: Window, present: Present) -> Page<(Gap, Verdict)> {
+  claim every (gap, verdict) in result.items { is_listed_rightly(state, gap, verdict, present) }
 
-// Some of a series' overdue gaps, and its registers.
-data Group { series: SeriesKey, gaps: List<Prospect>, roster: Roster }
+  page = find_overdue(state, window, present.cutoff)
+  var items = List<(Gap, Verdict)>()
+  for run in page.items.chunks_by(gap => gap.series) {
+    invariant every (gap, verdict) in items { is_listed_rightly(state, gap, verdict, present) }
 
-// Lists overdue gaps, each with what holds it back.
-pub fn list(state: State, window: Window, present: Present) -> Page<Gap> {
-  claim every gap in result.items {
-    is_overdue_gap(state, gap.series, gap.span, present)
-      and if state.is_valid() { has_right_verdict(state, gap, present) }
-  }
-
-  claim any groups(searched, asked, at) returned found {
-    identical((searched, asked, at), (state, window, present))
-      and found.next == result.next
-      and judged(found.items) == result.items
-  }
-
-  page = groups(state, window, present)
-  items = judged(page.items)
-  proof {
-    if state.is_valid() { all_judged_rightly(state, page.items, items, present) }
+    items.append(judge_all(state, run, present))
   }
 
   Page { items, next: page.next }
@@ -47,19 +37,14 @@ pub fn propose(state: State, window: Window, present: Present) -> Page<Proposal>
   }
 
   // These are just the numbers that `list` shows as voidable, on the same page.
-  claim any groups(searched, asked, at) returned found {
+  claim any list(searched, asked, at) returned listed {
     identical((searched, asked, at), (state, window, present))
-      and found.next == result.next
-      and if judged(found.items) returns listed { agree(listed, result.items) }
+      and listed.next == result.next
+      and voiding.agree(listed.items, result.items)
   }
 
-  page = groups(state, window, present)
-  items = proposed(page.items, present.cutoff)
-  proof {
-    if state.is_valid() { all_harmless(state, page.items, items, present) }
-  }
-
-  Page { items, next: page.next }
+  page = list(state, window, present)
+  Page { items: voiding.proposals(page.items), next: page.next }
 }
 
 // Whether every number in `range` is proposed for voiding, on one page or another.
@@ -69,6 +54,7 @@ pub fn proposes_all(state: State, series: SeriesKey, range: Range, present: Pres
       == every number in range.first..=range.last { is_proposed(state, series, number, present) }
   }
 
+  // One lookup does for all of the gaps, since a filing of any of them decides the answer.
   filing = state.filings.first_open_in(series, range)?.0.2
   roster = roster_of(state, series, present)
   var next: Int = range.first
@@ -83,83 +69,55 @@ pub fn proposes_all(state: State, series: SeriesKey, range: Range, present: Pres
     span = state.tracker.span_at(series, next) else return false
     if not voiding.is_overdue(span, present.cutoff) { return false }
     start = start_of_spent_run(state, series, span.range.first)
-    gap = Prospect { span, spent_from: start, last: span.range.last, filing }
+    gap = Gap { series, filing, whole: span.range, spent_from: start, span }
     if voiding.judge(gap, roster) is not :voidable { return false }
-    next = span.range.last + 1
+    next = gap.whole.last + 1
   }
 
   true
 }
 
-fn judged(found: [Group]) -> List<Gap> {
-  claim every gap in result {
-    any group in found {
-      any prospect in group.gaps { group.is_judged_as(prospect, gap) }
+fn judge_all(state: State, run: [Gap], present: Present) -> List<(Gap, Verdict)> {
+  proved require every gap in run {
+    gap.series == run[0].series and is_found(state, gap, present.cutoff)
+  }
+
+  claim result.size == run.size and every i, gap in run { result[i].0 == gap }
+  claim every (gap, verdict) in result { is_listed_rightly(state, gap, verdict, present) }
+
+  roster = roster_of(state, run[0].series, present)
+  run.map(gap => (gap, voiding.judge(gap, roster)))
+}
+
+// ## Finding the gaps
+
+// Returns a page of the overdue gaps, cut at the edges of the open filings.
+fn find_overdue(state: State, window: Window, cutoff: Moment) -> Page<Gap> {
+  claim every gap in result.items { is_found(state, gap, cutoff) }
+
+  uncut = paging.page(state.tracker, :gaps(cutoff), window)
+  var items = List<Gap>(), added_names = 0
+  for piece in uncut.items {
+    start = start_of_spent_run(state, piece.series, piece.whole.first)
+    var first: Int = piece.span.range.first
+    while first <= piece.span.range.last {
+      invariant every gap in items { is_found(state, gap, cutoff) }
+
+      is_full = items.size >= window.size or added_names > max_added_names
+      if is_full and items.last() is some(last) {
+        return Page { next: paging.cursor_after(:gaps(cutoff), last.series, last.span), items }
+      }
+
+      if first > piece.span.range.first { added_names += piece.span.facts.holders.size }
+      rest = Range { first, last: piece.span.range.last }
+      (range, filing) = state.filings.up_to_edge(piece.series, rest)
+      span = Span { range, facts: piece.span.facts }
+      items.push(Gap { series: piece.series, span, filing, whole: piece.whole, spent_from: start })
+      first = range.last + 1
     }
   }
 
-  claim every group in found {
-    every prospect in group.gaps {
-      any gap in result { group.is_judged_as(prospect, gap) }
-    }
-  }
-
-  found.flat_map(group => group.gaps.map(gap => {
-    Gap { series: group.series, span: gap.span, verdict: voiding.judge(gap, group.roster) }
-  }))
-}
-
-fn proposed(found: [Group], cutoff: Moment) -> List<Proposal> {
-  claim is_from(result, found, cutoff)
-  claim has_all(result, found, cutoff)
-
-  found.flat_map(group => {
-    voiding.candidates(group.gaps, group.roster, cutoff)
-      .map(range => Proposal { series: group.series, range })
-  })
-}
-
-fn groups(state: State, window: Window, present: Present) -> Page<Group> {
-  claim every group in result.items { is_stored(state, group, present) }
-
-  page = paging.gap_page(state.tracker, state.filings, present.cutoff, window)
-  items = page.items.chunks_by(part => part.piece.series).map(run => group_of(state, run, present))
-  Page { items, next: page.next }
-}
-
-fn group_of(state: State, run: [Part], present: Present) -> Group {
-  proved require every part in run {
-    part.piece.series == run[0].piece.series
-      and part.is_cut_from(state.tracker, state.filings, present.cutoff)
-  }
-
-  claim is_stored(state, result, present)
-
-  series = run[0].piece.series
-  found = run.chunks_by(part => part.piece.stored_first).flat_map(it => prospects_for(state, it))
-  prove every gap in found {
-    any part in run { is_made_from(state, gap, part) }
-  }
-
-  Group { series, gaps: found, roster: roster_of(state, series, present) }
-}
-
-// The parts are all of one stored gap, so what's below it is only read once.
-fn prospects_for(state: State, parts: [Part]) -> List<Prospect> {
-  proved require every part in parts {
-    part.piece.series == parts[0].piece.series
-      and part.piece.stored_first == parts[0].piece.stored_first
-  }
-
-  claim every gap in result {
-    any part in parts { is_made_from(state, gap, part) }
-  }
-
-  start = start_of_spent_run(state, parts[0].piece.series, parts[0].piece.stored_first)
-  parts.map(part => {
-    Part { piece, filing } = part
-    Prospect { span: piece.span, spent_from: start, last: piece.stored_last, filing }
-  })
+  Page { items, next: uncut.next }
 }
 
 // Returns where the voided and canceled numbers just below `end` begin, or `end` if there are none.
@@ -180,6 +138,8 @@ fn start_of_spent_run(state: State, series: SeriesKey, end: Number) -> Number {
 
   start
 }
+
+// ## Finding the registers
 
 fn roster_of(state: State, series: SeriesKey, present: Present) -> Roster {
   claim is_roster(state, series, present, result)
@@ -241,12 +201,10 @@ spec fn has_no_refusal(state: State, series: SeriesKey) -> Bool {
   every name: RegisterName { state.refusals.row((series.0, series.1, name)) is none }
 }
 
-spec fn is_overdue_gap(state: State, series: SeriesKey, span: Span, present: Present) -> Bool {
-  (any first: Number {
-    state.tracker.span_from(series, first) is some(whole) and is_part_of(span, whole)
-  })
-    and span.facts.outcome is :open(since)
-    and since <= present.cutoff
+spec fn is_overdue_gap(state: State, gap: Gap, cutoff: Moment) -> Bool {
+  paging.is_cut_from(state.tracker, gap.series, gap.span, gap.whole)
+    and gap.span.facts.outcome is :open(since)
+    and since <= cutoff
 }
 
 spec fn is_spent(state: State, series: SeriesKey, number: Int) -> Bool {
@@ -263,10 +221,11 @@ spec fn spent_from(state: State, series: SeriesKey, end: Number) -> Number {
 }
 
 // The whole of the stored span that has the number, wherever a page or a filing has cut it.
-spec fn whole_at(state: State, series: SeriesKey, number: Int) -> Prospect? {
+spec fn whole_at(state: State, series: SeriesKey, number: Int) -> Gap? {
   span = state.tracker.span_from(series, state.tracker.start_of(series, number)) else return none
   if not (span.range.first <= number <= span.range.last) { return none }
-  Prospect { span, spent_from: spent_from(state, series, span.range.first), last: span.range.last }
+  start = spent_from(state, series, span.range.first)
+  Gap { series, span, filing: none, whole: span.range, spent_from: start }
 }
 
 // The register as it's stored, or none if it hasn't used the series.
@@ -294,17 +253,20 @@ pub spec fn is_proposed(state: State, series: SeriesKey, number: Int, present: P
     and not state.filings.is_filed(series, number)
 }
 
-// A line is voidable exactly if its numbers are proposed, and names a filing exactly if they're in
-// it.
-spec fn has_right_verdict(state: State, gap: Gap, present: Present) -> Bool {
-  every number in gap.span.range.first..=gap.span.range.last {
-    (gap.verdict is :voidable) == is_proposed(state, gap.series, number, present)
-      and state.filings.is_in(gap.series, voiding.filing_in(gap.verdict), number)
-  }
+// A line is an overdue gap. It's voidable exactly if its numbers are proposed, and names a filing
+// exactly if they're in it.
+spec fn is_listed_rightly(state: State, gap: Gap, verdict: Verdict, present: Present) -> Bool {
+  is_overdue_gap(state, gap, present.cutoff)
+    and if state.is_valid() {
+      every number in gap.span.range.first..=gap.span.range.last {
+        (verdict is :voidable) == is_proposed(state, gap.series, number, present)
+          and state.filings.is_in(gap.series, voiding.filing_in(verdict), number)
+      }
+    }
 }
 
 // No stored register holds the gap back.
-spec fn is_free(state: State, series: SeriesKey, gap: Prospect, present: Present) -> Bool {
+spec fn is_free(state: State, series: SeriesKey, gap: Gap, present: Present) -> Bool {
   has_no_refusal(state, series)
     and (every name in gap.span.facts.holders {
       member_named(state, series, present, name)?.is_online == true
@@ -314,24 +276,4 @@ spec fn is_free(state: State, series: SeriesKey, gap: Prospect, present: Present
         not voiding.is_missing(member) and not voiding.is_upcoming(gap, name, member.position)
       }
     }
-}
-
-spec fn agree(gaps: [Gap], proposals: [Proposal]) -> Bool {
-  (every proposal in proposals {
-    every number in proposal.range.first..=proposal.range.last {
-      any gap in gaps {
-        gap.series == proposal.series and gap.span.range.has(number) and gap.verdict is :voidable
-      }
-    }
-  })
-    and every gap in gaps {
-      gap.verdict is not :voidable
-        or any proposal in proposals { includes(proposal, gap.series, gap.span) }
-    }
-}
-
-spec fn includes(proposal: Proposal, series: SeriesKey, span: Span) -> Bool {
-  proposal.series == series
-    and proposal.range.first <= span.range.first
-    and span.range.last <= proposal.range.last
 }

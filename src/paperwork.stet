@@ -1,11 +1,12 @@
 // Carries out what support staff ask about filings. Nothing here waits or reads a clock.
 import ./facts { Change, Facts }
 import ./filings { Closing, Filing, FilingKey, FilingNumber, Stamp }
-import ./gaps { Present, Proposal }
+import ./gaps { Present }
 import ./ids { Number, RegisterName, SeriesKey }
 import ./rejection { Rejection }
 import ./spans { Range }
 import ./state { State }
+import ./voiding { Proposal }
 
 const max_filing_size = 10_000  // The tax authority voids no more numbers than this at once.
 

@@ -3,7 +3,7 @@ import server/store { Page }
 import ./events { Register }
 import ./explaining
 import ./filings { Filing, FilingKey, Stamp }
-import ./gaps { Gap, Present, Proposal }
+import ./gaps { Present }
 import ./ids { Company, InvoiceId, Number, Scope, Series, SeriesKey }
 import ./invoices { Invoice }
 import ./numbering { Position }
@@ -12,7 +12,7 @@ import ./rejection { Rejection }
 import ./spans { Span }
 import ./state { Alert, PositionKey, State }
 import ./tracker { Summary }
-import ./voiding { Verdict }
+import ./voiding { Gap, Proposal, Verdict }
 
 // `cursor` says where the listing goes on, and is empty for its first page.
 pub data Query { topic: Topic, cursor: Text = "", page_size: Int = 1_000 }
@@ -54,7 +54,7 @@ pub fn answer(state: State, query: Query, present: Present) -> Page<Text> {
     :ranges(_) => range_lines(state, :ranges, window)
     :gaps(_) => {
       page = gaps.list(state, window, present)
-      Page { items: page.items.map(gap => gap_line(gap)), next: page.next }
+      Page { items: page.items.map(((gap, verdict)) => gap_line(gap, verdict)), next: page.next }
     }
     :candidates(_) => {
       page = gaps.propose(state, window, present)
@@ -111,8 +111,8 @@ fn range_lines(state: State, listing: Listing, window: Window) -> Page<Text> {
   Page { items, next: page.next }
 }
 
-fn gap_line(gap: Gap) -> Text {
-  Gap { series, span, verdict } = gap
+fn gap_line(gap: Gap, verdict: Verdict) -> Text {
+  Gap { series, span, .. } = gap
   :open(since) = span.facts.outcome else panic("an overdue span is a gap")
   "{series.0} {series.1} {span_text(span)} since={since} {verdict_text(verdict)}"
 }

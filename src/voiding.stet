@@ -1,9 +1,23 @@
 // Decides which gaps are overdue, and which of those are safe to propose for voiding. Voiding can't
 // be undone, so a gap is held back whenever a register might have used it, or might be about to.
 import ./filings { FilingNumber }
-import ./ids { Number, RegisterName }
+import ./ids { Number, RegisterName, SeriesKey }
 import ./numbering { Position }
 import ./spans { Range, Span }
+
+// Some pending or unexplained numbers, which make one line of GAPS.
+pub data Gap {
+  series: SeriesKey,
+  span: Span,
+  filing: FilingNumber?,  // The open filing that has these numbers.
+
+  // A page or a filing may cut a stored gap, and each part is held back as the whole would be.
+  whole: Range,
+
+  // A number is spent if it's voided or canceled. This is where those directly below `whole` begin,
+  // or where `whole` does if there are none.
+  spent_from: Number,
+}
 
 // A register that has reserved or issued a number in the series.
 pub data Member { position: Position, is_online: Bool, is_signed_off: Bool }
@@ -14,16 +28,6 @@ pub data Roster {
   refused: RegisterName?,  // The first that has a refusal outstanding. It needn't be a member.
 }
 
-// A gap to decide about. A number is spent if it's voided or canceled, and `spent_from` is where
-// those directly below the gap begin, or where the gap does if there are none. The gap goes up to
-// `last`. `span` may be just a part of it, if a page or a filing has cut it.
-pub data Prospect {
-  span: Span,
-  spent_from: Number,
-  last: Number,
-  filing: FilingNumber? = none,  // The open filing that has these numbers.
-}
-
 pub type Verdict =
   | filing(FilingNumber)    // The tax authority has already been asked to void these numbers.
   | refused(RegisterName)   // It may have used them in a line that the server rejected.
@@ -31,13 +35,15 @@ pub type Verdict =
   | upcoming(RegisterName)  // It's likely to use them next.
   | voidable
 
+pub data Proposal { series: SeriesKey, range: Range }
+
 // A gap is overdue if it dates from `cutoff` or earlier.
 pub fn is_overdue(span: Span, cutoff: Moment) -> Bool {
   span.facts.outcome is :open(since) and since <= cutoff
 }
 
 // Says whether an overdue gap may be voided. If several things hold it back, this gives the first.
-pub fn judge(gap: Prospect, roster: Roster) -> Verdict {
+pub fn judge(gap: Gap, roster: Roster) -> Verdict {
   claim (result is :voidable) == is_free(gap, roster)
 
   // The register that's named is one that really holds the gap back, and for that reason.
@@ -85,7 +91,7 @@ fn Member.has_sent_everything(self) -> Bool { @is_online or @is_signed_off }
 // A register works upward through what it has reserved, and then goes on from its last number. If
 // an invoice was out of order, it may go on from its highest instead, or from the end of its latest
 // block. It passes over any that are spent.
-fn is_heading_for(gap: Prospect, name: RegisterName, position: Position) -> Bool {
+fn is_heading_for(gap: Gap, name: RegisterName, position: Position) -> Bool {
   facts = gap.span.facts
   if facts.holders.is_empty() {
     follows_block =
@@ -96,45 +102,30 @@ fn is_heading_for(gap: Prospect, name: RegisterName, position: Position) -> Bool
 
   // A high invoice alone isn't enough, since the register may have a lower block still to come.
   reach = max(Int(position.claimed), position.block_end else 0)
-  has_passed = position.issued is some(number) and min(number, reach) > gap.last
+  has_passed = position.issued is some(number) and min(number, reach) > gap.whole.last
   facts.holders.has(name) and not has_passed
 }
 
 // Nothing follows 0, which is the highest number of a register that has issued none.
-fn Prospect.follows(self, number: Int) -> Bool { number > 0 and @spent_from - 1 <= number < @last }
+fn Gap.follows(self, number: Int) -> Bool { number > 0 and @spent_from - 1 <= number < @whole.last }
 
-// Returns the ranges to propose, with neighbors joined. `gaps` are from one series, in order, and
-// needn't be all of its gaps.
-pub fn candidates(gaps: [Prospect], roster: Roster, cutoff: Moment) -> List<Range> {
-  // Each proposed number is an overdue gap, so it has no invoice and hasn't been voided. Nobody who
-  // has reserved it is offline, and every other register that's in use is online or signed off. It
-  // isn't upcoming, and isn't in an open filing.
-  claim every range in result {
-    every number in range.first..=range.last {
-      any gap in gaps {
-        gap.span.range.has(number) and is_voidable(gap, roster, cutoff)
-      }
-    }
+// Returns the ranges of the voidable gaps, with neighbors joined. `judged` is in order.
+pub fn proposals(judged: [(Gap, Verdict)]) -> List<Proposal> {
+  claim agree(judged, result)
+  claim every i in 1..result.size {
+    result[i - 1].series != result[i].series
+      or result[i - 1].range.last + 1 != result[i].range.first
   }
 
-  // No such gap is left out.
-  claim every gap in gaps {
-    if is_voidable(gap, roster, cutoff) {
-      any range in result {
-        range.first <= gap.span.range.first and gap.span.range.last <= range.last
-      }
-    }
-  }
-
-  claim every i in 1..result.size { result[i - 1].last + 1 != result[i].first }
-
-  var found = List<Range>()
-  for gap in gaps {
-    if not is_overdue(gap.span, cutoff) or judge(gap, roster) is not :voidable { continue }
-    if edit found.last() is some(previous) and previous.last + 1 == gap.span.range.first {
-      previous = previous.spanning(gap.span.range)
+  var found = List<Proposal>()
+  for (gap, verdict) in judged {
+    if verdict is not :voidable { continue }
+    if edit found.last() is some(previous)
+        and previous.range.last + 1 == gap.span.range.first
+        and previous.series == gap.series {
+      previous.range = previous.range.spanning(gap.span.range)
     } else {
-      found.push(gap.span.range)
+      found.push(Proposal { series: gap.series, range: gap.span.range })
     }
   }
 
@@ -144,15 +135,31 @@ pub fn candidates(gaps: [Prospect], roster: Roster, cutoff: Moment) -> List<Rang
 // ## The rules, as NOTES.md gives them
 // These share nothing with the code above, so that one slip can't change both.
 
-pub spec fn is_voidable(gap: Prospect, roster: Roster, cutoff: Moment) -> Bool {
-  gap.span.facts.outcome is :open(since) and since <= cutoff and is_free(gap, roster)
+// Every number that's proposed is in a voidable gap, and no such gap is left out.
+pub spec fn agree(judged: [(Gap, Verdict)], proposed: [Proposal]) -> Bool {
+  (every proposal in proposed {
+    every number in proposal.range.first..=proposal.range.last {
+      any (gap, verdict) in judged {
+        gap.series == proposal.series and gap.span.range.has(number) and verdict is :voidable
+      }
+    }
+  })
+    and every (gap, verdict) in judged {
+      verdict is not :voidable or any proposal in proposed { includes(proposal, gap) }
+    }
+}
+
+spec fn includes(proposal: Proposal, gap: Gap) -> Bool {
+  proposal.series == gap.series
+    and proposal.range.first <= gap.span.range.first
+    and gap.span.range.last <= proposal.range.last
 }
 
 pub spec fn filing_in(verdict: Verdict) -> FilingNumber? {
   if verdict is :filing(number) { number } else { none }
 }
 
-pub spec fn is_free(gap: Prospect, roster: Roster) -> Bool {
+pub spec fn is_free(gap: Gap, roster: Roster) -> Bool {
   gap.filing is none
     and roster.refused is none
     and (every holder in gap.span.facts.holders { is_online(holder, roster) })
@@ -169,9 +176,9 @@ spec fn is_online(name: RegisterName, roster: Roster) -> Bool {
   roster.members.get(name) is some(member) and member.is_online
 }
 
-pub spec fn is_upcoming(gap: Prospect, name: RegisterName, position: Position) -> Bool {
+pub spec fn is_upcoming(gap: Gap, name: RegisterName, position: Position) -> Bool {
   Position { claimed, issued, is_retired, highest, block_end } = position
-  last = gap.last
+  last = gap.whole.last
   if gap.span.facts.holders.size == 0 {
     not is_retired
       and (gap.spent_from <= claimed + 1 <= last
