@@ -2,78 +2,13 @@
 import tasks
 import time
 import server/scenarios { move_clock, power_loss, set_disk_fault, start, wait, write_bytes }
+import ./scenes/helpers {
+  Outage, Till, arguments, ask, bakery, connect, eager, event, expect_last_reply, filings, gaps,
+  gaps_once_synced, go_offline, is_proposed, issue, list, noon, pharmacy, receipt, report, request,
+  send, sign_off, submit, sync, tokens, with_issued, with_server, with_two_tills, with_unsynced,
+}
 
 with scenarios
-
-const bakery = "11222333000181"
-const pharmacy = "12ABC34501DE35"
-const noon = "2027-01-07T12:00:00.000Z"
-const receipt = "035270000000001"  // This is a protocol from the tax authority.
-
-const tokens = """
-  {bakery} 1 the-bakery-secret-token
-  {pharmacy} 1 the-pharmacy-secret-token
-  ana 2 the-support-secret-token
-  bia 2 the-colleague-secret-token
-  """
-
-const arguments: List<Text> = ["--listen", "127.0.0.1:8090", "--tokens", "tokens", "--data", "data"]
-const eager: List<Text> = arguments + ["--overdue-after", "0s"]
-
-fn with_server(scenario: fn()) {
-  scenarios.run(main, settings: arguments, files: [("tokens", tokens.bytes)], scenario)
-}
-
-// Sends lines on the named connection, which stays open. Returns the reply, which is empty if there
-// wasn't one.
-fn send(connection: Str, lines: Str) -> Text {
-  write_bytes(connection, "{lines}\n", 10s).bytes().utf8_lossy().trim_end()
-}
-
-// Expects the server to answer these lines with `reply`, and then to close the connection.
-fn expect_last_reply(connection: Str, lines: [u8], reply: Str) {
-  received = write_bytes(connection, concat([lines, "\n"]), 10s)
-  expect received.bytes().utf8_lossy() == "{reply}\n" and received.is_closed()
-  scenarios.close(connection)
-}
-
-// Signs in one of the bakery's registers, on a connection with the same name.
-fn connect(register: Str) {
-  expect send(register, "REGISTER the-bakery-secret-token {register}") == "OK"
-}
-
-// Turns "ISSUE 1 a" into a whole event, which is at noon in series 65-001.
-fn event(short: Str) -> Text {
-  (command, rest) = short.cut(' ')
-  "{command} {noon} 65-1 {rest else ""}"
-}
-
-// Sends events that are written as for `event`, all at once.
-fn report(register: Str, events: [Str]) -> Text {
-  send(register, events.map(short => event(short)).join("\n"))
-}
-
-// Sends an invoice for each number, all at once.
-fn issue(register: Str, numbers: [Int]) -> Text {
-  events = numbers.map(number => "ISSUE {number} k{number}")
-  report(register, events)
-}
-
-// Sends a request on a support connection of its own.
-fn ask(request: Str) -> Text {
-  expect send("support", "SUPPORT the-support-secret-token") == "OK"
-  reply = send("support", request)
-  scenarios.close("support")
-  reply
-}
-
-// Returns the lines of a listing about the bakery's series 65-001, without that part of each line.
-fn list(command: Str, rest: Str = "") -> List<Text> {
-  reply = ask("{command} {bakery} 65-1 {rest}")
-  lines = reply.lines()
-  expect lines[0] == "OK {lines.size - 1}"
-  lines[1..].map(line => "{line.trim_prefix("{bakery} 65-001 ")}")
-}
 
 // ## Signing in
 
@@ -547,31 +482,6 @@ test "a register is online from a SYNC until its next event" {
   })
 }
 
-type Outage =
-  | hangs_up
-  | goes_silent
-  | sends_nonsense
-  | connects_again
-  | drops_a_second_connection
-  | server_restarts
-
-fn go_offline(register: Str, how: Outage) {
-  match how {
-    :hangs_up => scenarios.close(register)
-    :goes_silent => wait(1m)
-    :sends_nonsense => _ = send(register, "ISSUE")
-    :connects_again => _ = send("twin", "REGISTER the-bakery-secret-token {register}")
-    :drops_a_second_connection => {
-      _ = send("twin", "REGISTER the-bakery-secret-token {register}")
-      scenarios.close("twin")
-    }
-    :server_restarts => {
-      power_loss()
-      start(arguments)
-    }
-  }
-}
-
 test "a register is offline as soon as it may have something that the server hasn't heard" {
   with_server(() => {
     connect("till")
@@ -606,13 +516,6 @@ test "a retired register is back in use once it takes another number" {
 }
 
 // ## Gaps and voiding
-
-// Lists the overdue gaps, without the time that each dates from.
-fn gaps() -> List<Text> {
-  list("GAPS").map(line => line.words().filter(word => not word.starts_with("since=")).join(" "))
-}
-
-fn sync(register: Str) { expect send(register, "SYNC") == "OK" }
 
 test "a gap is overdue after a day, and neighboring gaps are proposed as one range" {
   with_server(() => {
@@ -841,19 +744,11 @@ test "whatever fails, a register that was told ERR bad has its refusal on record
   })
 }
 
-type Till = ann | bob | cyd
 type Small = Int where 1 <= it <= 9
 type RegisterQuota = Int where 1 <= it <= 3
 type RangeQuota = Int where 3 <= it <= 8
 type Deed = issue | cancel | reserve | void
 type Turns = List<(Till, Deed, Small)> where it.size <= 10
-
-fn is_proposed(number: Int) -> Bool {
-  list("CANDIDATES").any(line => {
-    [first, last] = line.words().filter_map(word => word.to_int()) else panic("not a range")
-    first <= number <= last
-  })
-}
 
 // A register whose event is refused stays offline, and the others sync after each of theirs.
 test "nothing that the server was told is in use is proposed, whatever it answered" (
@@ -1027,20 +922,6 @@ test "a register's next numbers aren't proposed after it sends a late invoice" {
   })
 }
 
-// Starts a server where gaps are overdue at once, and signs in t1 and t2.
-fn with_two_tills(scenario: fn()) {
-  with_server(() => {
-    start(eager)
-    for register in ["t1", "t2"] { connect(register) }
-    scenario()
-  })
-}
-
-fn gaps_once_synced() -> List<Text> {
-  for register in ["t1", "t2"] { sync(register) }
-  gaps()
-}
-
 test "the numbers after a register's block aren't proposed after it sends a late invoice" {
   with_two_tills(() => {
     _ = report("t1", ["ISSUE 1 k1", "ISSUE 3 k3", "RESERVE 4 10", "ISSUE 4 k4"])
@@ -1133,41 +1014,6 @@ test "a register only holds back its own company's series, and only answers for 
 }
 
 // ## Filings
-
-table Staff | token: Str {
-  ana       | "the-support-secret-token"
-  bia       | "the-colleague-secret-token"
-}
-
-// Turns "FILE 2 4" into a whole request about the bakery's series 65-001.
-fn request(short: Str) -> Text {
-  (command, rest) = short.cut(' ')
-  "{command} {bakery} 65-1 {rest else ""}"
-}
-
-// Sends a request that's written as for `request`, on a connection of its own.
-fn submit(short: Str, staff: Staff = :ana) -> Text {
-  expect send(staff.name, "SUPPORT {staff.token}") == "OK"
-  reply = send(staff.name, request(short))
-  scenarios.close(staff.name)
-  reply
-}
-
-// Lists the filings, without their times.
-fn filings() -> List<Text> {
-  list("FILINGS").map(line => line.words().map(word => word.cut('@').0).join(" "))
-}
-
-// Starts a server where gaps are overdue at once, and has t1 issue these numbers and sync.
-fn with_issued(numbers: [Int], scenario: fn()) {
-  with_server(() => {
-    start(eager)
-    connect("t1")
-    _ = issue("t1", numbers)
-    sync("t1")
-    scenario()
-  })
-}
 
 test "a proposed range can be filed, but only once" {
   with_issued([1, 5, 9], () => {
@@ -1561,18 +1407,6 @@ test "whatever fails, an acknowledged FILE, CONFIRM or DROP is kept, and none is
 }
 
 // ## Signing off
-
-fn sign_off(register: Str) { expect_last_reply(register, "BYE", "OK") }
-
-// Starts a server where gaps are overdue at once, and has t1 issue these numbers, but not sync.
-fn with_unsynced(numbers: [Int], scenario: fn()) {
-  with_server(() => {
-    start(eager)
-    connect("t1")
-    _ = issue("t1", numbers)
-    scenario()
-  })
-}
 
 // Expects t1, which has issued 1 and 5, to be offline like any other register.
 fn expect_plainly_offline() {
