@@ -1,11 +1,12 @@
 // These tests run the real main on a simulated network, disk and clock.
 import tasks
 import time
-import server/scenarios { move_clock, power_loss, set_disk_fault, start, wait, write_bytes }
+import server/scenarios { move_clock, power_loss, set_disk_fault, wait, write_bytes }
 import ./scenes/helpers {
   Outage, Till, arguments, ask, bakery, connect, eager, event, expect_last_reply, filings, gaps,
   gaps_once_synced, go_offline, is_proposed, issue, list, noon, pharmacy, receipt, report, request,
-  send, sign_off, submit, sync, tokens, with_issued, with_server, with_two_tills, with_unsynced,
+  send, sign_off, submit, sync, tokens, with_issued, with_server, with_tills, restart, connect_as,
+  connect_staff,
 }
 
 with scenarios
@@ -23,10 +24,9 @@ test "nothing is recorded until a register has signed in" {
 }
 
 test "each company has its own series, even if its registers have the same names" {
-  with_server(() => {
-    connect("till")
+  with_tills(["till"], () => {
     expect report("till", ["ISSUE 1 a"]) == "OK"
-    expect send("other", "REGISTER the-pharmacy-secret-token till") == "OK"
+    connect_as("other", "till", :pharmacy)
     expect report("other", ["ISSUE 1 a", "ISSUE 1 a"]) == "OK\nOK repeat"
   })
 }
@@ -64,8 +64,7 @@ test "a register can't read reports, and support staff can't send events" {
 }
 
 test "a company may have only so many connections, which locks nobody else out" {
-  with_server(() => {
-    start(arguments + ["--max-connections", "2"])
+  with_server(["--max-connections", "2"], () => {
     for (register, number) in [("t1", 1), ("t2", 2)] {
       connect(register)
       _ = issue(register, [number])
@@ -74,10 +73,8 @@ test "a company may have only so many connections, which locks nobody else out" 
 
     expect_last_reply("twin", "REGISTER the-bakery-secret-token t1", "ERR later")
     expect list("REGISTERS") == ["t1 online claimed=1 issued=1", "t2 online claimed=2 issued=2"]
-    expect send("other", "REGISTER the-pharmacy-secret-token t1") == "OK"
-    for staff in ["a", "b", "c"] {
-      expect send(staff, "SUPPORT the-support-secret-token") == "OK"
-    }
+    connect_as("other", "t1", :pharmacy)
+    for staff in ["a", "b", "c"] { connect_staff(staff) }
 
     scenarios.close("t2")
     connect("t3")
@@ -94,8 +91,7 @@ test "a sign-in is turned away exactly if its company has all of its connections
   visits: Visits,
   quota: ConnectionQuota,
 ) {
-  with_server(() => {
-    start(arguments + ["--max-connections", "{quota}"])
+  with_server(["--max-connections", "{quota}"], () => {
     var open = Map<Caller, Deque<Text>>()
     for i, visit in visits {
       match visit {
@@ -126,8 +122,7 @@ test "a sign-in is turned away exactly if its company has all of its connections
 }
 
 test "of registers that sign in at once, just as many get in as there are places" {
-  with_server(() => {
-    start(arguments + ["--max-connections", "2"])
+  with_server(["--max-connections", "2"], () => {
     registers: List<Text> = ["a", "b", "c"]
     replies = simulate(only: [], () => {
       tasks.map(registers, it => send(it, "REGISTER the-bakery-secret-token {it}"))
@@ -138,9 +133,7 @@ test "of registers that sign in at once, just as many get in as there are places
 }
 
 test "a connection that goes silent frees its place when it times out" {
-  with_server(() => {
-    start(arguments + ["--max-connections", "1"])
-    connect("till")
+  with_tills(["till"], ["--max-connections", "1"], () => {
     expect_last_reply("kiosk", "REGISTER the-bakery-secret-token kiosk", "ERR later")
     wait(5m + 10s)
     connect("kiosk")
@@ -159,9 +152,9 @@ fn main_with_eight_places() -> u8 {
   0
 }
 
-fn with_eight_places(scenario: fn()) {
+fn with_eight_places(scene: fn()) {
   files = [("tokens", tokens.bytes)]
-  scenarios.run(main_with_eight_places, settings: arguments, files: files, scenario)
+  scenarios.run(main_with_eight_places, settings: arguments, files: files, scene)
 }
 
 // Returns which of the connections from "0" to "7" the server has closed, and what it told each.
@@ -179,7 +172,7 @@ test "on a full server, a connection that hasn't signed in gives way to a newcom
     sent = each("", "SUPP")
     for i in signed_in..8 { expect not write_bytes("{i}", sent, 10ms).is_closed() }
     wait(each(0s, 1s, 10s))
-    expect send("one more", "SUPPORT the-support-secret-token") == "OK"
+    connect_staff("one more")
 
     [(closed, goodbye)] = turned_away() else panic("not just one was closed")
     expect closed >= signed_in and goodbye == "ERR later\n"
@@ -189,9 +182,7 @@ test "on a full server, a connection that hasn't signed in gives way to a newcom
 test "a server that's full of signed-in connections answers ERR later, until some have ended" {
   with_eight_places(() => {
     for i in 0..4 { connect("{i}") }
-    for i in 4..8 {
-      expect send("{i}", "SUPPORT the-support-secret-token") == "OK"
-    }
+    for i in 4..8 { connect_staff("{i}") }
 
     sent = each("", "SY")
     for i in 0..8 { expect not write_bytes("{i}", sent, 10ms).is_closed() }
@@ -207,8 +198,7 @@ test "a server that's full of signed-in connections answers ERR later, until som
 // ## Events
 
 test "different invoices for one number are both kept and flagged" {
-  with_server(() => {
-    for register in ["till", "kiosk"] { connect(register) }
+  with_tills(["till", "kiosk"], () => {
     expect report("till", ["ISSUE 7 a"]) == "OK"
     expect report("kiosk", ["ISSUE 7 b", "CANCEL 7 b"]) == "OK conflict\nOK conflict"
     expect list("CONFLICTS") == ["7 7 issued conflict=duplicate"]
@@ -218,9 +208,8 @@ test "different invoices for one number are both kept and flagged" {
 }
 
 test "when registers claim one number at once, every invoice is kept and only the first is clean" {
-  with_server(() => {
-    registers: List<Text> = ["a", "b", "c"]
-    for register in registers { connect(register) }
+  registers: List<Text> = ["a", "b", "c"]
+  with_tills(registers, () => {
     replies = simulate(only: [], () => tasks.map(registers, it => report(it, ["ISSUE 7 {it}"])))
     expect replies.sorted() == ["OK", "OK conflict", "OK conflict"]
     expect list("INVOICES", "7") == registers.map(it => "{it} issued issue={it}@{noon}")
@@ -229,7 +218,7 @@ test "when registers claim one number at once, every invoice is kept and only th
 }
 
 test "one invoice is no conflict, from two registers, with another time or under two numbers" {
-  with_two_tills(() => {
+  with_tills(["t1", "t2"], eager, () => {
     expect send("t1", "ISSUE 2027-01-07T09:00:00-03:00 65-1 7 a") == "OK"
     expect send("t2", "ISSUE 2027-01-07T09:05:00-03:00 65-1 7 a") == "OK"
     expect send("t1", "ISSUE 2027-01-08T09:00:00-03:00 65-1 7 a") == "OK repeat"
@@ -242,8 +231,7 @@ test "one invoice is no conflict, from two registers, with another time or under
 }
 
 test "reservations and voids that collide with other claims are flagged" {
-  with_server(() => {
-    for register in ["till", "kiosk"] { connect(register) }
+  with_tills(["till", "kiosk"], () => {
     expect report("till", ["RESERVE 1 10", "ISSUE 1 a"]) == "OK\nOK"
     expect report("kiosk", ["VOID 1 1", "ISSUE 3 b", "RESERVE 9 12"])
       == "OK conflict\nOK conflict\nOK conflict"
@@ -256,8 +244,7 @@ test "reservations and voids that collide with other claims are flagged" {
 }
 
 test "an invoice stays canceled if its cancellation arrives first" {
-  with_server(() => {
-    for register in ["till", "office"] { connect(register) }
+  with_tills(["till", "office"], () => {
     expect report("office", ["CANCEL 7 a"]) == "OK"
     expect report("till", ["ISSUE 7 a"]) == "OK"
     expect list("INVOICES", "7") == ["a canceled cancel=office@{noon} issue=till@{noon}"]
@@ -265,8 +252,7 @@ test "an invoice stays canceled if its cancellation arrives first" {
 }
 
 test "a bad event closes the connection, and only the events before it are recorded" {
-  with_server(() => {
-    connect("till")
+  with_tills(["till"], () => {
     bad = event(each("ISSUE 0 b", "ISSUE 1000000000 b", "ISSUE 2", "ISSUE 2 b,c", "VOID 3 2"))
     lines = [event("ISSUE 1 a"), bad, event("ISSUE 3 c")]
     expect_last_reply("till", lines.join("\n"), "OK\nERR bad")
@@ -277,8 +263,7 @@ test "a bad event closes the connection, and only the events before it are recor
 }
 
 test "a line that's too long closes the connection, even behind an event that's recorded" {
-  with_server(() => {
-    connect("till")
+  with_tills(["till"], () => {
     padded = event("ISSUE 2 b").pad_end(1_025)
     expect_last_reply("till", "{event("ISSUE 1 a")}\n{padded}", "OK\nERR bad")
     expect list("RANGES") == ["1 1 issued"]
@@ -286,51 +271,42 @@ test "a line that's too long closes the connection, even behind an event that's 
 }
 
 test "an event over the quota is refused, and is accepted once the operator raises it" {
-  with_server(() => {
-    start(arguments + ["--max-ranges", "2"])
-    connect("till")
+  with_tills(["till"], ["--max-ranges", "2"], () => {
     lines = [event("ISSUE 1 a"), event("ISSUE 3 b"), event("ISSUE 2 c")]
     expect_last_reply("till", lines.join("\n"), "OK\nERR quota")
     expect list("RANGES") == ["1 1 issued"] and list("INVOICES", "3") == []
 
-    start(arguments + ["--max-ranges", "3"])
+    restart([], ["--max-ranges", "3"])
     connect("till")
     expect send("till", lines.join("\n")) == "OK repeat\nOK\nOK"
   })
 }
 
 test "an acknowledged event survives a power failure" {
-  with_server(() => {
-    connect("till")
+  with_tills(["till"], () => {
     expect report("till", ["ISSUE 1 a"]) == "OK"
 
     power_loss()
-    scenarios.close("till")
-    start(arguments)
-    connect("till")
+    restart(["till"])
     expect report("till", ["ISSUE 1 a"]) == "OK repeat"
   })
 }
 
 test "every kind of event is still a repeat after a restart, whatever its time" {
-  with_server(() => {
+  with_tills(["till"], () => {
     at = each("2027-01-07T09:00:00.123456789-03:00", "0001-01-01T00:00:00Z", "9999-12-31T23:59:59Z")
     lines = "RESERVE {at} 65-1 1 5\nISSUE {at} 65-1 1 a\nCANCEL {at} 65-1 1 a\nVOID {at} 65-1 2 3"
-    connect("till")
     expect send("till", lines) == "OK\nOK\nOK\nOK"
 
     power_loss()
-    scenarios.close("till")
-    start(arguments)
-    connect("till")
+    restart(["till"])
     expect send("till", lines) == "OK repeat\nOK repeat\nOK repeat\nOK repeat"
     expect list("RANGES") == ["1 1 canceled", "2 3 voided", "4 5 pending reserved=till"]
   })
 }
 
 test "an event that can't be saved isn't acknowledged" {
-  with_server(() => {
-    connect("till")
+  with_tills(["till"], () => {
     set_disk_fault(:full)
     expect_last_reply("till", event("ISSUE 1 a"), "ERR down")
 
@@ -343,13 +319,12 @@ test "an event that can't be saved isn't acknowledged" {
 // This runs many times, each with a different fault inside `simulate`: a crash, a power loss, a
 // full disk or a failed sync, at each write and sync in turn.
 test "whatever fails, acknowledged events are kept, and sending the backlog again completes it" {
-  with_server(() => {
+  with_tills(["till"], () => {
     backlog = ["RESERVE 1 300", "ISSUE 1 a", "ISSUE 1 b", "ISSUE 3 c", "CANCEL 3 c"]
-    connect("till")
     replies = simulate(() => report("till", backlog))
     acknowledged = replies.lines().count(reply => reply.starts_with("OK"))
 
-    expect send("again", "REGISTER the-bakery-secret-token till") == "OK"
+    connect_as("again", "till")
     repeats = report("again", backlog).lines().map(reply => reply == "OK repeat")
     expect repeats.size == backlog.size and repeats[..acknowledged].all(is_repeat => is_repeat)
     expect list("RANGES") == [
@@ -364,8 +339,7 @@ test "whatever fails, acknowledged events are kept, and sending the backlog agai
 // ## Jumps and restarts
 
 test "a jump is reported, and is explained if an offline register had the numbers in between" {
-  with_server(() => {
-    connect("till")
+  with_tills(["till"], () => {
     expect report("till", ["ISSUE 1 a", "ISSUE 500 b"]) == "OK\nOK jump"
     expect list("ALERTS") == ["jump till 1 500 {noon}"]
 
@@ -376,16 +350,14 @@ test "a jump is reported, and is explained if an offline register had the number
 }
 
 test "voiding the last number that a jump skipped doesn't explain the rest" {
-  with_server(() => {
-    connect("till")
+  with_tills(["till"], () => {
     expect report("till", ["ISSUE 1 a", "ISSUE 5000 b", "VOID 4999 4999"]) == "OK\nOK jump\nOK"
     expect list("ALERTS") == ["jump till 1 5000 {noon}"]
   })
 }
 
 test "a jump may be over some reserved numbers and some unexplained ones" {
-  with_server(() => {
-    connect("t1")
+  with_tills(["t1"], () => {
     expect report("t1", ["RESERVE 1 90", "ISSUE 1 a", "ISSUE 180 b"]) == "OK\nOK\nOK jump"
     expect list("ALERTS") == ["jump t1 1 180 {noon}"]
     for void in ["VOID 179 179", "VOID 91 178"] {
@@ -398,8 +370,7 @@ test "a jump may be over some reserved numbers and some unexplained ones" {
 }
 
 test "reserved and unexplained numbers have to add up to a hundred" {
-  with_server(() => {
-    connect("t1")
+  with_tills(["t1"], () => {
     _ = report("t1", ["RESERVE 1 90", "ISSUE 1 a"])
     (number, reply) = each((102, "OK jump"), (101, "OK"))
     expect issue("t1", [number]) == reply
@@ -407,17 +378,14 @@ test "reserved and unexplained numbers have to add up to a hundred" {
 }
 
 test "the operator can choose how many skipped numbers make a jump" {
-  with_server(() => {
-    start(eager + ["--min-jump", "5"])
-    connect("t1")
+  with_tills(["t1"], eager + ["--min-jump", "5"], () => {
     expect issue("t1", [1, 6, 12]) == "OK\nOK\nOK jump"
     expect list("ALERTS") == ["jump t1 6 12 {noon}"]
   })
 }
 
 test "a register that starts over is told from one that sends its events again" {
-  with_server(() => {
-    connect("till")
+  with_tills(["till"], () => {
     backlog = ["RESERVE 1 5", "ISSUE 1 a", "ISSUE 2 b"]
     expect report("till", backlog) == "OK\nOK\nOK"
     expect report("till", backlog) == "OK repeat\nOK repeat\nOK repeat"
@@ -430,7 +398,7 @@ test "a register that starts over is told from one that sends its events again" 
 }
 
 test "a duplicate inside a block isn't a restart, and what's skipped after it can be filed" {
-  with_two_tills(() => {
+  with_tills(["t1", "t2"], eager, () => {
     _ = report("t1", ["RESERVE 1 100", "ISSUE 1 k1", "ISSUE 2 k2"])
     expect report("t1", ["ISSUE 2 again"]) == "OK conflict"
     _ = issue("t1", [3, 6])
@@ -442,7 +410,7 @@ test "a duplicate inside a block isn't a restart, and what's skipped after it ca
 }
 
 test "going back to the start of a block is a restart, from the block's end" {
-  with_two_tills(() => {
+  with_tills(["t1", "t2"], eager, () => {
     _ = report("t1", ["RESERVE 1 100", "ISSUE 1 k1", "ISSUE 2 k2", "ISSUE 3 k3"])
     expect report("t1", ["ISSUE 1 a", "ISSUE 2 b"]) == "OK conflict restart\nOK conflict"
     expect list("ALERTS") == ["restart t1 100 1 {noon}"]
@@ -450,7 +418,7 @@ test "going back to the start of a block is a restart, from the block's end" {
 }
 
 test "reusing a number above the last invoice is a restart, from the highest invoice" {
-  with_two_tills(() => {
+  with_tills(["t1", "t2"], eager, () => {
     _ = report("t1", ["RESERVE 1 100"])
     _ = issue("t1", [1, 3, 4, 2])
     expect report("t1", ["ISSUE 3 again"]) == "OK conflict restart"
@@ -461,7 +429,7 @@ test "reusing a number above the last invoice is a restart, from the highest inv
 }
 
 test "counting on into another register's number, between two blocks, isn't a restart" {
-  with_two_tills(() => {
+  with_tills(["t1", "t2"], eager, () => {
     _ = report("t1", ["RESERVE 1 2", "RESERVE 5 6"])
     _ = report("t2", ["ISSUE 3 theirs"])
     expect issue("t1", [1, 2, 3]) == "OK\nOK\nOK conflict" and list("ALERTS") == []
@@ -471,8 +439,7 @@ test "counting on into another register's number, between two blocks, isn't a re
 // ## Online and offline
 
 test "a register is online from a SYNC until its next event" {
-  with_server(() => {
-    connect("till")
+  with_tills(["till"], () => {
     _ = report("till", ["RESERVE 1 5"])
     expect list("REGISTERS") == ["till offline claimed=5"]
     expect send("till", "SYNC") == "OK"
@@ -483,8 +450,7 @@ test "a register is online from a SYNC until its next event" {
 }
 
 test "a register is offline as soon as it may have something that the server hasn't heard" {
-  with_server(() => {
-    connect("till")
+  with_tills(["till"], () => {
     expect send("till", "{event("RESERVE 1 5")}\nSYNC") == "OK\nOK"
     go_offline("till", each(Outage.all))
     expect list("REGISTERS") == ["till offline claimed=5"]
@@ -492,9 +458,8 @@ test "a register is offline as soon as it may have something that the server has
 }
 
 test "a register with two connections is online only while both have synced" {
-  with_server(() => {
-    connect("till")
-    expect send("twin", "REGISTER the-bakery-secret-token till") == "OK"
+  with_tills(["till"], () => {
+    connect_as("twin", "till")
     expect send("till", "{event("RESERVE 1 5")}\nSYNC") == "OK\nOK"
     sync("twin")
     expect list("REGISTERS") == ["till online claimed=5"]
@@ -505,8 +470,7 @@ test "a register with two connections is online only while both have synced" {
 }
 
 test "a retired register is back in use once it takes another number" {
-  with_server(() => {
-    connect("till")
+  with_tills(["till"], () => {
     _ = report("till", ["RESERVE 1 5"])
     expect ask("RETIRE {bakery} 65-1 kiosk\nRETIRE {bakery} 65-1 till") == "ERR missing\nOK"
     expect list("REGISTERS") == ["till offline claimed=5 retired"]
@@ -518,8 +482,7 @@ test "a retired register is back in use once it takes another number" {
 // ## Gaps and voiding
 
 test "a gap is overdue after a day, and neighboring gaps are proposed as one range" {
-  with_server(() => {
-    connect("till")
+  with_tills(["till"], () => {
     _ = report("till", ["ISSUE 1 a", "RESERVE 4 6", "ISSUE 6 b", "CANCEL 6 b", "ISSUE 8 c"])
     move_clock(24h - 1m)
     sync("till")
@@ -540,9 +503,7 @@ test "a gap is overdue after a day, and neighboring gaps are proposed as one ran
 }
 
 test "the operator can choose when a gap is overdue, and a reservation starts that time again" {
-  with_server(() => {
-    start(arguments + ["--overdue-after", "30s"])
-    for register in ["t1", "t2"] { connect(register) }
+  with_tills(["t1", "t2"], ["--overdue-after", "30s"], () => {
     _ = issue("t1", [1, 9])
     wait(20s)
     _ = report("t2", ["RESERVE 4 6", "ISSUE 6 k6"])
@@ -559,8 +520,7 @@ test "the operator can choose when a gap is overdue, and a reservation starts th
 }
 
 test "a register's own clock doesn't make a gap overdue, or keep it from being so" {
-  with_server(() => {
-    connect("till")
+  with_tills(["till"], () => {
     at = each("1970-01-01T00:00:00Z", "9999-12-31T23:59:59Z")
     expect send("till", "ISSUE {at} 65-1 1 a\nISSUE {at} 65-1 3 b\nSYNC") == "OK\nOK\nOK"
     expect list("CANDIDATES") == []
@@ -570,8 +530,7 @@ test "a register's own clock doesn't make a gap overdue, or keep it from being s
 }
 
 test "an offline register's reservation is never proposed, even if the register is retired" {
-  with_server(() => {
-    connect("till")
+  with_tills(["till"], () => {
     _ = report("till", ["RESERVE 1 3", "ISSUE 3 a"])
     sync("till")
     move_clock(24h)
@@ -586,8 +545,7 @@ test "an offline register's reservation is never proposed, even if the register 
 }
 
 test "numbers that a register issued while it was offline aren't proposed before it reports them" {
-  with_server(() => {
-    for register in ["till", "kiosk"] { connect(register) }
+  with_tills(["till", "kiosk"], () => {
     _ = report("kiosk", ["ISSUE 1 a"])
     scenarios.close("kiosk")
     _ = report("till", ["ISSUE 2 b", "ISSUE 7 e"])
@@ -605,10 +563,8 @@ test "numbers that a register issued while it was offline aren't proposed before
 }
 
 test "a number isn't proposed if a new register's invoice for it was refused" {
-  with_server(() => {
-    (flag, limit) = each(("--max-registers", "1"), ("--max-ranges", "3"))
-    start(arguments + [flag, limit])
-    for register in ["till", "kiosk"] { connect(register) }
+  (flag, limit) = each(("--max-registers", "1"), ("--max-ranges", "3"))
+  with_tills(["till", "kiosk"], [flag, limit], () => {
     _ = report("till", ["ISSUE 1 a", "ISSUE 5 b"])
     expect_last_reply("kiosk", event("ISSUE 3 c"), "ERR quota")
     move_clock(24h)
@@ -618,18 +574,14 @@ test "a number isn't proposed if a new register's invoice for it was refused" {
 }
 
 test "a refusal is kept through a power failure, until support staff retire the register" {
-  with_server(() => {
-    one_register = arguments + ["--max-registers", "1"]
-    start(one_register)
-    for register in ["till", "kiosk"] { connect(register) }
+  one_register: List<Text> = ["--max-registers", "1"]
+  with_tills(["till", "kiosk"], one_register, () => {
     _ = report("till", ["ISSUE 1 a", "ISSUE 5 b"])
     expect_last_reply("kiosk", event("ISSUE 3 c"), "ERR quota")
 
     power_loss()
-    scenarios.close("till")
-    start(one_register)
+    restart(["till"], one_register)
     move_clock(24h)
-    connect("till")
     sync("till")
     expect gaps() == ["2 4 unexplained refused=kiosk"]
     expect ask("RETIRE {bakery} 65-1 kiosk") == "OK"
@@ -638,18 +590,14 @@ test "a refusal is kept through a power failure, until support staff retire the 
 }
 
 test "an invoice with a malformed time holds back its series until it's sent properly" {
-  with_server(() => {
-    start(eager)
-    for register in ["t1", "t2"] { connect(register) }
+  with_tills(["t1", "t2"], eager, () => {
     _ = issue("t1", [1, 5])
     expect_last_reply("t2", "ISSUE 2027-01-07T09:00:00 65-1 3 k3", "ERR bad")
     sync("t1")
     expect gaps() == ["2 4 unexplained refused=t2"] and list("CANDIDATES") == []
 
     power_loss()
-    scenarios.close("t1")
-    start(eager)
-    connect("t1")
+    restart(["t1"], eager)
     sync("t1")
     expect gaps() == ["2 4 unexplained refused=t2"] and list("CANDIDATES") == []
 
@@ -684,9 +632,7 @@ test "any rejected line that names a series holds it back, until the invoice is 
 }
 
 test "a rejected line holds nothing back if it's too long, or is for another series or none" {
-  with_server(() => {
-    start(eager)
-    for register in ["t1", "t2"] { connect(register) }
+  with_tills(["t1", "t2"], eager, () => {
     _ = issue("t1", [1, 5])
     (line, reply) = each(
       (concat(["ISSUE noon 65-2 3 k3"]), "ERR bad"),
@@ -721,9 +667,7 @@ test "a gap names one refused register at a time, until each is retired or sends
 }
 
 test "a retired register counts toward the quota, and one that only voids or cancels doesn't" {
-  with_server(() => {
-    start(eager + ["--max-registers", "1"])
-    for register in ["t1", "t2"] { connect(register) }
+  with_tills(["t1", "t2"], eager + ["--max-registers", "1"], () => {
     _ = issue("t1", [1, 5])
     sync("t1")
     expect submit("RETIRE t1") == "OK"
@@ -735,8 +679,7 @@ test "a retired register counts toward the quota, and one that only voids or can
 }
 
 test "whatever fails, a register that was told ERR bad has its refusal on record" {
-  with_server(() => {
-    for register in ["t1", "t2"] { connect(register) }
+  with_tills(["t1", "t2"], () => {
     _ = issue("t1", [1, 5])
     reply = simulate(() => send("t2", "ISSUE noon 65-1 3 k3"))
     move_clock(24h)
@@ -756,9 +699,8 @@ test "nothing that the server was told is in use is proposed, whatever it answer
   registers: RegisterQuota,
   ranges: RangeQuota,
 ) {
-  with_server(() => {
-    start(eager + ["--max-registers", "{registers}", "--max-ranges", "{ranges}"])
-    connect("till")
+  quotas: List<Text> = ["--max-registers", "{registers}", "--max-ranges", "{ranges}"]
+  with_tills(["till"], eager + quotas, () => {
     expect report("till", ["ISSUE 1 a", "ISSUE 10 b"]) == "OK\nOK"
     sync("till")
 
@@ -774,12 +716,7 @@ test "nothing that the server was told is in use is proposed, whatever it answer
     }
 
     // Once there's room, and every register has caught up, only the usual rules hold a gap back.
-    start(eager)
-    for name in Till.all.map(who => "{who.name}") + ["till"] {
-      scenarios.close(name)
-      connect(name)
-    }
-
+    restart(Till.all.map(who => who.name) + ["till"], eager)
     for who, short in unsent { expect report(who.name, [short]).starts_with("OK") }
     for who in Till.all { sync(who.name) }
     sync("till")
@@ -827,9 +764,7 @@ type Attempts = List<(Till, Deed, Flaw?)> where it.size <= 8
 test "a gap is proposed exactly when no register has a malformed event outstanding" (
   attempts: Attempts,
 ) {
-  with_server(() => {
-    start(eager)
-    connect("till")
+  with_tills(["till"], eager, () => {
     _ = issue("till", [1, 3])
     sync("till")
 
@@ -853,8 +788,7 @@ test "a gap is proposed exactly when no register has a malformed event outstandi
 }
 
 test "a report that races with a backlog proposes nothing that's in the backlog" {
-  with_server(() => {
-    connect("till")
+  with_tills(["till"], () => {
     _ = report("till", ["ISSUE 1 a", "ISSUE 5 b"])
     move_clock(24h)
     (_, proposed) = simulate(
@@ -870,8 +804,7 @@ test "a report that races with a backlog proposes nothing that's in the backlog"
 }
 
 test "a retired register doesn't hold back other gaps" {
-  with_server(() => {
-    for register in ["till", "kiosk"] { connect(register) }
+  with_tills(["till", "kiosk"], () => {
     _ = report("kiosk", ["ISSUE 1 a"])
     _ = report("till", ["ISSUE 4 b"])
     move_clock(24h)
@@ -883,8 +816,7 @@ test "a retired register doesn't hold back other gaps" {
 }
 
 test "numbers that an online register is about to use aren't proposed" {
-  with_server(() => {
-    for register in ["till", "kiosk"] { connect(register) }
+  with_tills(["till", "kiosk"], () => {
     _ = report("till", ["ISSUE 1 a"])
     _ = report("kiosk", ["RESERVE 10 19", "ISSUE 10 b"])
     move_clock(24h)
@@ -896,34 +828,28 @@ test "numbers that an online register is about to use aren't proposed" {
 }
 
 test "a register's next numbers aren't proposed after it voids or cancels the first of them" {
-  with_server(() => {
-    start(eager)
-    for register in ["t1", "t2"] { connect(register) }
+  with_tills(["t1", "t2"], eager, () => {
     _ = issue("t1", [1, 2])
     _ = issue("t2", [1001])
     _ = report("t1", ["VOID 3 3", "CANCEL 4 k4"])
-    for register in ["t1", "t2"] { sync(register) }
-    expect gaps() == ["5 1000 unexplained upcoming=t1"] and list("CANDIDATES") == []
+    expect gaps_once_synced() == ["5 1000 unexplained upcoming=t1"] and list("CANDIDATES") == []
     expect ask("RETIRE {bakery} 65-1 t1") == "OK"
     expect list("CANDIDATES") == ["5 1000"]
   })
 }
 
 test "a register's next numbers aren't proposed after it sends a late invoice" {
-  with_server(() => {
-    start(eager)
-    for register in ["t1", "t2"] { connect(register) }
+  with_tills(["t1", "t2"], eager, () => {
     _ = issue("t1", [1, 2, 4, 5, 7])
     _ = issue("t2", [1001])
     _ = issue("t1", [3])
-    for register in ["t1", "t2"] { sync(register) }
-    expect gaps() == ["6 6 unexplained voidable", "8 1000 unexplained upcoming=t1"]
+    expect gaps_once_synced() == ["6 6 unexplained voidable", "8 1000 unexplained upcoming=t1"]
     expect list("CANDIDATES") == ["6 6"]
   })
 }
 
 test "the numbers after a register's block aren't proposed after it sends a late invoice" {
-  with_two_tills(() => {
+  with_tills(["t1", "t2"], eager, () => {
     _ = report("t1", ["ISSUE 1 k1", "ISSUE 3 k3", "RESERVE 4 10", "ISSUE 4 k4"])
     _ = issue("t2", [1000])
     _ = issue("t1", [2])
@@ -933,12 +859,7 @@ test "the numbers after a register's block aren't proposed after it sends a late
     ]
     expect gaps_once_synced() == held_back and submit("FILE 11 999") == "ERR unsafe"
 
-    start(eager)
-    for register in ["t1", "t2"] {
-      scenarios.close(register)
-      connect(register)
-    }
-
+    restart(["t1", "t2"], eager)
     expect gaps_once_synced() == held_back and submit("FILE 11 999") == "ERR unsafe"
     _ = report("t1", ["VOID 5 10"])
     expect gaps_once_synced() == ["11 999 unexplained upcoming=t1"]
@@ -947,7 +868,7 @@ test "the numbers after a register's block aren't proposed after it sends a late
 }
 
 test "the numbers after a register's block aren't proposed once it's back from a jump" {
-  with_two_tills(() => {
+  with_tills(["t1", "t2"], eager, () => {
     _ = report("t1", ["RESERVE 1 3", "ISSUE 1 k1", "ISSUE 5000 k5000"])
     expect gaps_once_synced() == ["2 3 pending reserved=t1 voidable", "4 4999 unexplained voidable"]
     _ = issue("t1", [2])
@@ -965,7 +886,7 @@ test "the numbers after a register's block aren't proposed once it's back from a
 }
 
 test "it doesn't matter to a block's gaps if a cancellation comes before its invoice" {
-  with_two_tills(() => {
+  with_tills(["t1", "t2"], eager, () => {
     _ = report("t1", ["RESERVE 1 100"])
     _ = issue("t2", [1000])
     (first, second) = each(("ISSUE 2 k2", "CANCEL 2 k2"), ("CANCEL 2 k2", "ISSUE 2 k2"))
@@ -979,8 +900,7 @@ test "it doesn't matter to a block's gaps if a cancellation comes before its inv
 }
 
 test "a block that a register reserves on coming back from a jump isn't proposed" {
-  with_server(() => {
-    connect("till")
+  with_tills(["till"], () => {
     _ = report("till", ["ISSUE 1 a", "ISSUE 900 b", "RESERVE 2 50"])
     move_clock(24h)
     sync("till")
@@ -990,8 +910,7 @@ test "a block that a register reserves on coming back from a jump isn't proposed
 }
 
 test "a block that a register has gone back for isn't proposed when it reserves another" {
-  with_server(() => {
-    connect("till")
+  with_tills(["till"], () => {
     _ = report("till", ["ISSUE 1 a", "ISSUE 900 b", "RESERVE 2 50"])
     move_clock(1m)
     _ = report("till", [each("RESERVE 51 100", "RESERVE 901 950")])
@@ -1002,10 +921,9 @@ test "a block that a register has gone back for isn't proposed when it reserves 
 }
 
 test "a register only holds back its own company's series, and only answers for its own name" {
-  with_server(() => {
-    connect("till")
+  with_tills(["till"], () => {
     _ = report("till", ["ISSUE 1 a", "ISSUE 3 b"])
-    _ = send("other", "REGISTER the-pharmacy-secret-token till")
+    connect_as("other", "till", :pharmacy)
     _ = report("other", ["ISSUE 4 c", "ISSUE 6 d"])
     move_clock(24h)
     sync("other")
@@ -1035,7 +953,7 @@ test "a proposed range can be filed, but only once" {
 test "each series numbers its filings from 1" {
   with_issued([1, 5], () => {
     _ = send("t1", "ISSUE {noon} 55-1 1 a\nISSUE {noon} 55-1 5 b\nSYNC")
-    _ = send("other", "REGISTER the-pharmacy-secret-token t1")
+    connect_as("other", "t1", :pharmacy)
     _ = issue("other", [1, 5])
     sync("other")
     for series in ["{bakery} 65-1", "{pharmacy} 65-1", "{bakery} 55-1"] {
@@ -1045,8 +963,7 @@ test "each series numbers its filings from 1" {
 }
 
 test "a range can't be filed until it's overdue, and may then be made of several gaps" {
-  with_server(() => {
-    connect("t1")
+  with_tills(["t1"], () => {
     _ = report("t1", ["ISSUE 1 a", "RESERVE 4 6", "ISSUE 6 b"])
     move_clock(24h - 1m)
     sync("t1")
@@ -1157,9 +1074,7 @@ test "an event contests every open filing that it touches, and gets one remark, 
 }
 
 test "a VOID, a repeat or a rejected event doesn't contest a filing" {
-  with_server(() => {
-    start(eager + ["--max-registers", "1"])
-    for register in ["t1", "t2"] { connect(register) }
+  with_tills(["t1", "t2"], eager + ["--max-registers", "1"], () => {
     _ = report("t1", ["RESERVE 1 9", "ISSUE 9 a"])
     sync("t1")
     expect submit("FILE 2 8") == "OK filing=1"
@@ -1185,9 +1100,9 @@ test "a filing stays open if a register voids its numbers, and dropping it leave
 test "an invoice that races with a filing of its number either prevents it or contests it" {
   with_issued([1, 9], () => {
     connect("t2")
-    expect send("ana", "SUPPORT the-support-secret-token") == "OK"
+    connect_staff("desk")
     replies = simulate(only: [], () => {
-      tasks.all(() => issue("t2", [5]), () => send("ana", request("FILE 2 8")))
+      tasks.all(() => issue("t2", [5]), () => send("desk", request("FILE 2 8")))
     })
 
     if replies == ("OK", "ERR unsafe") {
@@ -1245,16 +1160,14 @@ test "a filing says when it was opened and closed, by the server's clock" {
 }
 
 test "a filing outlasts the server, and can be confirmed while its register stays away" {
-  with_server(() => {
-    start(eager)
-    connect("t1")
+  with_tills(["t1"], eager, () => {
     _ = report("t1", ["RESERVE 1 5"])
     _ = issue("t1", [1, 5, 8])
     sync("t1")
     expect submit("FILE 2 4") == "OK filing=1"
 
     power_loss()
-    start(eager)
+    restart([], eager)
     expect gaps() == ["2 4 pending reserved=t1 filing=1", "6 7 unexplained offline=t1"]
     expect submit("FILE 6 7") == "ERR unsafe" and submit("CONFIRM 1 {receipt}") == "OK"
     expect list("RANGES").has("2 4 voided") and list("CONFLICTS") == []
@@ -1272,14 +1185,12 @@ test "an invoice for a filed number is kept when the filing is confirmed" {
 }
 
 // t1 has reserved 1 to 9 and issued both ends, and the rest are in filing 1.
-fn with_filed_reservation(scenario: fn()) {
-  with_server(() => {
-    start(eager)
-    for register in ["t1", "t2"] { connect(register) }
+fn with_filed_reservation(scene: fn()) {
+  with_tills(["t1", "t2"], eager, () => {
     _ = report("t1", ["RESERVE 1 9", "ISSUE 1 a", "ISSUE 9 b"])
     sync("t1")
     expect submit("FILE 2 8") == "OK filing=1"
-    scenario()
+    scene()
   })
 }
 
@@ -1311,12 +1222,8 @@ test "a refusal neither prevents a confirmation nor is ended by it" {
 }
 
 test "a rejected request leaves the connection open, and no quota prevents a confirmation" {
-  with_server(() => {
-    start(eager + ["--max-ranges", "3"])
-    connect("t1")
-    _ = issue("t1", [1, 5])
-    sync("t1")
-    expect send("ana", "SUPPORT the-support-secret-token") == "OK"
+  with_issued([1, 5], ["--max-ranges", "3"], () => {
+    connect_staff("desk")
     for (line, reply) in [
       (request("FILE 4 2"), "ERR bad"),
       ("FILE {bakery} 65-2 2 4", "ERR missing"),
@@ -1326,7 +1233,7 @@ test "a rejected request leaves the connection open, and no quota prevents a con
       (request("CONFIRM 2 03527000000001"), "ERR bad"),
       (request("CONFIRM 1 {receipt}"), "OK"),
     ] {
-      expect send("ana", line) == reply
+      expect send("desk", line) == reply
     }
 
     expect list("RANGES").size == 5
@@ -1335,11 +1242,7 @@ test "a rejected request leaves the connection open, and no quota prevents a con
 }
 
 test "a company that a confirmation takes over its quota can still send what adds no range" {
-  with_server(() => {
-    start(eager + ["--max-ranges", "3"])
-    connect("t1")
-    _ = issue("t1", [1, 9])
-    sync("t1")
+  with_issued([1, 9], ["--max-ranges", "3"], () => {
     expect submit("FILE 4 5") == "OK filing=1" and submit("CONFIRM 1 {receipt}") == "OK"
     expect report("t1", ["ISSUE 10 k10", "VOID 2 3", "ISSUE 20 k20"]) == "OK\nOK\nERR quota"
     expect list("RANGES") == ["1 1 issued", "2 5 voided", "6 8 unexplained", "9 10 issued"]
@@ -1372,9 +1275,9 @@ test "of staff who file the same number at once, only one succeeds" {
 // The range isn't a gap before the invoice, and its register is offline from then on.
 test "a filing that races with an event doesn't take its register to be online" {
   with_issued([1, 5], () => {
-    expect send("ana", "SUPPORT the-support-secret-token") == "OK"
+    connect_staff("desk")
     (_, reply) = simulate(only: [], () => {
-      tasks.all(() => issue("t1", [9]), () => send("ana", request("FILE 6 8")))
+      tasks.all(() => issue("t1", [9]), () => send("desk", request("FILE 6 8")))
     })
 
     expect reply == "ERR unsafe"
@@ -1384,9 +1287,9 @@ test "a filing that races with an event doesn't take its register to be online" 
 // This runs many times, each with a different fault inside `simulate`.
 test "whatever fails, an acknowledged FILE, CONFIRM or DROP is kept, and none is half done" {
   with_issued([1, 9], () => {
-    expect send("ana", "SUPPORT the-support-secret-token") == "OK"
+    connect_staff("desk")
     requests = ["FILE 2 4", "CONFIRM 1 {receipt}", "FILE 6 8", "DROP 2"]
-    replies = simulate(() => send("ana", requests.map(short => request(short)).join("\n")))
+    replies = simulate(() => send("desk", requests.map(short => request(short)).join("\n")))
     acknowledged = replies.lines().count(reply => reply.starts_with("OK"))
 
     // If the connection broke, the server may still be working through these requests.
@@ -1416,7 +1319,8 @@ fn expect_plainly_offline() {
 }
 
 test "a signed-off register's gaps are proposed, and can be filed" {
-  with_unsynced([1, 5, 9], () => {
+  with_tills(["t1"], eager, () => {
+    _ = issue("t1", [1, 5, 9])
     sign_off("t1")
     expect gaps() == ["2 4 unexplained voidable", "6 8 unexplained voidable"]
     expect list("CANDIDATES") == ["2 4", "6 8"]
@@ -1437,9 +1341,7 @@ test "a register that syncs and hangs up hasn't signed off" {
 }
 
 test "a BYE is answered in its turn and covers every series, and later lines are ignored" {
-  with_server(() => {
-    start(eager)
-    connect("t1")
+  with_tills(["t1"], eager, () => {
     before = ["65-1 1 a", "65-1 4 b", "65-2 1 c", "65-2 3 d"].map(it => "ISSUE {noon} {it}\n")
     expect_last_reply("t1", "{before.join("")}BYE\n{event("ISSUE 2 e")}", "OK\nOK\nOK\nOK\nOK")
     expect ask("CANDIDATES") == "OK 2\n{bakery} 65-001 2 3\n{bakery} 65-002 2 2"
@@ -1447,7 +1349,8 @@ test "a BYE is answered in its turn and covers every series, and later lines are
 }
 
 test "a BYE only speaks for its own register, whose next numbers are still upcoming" {
-  with_unsynced([1, 5], () => {
+  with_tills(["t1"], eager, () => {
+    _ = issue("t1", [1, 5])
     connect("t2")
     _ = issue("t2", [9])
     sign_off("t1")
@@ -1463,9 +1366,7 @@ test "a BYE only speaks for its own register, whose next numbers are still upcom
 }
 
 test "a signed-off register is offline, so what it has reserved is never proposed" {
-  with_server(() => {
-    start(eager)
-    connect("t1")
+  with_tills(["t1"], eager, () => {
     _ = report("t1", ["RESERVE 1 5", "ISSUE 1 a", "ISSUE 5 b", "ISSUE 8 c", "RESERVE 9 12"])
     sync("t1")
     expect list("CANDIDATES") == ["2 4", "6 7"]
@@ -1482,7 +1383,7 @@ test "a signed-off register is offline, so what it has reserved is never propose
 }
 
 test "a gap names a holder that has hung up before one that has signed off" {
-  with_two_tills(() => {
+  with_tills(["t1", "t2"], eager, () => {
     expect report("t1", ["RESERVE 1 5"]) == "OK" and report("t2", ["RESERVE 2 4"]) == "OK conflict"
     _ = issue("t1", [1, 5])
     _ = issue("t2", [6])
@@ -1500,10 +1401,11 @@ test "a gap names a holder that has hung up before one that has signed off" {
 }
 
 test "a sign-off ends when that register signs in again" {
-  with_unsynced([1, 5], () => {
+  with_tills(["t1"], eager, () => {
+    _ = issue("t1", [1, 5])
     sign_off("t1")
     expect_last_reply("t1", "REGISTER a-wrong-secret-token t1", "ERR denied")
-    expect send("other", "REGISTER the-pharmacy-secret-token t1") == "OK"
+    connect_as("other", "t1", :pharmacy)
     expect list("CANDIDATES") == ["2 4"]
 
     connect("t1")
@@ -1514,9 +1416,7 @@ test "a sign-off ends when that register signs in again" {
 }
 
 test "a BYE frees its place, and a sign-in that finds none doesn't end the sign-off" {
-  with_server(() => {
-    start(eager + ["--max-connections", "1"])
-    connect("t1")
+  with_tills(["t1"], eager + ["--max-connections", "1"], () => {
     _ = issue("t1", [1, 5])
     sign_off("t1")
     connect("t2")
@@ -1536,7 +1436,8 @@ test "a register can't sign off while it has another connection" {
 }
 
 test "a register that's in no series gets the same replies to BYE, and isn't listed" {
-  with_unsynced([1, 5], () => {
+  with_tills(["t1"], eager, () => {
+    _ = issue("t1", [1, 5])
     connect("new")
     expect_last_reply("twin", "REGISTER the-bakery-secret-token new\nBYE", "OK\nERR later")
     sign_off("new")
@@ -1545,7 +1446,8 @@ test "a register that's in no series gets the same replies to BYE, and isn't lis
 }
 
 test "a BYE doesn't end a refusal" {
-  with_unsynced([1, 5], () => {
+  with_tills(["t1"], eager, () => {
+    _ = issue("t1", [1, 5])
     expect_last_reply("t1", "ISSUE 2027-01-07T09:00:00 65-1 3 k3", "ERR bad")
     connect("t1")
     sign_off("t1")
@@ -1564,7 +1466,8 @@ test "a BYE changes no status, age or filing" {
 }
 
 test "a sign-off ends after 24 hours, whatever the server's date says" {
-  with_unsynced([1, 5], () => {
+  with_tills(["t1"], eager, () => {
+    _ = issue("t1", [1, 5])
     sign_off("t1")
     move_clock(each(0s, 48h))
     wait(24h - 1m, jumps: 10)
@@ -1579,10 +1482,11 @@ test "a sign-off ends after 24 hours, whatever the server's date says" {
 }
 
 test "a sign-off ends when the server restarts" {
-  with_unsynced([1, 5], () => {
+  with_tills(["t1"], eager, () => {
+    _ = issue("t1", [1, 5])
     sign_off("t1")
     if each(false, true) { power_loss() } else { _ = scenarios.send_sigterm() }
-    start(eager)
+    restart([], eager)
     expect_plainly_offline()
 
     connect("t1")
@@ -1592,7 +1496,8 @@ test "a sign-off ends when the server restarts" {
 }
 
 test "a BYE with arguments, or from anyone but a register, signs nothing off" {
-  with_unsynced([1, 5], () => {
+  with_tills(["t1"], eager, () => {
+    _ = issue("t1", [1, 5])
     expect_last_reply("t1", each("BYE now", "BYE {noon} 65-2"), "ERR bad")
     expect_last_reply("stranger", "BYE", "ERR denied")
     expect send("bia", "SUPPORT the-colleague-secret-token\nBYE") == "OK\nERR unknown"
@@ -1602,7 +1507,8 @@ test "a BYE with arguments, or from anyone but a register, signs nothing off" {
 }
 
 test "a BYE that names a series signs nothing off, and is a refusal there" {
-  with_unsynced([1, 5], () => {
+  with_tills(["t1"], eager, () => {
+    _ = issue("t1", [1, 5])
     expect_last_reply("t1", "BYE {noon} 65-1", "ERR bad")
     expect gaps() == ["2 4 unexplained refused=t1"] and submit("FILE 2 4") == "ERR unsafe"
     expect list("REGISTERS") == ["t1 offline claimed=5 issued=5"]
@@ -1621,8 +1527,7 @@ test "a register isn't signed off while an earlier event is still on its way to 
 
 // This runs many times, each with a different fault inside `simulate`.
 test "whatever fails, a number that was sent before a BYE isn't proposed" {
-  with_server(() => {
-    connect("t1")
+  with_tills(["t1"], () => {
     _ = issue("t1", [1, 5])
     _ = simulate(() => send("t1", "{event("ISSUE 4 k4")}\nBYE"))
     move_clock(24h)
@@ -1668,7 +1573,7 @@ test "a register is signed off exactly if its only connection said BYE, and none
       edit own = open.get_or_insert(register, Deque())
       match call {
         :signs_in => {
-          expect send("{i}", "REGISTER the-bakery-secret-token {register}") == "OK"
+          connect_as("{i}", register)
           own.push_back("{i}")
           signed_off.swap_remove(register)
         }
@@ -1690,8 +1595,7 @@ test "a register is signed off exactly if its only connection said BYE, and none
 // ## Reports
 
 test "every number between the lowest and the highest is accounted for" {
-  with_server(() => {
-    connect("till")
+  with_tills(["till"], () => {
     _ = report("till", ["RESERVE 11 20", "ISSUE 11 a", "ISSUE 12 b", "ISSUE 13 c", "CANCEL 13 c"])
     _ = report("till", ["VOID 14 15", "ISSUE 25 d"])
     expect list("RANGES") == [
@@ -1708,8 +1612,7 @@ test "every number between the lowest and the highest is accounted for" {
 }
 
 test "a report covers one series, one company or everything" {
-  with_server(() => {
-    connect("till")
+  with_tills(["till"], () => {
     _ = send("till", "ISSUE {noon} 65-1 1 a\nISSUE {noon} 55-1 9 b")
     _ = send("other", "REGISTER the-pharmacy-secret-token till\nISSUE {noon} 65-1 5 c")
 
@@ -1737,8 +1640,7 @@ test "a mistyped query leaves the connection open" {
 }
 
 test "a long listing is sent in pages" {
-  with_server(() => {
-    connect("till")
+  with_tills(["till"], () => {
     odd_numbers = List.filled_by(501, i => "ISSUE {2 * i + 1} a")
     _ = report("till", odd_numbers)
     first = ask("RANGES {bakery}").lines().map(line => "{line}")
@@ -1758,8 +1660,7 @@ fn ranges_around(event_between: fn()) -> (Text, List<Text>) {
 }
 
 test "a range that's joined to the end of one page goes on in the next" {
-  with_server(() => {
-    connect("t1")
+  with_tills(["t1"], () => {
     _ = issue("t1", List.filled_by(500, i => 2 * i + 1) + List.filled_by(100, i => 1001 + i))
     _ = issue("t1", [1102])
     (last, next) = ranges_around(() => { _ = issue("t1", [1000]) })
@@ -1769,8 +1670,7 @@ test "a range that's joined to the end of one page goes on in the next" {
 }
 
 test "a range that's split after one page isn't shown again in the next" {
-  with_server(() => {
-    connect("t1")
+  with_tills(["t1"], () => {
     _ = issue("t1", List.filled_by(500, i => 2 * i + 1) + [1010])
     (last, next) = ranges_around(() => { _ = issue("t1", [1005]) })
     expect last == "1000 1009 unexplained" and next == ["1010 1010 issued"]

@@ -18,44 +18,42 @@ pub const arguments: List<Text> = [
   "--listen", "127.0.0.1:8090", "--tokens", "tokens", "--data", "data",
 ]
 
-pub const eager: List<Text> = arguments + ["--overdue-after", "0s"]
+// With these flags, a gap is overdue at once.
+pub const eager: List<Text> = ["--overdue-after", "0s"]
 
 pub type Till = ann | bob | cyd
 
 // ## Starting a server
 
-pub fn with_server(scenario: fn()) {
-  scenarios.run(program.main, settings: arguments, files: [("tokens", tokens.bytes)], scenario)
+pub fn with_server(flags: [Text] = [], scene: fn()) {
+  files = [("tokens", tokens.bytes)]
+  scenarios.run(program.main, settings: arguments + flags, files: files, scene)
 }
 
-// Starts a server where gaps are overdue at once, and signs in t1 and t2.
-pub fn with_two_tills(scenario: fn()) {
-  with_server(() => {
-    start(eager)
-    for register in ["t1", "t2"] { connect(register) }
-    scenario()
+// Starts a server, and signs in these registers.
+pub fn with_tills(registers: [Str], flags: [Text] = [], scene: fn()) {
+  with_server(flags, () => {
+    for register in registers { connect(register) }
+    scene()
   })
 }
 
-// Starts a server where gaps are overdue at once, and has t1 issue these numbers and sync.
-pub fn with_issued(numbers: [Int], scenario: fn()) {
-  with_server(() => {
-    start(eager)
-    connect("t1")
+// Starts an eager server, and has t1 issue these numbers and sync.
+pub fn with_issued(numbers: [Int], flags: [Text] = [], scene: fn()) {
+  with_tills(["t1"], eager + flags, () => {
     _ = issue("t1", numbers)
     sync("t1")
-    scenario()
+    scene()
   })
 }
 
-// Starts a server where gaps are overdue at once, and has t1 issue these numbers, but not sync.
-pub fn with_unsynced(numbers: [Int], scenario: fn()) {
-  with_server(() => {
-    start(eager)
-    connect("t1")
-    _ = issue("t1", numbers)
-    scenario()
-  })
+// Starts the server again on the same data, and signs these registers back in.
+pub fn restart(registers: [Str], flags: [Text] = []) {
+  start(arguments + flags)
+  for register in registers {
+    scenarios.close(register)
+    connect(register)
+  }
 }
 
 // ## Any connection
@@ -75,10 +73,14 @@ pub fn expect_last_reply(connection: Str, lines: [u8], reply: Str) {
 
 // ## Registers
 
-// Signs in one of the bakery's registers, on a connection with the same name.
-pub fn connect(register: Str) {
-  expect send(register, "REGISTER the-bakery-secret-token {register}") == "OK"
+pub type Shop = bakery | pharmacy
+
+pub fn connect_as(connection: Str, register: Str, shop: Shop = :bakery) {
+  expect send(connection, "REGISTER the-{shop.name}-secret-token {register}") == "OK"
 }
+
+// Signs in one of the bakery's registers, on a connection with the same name.
+pub fn connect(register: Str) { connect_as(register, register) }
 
 // Turns "ISSUE 1 a" into a whole event, which is at noon in series 65-001.
 pub fn event(short: Str) -> Text {
@@ -114,14 +116,14 @@ pub fn go_offline(register: Str, how: Outage) {
     :hangs_up => scenarios.close(register)
     :goes_silent => wait(1m)
     :sends_nonsense => _ = send(register, "ISSUE")
-    :connects_again => _ = send("twin", "REGISTER the-bakery-secret-token {register}")
+    :connects_again => connect_as("twin", register)
     :drops_a_second_connection => {
-      _ = send("twin", "REGISTER the-bakery-secret-token {register}")
+      connect_as("twin", register)
       scenarios.close("twin")
     }
     :server_restarts => {
       power_loss()
-      start(arguments)
+      restart([])
     }
   }
 }
@@ -133,11 +135,15 @@ pub table Staff | token: Str {
   bia           | "the-colleague-secret-token"
 }
 
-// Sends a request on a support connection of its own.
-pub fn ask(request: Str) -> Text {
-  expect send("support", "SUPPORT the-support-secret-token") == "OK"
-  reply = send("support", request)
-  scenarios.close("support")
+pub fn connect_staff(connection: Str, staff: Staff = :ana) {
+  expect send(connection, "SUPPORT {staff.token}") == "OK"
+}
+
+// Sends requests on a support connection of their own.
+pub fn ask(lines: Str, staff: Staff = :ana) -> Text {
+  connect_staff(staff.name, staff)
+  reply = send(staff.name, lines)
+  scenarios.close(staff.name)
   reply
 }
 
@@ -147,13 +153,8 @@ pub fn request(short: Str) -> Text {
   "{command} {bakery} 65-1 {rest else ""}"
 }
 
-// Sends a request that's written as for `request`, on a connection of its own.
-pub fn submit(short: Str, staff: Staff = :ana) -> Text {
-  expect send(staff.name, "SUPPORT {staff.token}") == "OK"
-  reply = send(staff.name, request(short))
-  scenarios.close(staff.name)
-  reply
-}
+// Sends a request that's written as for `request`.
+pub fn submit(short: Str, staff: Staff = :ana) -> Text { ask(request(short), staff) }
 
 // Returns the lines of a listing about the bakery's series 65-001, without that part of each line.
 pub fn list(command: Str, rest: Str = "") -> List<Text> {
