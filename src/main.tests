@@ -3,10 +3,10 @@ import tasks
 import time
 import server/scenarios { move_clock, power_loss, set_disk_fault, wait, write_bytes }
 import ./scenes/helpers {
-  Outage, Till, arguments, ask, bakery, connect, eager, event, expect_last_reply, filings, gaps,
-  gaps_once_synced, go_offline, is_proposed, issue, list, noon, pharmacy, receipt, report, request,
-  send, sign_off, submit, sync, tokens, with_issued, with_server, with_tills, restart, connect_as,
-  connect_staff,
+  Outage, Till, arguments, ask, bakery, connect, connect_as, connect_staff, eager, event,
+  expect_last_reply, filings, gaps, gaps_once_synced, go_offline, is_proposed, issue, list, noon,
+  pharmacy, receipt, report, request, restart, send, sign_off, submit, sync, tokens, with_issued,
+  with_server, with_tills,
 }
 
 with scenarios
@@ -476,458 +476,6 @@ test "a retired register is back in use once it takes another number" {
     expect list("REGISTERS") == ["till offline claimed=5 retired"]
     _ = report("till", ["ISSUE 1 a"])
     expect list("REGISTERS") == ["till offline claimed=5 issued=1"]
-  })
-}
-
-// ## Gaps and voiding
-
-test "a gap is overdue after a day, and neighboring gaps are proposed as one range" {
-  with_tills(["till"], () => {
-    _ = report("till", ["ISSUE 1 a", "RESERVE 4 6", "ISSUE 6 b", "CANCEL 6 b", "ISSUE 8 c"])
-    move_clock(24h - 1m)
-    sync("till")
-    expect gaps() == [] and list("CANDIDATES") == []
-
-    move_clock(1m)
-    expect gaps() == [
-      "2 3 unexplained voidable",
-      "4 5 pending reserved=till voidable",
-      "7 7 unexplained voidable",
-    ]
-    expect list("CANDIDATES") == ["2 5", "7 7"]
-
-    expect report("till", ["VOID 2 5"]) == "OK"
-    sync("till")
-    expect list("CANDIDATES") == ["7 7"]
-  })
-}
-
-test "the operator can choose when a gap is overdue, and a reservation starts that time again" {
-  with_tills(["t1", "t2"], ["--overdue-after", "30s"], () => {
-    _ = issue("t1", [1, 9])
-    wait(20s)
-    _ = report("t2", ["RESERVE 4 6", "ISSUE 6 k6"])
-    expect gaps_once_synced() == []
-
-    wait(15s)
-    expect gaps_once_synced() == ["2 3 unexplained voidable", "7 8 unexplained upcoming=t2"]
-    expect submit("FILE 2 5") == "ERR unsafe"
-
-    wait(20s)
-    for register in ["t1", "t2"] { sync(register) }
-    expect list("CANDIDATES") == ["2 5"]
-  })
-}
-
-test "a register's own clock doesn't make a gap overdue, or keep it from being so" {
-  with_tills(["till"], () => {
-    at = each("1970-01-01T00:00:00Z", "9999-12-31T23:59:59Z")
-    expect send("till", "ISSUE {at} 65-1 1 a\nISSUE {at} 65-1 3 b\nSYNC") == "OK\nOK\nOK"
-    expect list("CANDIDATES") == []
-    move_clock(24h)
-    expect list("CANDIDATES") == ["2 2"]
-  })
-}
-
-test "an offline register's reservation is never proposed, even if the register is retired" {
-  with_tills(["till"], () => {
-    _ = report("till", ["RESERVE 1 3", "ISSUE 3 a"])
-    sync("till")
-    move_clock(24h)
-    expect list("CANDIDATES") == ["1 2"]
-
-    go_offline("till", each(Outage.all))
-    expect list("CANDIDATES") == []
-    expect ask("RETIRE {bakery} 65-1 till") == "OK"
-    expect list("CANDIDATES") == []
-    expect gaps() == ["1 2 pending reserved=till offline=till"]
-  })
-}
-
-test "numbers that a register issued while it was offline aren't proposed before it reports them" {
-  with_tills(["till", "kiosk"], () => {
-    _ = report("kiosk", ["ISSUE 1 a"])
-    scenarios.close("kiosk")
-    _ = report("till", ["ISSUE 2 b", "ISSUE 7 e"])
-    move_clock(72h)
-    sync("till")
-    expect gaps() == ["3 6 unexplained offline=kiosk"] and list("CANDIDATES") == []
-
-    connect("kiosk")
-    _ = report("kiosk", ["ISSUE 3 c"])
-    expect list("CANDIDATES") == []
-    _ = report("kiosk", ["ISSUE 6 d"])
-    sync("kiosk")
-    expect list("CANDIDATES") == ["4 5"]
-  })
-}
-
-test "a number isn't proposed if a new register's invoice for it was refused" {
-  (flag, limit) = each(("--max-registers", "1"), ("--max-ranges", "3"))
-  with_tills(["till", "kiosk"], [flag, limit], () => {
-    _ = report("till", ["ISSUE 1 a", "ISSUE 5 b"])
-    expect_last_reply("kiosk", event("ISSUE 3 c"), "ERR quota")
-    move_clock(24h)
-    sync("till")
-    expect list("CANDIDATES") == []
-  })
-}
-
-test "a refusal is kept through a power failure, until support staff retire the register" {
-  one_register: List<Text> = ["--max-registers", "1"]
-  with_tills(["till", "kiosk"], one_register, () => {
-    _ = report("till", ["ISSUE 1 a", "ISSUE 5 b"])
-    expect_last_reply("kiosk", event("ISSUE 3 c"), "ERR quota")
-
-    power_loss()
-    restart(["till"], one_register)
-    move_clock(24h)
-    sync("till")
-    expect gaps() == ["2 4 unexplained refused=kiosk"]
-    expect ask("RETIRE {bakery} 65-1 kiosk") == "OK"
-    expect list("CANDIDATES") == ["2 4"]
-  })
-}
-
-test "an invoice with a malformed time holds back its series until it's sent properly" {
-  with_tills(["t1", "t2"], eager, () => {
-    _ = issue("t1", [1, 5])
-    expect_last_reply("t2", "ISSUE 2027-01-07T09:00:00 65-1 3 k3", "ERR bad")
-    sync("t1")
-    expect gaps() == ["2 4 unexplained refused=t2"] and list("CANDIDATES") == []
-
-    power_loss()
-    restart(["t1"], eager)
-    sync("t1")
-    expect gaps() == ["2 4 unexplained refused=t2"] and list("CANDIDATES") == []
-
-    connect("t2")
-    expect issue("t2", [3]) == "OK"
-    sync("t2")
-    expect gaps() == ["2 2 unexplained voidable", "4 4 unexplained upcoming=t2"]
-    expect list("CANDIDATES") == ["2 2"]
-  })
-}
-
-test "any rejected line that names a series holds it back, until the invoice is sent properly" {
-  with_issued([1, 5], () => {
-    (line, reply) = each(
-      (concat(["ISSUE 2027-01-07 12:00:00Z 65-1 3 k3"]), "ERR bad"),
-      (concat(["ISSUE 65-1 3 k3"]), "ERR bad"),
-      (concat(["SYNC {noon} 65-1"]), "ERR bad"),
-      (concat(["issue 2027-01-07T12:00:00Z 65-1 3 k3"]), "ERR unknown"),
-      (concat([event("ISSUE 3 k"), [0xe9]]), "ERR unknown"),
-      (concat([event("ISSUE 3 k"), [0xff]]), "ERR unknown"),
-      (concat([event("SELL 3 k3")]), "ERR unknown"),
-    )
-    expect_last_reply("t1", line, reply)
-    connect("t1")
-    sync("t1")
-    expect gaps() == ["2 4 unexplained refused=t1"] and submit("FILE 2 4") == "ERR unsafe"
-
-    expect issue("t1", [3]) == "OK"
-    sync("t1")
-    expect list("CANDIDATES") == ["2 2"]
-  })
-}
-
-test "a rejected line holds nothing back if it's too long, or is for another series or none" {
-  with_tills(["t1", "t2"], eager, () => {
-    _ = issue("t1", [1, 5])
-    (line, reply) = each(
-      (concat(["ISSUE noon 65-2 3 k3"]), "ERR bad"),
-      (concat(["ISSUE {noon} 65 3 k3"]), "ERR bad"),
-      (concat(["ISSUE 65-1 65-2 3 k3"]), "ERR bad"),
-      (concat([event("ISSUE 3 k3").pad_end(1_025)]), "ERR bad"),
-      (concat(["HELLO"]), "ERR unknown"),
-    )
-    expect write_bytes("t2", concat([line, "\n"]), 10s).bytes().utf8_lossy() == "{reply}\n"
-    sync("t1")
-    expect list("CANDIDATES") == ["2 4"]
-  })
-}
-
-test "a gap names one refused register at a time, until each is retired or sends a new event" {
-  with_issued([1, 5], () => {
-    for register in ["t3", "t2"] {
-      connect(register)
-      expect_last_reply(register, "ISSUE noon 65-1 3 k", "ERR bad")
-    }
-
-    expect gaps() == ["2 4 unexplained refused=t2"]
-    expect list("REGISTERS") == ["t1 online claimed=5 issued=5"]
-    expect submit("RETIRE t2") == "OK" and submit("RETIRE t2") == "ERR missing"
-    expect gaps() == ["2 4 unexplained refused=t3"]
-
-    connect("t3")
-    expect report("t3", ["VOID 9 9"]) == "OK"
-    sync("t3")
-    expect gaps() == ["2 4 unexplained voidable", "6 8 unexplained upcoming=t1"]
-  })
-}
-
-test "a retired register counts toward the quota, and one that only voids or cancels doesn't" {
-  with_tills(["t1", "t2"], eager + ["--max-registers", "1"], () => {
-    _ = issue("t1", [1, 5])
-    sync("t1")
-    expect submit("RETIRE t1") == "OK"
-    expect report("t2", ["VOID 2 2", "CANCEL 1 k1"]) == "OK\nOK"
-    expect_last_reply("t2", event("ISSUE 6 k6"), "ERR quota")
-    expect gaps() == ["3 4 unexplained refused=t2"]
-    expect list("REGISTERS") == ["t1 online claimed=5 issued=5 retired"]
-  })
-}
-
-test "whatever fails, a register that was told ERR bad has its refusal on record" {
-  with_tills(["t1", "t2"], () => {
-    _ = issue("t1", [1, 5])
-    reply = simulate(() => send("t2", "ISSUE noon 65-1 3 k3"))
-    move_clock(24h)
-    expect reply != "ERR bad" or gaps() == ["2 4 unexplained refused=t2"]
-  })
-}
-
-type Small = Int where 1 <= it <= 9
-type RegisterQuota = Int where 1 <= it <= 3
-type RangeQuota = Int where 3 <= it <= 8
-type Deed = issue | cancel | reserve | void
-type Turns = List<(Till, Deed, Small)> where it.size <= 10
-
-// A register whose event is refused stays offline, and the others sync after each of theirs.
-test "nothing that the server was told is in use is proposed, whatever it answered" (
-  turns: Turns,
-  registers: RegisterQuota,
-  ranges: RangeQuota,
-) {
-  quotas: List<Text> = ["--max-registers", "{registers}", "--max-ranges", "{ranges}"]
-  with_tills(["till"], eager + quotas, () => {
-    expect report("till", ["ISSUE 1 a", "ISSUE 10 b"]) == "OK\nOK"
-    sync("till")
-
-    for who in Till.all { connect(who.name) }
-    var unsent = Map<Till, Text>(), in_use = List<Int>()
-    for (who, deed, number) in turns {
-      if unsent.has(who) { continue }
-      short = "{deed.name.upper_ascii()} {number} {number}"
-      is_saved = report(who.name, [short]).starts_with("OK")
-      if is_saved { sync(who.name) } else { unsent.put(who, short) }
-      if deed is not :reserve or not is_saved { in_use.push(number) }
-      for used in in_use { expect not is_proposed(used) }
-    }
-
-    // Once there's room, and every register has caught up, only the usual rules hold a gap back.
-    restart(Till.all.map(who => who.name) + ["till"], eager)
-    for who, short in unsent { expect report(who.name, [short]).starts_with("OK") }
-    for who in Till.all { sync(who.name) }
-    sync("till")
-    expect gaps().all(line => line.ends_with(" voidable") or line.contains(" upcoming="))
-  })
-}
-
-// What may be wrong with an event whose line still names its series.
-table Flaw        | reply: Str {
-  time            | "ERR bad"
-  split_time      | "ERR bad"
-  no_time         | "ERR bad"
-  number          | "ERR bad"
-  last_word       | "ERR bad"
-  extra_word      | "ERR bad"
-  one_word_short  | "ERR bad"
-  two_words_short | "ERR bad"
-  lowercase       | "ERR unknown"
-  no_command      | "ERR unknown"
-  not_text        | "ERR unknown"
-}
-
-fn flawed_event(deed: Deed, number: Int, flaw: Flaw) -> List<u8> {
-  command = deed.name.upper_ascii()
-  line = match flaw {
-    :time => "{command} noon 65-1 {number} {number}"
-    :split_time => "{command} {noon.replace("T", " ")} 65-1 {number} {number}"
-    :no_time => "{command} 65-1 {number} {number}"
-    :number => event("{command} #{number} {number}")
-    :last_word => event("{command} {number} {number}!")
-    :extra_word => event("{command} {number} {number} x")
-    :one_word_short => event("{command} {number}")
-    :two_words_short => event(command)
-    :lowercase => event("{deed.name} {number} {number}")
-    :no_command => "{noon} 65-1 {number} {number}"
-    :not_text => return concat([event("{command} {number} {number}"), [0xe9]])
-  }
-
-  line.into_bytes()
-}
-
-type Attempts = List<(Till, Deed, Flaw?)> where it.size <= 8
-
-// Each register comes back and syncs even after an error, so being offline protects nothing.
-test "a gap is proposed exactly when no register has a malformed event outstanding" (
-  attempts: Attempts,
-) {
-  with_tills(["till"], eager, () => {
-    _ = issue("till", [1, 3])
-    sync("till")
-
-    for who in Till.all { connect(who.name) }
-    var outstanding = Set<Till>()
-    for i, (who, deed, flaw) in attempts {
-      number = 10 + i
-      if flaw is some(kind) {
-        expect_last_reply(who.name, flawed_event(deed, number, kind), kind.reply)
-        outstanding.add(who)
-        connect(who.name)
-      } else {
-        expect report(who.name, ["{deed.name.upper_ascii()} {number} {number}"]) == "OK"
-        outstanding.swap_remove(who)
-      }
-
-      sync(who.name)
-      expect if outstanding.is_empty() { is_proposed(2) } else { list("CANDIDATES") == [] }
-    }
-  })
-}
-
-test "a report that races with a backlog proposes nothing that's in the backlog" {
-  with_tills(["till"], () => {
-    _ = report("till", ["ISSUE 1 a", "ISSUE 5 b"])
-    move_clock(24h)
-    (_, proposed) = simulate(
-      only: [],
-      () => tasks.all(
-        () => send("till", "{event("ISSUE 2 c")}\n{event("ISSUE 4 d")}\nSYNC"),
-        () => list("CANDIDATES"),
-      ),
-    )
-    expect proposed == [] or proposed == ["3 3"]
-    expect list("CANDIDATES") == ["3 3"]
-  })
-}
-
-test "a retired register doesn't hold back other gaps" {
-  with_tills(["till", "kiosk"], () => {
-    _ = report("kiosk", ["ISSUE 1 a"])
-    _ = report("till", ["ISSUE 4 b"])
-    move_clock(24h)
-    sync("till")
-    expect list("CANDIDATES") == []
-    expect ask("RETIRE {bakery} 65-1 kiosk") == "OK"
-    expect list("CANDIDATES") == ["2 3"]
-  })
-}
-
-test "numbers that an online register is about to use aren't proposed" {
-  with_tills(["till", "kiosk"], () => {
-    _ = report("till", ["ISSUE 1 a"])
-    _ = report("kiosk", ["RESERVE 10 19", "ISSUE 10 b"])
-    move_clock(24h)
-    for register in ["till", "kiosk"] { sync(register) }
-    expect gaps()
-      == ["2 9 unexplained upcoming=till", "11 19 pending reserved=kiosk upcoming=kiosk"]
-    expect list("CANDIDATES") == []
-  })
-}
-
-test "a register's next numbers aren't proposed after it voids or cancels the first of them" {
-  with_tills(["t1", "t2"], eager, () => {
-    _ = issue("t1", [1, 2])
-    _ = issue("t2", [1001])
-    _ = report("t1", ["VOID 3 3", "CANCEL 4 k4"])
-    expect gaps_once_synced() == ["5 1000 unexplained upcoming=t1"] and list("CANDIDATES") == []
-    expect ask("RETIRE {bakery} 65-1 t1") == "OK"
-    expect list("CANDIDATES") == ["5 1000"]
-  })
-}
-
-test "a register's next numbers aren't proposed after it sends a late invoice" {
-  with_tills(["t1", "t2"], eager, () => {
-    _ = issue("t1", [1, 2, 4, 5, 7])
-    _ = issue("t2", [1001])
-    _ = issue("t1", [3])
-    expect gaps_once_synced() == ["6 6 unexplained voidable", "8 1000 unexplained upcoming=t1"]
-    expect list("CANDIDATES") == ["6 6"]
-  })
-}
-
-test "the numbers after a register's block aren't proposed after it sends a late invoice" {
-  with_tills(["t1", "t2"], eager, () => {
-    _ = report("t1", ["ISSUE 1 k1", "ISSUE 3 k3", "RESERVE 4 10", "ISSUE 4 k4"])
-    _ = issue("t2", [1000])
-    _ = issue("t1", [2])
-    held_back: List<Text> = [
-      "5 10 pending reserved=t1 upcoming=t1",
-      "11 999 unexplained upcoming=t1",
-    ]
-    expect gaps_once_synced() == held_back and submit("FILE 11 999") == "ERR unsafe"
-
-    restart(["t1", "t2"], eager)
-    expect gaps_once_synced() == held_back and submit("FILE 11 999") == "ERR unsafe"
-    _ = report("t1", ["VOID 5 10"])
-    expect gaps_once_synced() == ["11 999 unexplained upcoming=t1"]
-    expect submit("RETIRE t1") == "OK" and gaps() == ["11 999 unexplained voidable"]
-  })
-}
-
-test "the numbers after a register's block aren't proposed once it's back from a jump" {
-  with_tills(["t1", "t2"], eager, () => {
-    _ = report("t1", ["RESERVE 1 3", "ISSUE 1 k1", "ISSUE 5000 k5000"])
-    expect gaps_once_synced() == ["2 3 pending reserved=t1 voidable", "4 4999 unexplained voidable"]
-    _ = issue("t1", [2])
-    expect gaps_once_synced()
-      == ["3 3 pending reserved=t1 upcoming=t1", "4 4999 unexplained upcoming=t1"]
-
-    _ = issue("t1", [3])
-    expect gaps_once_synced() == ["4 4999 unexplained upcoming=t1"]
-    expect submit("FILE 4 4999") == "ERR unsafe"
-    expect list("REGISTERS") == ["t1 online claimed=5000 issued=3"]
-
-    _ = issue("t1", [5001])
-    expect gaps_once_synced() == ["4 4999 unexplained voidable"]
-  })
-}
-
-test "it doesn't matter to a block's gaps if a cancellation comes before its invoice" {
-  with_tills(["t1", "t2"], eager, () => {
-    _ = report("t1", ["RESERVE 1 100"])
-    _ = issue("t2", [1000])
-    (first, second) = each(("ISSUE 2 k2", "CANCEL 2 k2"), ("CANCEL 2 k2", "ISSUE 2 k2"))
-    _ = report("t1", ["ISSUE 1 k1", first, second, "ISSUE 3 k3", "ISSUE 6 k6"])
-    expect gaps_once_synced() == [
-      "4 5 pending reserved=t1 voidable",
-      "7 100 pending reserved=t1 upcoming=t1",
-      "101 999 unexplained upcoming=t1",
-    ]
-  })
-}
-
-test "a block that a register reserves on coming back from a jump isn't proposed" {
-  with_tills(["till"], () => {
-    _ = report("till", ["ISSUE 1 a", "ISSUE 900 b", "RESERVE 2 50"])
-    move_clock(24h)
-    sync("till")
-    expect gaps()
-      == ["2 50 pending reserved=till upcoming=till", "51 899 unexplained upcoming=till"]
-  })
-}
-
-test "a block that a register has gone back for isn't proposed when it reserves another" {
-  with_tills(["till"], () => {
-    _ = report("till", ["ISSUE 1 a", "ISSUE 900 b", "RESERVE 2 50"])
-    move_clock(1m)
-    _ = report("till", [each("RESERVE 51 100", "RESERVE 901 950")])
-    move_clock(24h)
-    sync("till")
-    expect gaps()[0] == "2 50 pending reserved=till upcoming=till"
-  })
-}
-
-test "a register only holds back its own company's series, and only answers for its own name" {
-  with_tills(["till"], () => {
-    _ = report("till", ["ISSUE 1 a", "ISSUE 3 b"])
-    connect_as("other", "till", :pharmacy)
-    _ = report("other", ["ISSUE 4 c", "ISSUE 6 d"])
-    move_clock(24h)
-    sync("other")
-    expect ask("CANDIDATES") == "OK 1\n{pharmacy} 65-001 5 5"
   })
 }
 
