@@ -17,6 +17,8 @@ type Paper = x | y
 type Deed = reserve(Small, Small) | void(Small, Small) | issue(Small, Paper) | cancel(Small, Paper)
 data Step { who: Who, deed: Deed }
 
+fn Who.register(self) -> Register { Register { company, name: @name } }
+
 fn Step.range(self) -> Range {
   match @deed {
     :reserve(a, b) | :void(a, b) => Range { first: min(a, b), last: max(a, b) }
@@ -36,8 +38,7 @@ fn Step.event(self) -> Event {
 }
 
 fn run(edit state: State, step: Step, policy: Policy = Policy { min_jump: 3 }) -> List<Remark> {
-  register = Register { company, name: step.who.name }
-  record(edit state, register, step.event(), Moment.epoch(), policy)
+  record(edit state, step.who.register(), step.event(), Moment.epoch(), policy)
 }
 
 fn state_after(steps: [Step]) -> State {
@@ -45,6 +46,17 @@ fn state_after(steps: [Step]) -> State {
   for step in steps { _ = run(edit state, step) }
 
   state
+}
+
+// Every register is online, and every gap that `run` leaves is overdue.
+fn all_online() -> Present {
+  Present { online: Set.of(Who.all.map(who => who.register())), cutoff: Moment.epoch() }
+}
+
+fn expect_no_broken_rule(before: State, after: State) {
+  var tx = saved_state.fake_tx("", Moment.epoch())
+  saved_state.run_rules(before, after, edit tx)
+  expect tx.broken_rule is none
 }
 
 // ## The model
@@ -117,17 +129,14 @@ fn expect_agreement(state: State, history: [Step]) {
   expect totals.conflicts == model.count(it => it.conflicts.size > 0)
 }
 
-// ## Tests
+// ## Statuses and conflicts
 
 test "after each event, every number is as the model says" (steps: List<Step>) {
   var state = State {}, history = List<Step>()
   for step in steps {
     before = copy state
     remarks = run(edit state, step)
-
-    var tx = saved_state.fake_tx("", Moment.epoch())
-    saved_state.run_rules(before, state, edit tx)
-    expect tx.broken_rule is none
+    expect_no_broken_rule(before, state)
 
     is_repeat = history.any(earlier => earlier.is_same_as(step))
     if not is_repeat { history.push(step) }
@@ -146,6 +155,8 @@ test "it doesn't matter which register's events arrive first" (steps: List<Step>
     == state_after(one_register_at_a_time).tracker.spans.all().to_list()
 }
 
+// ## Quotas
+
 test "a company at its quota of ranges can still fill its gaps" {
   policy = Policy { max_ranges_per_company: 3 }
   var state =
@@ -154,7 +165,8 @@ test "a company at its quota of ranges can still fill its gaps" {
   expect run(edit state, Step { who: :ann, deed: :issue(5, :x) }, policy) fails Rejection.quota
 }
 
-type SmallQuota = Int where 1 <= it <= 12
+type RangeQuota = Int where 1 <= it <= 12
+type RegisterQuota = Int where 0 <= it <= 3
 
 // What a company keeps in memory is a row for each range, and a name for each of its holders.
 fn kept_ranges(state: State) -> Int {
@@ -162,7 +174,7 @@ fn kept_ranges(state: State) -> Int {
 }
 
 // Each step comes with its limits on ranges and on registers.
-fn expect_quotas(steps: [(Step, SmallQuota, Extra)]) {
+fn expect_quotas(steps: [(Step, RangeQuota, RegisterQuota)]) {
   var state = State {}
   for (step, ranges, registers) in steps {
     var unlimited = copy state, limited = copy state
@@ -179,10 +191,10 @@ fn expect_quotas(steps: [(Step, SmallQuota, Extra)]) {
 }
 
 test "an event is refused exactly if it raises a count, and leaves that over its quota" (
-  steps: List<(Step, SmallQuota, Extra)>,
-  quota: SmallQuota,
+  steps: List<(Step, RangeQuota, RegisterQuota)>,
+  quota: RangeQuota,
 ) {
-  expect_quotas(steps.map(it => (it.0, quota, Extra(3))))
+  expect_quotas(steps.map(it => (it.0, quota, RegisterQuota(3))))
 
   // With limits that change, a company is often over one of them already.
   expect_quotas(steps)
@@ -209,9 +221,12 @@ test "an event may cover only so many ranges, and one that's shared counts for e
 
 // ## Filings
 
-type Extra = Int where 0 <= it <= 3
+const stamp = Stamp { staff: "ana", at: Moment.epoch() }
+
+type Extra = Int where 0 <= it <= 3  // How many numbers a filing has after its first.
+type CaseIndex = Int where 0 <= it <= 3
 type Answer = accepts | accepts_under_another_protocol | refuses
-type Act = event(Step) | file(Small, Extra) | close(Extra, Answer)
+type Act = event(Step) | file(Small, Extra) | close(CaseIndex, Answer)
 
 table decision_of(answer: Answer) -> Decision {
   :accepts                        => :confirmed("035270000000001")
@@ -221,7 +236,8 @@ table decision_of(answer: Answer) -> Decision {
 
 data Case { range: Range, contested_by: Who? = none, answer: Answer? = none }
 
-// Follows the filings by the ticket's rules. `history` has steps that stand for each confirmation.
+// Follows the filings by the rules in README.md. `history` has steps that stand for each
+// confirmation.
 type Clerk { sent: List<Step> = [], history: List<Step> = [], cases: List<Case> = [] }
 
 // Returns whether the register is told of a filing.
@@ -257,7 +273,6 @@ fn Clerk.confirm(edit self, case: Case) {
 
 fn expect_closing(edit state: State, edit clerk: Clerk, at: Size, answer: Answer) {
   key: filings.FilingKey = (company, series, at + 1)
-  stamp = Stamp { staff: "ana", at: Moment.epoch() }
   closing = Closing { decision: decision_of(answer), stamp }
   case = clerk.cases.get(at) else {
     expect paperwork.close(edit state, key, closing) fails Rejection.missing
@@ -276,9 +291,6 @@ fn expect_closing(edit state: State, edit clerk: Clerk, at: Size, answer: Answer
 }
 
 test "with filings, every number and every filing is as the model says" (acts: List<Act>) {
-  online = Set.of(Who.all.map(who => Register { company, name: who.name }))
-  present = Present { online, cutoff: Moment.epoch() }
-
   // These leave 2 to 11 to be filed, of which some are reserved.
   opening = [Deed.issue(1, :x), :reserve(2, 6), :issue(12, :x)].map(deed => Act.event(Step {
     who: :ann,
@@ -292,14 +304,8 @@ test "with filings, every number and every filing is as the model says" (acts: L
       :event(step) => expect run(edit state, step).has(:filing) == clerk.hear(step)
       :file(first, extra) => {
         range = Range { first, last: first + extra }
-        stamp = Stamp { staff: "ana", at: Moment.epoch() }
-        number = paperwork.file(
-          edit state,
-          (company, series),
-          range,
-          stamp,
-          present,
-        ) catch :unsafe {
+        key = (company, series)
+        number = paperwork.file(edit state, key, range, stamp, all_online()) catch :unsafe {
           continue
         }
 
@@ -309,10 +315,7 @@ test "with filings, every number and every filing is as the model says" (acts: L
       :close(at, answer) => expect_closing(edit state, edit clerk, at, answer)
     }
 
-    var tx = saved_state.fake_tx("", Moment.epoch())
-    saved_state.run_rules(before, state, edit tx)
-    expect tx.broken_rule is none
-
+    expect_no_broken_rule(before, state)
     expect_agreement(state, clerk.history)
     stored = state.filings.rows.all().values()
     expect stored.size == clerk.cases.size
@@ -479,8 +482,7 @@ fn expect_as_followed(steps: [Step], min_jump: SmallJump) {
   var state = State {}, model = Follower {}
   for i, step in steps {
     now = Moment.from_seconds(i)
-    register = Register { company, name: step.who.name }
-    remarks = record(edit state, register, step.event(), now, Policy { min_jump })
+    remarks = record(edit state, step.who.register(), step.event(), now, Policy { min_jump })
     kind = model.follow(step, now, min_jump)?.kind
     expect remarks.has(:jump) == (kind == :jump) and remarks.has(:restart) == (kind == :restart)
 
@@ -533,7 +535,6 @@ test "an unexplained gap is upcoming exactly if a register in use would count on
   steps: List<Step>,
   retired: Who?,
 ) {
-  online = Set.of(Who.all.map(who => Register { company, name: who.name }))
   var state = State {}, model = Follower {}
   for step in steps {
     _ = run(edit state, step)
@@ -543,7 +544,7 @@ test "an unexplained gap is upcoming exactly if a register in use would count on
     }
 
     query = Query { topic: :gaps(ids.everything) }
-    for line in reports.answer(state, query, Present { online, cutoff: Moment.epoch() }).items {
+    for line in reports.answer(state, query, all_online()).items {
       [_, _, first, _, "unexplained", _, verdict] = line.words().list() else continue
       nearest = Who.all.first_where(who => {
         retired != who and model.next_numbers(who).any(next => first.to_int() == next)
@@ -573,8 +574,7 @@ test "registers that share out the numbers properly raise no alert" (turns: List
     subjects.push(:invoice(:issue, own.pop_front() else panic("it has a number"), "{i}"))
     for subject in subjects {
       event = Event { at: Moment.from_seconds(i), series, subject }
-      register = Register { company, name: who.name }
-      expect record(edit state, register, event, event.at, Policy { min_jump: 1 }) == []
+      expect record(edit state, who.register(), event, event.at, Policy { min_jump: 1 }) == []
     }
   }
 }
@@ -601,9 +601,11 @@ test "a lone register's invoice is a jump exactly if it skips enough numbers, of
     == if skipped >= min_jump { [Slip { kind: :jump, from, to }] } else { [] }
 }
 
+type Stride = Int where 0 <= it <= 3
+
 // Ann works upward through her block, by strides that may be 0, while Bob may take any number.
 test "a register that never goes back gets no restart, and all that it skips is proposed" (
-  turns: List<(Extra, Bool, Small?)>,
+  turns: List<(Stride, Bool, Small?)>,
 ) {
   var state =
     state_after([Deed.reserve(1, 12), :issue(1, :x)].map(deed => Step { who: :ann, deed }))
@@ -623,11 +625,9 @@ test "a register that never goes back gets no restart, and all that it skips is 
     expect not run(edit state, Step { who: :ann, deed: :issue(number, paper) }).has(:restart)
   }
 
-  online = Set.of(Who.all.map(who => Register { company, name: who.name }))
-  present = Present { online, cutoff: Moment.epoch() }
   for span in state.tracker.spans.all().values().filter(it => it.facts.status() is :pending) {
     is_skipped = span.range.last < number
-    expect gaps.proposes_all(state, (company, series), span.range, present) == is_skipped
+    expect gaps.proposes_all(state, (company, series), span.range, all_online()) == is_skipped
   }
 }
 
