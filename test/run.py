@@ -61,14 +61,20 @@ def support():
     return Client(SUPPORT)
 
 
-def start(data="data", options=(), max_files=None, **settings):
+@contextmanager
+def running(data, options=(), max_files=None, **settings):
+    """Starts a server on this folder, and kills it when the block ends."""
     flags = ["--listen", f"127.0.0.1:{PORT}", "--tokens", "tokens", "--data", data, *options]
     command = [os.environ["PROGRAM"], *flags, "--overdue-after", "0s"]
     if max_files:
         command = ["sh", "-c", f'ulimit -n {max_files} && exec "$@"', "sh", *command]
     server = subprocess.Popen(command, stdout=subprocess.PIPE, env={**os.environ, **settings})
-    assert server.stdout.readline().startswith(b"listening")
-    return server
+    try:
+        assert server.stdout.readline().startswith(b"listening")
+        yield server
+    finally:
+        server.kill()
+        server.wait()
 
 
 def issue(series, number, prefix=35):
@@ -204,8 +210,7 @@ def too_many_registers():
 
 def closing_time():
     """All 2,000 registers sign off, the last with a backlog before its BYE and another after."""
-    server = start("closing")
-    try:
+    with running("closing"):
         def close_up(i):
             return register(f"till-{i}").send([issue("65-001", i), "BYE", "SYNC"])
 
@@ -220,9 +225,6 @@ def closing_time():
         staff = support()
         assert [line.split()[-1] for line in staff.list("REGISTERS", "")] == ["signed-off"] * 2_000
         assert staff.list("CANDIDATES", "65-001") == [f"{n} {n}" for n in gaps]
-    finally:
-        server.kill()
-        server.wait()
 
 
 @contextmanager
@@ -293,8 +295,7 @@ BUSY_FILINGS = [
 
 def busy_filings():
     """A busy store makes changes out of order. Work takes no time in a simulation."""
-    server = start("busy")
-    try:
+    with running("busy"):
         staff, t1, wrong = support(), register("t1"), {}
         with backlogs("the-neighbor-secret-token"):
             for model, (attempt, reply) in enumerate(BUSY_FILINGS, 60):
@@ -305,15 +306,11 @@ def busy_filings():
         # Nor do the company's own backlogs keep a FILE from its turn.
         with backlogs("the-company-secret-token"):
             assert {safe_and_quiet(f"70-{i}", staff, t1) for i in range(20)} == {"OK filing=1"}
-    finally:
-        server.kill()
-        server.wait()
 
 
 def crowded_ranges():
     """One company can't fill the memory by splitting a range that many of its registers hold."""
-    server = start("crowded", ["--max-ranges", "50000"], STET_MEMORY="256M")
-    try:
+    with running("crowded", ["--max-ranges", "50000"], STET_MEMORY="256M"):
         for i in range(1_000):
             assert register(f"{i:032}").send([f"RESERVE {AT} 65-001 1 99999"])[0].startswith("OK")
 
@@ -322,15 +319,11 @@ def crowded_ranges():
         refusal = next(reply for reply in replies if not reply.startswith("OK"))
         neighbor = Client("REGISTER the-neighbor-secret-token till")
         assert (refusal, neighbor.send([issue("65-001", 1)])) == ("ERR quota", ["OK"]), refusal
-    finally:
-        server.kill()
-        server.wait()
 
 
 def greedy_company():
     """By default a company gets 2,000 connections, of the 2,100 or so that fit here."""
-    server = start("greedy", max_files=4_400)
-    try:
+    with running("greedy", max_files=4_400):
         tills, replies = [], []
         for i in range(2_300):
             tills.append(Client())
@@ -339,15 +332,11 @@ def greedy_company():
         assert replies == ["OK"] * 2_000 + ["ERR later"] * 300, replies.count("OK")
         assert Client("REGISTER the-neighbor-secret-token till").send(["SYNC"]) == ["OK"]
         assert support().send(["SERIES"]) == ["OK 0"]
-    finally:
-        server.kill()
-        server.wait()
 
 
 def full_server():
     """Under a hundred connections fit here. Those that haven't signed in give way, one at a time."""
-    server = start("full", max_files=256)
-    try:
+    with running("full", max_files=256):
         signed_in = []
         while (reply := (client := Client()).send([SUPPORT])) == ["OK"]:
             signed_in.append(client)
@@ -365,11 +354,9 @@ def full_server():
             assert closed.makefile().read() == "ERR later\n"
             silent.remove(closed)
         assert Client().send([SUPPORT]) == ["ERR later"]
-    finally:
-        server.kill()
-        server.wait()
 
 
+# These share one server, and run in this order.
 CHECKS = [
     long_backlog,
     many_registers,
@@ -380,6 +367,10 @@ CHECKS = [
     largest_filings,
     too_many_registers,
 ]
+
+
+def ranges_and_filings():
+    return [support().list(command, "") for command in ("RANGES", "FILINGS")]
 
 
 def main():
@@ -395,23 +386,17 @@ def main():
     greedy_company()
     full_server()
 
-    server = start()
-    try:
+    with running("data"):
         for check in CHECKS:
             began = time.monotonic()
             check()
             print(f"{check.__name__}: {time.monotonic() - began:.1f} s")
+        before_the_kill = ranges_and_filings()
 
-        saved = [support().list(command, "") for command in ("RANGES", "FILINGS")]
-        server.kill()
-        server.wait()
-        server = start()
-        assert [support().list(command, "") for command in ("RANGES", "FILINGS")] == saved
-
+    with running("data") as server:
+        assert ranges_and_filings() == before_the_kill
         server.terminate()
         assert server.wait(timeout=20) == 0
-    finally:
-        server.kill()
 
 
 main()
