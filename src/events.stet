@@ -142,7 +142,7 @@ pub fn record(
 
   was_known = state.positions.has(key)
   slip = if move_for(state, register, event, effect) is some(move) {
-    follow(edit state, series, move, event.at, policy)
+    follow(edit state, move, event.at, policy)
   } else {
     none
   }
@@ -243,22 +243,31 @@ fn recounted(take claims: Claims, was: Invoice?, now: Invoice) -> Claims {
 // Returns none for a cancellation or a void. They're about old numbers, so they don't show where
 // the register has got to.
 fn move_for(state: State, register: Register, event: Event, effect: Effect) -> Move? {
+  claim (result is not none) == (event.subject is :invoice(:issue, _, _) | :range(:reserve, _))
+  claim if result is some(move) {
+    (move.series, move.register) == ((register.company, event.series), register.name)
+      and move.is_held == numbering.is_issuing_own(state.tracker, move)
+  }
+
+  if event.subject is :invoice(:cancel, _, _) | :range(:void, _) { return none }
+  series = (register.company, event.series)
   range = event.range()
-  match (event.subject, effect) {
-    (:invoice(:issue, number, id), :invoice(claims)) => Move {
+  known = state.tracker.span_at(series, range.first)?.facts
+  if event.subject is :invoice(_, number, id) {
+    is_taken = effect is :invoice(claims) and claims.total > 1
+    Move {
+      series,
       register: register.name,
       range,
       is_issue: true,
-      is_taken: claims.total > 1,
-      is_reissue: claims.total > 1
+      is_taken,
+      is_held: known?.holders.has(register.name) == true,
+      is_reissue: is_taken
         and has_issued_rival(state, (register.company, event.series, number, id), register.name),
     }
-    (_, :reserve) => {
-      start = state.tracker.span_at((register.company, event.series), range.first)
-      is_taken = start is some(span) and span.facts.has_invoice()
-      Move { register: register.name, range, is_issue: false, is_taken }
-    }
-    else => none
+  } else {
+    is_taken = known?.has_invoice() == true
+    Move { series, register: register.name, range, is_issue: false, is_taken }
   }
 }
 
@@ -273,30 +282,36 @@ fn has_issued_rival(state: State, key: InvoiceKey, register: RegisterName) -> Bo
 }
 
 // Saves the register's new position, and an alert if it slipped.
-fn follow(
-  edit state: State,
-  series: SeriesKey,
-  move: Move,
-  at: Moment,
-  policy: Policy,
-) -> SlipKind? {
+fn follow(edit state: State, move: Move, at: Moment, policy: Policy) -> SlipKind? {
+  spec own = (move.series.0, move.series.1, move.register)
+  proved require move.is_held == numbering.is_issuing_own(state.tracker, move)
   claim identical(state, State { ..old state, positions: state.positions, alerts: state.alerts })
-  claim state.positions.differs_only_at((old state).positions, (series.0, series.1, move.register))
-  claim state.positions.row((series.0, series.1, move.register))?.is_retired == false
+  claim state.positions.differs_only_at((old state).positions, own)
+  claim state.positions.row(own)?.is_retired == false
   claim every other: AlertKey {
-    (other.0, other.1) == series or state.alerts.row(other) == (old state).alerts.row(other)
+    (other.0, other.1) == move.series or state.alerts.row(other) == (old state).alerts.row(other)
   }
 
-  key = (series.0, series.1, move.register)
-  (position, found) =
-    numbering.follow(state.tracker, series, state.positions.get(key), move, policy.min_jump)
-  state.positions.put(key, position)
+  // The new position follows from the slip that was found for this same move.
+  claim before numbering.position_after(from, made, found) {
+    numbering.find_slip(_, from, made, _) returned found
+  }
 
-  slip = try found
+  key = (move.series.0, move.series.1, move.register)
+  position = state.positions.get(key)
+  slip = numbering.find_slip(state.tracker, position, move, policy.min_jump)
+  state.positions.put(key, numbering.position_after(position, move, slip))
+  if slip is some(found) {
+    add_alert(edit state, move.series, Alert { register: move.register, slip: found, at })
+  }
+
+  slip?.kind
+}
+
+fn add_alert(edit state: State, series: SeriesKey, take alert: Alert) {
   latest = state.alerts.all().under(series).reversed().limit(1).keys().first()
   number = if latest is some((_, _, previous)) { previous + 1 } else { 1 }
-  state.alerts.insert((series.0, series.1, number), Alert { register: move.register, slip, at })
-  slip.kind
+  state.alerts.insert((series.0, series.1, number), alert)
 }
 
 // ## What claims say of an event
