@@ -88,22 +88,30 @@ pub fn judge(gap: Gap, roster: Roster) -> Verdict {
 
 fn Member.has_sent_everything(self) -> Bool { @is_online or @is_signed_off }
 
-// A register works upward through what it has reserved, and then goes on from its last number. If
-// an invoice was out of order, it may go on from its highest instead, or from the end of its latest
-// block. It passes over any that are spent.
 fn is_heading_for(gap: Gap, name: RegisterName, position: Position) -> Bool {
-  facts = gap.span.facts
-  if facts.holders.is_empty() {
-    follows_block =
-      position.block_end is some(end) and (position.issued else 0) <= end and gap.follows(end)
-    return not position.is_retired
-      and (gap.follows(position.claimed) or gap.follows(position.highest) or follows_block)
+  holders = gap.span.facts.holders
+  if holders.is_empty() {
+    not position.is_retired and would_count_into(gap, position)
+  } else {
+    holders.has(name) and not has_gone_past(gap, position)
   }
+}
 
-  // A high invoice alone isn't enough, since the register may have a lower block still to come.
+// This is the rule for an unexplained gap. A register goes on from its last number, and passes over
+// any that are spent. If an invoice was out of order, it may go on from its highest instead, or
+// from the end of its latest block.
+fn would_count_into(gap: Gap, position: Position) -> Bool {
+  Position { claimed, issued, highest, block_end, .. } = position
+  gap.follows(claimed)
+    or gap.follows(highest)
+    or (block_end is some(end) and (issued else 0) <= end and gap.follows(end))
+}
+
+// This is the rule for a reserved gap. A register works upward through what it has reserved. A high
+// invoice alone isn't enough, since it may have a lower block still to come.
+fn has_gone_past(gap: Gap, position: Position) -> Bool {
   reach = max(Int(position.claimed), position.block_end else 0)
-  has_passed = position.issued is some(number) and min(number, reach) > gap.whole.last
-  facts.holders.has(name) and not has_passed
+  position.issued is some(number) and min(number, reach) > gap.whole.last
 }
 
 // Nothing follows 0, which is the highest number of a register that has issued none.
