@@ -462,8 +462,8 @@ fn Follower.follow(edit self, step: Step, now: Moment, min_jump: Int) -> Slip? {
       @latest_reservation(step.who)
     }
 
-    highest = @highest(step.who)
-    @positions.put(step.who, Position { claimed, issued, highest, block_end: block?.last })
+    highest_or_zero = @highest(step.who)
+    @positions.put(step.who, Position { claimed, issued, highest_or_zero, block_end: block?.last })
   }
 
   @history.push(step)

@@ -1,4 +1,5 @@
 // Follows each register's way through a series, to recognize when it jumps ahead or starts over.
+import server/store
 import ./facts { Facts }
 import ./ids { Number, RegisterName, SeriesKey }
 import ./spans { Range }
@@ -14,9 +15,16 @@ pub data Position {
   // Its last invoice, unless it has since gone back to reserve from there or below.
   issued: Number?,
   is_retired: Bool = false,   // Support staff have said that it no longer uses the series.
-  highest: Int = 0,           // The highest that it has issued since its last restart, or 0.
+  highest_or_zero: Int = 0,   // Read this through `highest`.
   block_end: Number? = none,  // The end of its latest reservation, whatever it has issued since.
 }
+
+// Saved rows have 0 for no highest number. If that field's type changed, no earlier release could
+// open the data again.
+pub Position is store.Row { highest_or_zero as "highest" }
+
+// The highest number that the register has issued since its last restart.
+pub fn Position.highest(self) -> Number? { Number.of(@highest_or_zero) }
 
 // A register reserves some numbers, or issues one.
 pub data Move {
@@ -60,25 +68,25 @@ pub fn position_after(position: Position?, move: Move, slip: Slip?) -> Position 
   // No invoice from before a reservation makes it seem that the register has got past that block.
   claim if not move.is_issue and result.issued is some(number) { number < target }
 
-  claim result.highest == {
-    earlier = if slip?.kind == :restart { 0 } else { position?.highest else 0 }
-    if move.is_issue { max(earlier, target) } else { earlier }
+  claim result.highest() == {
+    earlier = if slip?.kind == :restart { none } else { position?.highest() }
+    if move.is_issue { some(max(earlier else target, target)) } else { earlier }
   }
 
   Range { first, last } = move.range
 
   // A restart is reported once, and not for each number that the register then reuses.
-  highest = if slip?.kind == :restart { 0 } else { position?.highest else 0 }
+  highest = if slip?.kind == :restart { none } else { position?.highest() }
   if move.is_issue {
     Position {
       claimed: if move.is_held { position?.claimed else last } else { last },
       issued: first,
-      highest: max(highest, first),
+      highest_or_zero: max(highest else first, first),
       block_end: position?.block_end,
     }
   } else {
     issued = if position?.issued is some(number) and number < first { some(number) } else { none }
-    Position { claimed: last, issued, highest, block_end: last }
+    Position { claimed: last, issued, highest_or_zero: highest else 0, block_end: last }
   }
 }
 
@@ -94,7 +102,7 @@ pub fn find_slip(ranges: Tracker, position: Position?, move: Move, min_jump: Int
 
   claim (result?.kind == :restart)
     == ((not move.is_held and starts_over(ranges, series, position, move))
-      or (move.is_reissue and target < (position?.highest else 0) and position?.issued != target))
+      or (move.is_reissue and target < (position?.highest() else 0) and position?.issued != target))
 
   // A jump is never a false alarm. It has just passed enough numbers that nobody has used, or
   // reserved for another register alone.
@@ -171,10 +179,10 @@ fn restart_by_going_back(ranges: Tracker, position: Position?, move: Move) -> Sl
 // A register that starts over at a number with no invoice only gives itself away later, when it
 // comes to one that it has issued before. Repeating its last number is only a duplicate.
 fn restart_by_reuse(position: Position?, move: Move) -> Slip? {
-  was = try position
+  from = try position?.highest()
   to = move.range.first
-  if not move.is_reissue or to >= was.highest or was.issued == to { return none }
-  Slip { kind: :restart, from: was.highest, to }
+  if not move.is_reissue or to >= from or position?.issued == to { return none }
+  Slip { kind: :restart, from, to }
 }
 
 // Going down from where the register has landed, it may have skipped some unexplained numbers, and

@@ -101,9 +101,9 @@ fn is_heading_for(gap: Gap, name: RegisterName, position: Position) -> Bool {
 // any that are spent. If an invoice was out of order, it may go on from its highest instead, or
 // from the end of its latest block.
 fn would_count_into(gap: Gap, position: Position) -> Bool {
-  Position { claimed, issued, highest, block_end, .. } = position
+  Position { claimed, issued, block_end, .. } = position
   gap.follows(claimed)
-    or gap.follows(highest)
+    or (position.highest() is some(number) and gap.follows(number))
     or (block_end is some(end) and (issued else 0) <= end and gap.follows(end))
 }
 
@@ -114,8 +114,7 @@ fn has_gone_past(gap: Gap, position: Position) -> Bool {
   position.issued is some(number) and min(number, reach) > gap.whole.last
 }
 
-// Nothing follows 0, which is the highest number of a register that has issued none.
-fn Gap.follows(self, number: Int) -> Bool { number > 0 and @spent_from - 1 <= number < @whole.last }
+fn Gap.follows(self, number: Number) -> Bool { @spent_from - 1 <= number < @whole.last }
 
 // Returns the ranges of the voidable gaps, with neighbors joined. `judged` is in order.
 pub fn proposals(judged: [(Gap, Verdict)]) -> List<Proposal> {
@@ -185,7 +184,7 @@ spec fn is_online(name: RegisterName, roster: Roster) -> Bool {
 }
 
 pub spec fn is_upcoming(gap: Gap, name: RegisterName, position: Position) -> Bool {
-  Position { claimed, issued, is_retired, highest, block_end } = position
+  Position { claimed, issued, is_retired, highest_or_zero: highest, block_end } = position
   last = gap.whole.last
   if gap.span.facts.holders.size == 0 {
     not is_retired
