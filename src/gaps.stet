@@ -19,15 +19,15 @@ pub data Present { online: Set<Register>, signed_off: Set<Register> = Set(), cut
 pub fn list(state: State, window: Window, present: Present) -> Page<(Gap, Verdict)> {
   claim every (gap, verdict) in result.items { is_listed_rightly(state, gap, verdict, present) }
 
-  page = find_overdue(state, window, present.cutoff)
-  var items = List<(Gap, Verdict)>()
-  for run in page.items.chunks_by(gap => gap.series) {
-    invariant every (gap, verdict) in items { is_listed_rightly(state, gap, verdict, present) }
-
-    items.append(judge_all(state, run, present))
+  // Every gap that's found is listed.
+  claim any find_overdue(searched, asked, cutoff) returned found {
+    identical((searched, asked, cutoff), (state, window, present.cutoff))
+      and found.next == result.next
+      and found.items == result.items.map(it => it.0)
   }
 
-  Page { items, next: page.next }
+  Page { items, next } = find_overdue(state, window, present.cutoff)
+  Page { items: judge_all(state, items, present), next }
 }
 
 // Lists the ranges that are proposed for voiding.
@@ -77,16 +77,26 @@ pub fn proposes_all(state: State, series: SeriesKey, range: Range, present: Pres
   true
 }
 
-fn judge_all(state: State, run: [Gap], present: Present) -> List<(Gap, Verdict)> {
-  proved require every gap in run {
-    gap.series == run[0].series and is_found(state, gap, present.cutoff)
-  }
-
-  claim result.size == run.size and every i, gap in run { result[i].0 == gap }
+// A series' gaps come together, so its registers are only read once.
+fn judge_all(state: State, take found: List<Gap>, present: Present) -> List<(Gap, Verdict)> {
+  proved require every gap in found { is_found(state, gap, present.cutoff) }
+  claim result.map(it => it.0) == old found
   claim every (gap, verdict) in result { is_listed_rightly(state, gap, verdict, present) }
 
-  roster = roster_of(state, run[0].series, present)
-  run.map(gap => (gap, voiding.judge(gap, roster)))
+  var judged = List<(Gap, Verdict)>(), roster = Roster { members: Map(), refused: none }
+  judged.reserve(found.size)
+  for at, gap in take found {
+    invariant judged.map(it => it.0) == (old found)[..at]
+    invariant every it in judged { is_listed_rightly(state, it.0, it.1, present) }
+    invariant if judged.last() is some((last, _)) { is_roster(state, last.series, present, roster) }
+
+    is_same_series = judged.last() is some((last, _)) and last.series == gap.series
+    if not is_same_series { roster = roster_of(state, gap.series, present) }
+    verdict = voiding.judge(gap, roster)
+    judged.push((gap, verdict))
+  }
+
+  judged
 }
 
 // ## Finding the gaps
@@ -97,6 +107,7 @@ fn find_overdue(state: State, window: Window, cutoff: Moment) -> Page<Gap> {
 
   uncut = paging.page(state.tracker, :gaps(cutoff), window)
   var items = List<Gap>(), added_names = 0
+  items.reserve(uncut.items.size)
   for piece in uncut.items {
     start = start_of_spent_run(state, piece.series, piece.whole.first)
     var first: Int = piece.span.range.first
