@@ -7,7 +7,7 @@ import ./ids { Company, InvoiceId, Number, RegisterName, Series, SeriesKey }
 import ./invoices { Action, Invoice, Mention }
 import ./numbering { Move, SlipKind }
 import ./policy { Policy }
-import ./rejection { Rejection }
+import ./quotas
 import ./spans { Range }
 import ./state { Alert, AlertKey, InvoiceKey, PositionKey, State, is_live, recount }
 
@@ -132,15 +132,13 @@ pub fn record(
 
   effect = remember(edit state, register, event, now) else return [:repeat]
   series = (register.company, event.series)
-  if state.tracker.has_more_spans(series, event.range(), policy.max_ranges_per_event) {
-    fail Rejection.wide
-  }
+  quotas.check_width(state, series, event.range(), policy)
+  sizes = quotas.measure(state, register.company)
 
   // A register sends its events in order, so this is the one that was refused, if any was.
   key = (register.company, event.series, register.name)
   if state.refusals.has(key) { state.refusals.remove(key) }
 
-  was_known = state.positions.has(key)
   slip = if move_for(state, register, event, effect) is some(move) {
     follow(edit state, move, event.at, policy)
   } else {
@@ -149,8 +147,8 @@ pub fn record(
 
   var remarks = List<Remark>()
   change = Change { effect, source: :register(register.name), received: now }
-  applied = state.tracker.apply(series, event.range(), change)
-  if applied.has_conflict { remarks.push(:conflict) }
+  has_conflict = state.tracker.apply(series, event.range(), change)
+  if has_conflict { remarks.push(:conflict) }
   if slip is some(kind) {
     remarks.push(match kind {
       :jump => :jump
@@ -167,12 +165,7 @@ pub fn record(
     if (old state).is_valid() { stays_valid(old state, state, register, event, change) }
   }
 
-  growth = Growth {
-    ranges: applied.adds_weight,
-    registers: not was_known and state.positions.has(key),
-  }
-
-  if growth.is_over_quota(state, register.company, policy) { fail Rejection.quota }
+  quotas.check_growth(state, register.company, sizes, policy)
   remarks
 }
 
@@ -180,16 +173,6 @@ pub fn record(
 // series, and then nothing else would keep the numbers that it has used from being proposed.
 pub fn record_refusal(edit state: State, register: Register, series: Series, now: Moment) {
   state.refusals.put((register.company, series, register.name), now)
-}
-
-// Which of its company's counts an event has raised.
-data Growth { ranges: Bool, registers: Bool }
-
-// A company may be over a limit already, after a confirmation or if the limit was lowered. That
-// only stops the events that raise the same count.
-fn Growth.is_over_quota(self, state: State, company: Company, policy: Policy) -> Bool {
-  (@ranges and state.tracker.weight_of(company) > policy.max_ranges_per_company)
-    or (@registers and state.positions.count_under(company) > policy.max_registers_per_company)
 }
 
 // Saves the event itself, and returns its effect on its numbers, or none if it was already saved.

@@ -5,6 +5,7 @@ import ./filings { Closing, Decision, Stamp }
 import ./gaps { Present }
 import ./numbering { Position, Slip }
 import ./paperwork
+import ./rejection { Rejection }
 import ./reports { Query }
 
 const company: Company = "11222333000181"

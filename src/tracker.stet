@@ -221,7 +221,12 @@ pub fn Tracker.spans_around(self, series: SeriesKey, range: Range) -> List<Span>
 
 // The total weight of a company's spans.
 pub fn Tracker.weight_of(self, company: Company) -> Int {
-  @spans.count_under(company) + @spans.sum_by(it => it.extra_weight, company)
+  @spans.count_under(company) + @extra_weight_of(company)
+}
+
+// How much more that is than the number of its spans.
+pub fn Tracker.extra_weight_of(self, company: Company) -> Int {
+  @spans.sum_by(it => it.extra_weight, company)
 }
 
 // Whether the spans that start inside `range` weigh more than `limit`.
@@ -239,13 +244,8 @@ fn key_of(series: SeriesKey, first: Number) -> SpanKey { (series.0, series.1, fi
 
 // ## Writing
 
-pub data Applied {
-  has_conflict: Bool,  // One of the changed numbers now has a conflict.
-  adds_weight: Bool,   // The spans weigh more than they did.
-}
-
-// Makes a change to every number in `range`.
-pub fn Tracker.apply(edit self, series: SeriesKey, range: Range, change: Change) -> Applied {
+// Makes a change to every number in `range`, and returns whether one of them now has a conflict.
+pub fn Tracker.apply(edit self, series: SeriesKey, range: Range, change: Change) -> Bool {
   spec was = old self
   claim every other: SeriesKey { other == series or @is_same_in(was, other) }
   claim if was.is_tiled(series) {
@@ -267,10 +267,7 @@ pub fn Tracker.apply(edit self, series: SeriesKey, range: Range, change: Change)
     if was.is_tiled(series) { applied(was, self, series, range, before, after) }
   }
 
-  Applied {
-    has_conflict: after.any(span => span.range.overlaps(range) and span.facts.has_conflict()),
-    adds_weight: after.sum(span => Int(weight(span))) > before.sum(span => Int(weight(span))),
-  }
+  after.any(span => span.range.overlaps(range) and span.facts.has_conflict())
 }
 
 // Stores `after` in place of `before`, and writes only the spans that differ.
