@@ -159,10 +159,10 @@ pub fn find_slip(ranges: Tracker, position: Position?, move: Move, min_jump: Int
 // Going back to fill in a gap is only a late invoice. It's a restart if the register goes back to a
 // number that's taken, or to below all that has been seen.
 fn restart_by_going_back(ranges: Tracker, position: Position?, move: Move) -> Slip? {
-  if move.is_held { return none }
+  to = move.range.first
+  if move.is_held or (position is some(was) and to >= was.claimed) { return none }
 
   // Its last claimed number may be the end of a block that it's still working through.
-  to = move.range.first
   if move.is_issue and position?.issued is some(last) and to >= last { return none }
 
   // A register that has been reinstalled may come back under a new name.
