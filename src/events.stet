@@ -134,46 +134,54 @@ pub fn record(
   series = (register.company, event.series)
   quotas.check_width(state, series, event.range(), policy)
   sizes = quotas.measure(state, register.company)
+  end_refusal(edit state, register, event.series)
 
-  // A register sends its events in order, so this is the one that was refused, if any was.
-  key = (register.company, event.series, register.name)
-  if state.refusals.has(key) { state.refusals.remove(key) }
+  // A move is judged on the ranges as they were before it.
+  move = move_for(state, register, event, effect)
+  slip = if move is some(made) { follow(edit state, made, event.at, policy) } else { none }
 
-  slip = if move_for(state, register, event, effect) is some(move) {
-    follow(edit state, move, event.at, policy)
-  } else {
-    none
-  }
-
-  var remarks = List<Remark>()
   change = Change { effect, source: :register(register.name), received: now }
   has_conflict = state.tracker.apply(series, event.range(), change)
-  if has_conflict { remarks.push(:conflict) }
-  if slip is some(kind) {
-    remarks.push(match kind {
-      :jump => :jump
-      :restart => :restart
-    })
-  }
 
   // A VOID agrees with a filing, and any other event goes against it.
-  if effect is not :void and state.filings.contest(series, event.range(), register.name) {
-    remarks.push(:filing)
-  }
+  has_contested =
+    effect is not :void and state.filings.contest(series, event.range(), register.name)
 
   proof {
     if (old state).is_valid() { stays_valid(old state, state, register, event, change) }
   }
 
   quotas.check_growth(state, register.company, sizes, policy)
+  remarks_for(has_conflict, slip, has_contested)
+}
+
+// The remarks are in the order that a reply gives them.
+fn remarks_for(has_conflict: Bool, slip: SlipKind?, has_contested: Bool) -> List<Remark> {
+  claim not result.has(:repeat) and result.has(:filing) == has_contested
+
+  var remarks = List<Remark>()
+  if has_conflict { remarks.push(:conflict) }
+  if slip == :jump { remarks.push(:jump) }
+  if slip == :restart { remarks.push(:restart) }
+  if has_contested { remarks.push(:filing) }
   remarks
 }
 
-// Notes that the register has an event that couldn't be recorded. It may have no position in the
-// series, and then nothing else would keep the numbers that it has used from being proposed.
+// ## Refusals
+
+// Notes that the server has rejected a line that names this series, whatever its command. That may
+// have been meant as an event, whose numbers could otherwise be proposed.
 pub fn record_refusal(edit state: State, register: Register, series: Series, now: Moment) {
   state.refusals.put((register.company, series, register.name), now)
 }
+
+// The rejected line isn't kept, so any new event ends the refusal, even if it's a different one.
+fn end_refusal(edit state: State, register: Register, series: Series) {
+  key = (register.company, series, register.name)
+  if state.refusals.has(key) { state.refusals.remove(key) }
+}
+
+// ## Saving the event
 
 // Saves the event itself, and returns its effect on its numbers, or none if it was already saved.
 fn remember(edit state: State, register: Register, event: Event, now: Moment) -> Effect? {
@@ -222,6 +230,8 @@ fn recounted(take claims: Claims, was: Invoice?, now: Invoice) -> Claims {
   if not now.is_canceled() { claims.live += 1 }
   claims
 }
+
+// ## Following the register
 
 // Returns none for a cancellation or a void. They're about old numbers, so they don't show where
 // the register has got to.

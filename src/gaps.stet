@@ -180,7 +180,7 @@ fn first_refused(state: State, series: SeriesKey) -> RegisterName? {
 
 // What voiding must never do. None of the numbers has an invoice, is already voided or is too
 // recent. Everyone who has reserved one is online, and every register that's still in use is online
-// or signed off. No register has a refused event still to send, and none of the numbers is in an
+// or signed off. No register has a refusal outstanding, and none of the numbers is in an
 // open filing.
 pub spec fn is_harmless(state: State, proposal: Proposal, present: Present) -> Bool {
   every number: Number {

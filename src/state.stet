@@ -34,8 +34,9 @@ pub type State {
   // Each row says when the server received the event.
   pub declarations: store.Table<DeclarationKey, Moment, store.OnDisk> = store.Table(),
 
-  // The registers that still have a refused event to send, and when each was last refused. No quota
-  // limits these, so they're on disk too.
+  // When each register last had a line rejected that names the series, whether that was an event, a
+  // SYNC, a BYE or no command at all. The row stays until the register's next new event there, or
+  // until it's retired. No quota limits these, so they're on disk too.
   pub refusals: store.Table<PositionKey, Moment, store.OnDisk> = store.Table(),
 
   // Only support staff add these, and every event and gap is checked against them.
