@@ -348,7 +348,7 @@ fn Follower.seen(self) -> Range? {
   Range { first, last: try @history.map(step => step.range().last).max() }
 }
 
-fn Follower.is_missing(self, number: Int) -> Bool {
+fn Follower.is_unexplained(self, number: Int) -> Bool {
   @seen() is some(seen)
     and number >= seen.first
     and expected(@history, number).status is :unexplained
@@ -410,7 +410,7 @@ fn Follower.slip(self, step: Step, min_jump: Int) -> Slip? {
   if not @holds(step) and @restart(step) is some(slip) { return slip }
   if @reuse(step) is some(slip) { return slip }
   if not @holds(step) {
-    while @is_missing(end - 1) { end -= 1 }
+    while @is_unexplained(end - 1) { end -= 1 }
 
     from = was?.claimed else (end - 1)
     for number in end..to {
@@ -497,7 +497,8 @@ fn expect_as_followed(steps: [Step], min_jump: SmallJump) {
     present = Present { online: Set(), cutoff: now }
     lines = reports.answer(state, Query { topic: :alerts(ids.everything) }, present).items
     for at, (who, slip) in model.slips {
-      is_unused = (any n in slip.from + 1..slip.to { model.is_missing(n) or model.is_own(who, n) })
+      is_unused =
+        (any n in slip.from + 1..slip.to { model.is_unexplained(n) or model.is_own(who, n) })
       expect lines[at].ends_with(" explained") == (slip.kind is :jump and not is_unused)
     }
 

@@ -9,9 +9,9 @@ import ./tracker { Tracker }
 type Survey { floor: Int, last: Int, unexplained: Int, pending: Map<RegisterName, Int> = Map() }
 
 // Returns those of a series' alerts that are explained.
-pub fn explained(ranges: Tracker, series: SeriesKey, alerts: [Alert]) -> List<Alert> {
-  claim if ranges.is_tiled(series) {
-    every alert in alerts { result.has(alert) == is_explained(ranges, series, alert) }
+pub fn explained(tracker: Tracker, series: SeriesKey, alerts: [Alert]) -> List<Alert> {
+  claim if tracker.is_tiled(series) {
+    every alert in alerts { result.has(alert) == is_explained(tracker, series, alert) }
   }
 
   jumps = alerts.filter(alert => alert.slip.kind is :jump).sorted_by(jump => jump.slip.to)
@@ -19,15 +19,15 @@ pub fn explained(ranges: Tracker, series: SeriesKey, alerts: [Alert]) -> List<Al
   var survey = Survey { floor, last: floor, unexplained: floor }, found = List<Alert>()
   for at, jump in jumps {
     invariant every i in at..jumps.size { survey.last <= max(floor, jumps[i].slip.to - 1) }
-    invariant if ranges.is_tiled(series) {
-      survey.is_right(ranges, series)
-        and (every alert in found { is_explained(ranges, series, alert) })
+    invariant if tracker.is_tiled(series) {
+      survey.is_right(tracker, series)
+        and (every alert in found { is_explained(tracker, series, alert) })
         and every i in 0..at {
-          found.has(jumps[i]) or not is_explained(ranges, series, jumps[i])
+          found.has(jumps[i]) or not is_explained(tracker, series, jumps[i])
         }
     }
 
-    survey.extend_below(ranges, series, jump.slip.to)
+    survey.extend_below(tracker, series, jump.slip.to)
     if survey.highest_owed(jump.register) <= jump.slip.from { found.push(jump) }
   }
 
@@ -39,22 +39,22 @@ fn Survey.highest_owed(self, register: RegisterName) -> Int {
 }
 
 // This goes downward, since nothing below an unexplained number matters.
-fn Survey.extend_below(edit self, ranges: Tracker, series: SeriesKey, end: Number) {
+fn Survey.extend_below(edit self, tracker: Tracker, series: SeriesKey, end: Number) {
   claim @floor == old @floor and @last == max(old @last, end - 1)
-  claim if ranges.is_tiled(series) and (old self).is_right(ranges, series) {
-    @is_right(ranges, series)
+  claim if tracker.is_tiled(series) and (old self).is_right(tracker, series) {
+    @is_right(tracker, series)
   }
 
-  spec was_right = ranges.is_tiled(series) and @is_right(ranges, series)
+  spec was_right = tracker.is_tiled(series) and @is_right(tracker, series)
   done = @last
   @last = max(done, end - 1)
   var start = end
-  while ranges.last_gap_below(series, start) is some(gap) {
+  while tracker.last_gap_below(series, start) is some(gap) {
     invariant if was_right {
       start <= end
-        and @is_sound(ranges, series)
-        and @has_read(ranges, series, @floor + 1, done)
-        and @has_read(ranges, series, max(start, done + 1), @last)
+        and @is_sound(tracker, series)
+        and @has_read(tracker, series, @floor + 1, done)
+        and @has_read(tracker, series, max(start, done + 1), @last)
     }
 
     highest = min(gap.range.last, start - 1)
@@ -89,36 +89,36 @@ fn Survey.add_pending(edit self, holders: [RegisterName], number: Int) {
 // ## What claims say
 
 // The rule, as NOTES.md gives it.
-spec fn is_explained(ranges: Tracker, series: SeriesKey, alert: Alert) -> Bool {
+spec fn is_explained(tracker: Tracker, series: SeriesKey, alert: Alert) -> Bool {
   alert.slip.kind is :jump and every number in alert.slip.from + 1..alert.slip.to {
-    not is_owed(ranges, series, alert.register, number)
+    not is_owed(tracker, series, alert.register, number)
   }
 }
 
 // The number is unexplained, or pending for the register.
-spec fn is_owed(ranges: Tracker, series: SeriesKey, register: RegisterName, number: Int) -> Bool {
-  ranges.facts_of(series, number) is some(known)
+spec fn is_owed(tracker: Tracker, series: SeriesKey, register: RegisterName, number: Int) -> Bool {
+  tracker.facts_of(series, number) is some(known)
     and known.outcome is :open(_)
     and (known.holders.size == 0 or known.holders.has(register))
 }
 
-spec fn Survey.is_right(self, ranges: Tracker, series: SeriesKey) -> Bool {
-  @floor <= @last and @is_sound(ranges, series) and @has_read(ranges, series, @floor + 1, @last)
+spec fn Survey.is_right(self, tracker: Tracker, series: SeriesKey) -> Bool {
+  @floor <= @last and @is_sound(tracker, series) and @has_read(tracker, series, @floor + 1, @last)
 }
 
 // Each number that it has found is really owed.
-spec fn Survey.is_sound(self, ranges: Tracker, series: SeriesKey) -> Bool {
+spec fn Survey.is_sound(self, tracker: Tracker, series: SeriesKey) -> Bool {
   every name: RegisterName {
     highest = @highest_owed(name)
-    highest == @floor or (@floor < highest <= @last and is_owed(ranges, series, name, highest))
+    highest == @floor or (@floor < highest <= @last and is_owed(tracker, series, name, highest))
   }
 }
 
 // It has missed none from `first` to `last`.
-spec fn Survey.has_read(self, ranges: Tracker, series: SeriesKey, first: Int, last: Int) -> Bool {
+spec fn Survey.has_read(self, tracker: Tracker, series: SeriesKey, first: Int, last: Int) -> Bool {
   every name: RegisterName {
     every number in first..=last {
-      number <= @highest_owed(name) or not is_owed(ranges, series, name, number)
+      number <= @highest_owed(name) or not is_owed(tracker, series, name, number)
     }
   }
 }

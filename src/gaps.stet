@@ -284,7 +284,8 @@ spec fn is_free(state: State, series: SeriesKey, gap: Gap, present: Present) -> 
     })
     and every name: RegisterName {
       if member_named(state, series, present, name) is some(member) {
-        not voiding.is_missing(member) and not voiding.is_upcoming(gap, name, member.position)
+        not voiding.may_have_unsent_events(member)
+          and not voiding.is_upcoming(gap, name, member.position)
       }
     }
 }

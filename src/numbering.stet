@@ -92,49 +92,49 @@ pub fn position_after(position: Position?, move: Move, slip: Slip?) -> Position 
 
 // ## Judging a move
 
-// Returns the register's slip, if it made one. `ranges` and `position` are as they were before the
+// Returns the register's slip, if it made one. `tracker` and `position` are as they were before the
 // move. A jump skips at least `min_jump` numbers.
-pub fn find_slip(ranges: Tracker, position: Position?, move: Move, min_jump: Int) -> Slip? {
+pub fn find_slip(tracker: Tracker, position: Position?, move: Move, min_jump: Int) -> Slip? {
   spec series = move.series
   spec target = move.range.first
   proved require min_jump >= 1
-  proved require move.is_held == is_issuing_own(ranges, move)
+  proved require move.is_held == is_issuing_own(tracker, move)
 
   claim (result?.kind == :restart)
-    == ((not move.is_held and starts_over(ranges, series, position, move))
+    == ((not move.is_held and starts_over(tracker, series, position, move))
       or (move.is_reissue and target < (position?.highest() else 0) and position?.issued != target))
 
   // A jump is never a false alarm. It has just passed enough numbers that nobody has used, or
   // reserved for another register alone.
-  claim if ranges.is_tiled(series) and result is some(slip) and slip.kind is :jump {
+  claim if tracker.is_tiled(series) and result is some(slip) and slip.kind is :jump {
     slip.to == target
       and slip.from < target - min_jump
       and every number in target - min_jump..target {
-        is_skipped(ranges, series, move.register, number)
+        is_skipped(tracker, series, move.register, number)
       }
   }
 
   // Nor is one missed that goes far beyond all that's been seen, or through its own reservations.
-  claim if ranges.is_tiled(series) and ranges.summaries.row(series) is some(summary) {
+  claim if tracker.is_tiled(series) and tracker.summaries.row(series) is some(summary) {
     if target - min_jump > max(summary.seen.last, position?.claimed else 0)
         and not move.is_reissue {
       result?.kind == :jump
     }
   }
 
-  claim if ranges.is_tiled(series) and position is some(was) and move.is_issue {
+  claim if tracker.is_tiled(series) and position is some(was) and move.is_issue {
     if target - min_jump > (was.issued else 0)
-        and is_held_run(ranges, series, move.register, target - min_jump, target) {
+        and is_held_run(tracker, series, move.register, target - min_jump, target) {
       result is not none
     }
   }
 
   // Nor is one that goes through the last of its reservations, and on beyond all that's been seen.
-  claim if ranges.is_tiled(series) and position is some(was) and move.is_issue {
-    if ranges.summaries.row(series)?.seen is some(seen)
+  claim if tracker.is_tiled(series) and position is some(was) and move.is_issue {
+    if tracker.summaries.row(series)?.seen is some(seen)
         and was.claimed <= seen.last < target
         and (was.issued else 0) < target - min_jump <= seen.last
-        and is_held_run(ranges, series, move.register, target - min_jump, seen.last + 1) {
+        and is_held_run(tracker, series, move.register, target - min_jump, seen.last + 1) {
       result is not none
     }
   }
@@ -151,14 +151,14 @@ pub fn find_slip(ranges: Tracker, position: Position?, move: Move, min_jump: Int
     result?.kind != :restart or (move.is_reissue and target > last)
   }
 
-  restart_by_going_back(ranges, position, move)
+  restart_by_going_back(tracker, position, move)
     else restart_by_reuse(position, move)
-    else jump(ranges, position, move, min_jump)
+    else jump(tracker, position, move, min_jump)
 }
 
 // Going back to fill in a gap is only a late invoice. It's a restart if the register goes back to a
 // number that's taken, or to below all that has been seen.
-fn restart_by_going_back(ranges: Tracker, position: Position?, move: Move) -> Slip? {
+fn restart_by_going_back(tracker: Tracker, position: Position?, move: Move) -> Slip? {
   to = move.range.first
   if move.is_held or (position is some(was) and to >= was.claimed) { return none }
 
@@ -166,7 +166,7 @@ fn restart_by_going_back(ranges: Tracker, position: Position?, move: Move) -> Sl
   if move.is_issue and position?.issued is some(last) and to >= last { return none }
 
   // A register that has been reinstalled may come back under a new name.
-  seen = try ranges.summaries.get(move.series)?.seen
+  seen = try tracker.summaries.get(move.series)?.seen
   from = if position is none and to == 1 { seen.last } else { try position?.claimed }
   is_far_below = move.range.last < seen.first - 1
   if to < from and (move.is_taken or is_far_below) {
@@ -187,9 +187,9 @@ fn restart_by_reuse(position: Position?, move: Move) -> Slip? {
 
 // Going down from where the register has landed, it may have skipped some unexplained numbers, and
 // below those, some that it had reserved.
-fn jump(ranges: Tracker, position: Position?, move: Move, min_jump: Int) -> Slip? {
+fn jump(tracker: Tracker, position: Position?, move: Move, min_jump: Int) -> Slip? {
   to = move.range.first
-  gap_start = if move.is_held { to } else { start_of_unexplained_run(ranges, move.series, to) }
+  gap_start = if move.is_held { to } else { start_of_unexplained_run(tracker, move.series, to) }
   unexplained = count_skipped(gap_start, to, position?.claimed)
   if unexplained >= min_jump {
     return Slip { kind: :jump, from: position?.claimed else (gap_start - 1), to }
@@ -199,7 +199,7 @@ fn jump(ranges: Tracker, position: Position?, move: Move, min_jump: Int) -> Slip
   if not move.is_issue { return none }
   last_invoice = (try position).issued
   floor = lookback_floor(gap_start, last_invoice, min_jump)
-  held_start = start_of_held_run(ranges, move.series, move.register, gap_start, floor)
+  held_start = start_of_held_run(tracker, move.series, move.register, gap_start, floor)
   if unexplained + count_skipped(held_start, gap_start, last_invoice) < min_jump { return none }
   Slip { kind: :jump, from: last_invoice else (held_start - 1), to }
 }
@@ -223,19 +223,19 @@ fn lookback_floor(end: Number, last_invoice: Number?, min_jump: Int) -> Int {
 // none. Those that it reserved at different times are in different spans. It stops at the first
 // span that reaches `floor`.
 fn start_of_held_run(
-  ranges: Tracker,
+  tracker: Tracker,
   series: SeriesKey,
   register: RegisterName,
   end: Number,
   floor: Int,
 ) -> Number {
   claim result <= end
-  claim if ranges.is_tiled(series) { is_held_run(ranges, series, register, result, end) }
-  claim result <= floor or not is_held_run(ranges, series, register, result - 1, result)
+  claim if tracker.is_tiled(series) { is_held_run(tracker, series, register, result, end) }
+  claim result <= floor or not is_held_run(tracker, series, register, result - 1, result)
 
   var start = end
   while start > floor {
-    below = ranges.span_at(series, start - 1) else break
+    below = tracker.span_at(series, start - 1) else break
     if not is_pending_for(below.facts, register) { break }
     start = below.range.first
   }
@@ -245,19 +245,19 @@ fn start_of_held_run(
 
 // Returns where the numbers just below `to` that nobody has accounted for begin, or `to` if there
 // are none. They're always in one span.
-fn start_of_unexplained_run(ranges: Tracker, series: SeriesKey, to: Number) -> Number {
+fn start_of_unexplained_run(tracker: Tracker, series: SeriesKey, to: Number) -> Number {
   claim result <= to
-  claim if ranges.summaries.row(series)?.seen is some(seen) and to > seen.last {
+  claim if tracker.summaries.row(series)?.seen is some(seen) and to > seen.last {
     result == seen.last + 1
   }
 
-  claim if ranges.is_tiled(series) {
-    every number in result..to { is_missing(ranges, series, number) }
+  claim if tracker.is_tiled(series) {
+    every number in result..to { is_unexplained(tracker, series, number) }
   }
 
-  seen = ranges.summaries.get(series)?.seen else return to
+  seen = tracker.summaries.get(series)?.seen else return to
   if to > seen.last { return seen.last + 1 }
-  below = ranges.span_at(series, to - 1) else return to
+  below = tracker.span_at(series, to - 1) else return to
   if below.facts.status() is :unexplained { below.range.first } else { to }
 }
 
@@ -267,14 +267,14 @@ fn is_pending_for(known: Facts, register: RegisterName) -> Bool {
 
 // ## The rules, as NOTES.md gives them
 
-pub spec fn is_issuing_own(ranges: Tracker, move: Move) -> Bool {
+pub spec fn is_issuing_own(tracker: Tracker, move: Move) -> Bool {
   move.is_issue
-    and ranges.facts_of(move.series, move.range.first) is some(known)
+    and tracker.facts_of(move.series, move.range.first) is some(known)
     and known.holders.has(move.register)
 }
 
-spec fn starts_over(ranges: Tracker, series: SeriesKey, position: Position?, move: Move) -> Bool {
-  seen = ranges.summaries.row(series)?.seen else return false
+spec fn starts_over(tracker: Tracker, series: SeriesKey, position: Position?, move: Move) -> Bool {
+  seen = tracker.summaries.row(series)?.seen else return false
   goes_back = match position {
     some(was) => move.range.first < was.claimed
       and if move.is_issue and was.issued is some(last) { move.range.first < last }
@@ -285,33 +285,33 @@ spec fn starts_over(ranges: Tracker, series: SeriesKey, position: Position?, mov
 }
 
 // The number is unexplained, or above all that have been seen.
-spec fn is_missing(ranges: Tracker, series: SeriesKey, number: Int) -> Bool {
-  known = ranges.facts_of(series, number)
-    else return ranges.summaries.row(series) is some(summary) and number > summary.seen.last
+spec fn is_unexplained(tracker: Tracker, series: SeriesKey, number: Int) -> Bool {
+  known = tracker.facts_of(series, number)
+    else return tracker.summaries.row(series) is some(summary) and number > summary.seen.last
   known.outcome is :open(_) and known.holders.size == 0
 }
 
-spec fn is_own(ranges: Tracker, series: SeriesKey, register: RegisterName, number: Int) -> Bool {
-  ranges.facts_of(series, number) is some(known)
+spec fn is_own(tracker: Tracker, series: SeriesKey, register: RegisterName, number: Int) -> Bool {
+  tracker.facts_of(series, number) is some(known)
     and known.outcome is :open(_)
     and known.holders.has(register)
 }
 
 spec fn is_held_run(
-  ranges: Tracker,
+  tracker: Tracker,
   series: SeriesKey,
   register: RegisterName,
   start: Int,
   end: Int,
 ) -> Bool {
-  every number in start..end { is_own(ranges, series, register, number) }
+  every number in start..end { is_own(tracker, series, register, number) }
 }
 
 spec fn is_skipped(
-  ranges: Tracker,
+  tracker: Tracker,
   series: SeriesKey,
   register: RegisterName,
   number: Int,
 ) -> Bool {
-  is_missing(ranges, series, number) or is_own(ranges, series, register, number)
+  is_unexplained(tracker, series, number) or is_own(tracker, series, register, number)
 }

@@ -31,7 +31,7 @@ pub fn check_growth(state: State, company: Company, before: Sizes, policy: Polic
 }
 
 pub fn check_width(state: State, series: SeriesKey, range: Range, policy: Policy) {
-  if state.tracker.has_more_spans(series, range, policy.max_ranges_per_event) {
+  if state.tracker.weighs_more_than(series, range, policy.max_ranges_per_event) {
     fail Rejection.wide
   }
 }

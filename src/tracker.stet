@@ -230,11 +230,11 @@ pub fn Tracker.extra_weight_of(self, company: Company) -> Int {
 }
 
 // Whether the spans that start inside `range` weigh more than `limit`.
-pub fn Tracker.has_more_spans(self, series: SeriesKey, range: Range, limit: Size) -> Bool {
-  var count = 0
+pub fn Tracker.weighs_more_than(self, series: SeriesKey, range: Range, limit: Size) -> Bool {
+  var total = 0
   for row in @spans.all().after(key_of(series, range.first)).through(key_of(series, range.last)) {
-    count += weight(row.value())
-    if count > limit { return true }
+    total += weight(row.value())
+    if total > limit { return true }
   }
 
   false

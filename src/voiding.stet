@@ -50,7 +50,7 @@ pub fn judge(gap: Gap, roster: Roster) -> Verdict {
   claim if result is :refused(name) { roster.refused == name }
   claim if result is :offline(name) {
     (gap.span.facts.holders.has(name) and not is_online(name, roster))
-      or (roster.members.get(name) is some(member) and is_missing(member))
+      or (roster.members.get(name) is some(member) and may_have_unsent_events(member))
   }
 
   claim if result is :upcoming(name) {
@@ -171,11 +171,11 @@ pub spec fn is_free(gap: Gap, roster: Roster) -> Bool {
     and roster.refused is none
     and (every holder in gap.span.facts.holders { is_online(holder, roster) })
     and every name, member in roster.members {
-      not is_missing(member) and not is_upcoming(gap, name, member.position)
+      not may_have_unsent_events(member) and not is_upcoming(gap, name, member.position)
     }
 }
 
-pub spec fn is_missing(member: Member) -> Bool {
+pub spec fn may_have_unsent_events(member: Member) -> Bool {
   not (member.is_online or member.is_signed_off or member.position.is_retired)
 }
 
