@@ -2,11 +2,12 @@
 import server/saved_state
 import ./facts { Conflict, Status }
 import ./filings { Closing, Decision, Stamp }
-import ./gaps { Present }
+import ./gaps
 import ./numbering { Position, Slip }
 import ./paperwork
 import ./rejection { Rejection }
 import ./reports { Query }
+import ./situation { Situation }
 
 const company: Company = "11222333000181"
 const series: Series = "65-001"
@@ -50,8 +51,8 @@ fn state_after(steps: [Step]) -> State {
 }
 
 // Every register is online, and every gap that `run` leaves is overdue.
-fn all_online() -> Present {
-  Present { online: Set.of(Who.all.map(who => who.register())), cutoff: Moment.epoch() }
+fn all_online() -> Situation {
+  Situation { online: Set.of(Who.all.map(who => who.register())), cutoff: Moment.epoch() }
 }
 
 fn expect_no_broken_rule(before: State, after: State) {
@@ -494,8 +495,8 @@ fn expect_as_followed(steps: [Step], min_jump: SmallJump) {
     alerts = state.alerts.all().values()
     expect alerts.map(it => ("{it.register}", it.slip))
       == model.slips.map(it => ("{it.0.name}", it.1))
-    present = Present { online: Set(), cutoff: now }
-    lines = reports.answer(state, Query { topic: :alerts(ids.everything) }, present).items
+    situation = Situation { online: Set(), cutoff: now }
+    lines = reports.answer(state, Query { topic: :alerts(ids.everything) }, situation).items
     for at, (who, slip) in model.slips {
       is_unused =
         (any n in slip.from + 1..slip.to { model.is_unexplained(n) or model.is_own(who, n) })

@@ -5,6 +5,7 @@ import server/store { Page }
 import ./events { Register }
 import ./ids { Number, RegisterName, SeriesKey }
 import ./paging { Piece, Window }
+import ./situation { Situation }
 import ./spans { Range, Span }
 import ./state { InvoiceKey, State, is_for }
 import ./voiding { Gap, Member, Proposal, Roster, Verdict }
@@ -12,62 +13,59 @@ import ./voiding { Gap, Member, Proposal, Roster, Verdict }
 // Each part of a gap repeats its holders. Cutting may add about this many names to a page.
 const max_added_names = 10_000
 
-// What a report needs to know about the present. A gap that dates from `cutoff` is just overdue.
-pub data Present { online: Set<Register>, signed_off: Set<Register> = Set(), cutoff: Moment }
-
 // Lists overdue gaps, each with its verdict.
-pub fn list(state: State, window: Window, present: Present) -> Page<(Gap, Verdict)> {
-  claim every (gap, verdict) in result.items { is_listed_rightly(state, gap, verdict, present) }
+pub fn list(state: State, window: Window, situation: Situation) -> Page<(Gap, Verdict)> {
+  claim every (gap, verdict) in result.items { is_listed_rightly(state, gap, verdict, situation) }
 
   // Every gap that's found is listed.
   claim any find_overdue(searched, asked, cutoff) returned found {
-    identical((searched, asked, cutoff), (state, window, present.cutoff))
+    identical((searched, asked, cutoff), (state, window, situation.cutoff))
       and found.next == result.next
       and found.items == result.items.map(it => it.0)
   }
 
-  Page { items, next } = find_overdue(state, window, present.cutoff)
-  Page { items: judge_all(state, items, present), next }
+  Page { items, next } = find_overdue(state, window, situation.cutoff)
+  Page { items: judge_all(state, items, situation), next }
 }
 
 // Lists the ranges that are proposed for voiding.
-pub fn propose(state: State, window: Window, present: Present) -> Page<Proposal> {
+pub fn propose(state: State, window: Window, situation: Situation) -> Page<Proposal> {
   claim if state.is_valid() {
-    every proposal in result.items { is_harmless(state, proposal, present) }
+    every proposal in result.items { is_harmless(state, proposal, situation) }
   }
 
   // These are just the numbers that `list` shows as voidable, on the same page.
   claim any list(searched, asked, at) returned listed {
-    identical((searched, asked, at), (state, window, present))
+    identical((searched, asked, at), (state, window, situation))
       and listed.next == result.next
       and voiding.agree(listed.items, result.items)
   }
 
-  page = list(state, window, present)
+  page = list(state, window, situation)
   Page { items: voiding.proposals(page.items), next: page.next }
 }
 
 // Whether every number in `range` is proposed for voiding, on one page or another.
-pub fn proposes_all(state: State, series: SeriesKey, range: Range, present: Present) -> Bool {
+pub fn proposes_all(state: State, series: SeriesKey, range: Range, situation: Situation) -> Bool {
   claim if state.is_valid() {
     result
-      == every number in range.first..=range.last { is_proposed(state, series, number, present) }
+      == every number in range.first..=range.last { is_proposed(state, series, number, situation) }
   }
 
   // One lookup does for all of the gaps, since a filing of any of them decides the answer.
   filing = state.filings.first_open_in(series, range)?.0.2
-  roster = roster_of(state, series, present)
+  roster = roster_of(state, series, situation)
   var next: Int = range.first
   while next <= range.last {
     invariant next >= range.first
     invariant if state.is_valid() {
       every number in range.first..min(next, range.last + 1) {
-        is_proposed(state, series, number, present)
+        is_proposed(state, series, number, situation)
       }
     }
 
     span = state.tracker.span_at(series, next) else return false
-    if not voiding.is_overdue(span, present.cutoff) { return false }
+    if not voiding.is_overdue(span, situation.cutoff) { return false }
     start = start_of_spent_run(state, series, span.range.first)
     gap = Gap { series, filing, whole: span.range, spent_from: start, span }
     if voiding.judge(gap, roster) is not :voidable { return false }
@@ -78,20 +76,22 @@ pub fn proposes_all(state: State, series: SeriesKey, range: Range, present: Pres
 }
 
 // A series' gaps come together, so its registers are only read once.
-fn judge_all(state: State, take found: List<Gap>, present: Present) -> List<(Gap, Verdict)> {
-  proved require every gap in found { is_found(state, gap, present.cutoff) }
+fn judge_all(state: State, take found: List<Gap>, situation: Situation) -> List<(Gap, Verdict)> {
+  proved require every gap in found { is_found(state, gap, situation.cutoff) }
   claim result.map(it => it.0) == old found
-  claim every (gap, verdict) in result { is_listed_rightly(state, gap, verdict, present) }
+  claim every (gap, verdict) in result { is_listed_rightly(state, gap, verdict, situation) }
 
   var judged = List<(Gap, Verdict)>(), roster = Roster { members: Map(), refused: none }
   judged.reserve(found.size)
   for at, gap in take found {
     invariant judged.map(it => it.0) == (old found)[..at]
-    invariant every it in judged { is_listed_rightly(state, it.0, it.1, present) }
-    invariant if judged.last() is some((last, _)) { is_roster(state, last.series, present, roster) }
+    invariant every it in judged { is_listed_rightly(state, it.0, it.1, situation) }
+    invariant if judged.last() is some((last, _)) {
+      is_roster(state, last.series, situation, roster)
+    }
 
     is_same_series = judged.last() is some((last, _)) and last.series == gap.series
-    if not is_same_series { roster = roster_of(state, gap.series, present) }
+    if not is_same_series { roster = roster_of(state, gap.series, situation) }
     verdict = voiding.judge(gap, roster)
     judged.push((gap, verdict))
   }
@@ -152,21 +152,21 @@ fn start_of_spent_run(state: State, series: SeriesKey, end: Number) -> Number {
 
 // ## Finding the registers
 
-fn roster_of(state: State, series: SeriesKey, present: Present) -> Roster {
-  claim is_roster(state, series, present, result)
+fn roster_of(state: State, series: SeriesKey, situation: Situation) -> Roster {
+  claim is_roster(state, series, situation, result)
 
-  Roster { members: members_of(state, series, present), refused: first_refused(state, series) }
+  Roster { members: members_of(state, series, situation), refused: first_refused(state, series) }
 }
 
-fn members_of(state: State, series: SeriesKey, present: Present) -> Map<RegisterName, Member> {
+fn members_of(state: State, series: SeriesKey, situation: Situation) -> Map<RegisterName, Member> {
   claim every name: RegisterName {
-    result.get(name) == member_named(state, series, present, name)
+    result.get(name) == member_named(state, series, situation, name)
   }
 
   Map.of(state.positions.all().under(series).to_list(), (((company, _, name), position)) => {
     register = Register { company, name }
-    is_online = present.online.has(register)
-    (name, Member { position, is_online, is_signed_off: present.signed_off.has(register) })
+    is_online = situation.online.has(register)
+    (name, Member { position, is_online, is_signed_off: situation.signed_off.has(register) })
   })
 }
 
@@ -182,28 +182,28 @@ fn first_refused(state: State, series: SeriesKey) -> RegisterName? {
 // recent. Everyone who has reserved one is online, and every register that's still in use is online
 // or signed off. No register has a refusal outstanding, and none of the numbers is in an
 // open filing.
-pub spec fn is_harmless(state: State, proposal: Proposal, present: Present) -> Bool {
+pub spec fn is_harmless(state: State, proposal: Proposal, situation: Situation) -> Bool {
   every number: Number {
     if proposal.range.first <= number <= proposal.range.last {
-      may_void(state, proposal.series, number, present)
+      may_void(state, proposal.series, number, situation)
     }
   }
 }
 
-spec fn may_void(state: State, series: SeriesKey, number: Number, present: Present) -> Bool {
+spec fn may_void(state: State, series: SeriesKey, number: Number, situation: Situation) -> Bool {
   (every key: InvoiceKey {
     not is_for(key, series, number) or state.invoices.row(key) is none
   })
     and state.tracker.facts_of(series, number) is some(known)
     and known.outcome is :open(since)
-    and since <= present.cutoff
+    and since <= situation.cutoff
     and has_no_refusal(state, series)
     and not state.filings.is_filed(series, number)
-    and (every name in known.holders { present.online.has(Register { company: series.0, name }) })
+    and (every name in known.holders { situation.online.has(Register { company: series.0, name }) })
     and (every name: RegisterName {
       if state.positions.row((series.0, series.1, name)) is some(position) {
         register = Register { company: series.0, name }
-        position.is_retired or present.online.has(register) or present.signed_off.has(register)
+        position.is_retired or situation.online.has(register) or situation.signed_off.has(register)
       }
     })
 }
@@ -243,47 +243,52 @@ spec fn whole_at(state: State, series: SeriesKey, number: Int) -> Gap? {
 spec fn member_named(
   state: State,
   series: SeriesKey,
-  present: Present,
+  situation: Situation,
   name: RegisterName,
 ) -> Member? {
   position = state.positions.row((series.0, series.1, name)) else return none
   register = Register { company: series.0, name }
   Member {
     position,
-    is_online: present.online.has(register),
-    is_signed_off: present.signed_off.has(register),
+    is_online: situation.online.has(register),
+    is_signed_off: situation.signed_off.has(register),
   }
 }
 
 // The number is in an overdue gap that no register holds back, and is in no open filing.
-pub spec fn is_proposed(state: State, series: SeriesKey, number: Int, present: Present) -> Bool {
+pub spec fn is_proposed(
+  state: State,
+  series: SeriesKey,
+  number: Int,
+  situation: Situation,
+) -> Bool {
   whole_at(state, series, number) is some(gap)
     and gap.span.facts.outcome is :open(since)
-    and since <= present.cutoff
-    and is_free(state, series, gap, present)
+    and since <= situation.cutoff
+    and is_free(state, series, gap, situation)
     and not state.filings.is_filed(series, number)
 }
 
 // A line is an overdue gap. It's voidable exactly if its numbers are proposed, and names a filing
 // exactly if they're in it.
-spec fn is_listed_rightly(state: State, gap: Gap, verdict: Verdict, present: Present) -> Bool {
-  is_overdue_gap(state, gap, present.cutoff)
+spec fn is_listed_rightly(state: State, gap: Gap, verdict: Verdict, situation: Situation) -> Bool {
+  is_overdue_gap(state, gap, situation.cutoff)
     and if state.is_valid() {
       every number in gap.span.range.first..=gap.span.range.last {
-        (verdict is :voidable) == is_proposed(state, gap.series, number, present)
+        (verdict is :voidable) == is_proposed(state, gap.series, number, situation)
           and state.filings.is_in(gap.series, voiding.filing_in(verdict), number)
       }
     }
 }
 
 // No stored register holds the gap back.
-spec fn is_free(state: State, series: SeriesKey, gap: Gap, present: Present) -> Bool {
+spec fn is_free(state: State, series: SeriesKey, gap: Gap, situation: Situation) -> Bool {
   has_no_refusal(state, series)
     and (every name in gap.span.facts.holders {
-      member_named(state, series, present, name)?.is_online == true
+      member_named(state, series, situation, name)?.is_online == true
     })
     and every name: RegisterName {
-      if member_named(state, series, present, name) is some(member) {
+      if member_named(state, series, situation, name) is some(member) {
         not voiding.may_have_unsent_events(member)
           and not voiding.is_upcoming(gap, name, member.position)
       }

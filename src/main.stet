@@ -12,6 +12,7 @@ import ./locks
 import ./paperwork
 import ./policy { defaults, ConnectionLimit, Grace, JumpSize, Policy }
 import ./presence { Connections, Presence }
+import ./situation { read_situation }
 import ./state { database }
 import ./talk
 
@@ -37,8 +38,8 @@ claim before talk.respond_to_support inside talk.handle_connection {
 // A filing is judged on the data, and on who is online or signed off, as they all stood at one
 // moment. It holds a lock alone from before it asks who they are, and no change is made without a
 // lock. The claims in talk.stet say that each lock is the right company's.
-claim before paperwork.file(_, _, _, _, present) inside locks.alone {
-  any talk.read_present returned found { identical(present, found) }
+claim before paperwork.file(_, _, _, _, situation) inside locks.alone {
+  any read_situation returned found { identical(situation, found) }
 }
 
 claim before saved_state.Database.change inside locks.alone, locks.with_others { true }

@@ -1,9 +1,10 @@
 // Carries out what support staff ask about filings. Nothing here waits or reads a clock.
 import ./facts { Change, Facts }
 import ./filings { Closing, Filing, FilingKey, FilingNumber, Stamp }
-import ./gaps { Present }
+import ./gaps
 import ./ids { Number, RegisterName, SeriesKey }
 import ./rejection { Rejection }
+import ./situation { Situation }
 import ./spans { Range }
 import ./state { State }
 import ./voiding { Proposal }
@@ -15,7 +16,7 @@ pub fn file(
   series: SeriesKey,
   range: Range,
   opened: Stamp,
-  present: Present,
+  situation: Situation,
 ) -> FilingNumber {
   spec was = old state
   claim if was.is_valid() { state.is_valid() }
@@ -27,13 +28,13 @@ pub fn file(
     fails Rejection.wide
   } else if was.is_valid() {
     is_proposed =
-      (every n in range.first..=range.last { gaps.is_proposed(was, series, n, present) })
+      (every n in range.first..=range.last { gaps.is_proposed(was, series, n, situation) })
     if is_proposed { succeeds } else { fails Rejection.unsafe }
   }
 
   // The authority is never asked to void a number that's in use, or that it's already deciding on.
   claim if succeeds and was.is_valid() {
-    gaps.is_harmless(was, Proposal { series, range }, present)
+    gaps.is_harmless(was, Proposal { series, range }, situation)
   }
 
   // It adds that one filing, and changes nothing else.
@@ -49,7 +50,7 @@ pub fn file(
 
   if not state.tracker.summaries.has(series) { fail Rejection.missing }
   if range.size() > max_filing_size { fail Rejection.wide }
-  if not gaps.proposes_all(state, series, range, present) { fail Rejection.unsafe }
+  if not gaps.proposes_all(state, series, range, situation) { fail Rejection.unsafe }
   state.filings.open(series, range, opened)
 }
 

@@ -3,12 +3,13 @@ import server/store { Page }
 import ./events { Register }
 import ./explaining
 import ./filings { Filing, FilingKey, Stamp }
-import ./gaps { Present }
+import ./gaps
 import ./ids { Company, InvoiceId, Number, Scope, Series, SeriesKey }
 import ./invoices { Invoice }
 import ./numbering { Position }
 import ./paging { Listing, Window }
 import ./rejection { Rejection }
+import ./situation { Situation }
 import ./spans { Span }
 import ./state { Alert, PositionKey, State }
 import ./tracker { Summary }
@@ -28,12 +29,12 @@ pub type Topic =
   | registers(Scope)
   | invoices(company: Company, series: Series, number: Number)
 
-pub fn answer(state: State, query: Query, present: Present) -> Page<Text> {
+pub fn answer(state: State, query: Query, situation: Situation) -> Page<Text> {
   // Each line of CANDIDATES is a range that it's harmless to void.
   claim if succeeds and query.topic is :candidates(_) and state.is_valid() {
     every line in result.items {
       any proposal: Proposal {
-        line == proposal_line(proposal) and gaps.is_harmless(state, proposal, present)
+        line == proposal_line(proposal) and gaps.is_harmless(state, proposal, situation)
       }
     }
   }
@@ -53,11 +54,11 @@ pub fn answer(state: State, query: Query, present: Present) -> Page<Text> {
       .page(cursor, page_size, (series, summary) => series_line(series, summary))
     :ranges(_) => range_lines(state, :ranges, window)
     :gaps(_) => {
-      page = gaps.list(state, window, present)
+      page = gaps.list(state, window, situation)
       Page { items: page.items.map(((gap, verdict)) => gap_line(gap, verdict)), next: page.next }
     }
     :candidates(_) => {
-      page = gaps.propose(state, window, present)
+      page = gaps.propose(state, window, situation)
       Page { items: page.items.map(proposal => proposal_line(proposal)), next: page.next }
     }
     :conflicts(_) => range_lines(state, :conflicts, window)
@@ -74,7 +75,7 @@ pub fn answer(state: State, query: Query, present: Present) -> Page<Text> {
     :registers(_) => state.positions.all()
       .from(first)
       .through(last)
-      .page(cursor, page_size, (key, position) => register_line(key, position, present))
+      .page(cursor, page_size, (key, position) => register_line(key, position, situation))
     :invoices(company, series, number) => {
       claims = state.invoices.all().under((company, series, number))
       claims.page(cursor, page_size, (key, invoice) => invoice_line(key.3, invoice))
@@ -175,14 +176,14 @@ fn filing_line(key: FilingKey, filing: Filing) -> Text {
 
 fn stamp_text(stamp: Stamp) -> Text { "{stamp.staff}@{stamp.at}" }
 
-fn register_line(key: PositionKey, position: Position, present: Present) -> Text {
+fn register_line(key: PositionKey, position: Position, situation: Situation) -> Text {
   (company, series, name) = key
   register = Register { company, name }
-  presence = if present.online.has(register) { "online" } else { "offline" }
+  presence = if situation.online.has(register) { "online" } else { "offline" }
   "{company} {series} {name} {presence} claimed={position.claimed}"
     + (if position.issued is some(number) { " issued={number}" } else { "" })
     + (if position.is_retired { " retired" } else { "" })
-    + (if present.signed_off.has(register) { " signed-off" } else { "" })
+    + (if situation.signed_off.has(register) { " signed-off" } else { "" })
 }
 
 fn invoice_line(id: InvoiceId, invoice: Invoice) -> Text {

@@ -114,12 +114,12 @@ fn Shops.play(edit self, step: Step) {
 // A filing has to open exactly if all of its numbers are proposed.
 fn Shops.file(edit self, series: SeriesKey, range: Range) {
   proposed = numbers_in(@list(:candidates(ids.everything)))
-  present = @present()
-  stamp = Stamp { staff: "ana", at: present.cutoff }
+  situation = @situation()
+  stamp = Stamp { staff: "ana", at: situation.cutoff }
   if every number in range.first..=range.last { proposed.has((series, number)) } {
-    expect paperwork.file(edit @saved, series, range, stamp, present) succeeds
+    expect paperwork.file(edit @saved, series, range, stamp, situation) succeeds
   } else {
-    expect paperwork.file(edit @saved, series, range, stamp, present) fails Rejection.unsafe
+    expect paperwork.file(edit @saved, series, range, stamp, situation) fails Rejection.unsafe
   }
 }
 
@@ -156,8 +156,8 @@ fn shops_after(steps: [Step]) -> Shops {
 }
 
 // A gap is overdue after `grace` steps.
-fn Shops.present(self, grace: Int = 0) -> Present {
-  Present {
+fn Shops.situation(self, grace: Int = 0) -> Situation {
+  Situation {
     online: @registers_where(till => till.is_online),
     signed_off: @registers_where(till => till.is_signed_off),
     cutoff: Moment.from_seconds(@seconds - grace),
@@ -170,10 +170,10 @@ fn Shops.registers_where(self, matches: fn(Till) -> Bool) -> Set<Register> {
 
 // Returns the lines of every page.
 fn Shops.list(self, topic: Topic, page_size: Int = 1_000, grace: Int = 0) -> List<Text> {
-  present = @present(grace)
+  situation = @situation(grace)
   var lines = List<Text>(), cursor = ""
   loop {
-    page = answer(@saved, Query { topic, cursor, page_size }, present)
+    page = answer(@saved, Query { topic, cursor, page_size }, situation)
     expect page.items.size <= page_size
     lines.append(page.items)
     cursor = page.next else return lines
@@ -385,7 +385,7 @@ test "a page that's cut by filings ends early if the gap has many holders" {
     _ = shops.saved.filings.open(series, range, Stamp { staff: "ana", at: Moment.epoch() })
   }
 
-  expect answer(shops.saved, Query { topic: :gaps(ids.everything) }, shops.present()).items.size
+  expect answer(shops.saved, Query { topic: :gaps(ids.everything) }, shops.situation()).items.size
     < 60
   expect numbers_in(shops.list(:gaps(ids.everything))) == List.filled_by(300, i => (series, i + 1))
 }
@@ -463,11 +463,12 @@ fn expect_pages_to_go_on(take shops: Shops, topic: Topic, size: PageSize, betwee
   var shown = List<(SeriesKey, Int)>(), cursor = "", played = 0
   loop {
     query = Query { topic, cursor, page_size: size }
-    page = answer(shops.saved, query, shops.present())
+    page = answer(shops.saved, query, shops.situation())
     rest = lines_after(shops.list(topic), shown.last())
     expect page.items == rest.first_items(size) and (page.next is none) == (rest.size <= size)
     if topic is :gaps(scope) {
-      proposed = answer(shops.saved, Query { ..query, topic: :candidates(scope) }, shops.present())
+      proposed =
+        answer(shops.saved, Query { ..query, topic: :candidates(scope) }, shops.situation())
       voidable = page.items.filter(line => line.ends_with(" voidable"))
       expect numbers_in(proposed.items) == numbers_in(voidable) and proposed.next == page.next
     }
@@ -518,12 +519,12 @@ test "a company's or a series' listing is its part of the whole" (steps: List<St
 
 test "a later page doesn't propose what has been issued since the first" {
   var shops = open_shops()
-  present = Present { online: Set.of(shops.tills.keys()), cutoff: Moment.from_seconds(1_000) }
-  first = answer(shops.saved, Query { topic: :candidates(ids.everything), page_size: 2 }, present)
+  situation = Situation { online: Set.of(shops.tills.keys()), cutoff: Moment.from_seconds(1_000) }
+  first = answer(shops.saved, Query { topic: :candidates(ids.everything), page_size: 2 }, situation)
   for deed in [Deed.issue(14), :catch_up] { shops.play(Step { site: :receipts, who: :ann, deed }) }
 
   query = Query { topic: :candidates(ids.everything), cursor: first.next else "" }
-  expect answer(shops.saved, query, present).items == ["11222333000181 65-001 2 13"]
+  expect answer(shops.saved, query, situation).items == ["11222333000181 65-001 2 13"]
 }
 
 test "a gap that's cut is held back just as the whole of it is" {
@@ -536,7 +537,7 @@ test "a gap that's cut is held back just as the whole of it is" {
   for next in [deed, :catch_up] { shops.play(Step { site: :receipts, who: :ann, deed: next }) }
 
   query = Query { topic: :gaps(ids.everything), cursor: "gaps_11222333000181_65-001_7" }
-  [line] = answer(shops.saved, query, shops.present()).items else panic("not one line")
+  [line] = answer(shops.saved, query, shops.situation()).items else panic("not one line")
   expect line.starts_with("11222333000181 65-001 8 14 ") and line.ends_with(verdict)
 }
 
@@ -544,7 +545,7 @@ test "a cursor that's malformed, or from another listing, gets the first page" {
   shops = open_shops()
   cursor = each("nonsense", "ranges_11222333000_65-001_0", "gaps_11222333000_65-001_7")
   topic: Topic = :ranges(ids.everything)
-  expect answer(shops.saved, Query { topic, cursor }, shops.present()).items == shops.list(topic)
+  expect answer(shops.saved, Query { topic, cursor }, shops.situation()).items == shops.list(topic)
 }
 
 test "a cursor doesn't take a listing outside its scope" {
@@ -552,6 +553,6 @@ test "a cursor doesn't take a listing outside its scope" {
   topic: Topic = :ranges(ids.series_scope(series_of(:invoices)))
   below = Query { topic, cursor: "ranges_11222333000_65-001_7" }
   above = Query { topic, cursor: "ranges_11222333000181_65-001_7" }
-  expect answer(shops.saved, below, shops.present()).items == shops.list(topic)
-  expect answer(shops.saved, above, shops.present()).items == []
+  expect answer(shops.saved, below, shops.situation()).items == shops.list(topic)
+  expect answer(shops.saved, above, shops.situation()).items == []
 }

@@ -8,7 +8,6 @@ import server/store { Page }
 import ./access { Access }
 import ./events { Event, Register, Remark }
 import ./filings { Closing, Decision, FilingKey, FilingNumber, Filings, Stamp }
-import ./gaps { Present }
 import ./ids { Series, SeriesKey }
 import ./locks
 import ./paperwork
@@ -17,6 +16,7 @@ import ./presence { Presence, Session }
 import ./protocol { RegisterRequest }
 import ./rejection { Rejection }
 import ./reports
+import ./situation { is_real, read_situation }
 import ./spans { Range }
 import ./state { PositionKey, State, database }
 
@@ -291,10 +291,10 @@ fn serve_support(edit connection: listener.Connection, staff_member: Str, policy
 fn respond_to_support(line: [u8], staff_member: Str, policy: Policy) -> Text {
   // A report is told who is really online or signed off, and from when a gap is overdue by the
   // server's clock.
-  claim before reports.answer(_, _, present) { is_real(present, policy) }
+  claim before reports.answer(_, _, situation) { is_real(situation, policy) }
 
   // So is a filing.
-  claim before paperwork.file(_, _, _, _, present) { is_real(present, policy) }
+  claim before paperwork.file(_, _, _, _, situation) { is_real(situation, policy) }
 
   // The data is no older than the lists of who is online and who is signed off.
   claim before saved_state.Database.state { Presence.online returned _ }
@@ -304,29 +304,14 @@ fn respond_to_support(line: [u8], staff_member: Str, policy: Policy) -> Text {
     :query(query) => {
       // Nothing waits between these two reads, so the state has every event of each register that's
       // online or signed off.
-      present = read_present(policy)
+      situation = read_situation(policy)
       saved = database.state()
-      listing(store.read_state(saved, state => reports.answer(state, query, present)))
+      listing(store.read_state(saved, state => reports.answer(state, query, situation)))
     }
     :retire(key) => retire(key, staff_member)
     :file(series, range) => open_filing(series, range, staff_member, policy)
     :close(key, decision) => close_filing(key, decision, staff_member)
   }
-}
-
-fn read_present(policy: Policy) -> Present {
-  now = Clock.monotonic()
-  Present {
-    online: Presence.online(now),
-    signed_off: Presence.signed_off(now),
-    cutoff: Clock.now() - policy.overdue_after,
-  }
-}
-
-spec fn is_real(present: Present, policy: Policy) -> Bool {
-  (any Presence.online returned online { identical(present.online, online) })
-    and (any Presence.signed_off returned signed_off { identical(present.signed_off, signed_off) })
-    and any Clock.now returned now { present.cutoff == now - policy.overdue_after }
 }
 
 fn retire(key: PositionKey, staff: Str) -> Text {
@@ -354,11 +339,11 @@ fn open_filing(series: SeriesKey, range: Range, staff: Str, policy: Policy) -> T
   }
 
   // However long the change waits for its turn, it finds the company's data just as it was when
-  // `present` was read.
+  // `situation` was read.
   number = locks.alone(series.0, () => {
-    present = read_present(policy)
+    situation = read_situation(policy)
     database.change(rules.no_caller(), (state, tx) => {
-      paperwork.file(edit state, series, range, Stamp { staff, at: tx.now }, present)
+      paperwork.file(edit state, series, range, Stamp { staff, at: tx.now }, situation)
     })
   })
 

@@ -1,9 +1,9 @@
 // Terms that carry what voiding.stet proves over to the stored rows.
 part of gaps
 
-spec fn is_roster(state: State, series: SeriesKey, present: Present, roster: Roster) -> Bool {
+spec fn is_roster(state: State, series: SeriesKey, situation: Situation, roster: Roster) -> Bool {
   (roster.refused is none) == has_no_refusal(state, series) and every name: RegisterName {
-    roster.members.get(name) == member_named(state, series, present, name)
+    roster.members.get(name) == member_named(state, series, situation, name)
   }
 }
 
