@@ -4,7 +4,7 @@ import net
 import server/listener
 import server/rules
 import server/saved_state
-import server/store { Page }
+import server/store
 import ./access { Access }
 import ./events { Event, Register, Remark }
 import ./filings { Closing, Decision, FilingKey, FilingNumber, Filings, Stamp }
@@ -15,16 +15,12 @@ import ./policy { Policy }
 import ./presence { Presence, Session }
 import ./protocol { RegisterRequest }
 import ./rejection { Rejection }
+import ./replies
 import ./reports
+import ./requests
 import ./situation { is_real, read_situation }
 import ./spans { Range }
 import ./state { PositionKey, State, database }
-
-const max_line_size = 1_024
-
-// Other registers wait while a batch is recorded. Its work depends on how many numbers it names, so
-// a wide range is recorded by itself.
-const max_batch_numbers = 256
 
 pub const options: listener.Options = listener.Options {
   idle_timeout: 5m,
@@ -50,10 +46,10 @@ pub fn handle_connection(edit connection: listener.Connection, access: Access, p
 
   serve(edit connection, access, policy) catch e {
     match e {
-      Rejection(reason) => connection.send("ERR {reason.name}\n")
+      Rejection(reason) => connection.send(replies.rejected(reason))
       error.Error(failure) => {
         Log.line("the store failed: {failure}")
-        connection.send("ERR down\n")
+        connection.send(replies.down)
       }
       listener.EndReason(reason) => fail reason
     }
@@ -62,14 +58,14 @@ pub fn handle_connection(edit connection: listener.Connection, access: Access, p
 
 pub fn send_goodbye(socket: net.Conn, reason: listener.EndReason) {
   match reason {
-    :full => _ = Net.write(socket, "ERR later\n")
-    :too_long => _ = Net.write(socket, "ERR bad\n")
+    :full => _ = Net.write(socket, replies.rejected(:later))
+    :too_long => _ = Net.write(socket, replies.rejected(:bad))
     :draining | :idle | :stopped(_) | :closed | :aborted => {}
   }
 }
 
 fn serve(edit connection: listener.Connection, access: Access, policy: Policy) {
-  match protocol.parse_sign_in(next_line(edit connection)) {
+  match protocol.parse_sign_in(requests.next_line(edit connection)) {
     :register(token, name) => {
       register = Register { company: access.company(connection.socket, token), name }
       connection.evict_when_full = :never
@@ -81,11 +77,6 @@ fn serve(edit connection: listener.Connection, access: Access, policy: Policy) {
       serve_support(edit connection, staff_member, policy)
     }
   }
-}
-
-fn next_line(edit connection: listener.Connection) -> List<u8> {
-  connection.mark_idle()  // A shutdown doesn't wait for a connection that is between requests.
-  connection.read_line(max_line_size)
 }
 
 // ## Registers
@@ -120,24 +111,29 @@ fn serve_register(edit connection: listener.Connection, register: Register, poli
   claim before save_refusal { not parse_or_refuse returned :bye }
 
   // No line is rejected some other way. `batch_from` only looks ahead.
-  claim never uses protocol.parse_register_request except [parse_or_refuse, batch_from]
+  claim never uses protocol.parse_register_request except [parse_or_refuse, requests.batch_from]
 
   session = Presence.open(register) else fail Rejection.later
-  connection.send("OK\n")
+  connection.send(replies.ok)
   loop {
-    match parse_or_refuse(next_line(edit connection), register, session) {
+    match parse_or_refuse(requests.next_line(edit connection), register, session) {
       :sync => {
         session.mark_synced()
-        connection.send("OK\n")
+        connection.send(replies.ok)
       }
       :event(event) => {
         session.mark_busy()
-        save_and_acknowledge(edit connection, register, batch_from(edit connection, event), policy)
+        save_and_acknowledge(
+          edit connection,
+          register,
+          requests.batch_from(edit connection, event),
+          policy,
+        )
       }
       :bye => {
         // The session ends before the reply, which may wait, so it can't outlast a new sign-in.
         if not session.sign_off(is_known(register)) { fail Rejection.later }
-        return connection.send("OK\n")
+        return connection.send(replies.ok)
       }
     }
   }
@@ -167,22 +163,6 @@ fn parse_or_refuse(line: [u8], register: Register, session: Session) -> Register
     if protocol.series_named_in(line) is some(series) { save_refusal(register, series) }
     fail reason
   }
-}
-
-// Adds the events that have already arrived behind the first, so that a backlog doesn't wait for
-// the disk once for each. Any other line is left to be read in its turn.
-fn batch_from(edit connection: listener.Connection, take first: Event) -> List<Event> {
-  var numbers = first.range().size(), batch: List<Event> = [first]
-  while connection.buffered().find('\n') is some(size) and size <= max_line_size {
-    request = protocol.parse_register_request(connection.buffered()[..size]) catch _ { break }
-    :event(event) = request else break
-    numbers += event.range().size()
-    if numbers > max_batch_numbers { break }
-    batch.push(event)
-    connection.skip(size + 1)
-  }
-
-  batch
 }
 
 fn save_and_acknowledge(
@@ -247,14 +227,14 @@ fn save(register: Register, batch: [Event], policy: Policy) -> Text {
   // The reply comes from a change that recorded this whole batch, and that the store has synced.
   claim if succeeds {
     any saved_state.Database<State>.change<List<List<Remark>>>(_, _) returned remarks {
-      result == acknowledgments(remarks)
+      result == replies.acknowledgments(remarks)
         and any events.record_all(_, who, recorded, _, _) returned made {
           who == register and recorded == batch and made == remarks
         }
     }
   }
 
-  acknowledgments(locks.with_others(register.company, () => {
+  replies.acknowledgments(locks.with_others(register.company, () => {
     database.change(rules.no_caller(), (state, tx) => {
       claim every series: SeriesKey {
         series.0 == register.company or state.is_same_in(old state, series)
@@ -265,23 +245,15 @@ fn save(register: Register, batch: [Event], policy: Policy) -> Text {
   }))
 }
 
-fn acknowledgments(batch: [List<Remark>]) -> Text {
-  batch.map(remarks => acknowledgment(remarks)).join("")
-}
-
-fn acknowledgment(remarks: [Remark]) -> Text {
-  "OK{remarks.map(remark => " {remark.name}").join("")}\n"
-}
-
 // ## Support staff
 
 // A person may be typing, so a rejected request leaves the connection open.
 fn serve_support(edit connection: listener.Connection, staff_member: Str, policy: Policy) {
-  connection.send("OK\n")
+  connection.send(replies.ok)
   loop {
-    line = next_line(edit connection)
+    line = requests.next_line(edit connection)
     reply = respond_to_support(line, staff_member, policy) catch Rejection(reason) {
-      "ERR {reason.name}\n"
+      replies.rejected(reason)
     }
 
     connection.send(reply)
@@ -306,7 +278,7 @@ fn respond_to_support(line: [u8], staff_member: Str, policy: Policy) -> Text {
       // online or signed off.
       situation = read_situation(policy)
       saved = database.state()
-      listing(store.read_state(saved, state => reports.answer(state, query, situation)))
+      replies.listing(store.read_state(saved, state => reports.answer(state, query, situation)))
     }
     :retire(key) => retire(key, staff_member)
     :file(series, range) => open_filing(series, range, staff_member, policy)
@@ -322,7 +294,7 @@ fn retire(key: PositionKey, staff: Str) -> Text {
   })
 
   Log.line("{staff} retired {key.2} from series {key.1} of {key.0}")
-  "OK\n"
+  replies.ok
 }
 
 fn open_filing(series: SeriesKey, range: Range, staff: Str, policy: Policy) -> Text {
@@ -347,7 +319,7 @@ fn open_filing(series: SeriesKey, range: Range, staff: Str, policy: Policy) -> T
     })
   })
 
-  "OK filing={number}\n"
+  replies.filing_opened(number)
 }
 
 fn close_filing(key: FilingKey, decision: Decision, staff: Str) -> Text {
@@ -368,13 +340,5 @@ fn close_filing(key: FilingKey, decision: Decision, staff: Str) -> Text {
     })
   })
 
-  if is_new { "OK\n" } else { "OK repeat\n" }
-}
-
-fn listing(page: Page<Text>) -> Text {
-  count = page.items.size
-  var text = if page.next is some(cursor) { "MORE {count} {cursor}\n" } else { "OK {count}\n" }
-  for line in page.items { text.add("{line}\n") }
-
-  text
+  replies.filing_closed(is_new)
 }
