@@ -6,3 +6,4 @@ limits src/main.stet
   may read $--tokens, $BACKUP_SENT
   may edit $--data
   nobody may use saved_state.Tx.skip_proof
+  only src/changes may use saved_state.Database.change

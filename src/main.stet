@@ -8,6 +8,7 @@ import server/listener
 import server/saved_state
 import server/saved_state_disk
 import ./access { Access }
+import ./changes
 import ./locks
 import ./paperwork
 import ./policy { defaults, ConnectionLimit, Grace, JumpSize, Policy }
@@ -17,11 +18,11 @@ import ./state { database }
 import ./talk
 
 // A connection's events are recorded only for the company whose token it gave.
-claim before talk.save(register, _, _) inside talk.handle_connection {
+claim before changes.save_events(register, _, _) inside talk.handle_connection {
   any Access.company returned company { register.company == company }
 }
 
-claim before talk.save_refusal(register, _) inside talk.handle_connection {
+claim before changes.save_refusal(register, _) inside talk.handle_connection {
   any Access.company returned company { register.company == company }
 }
 
@@ -37,7 +38,7 @@ claim before talk.respond_to_support inside talk.handle_connection {
 
 // A filing is judged on the data, and on who is online or signed off, as they all stood at one
 // moment. It holds a lock alone from before it asks who they are, and no change is made without a
-// lock. The claims in talk.stet say that each lock is the right company's.
+// lock. The claims in changes.stet say that each lock is the right company's.
 claim before paperwork.file(_, _, _, _, situation) inside locks.alone {
   any read_situation returned found { identical(situation, found) }
 }

@@ -2,14 +2,13 @@
 import error
 import net
 import server/listener
-import server/rules
 import server/saved_state
 import server/store
 import ./access { Access }
-import ./events { Event, Register, Remark }
-import ./filings { Closing, Decision, FilingKey, FilingNumber, Filings, Stamp }
-import ./ids { Series, SeriesKey }
-import ./locks
+import ./changes
+import ./events { Event, Register }
+import ./filings { Decision, FilingKey, Filings }
+import ./ids { SeriesKey }
 import ./paperwork
 import ./policy { Policy }
 import ./presence { Presence, Session }
@@ -20,7 +19,7 @@ import ./reports
 import ./requests
 import ./situation { is_real, read_situation }
 import ./spans { Range }
-import ./state { PositionKey, State, database }
+import ./state { PositionKey, database }
 
 pub const options: listener.Options = listener.Options {
   idle_timeout: 5m,
@@ -36,7 +35,12 @@ pub const options: listener.Options = listener.Options {
 // failed.
 pub fn handle_connection(edit connection: listener.Connection, access: Access, policy: Policy) {
   // There's no other way to the data. The claims in main.stet say who may reach these.
-  claim never uses saved_state.Store except [save, save_refusal, is_known, respond_to_support]
+  claim never uses saved_state.Store except [
+    changes.save_events,
+    changes.save_refusal,
+    is_known,
+    respond_to_support,
+  ]
 
   // Nor is there any way to open a filing but the one that checks its numbers.
   claim never uses Filings.open except [paperwork.file]
@@ -83,18 +87,17 @@ fn serve(edit connection: listener.Connection, access: Access, policy: Policy) {
 
 fn serve_register(edit connection: listener.Connection, register: Register, policy: Policy) {
   claim before Presence.open(who) { who == register }
-  claim before save(who, _, _) { who == register }
-  claim before save_refusal(who, _) { who == register }
+  claim before changes.save_events(who, _, _) { who == register }
+  claim before changes.save_refusal(who, _) { who == register }
   claim before is_known(who) { who == register }
-  claim before locks.with_others(company, _) { company == register.company }
 
   // Only a SYNC puts the register online, and it's offline before any later event is recorded.
   claim before Presence.set_synced_at(_, _, time) {
     time is none or last protocol.parse_register_request returned :sync
   }
 
-  claim before save { is_busy() }
-  claim before save_refusal { is_busy() }
+  claim before changes.save_events { is_busy() }
+  claim before changes.save_refusal { is_busy() }
 
   // Only its own BYE signs it off, and only if every earlier line was accepted and its event saved.
   claim before Presence.sign_off(who, _, _, _) {
@@ -107,8 +110,8 @@ fn serve_register(edit connection: listener.Connection, register: Register, poli
   }
 
   // Nothing is saved for a BYE, or for any line after it.
-  claim before save { not parse_or_refuse returned :bye }
-  claim before save_refusal { not parse_or_refuse returned :bye }
+  claim before changes.save_events { not parse_or_refuse returned :bye }
+  claim before changes.save_refusal { not parse_or_refuse returned :bye }
 
   // No line is rejected some other way. `batch_from` only looks ahead.
   claim never uses protocol.parse_register_request except [parse_or_refuse, requests.batch_from]
@@ -155,12 +158,12 @@ fn parse_or_refuse(line: [u8], register: Register, session: Session) -> Register
 
   // A line that names a series is only rejected, for whatever reason, once its refusal is on disk.
   claim if fails Rejection(_) and protocol.series_named_in(line) is some(series) {
-    save_refusal(register, series) returned _
+    changes.save_refusal(register, series) returned _
   }
 
   protocol.parse_register_request(line) catch reason {
     session.mark_busy()
-    if protocol.series_named_in(line) is some(series) { save_refusal(register, series) }
+    if protocol.series_named_in(line) is some(series) { changes.save_refusal(register, series) }
     fail reason
   }
 }
@@ -173,7 +176,7 @@ fn save_and_acknowledge(
 ) {
   // Nothing is sent but the acknowledgments of what has just been saved.
   claim before listener.Connection.send(_, sent) {
-    last save returned reply and sent == reply.bytes
+    last save returned saved and sent == saved.bytes
   }
 
   // It only returns once all of the batch is saved.
@@ -185,64 +188,39 @@ fn save_and_acknowledge(
 
   // A register is only told of a refusal once that's on disk.
   claim if fails Rejection(_) {
-    any save_refusal(who, refused) returned _ {
+    any changes.save_refusal(who, refused) returned _ {
       who == register and batch.any(event => event.series == refused)
     }
   }
 
-  replies = save(register, batch, policy) catch Rejection(_) {
+  reply = save(register, batch, policy) catch Rejection(_) {
     // Nothing was saved. Going one at a time keeps the events before the one that's rejected.
     for event in batch { connection.send(save_alone(register, event, policy)) }
 
     return
   }
 
-  connection.send(replies)
+  connection.send(reply)
 }
 
 fn save_alone(register: Register, event: Event, policy: Policy) -> Text {
-  claim if fails Rejection(_) { save_refusal(register, event.series) returned _ }
+  claim if fails Rejection(_) { changes.save_refusal(register, event.series) returned _ }
 
   save(register, [event], policy) catch Rejection(reason) {
-    save_refusal(register, event.series)
+    changes.save_refusal(register, event.series)
     fail reason
   }
 }
 
-fn save_refusal(register: Register, series: Series) {
-  locks.with_others(register.company, () => {
-    database.change(rules.no_caller(), (state, tx) => {
-      claim state.refusals.row((register.company, series, register.name)) is not none
-      claim every other: SeriesKey {
-        other.0 == register.company or state.is_same_in(old state, other)
-      }
-
-      events.record_refusal(edit state, register, series, tx.now)
-    })
-  })
-}
-
-// Records the events in one change, and returns their acknowledgments once it's on disk.
+// Returns the events' acknowledgments, once they're all on disk.
 fn save(register: Register, batch: [Event], policy: Policy) -> Text {
-  // The reply comes from a change that recorded this whole batch, and that the store has synced.
   claim if succeeds {
-    any saved_state.Database<State>.change<List<List<Remark>>>(_, _) returned remarks {
-      result == replies.acknowledgments(remarks)
-        and any events.record_all(_, who, recorded, _, _) returned made {
-          who == register and recorded == batch and made == remarks
-        }
+    any changes.save_events(who, saved, _) returned remarks {
+      who == register and saved == batch and result == replies.acknowledgments(remarks)
     }
   }
 
-  replies.acknowledgments(locks.with_others(register.company, () => {
-    database.change(rules.no_caller(), (state, tx) => {
-      claim every series: SeriesKey {
-        series.0 == register.company or state.is_same_in(old state, series)
-      }
-
-      events.record_all(edit state, register, batch, tx.now, policy)
-    })
-  }))
+  replies.acknowledgments(changes.save_events(register, batch, policy))
 }
 
 // ## Support staff
@@ -287,58 +265,27 @@ fn respond_to_support(line: [u8], staff_member: Str, policy: Policy) -> Text {
 }
 
 fn retire(key: PositionKey, staff: Str) -> Text {
-  claim before locks.with_others(company, _) { company == key.0 }
-
-  locks.with_others(key.0, () => {
-    database.change(rules.no_caller(), (state, _) => state.retire(key))
-  })
-
+  changes.retire(key)
   Log.line("{staff} retired {key.2} from series {key.1} of {key.0}")
   replies.ok
 }
 
 fn open_filing(series: SeriesKey, range: Range, staff: Str, policy: Policy) -> Text {
-  claim before locks.alone(company, _) { company == series.0 }
-
-  // The reply comes from a change that opened this filing, and that the store has synced.
   claim if succeeds {
-    any saved_state.Database<State>.change<FilingNumber>(_, _) returned saved {
-      result == "OK filing={saved}\n"
-        and any paperwork.file(_, its_series, its_range, _, _) returned opened {
-          its_series == series and its_range == range and opened == saved
-        }
+    any changes.open_filing(its_series, its_range, _, _) returned opened {
+      its_series == series and its_range == range and result == "OK filing={opened}\n"
     }
   }
 
-  // However long the change waits for its turn, it finds the company's data just as it was when
-  // `situation` was read.
-  number = locks.alone(series.0, () => {
-    situation = read_situation(policy)
-    database.change(rules.no_caller(), (state, tx) => {
-      paperwork.file(edit state, series, range, Stamp { staff, at: tx.now }, situation)
-    })
-  })
-
-  replies.filing_opened(number)
+  replies.filing_opened(changes.open_filing(series, range, staff, policy))
 }
 
 fn close_filing(key: FilingKey, decision: Decision, staff: Str) -> Text {
-  claim before locks.with_others(company, _) { company == key.0 }
-
-  // The reply comes from a change that closed this filing, and that the store has synced.
   claim if succeeds {
-    any saved_state.Database<State>.change<Bool>(_, _) returned saved {
-      (result == "OK\n") == saved and any paperwork.close(_, its_key, closing) returned closed {
-        its_key == key and closing.decision == decision and closed == saved
-      }
+    any changes.close_filing(its_key, its_decision, _) returned is_new {
+      its_key == key and its_decision == decision and (result == "OK\n") == is_new
     }
   }
 
-  is_new = locks.with_others(key.0, () => {
-    database.change(rules.no_caller(), (state, tx) => {
-      paperwork.close(edit state, key, Closing { decision, stamp: Stamp { staff, at: tx.now } })
-    })
-  })
-
-  replies.filing_closed(is_new)
+  replies.filing_closed(changes.close_filing(key, decision, staff))
 }
