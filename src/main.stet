@@ -13,8 +13,10 @@ import ./locks
 import ./paperwork
 import ./policy { defaults, ConnectionLimit, Grace, JumpSize, Policy }
 import ./presence { Connections, Presence }
+import ./registers
 import ./situation { read_situation }
 import ./state { database }
+import ./support
 import ./talk
 
 // A connection's events are recorded only for the company whose token it gave.
@@ -27,14 +29,12 @@ claim before changes.save_refusal(register, _) inside talk.handle_connection {
 }
 
 // Nor does it look up any other company's registers.
-claim before talk.is_known(register) inside talk.handle_connection {
+claim before registers.is_known(register) inside talk.handle_connection {
   any Access.company returned company { register.company == company }
 }
 
 // Reports, filings and retirements are only for a connection that gave a support token.
-claim before talk.respond_to_support inside talk.handle_connection {
-  Access.staff_member returned _
-}
+claim before support.respond inside talk.handle_connection { Access.staff_member returned _ }
 
 // A filing is judged on the data, and on who is online or signed off, as they all stood at one
 // moment. It holds a lock alone from before it asks who they are, and no change is made without a
