@@ -19,50 +19,38 @@
 16. An event that raises neither of a company's counts is never refused for its quota.
 
 ## Other rules
-- A number is issued if any of its invoices isn't canceled. Otherwise it's canceled if it has an invoice, then voided if it was declared unused, then pending if it's reserved, and otherwise unexplained.
+These are the ones that neither SPEC.md nor README.md gives.
+
+### Events
+- An `ISSUE` or a `CANCEL` is a repeat if that register has sent it for that invoice and number before, whatever its time. A `RESERVE` or a `VOID` is a repeat only if its time is the same too.
+- A register's clock decides nothing else. A gap's age runs from when the server first missed it, or last heard that it was reserved.
 - A cancellation is final, and counts even if its invoice arrives later or never.
-- A reservation of a number ends only when the same register issues, cancels or voids that number, or when an uncontested filing of it is confirmed. To release a dead register's other numbers, sign in under its name and void them, but only if no other register is using them.
-- A `duplicate` or `void` conflict is never cleared. A `reservation` conflict ends when the reservation does.
-- An ISSUE or a CANCEL is a repeat if that register has sent it for that invoice and number before, whatever its time. A RESERVE or a VOID is a repeat only if its time is the same too. The same invoice from two registers isn't a conflict.
-- A register's clock decides nothing else. A gap's age runs from when the server first missed it, or last heard that it was reserved. A reservation that its register skips gets no fresh grace.
-- By default, a gap is overdue after 24 hours, and a jump is 100 skipped numbers.
-- An offline register that hasn't signed off holds back the whole of each series that it's known in, and no other. It's known in a series once it has reserved or issued a number there. One that's unknown there, or retired, is protected only by the overdue time and its saved reservations.
-- A signed-off register's series are judged as if it were online, except that a gap which it has reserved, and which would then be voidable, is held back with `offline=`. Any other verdict on that gap stays.
-- A sign-off's 24 hours run from its latest `BYE`, and setting the server's date doesn't move them. `RETIRE` doesn't end a sign-off, and nor does a connection that breaks before the `OK` arrives.
-- A `BYE` counts from when the server reaches its line. A sign-in before then doesn't end it, and only prevents it if that connection is still open.
-- An event that got an error on an earlier connection doesn't prevent a `BYE`. Any refusal stays outstanding.
-- One invoice under two numbers isn't flagged, and both numbers show as issued.
-- A jump is a reservation, or an invoice that the register hadn't reserved, that skips enough unexplained numbers, directly below it and above the register's last claimed number. The alert goes from that number.
-- For any invoice, the register's own pending numbers since its last invoice are added to those, however many reservations they came from. They have to be directly below it, or for an invoice that wasn't reserved, below the unexplained ones. If the unexplained ones alone are too few, the alert goes from its last invoice.
-- If a register's first invoice jumps over its own reservations, the alert goes from where those begin. They're traced back about 10,000 numbers at most.
-- A jump is shown as explained exactly when no number strictly between the alert's two is unexplained, or pending for that register. A restart never is.
-- A restart is a register going back to a number that has another invoice, or to below the lowest seen with a hole in between. A new register that begins at 1 is judged as if it came from the highest number. Going back to fill a gap isn't a restart, and nor is issuing a number that the register holds.
-- Going back is reserving or issuing below the register's last claimed number, which the alert goes from. But an invoice at or above its last invoice isn't going back. Its last invoice is the one that `REGISTERS` shows as `issued=`, if any.
-- It's a restart all the same if a register issues a second invoice for one of its own numbers, other than its last, below the highest that it has issued since its last restart. Unless it was going back, the alert goes from that highest number, whatever it has reserved. Only 100 of a number's invoices are looked at for this.
-- An unexplained gap is upcoming if it follows an unretired register's last claimed number, the highest that it has issued since its last restart, or the end of its latest reservation unless its last invoice is above that end. Voided or canceled numbers may lie between.
-- A position that was saved without its highest number gets one at the register's next invoice. One that was saved without its latest reservation has none until the register's next.
-- A reserved gap is upcoming if its holder hasn't gone past it. It has gone past once its last invoice is higher, and so is either its last claimed number or the end of its latest reservation.
-- When a register reserves from its last invoice's number or below, that invoice no longer says where it is. `REGISTERS` shows no `issued=` until its next, which is judged as a first invoice.
-- A register with several connections is online only if all of them have synced, and it has to sync again after one closes. Every register is offline after the server restarts.
-- A refusal is an event that got `ERR quota` or `ERR wide`, or any line from a signed-in register that got `ERR bad` or `ERR unknown`, isn't too long, and has a valid series as one of its words. Its series is the third word if that's valid, and otherwise the first that is.
-- A refusal is outstanding until that register's next new event in the series is saved, or it's retired. A repeat or a `SYNC` doesn't end that.
-- `REGISTERS` doesn't list a register whose only events in a series were refused. `GAPS` names one refused register at a time.
-- A retired register is back in use once it reserves or issues another number in that series.
-- Neighboring lines of `RANGES`, `GAPS` or `CONFLICTS` may have the same status, if they differ in age or in how many invoices they have.
-- Each page of a listing is read when it's asked for. In `RANGES`, `GAPS`, `CANDIDATES` and `CONFLICTS`, it goes on from the number after the last that the previous page covered. A range that now straddles that point is shown from there on, and a gap that's cut is held back as the whole of it is.
-- A page has up to 1,000 lines, and fewer if its ranges have many holders. Each line that a filing's edge adds to `GAPS` counts, and a page may end at such an edge.
-- A cursor is only good for the company and series that it was asked with. With any other, lines may be left out.
-- A cursor that's malformed, or from another kind of listing, gets the first page. `GAPS` and `CANDIDATES` share their cursors.
-- An event gets `ERR quota` exactly if it raises the company's count of ranges or of registers, and leaves that same count over its limit.
-- Toward the 10,000 ranges that one event may cover, a range counts once for each register that holds it, as it does toward the quota. The range that the event starts in isn't counted.
-- A company may have `--max-connections` signed-in connections. A `REGISTER` beyond that changes nobody's online state, and a connection's end frees its place. Support connections aren't counted.
-- When the server is full, a newcomer takes the place of a connection that hasn't signed in, however new that is. It's only turned away if all have signed in.
-- Disk, time and connections that haven't signed in have no limit for each company. Retired registers still count toward `--max-registers`.
+- A reservation of a number ends only when the same register issues, cancels or voids that number, or when an uncontested filing of it is confirmed. So a dead register's numbers are released by signing in under its name and voiding them.
+- The same invoice from two registers isn't a conflict. A `duplicate` or `void` conflict is never cleared, and a `reservation` conflict ends when the reservation does.
+- Toward the 10,000 ranges that one event may cover, a range counts once for each register that holds it. The range that the event starts in isn't counted.
 - A company's CNPJ or CPF is checked for its form, but not its check digits. An invoice's id isn't compared with its number.
-- A filing has up to 10,000 numbers, and each series numbers its filings from 1. A filing's number of 0 is malformed.
-- A `FILE` waits for its company's changes that are under way, and is then judged on the data, and on who is online or signed off, at that moment. That company's later events, refusals and staff changes wait until it's saved. A sign-in or a hang-up after that moment doesn't stop it.
-- An open filing changes no status or age. Its overdue numbers are in `GAPS` with `filing=`, and the rest of their gap is held back as the whole of it would be.
-- A new `RESERVE`, `ISSUE` or `CANCEL` contests every open filing that it touches, for good, and the first register to do so is kept. A `VOID`, a repeat or a rejected event doesn't.
-- Confirming a filing voids all of its numbers. It ends every reservation of them, or none if the filing is contested. No contest, offline register, refusal or quota prevents it, so it may leave a company over its quota of ranges.
-- A dropped filing holds nothing back. A filing is closed once, and only the same `CONFIRM` or `DROP` is then a repeat, whoever sends it.
-- No request about a filing changes a register's position, refusal or online state.
+
+### Jumps and restarts
+- A register's last invoice is the one that `REGISTERS` shows as `issued=`. If it reserves from that number or below, it has none until its next, which is judged as a first invoice.
+- A jump is a reservation, or an invoice that the register hadn't reserved, that skips enough unexplained numbers, directly below it and above the register's last claimed number. The alert goes from that number.
+- For any invoice, the register's own pending numbers since its last invoice count too, if they're directly below it, or for an invoice that wasn't reserved, directly below the unexplained ones. If it takes those to make a jump, the alert goes from its last invoice. For a first invoice, it goes from where those reservations begin, traced back about 10,000 numbers at most.
+- A restart is going back to a number that has another invoice, or to below the lowest seen with a hole in between. Going back is reserving or issuing below the register's last claimed number, which the alert goes from. An invoice isn't going back if the register holds its number, or if it's at or above the last invoice. A new register that begins at 1 is judged as if it came from the highest number seen.
+- Otherwise, it's a restart if a register issues a second invoice for one of its own numbers, other than its last, below the highest that it has issued since its last restart. The alert goes from that highest number, whatever it has reserved. Only 100 of a number's invoices are looked at for this.
+- A register that an earlier version saved without its highest number gets one at its next invoice. One that was saved without its latest reservation has none until its next.
+
+### Registers and connections
+- A register with several connections is online only if all of them have synced, and it has to sync again after one closes. Every register is offline after the server restarts.
+- A `BYE` counts from when the server reaches its line, and only another connection that's open then prevents it. Its 24 hours run from the latest `BYE`, whatever the server's date is set to. `RETIRE` doesn't end a sign-off, and nor does a connection that breaks before the `OK` arrives.
+- A retired register is back in use once it reserves or issues another number in that series.
+- Only registers' open connections count toward `--max-connections`. A `REGISTER` beyond that changes nobody's online state.
+
+### Listings
+- `REGISTERS` only lists a register that has reserved or issued a number in the series. `GAPS` names one refused register at a time.
+- Neighboring lines of `RANGES`, `GAPS` or `CONFLICTS` may have the same status, if they differ in age or in how many invoices they have.
+- A page is read when it's asked for. It has up to 1,000 lines, counting those that a filing's edges add, and fewer if its ranges have many holders. It may end at such an edge, and a gap that it cuts is held back as the whole is.
+- A cursor that's malformed, or from another kind of listing, gets the first page, but `GAPS` and `CANDIDATES` share theirs. With another company or series than it was asked with, a cursor may leave lines out.
+
+### Filings
+- Each series numbers its filings from 1, and a filing's number of 0 is malformed.
+- A `FILE` waits for its company's changes that are under way, and is then judged on the data, and on who is online or signed off, at that moment. That company's later changes wait until it's saved. A sign-in or a hang-up after that moment doesn't stop it.
+- A filing names the first register that contested it. A `VOID`, a repeat or a rejected event doesn't contest one.

@@ -88,7 +88,7 @@ fn Survey.add_pending(edit self, holders: [RegisterName], number: Int) {
 
 // ## What claims say
 
-// The rule, as NOTES.md gives it.
+// The rule, as README.md gives it.
 spec fn is_explained(tracker: Tracker, series: SeriesKey, alert: Alert) -> Bool {
   alert.slip.kind is :jump and every number in alert.slip.from + 1..alert.slip.to {
     not is_owed(tracker, series, alert.register, number)

@@ -99,7 +99,7 @@ fn Shops.play(edit self, step: Step) {
     :disconnect | :catch_up | :sign_off | :file(_, _) | :close(_, _) => {}
   }
 
-  // A retired register says at once that it's back in use. NOTES.md says what happens otherwise.
+  // A retired register says at once that it's back in use. README.md says what happens otherwise.
   if step.deed is :reserve(_, _) | :issue(_) and till.retired_from.has(series) {
     till.retired_from.swap_remove(series)
     sends = till.outbox.size

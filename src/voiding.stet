@@ -139,7 +139,7 @@ pub fn proposals(judged: [(Gap, Verdict)]) -> List<Proposal> {
   found
 }
 
-// ## The rules, as NOTES.md gives them
+// ## The rules, as README.md gives them
 // These share nothing with the code above, so that one slip can't change both.
 
 // Every number that's proposed is in a voidable gap, and no such gap is left out.
