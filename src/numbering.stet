@@ -24,7 +24,11 @@ pub data Position {
 pub Position is store.Row { highest_or_zero as "highest" }
 
 // The highest number that the register has issued since its last restart.
-pub fn Position.highest(self) -> Number? { Number.of(@highest_or_zero) }
+pub fn Position.highest(self) -> Number? {
+  claim if 0 <= @highest_or_zero <= ids.max_number { (result else 0) == @highest_or_zero }
+
+  Number.of(@highest_or_zero)
+}
 
 // A register reserves some numbers, or issues one.
 pub data Move {
