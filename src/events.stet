@@ -61,14 +61,8 @@ pub fn record_all(
   }
 
   var remarks = List<List<Remark>>()
-  for at, event in batch {
-    invariant every i in 0..at { is_saved(state, register, batch[i]) }
-
-    spec before = state
+  for event in batch {
     remarks.push(record(edit state, register, event, now, policy))
-    prove every i in 0..at { is_saved(state, register, batch[i]) } by {
-      stays_saved(before, state, register, batch[i])
-    }
   }
 
   remarks

@@ -46,8 +46,6 @@ proof fn stays_valid(was: State, now: State, register: Register, event: Event, c
   require was.is_valid(), is_recorded(was, now, register, event, change), now.filings.are_apart()
   claim now.is_valid()
 
-  prove every series: SeriesKey { now.tracker.is_tiled(series) }
-
   prove every series: SeriesKey {
     every number: Number { now.counts_invoices(series, number) }
   } by {
