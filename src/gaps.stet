@@ -4,7 +4,7 @@ part proofs/gaps
 import server/store { Page }
 import ./events { Register }
 import ./ids { Number, RegisterName, SeriesKey }
-import ./paging { Piece, Window }
+import ./paging { Window }
 import ./situation { Situation }
 import ./spans { Range, Span }
 import ./state { InvoiceKey, State, is_for }
@@ -41,8 +41,8 @@ pub fn propose(state: State, window: Window, situation: Situation) -> Page<Propo
       and voiding.agree(listed.items, result.items)
   }
 
-  page = list(state, window, situation)
-  Page { items: voiding.proposals(page.items), next: page.next }
+  Page { items, next } = list(state, window, situation)
+  Page { items: voiding.proposals(items), next }
 }
 
 // Whether every number in `range` is proposed for voiding, on one page or another.

@@ -117,15 +117,15 @@ fn has_gone_past(gap: Gap, position: Position) -> Bool {
 fn Gap.follows(self, number: Number) -> Bool { @spent_from - 1 <= number < @whole.last }
 
 // Returns the ranges of the voidable gaps, with neighbors joined. `judged` is in order.
-pub fn proposals(judged: [(Gap, Verdict)]) -> List<Proposal> {
-  claim agree(judged, result)
+pub fn proposals(take judged: List<(Gap, Verdict)>) -> List<Proposal> {
+  claim agree(old judged, result)
   claim every i in 1..result.size {
     result[i - 1].series != result[i].series
       or result[i - 1].range.last + 1 != result[i].range.first
   }
 
   var found = List<Proposal>()
-  for (gap, verdict) in judged {
+  for (gap, verdict) in take judged {
     if verdict is not :voidable { continue }
     if edit found.last() is some(previous)
         and previous.range.last + 1 == gap.span.range.first
